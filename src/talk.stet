@@ -1,0 +1,68 @@
+// Handles one connection: it passes the client's requests to the hub, and sends the client's mail.
+import net
+import shared_state
+import tasks
+import server/config
+import server/listener
+import ./hub { ClientId, Shared }
+import ./message { Farewell, Message }
+import ./request { max_line_size }
+
+pub const options: listener.Options = listener.Options {
+  shutdown_timeout: 4s,
+  read_timeout: 60s,
+  files_per_connection: 0,
+  limits: tasks.Limits { cpu: :per_slice(10s), memory: 1 << 20 },
+}
+
+// However the connection ends, even in a panic, its place is given up.
+unique type Member { id: ClientId } cleanup disconnect(id)
+
+fn disconnect(id: ClientId) {
+  shared_state.change(Shared, (state, tx) => state.disconnect(edit tx, id))
+}
+
+pub fn handle_connection(edit connection: listener.Connection) {
+  connection.mark_idle()
+  join = request.parse_join(connection.read_line(max_line_size))
+    else return say_bye(edit connection, :bad_request)
+  if not config.has_memory_for_growth() { return say_bye(edit connection, :full) }
+  id = shared_state.change(Shared, (state, tx) => state.join(edit tx, join))
+    else return say_bye(edit connection, :wrong_size)
+
+  member = Member { id }
+  connection.idle_timeout = forever  // A player has nothing to say until the lobby fills.
+  serve(edit connection, member.id)
+}
+
+fn serve(edit connection: listener.Connection, id: ClientId) {
+  loop {
+    for mail in shared_state.change(Shared, (state, _) => state.take_mail(id)) {
+      connection.send(mail.encode())
+    }
+
+    connection.mark_idle()
+    _ = connection.read_line_or(
+      max_line_size,
+      hub.mail_signal(id),
+      () => shared_state.read(Shared, state => state.has_mail(id)),
+    ) else continue
+    return say_bye(edit connection, :bad_request)
+  }
+}
+
+fn say_bye(edit connection: listener.Connection, farewell: Farewell) {
+  connection.send(Message.bye(farewell).encode())
+}
+
+// The listener calls this whenever a connection ends, unless handle_connection returned normally.
+pub fn send_goodbye(socket: net.Conn, reason: listener.EndReason) {
+  farewell: Farewell = match reason {
+    :full => :full
+    :draining => :shutdown
+    :too_long => :bad_request
+    :idle | :stopped(_) | :closed | :aborted => return
+  }
+
+  _ = Net.write(socket, Message.bye(farewell).encode())
+}
