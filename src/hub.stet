@@ -1,9 +1,11 @@
-// The state that all connections share: who is waiting for a game, and what each client has yet to
-// be sent.
+// The state that all connections share: the lobbies, the games, and what each client has yet to be
+// sent.
 import shared_state { SharedState, Table, Tx, Visitor }
 import tasks
+import ./game { Game, Timing }
 import ./message { Message }
-import ./request { Join, PlayerCount }
+import ./request { Join, PlayerCount, Request }
+import ./turns { Seat }
 
 pub shared port Shared = SharedState<Hub>
 
@@ -11,23 +13,31 @@ const mail_added = tasks.Notify.new()
 
 // Ids count up, and are never used again.
 pub type ClientId = Int
+pub type RoomId = Int
 
-type Place = lobby(name: Text) | seated
+// A client that's dismissed stays here until its task has sent the last of its mail.
+type Place = lobby(name: Text) | seated(room: RoomId, seat: Seat) | dismissed
 data Client { place: Place, outbox: List<Message> = [] }
 data Lobby { players: PlayerCount, clients: List<ClientId> = [] }
+data Room { game: Game, clients: List<ClientId> }  // The clients are in the order of their seats.
 
 pub type Hub {
+  timing: Timing,
   clients: Table<ClientId, Client> = Table(),
   lobbies: Table<Text, Lobby> = Table(),
+  rooms: Table<RoomId, Room> = Table(),
   last_id: Int = 0,
 }
 
 fn Hub.visit_tables(edit self, edit visitor: Visitor) {
   @clients.visit(edit visitor)
   @lobbies.visit(edit visitor)
+  @rooms.visit(edit visitor)
 }
 
-pub fn new() -> SharedState<Hub> { shared_state.new(Hub {}, Hub.visit_tables) }
+pub fn new(timing: Timing) -> SharedState<Hub> {
+  shared_state.new(Hub { timing }, Hub.visit_tables)
+}
 
 // Puts a new client in the named lobby, and starts the game if that fills it. Returns none if the
 // lobby is for another number of players.
@@ -43,12 +53,38 @@ pub fn Hub.join(edit self, edit tx: Tx, join: Join) -> ClientId? {
   id
 }
 
+pub fn Hub.handle(edit self, edit tx: Tx, id: ClientId, request: Request) {
+  match @clients.at(id).place {
+    :lobby(_) => @send(edit tx, id, :bye(:bad_request))
+    :seated(room, seat) => @change_game(edit tx, room, (edit game) => game.handle(seat, request))
+    :dismissed => {}
+  }
+}
+
+pub fn Hub.room_ids(self) -> List<RoomId> { @rooms.keys() }
+
+// Does nothing if the game has ended since its id was listed.
+pub fn Hub.tick(edit self, edit tx: Tx, room: RoomId) {
+  if @rooms.has(room) { @change_game(edit tx, room, (edit game) => game.tick()) }
+}
+
+// Ends a game that the server can't go on with.
+pub fn Hub.abort(edit self, edit tx: Tx, room: RoomId) {
+  for id in @clients.keys_where((_, client) => client.place is :seated(at, _) and at == room) {
+    @send(edit tx, id, :bye(:server_error))
+    @clients.at_to_edit(id).place = :dismissed
+  }
+
+  @rooms.remove(room)
+}
+
 // Forgets a client whose connection has ended.
 pub fn Hub.disconnect(edit self, edit tx: Tx, id: ClientId) {
   place = @clients.at(id).place
   match place {
     :lobby(name) => @leave_lobby(edit tx, name, id)
-    :seated => {}
+    :seated(room, seat) => @change_game(edit tx, room, (edit game) => game.leave(seat))
+    :dismissed => {}
   }
 
   @clients.remove(id)
@@ -89,8 +125,24 @@ fn Hub.leave_lobby(edit self, edit tx: Tx, name: Str, id: ClientId) {
 fn Hub.start_game(edit self, edit tx: Tx, name: Str) {
   lobby = copy @lobbies.at(name)
   @lobbies.remove(name)
-  for seat, id in lobby.clients {
-    @clients.at_to_edit(id).place = :seated
-    @send(edit tx, id, :start(seat, lobby.players))
+  room = @new_id()
+  @rooms.put(room, Room { game: Game.new(lobby.players, @timing), clients: lobby.clients })
+  for seat, id in lobby.clients { @clients.at_to_edit(id).place = :seated(room, seat) }
+  @deliver_mail(edit tx, room)
+}
+
+fn Hub.change_game(edit self, edit tx: Tx, room: RoomId, change: fn(edit Game)) {
+  change(edit @rooms.at_to_edit(room).game)
+  @deliver_mail(edit tx, room)
+  if @rooms.at(room).game.is_over() { @rooms.remove(room) }
+}
+
+fn Hub.deliver_mail(edit self, edit tx: Tx, room: RoomId) {
+  for seat, id in copy @rooms.at(room).clients {
+    mail = @rooms.at_to_edit(room).game.take_mail(seat)
+    for message in mail {
+      @send(edit tx, id, message)
+      if message is :bye(_) { @clients.at_to_edit(id).place = :dismissed }
+    }
   }
 }

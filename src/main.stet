@@ -4,17 +4,23 @@ import cli
 import net
 import tasks
 import server/listener
+import ./game { Timing }
 import ./hub { Shared }
 import ./talk
+import ./ticker
+
+type TurnMilliseconds = Int where 1 <= it <= 60_000
 
 data Options is cli.Cli {
-  listen: net.Address,  // where players connect
+  listen: net.Address,              // where players connect
+  turn_ms: TurnMilliseconds = 100,  // the length of a turn, in milliseconds
 }
 
 // The exit code is 2 for a bad option, and 1 for any other failure.
 fn main() {
-  Options { listen: address } = cli.read<Options>("turn-keeper")
-  with Shared = hub.new() {
+  Options { listen: address, turn_ms } = cli.read<Options>("turn-keeper")
+  timing = Timing { turn: Duration.from_ms(turn_ms) }
+  with Shared = hub.new(timing) {
     has_listened = listener.serve(
       address.host,
       address.port,
@@ -22,6 +28,7 @@ fn main() {
       port => Console.line("listening on {address.line_with_port(port)}"),
       connection => talk.handle_connection(edit connection),
       talk.send_goodbye,
+      background: () => ticker.run(timing.turn),
     )
     if not has_listened { tasks.quit(1) }
   }

@@ -1,9 +1,10 @@
 // These tests run the real main on a simulated network and clock.
 import tasks
-import server/scenarios { checkpoint, close, send_sigterm, write_bytes }
+import server/scenarios { checkpoint, close, send_sigterm, wait, write_bytes }
 
+// Turns are long, so that a test can do several things between two of them.
 fn with_server(scenario: fn()) {
-  scenarios.run(main, settings: ["--listen", "127.0.0.1:8090"], scenario)
+  scenarios.run(main, settings: ["--listen", "127.0.0.1:8090", "--turn-ms", "5000"], scenario)
 }
 
 // Sends text on the named connection, which stays open, and returns what arrives soon after.
@@ -17,8 +18,8 @@ test "a game starts when its lobby fills, and its name is then free" with scenar
   with_server(() => {
     expect send("a", "join duel 2\n") == "waiting 1 2\n"
     expect send("b", "join duel 3\n") == "bye wrong-size\n"
-    expect send("c", "join duel 2\n") == "start 1 2\n"
-    expect receive("a") == "start 0 2\n"
+    expect send("c", "join duel 2\n") == "start 1 2 5000\n"
+    expect receive("a") == "start 0 2 5000\n"
     expect send("d", "join duel 3\n") == "waiting 1 3\n"
   })
 }
@@ -40,6 +41,38 @@ test "players who join at once each get a different seat" with scenarios {
     for seat in 0..3 {
       expect replies.count(reply => reply.contains("start {seat} 3")) == 1
     }
+  })
+}
+
+test "players who send at once all get the same turn, with each command once" with scenarios {
+  with_server(() => {
+    for i in 0..3 { _ = send("p{i}", "join trio 3\n") }
+    _ = send("other", "join solo 1\n")
+    _ = simulate(only: [], () => tasks.map_index(3, i => send("p{i}", "do 0 a\ndo 0 b\n")))
+    wait(10s)
+    for i in 0..3 {
+      expect receive("p{i}")
+        == "turn 1 0\nturn 2 6\ndo 0 a\ndo 0 b\ndo 1 a\ndo 1 b\ndo 2 a\ndo 2 b\n"
+    }
+
+    expect receive("other") == "turn 1 0\nturn 2 0\n"
+  })
+}
+
+test "a game goes on without a player whose connection drops" with scenarios {
+  with_server(() => {
+    _ = send("a", "join duel 2\n")
+    _ = send("b", "join duel 2\n")
+    close("a")
+    wait(5s)
+    expect receive("b") == "gone 0\nturn 1 1\nleft 0\n"
+  })
+}
+
+test "a player can't give commands in a lobby" with scenarios {
+  with_server(() => {
+    expect send("a", "join duel 2\ndo 0 rush\n") == "waiting 1 2\nbye bad-request\n"
+    expect send("b", "join duel 2\n") == "waiting 1 2\n"
   })
 }
 

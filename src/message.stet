@@ -1,4 +1,5 @@
 // What the server sends, and how it's written.
+import ./turns { Seat, Turn }
 
 // Why the server closes a connection.
 pub table Farewell | word: Str {
@@ -6,19 +7,42 @@ pub table Farewell | word: Str {
   wrong_size       | "wrong-size"
   full             | "full"
   shutdown         | "shutdown"
+  server_error     | "server-error"
 }
 
 pub type Message =
   | waiting(joined: Int, players: Int)
-  | start(seat: Int, players: Int)
+  | start(seat: Seat, players: Int, turn_length: Duration)
+  | queued(turn: Int)
+  | refused
+  | turn(Frozen<Turn>)
+  | gone(Seat)
   | bye(Farewell)
 
 pub fn Message.encode(self) -> List<u8> {
   match self {
     :waiting(joined, players) => line("waiting {joined} {players}")
-    :start(seat, players) => line("start {seat} {players}")
+    :start(seat, players, turn_length) => line("start {seat} {players} {turn_length.ms()}")
+    :queued(turn) => line("queued {turn}")
+    :refused => line("refused")
+    :turn(turn) => encode_turn(turn.value)
+    :gone(seat) => line("gone {seat}")
     :bye(farewell) => line("bye {farewell.word}")
   }
+}
+
+fn encode_turn(turn: Turn) -> List<u8> {
+  var text = "turn {turn.number} {turn.actions.sum(actions => actions.size)}\n"
+  for seat, actions in turn.actions {
+    for action in actions {
+      match action {
+        :command(command) => text.add("do {seat} {command.value}\n")
+        :leave => text.add("left {seat}\n")
+      }
+    }
+  }
+
+  text.into_bytes()
 }
 
 fn line(text: Str) -> List<u8> { concat([text, "\n"]) }

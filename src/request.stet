@@ -2,6 +2,7 @@
 
 pub const max_line_size = 2048
 const max_name_size = 64
+const max_command_size = 1024
 
 pub type PlayerCount = Int where 1 <= it <= 16
 
@@ -14,6 +15,23 @@ pub fn parse_join(line: [u8]) -> Join? {
   Join { name, players: try PlayerCount.of(try number(players)) }
 }
 
+// What a player may send once their game has started.
+pub type Request = | command(seen: Size, text: Frozen<Text>)
+
+pub fn parse(line: [u8]) -> Request? {
+  text = try printable(line)
+  parse_command(try text.strip_prefix("do "))
+}
+
+// The command's text is passed on exactly, with all of its spaces.
+fn parse_command(arguments: Str) -> Request? {
+  (seen, rest) = arguments.cut(' ')
+  text = try rest
+  if not (1 <= text.size <= max_command_size) { return none }
+  :command(try number(seen), Frozen.of(copy text))
+}
+
+// With a control character, such as CR, a command could pass for a line from the server.
 fn printable(line: [u8]) -> Str? {
   if line.any(byte => byte < ' ') { none } else { line.utf8() }
 }

@@ -6,3 +6,15 @@ test "a bad join is rejected" {
   expect parse_join(line) is none
   expect parse_join("join {"n".repeat(65)} 2") is none
 }
+
+expect parse("do 7  say  héllo ") == :command(7, Frozen.of(" say  héllo "))
+expect parse("do 7 {"x".repeat(1024)}") is not none
+expect parse("do 7 {"x".repeat(1025)}") is none
+
+expect parse(each("do 7", "do 7 ", "do -1 x", "do 99999999999999999999 x", "do 7 a\rleft 0"))
+  is none
+
+test "no line makes the parsers panic" (line: List<u8>) {
+  _ = parse(line)
+  _ = parse_join(line)
+}

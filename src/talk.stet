@@ -39,15 +39,17 @@ fn serve(edit connection: listener.Connection, id: ClientId) {
   loop {
     for mail in shared_state.change(Shared, (state, _) => state.take_mail(id)) {
       connection.send(mail.encode())
+      if mail is :bye(_) { return }
     }
 
     connection.mark_idle()
-    _ = connection.read_line_or(
+    line = connection.read_line_or(
       max_line_size,
       hub.mail_signal(id),
       () => shared_state.read(Shared, state => state.has_mail(id)),
     ) else continue
-    return say_bye(edit connection, :bad_request)
+    parsed = request.parse(line) else return say_bye(edit connection, :bad_request)
+    shared_state.change(Shared, (state, tx) => state.handle(edit tx, id, parsed))
   }
 }
 
