@@ -53,10 +53,11 @@ pub fn Hub.join(edit self, edit tx: Tx, join: Join) -> ClientId? {
   id
 }
 
-pub fn Hub.handle(edit self, edit tx: Tx, id: ClientId, request: Request) {
+pub fn Hub.handle(edit self, edit tx: Tx, id: ClientId, request: Request, now: MonotonicTime) {
   match @clients.at(id).place {
     :lobby(_) => @send(edit tx, id, :bye(:bad_request))
-    :seated(room, seat) => @change_game(edit tx, room, (edit game) => game.handle(seat, request))
+    :seated(room, seat) =>
+      @change_game(edit tx, room, (edit game) => game.handle(seat, request, now))
     :dismissed => {}
   }
 }
@@ -64,8 +65,8 @@ pub fn Hub.handle(edit self, edit tx: Tx, id: ClientId, request: Request) {
 pub fn Hub.room_ids(self) -> List<RoomId> { @rooms.keys() }
 
 // Does nothing if the game has ended since its id was listed.
-pub fn Hub.tick(edit self, edit tx: Tx, room: RoomId) {
-  if @rooms.has(room) { @change_game(edit tx, room, (edit game) => game.tick()) }
+pub fn Hub.tick(edit self, edit tx: Tx, room: RoomId, now: MonotonicTime) {
+  if @rooms.has(room) { @change_game(edit tx, room, (edit game) => game.tick(now)) }
 }
 
 // Ends a game that the server can't go on with.

@@ -18,8 +18,8 @@ test "a game starts when its lobby fills, and its name is then free" with scenar
   with_server(() => {
     expect send("a", "join duel 2\n") == "waiting 1 2\n"
     expect send("b", "join duel 3\n") == "bye wrong-size\n"
-    expect send("c", "join duel 2\n") == "start 1 2 5000\n"
-    expect receive("a") == "start 0 2 5000\n"
+    expect send("c", "join duel 2\n") == "start 1 2 5000\ndelay 2\n"
+    expect receive("a") == "start 0 2 5000\ndelay 2\n"
     expect send("d", "join duel 3\n") == "waiting 1 3\n"
   })
 }
@@ -52,10 +52,10 @@ test "players who send at once all get the same turn, with each command once" wi
     wait(10s)
     for i in 0..3 {
       expect receive("p{i}")
-        == "turn 1 0\nturn 2 6\ndo 0 a\ndo 0 b\ndo 1 a\ndo 1 b\ndo 2 a\ndo 2 b\n"
+        == "ping\nturn 1 0\nturn 2 6\ndo 0 a\ndo 0 b\ndo 1 a\ndo 1 b\ndo 2 a\ndo 2 b\n"
     }
 
-    expect receive("other") == "turn 1 0\nturn 2 0\n"
+    expect receive("other") == "ping\nturn 1 0\nturn 2 0\n"
   })
 }
 
@@ -65,7 +65,19 @@ test "a game goes on without a player whose connection drops" with scenarios {
     _ = send("b", "join duel 2\n")
     close("a")
     wait(5s)
-    expect receive("b") == "gone 0\nturn 1 1\nleft 0\n"
+    expect receive("b") == "gone 0\nping\nturn 1 1\nleft 0\n"
+  })
+}
+
+test "a slow pong raises everyone's delay" with scenarios {
+  with_server(() => {
+    _ = send("a", "join duel 2\n")
+    _ = send("b", "join duel 2\n")
+    wait(11s)
+    _ = send("a", "pong\n")
+    wait(5s)
+    expect receive("b").ends_with("delay 3\nturn 3 0\n")
+    expect send("b", "do 3 attack\n") == "queued 6\n"
   })
 }
 

@@ -17,6 +17,8 @@ pub type Message =
   | refused
   | turn(Frozen<Turn>)
   | gone(Seat)
+  | ping
+  | delay(turns: Int)
   | bye(Farewell)
 
 pub fn Message.encode(self) -> List<u8> {
@@ -27,6 +29,8 @@ pub fn Message.encode(self) -> List<u8> {
     :refused => line("refused")
     :turn(turn) => encode_turn(turn.value)
     :gone(seat) => line("gone {seat}")
+    :ping => line("ping")
+    :delay(turns) => line("delay {turns}")
     :bye(farewell) => line("bye {farewell.word}")
   }
 }

@@ -16,11 +16,15 @@ pub fn parse_join(line: [u8]) -> Join? {
 }
 
 // What a player may send once their game has started.
-pub type Request = | command(seen: Size, text: Frozen<Text>)
+pub type Request = command(seen: Size, text: Frozen<Text>) | pong
 
 pub fn parse(line: [u8]) -> Request? {
   text = try printable(line)
-  parse_command(try text.strip_prefix("do "))
+  if text.strip_prefix("do ") is some(arguments) { return parse_command(arguments) }
+  match text.words().list() {
+    ["pong"] => :pong
+    else => none
+  }
 }
 
 // The command's text is passed on exactly, with all of its spaces.

@@ -49,7 +49,7 @@ fn serve(edit connection: listener.Connection, id: ClientId) {
       () => shared_state.read(Shared, state => state.has_mail(id)),
     ) else continue
     parsed = request.parse(line) else return say_bye(edit connection, :bad_request)
-    shared_state.change(Shared, (state, tx) => state.handle(edit tx, id, parsed))
+    shared_state.change(Shared, (state, tx) => state.handle(edit tx, id, parsed, Clock.monotonic()))
   }
 }
 

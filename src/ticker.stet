@@ -16,7 +16,7 @@ pub fn run(turn_length: Duration) {
 // A panic ends just the one game.
 fn tick(room: RoomId) {
   tasks.isolated(() => {
-    shared_state.change(Shared, (state, tx) => state.tick(edit tx, room))
+    shared_state.change(Shared, (state, tx) => state.tick(edit tx, room, Clock.monotonic()))
   }) catch stop {
     if tasks.is_canceled() { return }
     Log.line("game {room} was ended: {stop}")
