@@ -1,0 +1,43 @@
+// The checksums that players reported for one turn, and whether they make a majority.
+import ./turns { Seat }
+
+// The SHA-256 of a snapshot of the whole game.
+pub type Checksum = [u8; 32]
+
+// There's a vote for each seat. It's none for a player who left before reporting the turn.
+pub data Ballot { turn: Size, votes: List<Checksum?> }
+
+// More than half of the players who reported the turn reported this checksum.
+pub spec fn Ballot.is_won_by(self, checksum: Checksum) -> Bool {
+  2 * @votes.count_of(checksum) > @votes.count(vote => vote is not none)
+}
+
+pub fn Ballot.majority(self) -> Checksum? {
+  claim if result is some(winner) { @is_won_by(winner) }
+  claim if result is none {
+    every checksum: Checksum { not @is_won_by(checksum) }
+  }
+
+  voters = @votes.count(vote => vote is not none)
+  for at, candidate in @votes {
+    invariant every i in 0..at {
+      if @votes[i] is some(tried) { not @is_won_by(tried) }
+    }
+
+    if candidate is not none and 2 * @votes.count(vote => vote == candidate) > voters {
+      return candidate
+    }
+  }
+
+  none
+}
+
+// The checksum that all of these seats reported, if they agree and there's at least one.
+pub fn Ballot.consensus(self, seats: [Seat]) -> Checksum? {
+  claim if result is some(agreed) {
+    every seat in seats { @votes[seat] == agreed }
+  }
+
+  first = try @votes[try seats.first()]
+  if seats.all(seat => @votes[seat] == first) { first } else { none }
+}
