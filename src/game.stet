@@ -1,11 +1,18 @@
 // One game in progress. It takes requests and ticks of the clock, and leaves mail for its players.
+import ./ballot { Checksum }
+import ./dispute { Dispute }
 import ./latency { Link }
 import ./message { Farewell, Message }
+import ./reports { Reports }
 import ./request { Request }
 import ./roster { Roster, told_everyone }
 import ./turns { Seat, Turns }
 
 const max_waiting_commands = 128  // for each player
+
+// How far the game may run past the last turn that was agreed. This bounds the turns that the
+// server keeps for a restore, and the states that each client has to keep.
+const max_unagreed_turns = 50
 
 pub data Timing { turn: Duration }
 
@@ -18,6 +25,8 @@ pub type Game {
   turns: Turns,
   links: List<Link>,
   delay: Int = latency.min_delay,
+  reports: Reports,
+  dispute: Dispute? = none,
 }
 
 pub fn Game.new(players: Size, timing: Timing) -> Game {
@@ -26,6 +35,7 @@ pub fn Game.new(players: Size, timing: Timing) -> Game {
     roster: Roster.new(players),
     turns: Turns.new(players),
     links: List.filled(players, Link.new()),
+    reports: Reports.new(players),
   }
 
   for seat in 0..players { game.roster.tell(seat, :start(seat, players, timing.turn)) }
@@ -39,9 +49,13 @@ pub fn Game.take_mail(edit self, seat: Seat) -> List<Message> { @roster.take_mai
 
 // Call this once for each turn's length of time.
 pub fn Game.tick(edit self, now: MonotonicTime) {
+  claim @turns.last_sealed <= old @turns.last_sealed + 1
+  claim if @is_paused() { @turns.last_sealed == old @turns.last_sealed }
+
   @send_pings(now)
   @adjust_delay()
-  @seal_turn()
+  has_room = @turns.last_sealed - @reports.last_agreed < max_unagreed_turns
+  if has_room and not @is_paused() { @seal_turn() }
 }
 
 pub fn Game.handle(edit self, seat: Seat, request: Request, now: MonotonicTime) {
@@ -57,7 +71,10 @@ pub fn Game.leave(edit self, seat: Seat) {
   @roster.remove(seat)
   @roster.tell_everyone(:gone(seat))
   _ = @turns.book(seat, @turns.last_sealed + 1, :leave)
+  @compare_checksums()
 }
+
+fn Game.is_paused(self) -> Bool { @dispute is some(dispute) and dispute.pauses_game() }
 
 fn Game.dismiss(edit self, seat: Seat, farewell: Farewell) {
   @roster.tell(seat, :bye(farewell))
@@ -67,6 +84,7 @@ fn Game.dismiss(edit self, seat: Seat, farewell: Farewell) {
 fn Game.obey(edit self, seat: Seat, request: Request, now: MonotonicTime) {
   match request {
     :command(seen, text) => @book_command(seat, seen, text)
+    :sum(turn, checksum) => @record_checksum(seat, turn, checksum)
     :pong => if not @links[seat].finish_ping(now) { fail OutOfOrder {} }
   }
 }
@@ -100,4 +118,26 @@ fn Game.book_command(edit self, seat: Seat, seen: Size, text: Frozen<Text>) {
   if seen > @turns.last_sealed { fail OutOfOrder {} }
   if @turns.lanes[seat].waiting.size >= max_waiting_commands { return @roster.tell(seat, :refused) }
   @roster.tell(seat, :queued(@turns.book(seat, seen + @delay, :command(text))))
+}
+
+fn Game.record_checksum(edit self, seat: Seat, turn: Size, checksum: Checksum) {
+  if turn != @reports.next_turn(seat) or turn > @turns.last_sealed { fail OutOfOrder {} }
+  @reports.add(seat, checksum)
+  @compare_checksums()
+}
+
+// Agrees on as many turns as it can, in order, and opens a dispute at the first that differs.
+fn Game.compare_checksums(edit self) {
+  present = @roster.present()
+  while @reports.ballot(present) is some(ballot) {
+    checksum = ballot.consensus(present) else {
+      if @dispute is none { @dispute = Dispute.open(ballot, edit @roster) }
+      return
+    }
+
+    @dispute = none
+    @reports.agree(checksum)
+    @turns.forget_through(ballot.turn)
+    @roster.tell_everyone(:agreed(ballot.turn))
+  }
 }

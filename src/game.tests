@@ -1,3 +1,5 @@
+import codec
+import sha256
 import ./request
 
 const timing: Timing = Timing { turn: 100ms }
@@ -32,6 +34,20 @@ fn Play.tick(edit self, count: Int = 1) {
     @now += timing.turn
     @game.tick(@now)
   }
+}
+
+// Reports the checksum of a game whose snapshot is `state`.
+fn Play.report(edit self, seat: Seat, turn: Int, state: Str) {
+  @say(seat, "sum {turn} {codec.hex(sha256.sha256(state))}")
+}
+
+// Seals turn 1, and has each player report one of the words in `states`.
+fn Play.after_reports(states: Str) -> Play {
+  var play = Play.new(states.words().list().size)
+  play.tick()
+  play.discard_mail()
+  for seat, state in states.words().list() { play.report(seat, 1, state) }
+  play
 }
 
 test "commands given in the same turn are played together, even if one arrives later" {
@@ -112,4 +128,62 @@ test "a pong that answers no ping is a bad request" {
   var play = Play.new(1)
   play.say(0, "pong")
   expect play.heard(0) == "bye bad-request\n"
+}
+
+test "a turn is agreed once everyone has reported it, or the last one to report has left" {
+  var play = Play.new(3)
+  play.tick()
+  for seat in 0..2 { play.report(seat, 1, "red") }
+  expect play.heard(0) == "turn 1 0\n"
+  if each(true, false) { play.report(2, 1, "red") } else { play.game.leave(2) }
+  expect play.heard(0).ends_with("agreed 1\n")
+  expect play.game.turns.kept.is_empty()
+}
+
+test "turns are reported once each, in order, and only when sealed" {
+  var play = Play.after_reports("red red")
+  (ticks, turn) = each((0, 2), (2, 1), (2, 3))
+  play.tick(ticks)
+  play.report(0, turn, "red")
+  expect play.heard(0).ends_with("bye bad-request\n")
+}
+
+test "the game runs at most 50 turns past the last that was agreed" {
+  var play = Play.new(1)
+  play.tick(60)
+  expect play.heard(0).ends_with("turn 50 0\n")
+  play.report(0, 1, "red")
+  play.tick(5)
+  expect play.heard(0) == "agreed 1\nturn 51 0\n"
+}
+
+test "without a strict majority, the game pauses" {
+  var play = Play.after_reports(
+    each("red blue", "red blue green", "red red blue blue", "red red blue green")
+  )
+  expect play.heard(0).starts_with("diverged 1\npaused 1\n")
+  play.tick(10)
+  expect play.heard(0) == ""
+}
+
+test "leaving doesn't break a tie, but the game goes on once those who remain agree" {
+  var play = Play.after_reports("red red blue blue")
+  play.say(0, "do 0 patrol")
+  play.game.leave(3)
+  play.tick(10)
+  expect play.game.is_paused()
+  play.discard_mail()
+
+  play.game.leave(2)
+  play.tick()
+  expect play.heard(0).ends_with("agreed 1\nturn 2 3\ndo 0 patrol\nleft 2\nleft 3\n")
+}
+
+test "a player who diverged and left has no vote on later turns" {
+  var play = Play.after_reports("red red red blue")
+  play.tick()
+  for seat, state in ["red", "red", "green", "blue"] { play.report(seat, 2, state) }
+  play.game.leave(3)
+  expect play.heard(0).contains("agreed 1\ndiverged 2\n")
+  expect not play.game.is_paused()
 }

@@ -19,6 +19,9 @@ pub type Message =
   | gone(Seat)
   | ping
   | delay(turns: Int)
+  | agreed(turn: Int)
+  | diverged(turn: Int)
+  | paused(turn: Int)
   | bye(Farewell)
 
 pub fn Message.encode(self) -> List<u8> {
@@ -31,6 +34,9 @@ pub fn Message.encode(self) -> List<u8> {
     :gone(seat) => line("gone {seat}")
     :ping => line("ping")
     :delay(turns) => line("delay {turns}")
+    :agreed(turn) => line("agreed {turn}")
+    :diverged(turn) => line("diverged {turn}")
+    :paused(turn) => line("paused {turn}")
     :bye(farewell) => line("bye {farewell.word}")
   }
 }

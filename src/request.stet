@@ -1,4 +1,6 @@
 // What clients send, and how it's read. Every size and range is checked here.
+import codec
+import ./ballot { Checksum }
 
 pub const max_line_size = 2048
 const max_name_size = 64
@@ -16,13 +18,17 @@ pub fn parse_join(line: [u8]) -> Join? {
 }
 
 // What a player may send once their game has started.
-pub type Request = command(seen: Size, text: Frozen<Text>) | pong
+pub type Request =
+  | command(seen: Size, text: Frozen<Text>)
+  | pong
+  | sum(turn: Size, checksum: Checksum)
 
 pub fn parse(line: [u8]) -> Request? {
   text = try printable(line)
   if text.strip_prefix("do ") is some(arguments) { return parse_command(arguments) }
   match text.words().list() {
     ["pong"] => :pong
+    ["sum", turn, checksum] => :sum(try number(turn), try parse_checksum(checksum))
     else => none
   }
 }
@@ -33,6 +39,14 @@ fn parse_command(arguments: Str) -> Request? {
   text = try rest
   if not (1 <= text.size <= max_command_size) { return none }
   :command(try number(seen), Frozen.of(copy text))
+}
+
+fn parse_checksum(word: Str) -> Checksum? {
+  bytes = try codec.from_hex(word)
+  var checksum: Checksum = [0; 32]
+  if bytes.size != checksum.size { return none }
+  for i, byte in bytes { checksum[i] = byte }
+  checksum
 }
 
 // With a control character, such as CR, a command could pass for a line from the server.

@@ -14,6 +14,10 @@ expect parse("do 7 {"x".repeat(1025)}") is none
 expect parse(each("do 7", "do 7 ", "do -1 x", "do 99999999999999999999 x", "do 7 a\rleft 0"))
   is none
 
+expect parse("sum 3 {"aB".repeat(32)}") == :sum(3, [0xab; 32])
+expect parse("sum 3 {"ab".repeat(each(0, 31, 33))}") is none
+expect parse("sum 3 {"xy".repeat(32)}") is none
+
 test "no line makes the parsers panic" (line: List<u8>) {
   _ = parse(line)
   _ = parse_join(line)

@@ -1,0 +1,37 @@
+// The checksums that players have reported for the turns that aren't agreed yet.
+import ./ballot { Ballot, Checksum }
+import ./turns { Seat }
+
+pub type Reports {
+  pub readonly last_agreed: Size = 0,
+  pending: List<List<Checksum>>,  // Each seat's list begins with the turn after `last_agreed`.
+}
+
+pub fn Reports.new(players: Size) -> Reports {
+  Reports { pending: List.filled(players, List<Checksum>()) }
+}
+
+// The turn that a player has to report next.
+pub fn Reports.next_turn(self, seat: Seat) -> Int { @last_agreed + @pending[seat].size + 1 }
+
+pub fn Reports.add(edit self, seat: Seat, checksum: Checksum) { @pending[seat].push(checksum) }
+
+// The votes on the oldest turn that isn't agreed, once all who are present have reported it.
+pub fn Reports.ballot(self, present: [Seat]) -> Ballot? {
+  // Quick players can't outvote one whose report is still on its way.
+  claim if result is some(ballot) {
+    every seat in present { ballot.votes[seat] is not none }
+  }
+
+  if present.is_empty() or present.any(seat => @pending[seat].is_empty()) { return none }
+  Ballot { turn: @last_agreed + 1, votes: @pending.map(checksums => checksums.first()) }
+}
+
+// Moves on to the next turn. Any other checksum is from a player who diverged and then left, and
+// their later reports are dropped so that they can't spoil a later majority.
+pub fn Reports.agree(edit self, agreed: Checksum) {
+  @last_agreed += 1
+  for edit checksums in @pending {
+    if checksums.first() == agreed { checksums.remove_range(0, 1) } else { checksums.clear() }
+  }
+}
