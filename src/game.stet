@@ -6,6 +6,7 @@ import ./message { Farewell, Message }
 import ./reports { Reports }
 import ./request { Request }
 import ./roster { Roster, told_everyone }
+import ./search { Parts, Span }
 import ./turns { Seat, Turns }
 
 const max_waiting_commands = 128  // for each player
@@ -71,6 +72,7 @@ pub fn Game.leave(edit self, seat: Seat) {
   @roster.remove(seat)
   @roster.tell_everyone(:gone(seat))
   _ = @turns.book(seat, @turns.last_sealed + 1, :leave)
+  if edit @dispute is some(dispute) { dispute.drop_player(seat, edit @roster) }
   @compare_checksums()
 }
 
@@ -85,6 +87,7 @@ fn Game.obey(edit self, seat: Seat, request: Request, now: MonotonicTime) {
   match request {
     :command(seen, text) => @book_command(seat, seen, text)
     :sum(turn, checksum) => @record_checksum(seat, turn, checksum)
+    :parts(turn, span, parts) => @record_parts(seat, turn, span, parts)
     :pong => if not @links[seat].finish_ping(now) { fail OutOfOrder {} }
   }
 }
@@ -139,5 +142,12 @@ fn Game.compare_checksums(edit self) {
     @reports.agree(checksum)
     @turns.forget_through(ballot.turn)
     @roster.tell_everyone(:agreed(ballot.turn))
+  }
+}
+
+// An answer that's no longer needed is ignored, since its dispute may have ended while it was sent.
+fn Game.record_parts(edit self, seat: Seat, turn: Size, span: Span, parts: Parts) {
+  if edit @dispute is some(dispute) and dispute.ballot.turn == turn {
+    dispute.take_parts(seat, span, parts, edit @roster)
   }
 }

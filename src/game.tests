@@ -187,3 +187,59 @@ test "a player who diverged and left has no vote on later turns" {
   expect play.heard(0).contains("agreed 1\ndiverged 2\n")
   expect not play.game.is_paused()
 }
+
+// Answers one round of probes about turn 1. The world's one object is 0, and its state is `state`.
+fn Play.answer_probe(edit self, seat: Seat, round: Int, state: Str) {
+  @say(seat, "parts 1 0 {1 << (32 - 4 * round)} {state}{" -".repeat(15)}")
+}
+
+// Has the players who are present answer all eight rounds, each with their word in `states`.
+fn Play.answer_probes(edit self, states: Str) {
+  for round in 0..8 {
+    for seat in @game.roster.present() { @answer_probe(seat, round, states.words().list()[seat]) }
+  }
+}
+
+test "the odd player and one of the majority are asked about smaller and smaller spans" {
+  var play = Play.after_reports("blue red red")
+  for seat in 0..2 {
+    expect play.heard(seat) == "diverged 1\nprobe 1 0 4294967296\n"
+  }
+
+  play.answer_probe(0, 0, "blue")
+  expect play.heard(0) == ""
+  play.answer_probe(1, 0, "red")
+  for seat in 0..2 { expect play.heard(seat) == "probe 1 0 268435456\n" }
+
+  // This repeats the first round too, and seat 2 answers though it wasn't asked.
+  play.answer_probes("blue red blue")
+  expect play.heard(2) == "diverged 1\nfound 1 0 1 0\n"
+}
+
+test "a paused game is still told what differs" {
+  var play = Play.after_reports("red blue green")
+  play.answer_probes("red blue green")
+  expect play.heard(0).ends_with("found 1 1 0 0\nfound 1 2 0 0\n")
+}
+
+test "no object is blamed when the parts all match" {
+  var play = Play.after_reports("red red blue")
+  play.answer_probes("red red red")
+  expect play.heard(1) == "diverged 1\nnot-found 1 2 0\n"
+}
+
+test "a witness who leaves is replaced by a player with the same state" {
+  var play = Play.after_reports("red red red blue")
+  play.answer_probe(0, 0, "red")
+  play.game.leave(0)
+  play.answer_probes("red red red blue")
+  expect play.heard(2) == "diverged 1\ngone 0\nfound 1 3 1 0\n"
+}
+
+test "a dispute ends when the odd player leaves, and late answers do no harm" {
+  var play = Play.after_reports("red red blue")
+  play.discard_mail()
+  play.game.leave(2)
+  play.answer_probe(0, 0, "red")
+  expect play.heard(0) == "gone 2\nnot-found 1 2 0\nagreed 1\n"
+}

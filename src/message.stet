@@ -1,4 +1,5 @@
 // What the server sends, and how it's written.
+import ./search { Span }
 import ./turns { Seat, Turn }
 
 // Why the server closes a connection.
@@ -22,6 +23,9 @@ pub type Message =
   | agreed(turn: Int)
   | diverged(turn: Int)
   | paused(turn: Int)
+  | probe(turn: Int, span: Span)
+  | found(turn: Int, suspect: Seat, witness: Seat, object: Int)
+  | not_found(turn: Int, suspect: Seat, witness: Seat)
   | bye(Farewell)
 
 pub fn Message.encode(self) -> List<u8> {
@@ -37,6 +41,9 @@ pub fn Message.encode(self) -> List<u8> {
     :agreed(turn) => line("agreed {turn}")
     :diverged(turn) => line("diverged {turn}")
     :paused(turn) => line("paused {turn}")
+    :probe(turn, span) => line("probe {turn} {span.first} {span.size}")
+    :found(turn, suspect, witness, object) => line("found {turn} {suspect} {witness} {object}")
+    :not_found(turn, suspect, witness) => line("not-found {turn} {suspect} {witness}")
     :bye(farewell) => line("bye {farewell.word}")
   }
 }

@@ -1,6 +1,7 @@
 // What clients send, and how it's read. Every size and range is checked here.
 import codec
 import ./ballot { Checksum }
+import ./search { Parts, Span }
 
 pub const max_line_size = 2048
 const max_name_size = 64
@@ -22,13 +23,19 @@ pub type Request =
   | command(seen: Size, text: Frozen<Text>)
   | pong
   | sum(turn: Size, checksum: Checksum)
+  | parts(turn: Size, span: Span, parts: Parts)
 
 pub fn parse(line: [u8]) -> Request? {
   text = try printable(line)
   if text.strip_prefix("do ") is some(arguments) { return parse_command(arguments) }
-  match text.words().list() {
+  words = text.words().list()
+  match words {
     ["pong"] => :pong
     ["sum", turn, checksum] => :sum(try number(turn), try parse_checksum(checksum))
+    ["parts", turn, first, size, ..] => {
+      span = Span { first: try number(first), size: try number(size) }
+      :parts(try number(turn), span, try Parts.of(words[4..].map(word => copy word)))
+    }
     else => none
   }
 }

@@ -18,6 +18,9 @@ expect parse("sum 3 {"aB".repeat(32)}") == :sum(3, [0xab; 32])
 expect parse("sum 3 {"ab".repeat(each(0, 31, 33))}") is none
 expect parse("sum 3 {"xy".repeat(32)}") is none
 
+expect parse("parts 3 32 16{" x".repeat(16)}") is some(:parts(3, Span { first: 32, size: 16 }, _))
+expect parse("parts 3 32 16{" x".repeat(each(0, 15, 17))}") is none
+
 test "no line makes the parsers panic" (line: List<u8>) {
   _ = parse(line)
   _ = parse_join(line)
