@@ -1,24 +1,29 @@
-// A turn whose checksums disagree. Each player who differs is searched for the object at fault.
+// A turn whose checksums disagree. First each player who differs is searched for the object at
+// fault. Then one of the majority is asked for a snapshot to restore them from.
 import ./ballot { Ballot, Checksum }
 import ./roster { Roster }
 import ./search { Parts, Search, Span }
+import ./snapshot { Restoration, Snapshot }
 import ./turns { Seat }
 
-pub type Dispute { pub readonly ballot: Ballot, searches: List<Search> = [] }
+pub type Dispute {
+  pub readonly ballot: Ballot,
+  searches: List<Search> = [],
+  donors: List<Seat>,  // Those of the majority who may yet upload, in the order they'll be asked.
+  uploader: Seat? = none,  // The donor who has been asked.
+}
 
 pub fn Dispute.open(ballot: Ballot, edit roster: Roster) -> Dispute {
-  var dispute = Dispute { ballot }
+  present = roster.present()
+  majority = ballot.majority()
+  var dispute = Dispute { ballot, donors: present.filter(seat => ballot.votes[seat] == majority) }
   roster.tell_everyone(:diverged(ballot.turn))
   if dispute.pauses_game() { roster.tell_everyone(:paused(ballot.turn)) }
 
   // Without a majority nobody is known to be right, but it still helps to know what differs.
-  present = roster.present()
-  majority = ballot.majority()
-  witness = present.first_where(seat => ballot.votes[seat] == majority) else present[0]
-  for seat in present {
-    if ballot.votes[seat] != ballot.votes[witness] {
-      dispute.ask_about(Search.new(seat, witness), edit roster)
-    }
+  witness = dispute.donors.first() else present[0]
+  for seat in dispute.differing_from(witness, roster) {
+    dispute.ask_about(Search.new(seat, witness), edit roster)
   }
 
   dispute
@@ -27,7 +32,7 @@ pub fn Dispute.open(ballot: Ballot, edit roster: Roster) -> Dispute {
 pub fn Dispute.pauses_game(self) -> Bool {
   claim if every checksum: Checksum { not @ballot.is_won_by(checksum) } { result }
 
-  @ballot.majority() is none
+  @donors.is_empty() or @ballot.majority() is none
 }
 
 // Gives a player's answer to each search that's waiting for it.
@@ -43,6 +48,27 @@ pub fn Dispute.take_parts(edit self, seat: Seat, span: Span, parts: Parts, edit 
       some(:no_difference) => @give_up(search, edit roster)
     }
   }
+
+  @ask_for_snapshot(edit roster)
+}
+
+pub fn Dispute.wants_snapshot_from(self, seat: Seat) -> Bool { @uploader == seat }
+
+// Returns a restoration for each odd player. If this isn't the majority's snapshot there are none,
+// and the next donor is asked.
+pub fn Dispute.take_snapshot(
+  edit self,
+  seat: Seat,
+  snapshot: Snapshot,
+  edit roster: Roster,
+) -> List<Restoration> {
+  restorations = roster.present().filter_map(odd => snapshot.restoration_for(odd, @ballot))
+  if restorations.is_empty() {
+    @drop_donor(seat, edit roster)
+    @ask_for_snapshot(edit roster)
+  }
+
+  restorations
 }
 
 // Carries on without a player who is no longer in the roster.
@@ -57,6 +83,13 @@ pub fn Dispute.drop_player(edit self, seat: Seat, edit roster: Roster) {
       @searches.push(search)
     }
   }
+
+  if @donors.has(seat) { @drop_donor(seat, edit roster) }
+  @ask_for_snapshot(edit roster)
+}
+
+fn Dispute.differing_from(self, witness: Seat, roster: Roster) -> List<Seat> {
+  roster.present().filter(seat => @ballot.votes[seat] != @ballot.votes[witness])
 }
 
 // Begins a round of a search.
@@ -70,4 +103,19 @@ fn Dispute.ask_about(edit self, search: Search, edit roster: Roster) {
 
 fn Dispute.give_up(self, search: Search, edit roster: Roster) {
   roster.tell_everyone(:not_found(@ballot.turn, search.suspect, search.witness))
+}
+
+// This waits for the searches, since a restore destroys the state that they ask about.
+fn Dispute.ask_for_snapshot(edit self, edit roster: Roster) {
+  if not @searches.is_empty() or @uploader is not none { return }
+  donor = @donors.first() else return
+  if @differing_from(donor, roster).is_empty() { return }
+  @uploader = donor
+  roster.tell(donor, :upload(@ballot.turn))
+}
+
+fn Dispute.drop_donor(edit self, seat: Seat, edit roster: Roster) {
+  @donors.retain(donor => donor != seat)
+  if @uploader == seat { @uploader = none }
+  if @donors.is_empty() { roster.tell_everyone(:paused(@ballot.turn)) }
 }

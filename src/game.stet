@@ -7,6 +7,7 @@ import ./reports { Reports }
 import ./request { Request }
 import ./roster { Roster, told_everyone }
 import ./search { Parts, Span }
+import ./snapshot { Restoration, Snapshot }
 import ./turns { Seat, Turns }
 
 const max_waiting_commands = 128  // for each player
@@ -63,6 +64,20 @@ pub fn Game.handle(edit self, seat: Seat, request: Request, now: MonotonicTime) 
   require @roster.is_present.get(seat) == true
 
   @obey(seat, request, now) catch OutOfOrder(_) { @dismiss(seat, :bad_request) }
+}
+
+pub fn Game.wants_snapshot(self, seat: Seat, turn: Size) -> Bool {
+  @dispute is some(dispute) and dispute.ballot.turn == turn and dispute.wants_snapshot_from(seat)
+}
+
+// A snapshot that's no longer wanted is ignored, since its dispute may have ended during the
+// upload.
+pub fn Game.take_snapshot(edit self, seat: Seat, turn: Size, snapshot: Snapshot) {
+  if not @wants_snapshot(seat, turn) { return }
+  edit dispute = @dispute else panic("a snapshot is only wanted in a dispute")
+  restorations = dispute.take_snapshot(seat, snapshot, edit @roster)
+  if not restorations.is_empty() { @dispute = none }
+  for restoration in restorations { @restore(restoration) }
 }
 
 // Takes a player out of the game. The commands that were accepted from them are still played.
@@ -124,6 +139,12 @@ fn Game.book_command(edit self, seat: Seat, seen: Size, text: Frozen<Text>) {
 }
 
 fn Game.record_checksum(edit self, seat: Seat, turn: Size, checksum: Checksum) {
+  if @reports.expected_from(seat) is some(expected) {
+    // A report of a later turn was on its way before the player got the snapshot.
+    if @reports.next_turn(seat) < turn <= @turns.last_sealed { return }
+    if checksum != expected { return @dismiss(seat, :restore_failed) }
+  }
+
   if turn != @reports.next_turn(seat) or turn > @turns.last_sealed { fail OutOfOrder {} }
   @reports.add(seat, checksum)
   @compare_checksums()
@@ -150,4 +171,11 @@ fn Game.record_parts(edit self, seat: Seat, turn: Size, span: Span, parts: Parts
   if edit @dispute is some(dispute) and dispute.ballot.turn == turn {
     dispute.take_parts(seat, span, parts, edit @roster)
   }
+}
+
+fn Game.restore(edit self, restoration: Restoration) {
+  seat = restoration.seat
+  @roster.tell(seat, :restore(restoration))
+  for turn in @turns.since(restoration.ballot.turn) { @roster.tell(seat, :turn(turn)) }
+  @reports.restart(seat, restoration.snapshot.checksum)
 }

@@ -243,3 +243,80 @@ test "a dispute ends when the odd player leaves, and late answers do no harm" {
   play.answer_probe(0, 0, "red")
   expect play.heard(0) == "gone 2\nnot-found 1 2 0\nagreed 1\n"
 }
+
+fn Play.upload(edit self, seat: Seat, state: Str) {
+  @game.take_snapshot(seat, 1, Snapshot.new(copy state.bytes))
+}
+
+// The searches about turn 1 have ended.
+fn Play.after_searches(states: Str) -> Play {
+  var play = Play.after_reports(states)
+  play.answer_probes(states)
+  play
+}
+
+test "the odd player gets the majority's snapshot and the turns since, while the others play on" {
+  var play = Play.after_searches("red red blue")
+  expect play.heard(0).ends_with("found 1 2 0 0\nupload 1\n")
+  play.say(1, "do 0 attack")
+  play.discard_mail()
+  play.tick(2)
+  play.report(2, 2, "blue")
+  play.upload(0, "red")
+  turns = "turn 2 1\ndo 1 attack\nturn 3 0\n"
+  expect play.heard(1) == turns
+  expect play.heard(2) == "{turns}restore 1 3\nred{turns}"
+
+  play.report(2, 3, "blue")  // This crossed with the snapshot.
+  play.report(2, 1, "red")
+  for turn in 2..=3 {
+    for seat in 0..3 { play.report(seat, turn, "red") }
+  }
+
+  expect play.heard(1) == "agreed 1\nagreed 2\nagreed 3\n"
+}
+
+test "one snapshot restores every odd player" {
+  var play = Play.after_searches("blue red red green red")
+  play.discard_mail()
+  play.upload(1, "red")
+  for seat in 0..5 {
+    expect play.heard(seat) == if seat is 0 | 3 { "restore 1 3\nred" } else { "" }
+  }
+}
+
+test "a false snapshot reaches nobody, and the game pauses if no donor has a true one" {
+  var play = Play.after_searches("red red blue")
+  play.discard_mail()
+  play.upload(2, "blue")
+  play.upload(0, each("forged", "blue"))
+  expect play.heard(1) == "upload 1\n"
+  play.upload(1, "")
+  play.tick()
+  expect play.heard(2) == "paused 1\n"
+}
+
+test "the next donor is asked when the first leaves" {
+  var play = Play.after_searches("red red blue")
+  play.discard_mail()
+  play.game.leave(0)
+  expect play.heard(1) == "gone 0\nupload 1\n"
+  play.upload(1, "red")
+  expect play.heard(2) == "gone 0\nrestore 1 3\nred"
+}
+
+test "nobody is overwritten in a tie, even by a player who offers a snapshot" {
+  var play = Play.after_searches("red red blue blue")
+  play.game.leave(3)
+  play.upload(0, "red")
+  expect not play.heard(0).contains("upload") and not play.heard(2).contains("restore")
+}
+
+test "a player whose state is still wrong after a restore is dismissed" {
+  var play = Play.after_searches("red red blue")
+  play.upload(0, "red")
+  play.discard_mail()
+  play.report(2, 1, "blue")
+  expect play.heard(2) == "bye restore-failed\n"
+  expect play.heard(0) == "gone 2\nagreed 1\n"
+}

@@ -5,6 +5,7 @@ import tasks
 import ./game { Game, Timing }
 import ./message { Message }
 import ./request { Join, PlayerCount, Request }
+import ./snapshot { Snapshot }
 import ./turns { Seat }
 
 pub shared port Shared = SharedState<Hub>
@@ -60,6 +61,15 @@ pub fn Hub.handle(edit self, edit tx: Tx, id: ClientId, request: Request, now: M
       @change_game(edit tx, room, (edit game) => game.handle(seat, request, now))
     :dismissed => {}
   }
+}
+
+pub fn Hub.wants_snapshot(self, id: ClientId, turn: Size) -> Bool {
+  @clients.at(id).place is :seated(room, seat) and @rooms.at(room).game.wants_snapshot(seat, turn)
+}
+
+pub fn Hub.take_snapshot(edit self, edit tx: Tx, id: ClientId, turn: Size, snapshot: Snapshot) {
+  :seated(room, seat) = @clients.at(id).place else return
+  @change_game(edit tx, room, (edit game) => game.take_snapshot(seat, turn, snapshot))
 }
 
 pub fn Hub.room_ids(self) -> List<RoomId> { @rooms.keys() }

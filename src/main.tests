@@ -1,4 +1,6 @@
 // These tests run the real main on a simulated network and clock.
+import codec
+import sha256
 import tasks
 import server/scenarios { checkpoint, close, send_sigterm, wait, write_bytes }
 
@@ -78,6 +80,37 @@ test "a slow pong raises everyone's delay" with scenarios {
     wait(5s)
     expect receive("b").ends_with("delay 3\nturn 3 0\n")
     expect send("b", "do 3 attack\n") == "queued 6\n"
+  })
+}
+
+test "a diverged player is found out, and restored from a snapshot with any bytes" with scenarios {
+  with_server(() => {
+    good = "hp 9\r\nbye\n"
+    for i in 0..3 { _ = send("p{i}", "join trio 3\n") }
+    wait(5s)
+    for i, state in [good, good, "hp 8"] {
+      _ = send("p{i}", "sum 1 {codec.hex(sha256.sha256(state))}\n")
+    }
+
+    for round in 0..8 {
+      for i in [0, 2] {
+        _ = send("p{i}", "parts 1 0 {1 << (32 - 4 * round)} {i}{" -".repeat(15)}\n")
+      }
+    }
+
+    expect receive("p0").contains("found 1 2 0 0\nupload 1\n")
+    _ = send("p0", "snapshot 1 10\n{good[..3]}")
+    _ = send("p0", good[3..])
+    expect receive("p2").contains("restore 1 10\n{good}")
+    expect send("p2", "sum 1 {codec.hex(sha256.sha256(good))}\n").contains("agreed 1\n")
+  })
+}
+
+test "a snapshot that isn't wanted is skipped, and one that's too large is refused" with scenarios {
+  with_server(() => {
+    _ = send("a", "join solo 1\n")
+    expect send("a", "snapshot 1 7\ndo 0 a\ndo 0 b\n") == "queued 2\n"
+    expect send("a", "snapshot 1 8388609\n") == "bye bad-request\n"
   })
 }
 

@@ -1,5 +1,6 @@
 // What the server sends, and how it's written.
 import ./search { Span }
+import ./snapshot { Restoration }
 import ./turns { Seat, Turn }
 
 // Why the server closes a connection.
@@ -9,6 +10,7 @@ pub table Farewell | word: Str {
   full             | "full"
   shutdown         | "shutdown"
   server_error     | "server-error"
+  restore_failed   | "restore-failed"
 }
 
 pub type Message =
@@ -26,6 +28,8 @@ pub type Message =
   | probe(turn: Int, span: Span)
   | found(turn: Int, suspect: Seat, witness: Seat, object: Int)
   | not_found(turn: Int, suspect: Seat, witness: Seat)
+  | upload(turn: Int)
+  | restore(Restoration)
   | bye(Farewell)
 
 pub fn Message.encode(self) -> List<u8> {
@@ -44,6 +48,11 @@ pub fn Message.encode(self) -> List<u8> {
     :probe(turn, span) => line("probe {turn} {span.first} {span.size}")
     :found(turn, suspect, witness, object) => line("found {turn} {suspect} {witness} {object}")
     :not_found(turn, suspect, witness) => line("not-found {turn} {suspect} {witness}")
+    :upload(turn) => line("upload {turn}")
+    :restore(restoration) => {
+      bytes = restoration.snapshot.bytes.value
+      concat([line("restore {restoration.ballot.turn} {bytes.size}"), bytes])
+    }
     :bye(farewell) => line("bye {farewell.word}")
   }
 }

@@ -5,6 +5,7 @@ import ./turns { Seat }
 pub type Reports {
   pub readonly last_agreed: Size = 0,
   pending: List<List<Checksum>>,  // Each seat's list begins with the turn after `last_agreed`.
+  restored: Map<Seat, Checksum> = Map(),  // What each player who was just restored has to report.
 }
 
 pub fn Reports.new(players: Size) -> Reports {
@@ -14,7 +15,18 @@ pub fn Reports.new(players: Size) -> Reports {
 // The turn that a player has to report next.
 pub fn Reports.next_turn(self, seat: Seat) -> Int { @last_agreed + @pending[seat].size + 1 }
 
-pub fn Reports.add(edit self, seat: Seat, checksum: Checksum) { @pending[seat].push(checksum) }
+pub fn Reports.add(edit self, seat: Seat, checksum: Checksum) {
+  @restored.swap_remove(seat)
+  @pending[seat].push(checksum)
+}
+
+// Drops the reports of a player who has been sent a snapshot, and has to make them again.
+pub fn Reports.restart(edit self, seat: Seat, restored: Checksum) {
+  @pending[seat].clear()
+  @restored[seat] = restored
+}
+
+pub fn Reports.expected_from(self, seat: Seat) -> Checksum? { @restored.get(seat) }
 
 // The votes on the oldest turn that isn't agreed, once all who are present have reported it.
 pub fn Reports.ballot(self, present: [Seat]) -> Ballot? {

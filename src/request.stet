@@ -4,6 +4,7 @@ import ./ballot { Checksum }
 import ./search { Parts, Span }
 
 pub const max_line_size = 2048
+pub const max_snapshot_size = 8 << 20
 const max_name_size = 64
 const max_command_size = 1024
 
@@ -18,7 +19,7 @@ pub fn parse_join(line: [u8]) -> Join? {
   Join { name, players: try PlayerCount.of(try number(players)) }
 }
 
-// What a player may send once their game has started.
+// What a player may send once their game has started, apart from an Upload.
 pub type Request =
   | command(seen: Size, text: Frozen<Text>)
   | pong
@@ -38,6 +39,15 @@ pub fn parse(line: [u8]) -> Request? {
     }
     else => none
   }
+}
+
+// The line that comes before the `size` bytes of a snapshot.
+pub data Upload { turn: Size, size: Size }
+
+pub fn parse_upload(line: [u8]) -> Upload? {
+  [turn, size] = (try printable(try line.strip_prefix("snapshot "))).words().list() else return none
+  upload = Upload { turn: try number(turn), size: try number(size) }
+  if upload.size <= max_snapshot_size { upload } else { none }
 }
 
 // The command's text is passed on exactly, with all of its spaces.

@@ -21,7 +21,11 @@ expect parse("sum 3 {"xy".repeat(32)}") is none
 expect parse("parts 3 32 16{" x".repeat(16)}") is some(:parts(3, Span { first: 32, size: 16 }, _))
 expect parse("parts 3 32 16{" x".repeat(each(0, 15, 17))}") is none
 
+expect parse_upload("snapshot 3 8388608") == Upload { turn: 3, size: 8 << 20 }
+expect parse_upload("snapshot 3 8388609") is none
+
 test "no line makes the parsers panic" (line: List<u8>) {
   _ = parse(line)
   _ = parse_join(line)
+  _ = parse_upload(line)
 }

@@ -20,9 +20,14 @@ pub fn Roster.present(self) -> List<Seat> {
 
 pub fn Roster.remove(edit self, seat: Seat) { @is_present[seat] = false }
 
-pub fn Roster.tell(edit self, seat: Seat, message: Message) { @mail[seat].push(message) }
+pub fn Roster.tell(edit self, seat: Seat, message: Message) {
+  proved require if message is :restore(restoration) { restoration.seat == seat }
+
+  @mail[seat].push(message)
+}
 
 pub fn Roster.tell_everyone(edit self, message: Message) {
+  proved require message is not :restore(_)
   claim told_everyone(old self, self, message)
 
   for seat in 0..@mail.size {

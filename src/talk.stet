@@ -6,13 +6,14 @@ import server/config
 import server/listener
 import ./hub { ClientId, Shared }
 import ./message { Farewell, Message }
-import ./request { max_line_size }
+import ./request { Upload, max_line_size, max_snapshot_size }
+import ./snapshot { Snapshot }
 
 pub const options: listener.Options = listener.Options {
   shutdown_timeout: 4s,
   read_timeout: 60s,
   files_per_connection: 0,
-  limits: tasks.Limits { cpu: :per_slice(10s), memory: 1 << 20 },
+  limits: tasks.Limits { cpu: :per_slice(10s), memory: 6 * max_snapshot_size },
 }
 
 // However the connection ends, even in a panic, its place is given up.
@@ -48,9 +49,32 @@ fn serve(edit connection: listener.Connection, id: ClientId) {
       hub.mail_signal(id),
       () => shared_state.read(Shared, state => state.has_mail(id)),
     ) else continue
+    if request.parse_upload(line) is some(upload) {
+      receive_snapshot(edit connection, id, upload)
+      continue
+    }
+
     parsed = request.parse(line) else return say_bye(edit connection, :bad_request)
     shared_state.change(Shared, (state, tx) => state.handle(edit tx, id, parsed, Clock.monotonic()))
   }
+}
+
+// Only a snapshot that the game is waiting for is held in memory.
+fn receive_snapshot(edit connection: listener.Connection, id: ClientId, upload: Upload) {
+  if not shared_state.read(Shared, state => state.wants_snapshot(id, upload.turn)) {
+    return discard(edit connection, upload.size)
+  }
+
+  snapshot = Snapshot.new(connection.read_exact(upload.size))
+  shared_state.change(
+    Shared,
+    (state, tx) => state.take_snapshot(edit tx, id, upload.turn, snapshot),
+  )
+}
+
+fn discard(edit connection: listener.Connection, size: Size) {
+  var left = size
+  while left > 0 { left -= connection.read_some(left).size }
 }
 
 fn say_bye(edit connection: listener.Connection, farewell: Farewell) {
