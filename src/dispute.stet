@@ -1,6 +1,7 @@
 // A turn whose checksums disagree. First each player who differs is searched for the object at
 // fault. Then one of the majority is asked for a snapshot to restore them from.
 import ./ballot { Ballot, Checksum }
+import ./debts { Debt }
 import ./roster { Roster }
 import ./search { Parts, Search, Span }
 import ./snapshot { Restoration, Snapshot }
@@ -33,6 +34,12 @@ pub fn Dispute.pauses_game(self) -> Bool {
   claim if every checksum: Checksum { not @ballot.is_won_by(checksum) } { result }
 
   @donors.is_empty() or @ballot.majority() is none
+}
+
+pub fn Dispute.owed_by(self, seat: Seat) -> List<Debt> {
+  if @wants_snapshot_from(seat) { return [:snapshot(@ballot.turn)] }
+  waiting = @searches.filter(search => search.is_waiting_for(seat))
+  waiting.map(search => Debt.parts(@ballot.turn, search.span))
 }
 
 // Gives a player's answer to each search that's waiting for it.

@@ -1,5 +1,6 @@
 // One game in progress. It takes requests and ticks of the clock, and leaves mail for its players.
 import ./ballot { Checksum }
+import ./debts { Debt, Debts }
 import ./dispute { Dispute }
 import ./latency { Link }
 import ./message { Farewell, Message }
@@ -16,7 +17,8 @@ const max_waiting_commands = 128  // for each player
 // server keeps for a restore, and the states that each client has to keep.
 const max_unagreed_turns = 50
 
-pub data Timing { turn: Duration }
+// `patience` is how long a player may take over any one answer.
+pub data Timing { turn: Duration, patience: Duration }
 
 // A request that an honest client couldn't have sent at this point.
 data OutOfOrder {}
@@ -26,6 +28,7 @@ pub type Game {
   roster: Roster,
   turns: Turns,
   links: List<Link>,
+  debts: List<Debts>,
   delay: Int = latency.min_delay,
   reports: Reports,
   dispute: Dispute? = none,
@@ -37,6 +40,7 @@ pub fn Game.new(players: Size, timing: Timing) -> Game {
     roster: Roster.new(players),
     turns: Turns.new(players),
     links: List.filled(players, Link.new()),
+    debts: List.filled(players, Debts.new()),
     reports: Reports.new(players),
   }
 
@@ -54,6 +58,7 @@ pub fn Game.tick(edit self, now: MonotonicTime) {
   claim @turns.last_sealed <= old @turns.last_sealed + 1
   claim if @is_paused() { @turns.last_sealed == old @turns.last_sealed }
 
+  @dismiss_overdue()  // This comes before the pings, so that a new one isn't taken for the last.
   @send_pings(now)
   @adjust_delay()
   has_room = @turns.last_sealed - @reports.last_agreed < max_unagreed_turns
@@ -105,6 +110,21 @@ fn Game.obey(edit self, seat: Seat, request: Request, now: MonotonicTime) {
     :parts(turn, span, parts) => @record_parts(seat, turn, span, parts)
     :pong => if not @links[seat].finish_ping(now) { fail OutOfOrder {} }
   }
+}
+
+fn Game.dismiss_overdue(edit self) {
+  for seat in @roster.present() {
+    @debts[seat].tick(@owed_by(seat), @timing.turn)
+    if @debts[seat].is_overdue(@timing.patience) { @dismiss(seat, :timeout) }
+  }
+}
+
+fn Game.owed_by(self, seat: Seat) -> List<Debt> {
+  var owed: List<Debt> = @dispute?.owed_by(seat) else []
+  if @links[seat].is_waiting() { owed.push(:pong) }
+  unreported = @reports.next_turn(seat)
+  if unreported <= @turns.last_sealed { owed.push(:checksum(unreported)) }
+  owed
 }
 
 fn Game.send_pings(edit self, now: MonotonicTime) {

@@ -2,7 +2,7 @@ import codec
 import sha256
 import ./request
 
-const timing: Timing = Timing { turn: 100ms }
+const timing: Timing = Timing { turn: 100ms, patience: 30s }
 
 // A game whose players speak and hear the protocol's own text.
 type Play { game: Game, now: MonotonicTime }
@@ -319,4 +319,48 @@ test "a player whose state is still wrong after a restore is dismissed" {
   play.report(2, 1, "blue")
   expect play.heard(2) == "bye restore-failed\n"
   expect play.heard(0) == "gone 2\nagreed 1\n"
+}
+
+// Lets time pass. Everyone answers their pings, and the `reporters` report each turn.
+fn Play.run(edit self, ticks: Int, reporters: [Seat]) {
+  for _ in 0..ticks {
+    @tick()
+    for seat in @game.roster.present() {
+      if @game.links[seat].is_waiting() { @say(seat, "pong") }
+      turn = @game.reports.next_turn(seat)
+      if reporters.has(seat) and turn <= @game.turns.last_sealed { @report(seat, turn, "red") }
+    }
+  }
+}
+
+test "a player who only answers pings is dismissed after 30 seconds, and the game goes on" {
+  var play = Play.new(2)
+  play.run(301, [0])
+  expect play.game.roster.present() == [0, 1]
+  play.run(1, [0])
+  expect play.heard(1).ends_with("turn 50 0\nbye timeout\n")
+  expect play.heard(0).ends_with("agreed 50\nturn 51 1\nleft 1\nagreed 51\n")
+}
+
+test "only the player who holds up a search is dismissed" {
+  var play = Play.after_reports("red red blue")
+  play.answer_probe(2, 0, "blue")
+  play.run(400, [0, 1, 2])
+  expect play.game.roster.present() == [1, 2]
+}
+
+test "a donor who never uploads is dismissed, and the next has the full time" {
+  var play = Play.after_searches("red red blue")
+  play.run(590, [0, 1, 2])
+  expect play.game.roster.present() == [1, 2]
+  play.upload(1, "red")
+  expect play.heard(2).contains("restore 1 3\nredturn 2 0\n")
+}
+
+test "a pause lasts as long as the players answer their pings" {
+  var play = Play.after_searches("red blue")
+  play.run(1000, [])
+  expect play.game.roster.present() == [0, 1]
+  play.tick(320)
+  expect play.game.is_over()
 }

@@ -36,6 +36,8 @@ pub fn Link.finish_ping(edit self, now: MonotonicTime) -> Bool {
   true
 }
 
+pub fn Link.is_waiting(self) -> Bool { @ping is :waiting(_) }
+
 // The slowest recent round trip, or 0 until there has been one.
 pub fn Link.round_trip(self) -> Duration { @samples.max() else 0s }
 

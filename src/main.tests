@@ -114,6 +114,15 @@ test "a snapshot that isn't wanted is skipped, and one that's too large is refus
   })
 }
 
+test "a silent player's connection is closed" with scenarios {
+  with_server(() => {
+    _ = send("a", "join solo 1\n")
+    wait(45s)
+    reply = write_bytes("a", "", 1s)
+    expect reply.bytes().ends_with("bye timeout\n") and reply.is_closed()
+  })
+}
+
 test "a player can't give commands in a lobby" with scenarios {
   with_server(() => {
     expect send("a", "join duel 2\ndo 0 rush\n") == "waiting 1 2\nbye bad-request\n"

@@ -11,6 +11,7 @@ pub table Farewell | word: Str {
   shutdown         | "shutdown"
   server_error     | "server-error"
   restore_failed   | "restore-failed"
+  timeout          | "timeout"
 }
 
 pub type Message =

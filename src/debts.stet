@@ -1,0 +1,18 @@
+// How long a player has owed each answer. Each has its own age, so a player can't hold a game up
+// by answering pings and nothing else.
+import ./search { Span }
+
+pub type Debt = pong | checksum(turn: Int) | parts(turn: Int, span: Span) | snapshot(turn: Int)
+
+pub type Debts { ages: Map<Debt, Duration> = Map() }
+
+pub fn Debts.new() -> Debts { Debts {} }
+
+// Takes all that's owed now. Debts age by ticks and not by the clock, so that players aren't blamed
+// for a time when the server itself was held up.
+pub fn Debts.tick(edit self, owed: [Debt], elapsed: Duration) {
+  @ages =
+    Map.of(owed, debt => (debt, if @ages.get(debt) is some(age) { age + elapsed } else { 0s }))
+}
+
+pub fn Debts.is_overdue(self, patience: Duration) -> Bool { @ages.any((_, age) => age >= patience) }
