@@ -12,6 +12,7 @@ import ./snapshot { Snapshot }
 pub const options: listener.Options = listener.Options {
   shutdown_timeout: 4s,
   read_timeout: 60s,
+  request_read_timeout: 10m,
   files_per_connection: 0,
   limits: tasks.Limits { cpu: :per_slice(10s), memory: 6 * max_snapshot_size },
 }
@@ -55,6 +56,11 @@ fn serve(edit connection: listener.Connection, id: ClientId) {
     }
 
     parsed = request.parse(line) else return say_bye(edit connection, :bad_request)
+    if parsed is :command(_, _) and not config.has_memory_for_growth() {
+      connection.send(Message.refused.encode())
+      continue
+    }
+
     shared_state.change(Shared, (state, tx) => state.handle(edit tx, id, parsed, Clock.monotonic()))
   }
 }
