@@ -33,6 +33,14 @@ pub type Game {
   reports: Reports,
   dispute: Dispute? = none,
 }
+  // Whatever players send, nothing is sealed while a disputed turn has no strict majority.
+  claim every method {
+    if @lacks_majority() { @turns.last_sealed == old @turns.last_sealed }
+  }
+
+spec fn Game.lacks_majority(self) -> Bool {
+  @dispute is some(dispute) and every checksum: Checksum { not dispute.ballot.is_won_by(checksum) }
+}
 
 pub fn Game.new(players: Size, timing: Timing) -> Game {
   var game = Game {
@@ -144,6 +152,8 @@ fn Game.adjust_delay(edit self) {
 }
 
 fn Game.seal_turn(edit self) {
+  proved require not @lacks_majority()
+
   // Everyone is sent the very turn that was sealed.
   claim @turns.kept.last() is some(turn) and told_everyone(old @roster, @roster, :turn(turn))
 
