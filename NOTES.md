@@ -20,3 +20,26 @@
    reported.
 5. If we disagree and there's no strict majority, the game pauses.
 6. The object that's blamed for a disagreement really differs.
+
+## Other rules
+
+- Seats go in the order of joining. A name is free for a new lobby as soon as its game starts.
+- A player whose connection ends has left for good. Their accepted commands are still played.
+- Within a turn, commands are in the order of seats, and not of arrival.
+- The delay is from 2 to 50 turns. It follows the worst of each player's last five pings, which are
+  at least a second apart, so it rises at once and falls slowly.
+- The server trusts a command's SEEN, so a client that understates it gets into the next turn.
+- A turn is only judged once every player who is present has reported it. Skipping or repeating a
+  report, naming a turn that isn't sealed, or sending an unasked pong is a bad request.
+- A player who diverged and then left has no vote on later turns.
+- If several objects differ, the one with the lowest id is named. The witness is the lowest seat in
+  the majority, or the lowest of all if there's none.
+- A player who uploads a false snapshot stays in the game, and the next of the majority is asked.
+- Parts and snapshots that aren't wanted are ignored.
+- A player who reports the wrong checksum for the snapshot they were just sent is dismissed. One who
+  diverges again later is restored again, however often.
+- Each ping, report, probe and upload has the whole of `--patience`, so a player who is always nearly
+  late can slow a game down. A pause or a lobby has no time limit.
+- Commands are still accepted during a pause.
+- A connection is closed if it hasn't joined within a minute, is silent for a minute in the middle of
+  a message, takes ten minutes over one, or reads nothing of what's being sent for a minute.
