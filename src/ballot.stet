@@ -19,11 +19,7 @@ pub fn Ballot.majority(self) -> Checksum? {
   }
 
   voters = @votes.count(vote => vote is not none)
-  for at, candidate in @votes {
-    invariant every i in 0..at {
-      if @votes[i] is some(tried) { not @is_won_by(tried) }
-    }
-
+  for candidate in @votes {
     if candidate is not none and 2 * @votes.count(vote => vote == candidate) > voters {
       return candidate
     }

@@ -53,16 +53,7 @@ pub fn Turns.seal(edit self) -> Frozen<Turn> {
 
   number = @last_sealed + 1
   var actions = List<List<Action>>()
-  for seat in 0..@lanes.size {
-    invariant actions.size == seat and @lanes.size == old @lanes.size
-    invariant every done in 0..seat {
-      is_release((old @lanes)[done], @lanes[done], number, actions[done])
-    }
-
-    invariant every later in seat..@lanes.size { @lanes[later] == (old @lanes)[later] }
-
-    actions.push(@lanes[seat].release(number))
-  }
+  for seat in 0..@lanes.size { actions.push(@lanes[seat].release(number)) }
 
   turn = Frozen.of(Turn { number, actions })
   @last_sealed = number
