@@ -74,6 +74,7 @@ pub fn Turns.since(self, number: Size) -> [Frozen<Turn>] {
 pub fn Turns.forget_through(edit self, number: Size) {
   require @last_sealed - @kept.size <= number <= @last_sealed
   claim @kept.size == @last_sealed - number
+  claim identical(@lanes, old @lanes)
 
   @kept = copy @since(number)
 }
