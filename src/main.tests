@@ -83,26 +83,70 @@ test "a slow pong raises everyone's delay" with scenarios {
   })
 }
 
+// Seals turn 1 of a game in which p2's state isn't `good`, and goes on until p0 is asked for it.
+fn play_until_upload(good: Str) {
+  for i in 0..3 { _ = send("p{i}", "join trio 3\n") }
+  wait(5s)
+  for i, state in [good, good, "hp 8"] {
+    _ = send("p{i}", "pong\nsum 1 {codec.hex(sha256.sha256(state))}\n")
+  }
+
+  for round in 0..8 {
+    for i in [0, 2] {
+      _ = send("p{i}", "parts 1 0 {1 << (32 - 4 * round)} {i}{" -".repeat(15)}\n")
+    }
+  }
+
+  expect receive("p0").contains("found 1 2 0 0\nupload 1\n")
+}
+
 test "a diverged player is found out, and restored from a snapshot with any bytes" with scenarios {
   with_server(() => {
     good = "hp 9\r\nbye\n"
-    for i in 0..3 { _ = send("p{i}", "join trio 3\n") }
-    wait(5s)
-    for i, state in [good, good, "hp 8"] {
-      _ = send("p{i}", "sum 1 {codec.hex(sha256.sha256(state))}\n")
-    }
-
-    for round in 0..8 {
-      for i in [0, 2] {
-        _ = send("p{i}", "parts 1 0 {1 << (32 - 4 * round)} {i}{" -".repeat(15)}\n")
-      }
-    }
-
-    expect receive("p0").contains("found 1 2 0 0\nupload 1\n")
+    play_until_upload(good)
     _ = send("p0", "snapshot 1 10\n{good[..3]}")
     _ = send("p0", good[3..])
     expect receive("p2").contains("restore 1 10\n{good}")
     expect send("p2", "sum 1 {codec.hex(sha256.sha256(good))}\n").contains("agreed 1\n")
+  })
+}
+
+test "a donor is sent each turn in the middle of a slow upload" with scenarios {
+  with_server(() => {
+    play_until_upload("hp 9")
+    _ = send("p0", "snapshot 1 4\n")
+    for i, piece in ["h", "p", " "] {
+      wait(5s)
+      expect send("p0", piece).ends_with("turn {i + 2} 0\n")
+    }
+
+    _ = send("p0", "9")
+    expect receive("p2").contains("restore 1 4\nhp 9turn 2 0\n")
+  })
+}
+
+test "a donor who stops partway through an upload is told of their dismissal" with scenarios {
+  with_server(() => {
+    play_until_upload("hp 9")
+    _ = send("p0", "snapshot 1 4\nhp")
+    wait(40s)
+    reply = write_bytes("p0", "", 1s)
+    expect reply.bytes().ends_with("bye timeout\n") and reply.is_closed()
+  })
+}
+
+// A lobby has no patience to run out, so only the connection's own limits apply there.
+test "an upload is cut off after a silent minute, or ten minutes in all" with scenarios {
+  with_server(() => {
+    (gap, pieces) = each((65s, 0), (55s, 10))
+    _ = send("a", "join duel 2\nsnapshot 1 100\n")
+    for _ in 0..pieces {
+      wait(gap)
+      expect not write_bytes("a", "x", 100ms).is_closed()
+    }
+
+    wait(gap)
+    expect write_bytes("a", "", 100ms).is_closed()
   })
 }
 

@@ -9,13 +9,20 @@ import ./message { Farewell, Message }
 import ./request { Upload, max_line_size, max_snapshot_size }
 import ./snapshot { Snapshot }
 
+// How long a client may be silent in the middle of a message, and how long it may take in all.
+const max_silence = 60s
+const max_message_time = 10m
+
 pub const options: listener.Options = listener.Options {
   shutdown_timeout: 4s,
-  read_timeout: 60s,
-  request_read_timeout: 10m,
+  read_timeout: max_silence,
+  request_read_timeout: max_message_time,
   files_per_connection: 0,
   limits: tasks.Limits { cpu: :per_slice(10s), memory: 6 * max_snapshot_size },
 }
+
+// The client has been sent `bye`.
+data Dismissed {}
 
 // However the connection ends, even in a panic, its place is given up.
 unique type Member { id: ClientId } cleanup disconnect(id)
@@ -34,22 +41,15 @@ pub fn handle_connection(edit connection: listener.Connection) {
 
   member = Member { id }
   connection.idle_timeout = forever  // A player has nothing to say until the lobby fills.
-  serve(edit connection, member.id)
+  serve(edit connection, member.id) catch Dismissed(_) {}
 }
 
 fn serve(edit connection: listener.Connection, id: ClientId) {
   loop {
-    for mail in shared_state.change(Shared, (state, _) => state.take_mail(id)) {
-      connection.send(mail.encode())
-      if mail is :bye(_) { return }
-    }
-
+    send_mail(edit connection, id)
     connection.mark_idle()
-    line = connection.read_line_or(
-      max_line_size,
-      hub.mail_signal(id),
-      () => shared_state.read(Shared, state => state.has_mail(id)),
-    ) else continue
+    line =
+      connection.read_line_or(max_line_size, hub.mail_signal(id), () => has_mail(id)) else continue
     if request.parse_upload(line) is some(upload) {
       receive_snapshot(edit connection, id, upload)
       continue
@@ -65,22 +65,46 @@ fn serve(edit connection: listener.Connection, id: ClientId) {
   }
 }
 
+fn has_mail(id: ClientId) -> Bool { shared_state.read(Shared, state => state.has_mail(id)) }
+
+fn send_mail(edit connection: listener.Connection, id: ClientId) {
+  for mail in shared_state.change(Shared, (state, _) => state.take_mail(id)) {
+    connection.send(mail.encode())
+    if mail is :bye(_) { fail Dismissed {} }
+  }
+}
+
 // Only a snapshot that the game is waiting for is held in memory.
 fn receive_snapshot(edit connection: listener.Connection, id: ClientId, upload: Upload) {
   if not shared_state.read(Shared, state => state.wants_snapshot(id, upload.turn)) {
-    return discard(edit connection, upload.size)
+    return read_pieces(edit connection, id, upload.size, _ => {})
   }
 
-  snapshot = Snapshot.new(connection.read_exact(upload.size))
+  var bytes = List<u8>()
+  read_pieces(edit connection, id, upload.size, piece => bytes.extend(piece))
+  snapshot = Snapshot.new(bytes)
   shared_state.change(
     Shared,
     (state, tx) => state.take_snapshot(edit tx, id, upload.turn, snapshot),
   )
 }
 
-fn discard(edit connection: listener.Connection, size: Size) {
-  var left = size
-  while left > 0 { left -= connection.read_some(left).size }
+// Reads `size` bytes. That may take many turns, so it goes on sending the client's mail, as
+// `read_exact` wouldn't.
+fn read_pieces(edit connection: listener.Connection, id: ClientId, size: Size, keep: fn([u8])) {
+  began = Clock.monotonic()
+  var left = size, last_heard = began
+  while left > 0 {
+    send_mail(edit connection, id)
+    time_left = min(last_heard + max_silence, began + max_message_time) - Clock.monotonic()
+    if time_left <= 0s { fail listener.EndReason.idle }
+    if connection.wait_for_input_or(hub.mail_signal(id), time_left, () => has_mail(id)) is :input {
+      piece = connection.read_some(left)
+      keep(piece)
+      left -= piece.size
+      last_heard = Clock.monotonic()
+    }
+  }
 }
 
 fn say_bye(edit connection: listener.Connection, farewell: Farewell) {
