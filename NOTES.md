@@ -27,7 +27,8 @@
 - A player whose connection ends has left for good. Their accepted commands are still played.
 - Within a turn, commands are in the order of seats, and not of arrival.
 - The delay is from 2 to 50 turns. It follows the worst of each player's last five pings, which are
-  at least a second apart, so it rises at once and falls slowly.
+  at least a second apart, so it rises at once and falls slowly. A ping that's held up by a snapshot,
+  on its way to or from that player, doesn't count.
 - The server trusts a command's SEEN, so a client that understates it gets into the next turn.
 - A turn is only judged once every player who is present has reported it. Skipping or repeating a
   report, naming a turn that isn't sealed, or sending an unasked pong is a bad request.

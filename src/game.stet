@@ -83,6 +83,9 @@ pub fn Game.wants_snapshot(self, seat: Seat, turn: Size) -> Bool {
   @dispute is some(dispute) and dispute.ballot.turn == turn and dispute.wants_snapshot_from(seat)
 }
 
+// Call this when a player has finished sending a snapshot, whether or not it was wanted.
+pub fn Game.note_upload(edit self, seat: Seat) { @links[seat].excuse_ping() }
+
 // A snapshot that's no longer wanted is ignored, since its dispute may have ended during the
 // upload.
 pub fn Game.take_snapshot(edit self, seat: Seat, turn: Size, snapshot: Snapshot) {
@@ -116,8 +119,14 @@ fn Game.obey(edit self, seat: Seat, request: Request, now: MonotonicTime) {
     :command(seen, text) => @book_command(seat, seen, text)
     :sum(turn, checksum) => @record_checksum(seat, turn, checksum)
     :parts(turn, span, parts) => @record_parts(seat, turn, span, parts)
-    :pong => if not @links[seat].finish_ping(now) { fail OutOfOrder {} }
+    :pong => @record_pong(seat, now)
   }
+}
+
+fn Game.record_pong(edit self, seat: Seat, now: MonotonicTime) {
+  is_being_restored = @reports.expected_from(seat) is not none
+  if is_being_restored { @links[seat].excuse_ping() }
+  if not @links[seat].finish_ping(now) { fail OutOfOrder {} }
 }
 
 fn Game.dismiss_overdue(edit self) {
@@ -173,6 +182,7 @@ fn Game.record_checksum(edit self, seat: Seat, turn: Size, checksum: Checksum) {
     // A report of a later turn was on its way before the player got the snapshot.
     if @reports.next_turn(seat) < turn <= @turns.last_sealed { return }
     if checksum != expected { return @dismiss(seat, :restore_failed) }
+    @links[seat].excuse_ping()  // It may be behind the snapshot and the turns since.
   }
 
   if turn != @reports.next_turn(seat) or turn > @turns.last_sealed { fail OutOfOrder {} }

@@ -321,6 +321,21 @@ test "a player whose state is still wrong after a restore is dismissed" {
   expect play.heard(0) == "gone 2\nagreed 1\n"
 }
 
+test "a slow restore doesn't raise the delay, but a slow pong after it does" {
+  var play = Play.after_searches("red red blue")
+  play.upload(0, "red")
+  play.tick(20)
+  for line in each(["pong", "sum"], ["sum", "pong"]) {
+    if line == "sum" { play.report(2, 1, "red") } else { play.say(2, "pong") }
+  }
+
+  play.tick(4)
+  expect not play.heard(1).contains("delay")
+  play.say(2, "pong")
+  play.tick()
+  expect play.heard(1) == "delay 5\nturn 26 0\n"
+}
+
 // Lets time pass. Everyone answers their pings, and the `reporters` report each turn.
 fn Play.run(edit self, ticks: Int, reporters: [Seat]) {
   for _ in 0..ticks {

@@ -67,9 +67,13 @@ pub fn Hub.wants_snapshot(self, id: ClientId, turn: Size) -> Bool {
   @clients.at(id).place is :seated(room, seat) and @rooms.at(room).game.wants_snapshot(seat, turn)
 }
 
-pub fn Hub.take_snapshot(edit self, edit tx: Tx, id: ClientId, turn: Size, snapshot: Snapshot) {
+// `snapshot` is none if it wasn't wanted, and was skipped.
+pub fn Hub.finish_upload(edit self, edit tx: Tx, id: ClientId, turn: Size, snapshot: Snapshot?) {
   :seated(room, seat) = @clients.at(id).place else return
-  @change_game(edit tx, room, (edit game) => game.take_snapshot(seat, turn, snapshot))
+  @change_game(edit tx, room, (edit game) => {
+    game.note_upload(seat)
+    if snapshot is some(kept) { game.take_snapshot(seat, turn, kept) }
+  })
 }
 
 pub fn Hub.room_ids(self) -> List<RoomId> { @rooms.keys() }

@@ -8,7 +8,12 @@ const max_samples = 5
 pub const min_delay = 2
 const max_delay = 50
 
-type Ping = unsent | waiting(sent: MonotonicTime) | answered(sent: MonotonicTime)
+// An `excused` ping still has to be answered, but it isn't timed.
+type Ping =
+  | unsent
+  | waiting(sent: MonotonicTime)
+  | excused(sent: MonotonicTime)
+  | answered(sent: MonotonicTime)
 
 // Only one ping is out at a time, so a pong needn't say which one it answers.
 pub type Link { ping: Ping = :unsent, samples: List<Duration> = [] }
@@ -19,7 +24,7 @@ pub fn Link.new() -> Link { Link {} }
 pub fn Link.start_ping(edit self, now: MonotonicTime) -> Bool {
   is_due = match @ping {
     :unsent => true
-    :waiting(_) => false
+    :waiting(_) | :excused(_) => false
     :answered(sent) => now - sent >= ping_interval
   }
 
@@ -29,14 +34,25 @@ pub fn Link.start_ping(edit self, now: MonotonicTime) -> Bool {
 
 // Returns false if no ping was waiting for this pong.
 pub fn Link.finish_ping(edit self, now: MonotonicTime) -> Bool {
-  :waiting(sent) = @ping else return false
-  @ping = :answered(sent)
-  @samples.push(now - sent)
-  if @samples.size > max_samples { @samples.remove_range(0, 1) }
+  match @ping {
+    :unsent | :answered(_) => return false
+    :excused(sent) => @ping = :answered(sent)
+    :waiting(sent) => {
+      @ping = :answered(sent)
+      @samples.push(now - sent)
+      if @samples.size > max_samples { @samples.remove_range(0, 1) }
+    }
+  }
+
   true
 }
 
-pub fn Link.is_waiting(self) -> Bool { @ping is :waiting(_) }
+// A ping that shared the connection with a snapshot would time the snapshot, and not the link.
+pub fn Link.excuse_ping(edit self) {
+  if @ping is :waiting(sent) { @ping = :excused(sent) }
+}
+
+pub fn Link.is_waiting(self) -> Bool { @ping is :waiting(_) | :excused(_) }
 
 // The slowest recent round trip, or 0 until there has been one.
 pub fn Link.round_trip(self) -> Duration { @samples.max() else 0s }

@@ -125,6 +125,19 @@ test "a donor is sent each turn in the middle of a slow upload" with scenarios {
   })
 }
 
+test "a slow upload doesn't raise the delay, even if it's no longer wanted" with scenarios {
+  with_server(() => {
+    play_until_upload("hp 9")
+    if each(false, true) { close("p2") }
+    _ = send("p0", "snapshot 1 4\nhp")
+    wait(15s)
+    expect send("p0", " 9pong\n").contains("ping\n")
+    wait(5s)
+    heard = receive("p1")
+    expect heard.ends_with("turn 5 0\n") and not heard.contains("delay")
+  })
+}
+
 test "a donor who stops partway through an upload is told of their dismissal" with scenarios {
   with_server(() => {
     play_until_upload("hp 9")

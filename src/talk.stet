@@ -76,16 +76,13 @@ fn send_mail(edit connection: listener.Connection, id: ClientId) {
 
 // Only a snapshot that the game is waiting for is held in memory.
 fn receive_snapshot(edit connection: listener.Connection, id: ClientId, upload: Upload) {
-  if not shared_state.read(Shared, state => state.wants_snapshot(id, upload.turn)) {
-    return read_pieces(edit connection, id, upload.size, _ => {})
-  }
-
+  is_wanted = shared_state.read(Shared, state => state.wants_snapshot(id, upload.turn))
   var bytes = List<u8>()
-  read_pieces(edit connection, id, upload.size, piece => bytes.extend(piece))
-  snapshot = Snapshot.new(bytes)
+  read_pieces(edit connection, id, upload.size, piece => if is_wanted { bytes.extend(piece) })
+  snapshot: Snapshot? = if is_wanted { Snapshot.new(bytes) } else { none }
   shared_state.change(
     Shared,
-    (state, tx) => state.take_snapshot(edit tx, id, upload.turn, snapshot),
+    (state, tx) => state.finish_upload(edit tx, id, upload.turn, snapshot),
   )
 }
 
