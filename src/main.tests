@@ -61,6 +61,16 @@ test "players who send at once all get the same turn, with each command once" wi
   })
 }
 
+test "a command comes back exactly as it was sent" with scenarios {
+  with_server(() => {
+    text = each("  Say  Héllo ", " ", "left 0", "\\n \{}", "é".repeat(512))
+    _ = send("a", "join solo 1\n")
+    expect send("a", "do 0 {text}\n") == "queued 2\n"
+    wait(10s)
+    expect receive("a").ends_with("turn 2 1\ndo 0 {text}\n")
+  })
+}
+
 test "a game goes on without a player whose connection drops" with scenarios {
   with_server(() => {
     _ = send("a", "join duel 2\n")

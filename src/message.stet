@@ -1,4 +1,5 @@
 // What the server sends, and how it's written.
+import ./lane { Action }
 import ./search { Span }
 import ./snapshot { Restoration }
 import ./turns { Seat, Turn }
@@ -34,6 +35,19 @@ pub type Message =
   | bye(Farewell)
 
 pub fn Message.encode(self) -> List<u8> {
+  claim if self is :turn(turn) { result == turn_lines(turn.value) }
+  claim if self is :queued(turn) { result == "queued {turn}\n" }
+  claim if self is :delay(turns) { result == "delay {turns}\n" }
+  claim if self is :agreed(turn) { result == "agreed {turn}\n" }
+  claim if self is :found(turn, suspect, witness, object) {
+    result == "found {turn} {suspect} {witness} {object}\n"
+  }
+
+  claim if self is :restore(restoration) {
+    bytes = restoration.snapshot.bytes.value
+    result == "restore {restoration.ballot.turn} {bytes.size}\n".bytes + bytes
+  }
+
   match self {
     :waiting(joined, players) => line("waiting {joined} {players}")
     :start(seat, players, turn_length) => line("start {seat} {players} {turn_length.ms()}")
@@ -58,7 +72,22 @@ pub fn Message.encode(self) -> List<u8> {
   }
 }
 
+// A heading, and then each seat's actions in order, with every command's text as it was.
+pub spec fn turn_lines(turn: Turn) -> [u8] {
+  "turn {turn.number} {turn.actions.sum(actions => actions.size)}\n".bytes
+    + range_list(0, turn.actions.size).flat_map(seat => action_lines(seat, turn.actions[seat]))
+}
+
+spec fn action_lines(seat: Int, actions: [Action]) -> [u8] {
+  actions.flat_map(action => match action {
+    :command(text) => "do {seat} {text.value}\n".bytes
+    :leave => "left {seat}\n".bytes
+  })
+}
+
 fn encode_turn(turn: Turn) -> List<u8> {
+  claim result == turn_lines(turn)
+
   var text = "turn {turn.number} {turn.actions.sum(actions => actions.size)}\n"
   for seat, actions in turn.actions {
     for action in actions {

@@ -27,6 +27,17 @@ pub type Request =
   | parts(turn: Size, span: Span, parts: Parts)
 
 pub fn parse(line: [u8]) -> Request? {
+  // A command is all of the line after SEEN, and can't pass for more than one line when it's sent
+  // on.
+  claim if result is some(:command(seen, text)) {
+    (digits, rest) = line[3..].cut(' ')
+    line.starts_with("do ") and digits.parse_digits(10) == seen and rest == text.value.bytes
+  }
+
+  claim if result is some(:command(_, text)) {
+    every byte in text.value.bytes { byte >= ' ' }
+  }
+
   text = try printable(line)
   if text.strip_prefix("do ") is some(arguments) { return parse_command(arguments) }
   words = text.words().list()
