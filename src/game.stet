@@ -1,13 +1,11 @@
 // One game in progress. It takes requests and ticks of the clock, and leaves mail for its players.
 import ./ballot { Checksum }
 import ./debts { Debt, Debts }
-import ./dispute { Dispute }
 import ./latency { Link }
 import ./message { Farewell, Message }
-import ./reports { Reports }
+import ./referee { Referee }
 import ./request { Request }
 import ./roster { Roster, told_everyone }
-import ./search { Parts, Span }
 import ./snapshot { Restoration, Snapshot }
 import ./turns { Seat, Turns }
 
@@ -30,8 +28,7 @@ pub type Game {
   links: List<Link>,
   debts: List<Debts>,
   delay: Int = latency.min_delay,
-  reports: Reports,
-  dispute: Dispute? = none,
+  referee: Referee,
 }
   // Whatever players send, nothing is sealed while a disputed turn has no strict majority.
   claim every method {
@@ -39,7 +36,8 @@ pub type Game {
   }
 
 spec fn Game.lacks_majority(self) -> Bool {
-  @dispute is some(dispute) and every checksum: Checksum { not dispute.ballot.is_won_by(checksum) }
+  @referee.dispute is some(dispute)
+    and every checksum: Checksum { not dispute.ballot.is_won_by(checksum) }
 }
 
 pub fn Game.new(players: Size, timing: Timing) -> Game {
@@ -49,7 +47,7 @@ pub fn Game.new(players: Size, timing: Timing) -> Game {
     turns: Turns.new(players),
     links: List.filled(players, Link.new()),
     debts: List.filled(players, Debts.new()),
-    reports: Reports.new(players),
+    referee: Referee.new(players),
   }
 
   for seat in 0..players { game.roster.tell(seat, :start(seat, players, timing.turn)) }
@@ -64,13 +62,13 @@ pub fn Game.take_mail(edit self, seat: Seat) -> List<Message> { @roster.take_mai
 // Call this once for each turn's length of time.
 pub fn Game.tick(edit self, now: MonotonicTime) {
   claim @turns.last_sealed <= old @turns.last_sealed + 1
-  claim if @is_paused() { @turns.last_sealed == old @turns.last_sealed }
+  claim if @referee.pauses_game() { @turns.last_sealed == old @turns.last_sealed }
 
   @dismiss_overdue()  // This comes before the pings, so that a new one isn't taken for the last.
   @send_pings(now)
   @adjust_delay()
-  has_room = @turns.last_sealed - @reports.last_agreed < max_unagreed_turns
-  if has_room and not @is_paused() { @seal_turn() }
+  has_room = @turns.last_sealed - @referee.reports.last_agreed < max_unagreed_turns
+  if has_room and not @referee.pauses_game() { @seal_turn() }
 }
 
 pub fn Game.handle(edit self, seat: Seat, request: Request, now: MonotonicTime) {
@@ -80,20 +78,16 @@ pub fn Game.handle(edit self, seat: Seat, request: Request, now: MonotonicTime) 
 }
 
 pub fn Game.wants_snapshot(self, seat: Seat, turn: Size) -> Bool {
-  @dispute is some(dispute) and dispute.ballot.turn == turn and dispute.wants_snapshot_from(seat)
+  @referee.wants_snapshot(seat, turn)
 }
 
 // Call this when a player has finished sending a snapshot, whether or not it was wanted.
 pub fn Game.note_upload(edit self, seat: Seat) { @links[seat].excuse_ping() }
 
-// A snapshot that's no longer wanted is ignored, since its dispute may have ended during the
-// upload.
 pub fn Game.take_snapshot(edit self, seat: Seat, turn: Size, snapshot: Snapshot) {
-  if not @wants_snapshot(seat, turn) { return }
-  edit dispute = @dispute else panic("a snapshot is only wanted in a dispute")
-  restorations = dispute.take_snapshot(seat, snapshot, edit @roster)
-  if not restorations.is_empty() { @dispute = none }
-  for restoration in restorations { @restore(restoration) }
+  for restoration in @referee.take_snapshot(seat, turn, snapshot, edit @roster) {
+    send_restoration(restoration, @turns, edit @roster)
+  }
 }
 
 // Takes a player out of the game. The commands that were accepted from them are still played.
@@ -103,11 +97,9 @@ pub fn Game.leave(edit self, seat: Seat) {
   @roster.remove(seat)
   @roster.tell_everyone(:gone(seat))
   _ = @turns.book(seat, @turns.last_sealed + 1, :leave)
-  if edit @dispute is some(dispute) { dispute.drop_player(seat, edit @roster) }
-  @compare_checksums()
+  @referee.drop_player(seat, edit @roster)
+  @turns.forget_through(@referee.reports.last_agreed)
 }
-
-fn Game.is_paused(self) -> Bool { @dispute is some(dispute) and dispute.pauses_game() }
 
 fn Game.dismiss(edit self, seat: Seat, farewell: Farewell) {
   @roster.tell(seat, :bye(farewell))
@@ -118,13 +110,13 @@ fn Game.obey(edit self, seat: Seat, request: Request, now: MonotonicTime) {
   match request {
     :command(seen, text) => @book_command(seat, seen, text)
     :sum(turn, checksum) => @record_checksum(seat, turn, checksum)
-    :parts(turn, span, parts) => @record_parts(seat, turn, span, parts)
+    :parts(turn, span, parts) => @referee.take_parts(seat, turn, span, parts, edit @roster)
     :pong => @record_pong(seat, now)
   }
 }
 
 fn Game.record_pong(edit self, seat: Seat, now: MonotonicTime) {
-  is_being_restored = @reports.expected_from(seat) is not none
+  is_being_restored = @referee.reports.expected_from(seat) is not none
   if is_being_restored { @links[seat].excuse_ping() }
   if not @links[seat].finish_ping(now) { fail OutOfOrder {} }
 }
@@ -137,9 +129,9 @@ fn Game.dismiss_overdue(edit self) {
 }
 
 fn Game.owed_by(self, seat: Seat) -> List<Debt> {
-  var owed: List<Debt> = @dispute?.owed_by(seat) else []
+  var owed: List<Debt> = @referee.dispute?.owed_by(seat) else []
   if @links[seat].is_waiting() { owed.push(:pong) }
-  unreported = @reports.next_turn(seat)
+  unreported = @referee.reports.next_turn(seat)
   if unreported <= @turns.last_sealed { owed.push(:checksum(unreported)) }
   owed
 }
@@ -178,44 +170,19 @@ fn Game.book_command(edit self, seat: Seat, seen: Size, text: Frozen<Text>) {
 }
 
 fn Game.record_checksum(edit self, seat: Seat, turn: Size, checksum: Checksum) {
-  if @reports.expected_from(seat) is some(expected) {
+  if @referee.reports.expected_from(seat) is some(expected) {
     // A report of a later turn was on its way before the player got the snapshot.
-    if @reports.next_turn(seat) < turn <= @turns.last_sealed { return }
+    if @referee.reports.next_turn(seat) < turn <= @turns.last_sealed { return }
     if checksum != expected { return @dismiss(seat, :restore_failed) }
     @links[seat].excuse_ping()  // It may be behind the snapshot and the turns since.
   }
 
-  if turn != @reports.next_turn(seat) or turn > @turns.last_sealed { fail OutOfOrder {} }
-  @reports.add(seat, checksum)
-  @compare_checksums()
+  if turn != @referee.reports.next_turn(seat) or turn > @turns.last_sealed { fail OutOfOrder {} }
+  @referee.take_checksum(seat, checksum, edit @roster)
+  @turns.forget_through(@referee.reports.last_agreed)
 }
 
-// Agrees on as many turns as it can, in order, and opens a dispute at the first that differs.
-fn Game.compare_checksums(edit self) {
-  present = @roster.present()
-  while @reports.ballot(present) is some(ballot) {
-    checksum = ballot.consensus(present) else {
-      if @dispute is none { @dispute = Dispute.open(ballot, edit @roster) }
-      return
-    }
-
-    @dispute = none
-    @reports.agree(checksum)
-    @turns.forget_through(ballot.turn)
-    @roster.tell_everyone(:agreed(ballot.turn))
-  }
-}
-
-// An answer that's no longer needed is ignored, since its dispute may have ended while it was sent.
-fn Game.record_parts(edit self, seat: Seat, turn: Size, span: Span, parts: Parts) {
-  if edit @dispute is some(dispute) and dispute.ballot.turn == turn {
-    dispute.take_parts(seat, span, parts, edit @roster)
-  }
-}
-
-fn Game.restore(edit self, restoration: Restoration) {
-  seat = restoration.seat
-  @roster.tell(seat, :restore(restoration))
-  for turn in @turns.since(restoration.ballot.turn) { @roster.tell(seat, :turn(turn)) }
-  @reports.restart(seat, restoration.snapshot.checksum)
+fn send_restoration(restoration: Restoration, turns: Turns, edit roster: Roster) {
+  roster.tell(restoration.seat, :restore(restoration))
+  for turn in turns.since(restoration.ballot.turn) { roster.tell(restoration.seat, :turn(turn)) }
 }

@@ -171,7 +171,7 @@ test "leaving doesn't break a tie, but the game goes on once those who remain ag
   play.say(0, "do 0 patrol")
   play.game.leave(3)
   play.tick(10)
-  expect play.game.is_paused()
+  expect play.game.referee.pauses_game()
   play.discard_mail()
 
   play.game.leave(2)
@@ -185,7 +185,7 @@ test "a player who diverged and left has no vote on later turns" {
   for seat, state in ["red", "red", "green", "blue"] { play.report(seat, 2, state) }
   play.game.leave(3)
   expect play.heard(0).contains("agreed 1\ndiverged 2\n")
-  expect not play.game.is_paused()
+  expect not play.game.referee.pauses_game()
 }
 
 // Answers one round of probes about turn 1. The world's one object is 0, and its state is `state`.
@@ -342,7 +342,7 @@ fn Play.run(edit self, ticks: Int, reporters: [Seat]) {
     @tick()
     for seat in @game.roster.present() {
       if @game.links[seat].is_waiting() { @say(seat, "pong") }
-      turn = @game.reports.next_turn(seat)
+      turn = @game.referee.reports.next_turn(seat)
       if reporters.has(seat) and turn <= @game.turns.last_sealed { @report(seat, turn, "red") }
     }
   }

@@ -76,5 +76,5 @@ pub fn Turns.forget_through(edit self, number: Size) {
   claim @kept.size == @last_sealed - number
   claim identical(@lanes, old @lanes)
 
-  @kept = copy @since(number)
+  @kept.remove_range(0, @kept.size - (@last_sealed - number))
 }
