@@ -30,6 +30,14 @@ pub type Game {
   delay: Int = latency.min_delay,
   referee: Referee,
 }
+  // A dispute opens as soon as the reports differ, and lasts for as long as they do.
+  claim @referee.is_up_to_date(@roster.is_present)
+
+  // Players who disagree without a majority are never sent on, whatever is recorded of it.
+  claim every method {
+    if @referee.is_deadlocked(@roster.is_present) { @turns.last_sealed == old @turns.last_sealed }
+  }
+
   // Whatever players send, nothing is sealed while a disputed turn has no strict majority.
   claim every method {
     if @lacks_majority() { @turns.last_sealed == old @turns.last_sealed }
@@ -107,6 +115,8 @@ fn Game.dismiss(edit self, seat: Seat, farewell: Farewell) {
 }
 
 fn Game.obey(edit self, seat: Seat, request: Request, now: MonotonicTime) {
+  proved require @roster.is_present.get(seat) == true
+
   match request {
     :command(seen, text) => @book_command(seat, seen, text)
     :sum(turn, checksum) => @record_checksum(seat, turn, checksum)
@@ -170,6 +180,8 @@ fn Game.book_command(edit self, seat: Seat, seen: Size, text: Frozen<Text>) {
 }
 
 fn Game.record_checksum(edit self, seat: Seat, turn: Size, checksum: Checksum) {
+  proved require @roster.is_present.get(seat) == true
+
   if @referee.reports.expected_from(seat) is some(expected) {
     // A report of a later turn was on its way before the player got the snapshot.
     if @referee.reports.next_turn(seat) < turn <= @turns.last_sealed { return }

@@ -9,12 +9,55 @@ import ./turns { Seat }
 
 pub type Referee { pub readonly reports: Reports, pub readonly dispute: Dispute? = none }
 
+// There's a dispute exactly when all who are present have reported the oldest turn that isn't
+// agreed. It's about what they reported, and they differ, or else that turn would be agreed.
+pub spec fn Referee.is_up_to_date(self, is_present: [Bool]) -> Bool {
+  @can_catch_up(is_present) and match @dispute {
+    some(_) => @has_difference(is_present)
+    none => not @has_all_votes(is_present) or not is_present.has(true)
+  }
+}
+
+// What's still true just after a report or a departure.
+pub spec fn Referee.can_catch_up(self, is_present: [Bool]) -> Bool {
+  @reports.seats() == is_present.size
+    and if @dispute is some(dispute) {
+      is_present.has(true) and @has_all_votes(is_present) and @reports.is_counted_in(dispute.ballot)
+    }
+}
+
+// The players disagree, and no checksum has more than half of the reports. This looks only at what
+// was reported, and not at whether a dispute is recorded.
+pub spec fn Referee.is_deadlocked(self, is_present: [Bool]) -> Bool {
+  votes = @reports.first_votes()
+  @has_all_votes(is_present) and @has_difference(is_present) and every checksum: Checksum {
+    2 * votes.count_of(checksum) <= votes.count(vote => vote is not none)
+  }
+}
+
+spec fn Referee.has_all_votes(self, is_present: [Bool]) -> Bool {
+  every seat in 0..is_present.size {
+    if is_present[seat] { @reports.first_vote(seat) is not none }
+  }
+}
+
+spec fn Referee.has_difference(self, is_present: [Bool]) -> Bool {
+  any a in 0..is_present.size {
+    any b in 0..is_present.size {
+      is_present[a] and is_present[b] and @reports.first_vote(a) != @reports.first_vote(b)
+    }
+  }
+}
+
 pub fn Referee.new(players: Size) -> Referee { Referee { reports: Reports.new(players) } }
 
 pub fn Referee.pauses_game(self) -> Bool { @dispute is some(dispute) and dispute.pauses_game() }
 
 // Takes a player's checksum for the next turn that they have to report.
 pub fn Referee.take_checksum(edit self, seat: Seat, checksum: Checksum, edit roster: Roster) {
+  proved require @is_up_to_date(roster.is_present) and roster.is_present.get(seat) == true
+  claim @is_up_to_date(roster.is_present) and roster.is_present == old roster.is_present
+
   @reports.add(seat, checksum)
   @compare_checksums(edit roster)
 }
@@ -28,6 +71,9 @@ pub fn Referee.take_parts(
   parts: Parts,
   edit roster: Roster,
 ) {
+  proved require @is_up_to_date(roster.is_present)
+  claim @is_up_to_date(roster.is_present) and roster.is_present == old roster.is_present
+
   if edit @dispute is some(dispute) and dispute.ballot.turn == turn {
     dispute.take_parts(seat, span, parts, edit roster)
   }
@@ -46,6 +92,9 @@ pub fn Referee.take_snapshot(
   snapshot: Snapshot,
   edit roster: Roster,
 ) -> List<Restoration> {
+  proved require @is_up_to_date(roster.is_present)
+  claim @is_up_to_date(roster.is_present) and roster.is_present == old roster.is_present
+
   if not @wants_snapshot(seat, turn) { return [] }
   edit dispute = @dispute else panic("a snapshot is only wanted in a dispute")
   restorations = dispute.take_snapshot(seat, snapshot, edit roster)
@@ -56,12 +105,18 @@ pub fn Referee.take_snapshot(
 
 // Carries on without a player who is no longer in the roster.
 pub fn Referee.drop_player(edit self, seat: Seat, edit roster: Roster) {
+  proved require @can_catch_up(roster.is_present)
+  claim @is_up_to_date(roster.is_present) and roster.is_present == old roster.is_present
+
   if edit @dispute is some(dispute) { dispute.drop_player(seat, edit roster) }
   @compare_checksums(edit roster)
 }
 
 // Agrees on as many turns as it can, in order, and opens a dispute at the first that differs.
 fn Referee.compare_checksums(edit self, edit roster: Roster) {
+  proved require @can_catch_up(roster.is_present)
+  claim @is_up_to_date(roster.is_present) and roster.is_present == old roster.is_present
+
   present = roster.present()
   while @reports.ballot(present) is some(ballot) {
     checksum = ballot.consensus(present) else {

@@ -12,6 +12,27 @@ pub fn Reports.new(players: Size) -> Reports {
   Reports { pending: List.filled(players, List<Checksum>()) }
 }
 
+pub spec fn Reports.seats(self) -> Int { @pending.size }
+
+// What a player reported for a turn that isn't agreed yet.
+pub spec fn Reports.vote(self, seat: Int, turn: Int) -> Checksum? {
+  (try @pending.get(seat)).get(turn - @last_agreed - 1)
+}
+
+// A player's vote on the oldest turn that isn't agreed.
+pub spec fn Reports.first_vote(self, seat: Int) -> Checksum? { @vote(seat, @last_agreed + 1) }
+
+pub spec fn Reports.first_votes(self) -> [Checksum?] {
+  claim result.size == @seats() and every seat in 0..@seats() { result[seat] == @first_vote(seat) }
+
+  @pending.map(checksums => checksums.first())
+}
+
+// `ballot` has exactly what was reported for the oldest turn that isn't agreed.
+pub spec fn Reports.is_counted_in(self, ballot: Ballot) -> Bool {
+  ballot.turn == @last_agreed + 1 and ballot.votes == @first_votes()
+}
+
 // The turn that a player has to report next.
 pub fn Reports.next_turn(self, seat: Seat) -> Int { @last_agreed + @pending[seat].size + 1 }
 
@@ -30,6 +51,10 @@ pub fn Reports.expected_from(self, seat: Seat) -> Checksum? { @restored.get(seat
 
 // The votes on the oldest turn that isn't agreed, once all who are present have reported it.
 pub fn Reports.ballot(self, present: [Seat]) -> Ballot? {
+  claim if result is some(ballot) { @is_counted_in(ballot) }
+  claim (result is none)
+    == (present.is_empty() or any seat in present { @first_vote(seat) is none })
+
   // Quick players can't outvote one whose report is still on its way.
   claim if result is some(ballot) {
     every seat in present { ballot.votes[seat] is not none }

@@ -10,6 +10,11 @@ pub fn Roster.new(players: Size) -> Roster {
 }
 
 pub fn Roster.present(self) -> List<Seat> {
+  claim every seat in result { @is_present.get(seat) == true }
+  claim every seat in 0..@is_present.size {
+    if @is_present[seat] { result.has(seat) }
+  }
+
   var seats = List<Seat>()
   for seat, is_present in @is_present {
     if is_present { seats.push(seat) }

@@ -18,17 +18,22 @@ pub type Restoration {
   pub readonly ballot: Ballot,
 }
   claim @ballot.is_won_by(@snapshot.checksum)
-
-  // The player's own state is different, and fewer players have it.
-  claim @ballot.votes.get(@seat) is some(some(own))
-    and own != @snapshot.checksum
-    and @ballot.votes.count_of(own) < @ballot.votes.count_of(@snapshot.checksum)
+  claim @ballot.votes.get(@seat) is some(some(own)) and own != @snapshot.checksum
 
 pub fn Snapshot.restoration_for(self, seat: Seat, ballot: Ballot) -> Restoration? {
   own = try ballot.votes[seat]
   if own == @checksum or ballot.majority() != @checksum { return none }
-  proof votes_are_apart(ballot.votes, own, @checksum)
   Restoration { seat, snapshot: self, ballot }
+}
+
+// Fewer players have the state that's overwritten than the one that replaces it.
+pub proof fn overwrites_a_minority(restoration: Restoration) {
+  votes = restoration.ballot.votes
+  claim votes.count_of(votes[restoration.seat]) < votes.count_of(restoration.snapshot.checksum)
+
+  if votes[restoration.seat] is some(own) {
+    votes_are_apart(votes, own, restoration.snapshot.checksum)
+  }
 }
 
 proof fn votes_are_apart(votes: [Checksum?], a: Checksum, b: Checksum) {
