@@ -1,9 +1,10 @@
 // One game in progress. It takes requests and ticks of the clock, and leaves mail for its players.
-import ./ballot { Checksum }
+import ./ballot { Ballot, Checksum }
 import ./debts { Debt, Debts }
 import ./latency { Link }
 import ./message { Farewell, Message }
 import ./referee { Referee }
+import ./reports { Reports }
 import ./request { Request }
 import ./roster { Roster, told_everyone }
 import ./snapshot { Restoration, Snapshot }
@@ -43,6 +44,28 @@ pub type Game {
     if @lacks_majority() { @turns.last_sealed == old @turns.last_sealed }
   }
 
+  // Only `handle` adds a vote.
+  claim every pub method except [handle] { Reports.add never called }
+
+  // `agreed` is only said of a turn for which all who are present reported one checksum.
+  claim every pub method {
+    before Roster.tell_everyone(roster, message) {
+      if message is :agreed(turn) {
+        last Reports.ballot returned some(ballot)
+          and ballot.turn == turn
+          and is_unanimous(ballot, roster.is_present)
+      }
+    }
+  }
+
+spec fn is_unanimous(ballot: Ballot, is_present: [Bool]) -> Bool {
+  ballot.votes.size == is_present.size and any checksum: Checksum {
+    every seat in 0..is_present.size {
+      if is_present[seat] { ballot.votes[seat] == checksum }
+    }
+  }
+}
+
 spec fn Game.lacks_majority(self) -> Bool {
   @referee.dispute is some(dispute)
     and every checksum: Checksum { not dispute.ballot.is_won_by(checksum) }
@@ -81,6 +104,14 @@ pub fn Game.tick(edit self, now: MonotonicTime) {
 
 pub fn Game.handle(edit self, seat: Seat, request: Request, now: MonotonicTime) {
   require @roster.is_present.get(seat) == true
+
+  // A vote is the checksum that this player sent, and counts for the turn that they named.
+  claim before Reports.add(reports, voter, checksum) {
+    voter == seat
+      and request is :sum(turn, sent)
+      and sent == checksum
+      and turn == reports.next_turn(seat)
+  }
 
   @obey(seat, request, now) catch OutOfOrder(_) { @dismiss(seat, :bad_request) }
 }

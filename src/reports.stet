@@ -37,12 +37,27 @@ pub spec fn Reports.is_counted_in(self, ballot: Ballot) -> Bool {
 pub fn Reports.next_turn(self, seat: Seat) -> Int { @last_agreed + @pending[seat].size + 1 }
 
 pub fn Reports.add(edit self, seat: Seat, checksum: Checksum) {
+  claim @vote(seat, (old self).next_turn(seat)) == checksum and @last_agreed == old @last_agreed
+  claim every other: Seat {
+    every turn: Int {
+      @vote(other, turn) == (old self).vote(other, turn)
+        or (other == seat and turn == (old self).next_turn(seat))
+    }
+  }
+
   @restored.swap_remove(seat)
   @pending[seat].push(checksum)
 }
 
 // Drops the reports of a player who has been sent a snapshot, and has to make them again.
 pub fn Reports.restart(edit self, seat: Seat, restored: Checksum) {
+  claim @last_agreed == old @last_agreed
+  claim every other: Seat {
+    every turn: Int {
+      @vote(other, turn) == if other == seat { none } else { (old self).vote(other, turn) }
+    }
+  }
+
   @pending[seat].clear()
   @restored[seat] = restored
 }
@@ -67,6 +82,14 @@ pub fn Reports.ballot(self, present: [Seat]) -> Ballot? {
 // Moves on to the next turn. Any other checksum is from a player who diverged and then left, and
 // their later reports are dropped so that they can't spoil a later majority.
 pub fn Reports.agree(edit self, agreed: Checksum) {
+  claim @last_agreed == old @last_agreed + 1
+  claim every seat: Seat {
+    every turn: Int {
+      is_kept = turn > @last_agreed and (old self).first_vote(seat) == agreed
+      @vote(seat, turn) == if is_kept { (old self).vote(seat, turn) } else { none }
+    }
+  }
+
   @last_agreed += 1
   for edit checksums in @pending {
     if checksums.first() == agreed { checksums.remove_range(0, 1) } else { checksums.clear() }

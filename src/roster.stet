@@ -27,6 +27,7 @@ pub fn Roster.remove(edit self, seat: Seat) { @is_present[seat] = false }
 
 pub fn Roster.tell(edit self, seat: Seat, message: Message) {
   proved require if message is :restore(restoration) { restoration.seat == seat }
+  proved require message is not :agreed(_)
 
   @mail[seat].push(message)
 }
