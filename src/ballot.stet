@@ -37,3 +37,10 @@ pub fn Ballot.consensus(self, seats: [Seat]) -> Checksum? {
   first = try @votes[try seats.first()]
   if seats.all(seat => @votes[seat] == first) { first } else { none }
 }
+
+pub proof fn votes_are_apart(votes: [Checksum?], a: Checksum, b: Checksum) {
+  require a != b
+  claim votes.count_of(a) + votes.count_of(b) <= votes.count(vote => vote is not none)
+
+  if votes.size > 0 { votes_are_apart(votes[..votes.size - 1], a, b) }
+}

@@ -2,7 +2,7 @@
 // fault. Then one of the majority is asked for a snapshot to restore them from.
 import ./ballot { Ballot, Checksum }
 import ./debts { Debt }
-import ./roster { Roster }
+import ./roster { Roster, is_by_seat }
 import ./search { Parts, Search, Span }
 import ./snapshot { Restoration, Snapshot }
 import ./turns { Seat }
@@ -11,7 +11,7 @@ pub type Dispute {
   pub readonly ballot: Ballot,
   searches: List<Search> = [],
   donors: List<Seat>,  // Those of the majority who may yet upload, in the order they'll be asked.
-  uploader: Seat? = none,  // The donor who has been asked.
+  pub readonly uploader: Seat? = none,  // The donor who has been asked.
 }
 
 pub fn Dispute.open(ballot: Ballot, edit roster: Roster) -> Dispute {
@@ -69,6 +69,13 @@ pub fn Dispute.take_snapshot(
   snapshot: Snapshot,
   edit roster: Roster,
 ) -> List<Restoration> {
+  claim every restoration in result { restoration.ballot == old @ballot }
+  claim is_by_seat(result)
+  claim if not result.is_empty() { identical(roster, old roster) }
+  claim if @ballot.is_won_by(snapshot.checksum) {
+    restores_the_odd(result, @ballot, snapshot, roster.is_present)
+  }
+
   restorations = roster.present().filter_map(odd => snapshot.restoration_for(odd, @ballot))
   if restorations.is_empty() {
     @drop_donor(seat, edit roster)
@@ -76,6 +83,25 @@ pub fn Dispute.take_snapshot(
   }
 
   restorations
+}
+
+// There's one restoration for each player who is present and reported another checksum.
+pub spec fn restores_the_odd(
+  restorations: [Restoration],
+  ballot: Ballot,
+  snapshot: Snapshot,
+  is_present: [Bool],
+) -> Bool {
+  (every restoration in restorations {
+    restoration.snapshot == snapshot and is_present.get(restoration.seat) == true
+  })
+    and every seat in 0..is_present.size {
+      if is_present[seat]
+          and ballot.votes.get(seat) is some(some(own))
+          and own != snapshot.checksum {
+        any restoration in restorations { restoration.seat == seat }
+      }
+    }
 }
 
 // Carries on without a player who is no longer in the roster.

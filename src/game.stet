@@ -6,8 +6,8 @@ import ./message { Farewell, Message }
 import ./referee { Referee }
 import ./reports { Reports }
 import ./request { Request }
-import ./roster { Roster, told_everyone }
-import ./snapshot { Restoration, Snapshot }
+import ./roster { Roster, adds_restore, told_everyone }
+import ./snapshot { Snapshot }
 import ./turns { Seat, Turns }
 
 const max_waiting_commands = 128  // for each player
@@ -42,6 +42,16 @@ pub type Game {
   // Whatever players send, nothing is sealed while a disputed turn has no strict majority.
   claim every method {
     if @lacks_majority() { @turns.last_sealed == old @turns.last_sealed }
+  }
+
+  // Every turn that a restore could need is kept, and no more.
+  claim @turns.kept.size == @turns.last_sealed - @referee.reports.last_agreed <= 50
+
+  // A restore rests on what the players really reported.
+  claim every pub method {
+    before Roster.restore(_, restorations, _) {
+      every restoration in restorations { (old @referee.reports).is_counted_in(restoration.ballot) }
+    }
   }
 
   // Only `handle` adds a vote.
@@ -124,9 +134,24 @@ pub fn Game.wants_snapshot(self, seat: Seat, turn: Size) -> Bool {
 pub fn Game.note_upload(edit self, seat: Seat) { @links[seat].excuse_ping() }
 
 pub fn Game.take_snapshot(edit self, seat: Seat, turn: Size, snapshot: Snapshot) {
-  for restoration in @referee.take_snapshot(seat, turn, snapshot, edit @roster) {
-    send_restoration(restoration, @turns, edit @roster)
+  // A snapshot that's late, or that nobody asked for, changes nothing.
+  claim if not (old @referee).has_asked(seat, turn) { identical(self, old self) }
+
+  // The one that was asked for restores each odd player, if it's the majority's.
+  claim if (old @referee).is_answered_by(seat, turn, snapshot) {
+    every other in 0..@roster.mail.size {
+      before = (old @roster.mail)[other]
+      is_odd = (old @referee.reports).first_vote(other) != snapshot.checksum
+      if @roster.is_present[other] and is_odd {
+        adds_restore(before, @roster.mail[other], turn, snapshot, @turns.since(turn))
+      } else {
+        @roster.mail[other] == before
+      }
+    }
   }
+
+  restorations = @referee.take_snapshot(seat, turn, snapshot, edit @roster)
+  if not restorations.is_empty() { @roster.restore(restorations, @turns.since(turn)) }
 }
 
 // Takes a player out of the game. The commands that were accepted from them are still played.
@@ -194,7 +219,7 @@ fn Game.adjust_delay(edit self) {
 }
 
 fn Game.seal_turn(edit self) {
-  proved require not @lacks_majority()
+  proved require not @lacks_majority() and @turns.kept.size < max_unagreed_turns
 
   // Everyone is sent the very turn that was sealed.
   claim @turns.kept.last() is some(turn) and told_everyone(old @roster, @roster, :turn(turn))
@@ -223,9 +248,4 @@ fn Game.record_checksum(edit self, seat: Seat, turn: Size, checksum: Checksum) {
   if turn != @referee.reports.next_turn(seat) or turn > @turns.last_sealed { fail OutOfOrder {} }
   @referee.take_checksum(seat, checksum, edit @roster)
   @turns.forget_through(@referee.reports.last_agreed)
-}
-
-fn send_restoration(restoration: Restoration, turns: Turns, edit roster: Roster) {
-  roster.tell(restoration.seat, :restore(restoration))
-  for turn in turns.since(restoration.ballot.turn) { roster.tell(restoration.seat, :turn(turn)) }
 }

@@ -188,15 +188,17 @@ test "a player who diverged and left has no vote on later turns" {
   expect not play.game.referee.pauses_game()
 }
 
-// Answers one round of probes about turn 1. The world's one object is 0, and its state is `state`.
-fn Play.answer_probe(edit self, seat: Seat, round: Int, state: Str) {
-  @say(seat, "parts 1 0 {1 << (32 - 4 * round)} {state}{" -".repeat(15)}")
+// Answers one round of probes about a turn. The world's one object is 0, and its state is `state`.
+fn Play.answer_probe(edit self, seat: Seat, round: Int, state: Str, turn: Int = 1) {
+  @say(seat, "parts {turn} 0 {1 << (32 - 4 * round)} {state}{" -".repeat(15)}")
 }
 
 // Has the players who are present answer all eight rounds, each with their word in `states`.
-fn Play.answer_probes(edit self, states: Str) {
+fn Play.answer_probes(edit self, states: Str, turn: Int = 1) {
   for round in 0..8 {
-    for seat in @game.roster.present() { @answer_probe(seat, round, states.words().list()[seat]) }
+    for seat in @game.roster.present() {
+      @answer_probe(seat, round, states.words().list()[seat], turn)
+    }
   }
 }
 
@@ -244,8 +246,8 @@ test "a dispute ends when the odd player leaves, and late answers do no harm" {
   expect play.heard(0) == "gone 2\nnot-found 1 2 0\nagreed 1\n"
 }
 
-fn Play.upload(edit self, seat: Seat, state: Str) {
-  @game.take_snapshot(seat, 1, Snapshot.new(copy state.bytes))
+fn Play.upload(edit self, seat: Seat, state: Str, turn: Size = 1) {
+  @game.take_snapshot(seat, turn, Snapshot.new(copy state.bytes))
 }
 
 // The searches about turn 1 have ended.
@@ -303,6 +305,22 @@ test "the next donor is asked when the first leaves" {
   expect play.heard(1) == "gone 0\nupload 1\n"
   play.upload(1, "red")
   expect play.heard(2) == "gone 0\nrestore 1 3\nred"
+}
+
+test "late answers about an earlier turn aren't taken for answers about a later one" {
+  var play = Play.after_searches("red red red blue")
+  play.tick()
+  for seat, state in ["pink", "pink", "green"] { play.report(seat, 2, state) }
+  play.game.leave(3)
+  play.answer_probes("same same same", turn: 1)
+  play.answer_probes("pink pink green", turn: 2)
+  expect play.heard(0).ends_with("found 2 2 0 0\nupload 2\n")
+  play.discard_mail()
+
+  play.upload(0, "red", turn: each(1, 3))
+  expect play.heard(1) == ""
+  play.upload(0, "pink", turn: 2)
+  expect play.heard(2) == "restore 2 4\npink"
 }
 
 test "nobody is overwritten in a tie, even by a player who offers a snapshot" {

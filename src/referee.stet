@@ -1,8 +1,8 @@
 // Judges a game's turns by their checksums. Each is either agreed or disputed, oldest first.
 import ./ballot { Checksum }
-import ./dispute { Dispute }
+import ./dispute { Dispute, restores_the_odd }
 import ./reports { Reports }
-import ./roster { Roster }
+import ./roster { Roster, is_by_seat }
 import ./search { Parts, Span }
 import ./snapshot { Restoration, Snapshot }
 import ./turns { Seat }
@@ -79,7 +79,20 @@ pub fn Referee.take_parts(
   }
 }
 
+// This player has been asked for a snapshot of this very turn, and hasn't answered.
+pub spec fn Referee.has_asked(self, seat: Seat, turn: Int) -> Bool {
+  @dispute is some(dispute) and dispute.uploader == seat and dispute.ballot.turn == turn
+}
+
+pub spec fn Referee.is_answered_by(self, seat: Seat, turn: Int, snapshot: Snapshot) -> Bool {
+  @has_asked(seat, turn)
+    and @dispute is some(dispute)
+    and dispute.ballot.is_won_by(snapshot.checksum)
+}
+
 pub fn Referee.wants_snapshot(self, seat: Seat, turn: Size) -> Bool {
+  claim result == @has_asked(seat, turn)
+
   @dispute is some(dispute) and dispute.ballot.turn == turn and dispute.wants_snapshot_from(seat)
 }
 
@@ -94,6 +107,18 @@ pub fn Referee.take_snapshot(
 ) -> List<Restoration> {
   proved require @is_up_to_date(roster.is_present)
   claim @is_up_to_date(roster.is_present) and roster.is_present == old roster.is_present
+  claim @reports.last_agreed == old @reports.last_agreed
+  claim if not (old self).has_asked(seat, turn) {
+    result.is_empty() and identical(self, old self) and identical(roster, old roster)
+  }
+
+  claim is_by_seat(result)
+  claim every restoration in result { (old @reports).is_counted_in(restoration.ballot) }
+  claim if (old self).is_answered_by(seat, turn, snapshot) {
+    old @dispute is some(dispute)
+      and restores_the_odd(result, dispute.ballot, snapshot, roster.is_present)
+      and identical(roster, old roster)
+  }
 
   if not @wants_snapshot(seat, turn) { return [] }
   edit dispute = @dispute else panic("a snapshot is only wanted in a dispute")

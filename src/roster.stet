@@ -1,6 +1,7 @@
 // Who is still in a game, and what each of them has yet to be told.
 import ./message { Message }
-import ./turns { Seat }
+import ./snapshot { Restoration, Snapshot }
+import ./turns { Seat, Turn }
 
 pub type Roster { pub readonly is_present: List<Bool>, pub readonly mail: List<List<Message>> }
   claim @mail.size == @is_present.size
@@ -10,6 +11,10 @@ pub fn Roster.new(players: Size) -> Roster {
 }
 
 pub fn Roster.present(self) -> List<Seat> {
+  claim every i in 0..result.size {
+    every j in 0..i { result[j] < result[i] }
+  }
+
   claim every seat in result { @is_present.get(seat) == true }
   claim every seat in 0..@is_present.size {
     if @is_present[seat] { result.has(seat) }
@@ -26,8 +31,7 @@ pub fn Roster.present(self) -> List<Seat> {
 pub fn Roster.remove(edit self, seat: Seat) { @is_present[seat] = false }
 
 pub fn Roster.tell(edit self, seat: Seat, message: Message) {
-  proved require if message is :restore(restoration) { restoration.seat == seat }
-  proved require message is not :agreed(_)
+  proved require message is not (:restore(_) | :turn(_) | :agreed(_))
 
   @mail[seat].push(message)
 }
@@ -48,6 +52,58 @@ pub spec fn told_everyone(before: Roster, after: Roster, message: Message) -> Bo
     and every seat in 0..before.mail.size {
       after.mail[seat] == before.mail[seat] + if before.is_present[seat] { [message] } else { [] }
     }
+}
+
+// Sends each of these players their snapshot, and then the turns that have been sealed `since`.
+pub fn Roster.restore(edit self, restorations: [Restoration], since: [Frozen<Turn>]) {
+  proved require is_by_seat(restorations)
+  claim @is_present == old @is_present
+  claim every restoration in restorations {
+    @mail[restoration.seat] == (old @mail)[restoration.seat] + replay(restoration, since)
+  }
+
+  claim every seat in 0..@mail.size {
+    @mail[seat] == (old @mail)[seat] or restorations.any(restoration => restoration.seat == seat)
+  }
+
+  for done, restoration in restorations {
+    invariant every i in 0..done {
+      restorations[i].seat < @mail.size
+        and @mail[restorations[i].seat]
+          == (old @mail)[restorations[i].seat] + replay(restorations[i], since)
+    }
+
+    invariant every seat in 0..@mail.size {
+      @mail[seat] == (old @mail)[seat] or any i in 0..done { restorations[i].seat == seat }
+    }
+
+    @mail[restoration.seat].push(:restore(restoration))
+    @mail[restoration.seat].append(since.map(turn => Message.turn(turn)))
+  }
+}
+
+pub spec fn is_by_seat(restorations: [Restoration]) -> Bool {
+  every i in 0..restorations.size {
+    every j in 0..i { restorations[j].seat < restorations[i].seat }
+  }
+}
+
+pub spec fn replay(restoration: Restoration, since: [Frozen<Turn>]) -> [Message] {
+  [Message.restore(restoration)] + since.map(turn => Message.turn(turn))
+}
+
+// A player's new mail is this snapshot of `turn`, and then the turns `since`, in order.
+pub spec fn adds_restore(
+  before: [Message],
+  after: [Message],
+  turn: Int,
+  snapshot: Snapshot,
+  since: [Frozen<Turn>],
+) -> Bool {
+  after.get(before.size) is some(:restore(restoration))
+    and restoration.ballot.turn == turn
+    and restoration.snapshot == snapshot
+    and after == before + replay(restoration, since)
 }
 
 pub fn Roster.take_mail(edit self, seat: Seat) -> List<Message> { replace(edit @mail[seat], []) }

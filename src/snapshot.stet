@@ -1,6 +1,6 @@
 // A game's saved state, and the permission to overwrite a player's state with it.
 import sha256
-import ./ballot { Ballot, Checksum }
+import ./ballot { Ballot, Checksum, votes_are_apart }
 import ./turns { Seat }
 
 pub type Snapshot { pub readonly bytes: Frozen<List<u8>>, pub readonly checksum: Checksum }
@@ -21,7 +21,17 @@ pub type Restoration {
   claim @ballot.votes.get(@seat) is some(some(own)) and own != @snapshot.checksum
 
 pub fn Snapshot.restoration_for(self, seat: Seat, ballot: Ballot) -> Restoration? {
+  claim (result is not none)
+    == (ballot.is_won_by(@checksum) and ballot.votes[seat] is some(own) and own != @checksum)
+  claim if result is some(restoration) {
+    restoration.seat == seat and restoration.snapshot == self and restoration.ballot == ballot
+  }
+
   own = try ballot.votes[seat]
+  proof if ballot.majority() is some(winner) and winner != @checksum {
+    votes_are_apart(ballot.votes, winner, @checksum)
+  }
+
   if own == @checksum or ballot.majority() != @checksum { return none }
   Restoration { seat, snapshot: self, ballot }
 }
@@ -34,11 +44,4 @@ pub proof fn overwrites_a_minority(restoration: Restoration) {
   if votes[restoration.seat] is some(own) {
     votes_are_apart(votes, own, restoration.snapshot.checksum)
   }
-}
-
-proof fn votes_are_apart(votes: [Checksum?], a: Checksum, b: Checksum) {
-  require a != b
-  claim votes.count_of(a) + votes.count_of(b) <= votes.count(vote => vote is not none)
-
-  if votes.size > 0 { votes_are_apart(votes[..votes.size - 1], a, b) }
 }
