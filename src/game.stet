@@ -54,6 +54,11 @@ pub type Game {
     }
   }
 
+  // Only the clock changes the delay or seals a turn.
+  claim every pub method except [tick] {
+    @delay == old @delay and @turns.last_sealed == old @turns.last_sealed
+  }
+
   // Only `handle` adds a vote.
   claim every pub method except [handle] { Reports.add never called }
 
@@ -81,6 +86,21 @@ spec fn Game.lacks_majority(self) -> Bool {
     and every checksum: Checksum { not dispute.ballot.is_won_by(checksum) }
 }
 
+// The delay is the smallest, from 2 to 50, that's enough for every player who is present.
+spec fn Game.has_right_delay(self) -> Bool {
+  2 <= @delay <= 50
+    and (@delay == 50 or @is_enough(@delay))
+    and (@delay == 2 or not @is_enough(@delay - 1))
+}
+
+spec fn Game.is_enough(self, delay: Int) -> Bool {
+  every seat in 0..@links.size {
+    if @roster.is_present.get(seat) == true {
+      every trip in @links[seat].samples { latency.is_in_time(trip, delay, @timing.turn) }
+    }
+  }
+}
+
 pub fn Game.new(players: Size, timing: Timing) -> Game {
   var game = Game {
     timing,
@@ -104,6 +124,14 @@ pub fn Game.take_mail(edit self, seat: Seat) -> List<Message> { @roster.take_mai
 pub fn Game.tick(edit self, now: MonotonicTime) {
   claim @turns.last_sealed <= old @turns.last_sealed + 1
   claim if @referee.pauses_game() { @turns.last_sealed == old @turns.last_sealed }
+  claim @has_right_delay()
+  claim if @delay != old @delay {
+    every seat in 0..@roster.mail.size {
+      if @roster.is_present[seat] {
+        @roster.mail[seat][(old @roster.mail)[seat].size..].has(:delay(@delay))
+      }
+    }
+  }
 
   @dismiss_overdue()  // This comes before the pings, so that a new one isn't taken for the last.
   @send_pings(now)
@@ -211,6 +239,12 @@ fn Game.send_pings(edit self, now: MonotonicTime) {
 fn Game.adjust_delay(edit self) {
   // Commands that are already booked keep their turns.
   claim identical(@turns, old @turns)
+  claim @has_right_delay()
+  claim if @delay == old @delay {
+    @roster == old @roster
+  } else {
+    told_everyone(old @roster, @roster, :delay(@delay))
+  }
 
   delay = latency.delay_for(@roster.present().map(seat => @links[seat].round_trip()), @timing.turn)
   if delay == @delay { return }

@@ -110,6 +110,20 @@ test "the delay rises at once for the slowest player, and falls after five quick
   }
 }
 
+test "the slowest player sets the delay, whichever seat they have" {
+  var play = Play.new(16)
+  slow = each(0..16)
+  play.tick()
+  for seat in 0..16 {
+    if seat != slow { play.say(seat, "pong") }
+  }
+
+  play.tick(3)
+  play.say(slow, "pong")
+  play.tick()
+  for seat in 0..16 { expect play.heard(seat).ends_with("delay 5\nturn 5 0\n") }
+}
+
 test "commands on both sides of a fall in the delay are played once, and in order" {
   var play = play_with_slow_link()
   play.discard_mail()

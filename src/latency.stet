@@ -16,7 +16,8 @@ type Ping =
   | answered(sent: MonotonicTime)
 
 // Only one ping is out at a time, so a pong needn't say which one it answers.
-pub type Link { ping: Ping = :unsent, samples: List<Duration> = [] }
+pub type Link { ping: Ping = :unsent, pub readonly samples: List<Duration> = [] }
+  claim @samples.size <= max_samples
 
 pub fn Link.new() -> Link { Link {} }
 
@@ -34,6 +35,13 @@ pub fn Link.start_ping(edit self, now: MonotonicTime) -> Bool {
 
 // Returns false if no ping was waiting for this pong.
 pub fn Link.finish_ping(edit self, now: MonotonicTime) -> Bool {
+  claim @samples
+    == if old @ping is :waiting(sent) {
+      (old @samples + [now - sent]).last_items(5)
+    } else {
+      old @samples
+    }
+
   match @ping {
     :unsent | :answered(_) => return false
     :excused(sent) => @ping = :answered(sent)
@@ -55,7 +63,12 @@ pub fn Link.excuse_ping(edit self) {
 pub fn Link.is_waiting(self) -> Bool { @ping is :waiting(_) | :excused(_) }
 
 // The slowest recent round trip, or 0 until there has been one.
-pub fn Link.round_trip(self) -> Duration { @samples.max() else 0s }
+pub fn Link.round_trip(self) -> Duration {
+  claim every sample in @samples { sample <= result }
+  claim @samples.has(result) or result == 0s
+
+  @samples.max() else 0s
+}
 
 // The number of turns from the one that a player is looking at to the one that plays their command.
 // The turn has to reach them, they look at it for up to a turn, and the command has to come back.
@@ -74,6 +87,6 @@ pub fn delay_for(round_trips: [Duration], turn_length: Duration) -> Int {
   (slowest / turn_length.ms() + 2).clamp(min_delay, max_delay)
 }
 
-spec fn is_in_time(round_trip: Duration, delay: Int, turn_length: Duration) -> Bool {
+pub spec fn is_in_time(round_trip: Duration, delay: Int, turn_length: Duration) -> Bool {
   round_trip.ms() + turn_length.ms() < delay * turn_length.ms()
 }
