@@ -14,8 +14,10 @@ pub spec fn Ballot.is_won_by(self, checksum: Checksum) -> Bool {
 
 pub fn Ballot.majority(self) -> Checksum? {
   claim if result is some(winner) { @is_won_by(winner) }
-  claim if result is none {
-    every checksum: Checksum { not @is_won_by(checksum) }
+  claim every checksum: Checksum {
+    if @is_won_by(checksum) { result == checksum }
+  } by {
+    if result is some(winner) and winner != checksum { votes_are_apart(@votes, winner, checksum) }
   }
 
   voters = @votes.count(vote => vote is not none)

@@ -15,6 +15,15 @@ pub type Dispute {
 }
 
 pub fn Dispute.open(ballot: Ballot, edit roster: Roster) -> Dispute {
+  // The game isn't paused if someone is there to supply a majority's snapshot.
+  claim every seat in 0..roster.is_present.size {
+    if roster.is_present[seat]
+        and ballot.votes.get(seat) is some(some(vote))
+        and ballot.is_won_by(vote) {
+      not result.pauses_game()
+    }
+  }
+
   present = roster.present()
   majority = ballot.majority()
   var dispute = Dispute { ballot, donors: present.filter(seat => ballot.votes[seat] == majority) }

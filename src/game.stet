@@ -1,6 +1,7 @@
 // One game in progress. It takes requests and ticks of the clock, and leaves mail for its players.
 import ./ballot { Ballot, Checksum }
 import ./debts { Debt, Debts }
+import ./lane { Booking }
 import ./latency { Link }
 import ./message { Farewell, Message }
 import ./referee { Referee }
@@ -59,8 +60,25 @@ pub type Game {
     @delay == old @delay and @turns.last_sealed == old @turns.last_sealed
   }
 
-  // Only `handle` adds a vote.
+  // Only `handle` adds a vote or a command.
   claim every pub method except [handle] { Reports.add never called }
+  claim every pub method except [handle] {
+    before Turns.book(_, _, _, action) { action is :leave }
+  }
+
+  // A player is only promised the turn that was just booked for them.
+  claim every pub method {
+    before Roster.tell(_, seat, message) {
+      if message is :queued(turn) { last Turns.book(_, seat) returned booked and booked == turn }
+    }
+  }
+
+  // Apart from a restore, only the turn that was just sealed is sent.
+  claim every pub method {
+    before Roster.tell_everyone(_, message) {
+      if message is :turn(turn) { last Turns.seal returned sealed and sealed == turn }
+    }
+  }
 
   // `agreed` is only said of a turn for which all who are present reported one checksum.
   claim every pub method {
@@ -124,6 +142,17 @@ pub fn Game.take_mail(edit self, seat: Seat) -> List<Message> { @roster.take_mai
 pub fn Game.tick(edit self, now: MonotonicTime) {
   claim @turns.last_sealed <= old @turns.last_sealed + 1
   claim if @referee.pauses_game() { @turns.last_sealed == old @turns.last_sealed }
+
+  // Turns go on unless the game is paused or 50 are unagreed, and everyone is sent each one.
+  claim @turns.last_sealed > old @turns.last_sealed
+    or @referee.pauses_game()
+    or @turns.kept.size == 50
+  claim if @turns.last_sealed > old @turns.last_sealed {
+    @turns.kept.last() is some(turn) and every seat in 0..@roster.mail.size {
+      if @roster.is_present[seat] { @roster.mail[seat].last() == :turn(turn) }
+    }
+  }
+
   claim @has_right_delay()
   claim if @delay != old @delay {
     every seat in 0..@roster.mail.size {
@@ -143,6 +172,17 @@ pub fn Game.tick(edit self, now: MonotonicTime) {
 pub fn Game.handle(edit self, seat: Seat, request: Request, now: MonotonicTime) {
   require @roster.is_present.get(seat) == true
 
+  // A command is booked once, as it was sent, and `queued` names the turn that it got.
+  claim if request is :command(seen, text) and seen <= old @turns.last_sealed {
+    @answers_command(old self, seat, seen, text)
+  }
+
+  claim Turns.book.calls.size <= 1
+  claim before Turns.book(_, player, _, action) {
+    player == seat
+      and (action is :leave or (request is :command(_, text) and action == :command(text)))
+  }
+
   // A vote is the checksum that this player sent, and counts for the turn that they named.
   claim before Reports.add(reports, voter, checksum) {
     voter == seat
@@ -152,6 +192,28 @@ pub fn Game.handle(edit self, seat: Seat, request: Request, now: MonotonicTime) 
   }
 
   @obey(seat, request, now) catch OutOfOrder(_) { @dismiss(seat, :bad_request) }
+}
+
+// A command is refused only if 128 of the player's are waiting. Otherwise it gets the turn that the
+// delay says, unless that's sealed or comes before the turn of their last command.
+spec fn Game.answers_command(
+  self,
+  before: Game,
+  seat: Seat,
+  seen: Size,
+  text: Frozen<Text>,
+) -> Bool {
+  waiting = before.turns.lanes[seat].waiting
+  mail = before.roster.mail[seat]
+  if waiting.size >= 128 {
+    return @turns == before.turns and @roster.mail[seat] == mail + [:refused]
+  }
+
+  @roster.mail[seat].last() is some(:queued(turn))
+    and turn
+      == max(seen + before.delay, max(before.turns.last_sealed + 1, waiting.last()?.turn else 0))
+    and @roster.mail[seat] == mail + [:queued(turn)]
+    and @turns.lanes[seat].waiting == waiting + [Booking { turn, action: :command(text) }]
 }
 
 pub fn Game.wants_snapshot(self, seat: Seat, turn: Size) -> Bool {

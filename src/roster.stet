@@ -37,7 +37,7 @@ pub fn Roster.tell(edit self, seat: Seat, message: Message) {
 }
 
 pub fn Roster.tell_everyone(edit self, message: Message) {
-  proved require message is not :restore(_)
+  proved require message is not (:restore(_) | :queued(_))
   claim told_everyone(old self, self, message)
 
   for seat in 0..@mail.size {

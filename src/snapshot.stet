@@ -28,9 +28,6 @@ pub fn Snapshot.restoration_for(self, seat: Seat, ballot: Ballot) -> Restoration
   }
 
   own = try ballot.votes[seat]
-  proof if ballot.majority() is some(winner) and winner != @checksum {
-    votes_are_apart(ballot.votes, winner, @checksum)
-  }
 
   if own == @checksum or ballot.majority() != @checksum { return none }
   Restoration { seat, snapshot: self, ballot }
