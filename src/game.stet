@@ -8,6 +8,7 @@ import ./referee { Referee }
 import ./reports { Reports }
 import ./request { Request }
 import ./roster { Roster, adds_restore, told_everyone }
+import ./search { Search }
 import ./snapshot { Snapshot }
 import ./turns { Seat, Turns }
 
@@ -60,8 +61,20 @@ pub type Game {
     @delay == old @delay and @turns.last_sealed == old @turns.last_sealed
   }
 
-  // Only `handle` adds a vote or a command.
-  claim every pub method except [handle] { Reports.add never called }
+  // `found` names the two players of a search, and an object that their answers differ on.
+  claim every pub method {
+    before Roster.tell_everyone(_, message) {
+      if message is :found(turn, suspect, witness, id) {
+        turn == old @referee.reports.last_agreed + 1
+          and any Search.answer(search) returned _ {
+            search.suspect == suspect and search.witness == witness and search.differs_at(id)
+          }
+      }
+    }
+  }
+
+  // Only `handle` adds a vote, an answer or a command.
+  claim every pub method except [handle] { Reports.add never called and Search.answer never called }
   claim every pub method except [handle] {
     before Turns.book(_, _, _, action) { action is :leave }
   }
@@ -181,6 +194,15 @@ pub fn Game.handle(edit self, seat: Seat, request: Request, now: MonotonicTime) 
   claim before Turns.book(_, player, _, action) {
     player == seat
       and (action is :leave or (request is :command(_, text) and action == :command(text)))
+  }
+
+  // A search only gets what this player said about its own span of the disputed turn.
+  claim before Search.answer(search, player, answer) {
+    player == seat
+      and request is :parts(turn, span, parts)
+      and answer == parts
+      and span == search.span
+      and turn == old @referee.reports.last_agreed + 1
   }
 
   // A vote is the checksum that this player sent, and counts for the turn that they named.

@@ -31,7 +31,7 @@ pub fn Roster.present(self) -> List<Seat> {
 pub fn Roster.remove(edit self, seat: Seat) { @is_present[seat] = false }
 
 pub fn Roster.tell(edit self, seat: Seat, message: Message) {
-  proved require message is not (:restore(_) | :turn(_) | :agreed(_))
+  proved require message is not (:restore(_) | :turn(_) | :agreed(_) | :found(_, _, _, _))
 
   @mail[seat].push(message)
 }

@@ -45,19 +45,48 @@ pub type Search {
   pub readonly suspect: Seat,
   pub readonly witness: Seat,
   pub readonly span: Span = all_ids,
-  suspect_parts: Parts? = none,
-  witness_parts: Parts? = none,
+  pub readonly suspect_parts: Parts? = none,
+  pub readonly witness_parts: Parts? = none,
 }
+  // Every span cuts into equal parts, so the last round has one id in each.
+  claim [1 << 32, 1 << 28, 1 << 24, 1 << 20, 1 << 16, 1 << 12, 1 << 8, 16].has(@span.size)
 
-pub fn Search.new(suspect: Seat, witness: Seat) -> Search { Search { suspect, witness } }
+pub fn Search.new(suspect: Seat, witness: Seat) -> Search {
+  claim result.span == all_ids and result.suspect_parts is none and result.witness_parts is none
+
+  Search { suspect, witness }
+}
 
 pub fn Search.is_waiting_for(self, seat: Seat) -> Bool {
   (seat == @suspect and @suspect_parts is none) or (seat == @witness and @witness_parts is none)
 }
 
+// Both players have answered about this one object, and their checksums of it differ.
+pub spec fn Search.differs_at(self, id: Int) -> Bool {
+  at = id - @span.first
+  @span.size == 16
+    and 0 <= at < 16
+    and @suspect_parts is some(ours)
+    and @witness_parts is some(theirs)
+    and ours[at] != theirs[at]
+}
+
 // Takes one player's answer, and returns what was found once both have answered.
 pub fn Search.answer(edit self, seat: Seat, parts: Parts) -> Finding? {
   require @is_waiting_for(seat)
+  claim @suspect == old @suspect and @witness == old @witness
+
+  // An answer is kept as that player's, and only for as long as the span is the same.
+  spec ours = if seat == old @suspect { some(parts) } else { old @suspect_parts }
+  spec theirs = if seat == old @suspect { old @witness_parts } else { some(parts) }
+  claim if result is some(:narrowed(span)) {
+    @span == span and @suspect_parts is none and @witness_parts is none
+  } else {
+    @span == old @span and @suspect_parts == ours and @witness_parts == theirs
+  }
+
+  claim (result is none) == (ours is none or theirs is none)
+  claim if result is some(:object(id)) { @differs_at(id) }
 
   if seat == @suspect { @suspect_parts = parts } else { @witness_parts = parts }
   finding = narrow(@span, try @suspect_parts, try @witness_parts)
