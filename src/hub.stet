@@ -36,8 +36,10 @@ fn Hub.visit_tables(edit self, edit visitor: Visitor) {
   @rooms.visit(edit visitor)
 }
 
+pub fn Hub.new(timing: Timing) -> Hub { Hub { timing } }
+
 pub fn new(timing: Timing) -> SharedState<Hub> {
-  shared_state.new(Hub { timing }, Hub.visit_tables)
+  shared_state.new(Hub.new(timing), Hub.visit_tables)
 }
 
 // Puts a new client in the named lobby, and starts the game if that fills it. Returns none if the

@@ -1,16 +1,14 @@
 // Bots play whole games over links that lag, while their states are corrupted and some walk out.
-// The rules in NOTES.md are checked against what the bots see, and nothing inside the game.
-import bytes
-import sha256
-import ./game { Game, Timing }
-import ./message { Message }
-import ./request { Request }
-import ./search { Span }
+// The rules in NOTES.md are checked against the bytes that the bots get, and nothing inside the
+// hub.
+import shared_state { Tx }
+import ./bot { Bot, Command, Frame, number, object_ids, world_in }
+import ./game { Timing }
+import ./hub { ClientId, Hub }
+import ./request { Join }
 import ./snapshot { Snapshot }
-import ./turns { Turn }
 
 const players = 5
-const object_ids: List<Int> = [0, 17, 0xffff_ffff]
 
 type Who = Int where 0 <= it < players
 type Object = Int where 0 <= it < 3
@@ -25,157 +23,148 @@ type Step =
   | lag(Who)
   | leave(Who)
 
-type World = List<u64>  // a value for each of `object_ids`
-type Outgoing = request(Request) | snapshot(turn: Int, Snapshot)
-
-type Bot {
-  world: World = [0, 0, 0],
-  history: List<World> = [[0, 0, 0]],  // the world after each turn, from turn 0
-  outgoing: List<Outgoing> = [],
-  unanswered: List<Text> = [],
-  promised: List<(Int, Text)> = [],  // each accepted command, with its turn
-  has_left: Bool = false,
-  was_corrupted: Bool = false,
-  is_paused: Bool = false,
-  agreed: Int = 0,
+type Party {
+  hub: Hub,
+  tx: Tx = Tx.for_test(),
+  now: MonotonicTime,
+  bots: List<Bot>,
+  ids: List<ClientId> = [],
+  log: List<Frame> = [],  // each turn as the first bot to get it saw it
+  steps: Int = 0,
 }
-
-fn Bot.turn(self) -> Int { @history.size - 1 }
-
-fn Bot.say(edit self, request: Request) { @outgoing.push(:request(request)) }
-
-fn Bot.finish_turn(edit self) {
-  @history.push(@world)
-  @say(:sum(@turn(), sha256.sha256(bytes.encode(@world))))
-}
-
-fn Bot.parts(self, turn: Int, span: Span) -> List<Text> {
-  var parts = List.filled(16, Text())
-  for i, id in object_ids {
-    if 0 <= id - span.first < span.size {
-      parts[(id - span.first) * 16 / span.size].add("{@history[turn][i]},")
-    }
-  }
-
-  parts
-}
-
-// `log` has each turn as the first bot to get it saw it.
-type Party { game: Game, now: MonotonicTime, bots: List<Bot>, log: List<Turn> = [], steps: Int = 0 }
 
 fn Party.new() -> Party {
-  Party {
-    game: Game.new(players, Timing { turn: 100ms, patience: 24h }),
+  var party = Party {
+    hub: Hub.new(Timing { turn: 100ms, patience: 24h }),
     now: Clock.monotonic(),
     bots: List.filled(players, Bot {}),
   }
+
+  for _ in 0..players {
+    id = party.hub.join(edit party.tx, Join { name: "party", players }) else panic("wrong size")
+    party.ids.push(id)
+  }
+
+  party
 }
 
 fn Party.step(edit self, step: Step) {
   @steps += 1
   match step {
-    :tick => {
-      @now += 100ms
-      @game.tick(@now)
-    }
+    :tick => @tick()
     :lag(who) => @play(4, who)
-    :command(who) | :read(who) | :write(who) | :leave(who) if @bots[who].has_left => {}
-    :command(who) => {
-      text = "command {@steps}"
-      edit bot = @bots[who]
-      bot.unanswered.push(text)
-      bot.say(:command(bot.turn(), Frozen.of(text)))
-    }
+    :command(who) => @bots[who].command(" Command  {@steps} é ")
     :corrupt(who, object) => {
       @bots[who].world[object] += 1
       @bots[who].was_corrupted = true
     }
-    :read(who) => for mail in @game.take_mail(who) { @hear(who, mail) }
-    :write(who) => for outgoing in replace(edit @bots[who].outgoing, []) {
-      match outgoing {
-        :request(request) => @game.handle(who, request, @now)
-        :snapshot(turn, snapshot) => @game.take_snapshot(who, turn, snapshot)
-      }
-    }
-    :leave(who) => {
-      @game.leave(who)
-      @bots[who].has_left = true
-    }
+    :read(who) => @read(who)
+    :write(who) => @write(who)
+    :leave(who) => @leave(who)
   }
 }
 
 fn Party.play(edit self, ticks: Int, lagging: Int?) {
   for _ in 0..ticks {
-    @step(:tick)
-    for who in 0..players {
+    @tick()
+    for who in 0..@bots.size {
       if who == lagging { continue }
-      @step(:read(who))
-      @step(:write(who))
+      @read(who)
+      @write(who)
     }
   }
 }
 
-fn Party.hear(edit self, who: Who, mail: Message) {
-  @check(who, mail)
-  edit bot = @bots[who]
-  match mail {
-    :ping => bot.say(:pong)
-    :queued(turn) => bot.promised.push((turn, bot.unanswered.remove(0)))
-    :refused => _ = bot.unanswered.remove(0)
-    :turn(turn) => {
-      for seat, actions in turn.actions { bot.world[seat % 3] += u64(actions.size) }
-      bot.finish_turn()
-    }
-    :probe(turn, span) => bot.say(:parts(turn, span, bot.parts(turn, span)))
-    :upload(turn) =>
-      bot.outgoing.push(:snapshot(turn, Snapshot.new(bytes.encode(bot.history[turn]))))
-    :restore(restoration) => {
-      bot.world =
-        bytes.try_decode<World>(restoration.snapshot.bytes.value) else panic("bad snapshot")
-      bot.history.truncate(restoration.ballot.turn)
-      bot.finish_turn()
-    }
-    :paused(_) => bot.is_paused = true
-    :agreed(turn) => {
-      bot.agreed = turn
-      bot.is_paused = false
-    }
-    else => {}
+fn Party.tick(edit self) {
+  @now += 100ms
+  for room in @hub.room_ids() { @hub.tick(edit @tx, room, @now) }
+}
+
+// Puts a bot's mail on its link.
+fn Party.send_mail(edit self, who: Int) {
+  if @bots[who].has_left { return }
+  for mail in @hub.take_mail(@ids[who]) {
+    encoded = mail.encode()
+    (line, body) = encoded.cut('\n')
+    frame = Frame { line: line.utf8_lossy(), body: body else panic("a line has no end") }
+    @bots[who].incoming.push(frame)
   }
 }
 
-fn Party.check(edit self, who: Who, mail: Message) {
-  match mail {
-    :turn(turn) => {
-      expect turn.number == @bots[who].turn() + 1 and not @bots[who].is_paused
-      if turn.number > @log.size { @log.push(turn.value) }
-      expect @log[turn.number - 1] == turn.value
+fn Party.read(edit self, who: Int) {
+  @send_mail(who)
+  if @bots[who].has_left { return }
+  for frame in replace(edit @bots[who].incoming, []) {
+    @check(who, frame)
+    @bots[who].hear(frame)
+  }
+}
+
+fn Party.write(edit self, who: Int) {
+  if @bots[who].has_left { return }
+  for frame in replace(edit @bots[who].outgoing, []) {
+    if request.parse_upload(frame.line) is some(upload) {
+      @hub.finish_upload(edit @tx, @ids[who], upload.turn, Snapshot.new(frame.body))
+    } else {
+      parsed = request.parse(frame.line) else panic("{frame.line} wasn't understood")
+      @hub.handle(edit @tx, @ids[who], parsed, @now)
+    }
+  }
+}
+
+fn Party.leave(edit self, who: Int) {
+  if @bots[who].has_left { return }
+  @hub.disconnect(edit @tx, @ids[who])
+  @bots[who].has_left = true
+}
+
+fn Party.check(edit self, who: Int, frame: Frame) {
+  (kind, rest) = frame.line.cut(' ')
+  if kind == "bye" { panic("an honest player was dismissed: {frame.line}") }
+  numbers = (rest else "").words().map(word => number(word))
+  me = @bots[who]
+  match (kind, numbers[..]) {
+    ("turn", [turn, count]) => {
+      expect turn == me.turn() + 1
+        and not me.is_paused
+        and frame.body.count(c => c == '\n') == count
+      if turn > @log.size { @log.push(frame) }
+      expect @log[turn - 1] == frame
+    }
+    ("queued", [turn]) => {
+      earliest = max(me.turn() + 1, me.promised.last()?.turn else 0)
+      expect turn == max(me.unanswered[0].turn + me.delay, earliest)
+    }
+    ("agreed", [turn]) => {
+      expect turn == me.agreed + 1
+      expect @bots.all(other => other.has_left or other.history[turn] == me.history[turn])
     }
 
     // The suspect hears this before any restore, so its state is still the one that was searched.
-    :found(turn, suspect, witness, id) if suspect == who => {
+    ("found", [turn, suspect, witness, id]) if suspect == who => {
+      theirs = @bots[witness].history[turn]
       object = object_ids.find(id) else panic("there's no such object")
-      expect @bots[suspect].history[turn][object] != @bots[witness].history[turn][object]
+      expect me.history[turn][object] != theirs[object]
+      expect me.history[turn][..object] == theirs[..object]
     }
-    :not_found(_, suspect, witness) => expect @bots[suspect].has_left or @bots[witness].has_left
-    :probe(turn, _) | :upload(turn) => expect turn > @bots[who].agreed
-    :restore(restoration) => {
-      turn = restoration.ballot.turn
-      world = bytes.try_decode<World>(restoration.snapshot.bytes.value) else panic("bad snapshot")
-      expect @bots[who].history[turn] != world and not @bots[who].is_paused
-      expect @bots.count(bot => bot.history.get(turn) == world)
-        > @bots.count(bot => not bot.has_left and bot.history[turn] != world)
+    ("not-found", [_, suspect, witness]) =>
+      expect @bots[suspect].has_left or @bots[witness].has_left
+    ("probe", [turn, _, _]) | ("upload", [turn]) => expect turn > me.agreed
+    ("restore", [turn, size]) => {
+      world = world_in(frame.body)
+      expect size == frame.body.size and me.history[turn] != world and not me.is_paused
+      expect @bots.count(other => other.history.get(turn) == world)
+        > @bots.count(other => not other.has_left and other.history[turn] != world)
     }
-    :bye(farewell) => panic("an honest player was dismissed: {farewell}")
     else => {}
   }
 }
 
-fn Party.commands_played(self, who: Who) -> List<(Int, Text)> {
-  var played = List<(Int, Text)>()
-  for turn in @log {
-    for action in turn.actions[who] {
-      if action is :command(text) { played.push((turn.number, text.value)) }
+fn Party.commands_played(self, who: Int) -> List<Command> {
+  var played = List<Command>()
+  for i, frame in @log {
+    for line in frame.body.utf8_lossy().lines() {
+      if line.strip_prefix("do {who} ") is some(text) { played.push(Command { turn: i + 1, text }) }
     }
   }
 
@@ -195,11 +184,13 @@ test "whatever happens in a game, its rules hold" (steps: List<Step>, may_leave:
   can_pause = may_leave or 2 * party.bots.count(bot => bot.was_corrupted) > players
   for who, bot in party.bots {
     if bot.has_left { continue }
-    expect party.commands_played(who) == bot.promised.filter(((turn, _)) => turn <= bot.turn())
+    expect bot.unanswered.is_empty()
+    expect party.commands_played(who) == bot.promised.filter(command => command.turn <= bot.turn())
     if bot.is_paused {
       expect can_pause
     } else {
-      expect bot.promised.all(((turn, _)) => turn <= bot.turn()) and bot.agreed >= bot.turn() - 1
+      expect bot.promised.all(command => command.turn <= bot.turn())
+        and bot.agreed >= bot.turn() - 1
       expect party.bots.all(other => other.has_left or other.world == bot.world)
     }
   }

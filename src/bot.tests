@@ -1,0 +1,90 @@
+// A client for generated games. It knows only what README.md says of the protocol.
+import bytes
+import codec
+import sha256
+
+pub const object_ids: List<Int> = [0, 17, 0xffff_ffff]
+
+pub type World = List<u64>  // a value for each of `object_ids`
+
+// A message in either direction: its first line, and whatever follows that.
+pub data Frame { line: Text, body: List<u8> = [] }
+
+pub data Command { turn: Int, text: Text }
+
+pub data Bot {
+  world: World = [0, 0, 0],
+  history: List<World> = [[0, 0, 0]],  // the world after each turn, from turn 0
+  incoming: List<Frame> = [],
+  outgoing: List<Frame> = [],
+  unanswered: List<Command> = [],  // each with the turn that was seen
+  promised: List<Command> = [],    // each with the turn that will play it
+  has_left: Bool = false,
+  was_corrupted: Bool = false,
+  is_paused: Bool = false,
+  agreed: Int = 0,
+  delay: Int = 0,
+}
+
+pub fn number(word: Str) -> Int { word.to_int() else panic("{word} isn't a number") }
+
+pub fn world_in(snapshot: [u8]) -> World {
+  bytes.try_decode<World>(snapshot) else panic("bad snapshot")
+}
+
+pub fn Bot.turn(self) -> Int { @history.size - 1 }
+
+pub fn Bot.command(edit self, text: Str) {
+  @unanswered.push(Command { turn: @turn(), text })
+  @say("do {@turn()} {text}")
+}
+
+pub fn Bot.hear(edit self, frame: Frame) {
+  match frame.line.words().list() {
+    ["ping"] => @say("pong")
+    ["delay", turns] => @delay = number(turns)
+    ["queued", turn] => @promised.push(Command { ..@unanswered.remove(0), turn: number(turn) })
+    ["refused"] => _ = @unanswered.remove(0)
+    ["turn", _, _] => {
+      for line in frame.body.utf8_lossy().lines() { @world[line.size % 3] += 1 }
+      @finish_turn()
+    }
+    ["probe", turn, first, size] => {
+      parts = parts_of(@history[number(turn)], number(first), number(size))
+      @say("parts {turn} {first} {size} {parts.join(" ")}")
+    }
+    ["upload", turn] => @upload(number(turn), @history[number(turn)])
+    ["restore", turn, _] => {
+      @world = world_in(frame.body)
+      @history.truncate(number(turn))
+      @finish_turn()
+    }
+    ["paused", _] => @is_paused = true
+    ["agreed", turn] => {
+      @agreed = number(turn)
+      @is_paused = false
+    }
+    else => {}
+  }
+}
+
+fn Bot.upload(edit self, turn: Int, world: World) {
+  body = bytes.encode(world)
+  @outgoing.push(Frame { line: "snapshot {turn} {body.size}", body })
+}
+
+fn Bot.say(edit self, line: Str) { @outgoing.push(Frame { line }) }
+
+fn Bot.finish_turn(edit self) {
+  @history.push(@world)
+  @say("sum {@turn()} {codec.hex(sha256.sha256(bytes.encode(@world)))}")
+}
+
+fn parts_of(world: World, first: Int, size: Int) -> List<Text> {
+  var parts = List.filled(16, Text() + "-")
+  for i, id in object_ids {
+    if 0 <= id - first < size { parts[(id - first) * 16 / size].add("{world[i]},") }
+  }
+
+  parts
+}
