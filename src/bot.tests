@@ -7,6 +7,8 @@ pub const object_ids: List<Int> = [0, 17, 0xffff_ffff]
 
 pub type World = List<u64>  // a value for each of `object_ids`
 
+const forged: World = [1 << 60, 0, 0]
+
 // A message in either direction: its first line, and whatever follows that.
 pub data Frame { line: Text, body: List<u8> = [] }
 
@@ -21,6 +23,9 @@ pub data Bot {
   promised: List<Command> = [],    // each with the turn that will play it
   has_left: Bool = false,
   was_corrupted: Bool = false,
+  is_liar: Bool = false,    // It answers `upload` with a false snapshot.
+  is_frozen: Bool = false,  // It will never read or write again.
+  caught_up_at: Int = 0,    // the last tick at which it had answered all that it was sent
   is_paused: Bool = false,
   agreed: Int = 0,
   delay: Int = 0,
@@ -53,7 +58,8 @@ pub fn Bot.hear(edit self, frame: Frame) {
       parts = parts_of(@history[number(turn)], number(first), number(size))
       @say("parts {turn} {first} {size} {parts.join(" ")}")
     }
-    ["upload", turn] => @upload(number(turn), @history[number(turn)])
+    ["upload", turn] =>
+      @upload(number(turn), if @is_liar { forged } else { @history[number(turn)] })
     ["restore", turn, _] => {
       @world = world_in(frame.body)
       @history.truncate(number(turn))
@@ -67,6 +73,9 @@ pub fn Bot.hear(edit self, frame: Frame) {
     else => {}
   }
 }
+
+// Sends a snapshot of the last agreed turn, as if an earlier `upload` were only now answered.
+pub fn Bot.upload_late(edit self) { @upload(@agreed, @history[@agreed]) }
 
 fn Bot.upload(edit self, turn: Int, world: World) {
   body = bytes.encode(world)

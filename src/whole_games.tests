@@ -1,27 +1,19 @@
-// Bots play whole games over links that lag, while their states are corrupted and some walk out.
-// The rules in NOTES.md are checked against the bytes that the bots get, and nothing inside the
+// Bots play whole games over links that lag. Their states are corrupted, and some walk out, freeze
+// or lie. The rules in NOTES.md are checked against the bytes that they get, and nothing inside the
 // hub.
 import shared_state { Tx }
 import ./bot { Bot, Command, Frame, number, object_ids, world_in }
 import ./game { Timing }
 import ./hub { ClientId, Hub }
-import ./request { Join }
+import ./request { Join, PlayerCount }
 import ./snapshot { Snapshot }
 
-const players = 5
-
-type Who = Int where 0 <= it < players
+type Who = Int where 0 <= it < 16  // It wraps around in a smaller game.
 type Object = Int where 0 <= it < 3
 
-// In `lag`, time passes while one player's link carries nothing.
-type Step =
-  | tick
-  | command(Who)
-  | corrupt(Who, Object)
-  | read(Who)
-  | write(Who)
-  | lag(Who)
-  | leave(Who)
+// In `lag`, time passes while one player's link carries nothing. `run` is time enough for a search.
+type Act = command | corrupt(Object) | read | write | lag | leave | freeze | lie | upload_late
+type Step = tick | run | act(Who, Act)
 
 type Party {
   hub: Hub,
@@ -30,12 +22,15 @@ type Party {
   bots: List<Bot>,
   ids: List<ClientId> = [],
   log: List<Frame> = [],  // each turn as the first bot to get it saw it
+  patience: Int,          // in ticks
   steps: Int = 0,
+  ticks: Int = 0,
 }
 
-fn Party.new() -> Party {
+fn Party.new(players: PlayerCount, patience: Int) -> Party {
   var party = Party {
-    hub: Hub.new(Timing { turn: 100ms, patience: 24h }),
+    hub: Hub.new(Timing { turn: 100ms, patience: 100ms * patience }),
+    patience,
     now: Clock.monotonic(),
     bots: List.filled(players, Bot {}),
   }
@@ -52,15 +47,25 @@ fn Party.step(edit self, step: Step) {
   @steps += 1
   match step {
     :tick => @tick()
-    :lag(who) => @play(4, who)
-    :command(who) => @bots[who].command(" Command  {@steps} é ")
-    :corrupt(who, object) => {
+    :run => @play(9, none)
+    :act(who, act) => @act(who % @bots.size, act)
+  }
+}
+
+fn Party.act(edit self, who: Int, act: Act) {
+  match act {
+    :command => @bots[who].command(" Command  {@steps} é ")
+    :corrupt(object) => {
       @bots[who].world[object] += 1
       @bots[who].was_corrupted = true
     }
-    :read(who) => @read(who)
-    :write(who) => @write(who)
-    :leave(who) => @leave(who)
+    :read => @read(who)
+    :write => @write(who)
+    :lag => @play(4, who)
+    :leave => @leave(who)
+    :freeze => @bots[who].is_frozen = true
+    :lie => @bots[who].is_liar = true
+    :upload_late => @bots[who].upload_late()
   }
 }
 
@@ -68,9 +73,10 @@ fn Party.play(edit self, ticks: Int, lagging: Int?) {
   for _ in 0..ticks {
     @tick()
     for who in 0..@bots.size {
-      if who == lagging { continue }
+      if who == lagging or @bots[who].is_frozen { continue }
       @read(who)
       @write(who)
+      @bots[who].caught_up_at = @ticks
     }
   }
 }
@@ -78,6 +84,19 @@ fn Party.play(edit self, ticks: Int, lagging: Int?) {
 fn Party.tick(edit self) {
   @now += 100ms
   for room in @hub.room_ids() { @hub.tick(edit @tx, room, @now) }
+  @ticks += 1
+  for who in 0..@bots.size {
+    @send_mail(who)
+    if not @bots[who].has_left and @bots[who].incoming.last()?.line == "bye timeout" {
+      @time_out(who)
+    }
+  }
+}
+
+fn Party.time_out(edit self, who: Int) {
+  expect @ticks - @bots[who].caught_up_at > @patience
+  @write(who)  // Whatever was on its way arrives too late.
+  @leave(who)
 }
 
 // Puts a bot's mail on its link.
@@ -93,7 +112,7 @@ fn Party.send_mail(edit self, who: Int) {
 
 fn Party.read(edit self, who: Int) {
   @send_mail(who)
-  if @bots[who].has_left { return }
+  if @bots[who].has_left or @bots[who].is_frozen { return }
   for frame in replace(edit @bots[who].incoming, []) {
     @check(who, frame)
     @bots[who].hear(frame)
@@ -101,7 +120,7 @@ fn Party.read(edit self, who: Int) {
 }
 
 fn Party.write(edit self, who: Int) {
-  if @bots[who].has_left { return }
+  if @bots[who].has_left or @bots[who].is_frozen { return }
   for frame in replace(edit @bots[who].outgoing, []) {
     if request.parse_upload(frame.line) is some(upload) {
       @hub.finish_upload(edit @tx, @ids[who], upload.turn, Snapshot.new(frame.body))
@@ -120,7 +139,10 @@ fn Party.leave(edit self, who: Int) {
 
 fn Party.check(edit self, who: Int, frame: Frame) {
   (kind, rest) = frame.line.cut(' ')
-  if kind == "bye" { panic("an honest player was dismissed: {frame.line}") }
+  if kind == "bye" {
+    panic("a player was dismissed for no good reason: {frame.line}")
+  }
+
   numbers = (rest else "").words().map(word => number(word))
   me = @bots[who]
   match (kind, numbers[..]) {
@@ -171,27 +193,66 @@ fn Party.commands_played(self, who: Int) -> List<Command> {
   played
 }
 
-test "whatever happens in a game, its rules hold" (steps: List<Step>, may_leave: Bool) {
-  set_time_limit(120s)
-  var party = Party.new()
-  for step in steps {
-    if may_leave or step is not :leave(_) { party.step(step) }
-  }
+// Plays the steps, and then leaves time for the longest delay, every timeout and every repair.
+fn Party.finish(edit self, steps: [Step]) {
+  for step in steps { @step(step) }
+  @play(60 + 15 * @bots.size + 45 * @bots.count(bot => bot.is_frozen), none)
 
-  // This leaves time for the longest delay, and for every repair.
-  party.play(120, none)
-
-  can_pause = may_leave or 2 * party.bots.count(bot => bot.was_corrupted) > players
-  for who, bot in party.bots {
+  for who, bot in @bots {
     if bot.has_left { continue }
-    expect bot.unanswered.is_empty()
-    expect party.commands_played(who) == bot.promised.filter(command => command.turn <= bot.turn())
+    expect not bot.is_frozen and bot.unanswered.is_empty()
+    expect @commands_played(who) == bot.promised.filter(command => command.turn <= bot.turn())
     if bot.is_paused {
-      expect can_pause
+      @check_pause(bot)
     } else {
       expect bot.promised.all(command => command.turn <= bot.turn())
-        and bot.agreed >= bot.turn() - 1
-      expect party.bots.all(other => other.has_left or other.world == bot.world)
+      expect bot.agreed >= bot.turn() - 1
+      expect @bots.all(other => other.has_left or other.world == bot.world)
     }
   }
+}
+
+// A pause is over a real difference, and this bot couldn't have ended it.
+fn Party.check_pause(self, bot: Bot) {
+  turn = bot.agreed + 1
+  present = @bots.filter(other => not other.has_left)
+  allies = present.count(other => other.history[turn] == bot.history[turn])
+  expect allies < present.size
+  expect bot.is_liar or 2 * allies <= @bots.size
+  expect @bots.any(other => other.has_left or other.is_liar)
+    or 2 * @bots.count(other => other.was_corrupted) >= @bots.size
+}
+
+test "whatever happens in a game, its rules hold" (
+  players: PlayerCount,
+  steps: List<Step>,
+  may_leave: Bool,
+) {
+  set_time_limit(120s)
+  var party = Party.new(players, patience: 1_000_000)
+  party.finish(
+    steps.filter(
+      step => step is not :act(_, :freeze) and (may_leave or step is not :act(_, :leave))
+    )
+  )
+}
+
+test "the rules hold as slow players are dismissed" (players: PlayerCount, steps: List<Step>) {
+  set_time_limit(120s)
+  var party = Party.new(players, patience: 10)
+  party.finish(steps)
+}
+
+// Few generated steps lead as far as an upload, so these games begin in the middle of a repair.
+test "the rules hold whatever happens during a repair" (
+  players: PlayerCount,
+  odd: Who,
+  ticks: Who,
+  steps: List<Step>,
+) {
+  set_time_limit(120s)
+  var party = Party.new(players, patience: 30)
+  party.step(:act(odd, :corrupt(1)))
+  party.play(ticks % 11, none)
+  party.finish(steps)
 }
