@@ -78,6 +78,8 @@ pub fn Hub.finish_upload(edit self, edit tx: Tx, id: ClientId, turn: Size, snaps
   })
 }
 
+pub fn Hub.client_count(self) -> Int { @clients.size() }
+
 pub fn Hub.room_ids(self) -> List<RoomId> { @rooms.keys() }
 
 // Does nothing if the game has ended since its id was listed.

@@ -13,11 +13,14 @@ import ./snapshot { Snapshot }
 const max_silence = 60s
 const max_message_time = 10m
 
+const memory_per_connection = 128 << 10  // mostly buffers, which grow in a burst of commands
+
 pub const options: listener.Options = listener.Options {
   shutdown_timeout: 4s,
   read_timeout: max_silence,
   request_read_timeout: max_message_time,
   files_per_connection: 0,
+  memory_per_connection,
   limits: tasks.Limits { cpu: :per_slice(10s), memory: 6 * max_snapshot_size },
 }
 
@@ -35,7 +38,7 @@ pub fn handle_connection(edit connection: listener.Connection) {
   connection.mark_idle()
   join = request.parse_join(connection.read_line(max_line_size))
     else return say_bye(edit connection, :bad_request)
-  if not config.has_memory_for_growth() { return say_bye(edit connection, :full) }
+  if not has_memory() { return say_bye(edit connection, :full) }
   id = shared_state.change(Shared, (state, tx) => state.join(edit tx, join))
     else return say_bye(edit connection, :wrong_size)
 
@@ -56,13 +59,19 @@ fn serve(edit connection: listener.Connection, id: ClientId) {
     }
 
     parsed = request.parse(line) else return say_bye(edit connection, :bad_request)
-    if parsed is :command(_, _) and not config.has_memory_for_growth() {
+    if parsed is :command(_, _) and not has_memory() {
       connection.send(Message.refused.encode())
       continue
     }
 
     shared_state.change(Shared, (state, tx) => state.handle(edit tx, id, parsed, Clock.monotonic()))
   }
+}
+
+// The runtime leaves a connection's buffers out of its count, but here they last as long as a game.
+fn has_memory() -> Bool {
+  clients = shared_state.read(Shared, state => state.client_count())
+  config.has_memory_for_growth(clients * memory_per_connection)
 }
 
 fn has_mail(id: ClientId) -> Bool { shared_state.read(Shared, state => state.has_mail(id)) }
@@ -78,6 +87,11 @@ fn send_mail(edit connection: listener.Connection, id: ClientId) {
 fn receive_snapshot(edit connection: listener.Connection, id: ClientId, upload: Upload) {
   is_wanted = shared_state.read(Shared, state => state.wants_snapshot(id, upload.turn))
   var bytes = List<u8>()
+  if is_wanted {
+    connection.reserve_memory(upload.size)
+    bytes.reserve(upload.size)
+  }
+
   read_pieces(edit connection, id, upload.size, piece => if is_wanted { bytes.extend(piece) })
   snapshot: Snapshot? = if is_wanted { Snapshot.new(bytes) } else { none }
   shared_state.change(
