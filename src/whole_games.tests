@@ -210,6 +210,9 @@ fn Party.finish(edit self, steps: [Step]) {
       expect @bots.all(other => other.has_left or other.world == bot.world)
     }
   }
+
+  for who in 0..@bots.size { @leave(who) }
+  expect @hub.client_count() == 0 and @hub.room_ids().is_empty()
 }
 
 // A pause is over a real difference, and this bot couldn't have ended it.

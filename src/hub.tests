@@ -1,0 +1,53 @@
+import sim
+import system { FakeLog }
+import ./ticker
+
+const timing: Timing = Timing { turn: 100ms, patience: 30s }
+
+fn join(name: Str, players: PlayerCount) -> ClientId {
+  shared_state.change(Shared, (state, tx) => state.join(edit tx, Join { name, players }))
+    else panic("the lobby is for another size")
+}
+
+// What a client has been sent since the last call.
+fn heard(id: ClientId) -> Text {
+  shared_state
+    .change(Shared, (state, _) => state.take_mail(id))
+    .flat_map(mail => mail.encode())
+    .utf8_lossy()
+}
+
+// Makes the next tick of this client's game panic, since a turn has to have a length.
+fn Hub.sabotage(edit self, id: ClientId) {
+  :seated(room, _) = @clients.at(id).place else panic("the game hasn't started")
+  edit broken = @rooms.at_to_edit(room)
+  broken.game = Game.new(broken.clients.size, Timing { ..timing, turn: 0s })
+}
+
+test "a panic in one game's tick ends that game, and the others miss no turn"
+    with Shared = new(timing), Log = FakeLog.new() {
+  sim.allow_panics(1)
+  earlier = join("earlier", 1)
+  doomed = [join("doomed", 2), join("doomed", 2)]
+  later = join("later", 1)
+  waiting = join("lobby", 2)
+  shared_state.change(Shared, (state, _) => state.sabotage(doomed[0]))
+  for id in [earlier, doomed[0], doomed[1], later, waiting] { _ = heard(id) }
+
+  _ = tasks.within(250ms, () => ticker.run(timing.turn))
+  for id in doomed { expect heard(id) == "bye server-error\n" }
+  for id in [earlier, later] { expect heard(id) == "ping\nturn 1 0\nturn 2 0\n" }
+  expect heard(waiting) == ""
+  expect Log.lines.count(line => line.contains("was ended")) == 1
+
+  // Their connections may go on for a moment, and then leave nothing behind.
+  for id in doomed {
+    shared_state.change(Shared, (state, tx) => {
+      state.handle(edit tx, id, :pong, Clock.monotonic())
+      state.finish_upload(edit tx, id, 1, Snapshot.new([]))
+      state.disconnect(edit tx, id)
+    })
+  }
+
+  expect shared_state.read(Shared, state => (state.client_count(), state.room_ids().size)) == (3, 2)
+}
