@@ -4,7 +4,7 @@ import ./debts { Debt, Debts }
 import ./lane { Booking }
 import ./latency { Link }
 import ./message { Farewell, Message }
-import ./referee { Referee }
+import ./referee { Referee, is_among, votes_stay_kept }
 import ./reports { Reports }
 import ./request { Request }
 import ./roster { Roster, adds_restore, told_everyone }
@@ -40,6 +40,9 @@ pub type Game {
   claim every method {
     if @referee.is_deadlocked(@roster.is_present) { @turns.last_sealed == old @turns.last_sealed }
   }
+
+  // Nothing ends such a deadlock while two of its sides are still present.
+  claim every method { @keeps_deadlock(old self) }
 
   // Whatever players send, nothing is sealed while a disputed turn has no strict majority.
   claim every method {
@@ -93,7 +96,14 @@ pub type Game {
     }
   }
 
-  // `agreed` is only said of a turn for which all who are present reported one checksum.
+  // A turn only counts as agreed, or is said to be, if all who are present reported one checksum.
+  claim every pub method {
+    before Reports.agree(reports, agreed) {
+      last Roster.present returned present
+        and every seat in present { reports.first_vote(seat) == agreed }
+    }
+  }
+
   claim every pub method {
     before Roster.tell_everyone(roster, message) {
       if message is :agreed(turn) {
@@ -109,6 +119,12 @@ spec fn is_unanimous(ballot: Ballot, is_present: [Bool]) -> Bool {
     every seat in 0..is_present.size {
       if is_present[seat] { ballot.votes[seat] == checksum }
     }
+  }
+}
+
+spec fn Game.keeps_deadlock(self, before: Game) -> Bool {
+  if before.referee.is_deadlocked(before.roster.is_present) {
+    @referee.keeps_votes(before.referee, @roster.is_present)
   }
 }
 
@@ -278,6 +294,9 @@ pub fn Game.leave(edit self, seat: Seat) {
 }
 
 fn Game.dismiss(edit self, seat: Seat, farewell: Farewell) {
+  claim is_among(@roster.is_present, old @roster.is_present)
+  claim @referee.keeps_votes(old @referee, @roster.is_present)
+
   @roster.tell(seat, :bye(farewell))
   @leave(seat)
 }
@@ -301,8 +320,24 @@ fn Game.record_pong(edit self, seat: Seat, now: MonotonicTime) {
 
 fn Game.dismiss_overdue(edit self) {
   for seat in @roster.present() {
+    invariant @keeps_deadlock(old self)
+    invariant is_among(@roster.is_present, old @roster.is_present)
+
+    spec before = self
     @debts[seat].tick(@owed_by(seat), @timing.turn)
-    if @debts[seat].is_overdue(@timing.patience) { @dismiss(seat, :timeout) }
+    if @debts[seat].is_overdue(@timing.patience) {
+      @dismiss(seat, :timeout)
+      proof if (old @referee).is_deadlocked(old @roster.is_present) {
+        votes_stay_kept(
+          old @referee,
+          old @roster.is_present,
+          before.referee,
+          before.roster.is_present,
+          @referee,
+          @roster.is_present,
+        )
+      }
+    }
   }
 }
 

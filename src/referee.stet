@@ -35,6 +35,14 @@ pub spec fn Referee.is_deadlocked(self, is_present: [Bool]) -> Bool {
   }
 }
 
+// If those who are present now differed before, the same turn is still open, with the same votes.
+pub spec fn Referee.keeps_votes(self, before: Referee, is_present: [Bool]) -> Bool {
+  if before.has_all_votes(is_present) and before.has_difference(is_present) {
+    @reports.last_agreed == before.reports.last_agreed
+      and @reports.first_votes() == before.reports.first_votes()
+  }
+}
+
 spec fn Referee.has_all_votes(self, is_present: [Bool]) -> Bool {
   every seat in 0..is_present.size {
     if is_present[seat] { @reports.first_vote(seat) is not none }
@@ -57,6 +65,7 @@ pub fn Referee.pauses_game(self) -> Bool { @dispute is some(dispute) and dispute
 pub fn Referee.take_checksum(edit self, seat: Seat, checksum: Checksum, edit roster: Roster) {
   proved require @is_up_to_date(roster.is_present) and roster.is_present.get(seat) == true
   claim @is_up_to_date(roster.is_present) and roster.is_present == old roster.is_present
+  claim @keeps_votes(old self, roster.is_present)
 
   @reports.add(seat, checksum)
   @compare_checksums(edit roster)
@@ -132,6 +141,7 @@ pub fn Referee.take_snapshot(
 pub fn Referee.drop_player(edit self, seat: Seat, edit roster: Roster) {
   proved require @can_catch_up(roster.is_present)
   claim @is_up_to_date(roster.is_present) and roster.is_present == old roster.is_present
+  claim @keeps_votes(old self, roster.is_present)
 
   if edit @dispute is some(dispute) { dispute.drop_player(seat, edit roster) }
   @compare_checksums(edit roster)
@@ -141,6 +151,7 @@ pub fn Referee.drop_player(edit self, seat: Seat, edit roster: Roster) {
 fn Referee.compare_checksums(edit self, edit roster: Roster) {
   proved require @can_catch_up(roster.is_present)
   claim @is_up_to_date(roster.is_present) and roster.is_present == old roster.is_present
+  claim @keeps_votes(old self, roster.is_present)
 
   present = roster.present()
   while @reports.ballot(present) is some(ballot) {
@@ -152,5 +163,37 @@ fn Referee.compare_checksums(edit self, edit roster: Roster) {
     @dispute = none
     @reports.agree(checksum)
     roster.tell_everyone(:agreed(ballot.turn))
+  }
+}
+
+// Nobody has come back.
+pub spec fn is_among(remain: [Bool], were_present: [Bool]) -> Bool {
+  remain.size == were_present.size
+    and every seat in 0..remain.size { were_present[seat] or not remain[seat] }
+}
+
+// `keeps_votes` carries through one departure after another.
+pub proof fn votes_stay_kept(
+  first: Referee,
+  at_first: [Bool],
+  second: Referee,
+  at_second: [Bool],
+  third: Referee,
+  at_third: [Bool],
+) {
+  require first.is_deadlocked(at_first),
+    is_among(at_second, at_first),
+    is_among(at_third, at_second)
+  require second.keeps_votes(first, at_second), third.keeps_votes(second, at_third)
+  claim third.keeps_votes(first, at_third)
+
+  if first.has_difference(at_third) {
+    prove first.has_all_votes(at_second), first.has_difference(at_second)
+    prove second.reports.first_votes() == first.reports.first_votes()
+    prove every seat in 0..at_third.size {
+      second.reports.first_vote(seat) == first.reports.first_vote(seat)
+    }
+
+    prove second.has_all_votes(at_third), second.has_difference(at_third)
   }
 }
