@@ -165,7 +165,12 @@ pub fn Game.new(players: Size, timing: Timing) -> Game {
 
 pub fn Game.is_over(self) -> Bool { @roster.present().is_empty() }
 
-pub fn Game.take_mail(edit self, seat: Seat) -> List<Message> { @roster.take_mail(seat) }
+pub fn Game.take_mail(edit self, seat: Seat) -> List<Message> {
+  claim result == (old @roster.mail)[seat]
+    and @roster.mail == (old @roster.mail).with_item_at(seat, [])
+
+  @roster.take_mail(seat)
+}
 
 // Call this once for each turn's length of time.
 pub fn Game.tick(edit self, now: MonotonicTime) {
@@ -285,6 +290,7 @@ pub fn Game.take_snapshot(edit self, seat: Seat, turn: Size, snapshot: Snapshot)
 // Takes a player out of the game. The commands that were accepted from them are still played.
 pub fn Game.leave(edit self, seat: Seat) {
   require @roster.is_present.get(seat) == true
+  claim @turns.lanes[seat].waiting.last()?.action == :leave
 
   @roster.remove(seat)
   @roster.tell_everyone(:gone(seat))

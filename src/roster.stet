@@ -6,6 +6,12 @@ import ./turns { Seat, Turn }
 pub type Roster { pub readonly is_present: List<Bool>, pub readonly mail: List<List<Message>> }
   claim @mail.size == @is_present.size
 
+  // Mail is only ever added to, until it's taken to be sent.
+  claim every method except [take_mail] {
+    @mail.size == old @mail.size
+      and every seat in 0..@mail.size { (old @mail)[seat].is_prefix_of(@mail[seat]) }
+  }
+
 pub fn Roster.new(players: Size) -> Roster {
   Roster { is_present: List.filled(players, true), mail: List.filled(players, List<Message>()) }
 }

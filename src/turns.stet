@@ -22,6 +22,13 @@ pub type Turns {
 
   claim every method { keeps_sealed_turns(old self, self) }
 
+  // An action only stops waiting by being sealed.
+  claim every method except [seal] {
+    @lanes.size == old @lanes.size and every seat in 0..@lanes.size {
+      (old @lanes)[seat].waiting.is_prefix_of(@lanes[seat].waiting)
+    }
+  }
+
 // A sealed turn never changes, and its number is never used again.
 spec fn keeps_sealed_turns(before: Turns, after: Turns) -> Bool {
   after.last_sealed >= before.last_sealed

@@ -193,6 +193,10 @@ fn Party.commands_played(self, who: Int) -> List<Command> {
   played
 }
 
+fn Party.departures_played(self, who: Int) -> Int {
+  @log.sum(frame => frame.body.utf8_lossy().count("left {who}\n"))
+}
+
 // Plays the steps, and then leaves time for the longest delay, every timeout and every repair.
 fn Party.finish(edit self, steps: [Step]) {
   for step in steps { @step(step) }
@@ -208,6 +212,9 @@ fn Party.finish(edit self, steps: [Step]) {
       expect bot.promised.all(command => command.turn <= bot.turn())
       expect bot.agreed >= bot.turn() - 1
       expect @bots.all(other => other.has_left or other.world == bot.world)
+      for seat, other in @bots {
+        expect @departures_played(seat) == if other.has_left { 1 } else { 0 }
+      }
     }
   }
 
