@@ -155,6 +155,10 @@ fn Referee.compare_checksums(edit self, edit roster: Roster) {
 
   present = roster.present()
   while @reports.ballot(present) is some(ballot) {
+    // The prover finds these by itself, but only in its longer search.
+    invariant @can_catch_up(roster.is_present) and roster.is_present == old roster.is_present
+    invariant @keeps_votes(old self, roster.is_present)
+
     checksum = ballot.consensus(present) else {
       if @dispute is none { @dispute = Dispute.open(ballot, edit roster) }
       return
@@ -186,14 +190,4 @@ pub proof fn votes_stay_kept(
     is_among(at_third, at_second)
   require second.keeps_votes(first, at_second), third.keeps_votes(second, at_third)
   claim third.keeps_votes(first, at_third)
-
-  if first.has_difference(at_third) {
-    prove first.has_all_votes(at_second), first.has_difference(at_second)
-    prove second.reports.first_votes() == first.reports.first_votes()
-    prove every seat in 0..at_third.size {
-      second.reports.first_vote(seat) == first.reports.first_vote(seat)
-    }
-
-    prove second.has_all_votes(at_third), second.has_difference(at_third)
-  }
 }
