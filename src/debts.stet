@@ -15,4 +15,7 @@ pub fn Debts.tick(edit self, owed: [Debt], elapsed: Duration) {
     Map.of(owed, debt => (debt, if @ages.get(debt) is some(age) { age + elapsed } else { 0s }))
 }
 
+// Call this for each answer, since the same thing may be asked again before the next tick.
+pub fn Debts.settle(edit self, debt: Debt) { @ages.swap_remove(debt) }
+
 pub fn Debts.is_overdue(self, patience: Duration) -> Bool { @ages.any((_, age) => age >= patience) }

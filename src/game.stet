@@ -313,7 +313,10 @@ fn Game.obey(edit self, seat: Seat, request: Request, now: MonotonicTime) {
   match request {
     :command(seen, text) => @book_command(seat, seen, text)
     :sum(turn, checksum) => @record_checksum(seat, turn, checksum)
-    :parts(turn, span, parts) => @referee.take_parts(seat, turn, span, parts, edit @roster)
+    :parts(turn, span, parts) => {
+      @debts[seat].settle(:parts(turn, span))
+      @referee.take_parts(seat, turn, span, parts, edit @roster)
+    }
     :pong => @record_pong(seat, now)
   }
 }
@@ -405,6 +408,7 @@ fn Game.record_checksum(edit self, seat: Seat, turn: Size, checksum: Checksum) {
   }
 
   if turn != @referee.reports.next_turn(seat) or turn > @turns.last_sealed { fail OutOfOrder {} }
+  @debts[seat].settle(:checksum(turn))
   @referee.take_checksum(seat, checksum, edit @roster)
   @turns.forget_through(@referee.reports.last_agreed)
 }

@@ -396,6 +396,26 @@ test "only the player who holds up a search is dismissed" {
   expect play.game.roster.present() == [1, 2]
 }
 
+test "a probe that's repeated just after a slow answer has the full time again" {
+  var play = Play.after_reports("red red blue")
+  play.answer_probe(0, 0, "red")
+  play.run(290, [0, 1, 2])
+  play.answer_probe(2, 0, "blue")
+  play.game.leave(0)
+  play.run(290, [1, 2])
+  expect play.game.roster.present() == [1, 2]
+}
+
+test "a player who is restored just after a slow report has the full time to report again" {
+  var play = Play.new(3)
+  play.run(290, [0, 1])
+  play.report(2, 1, "blue")
+  play.answer_probes("red red blue")
+  play.upload(0, "red")
+  play.run(290, [0, 1])
+  expect play.game.roster.present() == [0, 1, 2]
+}
+
 test "a donor who never uploads is dismissed, and the next has the full time" {
   var play = Play.after_searches("red red blue")
   play.run(590, [0, 1, 2])

@@ -266,3 +266,10 @@ test "the rules hold whatever happens during a repair" (
   party.play(ticks % 11, none)
   party.finish(steps)
 }
+
+test "a suspect's time starts again when a new witness restarts the search" {
+  var party = Party.new(3, patience: 30)
+  party.step(:act(0, :corrupt(1)))
+  party.play(2, none)
+  party.finish([:act(1, :leave), :act(0, :freeze)])
+}
