@@ -42,5 +42,7 @@
 - Each ping, report, probe and upload has the whole of `--patience`, so a player who is always nearly
   late can slow a game down. A pause or a lobby has no time limit.
 - Commands are still accepted during a pause.
+- Memory is short once the games, and 128 KB for each client, take 70% of the limit. `STET_MEMORY`
+  sets that limit, and otherwise it's the container's or the machine's.
 - A connection is closed if it hasn't joined within a minute, is silent for a minute in the middle of
   a message, takes ten minutes over one, or reads nothing of what's being sent for a minute.

@@ -47,7 +47,7 @@ count from 0, and turns from 1. A client has to keep reading while it writes.
 | `ping` | Answer at once, since this sets the delay. |
 | `gone SEAT` | A player has left. This is for display: don't change the world until a turn says `left`. |
 | `agreed TURN` | Everyone has the same state. Keep each turn's state until then. At most 50 turns are unagreed. |
-| `diverged TURN` | The checksums differ. With a majority, turns go on during the repair. |
+| `diverged TURN` | The checksums differ. With a majority, turns go on during the repair, until 50 are unagreed. |
 | `paused TURN` | There's no strict majority, or none of it supplied its snapshot. No turn is sealed until `agreed TURN`, which comes when the players who remain agree. |
 | `probe TURN FIRST SIZE` | Asks for `parts`. |
 | `found TURN SEAT WITNESS ID` | Object ID differs between these two seats. |
@@ -58,23 +58,62 @@ count from 0, and turns from 1. A client has to keep reading while it writes.
 
 ## What's proved
 
+These hold of each game, whatever its players send. They run from a request that has been read, to the
+mail that's left for each player.
+
+**Turns and commands**
+
 - A sealed turn never changes, and its number is never used again.
-- When a turn is sealed, that same turn is added once to the mail of every player in the game.
+- Each tick seals one turn, unless the game is paused or 50 turns are unagreed. That same turn is
+  added once to the mail of every player in the game. Adding mail never drops or reorders any.
+- The game refuses a command only if 128 of that player's are waiting, or SEEN isn't sealed. Otherwise
+  it's booked once, for the turn that the table above describes, and `queued` names that turn.
 - Once a command is booked, it's sealed into the turn it was booked for and no other, after that
   player's earlier commands. Changing the delay doesn't touch booked commands.
-- The delay that's chosen is the smallest, from 2 to 50 turns, that covers the measured round trips.
+- After each tick, the delay is the smallest from 2 to 50 turns that covers the last five timed pings
+  of every player who is present, or 50 if none does. They're all told when it changes.
+
+**Disagreements**
+
+- A player's vote on a turn is the checksum that they sent for that turn.
+- A turn is only agreed, and `agreed` is only said, if all who are present reported the same checksum.
+  Once they've all reported the oldest open turn, it's at once either agreed or disputed.
+- If they differ and no checksum has a strict majority, no turn is sealed. That lasts for as long as
+  two players who differ are present. If there's a majority and one of it is present, the dispute
+  doesn't begin with a pause.
+- `found` only names an object if those two players gave different checksums for that object alone,
+  in their answers about the disputed turn.
 - A restore is only addressed to a player who reported a different checksum, and only holds a
-  snapshot whose SHA-256 has a strict majority of the turn's votes. If there's such a majority, the
-  count finds it.
-- No turn is sealed while a disputed turn has no strict majority.
-- A search only blames an object if the two answers about that object differ.
+  snapshot whose SHA-256 has a strict majority of what was reported for that turn.
+- If the snapshot that was asked for is the majority's, every odd player who is present is sent it,
+  and then each turn since, in order. One of another turn, or from a player who wasn't asked, changes
+  nothing.
+
+**On the wire**
+
+- A command's text is read from its `do` line unchanged, and has no line break. `turn` is written with
+  every action in order, and each text unchanged.
+- `queued`, `delay`, `agreed`, `found` and `restore` are written with the values above.
+
+The proofs are about calls that return, so they don't rule out a panic. Nor can they tell whether a
+player's checksums are honest.
 
 ## What's only tested
 
-Reading and writing the protocol, carrying mail to the sockets, collecting reports into votes and
-noticing that they differ, matching answers to searches, sending the turns after a restore, measuring
-round trips, lobbies and timeouts. Besides examples, bots play generated games with lag, corruption
-and departures. The built server is run with 800 players at once, and with 16 players at the largest
-commands and snapshot.
+- Carrying requests from a socket to the right game and seat, and mail back again, even during a slow
+  upload. Reading any line but `do`, and writing the other messages.
+- That a repair moves along: whom it probes and about what, that it blames the lowest id, whom it asks
+  for a snapshot, what follows a false one, and that `diverged` and `paused` are announced.
+- When pings are sent, and which of them are timed. Lobbies and timeouts.
+- That a panic in a tick ends just that game.
+- That commands and new players are refused when memory is short, and that no accepted command is lost.
 
-Refusing work when memory is short, and ending one game after a panic, are neither proved nor tested.
+Besides examples, bots play generated games of 1 to 16 players in the protocol's own bytes, with lag,
+corruption, departures, timeouts, and false and late snapshots. The built server is run with 800
+players at once, with 16 players at the largest commands and snapshot, and with its memory full.
+
+## What's only checked as it runs
+
+Indexes, sums, and that a request comes from a seat that's still in the game. If one of those checks
+fails, its change is dropped. In a tick that ends the game, and in a request it ends that connection.
+No test makes a request panic, or runs a repair while memory is short.
