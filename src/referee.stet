@@ -160,6 +160,11 @@ fn Referee.compare_checksums(edit self, edit roster: Roster) {
     invariant @keeps_votes(old self, roster.is_present)
 
     checksum = ballot.consensus(present) else {
+      // There's no consensus, so someone differs from the first player who is present.
+      prove any seat in present { @reports.first_vote(seat) != @reports.first_vote(present[0]) }
+      prove @has_all_votes(roster.is_present),
+        @has_difference(roster.is_present),
+        roster.is_present.has(true)
       if @dispute is none { @dispute = Dispute.open(ballot, edit roster) }
       return
     }
