@@ -1,0 +1,136 @@
+#!/usr/bin/env python3
+"""Plays games on a built server that has little memory. No honest player may lose their place."""
+import asyncio
+import hashlib
+import os
+import socket
+import subprocess
+
+PORT = int(os.environ["PORT"])
+LARGEST_SNAPSHOT = os.urandom(8 << 20)
+LARGEST_COMMAND = b"do 0 " + b"x" * 1024 + b"\n"
+
+
+class Player:
+    """Has `snapshot` as its state, unless it's odd. It only reads while `may_read` is set."""
+
+    def __init__(self, snapshot=b""):
+        self.snapshot, self.checksum = snapshot, hashlib.sha256(snapshot).hexdigest()
+        self.is_odd = False
+        self.turn = self.agreed = self.restores = self.accepted = self.played = 0
+        self.may_read = asyncio.Event()
+        self.may_read.set()
+
+    async def join(self, name, players):
+        link = socket.socket()
+        link.setsockopt(socket.SOL_SOCKET, socket.SO_RCVBUF, 64 << 10)
+        link.connect(("127.0.0.1", PORT))
+        self.reader, self.writer = await asyncio.open_connection(sock=link)
+        self.say(f"join {name} {players}")
+        await self.hear(await self.reader.readline())
+        self.task = asyncio.create_task(self.play())
+
+    def say(self, line):
+        self.writer.write(f"{line}\n".encode())
+
+    def report(self, turn):
+        self.turn = int(turn)
+        self.say(f"sum {turn} {'0' * 64 if self.is_odd else self.checksum}")
+
+    async def play(self):
+        while await self.may_read.wait():
+            await self.hear(await self.reader.readline())
+
+    async def hear(self, line):
+        match line.decode().split():
+            case ["start", seat, *_]:
+                self.mine = f"do {seat} ".encode()
+            case ["turn", turn, count]:
+                for _ in range(int(count)):
+                    self.played += (await self.reader.readline()).startswith(self.mine)
+                self.report(turn)
+            case ["queued", _]:
+                self.accepted += 1
+            case ["ping"]:
+                self.say("pong")
+            case ["agreed", turn]:
+                self.agreed = int(turn)
+            case ["probe", turn, first, size]:
+                self.say(f"parts {turn} {first} {size}" + f" {self.is_odd}" * 16)
+            case ["upload", turn]:
+                self.say(f"snapshot {turn} {len(self.snapshot)}")
+                self.writer.write(self.snapshot)
+            case ["restore", turn, size]:
+                await asyncio.sleep(0.3)
+                assert await self.reader.readexactly(int(size)) == self.snapshot
+                self.is_odd, self.restores = False, self.restores + 1
+                self.report(turn)
+            case [] | ["bye" | "gone" | "paused" | "not-found", *_]:
+                raise AssertionError(line or "the server hung up")
+
+
+async def start_game(name, size, snapshot=b""):
+    players = [Player(snapshot) for _ in range(size)]
+    for player in players:
+        await player.join(name, size)
+    return players
+
+
+async def until(players, condition):
+    """Waits until the condition holds for all the players. It fails if any of them has."""
+    while True:
+        for player in players:
+            if player.task.done():
+                player.task.result()
+        if all(map(condition, players)):
+            return
+        await asyncio.sleep(0.02)
+
+
+async def repair(players, odd):
+    """The `odd` players diverge. They alone have to be restored, and the games have to go on."""
+    for player in odd:
+        player.is_odd = True
+    await until(players, lambda player: not player.is_odd)
+    reached = {player: player.turn for player in players}
+    await until(players, lambda player: player.agreed > reached[player])
+    assert all(player.restores == (player in odd) for player in players)
+
+
+async def many_restores():
+    """There's room for the snapshot, but not for a copy of it for each player."""
+    players = await start_game("restores", 16, LARGEST_SNAPSHOT)
+    await repair(players, odd=players[9:])
+
+
+async def large_turns_read_late():
+    """There's room for the turns, but not for a copy of one for each player."""
+    players = await start_game("one", 16) + await start_game("two", 16)
+    for player in players:
+        player.may_read.clear()
+    for _ in range(10):
+        for player in players:
+            player.writer.write(LARGEST_COMMAND * 128)
+        await asyncio.sleep(0.2)
+    for player in players:
+        player.may_read.set()
+    await until(players, lambda player: player.agreed >= 55 and player.played == player.accepted)
+    assert all(player.played > 0 for player in players)
+
+
+def run(check, *arguments, memory="64M"):
+    print(check.__name__, *arguments, memory, flush=True)
+    command = [os.environ["PROGRAM"], "--listen", f"127.0.0.1:{PORT}"]
+    environment = {**os.environ, "STET_MEMORY": memory}
+    with subprocess.Popen(command, stdout=subprocess.PIPE, env=environment) as server:
+        try:
+            assert server.stdout.readline().startswith(b"listening")
+            asyncio.run(asyncio.wait_for(check(*arguments), 60))
+        finally:
+            server.terminate()
+    assert server.returncode == 0
+
+
+if __name__ == "__main__":
+    run(many_restores)
+    run(large_turns_read_late)
