@@ -34,7 +34,12 @@ pub type Message =
   | restore(Restoration)
   | bye(Farewell)
 
-pub fn Message.encode(self) -> List<u8> {
+// Bytes that are made for one player. A large message goes to many players at once, and there may
+// only be memory for it once.
+pub const max_encoded_size = 16 << 10
+pub type Encoded = List<u8> where it.size <= max_encoded_size
+
+pub fn Message.encode(self) -> Encoded {
   claim if self is :turn(turn) { result == turn_lines(turn.value) }
   claim if self is :queued(turn) { result == "queued {turn}\n" }
   claim if self is :delay(turns) { result == "delay {turns}\n" }
