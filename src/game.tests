@@ -1,5 +1,6 @@
 import codec
 import sha256
+import ./output { bytes_of }
 import ./request
 
 const timing: Timing = Timing { turn: 100ms, patience: 30s }
@@ -19,10 +20,7 @@ fn Play.say(edit self, seat: Seat, line: Str) {
 
 // What a player has been sent since the last call, apart from pings.
 fn Play.heard(edit self, seat: Seat) -> Text {
-  @game.take_mail(seat)
-    .filter(mail => mail is not :ping)
-    .flat_map(mail => mail.encode())
-    .utf8_lossy()
+  bytes_of(@game.take_mail(seat).filter(mail => mail is not :ping)).utf8_lossy()
 }
 
 fn Play.discard_mail(edit self) {

@@ -1,5 +1,6 @@
 import sim
 import system { FakeLog }
+import ./output { bytes_of }
 import ./ticker
 
 const timing: Timing = Timing { turn: 100ms, patience: 30s }
@@ -11,10 +12,7 @@ fn join(name: Str, players: PlayerCount) -> ClientId {
 
 // What a client has been sent since the last call.
 fn heard(id: ClientId) -> Text {
-  shared_state
-    .change(Shared, (state, _) => state.take_mail(id))
-    .flat_map(mail => mail.encode())
-    .utf8_lossy()
+  bytes_of(shared_state.change(Shared, (state, _) => state.take_mail(id))).utf8_lossy()
 }
 
 // Makes the next tick of this client's game panic, since a turn has to have a length.

@@ -1,5 +1,6 @@
 // What the server sends, and how it's written.
 import ./lane { Action }
+import ./output { Encoded, Output }
 import ./search { Span }
 import ./snapshot { Restoration }
 import ./turns { Seat, Turn }
@@ -34,31 +35,40 @@ pub type Message =
   | restore(Restoration)
   | bye(Farewell)
 
-// Bytes that are made for one player. A large message goes to many players at once, and there may
-// only be memory for it once.
-pub const max_encoded_size = 16 << 10
-pub type Encoded = List<u8> where it.size <= max_encoded_size
-
-pub fn Message.encode(self) -> Encoded {
-  claim if self is :turn(turn) { result == turn_lines(turn.value) }
-  claim if self is :queued(turn) { result == "queued {turn}\n" }
-  claim if self is :delay(turns) { result == "delay {turns}\n" }
-  claim if self is :agreed(turn) { result == "agreed {turn}\n" }
-  claim if self is :found(turn, suspect, witness, object) {
-    result == "found {turn} {suspect} {witness} {object}\n"
+pub fn Message.write<E>(self, edit output: Output, send: fn([u8]) fails E) {
+  claim if succeeds {
+    before = old output.added
+    match self {
+      :turn(turn) => output.added == before + turn_lines(turn.value)
+      :queued(turn) => output.added == before + "queued {turn}\n".bytes
+      :delay(turns) => output.added == before + "delay {turns}\n".bytes
+      :agreed(turn) => output.added == before + "agreed {turn}\n".bytes
+      :found(turn, suspect, witness, object) =>
+        output.added == before + "found {turn} {suspect} {witness} {object}\n".bytes
+      :restore(restoration) => {
+        bytes = restoration.snapshot.bytes.value
+        output.added == before + "restore {restoration.ballot.turn} {bytes.size}\n".bytes + bytes
+      }
+      else => true
+    }
   }
 
-  claim if self is :restore(restoration) {
-    bytes = restoration.snapshot.bytes.value
-    result == "restore {restoration.ballot.turn} {bytes.size}\n".bytes + bytes
+  output.add(@heading(), send)
+  match self {
+    :turn(turn) => write_actions(turn.value, edit output, send)
+    :restore(restoration) => output.add(restoration.snapshot.bytes.value, send)
+    else => {}
   }
+}
 
+// The first line, which is all that most messages have.
+pub fn Message.heading(self) -> Encoded {
   match self {
     :waiting(joined, players) => line("waiting {joined} {players}")
     :start(seat, players, turn_length) => line("start {seat} {players} {turn_length.ms()}")
     :queued(turn) => line("queued {turn}")
     :refused => line("refused")
-    :turn(turn) => encode_turn(turn.value)
+    :turn(turn) => line("turn {turn.number} {turn.actions.sum(actions => actions.size)}")
     :gone(seat) => line("gone {seat}")
     :ping => line("ping")
     :delay(turns) => line("delay {turns}")
@@ -69,18 +79,19 @@ pub fn Message.encode(self) -> Encoded {
     :found(turn, suspect, witness, object) => line("found {turn} {suspect} {witness} {object}")
     :not_found(turn, suspect, witness) => line("not-found {turn} {suspect} {witness}")
     :upload(turn) => line("upload {turn}")
-    :restore(restoration) => {
-      bytes = restoration.snapshot.bytes.value
-      concat([line("restore {restoration.ballot.turn} {bytes.size}"), bytes])
-    }
+    :restore(restoration) =>
+      line("restore {restoration.ballot.turn} {restoration.snapshot.bytes.value.size}")
     :bye(farewell) => line("bye {farewell.word}")
   }
 }
 
 // A heading, and then each seat's actions in order, with every command's text as it was.
 pub spec fn turn_lines(turn: Turn) -> [u8] {
-  "turn {turn.number} {turn.actions.sum(actions => actions.size)}\n".bytes
-    + range_list(0, turn.actions.size).flat_map(seat => action_lines(seat, turn.actions[seat]))
+  "turn {turn.number} {turn.actions.sum(actions => actions.size)}\n".bytes + seat_lines(turn)
+}
+
+spec fn seat_lines(turn: Turn) -> [u8] {
+  range_list(0, turn.actions.size).flat_map(seat => action_lines(seat, turn.actions[seat]))
 }
 
 spec fn action_lines(seat: Int, actions: [Action]) -> [u8] {
@@ -90,20 +101,17 @@ spec fn action_lines(seat: Int, actions: [Action]) -> [u8] {
   })
 }
 
-fn encode_turn(turn: Turn) -> List<u8> {
-  claim result == turn_lines(turn)
+fn write_actions<E>(turn: Turn, edit output: Output, send: fn([u8]) fails E) {
+  claim if succeeds { output.added == old output.added + seat_lines(turn) }
 
-  var text = "turn {turn.number} {turn.actions.sum(actions => actions.size)}\n"
   for seat, actions in turn.actions {
     for action in actions {
       match action {
-        :command(command) => text.add("do {seat} {command.value}\n")
-        :leave => text.add("left {seat}\n")
+        :command(text) => output.add(line("do {seat} {text.value}"), send)
+        :leave => output.add(line("left {seat}"), send)
       }
     }
   }
-
-  text.into_bytes()
 }
 
-fn line(text: Str) -> List<u8> { concat([text, "\n"]) }
+fn line(text: Str) -> Encoded { concat([text, "\n"]) }

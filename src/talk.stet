@@ -6,6 +6,7 @@ import server/config
 import server/listener
 import ./hub { ClientId, Shared }
 import ./message { Farewell, Message }
+import ./output { Output }
 import ./request { Upload, max_line_size, max_snapshot_size }
 import ./snapshot { Snapshot }
 
@@ -60,7 +61,7 @@ fn serve(edit connection: listener.Connection, id: ClientId) {
 
     parsed = request.parse(line) else return say_bye(edit connection, :bad_request)
     if parsed is :command(_, _) and not has_memory() {
-      connection.send(Message.refused.encode())
+      send(edit connection, :refused)
       continue
     }
 
@@ -78,7 +79,7 @@ fn has_mail(id: ClientId) -> Bool { shared_state.read(Shared, state => state.has
 
 fn send_mail(edit connection: listener.Connection, id: ClientId) {
   for mail in shared_state.change(Shared, (state, _) => state.take_mail(id)) {
-    connection.send(mail.encode())
+    send(edit connection, mail)
     if mail is :bye(_) { fail Dismissed {} }
   }
 }
@@ -119,7 +120,13 @@ fn read_pieces(edit connection: listener.Connection, id: ClientId, size: Size, k
 }
 
 fn say_bye(edit connection: listener.Connection, farewell: Farewell) {
-  connection.send(Message.bye(farewell).encode())
+  send(edit connection, :bye(farewell))
+}
+
+fn send(edit connection: listener.Connection, message: Message) {
+  var output = Output.new()
+  message.write(edit output, bytes => connection.send(bytes))
+  output.flush(bytes => connection.send(bytes))
 }
 
 // The listener calls this whenever a connection ends, unless handle_connection returned normally.
@@ -131,5 +138,5 @@ pub fn send_goodbye(socket: net.Conn, reason: listener.EndReason) {
     :idle | :stopped(_) | :closed | :aborted => return
   }
 
-  _ = Net.write(socket, Message.bye(farewell).encode())
+  _ = Net.write(socket, Message.bye(farewell).heading())
 }

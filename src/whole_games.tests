@@ -5,6 +5,7 @@ import shared_state { Tx }
 import ./bot { Bot, Command, Frame, number, object_ids, world_in }
 import ./game { Timing }
 import ./hub { ClientId, Hub }
+import ./output { bytes_of }
 import ./request { Join, PlayerCount }
 import ./snapshot { Snapshot }
 
@@ -103,7 +104,7 @@ fn Party.time_out(edit self, who: Int) {
 fn Party.send_mail(edit self, who: Int) {
   if @bots[who].has_left { return }
   for mail in @hub.take_mail(@ids[who]) {
-    encoded = mail.encode()
+    encoded = bytes_of([mail])
     (line, body) = encoded.cut('\n')
     frame = Frame { line: line.utf8_lossy(), body: body else panic("a line has no end") }
     @bots[who].incoming.push(frame)
