@@ -14,9 +14,9 @@ LARGEST_COMMAND = b"do 0 " + b"x" * 1024 + b"\n"
 class Player:
     """Has `snapshot` as its state, unless it's odd. It only reads while `may_read` is set."""
 
-    def __init__(self, snapshot=b""):
+    def __init__(self, snapshot=b"", is_silent=False):
         self.snapshot, self.checksum = snapshot, hashlib.sha256(snapshot).hexdigest()
-        self.is_odd = False
+        self.is_odd, self.is_silent = False, is_silent
         self.turn = self.agreed = self.restores = self.accepted = self.played = 0
         self.may_read = asyncio.Event()
         self.may_read.set()
@@ -35,7 +35,8 @@ class Player:
 
     def report(self, turn):
         self.turn = int(turn)
-        self.say(f"sum {turn} {'0' * 64 if self.is_odd else self.checksum}")
+        if not self.is_silent:
+            self.say(f"sum {turn} {'0' * 64 if self.is_odd else self.checksum}")
 
     async def play(self):
         while await self.may_read.wait():
@@ -97,6 +98,26 @@ async def repair(players, odd):
     assert all(player.restores == (player in odd) for player in players)
 
 
+async def is_full():
+    reader, writer = await asyncio.open_connection("127.0.0.1", PORT)
+    writer.write(b"join solo 1\n")
+    greeting = await reader.readline()
+    writer.close()
+    return greeting == b"bye full\n"
+
+
+async def fill_memory(count):
+    """Returns players who report nothing, and whose turns have filled the server's memory."""
+    hogs = [Player(is_silent=True) for _ in range(count)]
+    for hog in hogs:
+        await hog.join("solo", 1)
+    while not await is_full():
+        for hog in hogs:
+            hog.writer.write(LARGEST_COMMAND * 100)
+        await asyncio.sleep(0.1)
+    return hogs
+
+
 async def many_restores():
     """There's room for the snapshot, but not for a copy of it for each player."""
     players = await start_game("restores", 16, LARGEST_SNAPSHOT)
@@ -118,6 +139,14 @@ async def large_turns_read_late():
     assert all(player.played > 0 for player in players)
 
 
+async def repair_when_full():
+    """A repair mustn't wait for other games to free their memory."""
+    players = await start_game("trio", 3, LARGEST_SNAPSHOT)
+    hogs = await fill_memory(20)
+    await repair(players, odd=players[2:])
+    assert not any(hog.task.done() for hog in hogs)
+
+
 def run(check, *arguments, memory="64M"):
     print(check.__name__, *arguments, memory, flush=True)
     command = [os.environ["PROGRAM"], "--listen", f"127.0.0.1:{PORT}"]
@@ -134,3 +163,4 @@ def run(check, *arguments, memory="64M"):
 if __name__ == "__main__":
     run(many_restores)
     run(large_turns_read_late)
+    run(repair_when_full)
