@@ -2,6 +2,7 @@
 """Plays games on a built server that has little memory. No honest player may lose their place."""
 import asyncio
 import hashlib
+import itertools
 import os
 import socket
 import subprocess
@@ -16,10 +17,11 @@ class Player:
 
     def __init__(self, snapshot=b"", is_silent=False):
         self.snapshot, self.checksum = snapshot, hashlib.sha256(snapshot).hexdigest()
-        self.is_odd, self.is_silent = False, is_silent
+        self.is_odd, self.is_uploading, self.is_silent = False, False, is_silent
         self.turn = self.agreed = self.restores = self.accepted = self.played = 0
-        self.may_read = asyncio.Event()
+        self.may_read, self.may_finish_upload = asyncio.Event(), asyncio.Event()
         self.may_read.set()
+        self.may_finish_upload.set()
 
     async def join(self, name, players):
         link = socket.socket()
@@ -60,7 +62,10 @@ class Player:
                 self.say(f"parts {turn} {first} {size}" + f" {self.is_odd}" * 16)
             case ["upload", turn]:
                 self.say(f"snapshot {turn} {len(self.snapshot)}")
-                self.writer.write(self.snapshot)
+                self.writer.write(self.snapshot[:1000])
+                self.is_uploading = True
+                await self.may_finish_upload.wait()
+                self.writer.write(self.snapshot[1000:])
             case ["restore", turn, size]:
                 await asyncio.sleep(0.3)
                 assert await self.reader.readexactly(int(size)) == self.snapshot
@@ -106,16 +111,11 @@ async def is_full():
     return greeting == b"bye full\n"
 
 
-async def fill_memory(count):
-    """Returns players who report nothing, and whose turns have filled the server's memory."""
-    hogs = [Player(is_silent=True) for _ in range(count)]
-    for hog in hogs:
-        await hog.join("solo", 1)
+async def fill_memory(hogs):
     while not await is_full():
         for hog in hogs:
             hog.writer.write(LARGEST_COMMAND * 100)
         await asyncio.sleep(0.1)
-    return hogs
 
 
 async def many_restores():
@@ -139,17 +139,36 @@ async def large_turns_read_late():
     assert all(player.played > 0 for player in players)
 
 
-async def repair_when_full():
-    """A repair mustn't wait for other games to free their memory."""
-    players = await start_game("trio", 3, LARGEST_SNAPSHOT)
-    hogs = await fill_memory(20)
-    await repair(players, odd=players[2:])
+async def repairs_when_full(games, size, fills_during_upload):
+    """No repair may wait for the games that filled the memory, or cost anyone their place."""
+    players = []
+    for _ in range(games):
+        players += await start_game("game", size, LARGEST_SNAPSHOT)
+    odd = [player for i, player in enumerate(players) if i % size > size // 2]
+    donors = players[::size]
+
+    # These report nothing, so the server has to keep their turns.
+    hogs = [Player(is_silent=True) for _ in range(50)]
+    for hog in hogs:
+        await hog.join("solo", 1)
+
+    if not fills_during_upload:
+        await fill_memory(hogs)
+    for donor in donors:
+        donor.may_finish_upload.clear()
+    repaired = asyncio.create_task(repair(players, odd))
+    await until(donors, lambda donor: donor.is_uploading)
+    if fills_during_upload:
+        await fill_memory(hogs)
+    for donor in donors:
+        donor.may_finish_upload.set()
+    await repaired
     assert not any(hog.task.done() for hog in hogs)
 
 
 def run(check, *arguments, memory="64M"):
     print(check.__name__, *arguments, memory, flush=True)
-    command = [os.environ["PROGRAM"], "--listen", f"127.0.0.1:{PORT}"]
+    command = [os.environ["PROGRAM"], "--listen", f"127.0.0.1:{PORT}", "--patience", "2m"]
     environment = {**os.environ, "STET_MEMORY": memory}
     with subprocess.Popen(command, stdout=subprocess.PIPE, env=environment) as server:
         try:
@@ -163,4 +182,7 @@ def run(check, *arguments, memory="64M"):
 if __name__ == "__main__":
     run(many_restores)
     run(large_turns_read_late)
-    run(repair_when_full)
+    for memory, (games, size), fills_during_upload in itertools.product(
+        ["48M", "128M"], [(1, 3), (1, 16), (5, 3)], [False, True]
+    ):
+        run(repairs_when_full, games, size, fills_during_upload, memory=memory)
