@@ -20,6 +20,7 @@
    reported.
 5. If we disagree and there's no strict majority, the game pauses.
 6. The object that's blamed for a disagreement really differs.
+7. I don't lose my place in a game because the server is short of memory.
 
 ## Other rules
 
@@ -42,7 +43,10 @@
 - Each ping, report, probe and upload has the whole of `--patience`, so a player who is always nearly
   late can slow a game down. A pause or a lobby has no time limit.
 - Commands are still accepted during a pause.
-- Memory is short once the games, and 128 KB for each client, take 70% of the limit. `STET_MEMORY`
-  sets that limit, and otherwise it's the container's or the machine's.
+- Memory is short once the games, the uploads, 128 KB for each client and 18 MB that's kept free for
+  repairs take 70% of the limit. `STET_MEMORY` sets that limit, and otherwise it's the container's or
+  the machine's. Under 26 MB, nobody can join.
+- An upload that there's no room for waits, for as long as it takes. The donor is still sent their
+  turns, and the wait doesn't count against `--patience`.
 - A connection is closed if it hasn't joined within a minute, is silent for a minute in the middle of
   a message, takes ten minutes over one, or reads nothing of what's being sent for a minute.

@@ -107,6 +107,7 @@ player's checksums are honest.
 - When pings are sent, and which of them are timed. Lobbies and timeouts.
 - That a panic in a tick ends just that game.
 - That commands and new players are refused when memory is short, and that no accepted command is lost.
+  Repairs still finish then, and nobody is cut off.
 
 Besides examples, bots play generated games of 1 to 16 players in the protocol's own bytes, with lag,
 corruption, departures, timeouts, and false and late snapshots. The built server is run with 800
@@ -116,4 +117,4 @@ players at once, with 16 players at the largest commands and snapshot, and with 
 
 Indexes, sums, and that a request comes from a seat that's still in the game. If one of those checks
 fails, its change is dropped. In a tick that ends the game, and in a request it ends that connection.
-No test makes a request panic, or runs a repair while memory is short.
+No test makes a request panic.

@@ -263,6 +263,11 @@ pub fn Game.wants_snapshot(self, seat: Seat, turn: Size) -> Bool {
   @referee.wants_snapshot(seat, turn)
 }
 
+// A player can't be late with an answer while the server isn't reading from them.
+pub fn Game.set_reading(edit self, seat: Seat, is_reading: Bool) {
+  @debts[seat].is_suspended = not is_reading
+}
+
 // Call this when a player has finished sending a snapshot, whether or not it was wanted.
 pub fn Game.note_upload(edit self, seat: Seat) { @links[seat].excuse_ping() }
 

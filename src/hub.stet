@@ -4,7 +4,7 @@ import shared_state { SharedState, Table, Tx, Visitor }
 import tasks
 import ./game { Game, Timing }
 import ./message { Message }
-import ./request { Join, PlayerCount, Request }
+import ./request { Join, PlayerCount, Request, Upload }
 import ./snapshot { Snapshot }
 import ./turns { Seat }
 
@@ -18,7 +18,7 @@ pub type RoomId = Int
 
 // A client that's dismissed stays here until its task has sent the last of its mail.
 type Place = lobby(name: Text) | seated(room: RoomId, seat: Seat) | dismissed
-data Client { place: Place, outbox: List<Message> = [] }
+data Client { place: Place, outbox: List<Message> = [], upload_size: Size = 0 }
 data Lobby { players: PlayerCount, clients: List<ClientId> = [] }
 data Room { game: Game, clients: List<ClientId> }  // The clients are in the order of their seats.
 
@@ -28,6 +28,7 @@ pub type Hub {
   lobbies: Table<Text, Lobby> = Table(),
   rooms: Table<RoomId, Room> = Table(),
   last_id: Int = 0,
+  pub readonly upload_bytes: Int = 0,  // the sum of the clients' `upload_size`
 }
 
 fn Hub.visit_tables(edit self, edit visitor: Visitor) {
@@ -69,8 +70,20 @@ pub fn Hub.wants_snapshot(self, id: ClientId, turn: Size) -> Bool {
   @clients.at(id).place is :seated(room, seat) and @rooms.at(room).game.wants_snapshot(seat, turn)
 }
 
+// Nothing is read from this client until `begin_upload`.
+pub fn Hub.postpone_upload(edit self, id: ClientId) { @set_reading(id, false) }
+
+// Returns whether the snapshot is wanted. If so, it counts in `upload_bytes` until it has arrived.
+pub fn Hub.begin_upload(edit self, id: ClientId, upload: Upload) -> Bool {
+  @set_reading(id, true)
+  is_wanted = @wants_snapshot(id, upload.turn)
+  if is_wanted { @set_upload_size(id, upload.size) }
+  is_wanted
+}
+
 // `snapshot` is none if it wasn't wanted, and was skipped.
 pub fn Hub.finish_upload(edit self, edit tx: Tx, id: ClientId, turn: Size, snapshot: Snapshot?) {
+  @set_upload_size(id, 0)
   :seated(room, seat) = @clients.at(id).place else return
   @change_game(edit tx, room, (edit game) => {
     game.note_upload(seat)
@@ -106,6 +119,7 @@ pub fn Hub.disconnect(edit self, edit tx: Tx, id: ClientId) {
     :dismissed => {}
   }
 
+  @set_upload_size(id, 0)
   @clients.remove(id)
 }
 
@@ -121,6 +135,15 @@ pub fn Hub.take_mail(edit self, id: ClientId) -> List<Message> {
 fn Hub.send(edit self, edit tx: Tx, id: ClientId, message: Message) {
   @clients.at_to_edit(id).outbox.push(message)
   tx.wake_all(mail_signal(id))
+}
+
+fn Hub.set_reading(edit self, id: ClientId, is_reading: Bool) {
+  :seated(room, seat) = @clients.at(id).place else return
+  @rooms.at_to_edit(room).game.set_reading(seat, is_reading)
+}
+
+fn Hub.set_upload_size(edit self, id: ClientId, size: Size) {
+  @upload_bytes += size - replace(edit @clients.at_to_edit(id).upload_size, size)
 }
 
 fn Hub.new_id(edit self) -> Int {

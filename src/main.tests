@@ -1,5 +1,6 @@
 // These tests run the real main on a simulated network and clock.
 import codec
+import runtime
 import sha256
 import tasks
 import server/scenarios { checkpoint, close, send_sigterm, wait, write_bytes }
@@ -155,6 +156,70 @@ test "a donor who stops partway through an upload is told of their dismissal" wi
     wait(40s)
     reply = write_bytes("p0", "", 1s)
     expect reply.bytes().ends_with("bye timeout\n") and reply.is_closed()
+  })
+}
+
+// p0 has sent all of its snapshot, but there's no room for it.
+fn play_until_upload_waits() {
+  play_until_upload("hp 9")
+  runtime.simulate_memory_shortage(true)
+  _ = send("p0", "snapshot 1 4\nhp 9")
+}
+
+// Lets a turn pass, and has these players answer all that it brings.
+fn keep_up(players: [Str]) {
+  wait(5s)
+  for player in players {
+    var heard = receive(player)
+    while not heard.is_empty() {
+      heard = send(player, heard.lines().map(line => answer_to(line)).join(""))
+    }
+  }
+}
+
+fn answer_to(line: Str) -> Text {
+  match line.words().list() {
+    ["ping"] => "pong\n"
+    ["turn", turn, _] => "sum {turn} {codec.hex(sha256.sha256("hp 9"))}\n"
+    ["gone" | "bye" | "restore", ..] => panic("a player was sent {line}")
+    else => ""
+  }
+}
+
+test "a donor whose upload waits for memory gets their turns, and isn't timed out" with scenarios {
+  with_server(() => {
+    play_until_upload_waits()
+    for _ in 0..each(1, 140) { keep_up(["p1", "p2"]) }
+    heard = receive("p0")
+    expect heard.contains("turn 2 0\n") and not heard.contains("bye")
+
+    runtime.simulate_memory_shortage(false)
+    wait(1s)
+    expect receive("p2").contains("restore 1 4\nhp 9turn 2 0\n")
+
+    // From here on, the donor's silence is its own.
+    wait(45s)
+    expect receive("p0").ends_with("bye timeout\n")
+  })
+}
+
+test "an upload stops waiting for memory when it's no longer wanted" with scenarios {
+  with_server(() => {
+    play_until_upload_waits()
+    close("p2")
+    wait(1s)
+    expect send("p0", "do 1 attack\n").ends_with("agreed 1\nrefused\n")
+  })
+}
+
+test "a donor who waits for memory can leave, and is told of a shutdown" with scenarios {
+  with_server(() => {
+    play_until_upload_waits()
+    close("p0")
+    wait(1s)
+    expect send("p1", "snapshot 1 4\nhp 9").ends_with("gone 0\nupload 1\n")
+    send_sigterm()
+    expect receive("p1").ends_with("bye shutdown\n")
   })
 }
 

@@ -16,6 +16,12 @@ const max_message_time = 10m
 
 const memory_per_connection = 128 << 10  // mostly buffers, which grow in a burst of commands
 
+// New players and commands leave this much free, so that they can't hold up a repair. The extra is
+// for the turns and reports that go on once commands are refused.
+const memory_for_repairs = memory_to_receive(max_snapshot_size) + (2 << 20)
+
+const memory_retry_interval = 100ms
+
 pub const options: listener.Options = listener.Options {
   shutdown_timeout: 4s,
   read_timeout: max_silence,
@@ -39,7 +45,7 @@ pub fn handle_connection(edit connection: listener.Connection) {
   connection.mark_idle()
   join = request.parse_join(connection.read_line(max_line_size))
     else return say_bye(edit connection, :bad_request)
-  if not has_memory() { return say_bye(edit connection, :full) }
+  if not has_memory_for_play() { return say_bye(edit connection, :full) }
   id = shared_state.change(Shared, (state, tx) => state.join(edit tx, join))
     else return say_bye(edit connection, :wrong_size)
 
@@ -60,7 +66,7 @@ fn serve(edit connection: listener.Connection, id: ClientId) {
     }
 
     parsed = request.parse(line) else return say_bye(edit connection, :bad_request)
-    if parsed is :command(_, _) and not has_memory() {
+    if parsed is :command(_, _) and not has_memory_for_play() {
       send(edit connection, :refused)
       continue
     }
@@ -69,11 +75,20 @@ fn serve(edit connection: listener.Connection, id: ClientId) {
   }
 }
 
-// The runtime leaves a connection's buffers out of its count, but here they last as long as a game.
-fn has_memory() -> Bool {
-  clients = shared_state.read(Shared, state => state.client_count())
-  config.has_memory_for_growth(clients * memory_per_connection)
+// The runtime leaves connections' buffers and uploads out of its count, but here the buffers last
+// as long as a game, and an upload is about to be kept.
+fn has_memory_for(bytes: Int) -> Bool {
+  uncounted = shared_state.read(
+    Shared,
+    state => state.client_count() * memory_per_connection + state.upload_bytes,
+  )
+  config.has_memory_for_growth(uncounted + bytes)
 }
+
+fn has_memory_for_play() -> Bool { has_memory_for(memory_for_repairs) }
+
+// A snapshot is copied once, when all of it has arrived.
+fn memory_to_receive(snapshot_size: Size) -> Int { 2 * snapshot_size }
 
 fn has_mail(id: ClientId) -> Bool { shared_state.read(Shared, state => state.has_mail(id)) }
 
@@ -86,12 +101,10 @@ fn send_mail(edit connection: listener.Connection, id: ClientId) {
 
 // Only a snapshot that the game is waiting for is held in memory.
 fn receive_snapshot(edit connection: listener.Connection, id: ClientId, upload: Upload) {
-  is_wanted = shared_state.read(Shared, state => state.wants_snapshot(id, upload.turn))
+  wait_for_memory(edit connection, id, upload)
+  is_wanted = shared_state.change(Shared, (state, _) => state.begin_upload(id, upload))
   var bytes = List<u8>()
-  if is_wanted {
-    connection.reserve_memory(upload.size)
-    bytes.reserve(upload.size)
-  }
+  if is_wanted { bytes.reserve(upload.size) }
 
   read_pieces(edit connection, id, upload.size, piece => if is_wanted { bytes.extend(piece) })
   snapshot: Snapshot? = if is_wanted { Snapshot.new(bytes) } else { none }
@@ -99,6 +112,21 @@ fn receive_snapshot(edit connection: listener.Connection, id: ClientId, upload: 
     Shared,
     (state, tx) => state.finish_upload(edit tx, id, upload.turn, snapshot),
   )
+}
+
+// Waits until there's room for the snapshot, or it's no longer wanted. The client is still sent its
+// mail, and isn't blamed for the wait.
+fn wait_for_memory(edit connection: listener.Connection, id: ClientId, upload: Upload) {
+  while shared_state.read(Shared, state => state.wants_snapshot(id, upload.turn))
+      and not has_memory_for(memory_to_receive(upload.size)) {
+    shared_state.change(Shared, (state, _) => state.postpone_upload(id))
+    send_mail(edit connection, id)
+    connection.flush()
+    connection.mark_idle()
+    if listener.is_draining() { fail listener.EndReason.draining }
+    woken = connection.wait_for(hub.mail_signal(id), memory_retry_interval, () => has_mail(id))
+    if woken is :peer_closed { fail listener.EndReason.closed }
+  }
 }
 
 // Reads `size` bytes. That may take many turns, so it goes on sending the client's mail, as

@@ -6,7 +6,7 @@ import ./bot { Bot, Command, Frame, number, object_ids, world_in }
 import ./game { Timing }
 import ./hub { ClientId, Hub }
 import ./output { bytes_of }
-import ./request { Join, PlayerCount }
+import ./request { Join, PlayerCount, Upload }
 import ./snapshot { Snapshot }
 
 type Who = Int where 0 <= it < 16  // It wraps around in a smaller game.
@@ -124,7 +124,9 @@ fn Party.write(edit self, who: Int) {
   if @bots[who].has_left or @bots[who].is_frozen { return }
   for frame in replace(edit @bots[who].outgoing, []) {
     if request.parse_upload(frame.line) is some(upload) {
+      _ = @hub.begin_upload(@ids[who], upload)
       @hub.finish_upload(edit @tx, @ids[who], upload.turn, Snapshot.new(frame.body))
+      expect @hub.upload_bytes == 0
     } else {
       parsed = request.parse(frame.line) else panic("{frame.line} wasn't understood")
       @hub.handle(edit @tx, @ids[who], parsed, @now)
@@ -273,4 +275,17 @@ test "a suspect's time starts again when a new witness restarts the search" {
   party.step(:act(0, :corrupt(1)))
   party.play(2, none)
   party.finish([:act(1, :leave), :act(0, :freeze)])
+}
+
+test "only a wanted upload takes memory, and a donor who leaves partway gives it back" {
+  var party = Party.new(3, patience: 30)
+  party.step(:act(2, :corrupt(1)))
+  party.play(9, none)
+  upload = Upload { turn: 1, size: 100 }
+  expect not party.hub.begin_upload(party.ids[1], upload)
+  expect party.hub.begin_upload(party.ids[0], upload)
+  expect party.hub.upload_bytes == 100
+  party.leave(0)
+  expect party.hub.upload_bytes == 0
+  party.finish([])
 }

@@ -74,7 +74,7 @@ def check():
         time.sleep(0.1)
 
 
-os.environ["STET_MEMORY"] = "32M"
+os.environ["STET_MEMORY"] = "58M"  # The server keeps 18 MB free for repairs, out of 70% of this.
 options = ["--listen", f"127.0.0.1:{PORT}", "--turn-ms", "2000", "--patience", "5m"]
 with subprocess.Popen([os.environ["PROGRAM"], *options], stdout=subprocess.PIPE) as server:
     try:
