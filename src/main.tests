@@ -255,6 +255,18 @@ test "a silent player's connection is closed" with scenarios {
   })
 }
 
+test "a connection that hasn't joined within a minute is closed" with scenarios {
+  with_server(() => {
+    piece = each("", "j")
+    for _ in 0..3 {
+      expect not write_bytes("a", piece, 100ms).is_closed()
+      wait(25s)
+    }
+
+    expect write_bytes("a", "", 100ms).is_closed()
+  })
+}
+
 test "a player can't give commands in a lobby" with scenarios {
   with_server(() => {
     expect send("a", "join duel 2\ndo 0 rush\n") == "waiting 1 2\nbye bad-request\n"
