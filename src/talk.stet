@@ -14,6 +14,8 @@ import ./snapshot { Snapshot }
 const max_silence = 60s
 const max_message_time = 10m
 
+const max_join_time = 60s
+
 const memory_per_connection = 128 << 10  // mostly buffers, which grow in a burst of commands
 
 // New players and commands leave this much free, so that they can't hold up a repair. The extra is
@@ -43,8 +45,8 @@ fn disconnect(id: ClientId) {
 
 pub fn handle_connection(edit connection: listener.Connection) {
   connection.mark_idle()
-  join = request.parse_join(connection.read_line(max_line_size))
-    else return say_bye(edit connection, :bad_request)
+  first_line = tasks.limit_waits(max_join_time, () => connection.read_line(max_line_size))
+  join = request.parse_join(first_line) else return say_bye(edit connection, :bad_request)
   if not has_memory_for_play() { return say_bye(edit connection, :full) }
   id = shared_state.change(Shared, (state, tx) => state.join(edit tx, join))
     else return say_bye(edit connection, :wrong_size)
