@@ -49,3 +49,13 @@ test "a panic in one game's tick ends that game, and the others miss no turn"
 
   expect shared_state.read(Shared, state => (state.client_count(), state.room_ids().size)) == (3, 2)
 }
+
+fn leave(id: ClientId) {
+  shared_state.change(Shared, (state, tx) => state.disconnect(edit tx, id))
+}
+
+test "mail doesn't pile up for a player who waits in a busy lobby" with Shared = new(timing) {
+  patient = join("busy", 3)
+  for _ in 0..3 { leave(join("busy", 3)) }
+  expect heard(patient) == "waiting 1 3\n"
+}
