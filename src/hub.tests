@@ -59,3 +59,28 @@ test "mail doesn't pile up for a player who waits in a busy lobby" with Shared =
   for _ in 0..3 { leave(join("busy", 3)) }
   expect heard(patient) == "waiting 1 3\n"
 }
+
+type Who = Int where 0 <= it < 16
+type LobbyStep = arrive | depart(Who) | look(Who)
+
+test "a lobby keeps each player at most one line, and it's up to date" (steps: List<LobbyStep>)
+    with Shared = new(timing) {
+  var present = List<ClientId>(), informed = Set<ClientId>()
+  for step in steps {
+    match step {
+      :arrive if present.size < 15 => {
+        present.push(join("busy", 16))
+        informed = Set()
+      }
+      :depart(who) if not present.is_empty() => {
+        leave(present.remove(who % present.size))
+        informed = Set()
+      }
+      :look(who) if not present.is_empty() => {
+        id = present[who % present.size]
+        expect heard(id) == if informed.add(id) { "waiting {present.size} 16\n" } else { "" }
+      }
+      else => {}
+    }
+  }
+}
