@@ -25,6 +25,7 @@
 ## Other rules
 
 - Seats go in the order of joining. A name is free for a new lobby as soon as its game starts.
+- A player who is slow to read in a lobby only gets the latest `waiting`.
 - A player whose connection ends has left for good. Their accepted commands are still played.
 - Within a turn, commands are in the order of seats, and not of arrival.
 - The delay is from 2 to 50 turns. It follows the worst of each player's last five pings, which are

@@ -151,9 +151,11 @@ fn Hub.new_id(edit self) -> Int {
   @last_id
 }
 
+// This replaces a count that hasn't been sent yet, since nothing else limits a lobby's mail.
 fn Hub.announce_lobby(edit self, edit tx: Tx, name: Str) {
   lobby = copy @lobbies.at(name)
   for id in lobby.clients {
+    @clients.at_to_edit(id).outbox.retain(message => message is not :waiting(_, _))
     @send(edit tx, id, :waiting(lobby.clients.size, lobby.players))
   }
 }
