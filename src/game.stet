@@ -96,6 +96,9 @@ pub type Game {
     }
   }
 
+  // No mail is taken, except to be sent.
+  claim every pub method except [take_mail] { Roster.take_mail never called }
+
   // A turn only counts as agreed, or is said to be, if all who are present reported one checksum.
   claim every pub method {
     before Reports.agree(reports, agreed) {
@@ -187,6 +190,13 @@ pub fn Game.tick(edit self, now: MonotonicTime) {
     }
   }
 
+  // Nobody is sent it twice.
+  claim before Roster.tell_everyone(_, message) {
+    if message is :turn(_) {
+      every Roster.tell_everyone(_, earlier) returned _ { earlier is not :turn(_) }
+    }
+  }
+
   claim @has_right_delay()
   claim if @delay != old @delay {
     every seat in 0..@roster.mail.size {
@@ -234,7 +244,20 @@ pub fn Game.handle(edit self, seat: Seat, request: Request, now: MonotonicTime) 
       and turn == reports.next_turn(seat)
   }
 
+  // A report that's due is counted, and nobody is dismissed for it.
+  claim if request is :sum(turn, checksum) and (old self).is_due(seat, turn, checksum) {
+    Reports.add called and @roster.is_present == old @roster.is_present
+  }
+
   @obey(seat, request, now) catch OutOfOrder(_) { @dismiss(seat, :bad_request) }
+}
+
+// This is the player's next turn to report, and it's sealed. If they were just restored, this is
+// their snapshot's checksum.
+spec fn Game.is_due(self, seat: Seat, turn: Size, checksum: Checksum) -> Bool {
+  turn == @referee.reports.next_turn(seat)
+    and turn <= @turns.last_sealed
+    and (@referee.reports.expected_from(seat) else checksum) == checksum
 }
 
 // A command is refused only if 128 of the player's are waiting. Otherwise it gets the turn that the
