@@ -9,6 +9,17 @@
 - **What makes a snapshot the majority's?** Only one player uploads it, and might lie. So a turn's
   checksum is defined as the SHA-256 of its snapshot, and the server checks the upload. The price is
   that a game can't use a cheaper checksum for its turns.
+- **Should a slow upload cost a donor their place?** It does, like any late answer, and 8 MiB in 30 s
+  needs 2.2 Mbit/s. If all of the majority are that slow, they're dismissed one by one, and the odd
+  player's state is then `agreed`. The server could instead allow time by the snapshot's size.
+- **May one player slow a game for good?** One who diverges every turn is restored every turn, which
+  at a 50 ms round trip leaves 2 turns a second of 10. One who reports just inside `--patience` leaves
+  a turn every 30 s. The server could dismiss them after some number of repairs or stalls.
+- **Should there be quotas?** There are none, so a stranger's solo games can fill the memory, at over
+  6 MB a connection, and everyone's commands are then refused. Their lobbies and pauses never expire.
+  The server could limit each game or each address.
+- **Should SEEN be trusted?** It is, so a client that understates it gets its commands in ahead of the
+  delay. The server could count from the last turn that the player reported.
 
 ## Rules that must always hold
 
@@ -31,7 +42,6 @@
 - The delay is from 2 to 50 turns. It follows the worst of each player's last five pings, which are
   at least a second apart, so it rises at once and falls slowly. A ping that's held up by a snapshot,
   on its way to or from that player, doesn't count.
-- The server trusts a command's SEEN, so a client that understates it gets into the next turn.
 - A turn is only judged once every player who is present has reported it. Skipping or repeating a
   report, naming a turn that isn't sealed, or sending an unasked pong is a bad request.
 - A player who diverged and then left has no vote on later turns.
@@ -39,10 +49,8 @@
   the majority, or the lowest of all if there's none.
 - A player who uploads a false snapshot stays in the game, and the next of the majority is asked.
 - Parts and snapshots that aren't wanted are ignored.
-- A player who reports the wrong checksum for the snapshot they were just sent is dismissed. One who
-  diverges again later is restored again, however often.
-- Each ping, report, probe and upload has the whole of `--patience`, so a player who is always nearly
-  late can slow a game down. A pause or a lobby has no time limit.
+- A player who reports the wrong checksum for the snapshot they were just sent is dismissed.
+- Each ping, report, probe and upload has the whole of `--patience`.
 - Commands are still accepted during a pause.
 - Memory is short once the games, the uploads, 128 KB for each client and 18 MB that's kept free for
   repairs take 70% of the limit. `STET_MEMORY` sets that limit, and otherwise it's the container's or

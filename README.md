@@ -24,8 +24,9 @@ With `python3 demo/toy.py 9000 2` there are two players, so there's no majority 
 
 ## The protocol
 
-Messages are lines of UTF-8. A client's are at most 2,048 bytes, with no byte below a space. Seats
-count from 0, and turns from 1. A client has to keep reading while it writes.
+Messages are lines of UTF-8. A client's are at most 2,048 bytes, with no byte below a space. Split
+lines only at LF, since a command may hold a Unicode line separator. Seats count from 0, and turns
+from 1. A client has to keep reading while it writes.
 
 | A client sends | Meaning |
 |-|-|
@@ -65,7 +66,7 @@ mail that's left for each player.
 
 - A sealed turn never changes, and its number is never used again.
 - Each tick seals one turn, unless the game is paused or 50 turns are unagreed. That same turn is
-  added once to the mail of every player in the game. Adding mail never drops or reorders any.
+  added once to the mail of every player in the game. The game never drops or reorders mail.
 - The game refuses a command only if 128 of that player's are waiting, or SEEN isn't sealed. Otherwise
   it's booked once, for the turn that the table above describes, and `queued` names that turn.
 - Once a command is booked, it's sealed into the turn it was booked for and no other, after that
@@ -75,7 +76,8 @@ mail that's left for each player.
 
 **Disagreements**
 
-- A player's vote on a turn is the checksum that they sent for that turn.
+- A player's vote on a turn is the checksum that they sent for that turn. A report that's sent in
+  order is counted, unless it doesn't match the snapshot that they were just restored from.
 - A turn is only agreed, and `agreed` is only said, if all who are present reported the same checksum.
   Once they've all reported the oldest open turn, it's at once either agreed or disputed.
 - If they differ and no checksum has a strict majority, no turn is sealed. That lasts for as long as
@@ -91,7 +93,7 @@ mail that's left for each player.
 
 **On the wire**
 
-- A command's text is read from its `do` line unchanged, and has no line break. `turn` is written with
+- A command's text is read from its `do` line unchanged, and has no CR or LF. `turn` is written with
   every action in order, and each text unchanged.
 - `queued`, `delay`, `agreed`, `found` and `restore` are written with the values above.
 
@@ -105,6 +107,7 @@ player's checksums are honest.
 - That a repair moves along: whom it probes and about what, that it blames the lowest id, whom it asks
   for a snapshot, what follows a false one, and that `diverged` and `paused` are announced.
 - When pings are sent, and which of them are timed. Lobbies and timeouts.
+- That nobody is dismissed without cause. The proofs only rule that out for a report.
 - That a panic in a tick ends just that game.
 - That commands and new players are refused when memory is short, and that no accepted command is lost.
   Repairs still finish then, and nobody is cut off.
@@ -115,6 +118,6 @@ players at once, with 16 players at the largest commands and snapshot, and with 
 
 ## What's only checked as it runs
 
-Indexes, sums, and that a request comes from a seat that's still in the game. If one of those checks
-fails, its change is dropped. In a tick that ends the game, and in a request it ends that connection.
-No test makes a request panic.
+Indexes, sums, that a request comes from a seat that's still in the game, and that mail is encoded at
+most 16 KB at a time. If one of those checks fails, its change is dropped. In a tick that ends the
+game, and otherwise it ends that connection. No test makes a request panic.
