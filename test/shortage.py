@@ -24,13 +24,21 @@ class Player:
         self.may_finish_upload.set()
 
     async def join(self, name, players):
+        assert await self.try_to_join(name, players)
+
+    async def try_to_join(self, name, players):
         link = socket.socket()
         link.setsockopt(socket.SOL_SOCKET, socket.SO_RCVBUF, 64 << 10)
         link.connect(("127.0.0.1", PORT))
         self.reader, self.writer = await asyncio.open_connection(sock=link)
         self.say(f"join {name} {players}")
-        await self.hear(await self.reader.readline())
+        greeting = await self.reader.readline()
+        if greeting == b"bye full\n":
+            self.writer.close()
+            return False
+        await self.hear(greeting)
         self.task = asyncio.create_task(self.play())
+        return True
 
     def say(self, line):
         self.writer.write(f"{line}\n".encode())
@@ -103,16 +111,10 @@ async def repair(players, odd):
     assert all(player.restores == (player in odd) for player in players)
 
 
-async def is_full():
-    reader, writer = await asyncio.open_connection("127.0.0.1", PORT)
-    writer.write(b"join solo 1\n")
-    greeting = await reader.readline()
-    writer.close()
-    return greeting == b"bye full\n"
-
-
 async def fill_memory(hogs):
-    while not await is_full():
+    """Adds a hog in each round, since a game stops taking commands 50 turns after it starts."""
+    while await (newcomer := Player(is_silent=True)).try_to_join("solo", 1):
+        hogs.append(newcomer)
         for hog in hogs:
             hog.writer.write(LARGEST_COMMAND * 100)
         await asyncio.sleep(0.1)
