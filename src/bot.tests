@@ -1,5 +1,4 @@
 // A client for generated games. It knows only what README.md says of the protocol.
-import bytes
 import codec
 import sha256
 
@@ -9,23 +8,29 @@ pub type World = List<u64>  // a value for each of `object_ids`
 
 const forged: World = [1 << 60, 0, 0]
 
-// A message in either direction: its first line, and whatever follows that.
-pub data Frame { line: Text, body: List<u8> = [] }
+// A message in either direction: its first line, and whatever follows that. A slow snapshot holds
+// up all that's behind it for `ticks_left`.
+pub data Frame { line: Text, body: List<u8> = [], ticks_left: Int = 0 }
 
 pub data Command { turn: Int, text: Text }
 
 pub data Bot {
   world: World = [0, 0, 0],
   history: List<World> = [[0, 0, 0]],  // the world after each turn, from turn 0
+  snapshot_size: Size = 32,
+  speed: Size? = none,  // of a snapshot that it's asked for or sent, in bytes a second
+  checksums: Map<World, Text> = Map(),  // Large snapshots are slow to hash.
+  sent_at: Map<Text, Int> = Map(),  // the tick at which the server first sent it each line
   incoming: List<Frame> = [],
   outgoing: List<Frame> = [],
   unanswered: List<Command> = [],  // each with the turn that was seen
   promised: List<Command> = [],    // each with the turn that will play it
+  is_uploading: Bool = false,
   has_left: Bool = false,
   was_corrupted: Bool = false,
   is_liar: Bool = false,    // It answers `upload` with a false snapshot.
   is_frozen: Bool = false,  // It will never read or write again.
-  caught_up_at: Int = 0,    // the last tick at which it had answered all that it was sent
+  caught_up_at: Int = 0,    // the last tick when it owed nothing, plus those spent on snapshots
   is_paused: Bool = false,
   agreed: Int = 0,
   delay: Int = 0,
@@ -34,7 +39,19 @@ pub data Bot {
 pub fn number(word: Str) -> Int { word.to_int() else panic("{word} isn't a number") }
 
 pub fn world_in(snapshot: [u8]) -> World {
-  bytes.try_decode<World>(snapshot) else panic("bad snapshot")
+  List.filled_by(object_ids.size, i => snapshot.be64(8 * i) else panic("bad snapshot"))
+}
+
+fn Bot.snapshot_of(self, world: World) -> List<u8> {
+  var snapshot = List<u8>()
+  for value in world { snapshot.put_be64(value) }
+  snapshot.grow_to(@snapshot_size, 0)
+  snapshot
+}
+
+// How many ticks of 100 ms a snapshot takes on this bot's link.
+pub fn Bot.transfer_ticks(self) -> Int {
+  if @speed is some(speed) { (10 * @snapshot_size).ceil_div(speed) } else { 0 }
 }
 
 pub fn Bot.turn(self) -> Int { @history.size - 1 }
@@ -58,8 +75,10 @@ pub fn Bot.hear(edit self, frame: Frame) {
       parts = parts_of(@history[number(turn)], number(first), number(size))
       @say("parts {turn} {first} {size} {parts.join(" ")}")
     }
-    ["upload", turn] =>
-      @upload(number(turn), if @is_liar { forged } else { @history[number(turn)] })
+    ["upload", turn] => {
+      world = if @is_liar { forged } else { @history[number(turn)] }
+      @upload(number(turn), world, @transfer_ticks())
+    }
     ["restore", turn, _] => {
       @world = world_in(frame.body)
       @history.truncate(number(turn))
@@ -75,18 +94,35 @@ pub fn Bot.hear(edit self, frame: Frame) {
 }
 
 // Sends a snapshot of the last agreed turn, as if an earlier `upload` were only now answered.
-pub fn Bot.upload_late(edit self) { @upload(@agreed, @history[@agreed]) }
+pub fn Bot.upload_late(edit self) { @upload(@agreed, @history[@agreed], 0) }
 
-fn Bot.upload(edit self, turn: Int, world: World) {
-  body = bytes.encode(world)
-  @outgoing.push(Frame { line: "snapshot {turn} {body.size}", body })
+// Lets a tick pass for the snapshots that are on its link, and returns whether there are any.
+pub fn Bot.move_snapshots(edit self) -> Bool {
+  is_receiving = move_first(edit @incoming)
+  is_sending = move_first(edit @outgoing)
+  is_receiving or is_sending
+}
+
+fn move_first(edit frames: List<Frame>) -> Bool {
+  if frames.is_empty() or frames[0].ticks_left == 0 { return false }
+  frames[0].ticks_left -= 1
+  true
+}
+
+fn Bot.upload(edit self, turn: Int, world: World, ticks_left: Int) {
+  body = @snapshot_of(world)
+  @outgoing.push(Frame { line: "snapshot {turn} {body.size}", body, ticks_left })
 }
 
 fn Bot.say(edit self, line: Str) { @outgoing.push(Frame { line }) }
 
 fn Bot.finish_turn(edit self) {
   @history.push(@world)
-  @say("sum {@turn()} {codec.hex(sha256.sha256(bytes.encode(@world)))}")
+  if not @checksums.has(@world) {
+    @checksums[@world] = codec.hex(sha256.sha256(@snapshot_of(@world)))
+  }
+
+  @say("sum {@turn()} {@checksums[@world]}")
 }
 
 fn parts_of(world: World, first: Int, size: Int) -> List<Text> {

@@ -77,7 +77,8 @@ fn Party.play(edit self, ticks: Int, lagging: Int?) {
       if who == lagging or @bots[who].is_frozen { continue }
       @read(who)
       @write(who)
-      @bots[who].caught_up_at = @ticks
+      edit bot = @bots[who]
+      bot.caught_up_at = if bot.move_snapshots() { bot.caught_up_at + 1 } else { @ticks }
     }
   }
 }
@@ -106,7 +107,9 @@ fn Party.send_mail(edit self, who: Int) {
   for mail in @hub.take_mail(@ids[who]) {
     encoded = bytes_of([mail])
     (line, body) = encoded.cut('\n')
-    frame = Frame { line: line.utf8_lossy(), body: body else panic("a line has no end") }
+    var frame = Frame { line: line.utf8_lossy(), body: body else panic("a line has no end") }
+    if mail is :restore(_) { frame.ticks_left = @bots[who].transfer_ticks() }
+    _ = @bots[who].sent_at.get_or_insert(frame.line, @ticks)
     @bots[who].incoming.push(frame)
   }
 }
@@ -114,7 +117,8 @@ fn Party.send_mail(edit self, who: Int) {
 fn Party.read(edit self, who: Int) {
   @send_mail(who)
   if @bots[who].has_left or @bots[who].is_frozen { return }
-  for frame in replace(edit @bots[who].incoming, []) {
+  while @bots[who].incoming.first()?.ticks_left == 0 {
+    frame = @bots[who].incoming.remove(0)
     @check(who, frame)
     @bots[who].hear(frame)
   }
@@ -122,15 +126,19 @@ fn Party.read(edit self, who: Int) {
 
 fn Party.write(edit self, who: Int) {
   if @bots[who].has_left or @bots[who].is_frozen { return }
-  for frame in replace(edit @bots[who].outgoing, []) {
+  while @bots[who].outgoing.first() is some(frame) {
     if request.parse_upload(frame.line) is some(upload) {
-      _ = @hub.begin_upload(@ids[who], upload)
+      if not @bots[who].is_uploading { _ = @hub.begin_upload(@ids[who], upload) }
+      @bots[who].is_uploading = frame.ticks_left > 0
+      if frame.ticks_left > 0 { return }
       @hub.finish_upload(edit @tx, @ids[who], upload.turn, Snapshot.new(frame.body))
-      expect @hub.upload_bytes == 0
+      expect @hub.upload_bytes == 0 or @bots.any(bot => bot.is_uploading and not bot.has_left)
     } else {
       parsed = request.parse(frame.line) else panic("{frame.line} wasn't understood")
       @hub.handle(edit @tx, @ids[who], parsed, @now)
     }
+
+    _ = @bots[who].outgoing.remove(0)
   }
 }
 
@@ -288,4 +296,60 @@ test "only a wanted upload takes memory, and a donor who leaves partway gives it
   party.leave(0)
   expect party.hub.upload_bytes == 0
   party.finish([])
+}
+
+// Three players have a patience of 1 s. Seat 2 diverged at turn 10, and seat 0 has just been asked.
+fn Party.asked_to_upload(snapshot_size: Size, speeds: [Size?]) -> Party {
+  var party = Party.new(3, patience: 10)
+  for who, speed in speeds { party.bots[who] = Bot { snapshot_size, speed } }
+  party.diverge(2, turn: 10)
+  _ = party.play_until(0, "upload 10")
+  party
+}
+
+fn Party.diverge(edit self, who: Int, turn: Int) {
+  while @bots[who].turn() < turn - 1 { @play(1, none) }
+  @act(who, :corrupt(1))
+}
+
+// Plays until the server has sent a bot this line, and returns how many ticks that took.
+fn Party.play_until(edit self, who: Int, line: Str) -> Int {
+  began = @ticks
+  while not @was_sent(who, line) {
+    expect @ticks < began + 3000
+    @play(1, none)
+  }
+
+  @ticks - began
+}
+
+fn Party.was_sent(self, who: Int, line: Str) -> Bool { @bots[who].sent_at.has(line) }
+
+test "a snapshot of 256 KiB may take 2 s to upload or to download" {
+  slow: Size? = 128 << 10
+  var party = Party.asked_to_upload(262_144, each([slow, none, none], [none, none, slow]))
+  expect 20 <= party.play_until(0, "agreed 10") <= 23
+  party.play(60, none)
+  expect party.was_sent(2, "restore 10 262144")
+  for who in 0..3 {
+    expect party.was_sent(who, "agreed 10") and not party.bots[who].has_left
+  }
+}
+
+test "a donor who stops partway has 1 s, and another for each 64 KiB, rounded up" {
+  (size, seconds) = each((32, 2), (65_536, 2), (65_537, 3), (262_144, 5))
+  var party = Party.asked_to_upload(size, [1, none, none])
+  party.play(1, none)
+  party.act(0, :freeze)
+  _ = party.play_until(0, "bye timeout")
+  expect party.ticks - party.bots[0].sent_at["upload 10"] == 10 * seconds
+  expect party.was_sent(1, "upload 10")
+}
+
+test "a snapshot that wasn't asked for earns no time" {
+  var party = Party.new(3, patience: 10)
+  party.play(10, none)
+  _ = party.hub.begin_upload(party.ids[0], Upload { turn: 10, size: 262_144 })
+  party.act(0, :freeze)
+  expect party.play_until(0, "bye timeout") == 12
 }
