@@ -211,7 +211,8 @@ fn Party.departures_played(self, who: Int) -> Int {
 // Plays the steps, and then leaves time for the longest delay, every timeout and every repair.
 fn Party.finish(edit self, steps: [Step]) {
   for step in steps { @step(step) }
-  @play(60 + 15 * @bots.size + 45 * @bots.count(bot => bot.is_frozen), none)
+  transfers = 2 * @bots.size * (@bots.map(bot => bot.transfer_ticks()).max() else 0)
+  @play(60 + 15 * @bots.size + 45 * @bots.count(bot => bot.is_frozen) + transfers, none)
 
   for who, bot in @bots {
     if bot.has_left { continue }
@@ -275,6 +276,28 @@ test "the rules hold whatever happens during a repair" (
   var party = Party.new(players, patience: 30)
   party.step(:act(odd, :corrupt(1)))
   party.play(ticks % 11, none)
+  party.finish(steps)
+}
+
+type SnapshotSize = Int where 32 <= it <= 200_000
+
+// `time_out` doesn't hold the time that a bot spends on a snapshot against it. The games begin just
+// before an upload or a restore, or during one.
+test "nobody is timed out because of a snapshot that moves at 64 KiB a second" (
+  snapshot_size: SnapshotSize,
+  is_slow: [Bool; 5],
+  odd: Who,
+  ticks: Who,
+  steps: List<Step>,
+) {
+  set_time_limit(120s)
+  var party = Party.new(5, patience: 5)
+  for who in 0..5 {
+    party.bots[who] = Bot { snapshot_size, speed: if is_slow[who] { 64 << 10 } else { none } }
+  }
+
+  party.step(:act(odd, :corrupt(1)))
+  party.play(8 + 2 * ticks, none)
   party.finish(steps)
 }
 
@@ -344,6 +367,19 @@ test "a donor who stops partway has 1 s, and another for each 64 KiB, rounded up
   _ = party.play_until(0, "bye timeout")
   expect party.ticks - party.bots[0].sent_at["upload 10"] == 10 * seconds
   expect party.was_sent(1, "upload 10")
+}
+
+test "an upload earns its time even if the odd player has left before it begins" {
+  var party = Party.new(3, patience: 10)
+  party.bots = List.filled(3, Bot { snapshot_size: 262_144, speed: 64 << 10 })
+  party.diverge(2, turn: 10)
+  party.play(9, none)
+  party.leave(2)
+  party.read(0)
+  expect party.was_sent(0, "upload 10") and party.was_sent(0, "agreed 10")
+  expect not party.bots[0].is_uploading
+  party.finish([])
+  expect not party.was_sent(0, "bye timeout")
 }
 
 test "a snapshot that wasn't asked for earns no time" {
