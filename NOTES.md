@@ -9,9 +9,6 @@
 - **What makes a snapshot the majority's?** Only one player uploads it, and might lie. So a turn's
   checksum is defined as the SHA-256 of its snapshot, and the server checks the upload. The price is
   that a game can't use a cheaper checksum for its turns.
-- **Should a slow upload cost a donor their place?** It does, like any late answer, and 8 MiB in 30 s
-  needs 2.2 Mbit/s. If all of the majority are that slow, they're dismissed one by one, and the odd
-  player's state is then `agreed`. The server could instead allow time by the snapshot's size.
 - **May one player slow a game for good?** One who diverges every turn is restored every turn, which
   at a 50 ms round trip leaves 2 turns a second of 10. One who reports just inside `--patience` leaves
   a turn every 30 s. The server could dismiss them after some number of repairs or stalls.
@@ -32,6 +29,8 @@
 5. If we disagree and there's no strict majority, the game pauses.
 6. The object that's blamed for a disagreement really differs.
 7. I don't lose my place in a game because the server is short of memory.
+8. I'm never timed out because of a snapshot that I was asked for or sent, if I start on it in time
+   and move it at 64 KiB a second or more.
 
 ## Other rules
 
@@ -51,6 +50,10 @@
 - Parts and snapshots that aren't wanted are ignored.
 - A player who reports the wrong checksum for the snapshot they were just sent is dismissed.
 - Each ping, report, probe and upload has the whole of `--patience`.
+- An upload is on its way from its `snapshot` line to its last byte, and a restore from when it's sent
+  until the player's `sum` of it. An answer keeps the time that it earned, from each snapshot that was
+  on its way while it was owed.
+- Each `upload` earns time once, even if its dispute has ended before the snapshot begins.
 - Commands are still accepted during a pause.
 - Memory is short once the games, the uploads, 128 KB for each client and 18 MB that's kept free for
   repairs take 70% of the limit. `STET_MEMORY` sets that limit, and otherwise it's the container's or

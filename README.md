@@ -12,6 +12,10 @@ from the majority's snapshot. Without a strict majority, it pauses the game.
 answer. Those are the defaults. Games are kept in memory. There's no encryption or sign-in, so give a
 private game a name that nobody can guess.
 
+A snapshot earns its sender or receiver one more second for each 64 KiB, rounded up, on every answer
+that they owe while it's on its way. An upload only earns that if it was asked for, and once its
+`snapshot` line has arrived.
+
 demo/toy.py is a whole client. It plays three seats, and corrupts unit 4242 in the last one:
 
     $ python3 demo/toy.py 9000

@@ -4,9 +4,16 @@ import ./search { Span }
 
 pub type Debt = pong | checksum(turn: Int) | parts(turn: Int, span: Span) | snapshot(turn: Int)
 
+// A snapshot that's on its way from a player, or to them. Their answers are stuck behind it.
+pub type Transfer = upload | restore
+
+const bytes_per_second = 64 << 10
+
 pub type Debts {
   ages: Map<Debt, Duration> = Map(),
-  pub is_suspended: Bool = false,  // The server isn't reading what this player sends.
+  transfers: Map<Transfer, Duration> = Map(),  // The time that each adds to every debt.
+  earned: Map<Debt, Duration> = Map(),         // The time that was added by those that have ended.
+  pub is_suspended: Bool = false,              // The server isn't reading what this player sends.
 }
 
 pub fn Debts.new() -> Debts { Debts {} }
@@ -17,9 +24,29 @@ pub fn Debts.tick(edit self, owed: [Debt], elapsed: Duration) {
   if @is_suspended { return }
   @ages =
     Map.of(owed, debt => (debt, if @ages.get(debt) is some(age) { age + elapsed } else { 0s }))
+  @earned.retain((debt, _) => @ages.has(debt))
 }
 
 // Call this for each answer, since the same thing may be asked again before the next tick.
-pub fn Debts.settle(edit self, debt: Debt) { @ages.swap_remove(debt) }
+pub fn Debts.settle(edit self, debt: Debt) {
+  @ages.swap_remove(debt)
+  @earned.swap_remove(debt)
+}
 
-pub fn Debts.is_overdue(self, patience: Duration) -> Bool { @ages.any((_, age) => age >= patience) }
+pub fn Debts.begin_transfer(edit self, transfer: Transfer, size: Size) {
+  @transfers[transfer] = time_to_move(size)
+}
+
+// What's `owed` now keeps the time that the snapshot earned, and later debts get none of it.
+pub fn Debts.end_transfer(edit self, transfer: Transfer, owed: [Debt]) {
+  time = @transfers.swap_remove(transfer) else return
+  for debt in owed { @earned[debt] = (@earned.get(debt) else 0s) + time }
+}
+
+pub fn Debts.is_overdue(self, patience: Duration) -> Bool {
+  var allowed = patience
+  for _, time in @transfers { allowed += time }
+  @ages.any((debt, age) => age >= allowed + (@earned.get(debt) else 0s))
+}
+
+fn time_to_move(size: Size) -> Duration { Duration.from_seconds(size.ceil_div(bytes_per_second)) }

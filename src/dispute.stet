@@ -153,7 +153,7 @@ fn Dispute.ask_for_snapshot(edit self, edit roster: Roster) {
   donor = @donors.first() else return
   if @differing_from(donor, roster).is_empty() { return }
   @uploader = donor
-  roster.tell(donor, :upload(@ballot.turn))
+  roster.ask_for_snapshot(donor, @ballot.turn)
 }
 
 fn Dispute.drop_donor(edit self, seat: Seat, edit roster: Roster) {

@@ -6,7 +6,7 @@ import ./latency { Link }
 import ./message { Farewell, Message }
 import ./referee { Referee, is_among, votes_stay_kept }
 import ./reports { Reports }
-import ./request { Request }
+import ./request { Request, Upload }
 import ./roster { Roster, adds_restore, told_everyone }
 import ./search { Search }
 import ./snapshot { Snapshot }
@@ -291,8 +291,16 @@ pub fn Game.set_reading(edit self, seat: Seat, is_reading: Bool) {
   @debts[seat].is_suspended = not is_reading
 }
 
+// A snapshot earns time if it was asked for, even if its dispute has ended since.
+pub fn Game.begin_upload(edit self, seat: Seat, upload: Upload) {
+  if @roster.take_ask(seat, upload.turn) { @debts[seat].begin_transfer(:upload, upload.size) }
+}
+
 // Call this when a player has finished sending a snapshot, whether or not it was wanted.
-pub fn Game.note_upload(edit self, seat: Seat) { @links[seat].excuse_ping() }
+pub fn Game.end_upload(edit self, seat: Seat) {
+  @links[seat].excuse_ping()
+  @debts[seat].end_transfer(:upload, @owed_by(seat))
+}
 
 pub fn Game.take_snapshot(edit self, seat: Seat, turn: Size, snapshot: Snapshot) {
   // A snapshot that's late, or that nobody asked for, changes nothing.
@@ -313,6 +321,9 @@ pub fn Game.take_snapshot(edit self, seat: Seat, turn: Size, snapshot: Snapshot)
 
   restorations = @referee.take_snapshot(seat, turn, snapshot, edit @roster)
   if not restorations.is_empty() { @roster.restore(restorations, @turns.since(turn)) }
+  for restoration in restorations {
+    @debts[restoration.seat].begin_transfer(:restore, snapshot.bytes.value.size)
+  }
 }
 
 // Takes a player out of the game. The commands that were accepted from them are still played.
@@ -353,6 +364,7 @@ fn Game.record_pong(edit self, seat: Seat, now: MonotonicTime) {
   is_being_restored = @referee.reports.expected_from(seat) is not none
   if is_being_restored { @links[seat].excuse_ping() }
   if not @links[seat].finish_ping(now) { fail OutOfOrder {} }
+  @debts[seat].settle(:pong)
 }
 
 fn Game.dismiss_overdue(edit self) {
@@ -433,6 +445,7 @@ fn Game.record_checksum(edit self, seat: Seat, turn: Size, checksum: Checksum) {
     if @referee.reports.next_turn(seat) < turn <= @turns.last_sealed { return }
     if checksum != expected { return @dismiss(seat, :restore_failed) }
     @links[seat].excuse_ping()  // It may be behind the snapshot and the turns since.
+    @debts[seat].end_transfer(:restore, @owed_by(seat))
   }
 
   if turn != @referee.reports.next_turn(seat) or turn > @turns.last_sealed { fail OutOfOrder {} }

@@ -76,6 +76,10 @@ pub fn Hub.postpone_upload(edit self, id: ClientId) { @set_reading(id, false) }
 // Returns whether the snapshot is wanted. If so, it counts in `upload_bytes` until it has arrived.
 pub fn Hub.begin_upload(edit self, id: ClientId, upload: Upload) -> Bool {
   @set_reading(id, true)
+  if @clients.at(id).place is :seated(room, seat) {
+    @rooms.at_to_edit(room).game.begin_upload(seat, upload)
+  }
+
   is_wanted = @wants_snapshot(id, upload.turn)
   if is_wanted { @set_upload_size(id, upload.size) }
   is_wanted
@@ -86,7 +90,7 @@ pub fn Hub.finish_upload(edit self, edit tx: Tx, id: ClientId, turn: Size, snaps
   @set_upload_size(id, 0)
   :seated(room, seat) = @clients.at(id).place else return
   @change_game(edit tx, room, (edit game) => {
-    game.note_upload(seat)
+    game.end_upload(seat)
     if snapshot is some(kept) { game.take_snapshot(seat, turn, kept) }
   })
 }

@@ -3,7 +3,11 @@ import ./message { Message }
 import ./snapshot { Restoration, Snapshot }
 import ./turns { Seat, Turn }
 
-pub type Roster { pub readonly is_present: List<Bool>, pub readonly mail: List<List<Message>> }
+pub type Roster {
+  pub readonly is_present: List<Bool>,
+  pub readonly mail: List<List<Message>>,
+  asks: Set<(Seat, Size)> = Set(),  // Who was asked to upload which turn, and hasn't begun.
+}
   claim @mail.size == @is_present.size
 
   // Mail is only ever added to, until it's taken to be sent.
@@ -37,9 +41,23 @@ pub fn Roster.present(self) -> List<Seat> {
 pub fn Roster.remove(edit self, seat: Seat) { @is_present[seat] = false }
 
 pub fn Roster.tell(edit self, seat: Seat, message: Message) {
-  proved require message is not (:restore(_) | :turn(_) | :agreed(_) | :found(_, _, _, _))
+  proved require message is not (:upload(_)
+    | :restore(_)
+    | :turn(_)
+    | :agreed(_)
+    | :found(_, _, _, _))
 
   @mail[seat].push(message)
+}
+
+pub fn Roster.ask_for_snapshot(edit self, seat: Seat, turn: Size) {
+  @asks.add((seat, turn))
+  @mail[seat].push(:upload(turn))
+}
+
+// Returns true just once for each time that a player was asked for a snapshot.
+pub fn Roster.take_ask(edit self, seat: Seat, turn: Size) -> Bool {
+  @asks.swap_remove((seat, turn))
 }
 
 pub fn Roster.tell_everyone(edit self, message: Message) {

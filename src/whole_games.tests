@@ -369,6 +369,23 @@ test "a donor who stops partway has 1 s, and another for each 64 KiB, rounded up
   expect party.was_sent(1, "upload 10")
 }
 
+test "a player who never loads their restore has just as long" {
+  var party = Party.asked_to_upload(262_144, [none, none, 1])
+  party.act(2, :freeze)
+  _ = party.play_until(2, "bye timeout")
+  first_tick = party.bots[2].sent_at["restore 10 262144"] + 1  // It was sent between two ticks.
+  expect party.ticks - first_tick == 50
+}
+
+test "a snapshot earns nothing for what's asked after it, or by being sent twice" {
+  var party = Party.asked_to_upload(262_144, [none, none, none])
+  party.play(2, none)
+  who = each(0, 2)
+  _ = party.hub.begin_upload(party.ids[who], Upload { turn: 10, size: 262_144 })
+  party.act(who, :freeze)
+  expect party.play_until(who, "bye timeout") == 12
+}
+
 test "an upload earns its time even if the odd player has left before it begins" {
   var party = Party.new(3, patience: 10)
   party.bots = List.filled(3, Bot { snapshot_size: 262_144, speed: 64 << 10 })
