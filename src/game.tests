@@ -8,8 +8,8 @@ const timing: Timing = Timing { turn: 100ms, patience: 30s }
 // A game whose players speak and hear the protocol's own text.
 type Play { game: Game, now: MonotonicTime }
 
-fn Play.new(players: Size) -> Play {
-  var play = Play { game: Game.new(players, timing), now: Clock.monotonic() }
+fn Play.new(players: Size, patience: Duration = timing.patience) -> Play {
+  var play = Play { game: Game.new(players, Timing { ..timing, patience }), now: Clock.monotonic() }
   play.discard_mail()
   play
 }
@@ -385,6 +385,18 @@ test "a player who only answers pings is dismissed after 30 seconds, and the gam
   play.run(1, [0])
   expect play.heard(1).ends_with("turn 50 0\nbye timeout\n")
   expect play.heard(0).ends_with("agreed 50\nturn 51 1\nleft 1\nagreed 51\n")
+}
+
+test "a player who reports every 0.8 s is dismissed 1 s after turn 2, and the others go on" {
+  var play = Play.new(3, patience: 1s)
+  play.run(9, [0, 1])
+  play.report(2, 1, "red")
+  play.run(3, [0, 1])
+  expect play.game.roster.present() == [0, 1, 2]
+  play.run(1, [0, 1])
+  expect play.heard(2).ends_with("turn 12 0\nbye timeout\n")
+  play.run(87, [0, 1])
+  expect play.heard(0).ends_with("turn 100 0\nagreed 100\n")
 }
 
 test "only the player who holds up a search is dismissed" {
