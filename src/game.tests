@@ -399,6 +399,46 @@ test "a player who reports every 0.8 s is dismissed 1 s after turn 2, and the ot
   expect play.heard(0).ends_with("turn 100 0\nagreed 100\n")
 }
 
+type Ticks = Int where 1 <= it <= 4
+
+// After `diverge`, the repair takes no time.
+type Reporting = wait(Ticks) | report | diverge
+
+test "a player is dismissed just when a turn has gone unreported for too long" (
+  steps: List<Reporting>,
+) {
+  var play = Play.new(3, patience: 1s), now = 0, turn = 1, restores = 0, is_loading = false
+  var deadlines = List<Int>()  // The last tick for reporting each turn, from `turn` on.
+  for step in steps {
+    allowed = if is_loading { 20 } else { 10 }  // The snapshot earns a second.
+    match step {
+      :wait(ticks) => for _ in 0..ticks {
+        play.run(1, [0, 1])
+        now += 1
+        is_late = deadlines.any(deadline => deadline < now)
+        expect play.heard(2).contains("bye timeout\n") == is_late
+        if is_late { return }
+        if play.game.turns.last_sealed == turn + deadlines.size { deadlines.push(now + allowed) }
+      }
+      _ if deadlines.is_empty() => {}
+      :diverge if not is_loading and restores < 3 => {
+        play.report(2, turn, "blue")
+        play.answer_probes("red red blue", turn)
+        play.upload(0, "red", turn)
+        deadlines = List.filled(deadlines.size, now + 20)
+        restores += 1
+        is_loading = true
+      }
+      else => {
+        play.report(2, turn, "red")
+        _ = deadlines.remove(0)
+        turn += 1
+        is_loading = false
+      }
+    }
+  }
+}
+
 test "only the player who holds up a search is dismissed" {
   var play = Play.after_reports("red red blue")
   play.answer_probe(2, 0, "blue")
