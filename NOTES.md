@@ -10,8 +10,8 @@
   checksum is defined as the SHA-256 of its snapshot, and the server checks the upload. The price is
   that a game can't use a cheaper checksum for its turns.
 - **May one player slow a game for good?** One who diverges every turn is restored every turn, which
-  at a 50 ms round trip leaves 2 turns a second of 10. One who reports just inside `--patience` leaves
-  a turn every 30 s. The server could dismiss them after some number of repairs or stalls.
+  at a 50 ms round trip leaves 2 turns a second of 10. The server could dismiss them after some
+  number of repairs.
 - **Should there be quotas?** There are none, so a stranger's solo games can fill the memory, at over
   6 MB a connection, and everyone's commands are then refused. Their lobbies and pauses never expire.
   The server could limit each game or each address.
@@ -49,7 +49,8 @@
 - A player who uploads a false snapshot stays in the game, and the next of the majority is asked.
 - Parts and snapshots that aren't wanted are ignored.
 - A player who reports the wrong checksum for the snapshot they were just sent is dismissed.
-- Each ping, report, probe and upload has the whole of `--patience`.
+- Each ping, report, probe and upload has the whole of `--patience`. A report's time runs from when
+  its turn was sent, and starts afresh if the turn is sent again after a restore.
 - An upload is on its way from its `snapshot` line to its last byte, and a restore from when it's sent
   until the player's `sum` of it. An answer keeps the time that it earned, from each snapshot that was
   on its way while it was owed.

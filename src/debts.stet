@@ -33,6 +33,12 @@ pub fn Debts.settle(edit self, debt: Debt) {
   @earned.swap_remove(debt)
 }
 
+// Call this when a player's turns are sent again.
+pub fn Debts.restart_reports(edit self) {
+  @ages.retain((debt, _) => debt is not :checksum(_))
+  @earned.retain((debt, _) => debt is not :checksum(_))
+}
+
 pub fn Debts.begin_transfer(edit self, transfer: Transfer, size: Size) {
   @transfers[transfer] = time_to_move(size)
 }

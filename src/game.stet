@@ -322,6 +322,7 @@ pub fn Game.take_snapshot(edit self, seat: Seat, turn: Size, snapshot: Snapshot)
   restorations = @referee.take_snapshot(seat, turn, snapshot, edit @roster)
   if not restorations.is_empty() { @roster.restore(restorations, @turns.since(turn)) }
   for restoration in restorations {
+    @debts[restoration.seat].restart_reports()
     @debts[restoration.seat].begin_transfer(:restore, snapshot.bytes.value.size)
   }
 }
@@ -393,8 +394,7 @@ fn Game.dismiss_overdue(edit self) {
 fn Game.owed_by(self, seat: Seat) -> List<Debt> {
   var owed: List<Debt> = @referee.dispute?.owed_by(seat) else []
   if @links[seat].is_waiting() { owed.push(:pong) }
-  unreported = @referee.reports.next_turn(seat)
-  if unreported <= @turns.last_sealed { owed.push(:checksum(unreported)) }
+  for turn in @referee.reports.next_turn(seat)..=@turns.last_sealed { owed.push(:checksum(turn)) }
   owed
 }
 
