@@ -2,7 +2,7 @@
 import codec
 import sha256
 
-pub const object_ids: List<Int> = [0, 17, 0xffff_ffff]
+pub const object_ids: List<Int> = [0, 77, 0xffff_ffff]
 
 pub type World = List<u64>  // a value for each of `object_ids`
 
@@ -28,9 +28,10 @@ pub data Bot {
   is_uploading: Bool = false,
   has_left: Bool = false,
   was_corrupted: Bool = false,
-  is_liar: Bool = false,    // It answers `upload` with a false snapshot.
+  faulty_turns: List<Int> = [],  // Object 77 goes wrong whenever it plays one of these.
+  is_liar: Bool = false,  // It answers `upload` with a false snapshot.
   is_frozen: Bool = false,  // It will never read or write again.
-  caught_up_at: Int = 0,    // the last tick when it owed nothing, plus those spent on snapshots
+  caught_up_at: Int = 0,  // the last tick when it owed nothing, plus those spent on snapshots
   is_paused: Bool = false,
   agreed: Int = 0,
   delay: Int = 0,
@@ -69,6 +70,11 @@ pub fn Bot.hear(edit self, frame: Frame) {
     ["refused"] => _ = @unanswered.remove(0)
     ["turn", _, _] => {
       for line in frame.body.utf8_lossy().lines() { @world[line.size % 3] += 1 }
+      if @faulty_turns.has(@turn() + 1) {
+        @world[1] += 1
+        @was_corrupted = true
+      }
+
       @finish_turn()
     }
     ["probe", turn, first, size] => {

@@ -87,11 +87,15 @@ fn Party.tick(edit self) {
   @now += 100ms
   for room in @hub.room_ids() { @hub.tick(edit @tx, room, @now) }
   @ticks += 1
+  @send_all_mail()
+}
+
+fn Party.send_all_mail(edit self) {
   for who in 0..@bots.size {
     @send_mail(who)
-    if not @bots[who].has_left and @bots[who].incoming.last()?.line == "bye timeout" {
-      @time_out(who)
-    }
+    if @bots[who].has_left { continue }
+    if @bots[who].incoming.last()?.line == "bye timeout" { @time_out(who) }
+    if @bots[who].incoming.last()?.line == "bye unstable" { @leave(who) }
   }
 }
 
@@ -115,7 +119,7 @@ fn Party.send_mail(edit self, who: Int) {
 }
 
 fn Party.read(edit self, who: Int) {
-  @send_mail(who)
+  @send_all_mail()
   if @bots[who].has_left or @bots[who].is_frozen { return }
   while @bots[who].incoming.first()?.ticks_left == 0 {
     frame = @bots[who].incoming.remove(0)
@@ -330,9 +334,9 @@ fn Party.asked_to_upload(snapshot_size: Size, speeds: [Size?]) -> Party {
   party
 }
 
-fn Party.diverge(edit self, who: Int, turn: Int) {
+fn Party.diverge(edit self, who: Int, turn: Int, object: Object = 1) {
   while @bots[who].turn() < turn - 1 { @play(1, none) }
-  @act(who, :corrupt(1))
+  @act(who, :corrupt(object))
 }
 
 // Plays until the server has sent a bot this line, and returns how many ticks that took.
@@ -405,4 +409,42 @@ test "a snapshot that wasn't asked for earns no time" {
   _ = party.hub.begin_upload(party.ids[0], Upload { turn: 10, size: 262_144 })
   party.act(0, :freeze)
   expect party.play_until(0, "bye timeout") == 12
+}
+
+// Seat 2 of three goes wrong in these turns, and has been restored to the first three.
+fn Party.after_three_restores(faulty_turns: [Int]) -> Party {
+  var party = Party.new(3, patience: 10)
+  party.bots[2].faulty_turns = faulty_turns
+  for turn in faulty_turns[..3] { _ = party.play_until(2, "restore {turn} 32") }
+  party
+}
+
+test "a copy that keeps going wrong is searched a fourth time, and then dismissed" {
+  var party = Party.after_three_restores([10, 11, 12, 13])
+  party.play(20, none)
+  for who in 0..3 {
+    expect party.was_sent(who, "diverged 13") and party.was_sent(who, "found 13 2 0 77")
+    expect not party.was_sent(who, "upload 13")
+  }
+
+  expect party.was_sent(2, "bye unstable") and party.departures_played(2) == 1
+  for who in 0..2 {
+    expect party.was_sent(who, "gone 2") and party.was_sent(who, "agreed 13")
+  }
+}
+
+test "a restore counts against a player for 100 turns" {
+  (turn, outcome) = each((110, "bye unstable"), (111, "restore 111 32"))
+  var party = Party.after_three_restores([10, 20, 30, turn])
+  _ = party.play_until(0, "agreed {turn}")
+  expect party.was_sent(2, outcome)
+}
+
+test "nobody is unstable without a majority against them" {
+  var party = Party.after_three_restores([10, 20, 30, 40])
+  party.diverge(1, turn: 40, object: 0)
+  party.play(60, none)
+  for who in 0..3 {
+    expect party.was_sent(who, "paused 40") and not party.bots[who].has_left
+  }
 }
