@@ -25,6 +25,8 @@ pub data Bot {
   outgoing: List<Frame> = [],
   unanswered: List<Command> = [],  // each with the turn that was seen
   promised: List<Command> = [],    // each with the turn that will play it
+  disputed: Int = 0,               // the turn of the last `diverged` that it was sent
+  restored_to: List<Int> = [],
   is_uploading: Bool = false,
   has_left: Bool = false,
   was_corrupted: Bool = false,
@@ -56,6 +58,10 @@ pub fn Bot.transfer_ticks(self) -> Int {
 }
 
 pub fn Bot.turn(self) -> Int { @history.size - 1 }
+
+pub fn Bot.restores_before(self, turn: Int) -> Int {
+  @restored_to.count(restored => 1 <= turn - restored <= 100)
+}
 
 pub fn Bot.command(edit self, text: Str) {
   @unanswered.push(Command { turn: @turn(), text })

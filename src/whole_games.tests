@@ -2,7 +2,7 @@
 // or lie. The rules in NOTES.md are checked against the bytes that they get, and nothing inside the
 // hub.
 import shared_state { Tx }
-import ./bot { Bot, Command, Frame, number, object_ids, world_in }
+import ./bot { Bot, Command, Frame, World, number, object_ids, world_in }
 import ./game { Timing }
 import ./hub { ClientId, Hub }
 import ./output { bytes_of }
@@ -95,7 +95,7 @@ fn Party.send_all_mail(edit self) {
     @send_mail(who)
     if @bots[who].has_left { continue }
     if @bots[who].incoming.last()?.line == "bye timeout" { @time_out(who) }
-    if @bots[who].incoming.last()?.line == "bye unstable" { @leave(who) }
+    if @bots[who].incoming.last()?.line == "bye unstable" { @dismiss_unstable(who) }
   }
 }
 
@@ -105,6 +105,21 @@ fn Party.time_out(edit self, who: Int) {
   @leave(who)
 }
 
+fn Party.dismiss_unstable(edit self, who: Int) {
+  turn = @bots[who].disputed
+  expect @bots[who].restores_before(turn) >= 3
+  expect @bots.any(witness => not witness.has_left and @outvotes(witness.history[turn], who, turn))
+  @leave(who)
+}
+
+// This bot had another state after `turn`, and `world` was that of more bots than remain against
+// it.
+fn Party.outvotes(self, world: World, who: Int, turn: Int) -> Bool {
+  @bots[who].history[turn] != world
+    and @bots.count(other => other.history.get(turn) == world)
+      > @bots.count(other => not other.has_left and other.history[turn] != world)
+}
+
 // Puts a bot's mail on its link.
 fn Party.send_mail(edit self, who: Int) {
   if @bots[who].has_left { return }
@@ -112,7 +127,13 @@ fn Party.send_mail(edit self, who: Int) {
     encoded = bytes_of([mail])
     (line, body) = encoded.cut('\n')
     var frame = Frame { line: line.utf8_lossy(), body: body else panic("a line has no end") }
-    if mail is :restore(_) { frame.ticks_left = @bots[who].transfer_ticks() }
+    if mail is :diverged(turn) { @bots[who].disputed = turn }
+    if mail is :restore(restoration) {
+      expect @bots[who].restores_before(restoration.ballot.turn) < 3
+      @bots[who].restored_to.push(restoration.ballot.turn)
+      frame.ticks_left = @bots[who].transfer_ticks()
+    }
+
     _ = @bots[who].sent_at.get_or_insert(frame.line, @ticks)
     @bots[who].incoming.push(frame)
   }
@@ -188,10 +209,8 @@ fn Party.check(edit self, who: Int, frame: Frame) {
       expect @bots[suspect].has_left or @bots[witness].has_left
     ("probe", [turn, _, _]) | ("upload", [turn]) => expect turn > me.agreed
     ("restore", [turn, size]) => {
-      world = world_in(frame.body)
-      expect size == frame.body.size and me.history[turn] != world and not me.is_paused
-      expect @bots.count(other => other.history.get(turn) == world)
-        > @bots.count(other => not other.has_left and other.history[turn] != world)
+      expect size == frame.body.size and not me.is_paused
+      expect @outvotes(world_in(frame.body), who, turn)
     }
     else => {}
   }
@@ -281,6 +300,28 @@ test "the rules hold whatever happens during a repair" (
   party.step(:act(odd, :corrupt(1)))
   party.play(ticks % 11, none)
   party.finish(steps)
+}
+
+type Gap = Int where 1 <= it <= 50
+
+// Two of the bots go wrong four times, with these gaps. The steps begin during the first one's last
+// repair.
+test "the rules hold when copies keep going wrong" (
+  players: PlayerCount,
+  faulty: [(Who, [Gap; 4]); 2],
+  in_step: Bool,
+  ticks: Who,
+  steps: List<Step>,
+) {
+  set_time_limit(120s)
+  var party = Party.new(players, patience: 30)
+  for (who, own_gaps) in faulty {
+    gaps = if in_step { faulty[0].1 } else { own_gaps }
+    party.bots[who % players].faulty_turns = List.filled_by(4, i => gaps[..i + 1].sum())
+  }
+
+  party.play(faulty[0].1.sum() + ticks, none)
+  party.finish(steps + List.filled(25, Step.run))
 }
 
 type SnapshotSize = Int where 32 <= it <= 200_000
