@@ -9,9 +9,6 @@
 - **What makes a snapshot the majority's?** Only one player uploads it, and might lie. So a turn's
   checksum is defined as the SHA-256 of its snapshot, and the server checks the upload. The price is
   that a game can't use a cheaper checksum for its turns.
-- **May one player slow a game for good?** One who diverges every turn is restored every turn, which
-  at a 50 ms round trip leaves 2 turns a second of 10. The server could dismiss them after some
-  number of repairs.
 - **Should there be quotas?** There are none, so a stranger's solo games can fill the memory, at over
   6 MB a connection, and everyone's commands are then refused. Their lobbies and pauses never expire.
   The server could limit each game or each address.
@@ -31,6 +28,8 @@
 7. I don't lose my place in a game because the server is short of memory.
 8. I'm never timed out because of a snapshot that I was asked for or sent, if I start on it in time
    and move it at 64 KiB a second or more.
+9. I'm only dismissed as unstable if a strict majority differs from me, and I was restored to three of
+   the 100 turns before.
 
 ## Other rules
 
@@ -47,6 +46,8 @@
 - If several objects differ, the one with the lowest id is named. The witness is the lowest seat in
   the majority, or the lowest of all if there's none.
 - A player who uploads a false snapshot stays in the game, and the next of the majority is asked.
+- Unstable players are dismissed as soon as the last search ends, and before a snapshot is asked for.
+  If none of the majority is present by then, they stay.
 - Parts and snapshots that aren't wanted are ignored.
 - A player who reports the wrong checksum for the snapshot they were just sent is dismissed.
 - Each ping, report, probe and upload has the whole of `--patience`. A report's time runs from when

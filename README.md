@@ -59,7 +59,11 @@ from 1. A client has to keep reading while it writes.
 | `not-found TURN SEAT WITNESS` | Their parts all matched, or one of them left. |
 | `upload TURN` | Asks for your `snapshot` of TURN. |
 | `restore TURN SIZE` | SIZE raw bytes follow. Load them and send `sum TURN` again. The turns since then are sent again, to be played and reported as usual. |
-| `bye REASON` | The connection is closing: `bad-request`, `wrong-size` (the lobby is for another number of players), `timeout`, `restore-failed`, `full`, `shutdown` or `server-error`. |
+| `bye REASON` | The connection is closing: `bad-request`, `wrong-size` (the lobby is for another number of players), `timeout`, `restore-failed`, `unstable`, `full`, `shutdown` or `server-error`. |
+
+A player who differs from a strict majority, and was restored to three of the 100 turns before, is
+searched as usual. Then, if one of the majority is present, they get `bye unstable` in place of a
+fourth restore.
 
 ## What's proved
 

@@ -1,5 +1,6 @@
 // A turn whose checksums disagree. First each player who differs is searched for the object at
-// fault. Then one of the majority is asked for a snapshot to restore them from.
+// fault. Then any who are unstable have to go, and one of the majority is asked for a snapshot to
+// restore the rest from.
 import ./ballot { Ballot, Checksum }
 import ./debts { Debt }
 import ./roster { Roster, is_by_seat }
@@ -66,6 +67,15 @@ pub fn Dispute.take_parts(edit self, seat: Seat, span: Span, parts: Parts, edit 
   }
 
   @ask_for_snapshot(edit roster)
+}
+
+// An odd player who has to be dismissed now, in place of another restore.
+pub fn Dispute.unstable_player(self, roster: Roster) -> Seat? {
+  if not @searches.is_empty() { return none }
+  majority = try @ballot.majority()
+  witness = try roster.present().first_where(seat => @ballot.votes[seat] == majority)
+  odd = @differing_from(witness, roster)
+  odd.first_where(seat => roster.is_out_of_restores(seat, @ballot.turn))
 }
 
 pub fn Dispute.wants_snapshot_from(self, seat: Seat) -> Bool { @uploader == seat }
@@ -147,11 +157,12 @@ fn Dispute.give_up(self, search: Search, edit roster: Roster) {
   roster.tell_everyone(:not_found(@ballot.turn, search.suspect, search.witness))
 }
 
-// This waits for the searches, since a restore destroys the state that they ask about.
+// This waits for the searches, since a restore destroys the state that they ask about. It also
+// waits for the unstable to be dismissed, since they may be the only ones who differ.
 fn Dispute.ask_for_snapshot(edit self, edit roster: Roster) {
   if not @searches.is_empty() or @uploader is not none { return }
   donor = @donors.first() else return
-  if @differing_from(donor, roster).is_empty() { return }
+  if @differing_from(donor, roster).is_empty() or @unstable_player(roster) is not none { return }
   @uploader = donor
   roster.ask_for_snapshot(donor, @ballot.turn)
 }

@@ -206,7 +206,8 @@ pub fn Game.tick(edit self, now: MonotonicTime) {
     }
   }
 
-  @dismiss_overdue()  // This comes before the pings, so that a new one isn't taken for the last.
+  @dismiss_overdue()
+  @dismiss_unstable()
   @send_pings(now)
   @adjust_delay()
   has_room = @turns.last_sealed - @referee.reports.last_agreed < max_unagreed_turns
@@ -250,6 +251,7 @@ pub fn Game.handle(edit self, seat: Seat, request: Request, now: MonotonicTime) 
   }
 
   @obey(seat, request, now) catch OutOfOrder(_) { @dismiss(seat, :bad_request) }
+  if request is :parts(_, _, _) or not @roster.is_present[seat] { @dismiss_unstable() }
 }
 
 // This is the player's next turn to report, and it's sealed. If they were just restored, this is
@@ -332,6 +334,14 @@ pub fn Game.leave(edit self, seat: Seat) {
   require @roster.is_present.get(seat) == true
   claim @turns.lanes[seat].waiting.last()?.action == :leave
 
+  @remove(seat)
+  @dismiss_unstable()
+}
+
+fn Game.remove(edit self, seat: Seat) {
+  require @roster.is_present.get(seat) == true
+  claim @turns.lanes[seat].waiting.last()?.action == :leave
+
   @roster.remove(seat)
   @roster.tell_everyone(:gone(seat))
   _ = @turns.book(seat, @turns.last_sealed + 1, :leave)
@@ -344,7 +354,12 @@ fn Game.dismiss(edit self, seat: Seat, farewell: Farewell) {
   claim @referee.keeps_votes(old @referee, @roster.is_present)
 
   @roster.tell(seat, :bye(farewell))
-  @leave(seat)
+  @remove(seat)
+}
+
+// Call this after an answer to a probe or a departure, since either may end a dispute's searches.
+fn Game.dismiss_unstable(edit self) {
+  while @referee.dispute?.unstable_player(@roster) is some(seat) { @dismiss(seat, :unstable) }
 }
 
 fn Game.obey(edit self, seat: Seat, request: Request, now: MonotonicTime) {

@@ -366,6 +366,75 @@ test "a slow restore doesn't raise the delay, but a slow pong after it does" {
   expect play.heard(1) == "delay 5\nturn 26 0\n"
 }
 
+// The players whose word in `states` isn't red have been restored to turns 1 to 3. Turn 4 is
+// sealed.
+fn Play.after_three_restores(states: Str) -> Play {
+  words = states.words().list()
+  var play = Play.new(words.size)
+  for turn in 1..=3 {
+    play.tick()
+    play.report_all(turn, states)
+    play.answer_probes(states, turn)
+    play.upload(0, "red", turn)
+    for seat, state in words {
+      if state != "red" { play.report(seat, turn, "red") }
+    }
+  }
+
+  play.tick()
+  play.discard_mail()
+  play
+}
+
+fn Play.report_all(edit self, turn: Int, states: Str) {
+  for seat, state in states.words().list() { @report(seat, turn, state) }
+}
+
+test "every unstable player is dismissed, and no snapshot is asked for" {
+  var play = Play.after_three_restores("red red red blue green")
+  play.report_all(4, "red red red blue green")
+  play.answer_probes("red red red blue green", turn: 4)
+  expect play.heard(0).ends_with("found 4 3 0 0\nfound 4 4 0 0\ngone 3\ngone 4\nagreed 4\n")
+  for seat in 3..5 { expect play.heard(seat).ends_with("bye unstable\n") }
+}
+
+test "an odd player beside an unstable one is restored as usual" {
+  var play = Play.after_three_restores("red red red blue red")
+  play.report_all(4, "red red red blue blue")
+  play.answer_probes("red red red blue blue", turn: 4)
+  expect play.heard(0).ends_with("found 4 4 0 0\ngone 3\nupload 4\n")
+  play.upload(0, "red", turn: 4)
+  expect play.heard(3).ends_with("found 4 4 0 0\nbye unstable\n")
+  expect play.heard(4).ends_with("gone 3\nrestore 4 3\nred")
+}
+
+test "an unstable player is dismissed when a departure ends the last search" {
+  var play = Play.after_three_restores("red red red red blue")
+  play.report_all(4, "red red red green blue")
+  for round in 0..8 {
+    play.answer_probe(0, round, "red", turn: 4)
+    play.answer_probe(4, round, "blue", turn: 4)
+  }
+
+  expect play.heard(4).ends_with("found 4 4 0 0\n")
+  match each("leaves", "errs", "is late") {
+    "leaves" => play.game.leave(3)
+    "errs" => play.say(3, "do 99 attack")
+    else => play.run(302, [0, 1, 2, 3, 4])
+  }
+
+  expect play.heard(4).ends_with("gone 3\nnot-found 4 3 0\nbye unstable\n")
+  expect play.game.roster.present() == [0, 1, 2]
+}
+
+test "an unstable player stays if all of the majority have left" {
+  var play = Play.after_three_restores("red red red blue red")
+  play.report_all(4, "red red red blue green")
+  for seat in 0..3 { play.game.leave(seat) }
+  play.answer_probes("red red red blue green", turn: 4)
+  expect play.heard(3).contains("paused 4\n") and play.game.roster.present() == [3, 4]
+}
+
 // Lets time pass. Everyone answers their pings, and the `reporters` report each turn.
 fn Play.run(edit self, ticks: Int, reporters: [Seat]) {
   for _ in 0..ticks {

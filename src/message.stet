@@ -14,6 +14,7 @@ pub table Farewell | word: Str {
   server_error     | "server-error"
   restore_failed   | "restore-failed"
   timeout          | "timeout"
+  unstable         | "unstable"
 }
 
 pub type Message =

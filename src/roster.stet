@@ -1,12 +1,17 @@
-// Who is still in a game, and what each of them has yet to be told.
+// Who is still in a game, what each of them has yet to be told, and their part in recent repairs.
 import ./message { Message }
 import ./snapshot { Restoration, Snapshot }
 import ./turns { Seat, Turn }
 
+// A player who was restored to this many of the recent turns isn't restored again.
+const max_restores = 3
+const recent_turns = 100
+
 pub type Roster {
   pub readonly is_present: List<Bool>,
   pub readonly mail: List<List<Message>>,
-  asks: Set<(Seat, Size)> = Set(),  // Who was asked to upload which turn, and hasn't begun.
+  asks: Set<(Seat, Size)> = Set(),     // Who was asked to upload which turn, and hasn't begun.
+  restores: Set<(Seat, Int)> = Set(),  // Who was restored to which of the recent turns.
 }
   claim @mail.size == @is_present.size
 
@@ -103,7 +108,22 @@ pub fn Roster.restore(edit self, restorations: [Restoration], since: [Frozen<Tur
 
     @mail[restoration.seat].push(:restore(restoration))
     @mail[restoration.seat].append(since.map(turn => Message.turn(turn)))
+    @note_restore(restoration.seat, restoration.ballot.turn)
   }
+}
+
+fn Roster.note_restore(edit self, seat: Seat, turn: Int) {
+  @restores.retain(entry => entry.1 >= turn - recent_turns)
+  @restores.add((seat, turn))
+}
+
+pub fn Roster.is_out_of_restores(self, seat: Seat, turn: Size) -> Bool {
+  var count = 0
+  for earlier in turn - recent_turns..turn {
+    if @restores.has((seat, earlier)) { count += 1 }
+  }
+
+  count >= max_restores
 }
 
 pub spec fn is_by_seat(restorations: [Restoration]) -> Bool {
