@@ -84,3 +84,42 @@ test "a lobby keeps each player at most one line, and it's up to date" (steps: L
     }
   }
 }
+
+// Runs the ticker for 3 s while `stall` holds the server up. Returns the times, in milliseconds, at
+// which each of three games was sent a turn.
+fn turn_times(stall: concurrent fn([ClientId])) -> List<List<Int>> {
+  began = Clock.monotonic()
+  players = ["a", "b", "c"].map(name => join(name, 1))
+  watched = tasks.within(
+    3s,
+    () => tasks.all(
+      () => ticker.run(timing.turn),
+      () => stall(players),
+      () => tasks.map(players, id => {
+        var times = List<Int>()
+        while wait_for_mail(id) {
+          if heard(id).contains("turn ") { times.push((Clock.monotonic() - began).ms()) }
+        }
+
+        times
+      }),
+    ),
+  )
+  match watched {
+    :whole(results) | :cut_short(results) => results.2
+  }
+}
+
+fn wait_for_mail(id: ClientId) -> Bool {
+  mail_signal(id).wait_until(forever, () => shared_state.read(Shared, state => state.has_mail(id)))
+}
+
+test "after a stall of 1 s, the second turn comes 100 ms after the first"
+    with Shared = new(timing) {
+  games = turn_times(_ => {
+    _ = tasks.sleep(310ms)
+    sim.block_core(1s)
+  })
+
+  for times in games { expect times[..6] == [100, 200, 300, 1310, 1410, 1510] }
+}
