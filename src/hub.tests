@@ -123,3 +123,26 @@ test "after a stall of 1 s, the second turn comes 100 ms after the first"
 
   for times in games { expect times[..6] == [100, 200, 300, 1310, 1410, 1510] }
 }
+
+type Offset = Int where 1 <= it <= 99  // in milliseconds after turn 2
+type Length = Int where 0 <= it <= 350
+
+// A timer may be a few milliseconds late without that being a stall. Sending the turns is work, and
+// can't be told from a stall unless it takes longer than a turn.
+test "a stall never shortens a turn, and costs no more than its own length" (
+  offset: Offset,
+  length: Length,
+  is_sending: Bool,
+) with Shared = new(timing) {
+  stall = if is_sending { 106 + length } else { length }
+  games = turn_times(players => {
+    _ = tasks.sleep(200ms + Duration.from_ms(offset))
+    if is_sending { _ = mail_signal(players[0]).wait() }
+    sim.block_core(Duration.from_ms(stall))
+  })
+
+  for times in games {
+    for i in 1..times.size { expect times[i] - times[i - 1] >= 95 }
+    expect times[19] <= 2000 + if stall > 5 { stall } else { 0 }
+  }
+}
