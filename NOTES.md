@@ -37,6 +37,9 @@
 - A player who is slow to read in a lobby only gets the latest `waiting`.
 - A player whose connection ends has left for good. Their accepted commands are still played.
 - Within a turn, commands are in the order of seats, and not of arrival.
+- After a stall, one turn comes at once and the next a whole turn's length later. It's a stall if a
+  turn is over 5 ms late, or if sealing and sending every game's turn overruns the next by that much.
+  Anything less is made up, so that the server keeps its pace.
 - The delay is from 2 to 50 turns. It follows the worst of each player's last five pings, which are
   at least a second apart, so it rises at once and falls slowly. A ping that's held up by a snapshot,
   on its way to or from that player, doesn't count.

@@ -3,13 +3,22 @@ import shared_state
 import tasks
 import ./hub { RoomId, Shared }
 
-// Ticks once for each `turn_length` until it's canceled. A server that falls behind doesn't make up
-// the ticks that it missed, since a burst of turns would give players no time to act.
+// A timer may be this late in a server that hasn't stalled.
+const max_jitter = 5ms
+
+// Ticks once for each `turn_length` until it's canceled. A server that stalls doesn't make up the
+// time that it lost, since a burst of turns would give players no time to act.
 pub fn run(turn_length: Duration) {
   var due = Clock.monotonic() + turn_length
   while tasks.sleep(due - Clock.monotonic()) is :woke {
+    began = Clock.monotonic()
     for room in shared_state.read(Shared, state => state.room_ids()) { tick(room) }
-    due = max(due + turn_length, Clock.monotonic())
+    _ = tasks.sleep(0s)  // The turns go out meanwhile.
+    ended = Clock.monotonic()
+
+    if began - due > max_jitter { due = began }
+    if ended - began > turn_length + max_jitter { due = ended }
+    due = max(due + turn_length, ended)
   }
 }
 
