@@ -12,6 +12,17 @@ pub spec fn Ballot.is_won_by(self, checksum: Checksum) -> Bool {
   2 * @votes.count_of(checksum) > @votes.count(vote => vote is not none)
 }
 
+// A strict majority reported another checksum than this seat did, and one of them is present.
+pub spec fn Ballot.outvotes(self, seat: Seat, is_present: [Bool]) -> Bool {
+  any witness in 0..is_present.size {
+    is_present[witness]
+      and @votes.get(witness) is some(some(winner))
+      and @is_won_by(winner)
+      and @votes.get(seat) is some(own)
+      and own != winner
+  }
+}
+
 pub fn Ballot.majority(self) -> Checksum? {
   claim if result is some(winner) { @is_won_by(winner) }
   claim every checksum: Checksum {

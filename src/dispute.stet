@@ -71,6 +71,12 @@ pub fn Dispute.take_parts(edit self, seat: Seat, span: Span, parts: Parts, edit 
 
 // An odd player who has to be dismissed now, in place of another restore.
 pub fn Dispute.unstable_player(self, roster: Roster) -> Seat? {
+  claim if result is some(seat) {
+    roster.is_present.get(seat) == true
+      and roster.restores_before(seat, @ballot.turn) >= 3
+      and @ballot.outvotes(seat, roster.is_present)
+  }
+
   if not @searches.is_empty() { return none }
   majority = try @ballot.majority()
   witness = try roster.present().first_where(seat => @ballot.votes[seat] == majority)
@@ -125,6 +131,8 @@ pub spec fn restores_the_odd(
 
 // Carries on without a player who is no longer in the roster.
 pub fn Dispute.drop_player(edit self, seat: Seat, edit roster: Roster) {
+  claim @ballot == old @ballot and roster.is_present == old roster.is_present
+
   stand_in = roster.present().first_where(other => @ballot.votes[other] == @ballot.votes[seat])
   for search in replace(edit @searches, []) {
     if search.witness == seat and stand_in is some(witness) {

@@ -1,10 +1,11 @@
 // One game in progress. It takes requests and ticks of the clock, and leaves mail for its players.
-import ./ballot { Ballot, Checksum }
+import ./ballot { Checksum }
 import ./debts { Debt, Debts }
+import ./dispute { Dispute }
 import ./lane { Booking }
 import ./latency { Link }
 import ./message { Farewell, Message }
-import ./referee { Referee, is_among, votes_stay_kept }
+import ./referee { Referee, is_among, is_unanimous }
 import ./reports { Reports }
 import ./request { Request, Upload }
 import ./roster { Roster, adds_restore, told_everyone }
@@ -117,14 +118,6 @@ pub type Game {
     }
   }
 
-spec fn is_unanimous(ballot: Ballot, is_present: [Bool]) -> Bool {
-  ballot.votes.size == is_present.size and any checksum: Checksum {
-    every seat in 0..is_present.size {
-      if is_present[seat] { ballot.votes[seat] == checksum }
-    }
-  }
-}
-
 spec fn Game.keeps_deadlock(self, before: Game) -> Bool {
   if before.referee.is_deadlocked(before.roster.is_present) {
     @referee.keeps_votes(before.referee, @roster.is_present)
@@ -207,7 +200,9 @@ pub fn Game.tick(edit self, now: MonotonicTime) {
   }
 
   @dismiss_overdue()
+  spec before = self
   @dismiss_unstable()
+  proof departures_add_up(old self, before, self)
   @send_pings(now)
   @adjust_delay()
   has_room = @turns.last_sealed - @referee.reports.last_agreed < max_unagreed_turns
@@ -222,10 +217,18 @@ pub fn Game.handle(edit self, seat: Seat, request: Request, now: MonotonicTime) 
     @answers_command(old self, seat, seen, text)
   }
 
-  claim Turns.book.calls.size <= 1
   claim before Turns.book(_, player, _, action) {
-    player == seat
-      and (action is :leave or (request is :command(_, text) and action == :command(text)))
+    action is :leave
+      or (player == seat
+        and request is :command(_, text)
+        and action == :command(text)
+        and Turns.book never called)
+  }
+
+  // Nothing else is booked, apart from the leaving of those who are unstable.
+  claim before Turns.book(_, player, _, _) {
+    (player == seat and Turns.book never called)
+      or (last Dispute.unstable_player returned some(unstable) and unstable == player)
   }
 
   // A search only gets what this player said about its own span of the disputed turn.
@@ -251,7 +254,11 @@ pub fn Game.handle(edit self, seat: Seat, request: Request, now: MonotonicTime) 
   }
 
   @obey(seat, request, now) catch OutOfOrder(_) { @dismiss(seat, :bad_request) }
-  if request is :parts(_, _, _) or not @roster.is_present[seat] { @dismiss_unstable() }
+  if request is :parts(_, _, _) or not @roster.is_present[seat] {
+    spec before = self
+    @dismiss_unstable()
+    proof departures_add_up(old self, before, self)
+  }
 }
 
 // This is the player's next turn to report, and it's sealed. If they were just restored, this is
@@ -335,7 +342,9 @@ pub fn Game.leave(edit self, seat: Seat) {
   claim @turns.lanes[seat].waiting.last()?.action == :leave
 
   @remove(seat)
+  spec before = self
   @dismiss_unstable()
+  proof departures_add_up(old self, before, self)
 }
 
 fn Game.remove(edit self, seat: Seat) {
@@ -350,16 +359,62 @@ fn Game.remove(edit self, seat: Seat) {
 }
 
 fn Game.dismiss(edit self, seat: Seat, farewell: Farewell) {
+  proved require if farewell is :unstable { @is_unstable(seat) }
   claim is_among(@roster.is_present, old @roster.is_present)
   claim @referee.keeps_votes(old @referee, @roster.is_present)
 
-  @roster.tell(seat, :bye(farewell))
+  @roster.say_bye(seat, farewell)
   @remove(seat)
 }
 
+// What was really reported for the disputed turn outvotes this player, who was restored to three of
+// the 100 turns before it.
+spec fn Game.is_unstable(self, seat: Seat) -> Bool {
+  @referee.dispute is some(dispute)
+    and @referee.reports.is_counted_in(dispute.ballot)
+    and dispute.ballot.outvotes(seat, @roster.is_present)
+    and @roster.restores_before(seat, dispute.ballot.turn) >= 3
+}
+
 // Call this after an answer to a probe or a departure, since either may end a dispute's searches.
-fn Game.dismiss_unstable(edit self) {
-  while @referee.dispute?.unstable_player(@roster) is some(seat) { @dismiss(seat, :unstable) }
+// It's `pub` so that Game's rules on calls are proved of it once, and not again in each caller.
+pub fn Game.dismiss_unstable(edit self) {
+  claim before Turns.book(_, player, _, action) {
+    action is :leave and last Dispute.unstable_player returned some(unstable) and unstable == player
+  }
+
+  claim is_among(@roster.is_present, old @roster.is_present)
+  claim @referee.keeps_votes(old @referee, @roster.is_present)
+  claim @keeps_lanes_of_absent(old self)
+
+  while @referee.dispute?.unstable_player(@roster) is some(seat) {
+    invariant @referee.is_up_to_date(@roster.is_present)
+    invariant is_among(@roster.is_present, old @roster.is_present)
+    invariant @referee.keeps_votes(old @referee, @roster.is_present)
+    invariant old @referee.dispute is not none or @referee.dispute is none
+    invariant @keeps_lanes_of_absent(old self)
+
+    spec before = self
+    @dismiss(seat, :unstable)
+    proof departures_add_up(old self, before, self)
+  }
+}
+
+spec fn Game.keeps_lanes_of_absent(self, before: Game) -> Bool {
+  @turns.lanes.size == before.turns.lanes.size and every seat in 0..@turns.lanes.size {
+    before.roster.is_present.get(seat) == true or @turns.lanes[seat] == before.turns.lanes[seat]
+  }
+}
+
+// `keeps_votes` carries through one departure after another, once all the votes are in.
+proof fn departures_add_up(first: Game, second: Game, third: Game) {
+  require is_among(second.roster.is_present, first.roster.is_present),
+    is_among(third.roster.is_present, second.roster.is_present)
+  require third.referee.keeps_votes(second.referee, third.roster.is_present)
+  claim if first.referee.has_all_votes(first.roster.is_present)
+      and second.referee.keeps_votes(first.referee, second.roster.is_present) {
+    third.referee.keeps_votes(first.referee, third.roster.is_present)
+  }
 }
 
 fn Game.obey(edit self, seat: Seat, request: Request, now: MonotonicTime) {
@@ -384,6 +439,8 @@ fn Game.record_pong(edit self, seat: Seat, now: MonotonicTime) {
 }
 
 fn Game.dismiss_overdue(edit self) {
+  claim is_among(@roster.is_present, old @roster.is_present)
+
   for seat in @roster.present() {
     invariant @keeps_deadlock(old self)
     invariant is_among(@roster.is_present, old @roster.is_present)
@@ -392,16 +449,7 @@ fn Game.dismiss_overdue(edit self) {
     @debts[seat].tick(@owed_by(seat), @timing.turn)
     if @debts[seat].is_overdue(@timing.patience) {
       @dismiss(seat, :timeout)
-      proof if (old @referee).is_deadlocked(old @roster.is_present) {
-        votes_stay_kept(
-          old @referee,
-          old @roster.is_present,
-          before.referee,
-          before.roster.is_present,
-          @referee,
-          @roster.is_present,
-        )
-      }
+      proof departures_add_up(old self, before, self)
     }
   }
 }

@@ -4,10 +4,14 @@ import cli
 import net
 import tasks
 import server/listener
-import ./game { Timing }
+import ./game { Game, Timing }
 import ./hub { Shared }
+import ./roster { Roster }
 import ./talk
 import ./ticker
+
+// A game only says `bye` where it has to prove the reason for `bye unstable`.
+claim never uses Roster.say_bye except [Game.dismiss]
 
 type TurnMilliseconds = Int where 1 <= it <= 60_000
 type Patience = Duration where it > 0s

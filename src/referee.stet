@@ -1,5 +1,5 @@
 // Judges a game's turns by their checksums. Each is either agreed or disputed, oldest first.
-import ./ballot { Checksum }
+import ./ballot { Ballot, Checksum }
 import ./dispute { Dispute, restores_the_odd }
 import ./reports { Reports }
 import ./roster { Roster, is_by_seat }
@@ -43,7 +43,7 @@ pub spec fn Referee.keeps_votes(self, before: Referee, is_present: [Bool]) -> Bo
   }
 }
 
-spec fn Referee.has_all_votes(self, is_present: [Bool]) -> Bool {
+pub spec fn Referee.has_all_votes(self, is_present: [Bool]) -> Bool {
   every seat in 0..is_present.size {
     if is_present[seat] { @reports.first_vote(seat) is not none }
   }
@@ -169,9 +169,18 @@ fn Referee.compare_checksums(edit self, edit roster: Roster) {
       return
     }
 
+    prove is_unanimous(ballot, roster.is_present)
     @dispute = none
     @reports.agree(checksum)
     roster.tell_everyone(:agreed(ballot.turn))
+  }
+}
+
+pub spec fn is_unanimous(ballot: Ballot, is_present: [Bool]) -> Bool {
+  ballot.votes.size == is_present.size and any checksum: Checksum {
+    every seat in 0..is_present.size {
+      if is_present[seat] { ballot.votes[seat] == checksum }
+    }
   }
 }
 
@@ -179,20 +188,4 @@ fn Referee.compare_checksums(edit self, edit roster: Roster) {
 pub spec fn is_among(remain: [Bool], were_present: [Bool]) -> Bool {
   remain.size == were_present.size
     and every seat in 0..remain.size { were_present[seat] or not remain[seat] }
-}
-
-// `keeps_votes` carries through one departure after another.
-pub proof fn votes_stay_kept(
-  first: Referee,
-  at_first: [Bool],
-  second: Referee,
-  at_second: [Bool],
-  third: Referee,
-  at_third: [Bool],
-) {
-  require first.is_deadlocked(at_first),
-    is_among(at_second, at_first),
-    is_among(at_third, at_second)
-  require second.keeps_votes(first, at_second), third.keeps_votes(second, at_third)
-  claim third.keeps_votes(first, at_third)
 }

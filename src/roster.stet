@@ -1,5 +1,5 @@
 // Who is still in a game, what each of them has yet to be told, and their part in recent repairs.
-import ./message { Message }
+import ./message { Farewell, Message }
 import ./snapshot { Restoration, Snapshot }
 import ./turns { Seat, Turn }
 
@@ -21,7 +21,12 @@ pub type Roster {
       and every seat in 0..@mail.size { (old @mail)[seat].is_prefix_of(@mail[seat]) }
   }
 
+  // A restore only counts against a player if it was sent to them.
+  claim every method except [restore] { identical(@restores, old @restores) }
+
 pub fn Roster.new(players: Size) -> Roster {
+  claim result.restores.is_empty()
+
   Roster { is_present: List.filled(players, true), mail: List.filled(players, List<Message>()) }
 }
 
@@ -46,13 +51,14 @@ pub fn Roster.present(self) -> List<Seat> {
 pub fn Roster.remove(edit self, seat: Seat) { @is_present[seat] = false }
 
 pub fn Roster.tell(edit self, seat: Seat, message: Message) {
-  proved require message is not (:upload(_)
-    | :restore(_)
-    | :turn(_)
-    | :agreed(_)
-    | :found(_, _, _, _))
+  proved require message is not (:turn(_) | :agreed(_) | :found(_, _, _, _))
+  proved require message is not (:bye(_) | :upload(_) | :restore(_))
 
   @mail[seat].push(message)
+}
+
+pub fn Roster.say_bye(edit self, seat: Seat, farewell: Farewell) {
+  @mail[seat].push(:bye(farewell))
 }
 
 pub fn Roster.ask_for_snapshot(edit self, seat: Seat, turn: Size) {
@@ -66,7 +72,7 @@ pub fn Roster.take_ask(edit self, seat: Seat, turn: Size) -> Bool {
 }
 
 pub fn Roster.tell_everyone(edit self, message: Message) {
-  proved require message is not (:restore(_) | :queued(_))
+  proved require message is not (:bye(_) | :upload(_) | :restore(_) | :queued(_))
   claim told_everyone(old self, self, message)
 
   for seat in 0..@mail.size {
@@ -95,6 +101,11 @@ pub fn Roster.restore(edit self, restorations: [Restoration], since: [Frozen<Tur
     @mail[seat] == (old @mail)[seat] or restorations.any(restoration => restoration.seat == seat)
   }
 
+  claim every entry in @restores {
+    (old @restores).has(entry)
+      or any sent in restorations { entry.0 == sent.seat and entry.1 == sent.ballot.turn }
+  }
+
   for done, restoration in restorations {
     invariant every i in 0..done {
       restorations[i].seat < @mail.size
@@ -108,16 +119,19 @@ pub fn Roster.restore(edit self, restorations: [Restoration], since: [Frozen<Tur
 
     @mail[restoration.seat].push(:restore(restoration))
     @mail[restoration.seat].append(since.map(turn => Message.turn(turn)))
-    @note_restore(restoration.seat, restoration.ballot.turn)
+    @restores.retain(entry => entry.1 >= restoration.ballot.turn - recent_turns)
+    @restores.add((restoration.seat, restoration.ballot.turn))
   }
 }
 
-fn Roster.note_restore(edit self, seat: Seat, turn: Int) {
-  @restores.retain(entry => entry.1 >= turn - recent_turns)
-  @restores.add((seat, turn))
+// How many of the 100 turns before `turn` a player was restored to.
+pub spec fn Roster.restores_before(self, seat: Seat, turn: Int) -> Int {
+  range_list(turn - 100, turn).count(earlier => @restores.has((seat, earlier)))
 }
 
 pub fn Roster.is_out_of_restores(self, seat: Seat, turn: Size) -> Bool {
+  claim result == (@restores_before(seat, turn) >= 3)
+
   var count = 0
   for earlier in turn - recent_turns..turn {
     if @restores.has((seat, earlier)) { count += 1 }
