@@ -104,6 +104,8 @@ mail that's left for each player.
 - A command's text is read from its `do` line unchanged, and has no CR or LF. `turn` is written with
   every action in order, and each text unchanged.
 - `queued`, `delay`, `agreed`, `found` and `restore` are written with the values above.
+- The connection's `send` is given exactly those bytes, once and in order, however a message is cut
+  into pieces. That's proved of each message whose sends all succeed, and the proof ends there.
 
 The proofs are about calls that return, so they don't rule out a panic. Nor can they tell whether a
 player's checksums are honest.

@@ -155,8 +155,20 @@ fn say_bye(edit connection: listener.Connection, farewell: Farewell) {
 
 fn send(edit connection: listener.Connection, message: Message) {
   var output = Output.new()
-  message.write(edit output, bytes => connection.send(bytes))
-  output.flush(bytes => connection.send(bytes))
+  spec var sent: [u8] = []
+  message.write(edit output, bytes => {
+    connection.send(bytes)
+    spec sent += bytes
+  })
+
+  output.flush(bytes => {
+    connection.send(bytes)
+    spec sent += bytes
+  })
+
+  // The connection was given just the bytes that `Message.write` claims to add, in their order.
+  // README.md relies on this. It's a step only because a `claim` can't name a `spec var`.
+  prove sent == output.added
 }
 
 // The listener calls this whenever a connection ends, unless handle_connection returned normally.
