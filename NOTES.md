@@ -2,18 +2,7 @@
 
 ## Open questions
 
-- **A majority of whom, once players leave?** Of those who reported the disputed turn, even if they
-  have left since. So a player who walks out of a 2–2 tie doesn't get their partner overwritten.
-- **How does a pause end?** The spec doesn't say. Here it ends when all the players who remain
-  reported the same checksum, so one side has to leave.
-- **What makes a snapshot the majority's?** Only one player uploads it, and might lie. So a turn's
-  checksum is defined as the SHA-256 of its snapshot, and the server checks the upload. The price is
-  that a game can't use a cheaper checksum for its turns.
-- **Should there be quotas?** There are none, so a stranger's solo games can fill the memory, at over
-  6 MB a connection, and everyone's commands are then refused. Their lobbies and pauses never expire.
-  The server could limit each game or each address.
-- **Should SEEN be trusted?** It is, so a client that understates it gets its commands in ahead of the
-  delay. The server could count from the last turn that the player reported.
+None.
 
 ## Rules that must always hold
 
@@ -45,6 +34,10 @@
   on its way to or from that player, doesn't count.
 - A turn is only judged once every player who is present has reported it. Skipping or repeating a
   report, naming a turn that isn't sealed, or sending an unasked pong is a bad request.
+- The majority is of those who reported the disputed turn, even if they have left since. So a player
+  who walks out of a 2–2 tie doesn't get their partner overwritten.
+- A pause ends when all the players who remain reported the same checksum, so one side has to leave.
+- A turn's checksum is the SHA-256 of its snapshot, and the server checks each upload against it.
 - A player who diverged and then left has no vote on later turns.
 - If several objects differ, the one with the lowest id is named. The witness is the lowest seat in
   the majority, or the lowest of all if there's none.
@@ -60,6 +53,8 @@
   on its way while it was owed.
 - Each `upload` earns time once, even if its dispute has ended before the snapshot begins.
 - Commands are still accepted during a pause.
+- SEEN is trusted, as long as that turn is sealed.
+- There are no quotas for a game or an address, and lobbies and pauses never expire.
 - Memory is short once the games, the uploads, 128 KB for each client and 18 MB that's kept free for
   repairs take 70% of the limit. `STET_MEMORY` sets that limit, and otherwise it's the container's or
   the machine's. Under 26 MB, nobody can join.

@@ -12,6 +12,13 @@ from the majority's snapshot. Without a strict majority, it pauses the game.
 answer. Those are the defaults. Games are kept in memory. There's no encryption or sign-in, so give a
 private game a name that nobody can guess.
 
+If you run the server, know that it trusts its clients in two ways:
+
+- There are no quotas. A stranger who can reach the server can fill its memory, and everyone's commands
+  are then refused.
+- SEEN is taken at its word. A dishonest client that understates it gets its commands in ahead of the
+  delay.
+
 A snapshot earns its sender or receiver one more second for each 64 KiB, rounded up, on every answer
 that they owe while it's on its way. An upload only earns that if it was asked for, and once its
 `snapshot` line has arrived.
