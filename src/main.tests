@@ -159,6 +159,19 @@ test "a donor who stops partway through an upload is told of their dismissal" wi
   })
 }
 
+// The server doesn't read from a player while it waits for them to take their mail.
+test "a donor isn't taken for silent while the server is busy sending to them" with scenarios {
+  with_server(() => {
+    play_until_upload("hp 9")
+    _ = send("p0", "snapshot 1 8388608\nhp")
+    _ = send("p1", "do 1 {"x".repeat(1024)}\n".repeat(128))
+    for _ in 0..12 { keep_up(["p1", "p2"]) }
+    expect not write_bytes("p0", " 9", 1s).is_closed()
+    keep_up(["p1", "p2"])
+    expect not write_bytes("p0", "", 1s).is_closed()
+  })
+}
+
 // p0 has sent all of its snapshot, but there's no room for it.
 fn play_until_upload_waits() {
   play_until_upload("hp 9")
