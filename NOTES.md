@@ -61,4 +61,6 @@ None.
 - An upload that there's no room for waits, for as long as it takes. The donor is still sent their
   turns, and the wait doesn't count against `--patience`.
 - A connection is closed if it hasn't joined within a minute, is silent for a minute in the middle of
-  a message, takes ten minutes over one, or reads nothing of what's being sent for a minute.
+  a message, takes ten minutes over one, or reads nothing of what's being sent for a minute. Neither
+  `--patience` nor a snapshot lengthens those. Time that the server spends sending isn't silence in an
+  upload.

@@ -137,7 +137,9 @@ fn read_pieces(edit connection: listener.Connection, id: ClientId, size: Size, k
   began = Clock.monotonic()
   var left = size, last_heard = began
   while left > 0 {
+    stopped_reading = Clock.monotonic()
     send_mail(edit connection, id)
+    last_heard += Clock.monotonic() - stopped_reading  // That wasn't the client's silence.
     time_left = min(last_heard + max_silence, began + max_message_time) - Clock.monotonic()
     if time_left <= 0s { fail listener.EndReason.idle }
     if connection.wait_for_input_or(hub.mail_signal(id), time_left, () => has_mail(id)) is :input {
