@@ -105,6 +105,8 @@ mail that's left for each player.
 - If the snapshot that was asked for is the majority's, every odd player who is present is sent it,
   and then each turn since, in order. One of another turn, or from a player who wasn't asked, changes
   nothing.
+- A player is only told `bye unstable` if a strict majority of what was reported differs from them, one
+  of that majority is present, and they were sent restores to three of the 100 turns before.
 
 **On the wire**
 
@@ -123,15 +125,20 @@ player's checksums are honest.
   upload. Reading any line but `do`, and writing the other messages.
 - That a repair moves along: whom it probes and about what, that it blames the lowest id, whom it asks
   for a snapshot, what follows a false one, and that `diverged` and `paused` are announced.
-- When pings are sent, and which of them are timed. Lobbies and timeouts.
-- That nobody is dismissed without cause. The proofs only rule that out for a report.
+- That an unstable player is dismissed, and never gets a fourth restore.
+- When pings are sent, and which of them are timed. Lobbies, and the pace of turns after a stall.
+- Timeouts, including the time that a snapshot earns and when a report's time begins.
+- That nobody is dismissed without cause. The proofs only rule that out for a report, and for
+  `unstable`.
 - That a panic in a tick ends just that game.
 - That commands and new players are refused when memory is short, and that no accepted command is lost.
   Repairs still finish then, and nobody is cut off.
 
 Besides examples, bots play generated games of 1 to 16 players in the protocol's own bytes, with lag,
-corruption, departures, timeouts, and false and late snapshots. The built server is run with 800
-players at once, with 16 players at the largest commands and snapshot, and with its memory full.
+corruption, departures, timeouts, and false, late and slow snapshots. The built server is run with 800
+players at once, with 16 players at the largest commands and snapshot, with its memory full, over slow
+links, and through a stall. slow/largest_snapshot.sh, which is run by hand, moves 8 MiB each way at
+64 KiB a second.
 
 ## What's only checked as it runs
 
