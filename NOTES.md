@@ -2,7 +2,9 @@
 
 ## Open questions
 
-None.
+- **With `--patience` over a minute, when must a restore be started on?** Within a minute, since a
+  connection that reads nothing for that long is closed. So in rule 8, "in time" is the shorter of the
+  two. The connection's limit could follow `--patience` instead.
 
 ## Rules that must always hold
 
