@@ -2,9 +2,12 @@
 
 ## Open questions
 
-- **With `--patience` over a minute, when must a restore be started on?** Within a minute, since a
-  connection that reads nothing for that long is closed. So in rule 8, "in time" is the shorter of the
-  two. The connection's limit could follow `--patience` instead.
+- **Does a player who speaks while waiting for their `restore` lose their seat?** Yes, since that's
+  `bye bad-request`, and "any other dismissal is for good". `leave` still gets `bye left`. They could
+  stay away instead.
+- **Does a rejoin that doesn't end in a restore use up the key?** Yes: each `rejoining` is one of the
+  five. So if the fifth ends in `bye no-snapshot` or another drop, the seat has left by the next turn.
+  Only the rejoins that end in `back` could count instead.
 
 ## Rules that must always hold
 
@@ -12,21 +15,42 @@
 2. A turn never changes once it's sealed, even when it's sent to me again.
 3. Each command of mine that's accepted is played once, in the order that I sent it, however the
    delay changes.
-4. My state is only overwritten if I'm the odd one out, and only by a state that a strict majority
-   reported.
+4. My state is only overwritten if I'm the odd one out or I asked to rejoin, and only by a state that a
+   strict majority reported. A tie overwrites nobody.
 5. If we disagree and there's no strict majority, the game pauses.
 6. The object that's blamed for a disagreement really differs.
-7. I don't lose my place in a game because the server is short of memory.
+7. I don't lose my place in a game because the server is short of memory, and a shortage that keeps new
+   players out doesn't stop me from rejoining.
 8. I'm never timed out because of a snapshot that I was asked for or sent, if I start on it in time
-   and move it at 64 KiB a second or more.
+   and move it at 64 KiB a second or more. I have to start on a restore within a minute, even if
+   `--patience` is longer.
 9. I'm only dismissed as unstable if a strict majority differs from me, and I was restored to three of
-   the 100 turns before.
+   the 100 turns before. The restore that ends a rejoin isn't one of those.
+10. Only my key takes my seat, and only one connection at a time acts for it.
+11. If I rejoin and send again just the commands after COUNT, none that's accepted is lost or played
+    twice.
+12. I come back to a state that a strict majority reported, followed by every turn since, so I play the
+    same game as everyone else.
 
 ## Other rules
 
 - Seats go in the order of joining. A name is free for a new lobby as soon as its game starts.
 - A player who is slow to read in a lobby only gets the latest `waiting`.
-- A player whose connection ends has left for good. Their accepted commands are still played.
+- A player's accepted commands are still played when they're away or have left.
+- A connection that the server closes for one of its own limits, below, counts as lost. A line that's
+  too long is a bad request.
+- A KEY that isn't 32 hex digits, in either case, is a bad request. A spent key doesn't disturb the
+  connection that has the seat, and `key` still answers with it.
+- `--hold` runs from when the seat went away, and a rejoin that fails doesn't restart it. Like
+  `--patience`, it doesn't run while the server is stalled.
+- If the only player who is present rejoins on a new connection, the game ends as the old one is
+  replaced, and the new one gets `bye no-seat`.
+- A player who is waiting to rejoin isn't pinged or timed out, and waits through a pause. They come back
+  with no pings on record.
+- A repair's upload also serves those who are waiting, and nobody who failed to supply it is asked again
+  for them. If that leaves nobody to ask and some of the majority are present, they get
+  `bye no-snapshot`.
+- Players who come back together get neither `away` nor `back` about each other.
 - Within a turn, commands are in the order of seats, and not of arrival.
 - After a stall, one turn comes at once and the next a whole turn's length later. It's a stall if a
   turn is over 5 ms late, or if sealing and sending every game's turn overruns the next by that much.
@@ -36,11 +60,13 @@
   on its way to or from that player, doesn't count.
 - A turn is only judged once every player who is present has reported it. Skipping or repeating a
   report, naming a turn that isn't sealed, or sending an unasked pong is a bad request.
-- The majority is of those who reported the disputed turn, even if they have left since. So a player
+- The majority is of those who reported the turn, even if they're away or have left since. So a player
   who walks out of a 2–2 tie doesn't get their partner overwritten.
+- A turn is agreed without a strict majority unless one reported the very checksum that's agreed.
 - A pause ends when all the players who remain reported the same checksum, so one side has to leave.
 - A turn's checksum is the SHA-256 of its snapshot, and the server checks each upload against it.
-- A player who diverged and then left has no vote on later turns.
+- A player who diverged and then left has no vote on later turns. Nor has one who is away, until they're
+  restored.
 - If several objects differ, the one with the lowest id is named. The witness is the lowest seat in
   the majority, or the lowest of all if there's none.
 - A player who uploads a false snapshot stays in the game, and the next of the majority is asked.
@@ -57,9 +83,9 @@
 - Commands are still accepted during a pause.
 - SEEN is trusted, as long as that turn is sealed.
 - There are no quotas for a game or an address, and lobbies and pauses never expire.
-- Memory is short once the games, the uploads, 128 KB for each client and 18 MB that's kept free for
-  repairs take 70% of the limit. `STET_MEMORY` sets that limit, and otherwise it's the container's or
-  the machine's. Under 26 MB, nobody can join.
+- Memory is short once the games, the uploads, 128 KB for each client and each seat that's held, and
+  18 MB that's kept free for repairs take 70% of the limit. `STET_MEMORY` sets that limit, and otherwise
+  it's the container's or the machine's. Under 26 MB, nobody can join.
 - An upload that there's no room for waits, for as long as it takes. The donor is still sent their
   turns, and the wait doesn't count against `--patience`.
 - A connection is closed if it hasn't joined within a minute, is silent for a minute in the middle of
