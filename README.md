@@ -47,6 +47,7 @@ from 1. A client has to keep reading while it writes.
 | `pong` | Answers `ping`. |
 | `parts TURN FIRST SIZE C1 … C16` | Answers `probe`. Cut the SIZE ids from FIRST into 16 equal parts, and give a checksum of each part's objects as they were after TURN. Any word will do as a checksum. Ids have 32 bits. |
 | `snapshot TURN SIZE` | Answers `upload`. The snapshot's SIZE raw bytes follow, at most 8 MiB. If you can't supply it, send an empty one. |
+| `leave` | Gives up your seat, and is answered with `bye left`. |
 
 | The server sends | Meaning |
 |-|-|
@@ -66,7 +67,7 @@ from 1. A client has to keep reading while it writes.
 | `not-found TURN SEAT WITNESS` | Their parts all matched, or one of them left. |
 | `upload TURN` | Asks for your `snapshot` of TURN. |
 | `restore TURN SIZE` | SIZE raw bytes follow. Load them and send `sum TURN` again. The turns since then are sent again, to be played and reported as usual. |
-| `bye REASON` | The connection is closing: `bad-request`, `wrong-size` (the lobby is for another number of players), `timeout`, `restore-failed`, `unstable`, `full`, `shutdown` or `server-error`. |
+| `bye REASON` | The connection is closing: `bad-request`, `wrong-size` (the lobby is for another number of players), `timeout`, `restore-failed`, `unstable`, `left`, `full`, `shutdown` or `server-error`. |
 
 A player who differs from a strict majority, and was restored to three of the 100 turns before, is
 searched as usual. Then, if one of the majority is present, they get `bye unstable` in place of a

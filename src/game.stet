@@ -428,6 +428,7 @@ fn Game.obey(edit self, seat: Seat, request: Request, now: MonotonicTime) {
       @referee.take_parts(seat, turn, span, parts, edit @roster)
     }
     :pong => @record_pong(seat, now)
+    :leave => @dismiss(seat, :left)
   }
 }
 

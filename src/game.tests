@@ -71,6 +71,14 @@ test "a player leaves after their last command has been played" {
   expect play.game.is_over()
 }
 
+test "`leave` gives up a seat" {
+  var play = Play.new(2)
+  play.say(1, "leave")
+  play.tick()
+  expect play.heard(1) == "bye left\n"
+  expect play.heard(0) == "gone 1\nturn 1 1\nleft 1\n"
+}
+
 test "a player can't have seen a turn that isn't sealed" {
   var play = Play.new(2)
   play.say(0, "do 1 attack")

@@ -15,6 +15,7 @@ pub table Farewell | word: Str {
   restore_failed   | "restore-failed"
   timeout          | "timeout"
   unstable         | "unstable"
+  left             | "left"
 }
 
 pub type Message =

@@ -25,6 +25,7 @@ pub type Request =
   | pong
   | sum(turn: Size, checksum: Checksum)
   | parts(turn: Size, span: Span, parts: Parts)
+  | leave
 
 pub fn parse(line: [u8]) -> Request? {
   // A command is all of the line after SEEN, and can't pass for more than one line when it's sent
@@ -43,6 +44,7 @@ pub fn parse(line: [u8]) -> Request? {
   words = text.words().list()
   match words {
     ["pong"] => :pong
+    ["leave"] => :leave
     ["sum", turn, checksum] => :sum(try number(turn), try parse_checksum(checksum))
     ["parts", turn, first, size, ..] => {
       span = Span { first: try number(first), size: try number(size) }
