@@ -8,9 +8,9 @@ from the majority's snapshot. Without a strict majority, it pauses the game.
     stet build
     tmp/main --listen 127.0.0.1:9000
 
-`--turn-ms 100` sets the length of a turn, and `--patience 30s` how long a player may take over an
-answer. Those are the defaults. Games are kept in memory. There's no encryption or sign-in, so give a
-private game a name that nobody can guess.
+`--turn-ms 100` sets the length of a turn, `--patience 30s` how long a player may take over an answer,
+and `--hold 2m` how long a seat is kept for a player who is away. Those are the defaults. Games are kept
+in memory. There's no encryption or sign-in, so give a private game a name that nobody can guess.
 
 If you run the server, know that it trusts its clients in two ways:
 
@@ -47,6 +47,7 @@ from 1. A client has to keep reading while it writes.
 | `pong` | Answers `ping`. |
 | `parts TURN FIRST SIZE C1 … C16` | Answers `probe`. Cut the SIZE ids from FIRST into 16 equal parts, and give a checksum of each part's objects as they were after TURN. Any word will do as a checksum. Ids have 32 bits. |
 | `snapshot TURN SIZE` | Answers `upload`. The snapshot's SIZE raw bytes follow, at most 8 MiB. If you can't supply it, send an empty one. |
+| `key` | Asks for your seat's key. From then on, a lost connection or `bye timeout` only leaves you away. |
 | `leave` | Gives up your seat, and is answered with `bye left`. |
 
 | The server sends | Meaning |
@@ -58,6 +59,8 @@ from 1. A client has to keep reading while it writes.
 | `refused` | Your command won't be played, since 128 of yours are waiting or the server is short of memory. |
 | `turn TURN COUNT` | A sealed turn. COUNT lines follow, each `do SEAT TEXT` or `left SEAT`. Play them in order. |
 | `ping` | Answer at once, since this sets the delay. |
+| `key KEY` | Your seat's key, of 32 hex digits. It's always the same. |
+| `away SEAT` | A player with a key has lost their connection or timed out. The game goes on without them, and they've left once `--hold` has passed. |
 | `gone SEAT` | A player has left. This is for display: don't change the world until a turn says `left`. |
 | `agreed TURN` | Everyone has the same state. Keep each turn's state until then. At most 50 turns are unagreed. |
 | `diverged TURN` | The checksums differ. With a majority, turns go on during the repair, until 50 are unagreed. |

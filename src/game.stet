@@ -5,6 +5,7 @@ import ./dispute { Dispute }
 import ./lane { Booking }
 import ./latency { Link }
 import ./message { Farewell, Message }
+import ./pass { Pass, SeatKey }
 import ./referee { Referee, is_among, is_unanimous }
 import ./reports { Reports }
 import ./request { Request, Upload }
@@ -19,8 +20,9 @@ const max_waiting_commands = 128  // for each player
 // server keeps for a restore, and the states that each client has to keep.
 const max_unagreed_turns = 50
 
-// `patience` is how long a player may take over any one answer.
-pub data Timing { turn: Duration, patience: Duration }
+// `patience` is how long a player may take over any one answer, and `hold` how long they may be
+// away.
+pub data Timing { turn: Duration, patience: Duration, hold: Duration }
 
 // A request that an honest client couldn't have sent at this point.
 data OutOfOrder {}
@@ -31,6 +33,7 @@ pub type Game {
   turns: Turns,
   links: List<Link>,
   debts: List<Debts>,
+  passes: List<Pass>,
   delay: Int = latency.min_delay,
   referee: Referee,
 }
@@ -144,13 +147,16 @@ spec fn Game.is_enough(self, delay: Int) -> Bool {
   }
 }
 
-pub fn Game.new(players: Size, timing: Timing) -> Game {
+// Takes a key for each seat.
+pub fn Game.new(keys: [SeatKey], timing: Timing) -> Game {
+  players = keys.size
   var game = Game {
     timing,
     roster: Roster.new(players),
     turns: Turns.new(players),
     links: List.filled(players, Link.new()),
     debts: List.filled(players, Debts.new()),
+    passes: keys.map(key => Pass.new(key)),
     referee: Referee.new(players),
   }
 
@@ -203,6 +209,7 @@ pub fn Game.tick(edit self, now: MonotonicTime) {
   spec before = self
   @dismiss_unstable()
   proof departures_add_up(old self, before, self)
+  @end_long_absences()
   @send_pings(now)
   @adjust_delay()
   has_room = @turns.last_sealed - @referee.reports.last_agreed < max_unagreed_turns
@@ -336,24 +343,35 @@ pub fn Game.take_snapshot(edit self, seat: Seat, turn: Size, snapshot: Snapshot)
   }
 }
 
-// Takes a player out of the game. The commands that were accepted from them are still played.
-pub fn Game.leave(edit self, seat: Seat) {
+// Call this when a player's connection is lost. The commands that were accepted from them are still
+// played.
+pub fn Game.disconnect(edit self, seat: Seat) {
   require @roster.is_present.get(seat) == true
-  claim @turns.lanes[seat].waiting.last()?.action == :leave
+  claim if not (old @passes)[seat].is_valid() {
+    @turns.lanes[seat].waiting.last()?.action == :leave
+  }
 
-  @remove(seat)
+  @remove(seat, may_return: true)
   spec before = self
   @dismiss_unstable()
   proof departures_add_up(old self, before, self)
 }
 
-fn Game.remove(edit self, seat: Seat) {
+// The seat is held if its player `may_return` and has a key to do that with.
+fn Game.remove(edit self, seat: Seat, may_return: Bool) {
   require @roster.is_present.get(seat) == true
-  claim @turns.lanes[seat].waiting.last()?.action == :leave
+  claim if not (may_return and (old @passes)[seat].is_valid()) {
+    @turns.lanes[seat].waiting.last()?.action == :leave
+  }
 
   @roster.remove(seat)
-  @roster.tell_everyone(:gone(seat))
-  _ = @turns.book(seat, @turns.last_sealed + 1, :leave)
+  if may_return and @passes[seat].is_valid() {
+    @roster.hold(seat)
+  } else {
+    @roster.tell_everyone(:gone(seat))
+    _ = @turns.book(seat, @turns.last_sealed + 1, :leave)
+  }
+
   @referee.drop_player(seat, edit @roster)
   @turns.forget_through(@referee.reports.last_agreed)
 }
@@ -364,7 +382,7 @@ fn Game.dismiss(edit self, seat: Seat, farewell: Farewell) {
   claim @referee.keeps_votes(old @referee, @roster.is_present)
 
   @roster.say_bye(seat, farewell)
-  @remove(seat)
+  @remove(seat, may_return: farewell is :timeout)
 }
 
 // What was really reported for the disputed turn outvotes this player, who was restored to three of
@@ -428,7 +446,9 @@ fn Game.obey(edit self, seat: Seat, request: Request, now: MonotonicTime) {
       @referee.take_parts(seat, turn, span, parts, edit @roster)
     }
     :pong => @record_pong(seat, now)
+    :key => @roster.tell(seat, :key(@passes[seat].issue()))
     :leave => @dismiss(seat, :left)
+    :malformed => @dismiss(seat, :bad_request)
   }
 }
 
@@ -453,6 +473,16 @@ fn Game.dismiss_overdue(edit self) {
       proof departures_add_up(old self, before, self)
     }
   }
+}
+
+// This also books the leaving of all who were released since the last tick.
+fn Game.end_long_absences(edit self) {
+  for seat, absence in copy @roster.away {
+    if absence.age >= @timing.hold { @roster.release(seat) }
+  }
+
+  @roster.age_absences(@timing.turn)
+  for seat in @roster.take_lapsed() { _ = @turns.book(seat, @turns.last_sealed + 1, :leave) }
 }
 
 fn Game.owed_by(self, seat: Seat) -> List<Debt> {

@@ -3,13 +3,16 @@ import sha256
 import ./output { bytes_of }
 import ./request
 
-const timing: Timing = Timing { turn: 100ms, patience: 30s }
+const timing: Timing = Timing { turn: 100ms, patience: 30s, hold: 2m }
+
+fn key_of(seat: Seat) -> SeatKey { List.filled(16, u8(seat)) }
 
 // A game whose players speak and hear the protocol's own text.
 type Play { game: Game, now: MonotonicTime }
 
 fn Play.new(players: Size, patience: Duration = timing.patience) -> Play {
-  var play = Play { game: Game.new(players, Timing { ..timing, patience }), now: Clock.monotonic() }
+  game = Game.new(List.filled_by(players, seat => key_of(seat)), Timing { ..timing, patience })
+  var play = Play { game, now: Clock.monotonic() }
   play.discard_mail()
   play
 }
@@ -62,12 +65,12 @@ test "commands given in the same turn are played together, even if one arrives l
 test "a player leaves after their last command has been played" {
   var play = Play.new(2)
   play.say(1, "do 0 resign")
-  play.game.leave(1)
+  play.game.disconnect(1)
   play.tick(2)
   expect play.heard(0) == "gone 1\nturn 1 0\nturn 2 2\ndo 1 resign\nleft 1\n"
   expect play.heard(1) == "queued 2\n"
   expect not play.game.is_over()
-  play.game.leave(0)
+  play.game.disconnect(0)
   expect play.game.is_over()
 }
 
@@ -134,7 +137,7 @@ test "commands on both sides of a fall in the delay are played once, and in orde
   var play = play_with_slow_link()
   play.discard_mail()
   play.say(0, "do 10 select")
-  play.game.leave(1)
+  play.game.disconnect(1)
   play.tick()
   play.say(0, "do 11 move")
   expect play.heard(0) == "queued 20\ngone 1\ndelay 2\nturn 11 1\nleft 1\nqueued 20\n"
@@ -155,7 +158,7 @@ test "a turn is agreed once everyone has reported it, or the last one to report 
   play.tick()
   for seat in 0..2 { play.report(seat, 1, "red") }
   expect play.heard(0) == "turn 1 0\n"
-  if each(true, false) { play.report(2, 1, "red") } else { play.game.leave(2) }
+  if each(true, false) { play.report(2, 1, "red") } else { play.game.disconnect(2) }
   expect play.heard(0).ends_with("agreed 1\n")
   expect play.game.turns.kept.is_empty()
 }
@@ -189,12 +192,12 @@ test "without a strict majority, the game pauses" {
 test "leaving doesn't break a tie, but the game goes on once those who remain agree" {
   var play = Play.after_reports("red red blue blue")
   play.say(0, "do 0 patrol")
-  play.game.leave(3)
+  play.game.disconnect(3)
   play.tick(10)
   expect play.game.referee.pauses_game()
   play.discard_mail()
 
-  play.game.leave(2)
+  play.game.disconnect(2)
   play.tick()
   expect play.heard(0).ends_with("agreed 1\nturn 2 3\ndo 0 patrol\nleft 2\nleft 3\n")
 }
@@ -203,7 +206,7 @@ test "a player who diverged and left has no vote on later turns" {
   var play = Play.after_reports("red red red blue")
   play.tick()
   for seat, state in ["red", "red", "green", "blue"] { play.report(seat, 2, state) }
-  play.game.leave(3)
+  play.game.disconnect(3)
   expect play.heard(0).contains("agreed 1\ndiverged 2\n")
   expect not play.game.referee.pauses_game()
 }
@@ -253,7 +256,7 @@ test "no object is blamed when the parts all match" {
 test "a witness who leaves is replaced by a player with the same state" {
   var play = Play.after_reports("red red red blue")
   play.answer_probe(0, 0, "red")
-  play.game.leave(0)
+  play.game.disconnect(0)
   play.answer_probes("red red red blue")
   expect play.heard(2) == "diverged 1\ngone 0\nfound 1 3 1 0\n"
 }
@@ -261,7 +264,7 @@ test "a witness who leaves is replaced by a player with the same state" {
 test "a dispute ends when the odd player leaves, and late answers do no harm" {
   var play = Play.after_reports("red red blue")
   play.discard_mail()
-  play.game.leave(2)
+  play.game.disconnect(2)
   play.answer_probe(0, 0, "red")
   expect play.heard(0) == "gone 2\nnot-found 1 2 0\nagreed 1\n"
 }
@@ -321,7 +324,7 @@ test "a false snapshot reaches nobody, and the game pauses if no donor has a tru
 test "the next donor is asked when the first leaves" {
   var play = Play.after_searches("red red blue")
   play.discard_mail()
-  play.game.leave(0)
+  play.game.disconnect(0)
   expect play.heard(1) == "gone 0\nupload 1\n"
   play.upload(1, "red")
   expect play.heard(2) == "gone 0\nrestore 1 3\nred"
@@ -331,7 +334,7 @@ test "late answers about an earlier turn aren't taken for answers about a later 
   var play = Play.after_searches("red red red blue")
   play.tick()
   for seat, state in ["pink", "pink", "green"] { play.report(seat, 2, state) }
-  play.game.leave(3)
+  play.game.disconnect(3)
   play.answer_probes("same same same", turn: 1)
   play.answer_probes("pink pink green", turn: 2)
   expect play.heard(0).ends_with("found 2 2 0 0\nupload 2\n")
@@ -345,7 +348,7 @@ test "late answers about an earlier turn aren't taken for answers about a later 
 
 test "nobody is overwritten in a tie, even by a player who offers a snapshot" {
   var play = Play.after_searches("red red blue blue")
-  play.game.leave(3)
+  play.game.disconnect(3)
   play.upload(0, "red")
   expect not play.heard(0).contains("upload") and not play.heard(2).contains("restore")
 }
@@ -426,7 +429,7 @@ test "an unstable player is dismissed when a departure ends the last search" {
 
   expect play.heard(4).ends_with("found 4 4 0 0\n")
   match each("leaves", "errs", "is late") {
-    "leaves" => play.game.leave(3)
+    "leaves" => play.game.disconnect(3)
     "errs" => play.say(3, "do 99 attack")
     else => play.run(302, [0, 1, 2, 3, 4])
   }
@@ -438,7 +441,7 @@ test "an unstable player is dismissed when a departure ends the last search" {
 test "an unstable player stays if all of the majority have left" {
   var play = Play.after_three_restores("red red red blue red")
   play.report_all(4, "red red red blue green")
-  for seat in 0..3 { play.game.leave(seat) }
+  for seat in 0..3 { play.game.disconnect(seat) }
   play.answer_probes("red red red blue green", turn: 4)
   expect play.heard(3).contains("paused 4\n") and play.game.roster.present() == [3, 4]
 }
@@ -528,7 +531,7 @@ test "a probe that's repeated just after a slow answer has the full time again" 
   play.answer_probe(0, 0, "red")
   play.run(290, [0, 1, 2])
   play.answer_probe(2, 0, "blue")
-  play.game.leave(0)
+  play.game.disconnect(0)
   play.run(290, [1, 2])
   expect play.game.roster.present() == [1, 2]
 }
@@ -557,4 +560,49 @@ test "a pause lasts as long as the players answer their pings" {
   expect play.game.roster.present() == [0, 1]
   play.tick(320)
   expect play.game.is_over()
+}
+
+// Everyone who is present asks for their key.
+fn Play.issue_keys(edit self) {
+  for seat in @game.roster.present() { @say(seat, "key") }
+  @discard_mail()
+}
+
+test "a seat is held for two minutes, and its accepted commands are played meanwhile" {
+  var play = Play.new(2)
+  play.issue_keys()
+  play.say(1, "do 0 patrol")
+  play.game.disconnect(1)
+  play.run(2, [0])
+  expect play.heard(0) == "away 1\nturn 1 0\nagreed 1\nturn 2 1\ndo 1 patrol\nagreed 2\n"
+  play.run(1198, [0])
+  heard = play.heard(0)
+  expect not heard.contains("gone") and not heard.contains("left")
+  play.tick(2)
+  expect play.heard(0) == "gone 1\nturn 1201 1\nleft 1\nturn 1202 0\n"
+}
+
+test "a player who is away doesn't set the delay, or keep a game from ending" {
+  var play = play_with_slow_link()
+  play.issue_keys()
+  play.game.disconnect(1)
+  play.tick()
+  expect play.heard(0) == "away 1\ndelay 2\nturn 11 0\n"
+  play.game.disconnect(0)
+  expect play.game.is_over()
+}
+
+test "a key doesn't save a player who is dismissed for anything but a timeout" {
+  var play = Play.after_searches("red red blue")
+  play.upload(0, "red")
+  play.issue_keys()
+  (line, reason) = each(
+    ("leave", "left"),
+    ("do 9 attack", "bad-request"),
+    ("sum 1 {"0".repeat(64)}", "restore-failed"),
+  )
+  play.say(2, line)
+  play.tick()
+  expect play.heard(2) == "bye {reason}\n"
+  expect play.heard(0) == "gone 2\nagreed 1\nturn 2 1\nleft 2\n"
 }

@@ -4,6 +4,7 @@ import shared_state { SharedState, Table, Tx, Visitor }
 import tasks
 import ./game { Game, Timing }
 import ./message { Message }
+import ./pass { SeatKey, key_size }
 import ./request { Join, PlayerCount, Request, Upload }
 import ./snapshot { Snapshot }
 import ./turns { Seat }
@@ -119,7 +120,7 @@ pub fn Hub.disconnect(edit self, edit tx: Tx, id: ClientId) {
   place = @clients.at(id).place
   match place {
     :lobby(name) => @leave_lobby(edit tx, name, id)
-    :seated(room, seat) => @change_game(edit tx, room, (edit game) => game.leave(seat))
+    :seated(room, seat) => @change_game(edit tx, room, (edit game) => game.disconnect(seat))
     :dismissed => {}
   }
 
@@ -174,7 +175,8 @@ fn Hub.start_game(edit self, edit tx: Tx, name: Str) {
   lobby = copy @lobbies.at(name)
   @lobbies.remove(name)
   room = @new_id()
-  @rooms.put(room, Room { game: Game.new(lobby.players, @timing), clients: lobby.clients })
+  keys: List<SeatKey> = List.filled_by(lobby.players, _ => Random.bytes(key_size))
+  @rooms.put(room, Room { game: Game.new(keys, @timing), clients: lobby.clients })
   for seat, id in lobby.clients { @clients.at_to_edit(id).place = :seated(room, seat) }
   @deliver_mail(edit tx, room)
 }

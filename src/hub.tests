@@ -3,7 +3,7 @@ import system { FakeLog }
 import ./output { bytes_of }
 import ./ticker
 
-const timing: Timing = Timing { turn: 100ms, patience: 30s }
+const timing: Timing = Timing { turn: 100ms, patience: 30s, hold: 2m }
 
 fn join(name: Str, players: PlayerCount) -> ClientId {
   shared_state.change(Shared, (state, tx) => state.join(edit tx, Join { name, players }))
@@ -19,7 +19,8 @@ fn heard(id: ClientId) -> Text {
 fn Hub.sabotage(edit self, id: ClientId) {
   :seated(room, _) = @clients.at(id).place else panic("the game hasn't started")
   edit broken = @rooms.at_to_edit(room)
-  broken.game = Game.new(broken.clients.size, Timing { ..timing, turn: 0s })
+  broken.game =
+    Game.new(broken.clients.map(_ => Random.bytes(key_size)), Timing { ..timing, turn: 0s })
 }
 
 test "a panic in one game's tick ends that game, and the others miss no turn"

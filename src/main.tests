@@ -82,6 +82,31 @@ test "a game goes on without a player whose connection drops" with scenarios {
   })
 }
 
+// Starts a game in which p0, p1 and so on have asked for their keys, and returns the keys.
+fn start_with_keys(players: Int) -> List<Text> {
+  for i in 0..players { _ = send("p{i}", "join keyed {players}\n") }
+  List.filled_by(players, i => copy send("p{i}", "key\n").trim().last_bytes(32))
+}
+
+test "each seat has its own key, which is always the same" with scenarios {
+  with_server(() => {
+    keys = start_with_keys(3)
+    expect send("p2", "key\n") == "key {keys[2]}\n"
+    expect keys.all(key => codec.from_hex(key)?.size == 16) and Set.of(keys).size == 3
+  })
+}
+
+test "a lost connection leaves a seat away, but a bad line gives it up" with scenarios {
+  with_server(() => {
+    _ = start_with_keys(3)
+    close("p1")
+    reply = write_bytes("p2", each("hello\n", "x".repeat(3000)), 1s)
+    expect reply.bytes() == "away 1\nbye bad-request\n" and reply.is_closed()
+    wait(5s)
+    expect receive("p0") == "away 1\ngone 2\nping\nturn 1 1\nleft 2\n"
+  })
+}
+
 test "a slow pong raises everyone's delay" with scenarios {
   with_server(() => {
     _ = send("a", "join duel 2\n")

@@ -1,6 +1,8 @@
 // What the server sends, and how it's written.
+import codec
 import ./lane { Action }
 import ./output { Encoded, Output }
+import ./pass { SeatKey }
 import ./search { Span }
 import ./snapshot { Restoration }
 import ./turns { Seat, Turn }
@@ -24,6 +26,8 @@ pub type Message =
   | queued(turn: Int)
   | refused
   | turn(Frozen<Turn>)
+  | key(SeatKey)
+  | away(Seat)
   | gone(Seat)
   | ping
   | delay(turns: Int)
@@ -71,6 +75,8 @@ pub fn Message.heading(self) -> Encoded {
     :queued(turn) => line("queued {turn}")
     :refused => line("refused")
     :turn(turn) => line("turn {turn.number} {turn.actions.sum(actions => actions.size)}")
+    :key(key) => line("key {codec.hex(key)}")
+    :away(seat) => line("away {seat}")
     :gone(seat) => line("gone {seat}")
     :ping => line("ping")
     :delay(turns) => line("delay {turns}")

@@ -25,7 +25,9 @@ pub type Request =
   | pong
   | sum(turn: Size, checksum: Checksum)
   | parts(turn: Size, span: Span, parts: Parts)
+  | key
   | leave
+  | malformed  // any other line
 
 pub fn parse(line: [u8]) -> Request? {
   // A command is all of the line after SEEN, and can't pass for more than one line when it's sent
@@ -44,6 +46,7 @@ pub fn parse(line: [u8]) -> Request? {
   words = text.words().list()
   match words {
     ["pong"] => :pong
+    ["key"] => :key
     ["leave"] => :leave
     ["sum", turn, checksum] => :sum(try number(turn), try parse_checksum(checksum))
     ["parts", turn, first, size, ..] => {

@@ -7,8 +7,13 @@ import ./turns { Seat, Turn }
 const max_restores = 3
 const recent_turns = 100
 
+// A seat that's held for a player who may come back. It ages by ticks, as debts do.
+pub data Absence { age: Duration = 0s }
+
 pub type Roster {
   pub readonly is_present: List<Bool>,
+  pub readonly away: Map<Seat, Absence> = Map(),
+  lapsed: List<Seat> = [],  // They've left while away, and their `left` isn't booked yet.
   pub readonly mail: List<List<Message>>,
   asks: Set<(Seat, Size)> = Set(),     // Who was asked to upload which turn, and hasn't begun.
   restores: Set<(Seat, Int)> = Set(),  // Who was restored to which of the recent turns.
@@ -48,7 +53,30 @@ pub fn Roster.present(self) -> List<Seat> {
   seats
 }
 
-pub fn Roster.remove(edit self, seat: Seat) { @is_present[seat] = false }
+pub fn Roster.remove(edit self, seat: Seat) {
+  @is_present[seat] = false
+  @asks.retain(ask => ask.0 != seat)
+}
+
+// Keeps the seat of a player who has just been removed.
+pub fn Roster.hold(edit self, seat: Seat) {
+  @away[seat] = Absence {}
+  @tell_everyone(:away(seat))
+}
+
+pub fn Roster.age_absences(edit self, elapsed: Duration) {
+  for _, edit absence in @away { absence.age += elapsed }
+}
+
+// A player who was away has left for good.
+pub fn Roster.release(edit self, seat: Seat) {
+  @away.swap_remove(seat)
+  @lapsed.push(seat)
+  @tell_everyone(:gone(seat))
+}
+
+// Returns each seat that was released, just once.
+pub fn Roster.take_lapsed(edit self) -> List<Seat> { replace(edit @lapsed, []) }
 
 pub fn Roster.tell(edit self, seat: Seat, message: Message) {
   proved require message is not (:turn(_) | :agreed(_) | :found(_, _, _, _))

@@ -7,7 +7,7 @@ import server/listener
 import ./hub { ClientId, Shared }
 import ./message { Farewell, Message }
 import ./output { Output }
-import ./request { Upload, max_line_size, max_snapshot_size }
+import ./request { Request, Upload, max_line_size, max_snapshot_size }
 import ./snapshot { Snapshot }
 
 // How long a client may be silent in the middle of a message, and how long it may take in all.
@@ -60,21 +60,32 @@ fn serve(edit connection: listener.Connection, id: ClientId) {
   loop {
     send_mail(edit connection, id)
     connection.mark_idle()
-    line =
-      connection.read_line_or(max_line_size, hub.mail_signal(id), () => has_mail(id)) else continue
+    line = read_line(edit connection, id) else continue
     if request.parse_upload(line) is some(upload) {
       receive_snapshot(edit connection, id, upload)
       continue
     }
 
-    parsed = request.parse(line) else return say_bye(edit connection, :bad_request)
+    parsed = request.parse(line) else Request.malformed
     if parsed is :command(_, _) and not has_memory_for_play() {
       send(edit connection, :refused)
       continue
     }
 
-    shared_state.change(Shared, (state, tx) => state.handle(edit tx, id, parsed, Clock.monotonic()))
+    pass_on(id, parsed)
   }
+}
+
+// Returns none if there's mail to send first.
+fn read_line(edit connection: listener.Connection, id: ClientId) -> List<u8>? {
+  connection.read_line_or(max_line_size, hub.mail_signal(id), () => has_mail(id)) catch :too_long {
+    pass_on(id, :malformed)  // Otherwise the game would take this for a lost connection.
+    fail listener.EndReason.too_long
+  }
+}
+
+fn pass_on(id: ClientId, parsed: Request) {
+  shared_state.change(Shared, (state, tx) => state.handle(edit tx, id, parsed, Clock.monotonic()))
 }
 
 // The runtime leaves connections' buffers and uploads out of its count, but here the buffers last

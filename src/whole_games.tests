@@ -30,7 +30,7 @@ type Party {
 
 fn Party.new(players: PlayerCount, patience: Int) -> Party {
   var party = Party {
-    hub: Hub.new(Timing { turn: 100ms, patience: 100ms * patience }),
+    hub: Hub.new(Timing { turn: 100ms, patience: 100ms * patience, hold: 2m }),
     patience,
     now: Clock.monotonic(),
     bots: List.filled(players, Bot {}),

@@ -1,0 +1,19 @@
+// What lets a player come back to their seat.
+
+// Nobody can guess one, since its bytes are random.
+pub type SeatKey = List<u8> where it.size == key_size
+
+pub const key_size = 16
+
+// Every seat has a key from the start, but it only works once its player has asked for it.
+pub type Pass { pub readonly key: SeatKey, pub readonly is_issued: Bool = false }
+  claim every method { @key == old @key }
+
+pub fn Pass.new(key: SeatKey) -> Pass { Pass { key } }
+
+pub fn Pass.issue(edit self) -> SeatKey {
+  @is_issued = true
+  @key
+}
+
+pub fn Pass.is_valid(self) -> Bool { @is_issued }
