@@ -606,3 +606,30 @@ test "a key doesn't save a player who is dismissed for anything but a timeout" {
   expect play.heard(2) == "bye {reason}\n"
   expect play.heard(0) == "gone 2\nagreed 1\nturn 2 1\nleft 2\n"
 }
+
+test "a turn that's agreed without a majority costs those who differed their seats" {
+  (states, is_outvoted) =
+    each(("red blue red", true), ("red blue green", false), ("red blue blue", false))
+  var play = Play.after_reports(states)
+  play.issue_keys()
+  play.game.disconnect(2)
+  play.discard_mail()
+  play.game.disconnect(1)
+  play.tick()
+  expect play.heard(0).ends_with(
+    if is_outvoted {
+      "agreed 1\nturn 2 0\n"
+    } else {
+      "agreed 1\ngone 1\ngone 2\nturn 2 2\nleft 1\nleft 2\n"
+    }
+  )
+}
+
+test "a tie doesn't cost the seat of a player who reported what's agreed, or nothing" {
+  var play = Play.new(5)
+  play.issue_keys()
+  play.tick()
+  play.report_all(1, "red red blue blue")
+  for seat in [4, 1, 2, 3] { play.game.disconnect(seat) }
+  expect play.heard(0).ends_with("agreed 1\ngone 2\ngone 3\n")
+}

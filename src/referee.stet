@@ -173,6 +173,14 @@ fn Referee.compare_checksums(edit self, edit roster: Roster) {
     @dispute = none
     @reports.agree(checksum)
     roster.tell_everyone(:agreed(ballot.turn))
+    if ballot.majority() != checksum { release_dissenters(ballot, checksum, edit roster) }
+  }
+}
+
+// No majority outvoted these players, so a rejoin mustn't overwrite them.
+fn release_dissenters(ballot: Ballot, agreed: Checksum, edit roster: Roster) {
+  for seat, vote in ballot.votes {
+    if roster.away.has(seat) and vote is some(own) and own != agreed { roster.release(seat) }
   }
 }
 
