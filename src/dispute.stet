@@ -3,6 +3,7 @@
 // restore the rest from.
 import ./ballot { Ballot, Checksum }
 import ./debts { Debt }
+import ./donors { Donors }
 import ./roster { Roster, is_by_seat }
 import ./search { Parts, Search, Span }
 import ./snapshot { Restoration, Snapshot }
@@ -11,8 +12,7 @@ import ./turns { Seat }
 pub type Dispute {
   pub readonly ballot: Ballot,
   searches: List<Search> = [],
-  donors: List<Seat>,  // Those of the majority who may yet upload, in the order they'll be asked.
-  pub readonly uploader: Seat? = none,  // The donor who has been asked.
+  pub readonly donors: Donors,
 }
 
 pub fn Dispute.open(ballot: Ballot, edit roster: Roster) -> Dispute {
@@ -26,8 +26,7 @@ pub fn Dispute.open(ballot: Ballot, edit roster: Roster) -> Dispute {
   }
 
   present = roster.present()
-  majority = ballot.majority()
-  var dispute = Dispute { ballot, donors: present.filter(seat => ballot.votes[seat] == majority) }
+  var dispute = Dispute { ballot, donors: Donors.new(ballot, present) }
   roster.tell_everyone(:diverged(ballot.turn))
   if dispute.pauses_game() { roster.tell_everyone(:paused(ballot.turn)) }
 
@@ -84,7 +83,7 @@ pub fn Dispute.unstable_player(self, roster: Roster) -> Seat? {
   odd.first_where(seat => roster.is_out_of_restores(seat, @ballot.turn))
 }
 
-pub fn Dispute.wants_snapshot_from(self, seat: Seat) -> Bool { @uploader == seat }
+pub fn Dispute.wants_snapshot_from(self, seat: Seat) -> Bool { @donors.uploader == seat }
 
 // Returns a restoration for each odd player. If this isn't the majority's snapshot there are none,
 // and the next donor is asked.
@@ -168,15 +167,13 @@ fn Dispute.give_up(self, search: Search, edit roster: Roster) {
 // This waits for the searches, since a restore destroys the state that they ask about. It also
 // waits for the unstable to be dismissed, since they may be the only ones who differ.
 fn Dispute.ask_for_snapshot(edit self, edit roster: Roster) {
-  if not @searches.is_empty() or @uploader is not none { return }
+  if not @searches.is_empty() or @donors.uploader is not none { return }
   donor = @donors.first() else return
   if @differing_from(donor, roster).is_empty() or @unstable_player(roster) is not none { return }
-  @uploader = donor
-  roster.ask_for_snapshot(donor, @ballot.turn)
+  @donors.ask(@ballot.turn, edit roster)
 }
 
 fn Dispute.drop_donor(edit self, seat: Seat, edit roster: Roster) {
-  @donors.retain(donor => donor != seat)
-  if @uploader == seat { @uploader = none }
+  @donors.remove(seat)
   if @donors.is_empty() { roster.tell_everyone(:paused(@ballot.turn)) }
 }

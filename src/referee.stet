@@ -90,7 +90,7 @@ pub fn Referee.take_parts(
 
 // This player has been asked for a snapshot of this very turn, and hasn't answered.
 pub spec fn Referee.has_asked(self, seat: Seat, turn: Int) -> Bool {
-  @dispute is some(dispute) and dispute.uploader == seat and dispute.ballot.turn == turn
+  @dispute is some(dispute) and dispute.donors.uploader == seat and dispute.ballot.turn == turn
 }
 
 pub spec fn Referee.is_answered_by(self, seat: Seat, turn: Int, snapshot: Snapshot) -> Bool {
