@@ -4,7 +4,7 @@ import ./debts { Debt, Debts }
 import ./dispute { Dispute }
 import ./lane { Booking }
 import ./latency { Link }
-import ./message { Farewell, Message }
+import ./message { Farewell, Message, Welcome }
 import ./pass { Pass, SeatKey }
 import ./referee { Referee, is_among, is_unanimous }
 import ./reports { Reports }
@@ -164,6 +164,8 @@ pub fn Game.new(keys: [SeatKey], timing: Timing) -> Game {
   game.roster.tell_everyone(:delay(game.delay))
   game
 }
+
+pub fn Game.keys(self) -> List<SeatKey> { @passes.map(pass => pass.key) }
 
 pub fn Game.is_over(self) -> Bool { @roster.present().is_empty() }
 
@@ -357,6 +359,42 @@ pub fn Game.disconnect(edit self, seat: Seat) {
   proof departures_add_up(old self, before, self)
 }
 
+// Has this key's player wait for a restore, in place of any connection that the seat had. The
+// caller has to send the seat's mail to that old connection, and then the answer to the new one.
+pub fn Game.rejoin(edit self, key: SeatKey) -> Welcome? {
+  seat = try @passes.find_where(pass => pass.key == key and pass.is_valid())
+  if @roster.is_waiting(seat) { @roster.turn_away(seat, :replaced) }
+  if @roster.is_present[seat] {
+    @dismiss(seat, :replaced)
+    @dismiss_unstable()
+  }
+
+  if not @roster.away.has(seat) or @is_over() { return none }
+  @passes[seat].count_use()
+  @roster.set_waiting(seat, true)
+  Welcome {
+    seat,
+    players: @passes.size,
+    turn_length: @timing.turn,
+    commands: @passes[seat].commands,
+  }
+}
+
+// Call this when a player who is waiting to rejoin loses their connection.
+pub fn Game.stop_waiting(edit self, seat: Seat) {
+  require @roster.is_waiting(seat)
+
+  @roster.set_waiting(seat, false)
+}
+
+// A player who is waiting to rejoin has nothing to say, so any request gives up their seat.
+pub fn Game.interrupt_wait(edit self, seat: Seat, request: Request) {
+  require @roster.is_waiting(seat)
+
+  @roster.turn_away(seat, if request is :leave { :left } else { :bad_request })
+  @roster.release(seat)
+}
+
 // The seat is held if its player `may_return` and has a key to do that with.
 fn Game.remove(edit self, seat: Seat, may_return: Bool) {
   require @roster.is_present.get(seat) == true
@@ -382,7 +420,7 @@ fn Game.dismiss(edit self, seat: Seat, farewell: Farewell) {
   claim @referee.keeps_votes(old @referee, @roster.is_present)
 
   @roster.say_bye(seat, farewell)
-  @remove(seat, may_return: farewell is :timeout)
+  @remove(seat, may_return: farewell is :timeout | :replaced)
 }
 
 // What was really reported for the disputed turn outvotes this player, who was restored to three of
@@ -448,6 +486,7 @@ fn Game.obey(edit self, seat: Seat, request: Request, now: MonotonicTime) {
     :pong => @record_pong(seat, now)
     :key => @roster.tell(seat, :key(@passes[seat].issue()))
     :leave => @dismiss(seat, :left)
+    :unaffordable => @answer_command(seat, :refused)
     :malformed => @dismiss(seat, :bad_request)
   }
 }
@@ -478,7 +517,8 @@ fn Game.dismiss_overdue(edit self) {
 // This also books the leaving of all who were released since the last tick.
 fn Game.end_long_absences(edit self) {
   for seat, absence in copy @roster.away {
-    if absence.age >= @timing.hold { @roster.release(seat) }
+    may_return = absence.age < @timing.hold and @passes[seat].is_valid()
+    if not (absence.is_waiting or may_return) { @roster.release(seat) }
   }
 
   @roster.age_absences(@timing.turn)
@@ -527,8 +567,18 @@ fn Game.seal_turn(edit self) {
 // arrived, so that a fast connection gives no advantage.
 fn Game.book_command(edit self, seat: Seat, seen: Size, text: Frozen<Text>) {
   if seen > @turns.last_sealed { fail OutOfOrder {} }
-  if @turns.lanes[seat].waiting.size >= max_waiting_commands { return @roster.tell(seat, :refused) }
-  @roster.tell(seat, :queued(@turns.book(seat, seen + @delay, :command(text))))
+  if @turns.lanes[seat].waiting.size >= max_waiting_commands {
+    return @answer_command(seat, :refused)
+  }
+
+  @answer_command(seat, :queued(@turns.book(seat, seen + @delay, :command(text))))
+}
+
+fn Game.answer_command(edit self, seat: Seat, answer: Message) {
+  proved require answer is :queued(_) | :refused
+
+  @passes[seat].count_command()
+  @roster.tell(seat, answer)
 }
 
 fn Game.record_checksum(edit self, seat: Seat, turn: Size, checksum: Checksum) {

@@ -633,3 +633,44 @@ test "a tie doesn't cost the seat of a player who reported what's agreed, or not
   for seat in [4, 1, 2, 3] { play.game.disconnect(seat) }
   expect play.heard(0).ends_with("agreed 1\ngone 2\ngone 3\n")
 }
+
+fn Play.rejoin(edit self, seat: Seat) { expect @game.rejoin(key_of(seat))?.seat == seat }
+
+test "a key doesn't work until it's asked for" {
+  var play = Play.new(2)
+  expect play.game.rejoin(key_of(1)) is none
+  expect play.heard(0) == "" and play.heard(1) == ""
+}
+
+test "a rejoin that's waiting outlasts the hold, but doesn't restart it" {
+  var play = Play.after_searches("red blue green")
+  play.issue_keys()
+  play.rejoin(2)
+  play.run(1300, [])
+  expect not play.heard(0).contains("gone") and play.heard(2) == "bye replaced\n"
+  play.game.stop_waiting(2)
+  play.tick()
+  expect play.heard(0) == "gone 2\n"
+}
+
+test "a seat isn't held once its key is spent" {
+  var play = Play.new(2)
+  play.issue_keys()
+  for use in 1..=5 {
+    play.rejoin(1)
+    play.game.stop_waiting(1)
+    play.tick()
+    expect play.heard(0).contains("gone 1\n") == (use == 5)
+  }
+}
+
+test "a player who is waiting loses their seat with a tie" {
+  var play = Play.after_reports("red blue blue red")
+  play.issue_keys()
+  play.rejoin(1)
+  play.discard_mail()
+  _ = play.heard(1)
+  expect play.game.rejoin(key_of(2)) is none
+  expect play.heard(0).ends_with("agreed 1\ngone 1\ngone 2\n")
+  expect play.heard(1) == "bye no-seat\n" and play.heard(2) == "bye replaced\n"
+}

@@ -3,8 +3,8 @@
 import shared_state { SharedState, Table, Tx, Visitor }
 import tasks
 import ./game { Game, Timing }
-import ./message { Message }
-import ./pass { SeatKey, key_size }
+import ./message { Farewell, Message, Welcome }
+import ./pass { SeatKey, key_size, max_uses }
 import ./request { Join, PlayerCount, Request, Upload }
 import ./snapshot { Snapshot }
 import ./turns { Seat }
@@ -18,16 +18,25 @@ pub type ClientId = Int
 pub type RoomId = Int
 
 // A client that's dismissed stays here until its task has sent the last of its mail.
-type Place = lobby(name: Text) | seated(room: RoomId, seat: Seat) | dismissed
+type Place =
+  | lobby(name: Text)
+  | seated(room: RoomId, seat: Seat)
+  | rejoining(room: RoomId, seat: Seat)
+  | dismissed
+
 data Client { place: Place, outbox: List<Message> = [], upload_size: Size = 0 }
 data Lobby { players: PlayerCount, clients: List<ClientId> = [] }
-data Room { game: Game, clients: List<ClientId> }  // The clients are in the order of their seats.
+data Room { game: Game, clients: List<ClientId> }  // The latest client of each seat.
 
 pub type Hub {
   timing: Timing,
   clients: Table<ClientId, Client> = Table(),
   lobbies: Table<Text, Lobby> = Table(),
   rooms: Table<RoomId, Room> = Table(),
+
+  // There's a row for each use that a key has left. A rejoin trades one for its client's row, since
+  // a change that adds rows panics when memory is very short.
+  key_uses: Table<(SeatKey, Int), RoomId> = Table(),
   last_id: Int = 0,
   pub readonly upload_bytes: Int = 0,  // the sum of the clients' `upload_size`
 }
@@ -36,6 +45,7 @@ fn Hub.visit_tables(edit self, edit visitor: Visitor) {
   @clients.visit(edit visitor)
   @lobbies.visit(edit visitor)
   @rooms.visit(edit visitor)
+  @key_uses.visit(edit visitor)
 }
 
 pub fn Hub.new(timing: Timing) -> Hub { Hub { timing } }
@@ -58,11 +68,28 @@ pub fn Hub.join(edit self, edit tx: Tx, join: Join) -> ClientId? {
   id
 }
 
+// Gives a new client the seat that this key is for. Returns none if there's no such seat.
+pub fn Hub.rejoin(edit self, edit tx: Tx, key: SeatKey) -> ClientId? {
+  use = try uses_of([key]).first_where(row => @key_uses.has(row))
+  room = @key_uses.at(use)
+  var answer: Welcome? = none
+  @change_game(edit tx, room, (edit game) => answer = game.rejoin(key))
+  welcome = try answer
+
+  id = @new_id()
+  @key_uses.remove(use)
+  @clients.put(id, Client { place: :rejoining(room, welcome.seat), outbox: [:rejoining(welcome)] })
+  @rooms.at_to_edit(room).clients[welcome.seat] = id
+  id
+}
+
 pub fn Hub.handle(edit self, edit tx: Tx, id: ClientId, request: Request, now: MonotonicTime) {
   match @clients.at(id).place {
     :lobby(_) => @send(edit tx, id, :bye(:bad_request))
     :seated(room, seat) =>
       @change_game(edit tx, room, (edit game) => game.handle(seat, request, now))
+    :rejoining(room, seat) =>
+      @change_game(edit tx, room, (edit game) => game.interrupt_wait(seat, request))
     :dismissed => {}
   }
 }
@@ -108,11 +135,10 @@ pub fn Hub.tick(edit self, edit tx: Tx, room: RoomId, now: MonotonicTime) {
 // Ends a game that the server can't go on with.
 pub fn Hub.abort(edit self, edit tx: Tx, room: RoomId) {
   for id in @clients.keys_where((_, client) => client.place is :seated(at, _) and at == room) {
-    @send(edit tx, id, :bye(:server_error))
-    @clients.at_to_edit(id).place = :dismissed
+    @dismiss(edit tx, id, :server_error)
   }
 
-  @rooms.remove(room)
+  @end_game(edit tx, room)
 }
 
 // Forgets a client whose connection has ended.
@@ -121,6 +147,7 @@ pub fn Hub.disconnect(edit self, edit tx: Tx, id: ClientId) {
   match place {
     :lobby(name) => @leave_lobby(edit tx, name, id)
     :seated(room, seat) => @change_game(edit tx, room, (edit game) => game.disconnect(seat))
+    :rejoining(room, seat) => @change_game(edit tx, room, (edit game) => game.stop_waiting(seat))
     :dismissed => {}
   }
 
@@ -140,6 +167,11 @@ pub fn Hub.take_mail(edit self, id: ClientId) -> List<Message> {
 fn Hub.send(edit self, edit tx: Tx, id: ClientId, message: Message) {
   @clients.at_to_edit(id).outbox.push(message)
   tx.wake_all(mail_signal(id))
+}
+
+fn Hub.dismiss(edit self, edit tx: Tx, id: ClientId, farewell: Farewell) {
+  @send(edit tx, id, :bye(farewell))
+  @clients.at_to_edit(id).place = :dismissed
 }
 
 fn Hub.set_reading(edit self, id: ClientId, is_reading: Bool) {
@@ -177,14 +209,28 @@ fn Hub.start_game(edit self, edit tx: Tx, name: Str) {
   room = @new_id()
   keys: List<SeatKey> = List.filled_by(lobby.players, _ => Random.bytes(key_size))
   @rooms.put(room, Room { game: Game.new(keys, @timing), clients: lobby.clients })
+  for use in uses_of(keys) { @key_uses.put(use, room) }
   for seat, id in lobby.clients { @clients.at_to_edit(id).place = :seated(room, seat) }
   @deliver_mail(edit tx, room)
+}
+
+fn uses_of(keys: [SeatKey]) -> List<(SeatKey, Int)> {
+  keys.flat_map(key => List.filled_by(max_uses, i => (copy key, i)))
 }
 
 fn Hub.change_game(edit self, edit tx: Tx, room: RoomId, change: fn(edit Game)) {
   change(edit @rooms.at_to_edit(room).game)
   @deliver_mail(edit tx, room)
-  if @rooms.at(room).game.is_over() { @rooms.remove(room) }
+  if @rooms.at(room).game.is_over() { @end_game(edit tx, room) }
+}
+
+fn Hub.end_game(edit self, edit tx: Tx, room: RoomId) {
+  for id in copy @rooms.at(room).clients {
+    if @clients.get(id)?.place is some(:rejoining(_, _)) { @dismiss(edit tx, id, :no_seat) }
+  }
+
+  for use in uses_of(@rooms.at(room).game.keys()) { @key_uses.remove(use) }
+  @rooms.remove(room)
 }
 
 fn Hub.deliver_mail(edit self, edit tx: Tx, room: RoomId) {

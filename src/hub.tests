@@ -51,6 +51,22 @@ test "a panic in one game's tick ends that game, and the others miss no turn"
   expect shared_state.read(Shared, state => (state.client_count(), state.room_ids().size)) == (3, 2)
 }
 
+test "a game that's ended by a panic leaves no key behind, and nobody waiting"
+    with Shared = new(timing) {
+  ids = [join("duel", 2), join("duel", 2)]
+  waiting = shared_state.change(Shared, (state, tx) => {
+    room = state.room_ids()[0]
+    state.handle(edit tx, ids[1], :key, Clock.monotonic())
+    id = state.rejoin(edit tx, state.rooms.at(room).game.keys()[1]) else panic("there's no seat")
+    state.abort(edit tx, room)
+    id
+  })
+
+  expect heard(ids[0]).ends_with("away 1\nbye server-error\n")
+  expect heard(waiting) == "rejoining 1 2 100 0\nbye no-seat\n"
+  expect shared_state.read(Shared, state => state.key_uses.is_empty())
+}
+
 fn leave(id: ClientId) {
   shared_state.change(Shared, (state, tx) => state.disconnect(edit tx, id))
 }

@@ -107,6 +107,87 @@ test "a lost connection leaves a seat away, but a bad line gives it up" with sce
   })
 }
 
+test "a key that's unknown, or whose seat or game is gone, gets no seat" with scenarios {
+  with_server(() => {
+    keys = start_with_keys(2)
+    expect send("a", "rejoin {"0".repeat(32)}\n") == "bye no-seat\n"
+    expect send("b", "rejoin\n") == "bye bad-request\n"
+    expect send("p1", "leave\n") == "bye left\n"
+    expect send("c", "rejoin {keys[1]}\n") == "bye no-seat\n"
+    expect receive("p0") == "gone 1\n"
+    close("p0")
+    wait(100ms)
+    expect send("d", "rejoin {keys[0]}\n") == "bye no-seat\n"
+  })
+}
+
+test "a rejoin replaces the seat's connection, whose later commands aren't played" with scenarios {
+  with_server(() => {
+    keys = start_with_keys(2)
+    expect send("p1", "do 0 a\ndo 0 b") == "queued 2\n"
+    expect send("first", "rejoin {keys[1]}\n") == "rejoining 1 2 5000 1\n"
+    expect send("p1", "\ndo 0 c\n") == "bye replaced\n"
+    expect send("second", "rejoin {keys[1]}\n") == "rejoining 1 2 5000 1\n"
+    expect send("first", "leave\n") == "bye replaced\n"
+    wait(10s)
+    expect receive("p0") == "away 1\nping\nturn 1 0\nturn 2 1\ndo 1 a\n"
+    expect receive("second") == ""
+  })
+}
+
+test "of several who send a key at once, one is left waiting and five are let in" with scenarios {
+  with_server(() => {
+    keys = start_with_keys(2)
+    early = simulate(only: [], () => tasks.map_index(7, i => send("r{i}", "rejoin {keys[1]}\n")))
+    replies = List.filled_by(7, i => early[i] + receive("r{i}"))
+    expect replies.count(reply => reply == "rejoining 1 2 5000 0\n") == 1
+    expect replies.count(reply => reply == "rejoining 1 2 5000 0\nbye replaced\n") == 4
+    expect replies.count(reply => reply == "bye no-seat\n") == 2
+    expect receive("p0") == "away 1\n"
+  })
+}
+
+test "COUNT includes a command that was one too many" with scenarios {
+  with_server(() => {
+    keys = start_with_keys(2)
+    expect send("p1", "do 0 a\n".repeat(129)) == "queued 2\n".repeat(128) + "refused\n"
+    close("p1")
+    expect send("a", "rejoin {keys[1]}\n") == "rejoining 1 2 5000 129\n"
+  })
+}
+
+test "a shortage doesn't keep out a rejoin, and what it refused is in COUNT" with scenarios {
+  with_server(() => {
+    keys = start_with_keys(2)
+    runtime.simulate_memory_shortage(true)
+    expect send("p1", "do 0 a\n") == "refused\n"
+    expect send("a", "join solo 1\n") == "bye full\n"
+    expect send("b", "rejoin {keys[1]}\n") == "rejoining 1 2 5000 1\n"
+  })
+}
+
+test "a player who speaks while waiting to rejoin gives up their seat" with scenarios {
+  with_server(() => {
+    keys = start_with_keys(2)
+    runtime.simulate_memory_shortage(each(false, true))
+    _ = send("a", "rejoin {keys[1]}\n")
+    (line, reason) = each(("leave", "left"), ("do 0 a", "bad-request"), ("key", "bad-request"))
+    expect send("a", "{line}\n") == "bye {reason}\n"
+    wait(10s)
+    expect receive("p0") == "away 1\ngone 1\nping\nturn 1 1\nleft 1\nturn 2 0\n"
+  })
+}
+
+test "a game ends when nobody is present, even if someone is rejoining" with scenarios {
+  with_server(() => {
+    keys = start_with_keys(2)
+    _ = send("a", "rejoin {keys[1]}\n")
+    expect send("b", "rejoin {keys[0]}\n") == "bye no-seat\n"
+    expect receive("p0") == "away 1\nbye replaced\n"
+    expect receive("a") == "bye no-seat\n"
+  })
+}
+
 test "a slow pong raises everyone's delay" with scenarios {
   with_server(() => {
     _ = send("a", "join duel 2\n")

@@ -18,11 +18,17 @@ pub table Farewell | word: Str {
   timeout          | "timeout"
   unstable         | "unstable"
   left             | "left"
+  replaced         | "replaced"
+  no_seat          | "no-seat"
 }
+
+// The answer to a `rejoin`. `commands` is how many of the seat's have been queued or refused.
+pub data Welcome { seat: Seat, players: Int, turn_length: Duration, commands: Int }
 
 pub type Message =
   | waiting(joined: Int, players: Int)
   | start(seat: Seat, players: Int, turn_length: Duration)
+  | rejoining(Welcome)
   | queued(turn: Int)
   | refused
   | turn(Frozen<Turn>)
@@ -72,6 +78,8 @@ pub fn Message.heading(self) -> Encoded {
   match self {
     :waiting(joined, players) => line("waiting {joined} {players}")
     :start(seat, players, turn_length) => line("start {seat} {players} {turn_length.ms()}")
+    :rejoining(Welcome { seat, players, turn_length, commands }) =>
+      line("rejoining {seat} {players} {turn_length.ms()} {commands}")
     :queued(turn) => line("queued {turn}")
     :refused => line("refused")
     :turn(turn) => line("turn {turn.number} {turn.actions.sum(actions => actions.size)}")

@@ -1,6 +1,7 @@
 // What clients send, and how it's read. Every size and range is checked here.
 import codec
 import ./ballot { Checksum }
+import ./pass { SeatKey }
 import ./search { Parts, Span }
 
 pub const max_line_size = 2048
@@ -19,6 +20,12 @@ pub fn parse_join(line: [u8]) -> Join? {
   Join { name, players: try PlayerCount.of(try number(players)) }
 }
 
+// The first line of a player who is coming back.
+pub fn parse_rejoin(line: [u8]) -> SeatKey? {
+  ["rejoin", key] = (try printable(line)).words().list() else return none
+  SeatKey.of(try codec.from_hex(key))
+}
+
 // What a player may send once their game has started, apart from an Upload.
 pub type Request =
   | command(seen: Size, text: Frozen<Text>)
@@ -27,7 +34,8 @@ pub type Request =
   | parts(turn: Size, span: Span, parts: Parts)
   | key
   | leave
-  | malformed  // any other line
+  | unaffordable  // a command that there's no memory for
+  | malformed     // any other line
 
 pub fn parse(line: [u8]) -> Request? {
   // A command is all of the line after SEEN, and can't pass for more than one line when it's sent

@@ -7,6 +7,10 @@ test "a bad join is rejected" {
   expect parse_join("join {"n".repeat(65)} 2") is none
 }
 
+expect parse_rejoin("rejoin {"aB".repeat(16)}") == List.filled(16, u8(0xab))
+expect parse_rejoin("rejoin {"a".repeat(each(0, 30, 31, 33, 34))}") is none
+expect parse_rejoin("rejoin {"x".repeat(32)}") is none
+
 expect parse("do 7  say  héllo ") == :command(7, Frozen.of(" say  héllo "))
 expect parse("do 7 {"x".repeat(1024)}") is not none
 expect parse("do 7 {"x".repeat(1025)}") is none
@@ -27,5 +31,6 @@ expect parse_upload("snapshot 3 8388609") is none
 test "no line makes the parsers panic" (line: List<u8>) {
   _ = parse(line)
   _ = parse_join(line)
+  _ = parse_rejoin(line)
   _ = parse_upload(line)
 }

@@ -8,7 +8,10 @@ const max_restores = 3
 const recent_turns = 100
 
 // A seat that's held for a player who may come back. It ages by ticks, as debts do.
-pub data Absence { age: Duration = 0s }
+pub data Absence {
+  age: Duration = 0s,
+  is_waiting: Bool = false,  // They've rejoined, and haven't been restored yet.
+}
 
 pub type Roster {
   pub readonly is_present: List<Bool>,
@@ -68,8 +71,24 @@ pub fn Roster.age_absences(edit self, elapsed: Duration) {
   for _, edit absence in @away { absence.age += elapsed }
 }
 
+pub fn Roster.is_waiting(self, seat: Seat) -> Bool { @away.get(seat)?.is_waiting == true }
+
+pub fn Roster.set_waiting(edit self, seat: Seat, is_waiting: Bool) {
+  edit absence = @away.get(seat) else panic("only a player who is away can wait to rejoin")
+  absence.is_waiting = is_waiting
+}
+
+// Closes the connection of a player who is waiting. They stay away.
+pub fn Roster.turn_away(edit self, seat: Seat, farewell: Farewell) {
+  proved require farewell is not :unstable
+
+  @set_waiting(seat, false)
+  @mail[seat].push(:bye(farewell))
+}
+
 // A player who was away has left for good.
 pub fn Roster.release(edit self, seat: Seat) {
+  if @is_waiting(seat) { @turn_away(seat, :no_seat) }
   @away.swap_remove(seat)
   @lapsed.push(seat)
   @tell_everyone(:gone(seat))

@@ -46,14 +46,24 @@ fn disconnect(id: ClientId) {
 pub fn handle_connection(edit connection: listener.Connection) {
   connection.mark_idle()
   first_line = tasks.limit_waits(max_join_time, () => connection.read_line(max_line_size))
-  join = request.parse_join(first_line) else return say_bye(edit connection, :bad_request)
-  if not has_memory_for_play() { return say_bye(edit connection, :full) }
-  id = shared_state.change(Shared, (state, tx) => state.join(edit tx, join))
-    else return say_bye(edit connection, :wrong_size)
+  id = admit(first_line) catch farewell { return send(edit connection, :bye(farewell)) }
 
   member = Member { id }
   connection.idle_timeout = forever  // A player has nothing to say until the lobby fills.
   serve(edit connection, member.id) catch Dismissed(_) {}
+}
+
+// Fails with the reason to give a client who can't come in. There's always memory for a rejoin.
+fn admit(first_line: [u8]) -> ClientId {
+  if request.parse_rejoin(first_line) is some(key) {
+    return shared_state.change(Shared, (state, tx) => state.rejoin(edit tx, key))
+      else fail Farewell.no_seat
+  }
+
+  join = request.parse_join(first_line) else fail Farewell.bad_request
+  if not has_memory_for_play() { fail Farewell.full }
+  shared_state.change(Shared, (state, tx) => state.join(edit tx, join))
+    else fail Farewell.wrong_size
 }
 
 fn serve(edit connection: listener.Connection, id: ClientId) {
@@ -67,12 +77,8 @@ fn serve(edit connection: listener.Connection, id: ClientId) {
     }
 
     parsed = request.parse(line) else Request.malformed
-    if parsed is :command(_, _) and not has_memory_for_play() {
-      send(edit connection, :refused)
-      continue
-    }
-
-    pass_on(id, parsed)
+    is_unaffordable = parsed is :command(_, _) and not has_memory_for_play()
+    pass_on(id, if is_unaffordable { :unaffordable } else { parsed })
   }
 }
 
@@ -160,10 +166,6 @@ fn read_pieces(edit connection: listener.Connection, id: ClientId, size: Size, k
       last_heard = Clock.monotonic()
     }
   }
-}
-
-fn say_bye(edit connection: listener.Connection, farewell: Farewell) {
-  send(edit connection, :bye(farewell))
 }
 
 fn send(edit connection: listener.Connection, message: Message) {
