@@ -4,9 +4,8 @@
 import ./ballot { Ballot, Checksum }
 import ./debts { Debt }
 import ./donors { Donors }
-import ./roster { Roster, is_by_seat }
+import ./roster { Roster }
 import ./search { Parts, Search, Span }
-import ./snapshot { Restoration, Snapshot }
 import ./turns { Seat }
 
 pub type Dispute {
@@ -85,47 +84,12 @@ pub fn Dispute.unstable_player(self, roster: Roster) -> Seat? {
 
 pub fn Dispute.wants_snapshot_from(self, seat: Seat) -> Bool { @donors.uploader == seat }
 
-// Returns a restoration for each odd player. If this isn't the majority's snapshot there are none,
-// and the next donor is asked.
-pub fn Dispute.take_snapshot(
-  edit self,
-  seat: Seat,
-  snapshot: Snapshot,
-  edit roster: Roster,
-) -> List<Restoration> {
-  claim every restoration in result { restoration.ballot == old @ballot }
-  claim is_by_seat(result)
-  claim if not result.is_empty() { identical(roster, old roster) }
-  claim if @ballot.is_won_by(snapshot.checksum) {
-    restores_the_odd(result, @ballot, snapshot, roster.is_present)
-  }
+// Call this when the donor who was asked has sent a snapshot that isn't the majority's.
+pub fn Dispute.reject_snapshot(edit self, seat: Seat, edit roster: Roster) {
+  claim @ballot == old @ballot and roster.is_present == old roster.is_present
 
-  restorations = roster.present().filter_map(odd => snapshot.restoration_for(odd, @ballot))
-  if restorations.is_empty() {
-    @drop_donor(seat, edit roster)
-    @ask_for_snapshot(edit roster)
-  }
-
-  restorations
-}
-
-// There's one restoration for each player who is present and reported another checksum.
-pub spec fn restores_the_odd(
-  restorations: [Restoration],
-  ballot: Ballot,
-  snapshot: Snapshot,
-  is_present: [Bool],
-) -> Bool {
-  (every restoration in restorations {
-    restoration.snapshot == snapshot and is_present.get(restoration.seat) == true
-  })
-    and every seat in 0..is_present.size {
-      if is_present[seat]
-          and ballot.votes.get(seat) is some(some(own))
-          and own != snapshot.checksum {
-        any restoration in restorations { restoration.seat == seat }
-      }
-    }
+  @drop_donor(seat, edit roster)
+  @ask_for_snapshot(edit roster)
 }
 
 // Carries on without a player who is no longer in the roster.
@@ -175,5 +139,11 @@ fn Dispute.ask_for_snapshot(edit self, edit roster: Roster) {
 
 fn Dispute.drop_donor(edit self, seat: Seat, edit roster: Roster) {
   @donors.remove(seat)
-  if @donors.is_empty() { roster.tell_everyone(:paused(@ballot.turn)) }
+  if not @donors.is_empty() { return }
+  roster.tell_everyone(:paused(@ballot.turn))
+
+  // If the majority have all gone, those who are waiting may yet get a later turn from the rest.
+  if roster.present().any(other => @ballot.votes[other] == @ballot.votes[seat]) {
+    roster.turn_away_waiting()
+  }
 }

@@ -1,7 +1,8 @@
 // Those of a turn's majority who may yet supply its snapshot. They're asked one at a time, in the
 // order of their seats.
 import ./ballot { Ballot }
-import ./roster { Roster }
+import ./roster { Roster, is_by_seat }
+import ./snapshot { Restoration, Snapshot }
 import ./turns { Seat }
 
 pub type Donors {
@@ -32,4 +33,50 @@ pub fn Donors.ask(edit self, turn: Size, edit roster: Roster) {
 pub fn Donors.remove(edit self, seat: Seat) {
   @seats.retain(donor => donor != seat)
   if @uploader == seat { @uploader = none }
+}
+
+// Whom a donor's snapshot restores. That's nobody unless it's the majority's.
+pub fn restorations_from(snapshot: Snapshot, ballot: Ballot, roster: Roster) -> List<Restoration> {
+  claim is_by_seat(result)
+  claim every restoration in result { restoration.ballot == ballot }
+  claim result.is_empty() or ballot.is_won_by(snapshot.checksum)
+  claim if ballot.is_won_by(snapshot.checksum) {
+    restores_all_in_need(result, ballot, snapshot, roster)
+  }
+
+  var restorations = List<Restoration>()
+  for seat in 0..roster.is_present.size {
+    needed = if roster.is_present[seat] {
+      snapshot.restoration_for(seat, ballot)
+    } else if roster.is_waiting(seat) {
+      snapshot.rejoin_for(seat, ballot)
+    } else {
+      none
+    }
+
+    if needed is some(restoration) { restorations.push(restoration) }
+  }
+
+  restorations
+}
+
+// There's one restoration for each player who is present and reported another checksum, and for
+// each who is waiting to rejoin.
+pub spec fn restores_all_in_need(
+  restorations: [Restoration],
+  ballot: Ballot,
+  snapshot: Snapshot,
+  roster: Roster,
+) -> Bool {
+  (every restoration in restorations {
+    restoration.snapshot == snapshot
+      and roster.is_present.get(restoration.seat) == (not restoration.is_rejoin)
+      and roster.is_waiting(restoration.seat) == restoration.is_rejoin
+  })
+    and every seat in 0..roster.is_present.size {
+      is_odd = ballot.votes.get(seat) is some(some(own)) and own != snapshot.checksum
+      if roster.is_waiting(seat) or (roster.is_present[seat] and is_odd) {
+        any restoration in restorations { restoration.seat == seat }
+      }
+    }
 }

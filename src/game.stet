@@ -337,8 +337,16 @@ pub fn Game.take_snapshot(edit self, seat: Seat, turn: Size, snapshot: Snapshot)
     }
   }
 
-  restorations = @referee.take_snapshot(seat, turn, snapshot, edit @roster)
-  if not restorations.is_empty() { @roster.restore(restorations, @turns.since(turn)) }
+  if not @referee.wants_snapshot(seat, turn) { return }
+  @debts[seat].settle(:snapshot(turn))
+  restorations = @referee.take_snapshot(seat, snapshot, edit @roster)
+  if restorations.is_empty() { return @turns.forget_through(@referee.reports.last_agreed) }
+
+  for restoration in restorations {
+    if restoration.is_rejoin { @roster.brief(restoration.seat, @delay) }
+  }
+
+  @roster.restore(restorations, @turns.since(turn))
   for restoration in restorations {
     @debts[restoration.seat].restart_reports()
     @debts[restoration.seat].begin_transfer(:restore, snapshot.bytes.value.size)
@@ -385,6 +393,8 @@ pub fn Game.stop_waiting(edit self, seat: Seat) {
   require @roster.is_waiting(seat)
 
   @roster.set_waiting(seat, false)
+  @referee.drop_player(seat, edit @roster)
+  @turns.forget_through(@referee.reports.last_agreed)
 }
 
 // A player who is waiting to rejoin has nothing to say, so any request gives up their seat.
@@ -393,6 +403,8 @@ pub fn Game.interrupt_wait(edit self, seat: Seat, request: Request) {
 
   @roster.turn_away(seat, if request is :leave { :left } else { :bad_request })
   @roster.release(seat)
+  @referee.drop_player(seat, edit @roster)
+  @turns.forget_through(@referee.reports.last_agreed)
 }
 
 // The seat is held if its player `may_return` and has a key to do that with.
@@ -405,6 +417,8 @@ fn Game.remove(edit self, seat: Seat, may_return: Bool) {
   @roster.remove(seat)
   if may_return and @passes[seat].is_valid() {
     @roster.hold(seat)
+    @links[seat] = Link.new()
+    @debts[seat] = Debts.new()
   } else {
     @roster.tell_everyone(:gone(seat))
     _ = @turns.book(seat, @turns.last_sealed + 1, :leave)
@@ -526,7 +540,7 @@ fn Game.end_long_absences(edit self) {
 }
 
 fn Game.owed_by(self, seat: Seat) -> List<Debt> {
-  var owed: List<Debt> = @referee.dispute?.owed_by(seat) else []
+  var owed = @referee.owed_by(seat)
   if @links[seat].is_waiting() { owed.push(:pong) }
   for turn in @referee.reports.next_turn(seat)..=@turns.last_sealed { owed.push(:checksum(turn)) }
   owed

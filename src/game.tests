@@ -674,3 +674,142 @@ test "a player who is waiting loses their seat with a tie" {
   expect play.heard(0).ends_with("agreed 1\ngone 1\ngone 2\n")
   expect play.heard(1) == "bye no-seat\n" and play.heard(2) == "bye replaced\n"
 }
+
+// The `waiting` seats have rejoined, and everyone else has since reported turn 1 as red.
+fn Play.catching_up(players: Size, waiting: [Seat]) -> Play {
+  var play = Play.new(players)
+  play.issue_keys()
+  for seat in waiting {
+    play.rejoin(seat)
+    _ = play.heard(seat)  // That was for the old connection.
+  }
+
+  play.tick()
+  play.discard_mail()
+  for seat in play.game.roster.present() { play.report(seat, 1, "red") }
+  play
+}
+
+test "one upload brings back all who are waiting, and they're told who is still absent" {
+  var play = Play.catching_up(6, [1, 2])
+  play.game.disconnect(3)
+  play.say(4, "leave")
+  play.tick()
+  play.upload(0, "red")
+  turn = "turn 2 1\nleft 4\n"
+  expect play.heard(0) == "upload 1\naway 3\ngone 4\n{turn}back 1\nback 2\n"
+  for seat in [1, 2] {
+    expect play.heard(seat) == "delay 2\naway 3\ngone 4\nrestore 1 3\nred{turn}"
+  }
+
+  play.report(1, 1, "red")
+  expect play.heard(0) == ""
+  play.report(2, 1, "red")
+  for seat in 0..3 { expect play.heard(seat) == "agreed 1\n" }
+}
+
+test "a player stays away if no donor has the snapshot, and the turn is agreed" {
+  var play = Play.catching_up(3, [2])
+  play.upload(0, each("", "blue"))
+  expect play.heard(1) == "upload 1\n"
+  has_left = each(false, true)
+  if has_left { play.say(1, "leave") } else { play.upload(1, "") }
+  expect play.heard(2) == "bye no-snapshot\n"
+  expect play.heard(0) == "upload 1\n{if has_left { "gone 1\n" } else { "" }}agreed 1\n"
+  play.rejoin(2)
+}
+
+test "a turn is agreed as soon as nobody is waiting for it" {
+  var play = Play.catching_up(4, [2, 3])
+  play.game.stop_waiting(2)
+  play.rejoin(3)
+  expect play.heard(0) == "upload 1\n"
+  if each(false, true) { play.game.stop_waiting(3) } else { play.game.interrupt_wait(3, :leave) }
+  expect play.heard(0).ends_with("agreed 1\n")
+  play.upload(0, "red")
+  expect play.heard(0) == "" and play.game.turns.kept.is_empty()
+}
+
+test "turns go on while a donor is silent, until they're timed out and the next is asked" {
+  var play = Play.catching_up(3, [2])
+  play.run(302, [0, 1])
+  heard = play.heard(1)
+  expect heard.contains("turn 50 0\n") and not heard.contains("turn 51")
+  expect heard.ends_with("away 0\nupload 1\n")
+  play.upload(1, "red")
+  expect play.heard(2).starts_with("delay 2\naway 0\nrestore 1 3\nredturn 2 0\n")
+}
+
+test "a donor who is asked for the same turn again has the full time again" {
+  var play = Play.catching_up(4, [2])
+  play.game.disconnect(3)
+  play.run(290, [0, 1])
+  play.upload(0, "red")
+  play.rejoin(3)
+  play.report(2, 1, "red")
+  play.run(290, [0, 1, 2])
+  play.upload(0, "red")
+  expect play.heard(3).contains("restore 1 3\nred")
+}
+
+test "a turn without a strict majority brings nobody back, but the next one does" {
+  var play = Play.new(3)
+  play.issue_keys()
+  play.rejoin(2)
+  play.tick(2)
+  play.report_all(1, "red blue")
+  play.report(0, 2, "red")
+  play.game.disconnect(1)
+  expect play.heard(0).ends_with("agreed 1\ngone 1\nupload 2\n")
+}
+
+// Seat 2 is odd, seat 0 has been asked for turn 1, and seat 3 is waiting.
+fn Play.repairing_with_rejoin() -> Play {
+  var play = Play.after_searches("red red blue red")
+  play.issue_keys()
+  play.game.disconnect(3)
+  play.rejoin(3)
+  play.discard_mail()
+  play
+}
+
+test "a repair's upload still serves a rejoin if the odd player leaves" {
+  var play = Play.repairing_with_rejoin()
+  play.say(2, "leave")
+  play.upload(0, "red")
+  expect play.heard(0) == "gone 2\nback 3\n"
+  expect play.heard(3) == "delay 2\ngone 2\nrestore 1 3\nred"
+}
+
+test "a repair with no snapshot turns away a rejoin, which doesn't prolong the pause" {
+  var play = Play.repairing_with_rejoin()
+  for seat in 0..2 { play.upload(seat, "") }
+  expect play.heard(3) == "bye no-snapshot\n"
+  play.rejoin(3)
+  play.say(2, "leave")
+  expect play.heard(0) == "paused 1\ngone 2\nagreed 1\n"
+  expect play.heard(3) == "bye no-snapshot\n"
+}
+
+test "a majority still counts if one of it rejoins, and drops again before reporting" {
+  var play = Play.after_reports("red red blue")
+  play.issue_keys()
+  play.rejoin(1)
+  play.game.disconnect(2)
+  play.upload(0, "red")
+  play.game.disconnect(1)
+  expect play.heard(0).ends_with("upload 1\nback 1\naway 1\nagreed 1\n")
+}
+
+test "a rejoin doesn't wipe out earlier restores" {
+  var play = Play.after_three_restores("red red blue")
+  play.issue_keys()
+  play.rejoin(2)
+  play.report_all(4, "red red")
+  play.upload(0, "red", turn: 4)
+  play.report(2, 4, "red")
+  play.tick()
+  play.report_all(5, "red red blue")
+  play.answer_probes("red red blue", turn: 5)
+  expect play.heard(2).ends_with("bye unstable\n") and play.heard(0).ends_with("gone 2\nagreed 5\n")
+}

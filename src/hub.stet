@@ -238,6 +238,7 @@ fn Hub.deliver_mail(edit self, edit tx: Tx, room: RoomId) {
     mail = @rooms.at_to_edit(room).game.take_mail(seat)
     for message in mail {
       @send(edit tx, id, message)
+      if message is :restore(_) { @clients.at_to_edit(id).place = :seated(room, seat) }
       if message is :bye(_) { @clients.at_to_edit(id).place = :dismissed }
     }
   }

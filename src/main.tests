@@ -188,6 +188,25 @@ test "a game ends when nobody is present, even if someone is rejoining" with sce
   })
 }
 
+test "a command that was cut off is sent again after a rejoin, and played once" with scenarios {
+  with_server(() => {
+    keys = start_with_keys(2)
+    sum = codec.hex(sha256.sha256("hp 9"))
+    expect send("p1", "do 0 a\ndo 0 b\ndo 0 c") == "queued 2\nqueued 2\n"
+    close("p1")
+    wait(10s)
+    expect send("a", "rejoin {keys[1]}\n") == "rejoining 1 2 5000 2\n"
+    turn = "turn 2 2\ndo 1 a\ndo 1 b\n"
+    expect send("p0", "sum 1 {sum}\n") == "away 1\nping\nturn 1 0\n{turn}upload 1\n"
+    expect send("p0", "snapshot 1 4\nhp 9") == "back 1\n"
+    expect receive("a") == "delay 2\nrestore 1 4\nhp 9{turn}"
+    expect send("a", "sum 1 {sum}\ndo 0 c\n") == "agreed 1\nqueued 3\n"
+    wait(10s)
+    expect receive("p0") == "agreed 1\nturn 3 1\ndo 1 c\nturn 4 0\n"
+    expect send("b", "rejoin {keys[1]}\n") == "rejoining 1 2 5000 3\n"
+  })
+}
+
 test "a slow pong raises everyone's delay" with scenarios {
   with_server(() => {
     _ = send("a", "join duel 2\n")

@@ -20,6 +20,7 @@ pub table Farewell | word: Str {
   left             | "left"
   replaced         | "replaced"
   no_seat          | "no-seat"
+  no_snapshot      | "no-snapshot"
 }
 
 // The answer to a `rejoin`. `commands` is how many of the seat's have been queued or refused.
@@ -34,6 +35,7 @@ pub type Message =
   | turn(Frozen<Turn>)
   | key(SeatKey)
   | away(Seat)
+  | back(Seat)
   | gone(Seat)
   | ping
   | delay(turns: Int)
@@ -85,6 +87,7 @@ pub fn Message.heading(self) -> Encoded {
     :turn(turn) => line("turn {turn.number} {turn.actions.sum(actions => actions.size)}")
     :key(key) => line("key {codec.hex(key)}")
     :away(seat) => line("away {seat}")
+    :back(seat) => line("back {seat}")
     :gone(seat) => line("gone {seat}")
     :ping => line("ping")
     :delay(turns) => line("delay {turns}")

@@ -1,28 +1,47 @@
 // Judges a game's turns by their checksums. Each is either agreed or disputed, oldest first.
 import ./ballot { Ballot, Checksum }
-import ./dispute { Dispute, restores_the_odd }
+import ./debts { Debt }
+import ./dispute { Dispute }
+import ./donors { Donors, restorations_from, restores_all_in_need }
 import ./reports { Reports }
 import ./roster { Roster, is_by_seat }
 import ./search { Parts, Span }
 import ./snapshot { Restoration, Snapshot }
 import ./turns { Seat }
 
-pub type Referee { pub readonly reports: Reports, pub readonly dispute: Dispute? = none }
+// A turn that would be agreed, but whose snapshot is needed first for those waiting to rejoin.
+pub data CatchUp { ballot: Ballot, donors: Donors }
+
+pub type Referee {
+  pub readonly reports: Reports,
+  pub readonly dispute: Dispute? = none,
+  pub readonly catch_up: CatchUp? = none,
+
+  // A strict majority reported this turn, though restoring a rejoiner may have dropped their vote.
+  last_restored: Size = 0,
+}
 
 // There's a dispute exactly when all who are present have reported the oldest turn that isn't
-// agreed. It's about what they reported, and they differ, or else that turn would be agreed.
+// agreed, and they differ. If they don't, only a catch-up keeps that turn from being agreed.
 pub spec fn Referee.is_up_to_date(self, is_present: [Bool]) -> Bool {
-  @can_catch_up(is_present) and match @dispute {
+  @is_consistent(is_present) and match @dispute {
     some(_) => @has_difference(is_present)
+    none if @catch_up is not none => not @has_difference(is_present)
     none => not @has_all_votes(is_present) or not is_present.has(true)
   }
 }
 
 // What's still true just after a report or a departure.
-pub spec fn Referee.can_catch_up(self, is_present: [Bool]) -> Bool {
+pub spec fn Referee.is_consistent(self, is_present: [Bool]) -> Bool {
   @reports.seats() == is_present.size
-    and if @dispute is some(dispute) {
+    and (if @dispute is some(dispute) {
       is_present.has(true) and @has_all_votes(is_present) and @reports.is_counted_in(dispute.ballot)
+    })
+    and if @catch_up is some(catch_up) {
+      @dispute is none
+        and @has_all_votes(is_present)
+        and not @has_difference(is_present)
+        and @reports.is_counted_in(catch_up.ballot)
     }
 }
 
@@ -61,6 +80,14 @@ pub fn Referee.new(players: Size) -> Referee { Referee { reports: Reports.new(pl
 
 pub fn Referee.pauses_game(self) -> Bool { @dispute is some(dispute) and dispute.pauses_game() }
 
+pub fn Referee.owed_by(self, seat: Seat) -> List<Debt> {
+  if @catch_up is some(catch_up) and catch_up.donors.uploader == seat {
+    return [:snapshot(catch_up.ballot.turn)]
+  }
+
+  @dispute?.owed_by(seat) else []
+}
+
 // Takes a player's checksum for the next turn that they have to report.
 pub fn Referee.take_checksum(edit self, seat: Seat, checksum: Checksum, edit roster: Roster) {
   proved require @is_up_to_date(roster.is_present) and roster.is_present.get(seat) == true
@@ -88,75 +115,94 @@ pub fn Referee.take_parts(
   }
 }
 
+// The ballot that this player has been asked for a snapshot of, if they haven't answered.
+fn Referee.asked_of(self, seat: Seat) -> read Ballot? {
+  if @dispute is some(dispute) and dispute.wants_snapshot_from(seat) { return dispute.ballot }
+  if @catch_up is some(catch_up) and catch_up.donors.uploader == seat { return catch_up.ballot }
+  none
+}
+
 // This player has been asked for a snapshot of this very turn, and hasn't answered.
 pub spec fn Referee.has_asked(self, seat: Seat, turn: Int) -> Bool {
-  @dispute is some(dispute) and dispute.donors.uploader == seat and dispute.ballot.turn == turn
+  (@dispute is some(dispute) and dispute.donors.uploader == seat and dispute.ballot.turn == turn)
+    or (@catch_up is some(catch_up)
+      and catch_up.donors.uploader == seat
+      and catch_up.ballot.turn == turn)
+}
+
+// The votes on the oldest turn that isn't agreed.
+pub spec fn Referee.open_ballot(self) -> Ballot? {
+  if @dispute is some(dispute) { dispute.ballot } else { @catch_up?.ballot }
 }
 
 pub spec fn Referee.is_answered_by(self, seat: Seat, turn: Int, snapshot: Snapshot) -> Bool {
-  @has_asked(seat, turn)
-    and @dispute is some(dispute)
-    and dispute.ballot.is_won_by(snapshot.checksum)
+  @has_asked(seat, turn) and @open_ballot() is some(ballot) and ballot.is_won_by(snapshot.checksum)
 }
 
 pub fn Referee.wants_snapshot(self, seat: Seat, turn: Size) -> Bool {
-  claim result == @has_asked(seat, turn)
+  claim if @dispute is none or @catch_up is none { result == @has_asked(seat, turn) }
 
-  @dispute is some(dispute) and dispute.ballot.turn == turn and dispute.wants_snapshot_from(seat)
+  @asked_of(seat)?.turn == turn
 }
 
-// Returns the restorations that the caller has to send. A snapshot that's no longer wanted is
-// ignored, since its dispute may have ended during the upload.
+// Takes a snapshot that was asked for, and returns the restorations that the caller has to send. If
+// it isn't the majority's there are none, and the next donor is asked.
 pub fn Referee.take_snapshot(
   edit self,
   seat: Seat,
-  turn: Size,
   snapshot: Snapshot,
   edit roster: Roster,
 ) -> List<Restoration> {
   proved require @is_up_to_date(roster.is_present)
-  claim @is_up_to_date(roster.is_present) and roster.is_present == old roster.is_present
-  claim @reports.last_agreed == old @reports.last_agreed
-  claim if not (old self).has_asked(seat, turn) {
-    result.is_empty() and identical(self, old self) and identical(roster, old roster)
+  claim @is_up_to_date(roster.is_present)
+
+  ballot = @asked_of(seat) else panic("nobody asked for this snapshot")
+  restorations = restorations_from(snapshot, ballot, roster)
+  if restorations.is_empty() {
+    @reject_snapshot(seat, edit roster)
+    return []
   }
 
-  claim is_by_seat(result)
-  claim every restoration in result { (old @reports).is_counted_in(restoration.ballot) }
-  claim if (old self).is_answered_by(seat, turn, snapshot) {
-    old @dispute is some(dispute)
-      and restores_the_odd(result, dispute.ballot, snapshot, roster.is_present)
-      and identical(roster, old roster)
-  }
-
-  if not @wants_snapshot(seat, turn) { return [] }
-  edit dispute = @dispute else panic("a snapshot is only wanted in a dispute")
-  restorations = dispute.take_snapshot(seat, snapshot, edit roster)
-  if not restorations.is_empty() { @dispute = none }
+  @last_restored = ballot.turn
+  @dispute = none
+  @catch_up = none
   for restoration in restorations { @reports.restart(restoration.seat, snapshot.checksum) }
+  roster.readmit_waiting()
   restorations
 }
 
-// Carries on without a player who is no longer in the roster.
+fn Referee.reject_snapshot(edit self, seat: Seat, edit roster: Roster) {
+  proved require @is_up_to_date(roster.is_present)
+  claim @is_up_to_date(roster.is_present) and roster.is_present == old roster.is_present
+  claim @keeps_votes(old self, roster.is_present)
+
+  if edit @dispute is some(dispute) { dispute.reject_snapshot(seat, edit roster) }
+  if edit @catch_up is some(catch_up) { catch_up.donors.remove(seat) }
+  @compare_checksums(edit roster)
+}
+
+// Carries on without a player who is no longer present, or no longer waiting.
 pub fn Referee.drop_player(edit self, seat: Seat, edit roster: Roster) {
-  proved require @can_catch_up(roster.is_present)
+  proved require @is_consistent(roster.is_present)
   claim @is_up_to_date(roster.is_present) and roster.is_present == old roster.is_present
   claim @keeps_votes(old self, roster.is_present)
 
   if edit @dispute is some(dispute) { dispute.drop_player(seat, edit roster) }
+  if edit @catch_up is some(catch_up) { catch_up.donors.remove(seat) }
   @compare_checksums(edit roster)
 }
 
-// Agrees on as many turns as it can, in order, and opens a dispute at the first that differs.
+// Agrees on as many turns as it can, in order. It stops at the first that differs, or that can
+// bring back those who are waiting.
 fn Referee.compare_checksums(edit self, edit roster: Roster) {
-  proved require @can_catch_up(roster.is_present)
+  proved require @is_consistent(roster.is_present)
   claim @is_up_to_date(roster.is_present) and roster.is_present == old roster.is_present
   claim @keeps_votes(old self, roster.is_present)
 
   present = roster.present()
   while @reports.ballot(present) is some(ballot) {
     // The prover finds these by itself, but only in its longer search.
-    invariant @can_catch_up(roster.is_present) and roster.is_present == old roster.is_present
+    invariant @is_consistent(roster.is_present) and roster.is_present == old roster.is_present
     invariant @keeps_votes(old self, roster.is_present)
 
     checksum = ballot.consensus(present) else {
@@ -170,11 +216,34 @@ fn Referee.compare_checksums(edit self, edit roster: Roster) {
     }
 
     prove is_unanimous(ballot, roster.is_present)
+    has_majority = ballot.majority() == checksum
+    @catch_up = if has_majority { @next_catch_up(ballot, edit roster) } else { none }
     @dispute = none
+    if @catch_up is not none { return }
+
     @reports.agree(checksum)
     roster.tell_everyone(:agreed(ballot.turn))
-    if ballot.majority() != checksum { release_dissenters(ballot, checksum, edit roster) }
+    if not has_majority and ballot.turn != @last_restored {
+      release_dissenters(ballot, checksum, edit roster)
+    }
   }
+}
+
+// Asks for this turn's snapshot if anyone is waiting for one. It goes on from whoever was last
+// asked.
+fn Referee.next_catch_up(self, ballot: Ballot, edit roster: Roster) -> CatchUp? {
+  claim roster.is_present == old roster.is_present
+  claim if result is some(catch_up) { catch_up.ballot == ballot }
+
+  if not roster.has_waiting() { return none }
+  var donors = @catch_up?.donors else @dispute?.donors else Donors.new(ballot, roster.present())
+  if donors.is_empty() {
+    roster.turn_away_waiting()
+    return none
+  }
+
+  donors.ask(ballot.turn, edit roster)
+  CatchUp { ballot, donors }
 }
 
 // No majority outvoted these players, so a rejoin mustn't overwrite them.

@@ -19,9 +19,12 @@ pub type Roster {
   lapsed: List<Seat> = [],  // They've left while away, and their `left` isn't booked yet.
   pub readonly mail: List<List<Message>>,
   asks: Set<(Seat, Size)> = Set(),     // Who was asked to upload which turn, and hasn't begun.
-  restores: Set<(Seat, Int)> = Set(),  // Who was restored to which of the recent turns.
+  restores: Set<(Seat, Int)> = Set(),  // Who was repaired at which of the recent turns.
 }
   claim @mail.size == @is_present.size
+  claim every seat: Seat {
+    if @away.has(seat) { @is_present.get(seat) == false }
+  }
 
   // Mail is only ever added to, until it's taken to be sent.
   claim every method except [take_mail] {
@@ -63,6 +66,8 @@ pub fn Roster.remove(edit self, seat: Seat) {
 
 // Keeps the seat of a player who has just been removed.
 pub fn Roster.hold(edit self, seat: Seat) {
+  proved require @is_present.get(seat) == false
+
   @away[seat] = Absence {}
   @tell_everyone(:away(seat))
 }
@@ -72,6 +77,8 @@ pub fn Roster.age_absences(edit self, elapsed: Duration) {
 }
 
 pub fn Roster.is_waiting(self, seat: Seat) -> Bool { @away.get(seat)?.is_waiting == true }
+
+pub fn Roster.has_waiting(self) -> Bool { @away.any((_, absence) => absence.is_waiting) }
 
 pub fn Roster.set_waiting(edit self, seat: Seat, is_waiting: Bool) {
   edit absence = @away.get(seat) else panic("only a player who is away can wait to rejoin")
@@ -84,6 +91,37 @@ pub fn Roster.turn_away(edit self, seat: Seat, farewell: Farewell) {
 
   @set_waiting(seat, false)
   @mail[seat].push(:bye(farewell))
+}
+
+// Call this when none of a majority has supplied its snapshot.
+pub fn Roster.turn_away_waiting(edit self) {
+  for seat in 0..@is_present.size {
+    if @is_waiting(seat) { @turn_away(seat, :no_snapshot) }
+  }
+}
+
+// Makes all who are waiting present. They have to be briefed and restored next.
+pub fn Roster.readmit_waiting(edit self) {
+  for seat in 0..@is_present.size {
+    if @is_waiting(seat) { @tell_everyone(:back(seat)) }
+  }
+
+  for seat in 0..@is_present.size {
+    if @is_waiting(seat) {
+      @away.swap_remove(seat)
+      @is_present[seat] = true
+    }
+  }
+}
+
+// Tells a player who is back what they need besides a restore.
+pub fn Roster.brief(edit self, seat: Seat, delay: Int) {
+  @tell(seat, :delay(delay))
+  for other in 0..@is_present.size {
+    if not @is_present[other] {
+      @tell(seat, if @away.has(other) { :away(other) } else { :gone(other) })
+    }
+  }
 }
 
 // A player who was away has left for good.
@@ -149,8 +187,9 @@ pub fn Roster.restore(edit self, restorations: [Restoration], since: [Frozen<Tur
   }
 
   claim every entry in @restores {
-    (old @restores).has(entry)
-      or any sent in restorations { entry.0 == sent.seat and entry.1 == sent.ballot.turn }
+    (old @restores).has(entry) or any sent in restorations {
+      not sent.is_rejoin and entry.0 == sent.seat and entry.1 == sent.ballot.turn
+    }
   }
 
   for done, restoration in restorations {
@@ -166,6 +205,7 @@ pub fn Roster.restore(edit self, restorations: [Restoration], since: [Frozen<Tur
 
     @mail[restoration.seat].push(:restore(restoration))
     @mail[restoration.seat].append(since.map(turn => Message.turn(turn)))
+    if restoration.is_rejoin { continue }
     @restores.retain(entry => entry.1 >= restoration.ballot.turn - recent_turns)
     @restores.add((restoration.seat, restoration.ballot.turn))
   }

@@ -16,15 +16,19 @@ pub type Restoration {
   pub readonly seat: Seat,
   pub readonly snapshot: Snapshot,
   pub readonly ballot: Ballot,
+  pub readonly is_rejoin: Bool = false,
 }
   claim @ballot.is_won_by(@snapshot.checksum)
-  claim @ballot.votes.get(@seat) is some(some(own)) and own != @snapshot.checksum
+  claim @is_rejoin or (@ballot.votes.get(@seat) is some(some(own)) and own != @snapshot.checksum)
 
 pub fn Snapshot.restoration_for(self, seat: Seat, ballot: Ballot) -> Restoration? {
   claim (result is not none)
     == (ballot.is_won_by(@checksum) and ballot.votes[seat] is some(own) and own != @checksum)
   claim if result is some(restoration) {
-    restoration.seat == seat and restoration.snapshot == self and restoration.ballot == ballot
+    restoration.seat == seat
+      and restoration.snapshot == self
+      and restoration.ballot == ballot
+      and not restoration.is_rejoin
   }
 
   own = try ballot.votes[seat]
@@ -33,8 +37,24 @@ pub fn Snapshot.restoration_for(self, seat: Seat, ballot: Ballot) -> Restoration
   Restoration { seat, snapshot: self, ballot }
 }
 
-// Fewer players have the state that's overwritten than the one that replaces it.
+// A player who asked to rejoin is restored whatever they reported.
+pub fn Snapshot.rejoin_for(self, seat: Seat, ballot: Ballot) -> Restoration? {
+  claim (result is not none) == ballot.is_won_by(@checksum)
+  claim if result is some(restoration) {
+    restoration.seat == seat
+      and restoration.snapshot == self
+      and restoration.ballot == ballot
+      and restoration.is_rejoin
+  }
+
+  if ballot.majority() != @checksum { return none }
+  Restoration { seat, snapshot: self, ballot, is_rejoin: true }
+}
+
+// In a repair, fewer players have the state that's overwritten than the one that replaces it.
 pub proof fn overwrites_a_minority(restoration: Restoration) {
+  require not restoration.is_rejoin
+
   votes = restoration.ballot.votes
   claim votes.count_of(votes[restoration.seat]) < votes.count_of(restoration.snapshot.checksum)
 
