@@ -1,0 +1,287 @@
+// Bots play whole games over links that lag. Their states are corrupted, and some walk out, freeze
+// or lie. The rules in NOTES.md are checked against the bytes that they get, and nothing inside the
+// hub.
+import shared_state { Tx }
+import ./bot { Bot, Command, Frame, World, number, object_ids, world_in }
+import ./game { Timing }
+import ./hub { ClientId, Hub }
+import ./output { bytes_of }
+import ./request { Join, PlayerCount }
+import ./snapshot { Snapshot }
+
+pub type Who = Int where 0 <= it < 16  // It wraps around in a smaller game.
+pub type Object = Int where 0 <= it < 3
+
+// In `lag`, time passes while one player's link carries nothing. `run` is time enough for a search.
+pub type Act = command | corrupt(Object) | read | write | lag | leave | freeze | lie | upload_late
+pub type Step = tick | run | act(Who, Act)
+
+pub data Party {
+  hub: Hub,
+  tx: Tx = Tx.for_test(),
+  now: MonotonicTime,
+  bots: List<Bot>,
+  ids: List<ClientId> = [],
+  log: List<Frame> = [],  // each turn as the first bot to get it saw it
+  patience: Int,          // in ticks
+  steps: Int = 0,
+  ticks: Int = 0,
+}
+
+pub fn Party.new(players: PlayerCount, patience: Int) -> Party {
+  var party = Party {
+    hub: Hub.new(Timing { turn: 100ms, patience: 100ms * patience, hold: 2m }),
+    patience,
+    now: Clock.monotonic(),
+    bots: List.filled(players, Bot {}),
+  }
+
+  for _ in 0..players {
+    id = party.hub.join(edit party.tx, Join { name: "party", players }) else panic("wrong size")
+    party.ids.push(id)
+  }
+
+  party
+}
+
+pub fn Party.step(edit self, step: Step) {
+  @steps += 1
+  match step {
+    :tick => @tick()
+    :run => @play(9, none)
+    :act(who, act) => @act(who % @bots.size, act)
+  }
+}
+
+pub fn Party.act(edit self, who: Int, act: Act) {
+  match act {
+    :command => @bots[who].command(" Command  {@steps} é ")
+    :corrupt(object) => {
+      @bots[who].world[object] += 1
+      @bots[who].was_corrupted = true
+    }
+    :read => @read(who)
+    :write => @write(who)
+    :lag => @play(4, who)
+    :leave => @leave(who)
+    :freeze => @bots[who].is_frozen = true
+    :lie => @bots[who].is_liar = true
+    :upload_late => @bots[who].upload_late()
+  }
+}
+
+pub fn Party.play(edit self, ticks: Int, lagging: Int?) {
+  for _ in 0..ticks {
+    @tick()
+    for who in 0..@bots.size {
+      if who == lagging or @bots[who].is_frozen { continue }
+      @read(who)
+      @write(who)
+      edit bot = @bots[who]
+      bot.caught_up_at = if bot.move_snapshots() { bot.caught_up_at + 1 } else { @ticks }
+    }
+  }
+}
+
+fn Party.tick(edit self) {
+  @now += 100ms
+  for room in @hub.room_ids() { @hub.tick(edit @tx, room, @now) }
+  @ticks += 1
+  @send_all_mail()
+}
+
+fn Party.send_all_mail(edit self) {
+  for who in 0..@bots.size {
+    @send_mail(who)
+    if @bots[who].has_left { continue }
+    if @bots[who].incoming.last()?.line == "bye timeout" { @time_out(who) }
+    if @bots[who].incoming.last()?.line == "bye unstable" { @dismiss_unstable(who) }
+  }
+}
+
+fn Party.time_out(edit self, who: Int) {
+  expect @ticks - @bots[who].caught_up_at > @patience
+  @write(who)  // Whatever was on its way arrives too late.
+  @leave(who)
+}
+
+fn Party.dismiss_unstable(edit self, who: Int) {
+  turn = @bots[who].disputed
+  expect @bots[who].restores_before(turn) >= 3
+  expect @bots.any(witness => not witness.has_left and @outvotes(witness.history[turn], who, turn))
+  @leave(who)
+}
+
+// This bot had another state after `turn`, and `world` was that of more bots than remain against
+// it.
+fn Party.outvotes(self, world: World, who: Int, turn: Int) -> Bool {
+  @bots[who].history[turn] != world
+    and @bots.count(other => other.history.get(turn) == world)
+      > @bots.count(other => not other.has_left and other.history[turn] != world)
+}
+
+// Puts a bot's mail on its link.
+fn Party.send_mail(edit self, who: Int) {
+  if @bots[who].has_left { return }
+  for mail in @hub.take_mail(@ids[who]) {
+    encoded = bytes_of([mail])
+    (line, body) = encoded.cut('\n')
+    var frame = Frame { line: line.utf8_lossy(), body: body else panic("a line has no end") }
+    if mail is :diverged(turn) { @bots[who].disputed = turn }
+    if mail is :restore(restoration) {
+      expect @bots[who].restores_before(restoration.ballot.turn) < 3
+      @bots[who].restored_to.push(restoration.ballot.turn)
+      frame.ticks_left = @bots[who].transfer_ticks()
+    }
+
+    _ = @bots[who].sent_at.get_or_insert(frame.line, @ticks)
+    @bots[who].incoming.push(frame)
+  }
+}
+
+pub fn Party.read(edit self, who: Int) {
+  @send_all_mail()
+  if @bots[who].has_left or @bots[who].is_frozen { return }
+  while @bots[who].incoming.first()?.ticks_left == 0 {
+    frame = @bots[who].incoming.remove(0)
+    @check(who, frame)
+    @bots[who].hear(frame)
+  }
+}
+
+fn Party.write(edit self, who: Int) {
+  if @bots[who].has_left or @bots[who].is_frozen { return }
+  while @bots[who].outgoing.first() is some(frame) {
+    if request.parse_upload(frame.line) is some(upload) {
+      if not @bots[who].is_uploading { _ = @hub.begin_upload(@ids[who], upload) }
+      @bots[who].is_uploading = frame.ticks_left > 0
+      if frame.ticks_left > 0 { return }
+      @hub.finish_upload(edit @tx, @ids[who], upload.turn, Snapshot.new(frame.body))
+      expect @hub.upload_bytes == 0 or @bots.any(bot => bot.is_uploading and not bot.has_left)
+    } else {
+      parsed = request.parse(frame.line) else panic("{frame.line} wasn't understood")
+      @hub.handle(edit @tx, @ids[who], parsed, @now)
+    }
+
+    _ = @bots[who].outgoing.remove(0)
+  }
+}
+
+pub fn Party.leave(edit self, who: Int) {
+  if @bots[who].has_left { return }
+  @hub.disconnect(edit @tx, @ids[who])
+  @bots[who].has_left = true
+}
+
+fn Party.check(edit self, who: Int, frame: Frame) {
+  (kind, rest) = frame.line.cut(' ')
+  if kind == "bye" {
+    panic("a player was dismissed for no good reason: {frame.line}")
+  }
+
+  numbers = (rest else "").words().map(word => number(word))
+  me = @bots[who]
+  match (kind, numbers[..]) {
+    ("turn", [turn, count]) => {
+      expect turn == me.turn() + 1
+        and not me.is_paused
+        and frame.body.count(c => c == '\n') == count
+      if turn > @log.size { @log.push(frame) }
+      expect @log[turn - 1] == frame
+    }
+    ("queued", [turn]) => {
+      earliest = max(me.turn() + 1, me.promised.last()?.turn else 0)
+      expect turn == max(me.unanswered[0].turn + me.delay, earliest)
+    }
+    ("agreed", [turn]) => {
+      expect turn == me.agreed + 1
+      expect @bots.all(other => other.has_left or other.history[turn] == me.history[turn])
+    }
+
+    // The suspect hears this before any restore, so its state is still the one that was searched.
+    ("found", [turn, suspect, witness, id]) if suspect == who => {
+      theirs = @bots[witness].history[turn]
+      object = object_ids.find(id) else panic("there's no such object")
+      expect me.history[turn][object] != theirs[object]
+      expect me.history[turn][..object] == theirs[..object]
+    }
+    ("not-found", [_, suspect, witness]) =>
+      expect @bots[suspect].has_left or @bots[witness].has_left
+    ("probe", [turn, _, _]) | ("upload", [turn]) => expect turn > me.agreed
+    ("restore", [turn, size]) => {
+      expect size == frame.body.size and not me.is_paused
+      expect @outvotes(world_in(frame.body), who, turn)
+    }
+    else => {}
+  }
+}
+
+pub fn Party.commands_played(self, who: Int) -> List<Command> {
+  var played = List<Command>()
+  for i, frame in @log {
+    for line in frame.body.utf8_lossy().lines() {
+      if line.strip_prefix("do {who} ") is some(text) { played.push(Command { turn: i + 1, text }) }
+    }
+  }
+
+  played
+}
+
+pub fn Party.departures_played(self, who: Int) -> Int {
+  @log.sum(frame => frame.body.utf8_lossy().count("left {who}\n"))
+}
+
+// Plays the steps, and then leaves time for the longest delay, every timeout and every repair.
+pub fn Party.finish(edit self, steps: [Step]) {
+  for step in steps { @step(step) }
+  transfers = 2 * @bots.size * (@bots.map(bot => bot.transfer_ticks()).max() else 0)
+  @play(60 + 15 * @bots.size + 45 * @bots.count(bot => bot.is_frozen) + transfers, none)
+
+  for who, bot in @bots {
+    if bot.has_left { continue }
+    expect not bot.is_frozen and bot.unanswered.is_empty()
+    expect @commands_played(who) == bot.promised.filter(command => command.turn <= bot.turn())
+    if bot.is_paused {
+      @check_pause(bot)
+    } else {
+      expect bot.promised.all(command => command.turn <= bot.turn())
+      expect bot.agreed >= bot.turn() - 1
+      expect @bots.all(other => other.has_left or other.world == bot.world)
+      for seat, other in @bots {
+        expect @departures_played(seat) == if other.has_left { 1 } else { 0 }
+      }
+    }
+  }
+
+  for who in 0..@bots.size { @leave(who) }
+  expect @hub.client_count() == 0 and @hub.room_ids().is_empty()
+}
+
+// A pause is over a real difference, and this bot couldn't have ended it.
+fn Party.check_pause(self, bot: Bot) {
+  turn = bot.agreed + 1
+  present = @bots.filter(other => not other.has_left)
+  allies = present.count(other => other.history[turn] == bot.history[turn])
+  expect allies < present.size
+  expect bot.is_liar or 2 * allies <= @bots.size
+  expect @bots.any(other => other.has_left or other.is_liar)
+    or 2 * @bots.count(other => other.was_corrupted) >= @bots.size
+}
+
+pub fn Party.diverge(edit self, who: Int, turn: Int, object: Object = 1) {
+  while @bots[who].turn() < turn - 1 { @play(1, none) }
+  @act(who, :corrupt(object))
+}
+
+// Plays until the server has sent a bot this line, and returns how many ticks that took.
+pub fn Party.play_until(edit self, who: Int, line: Str) -> Int {
+  began = @ticks
+  while not @was_sent(who, line) {
+    expect @ticks < began + 3000
+    @play(1, none)
+  }
+
+  @ticks - began
+}
+
+pub fn Party.was_sent(self, who: Int, line: Str) -> Bool { @bots[who].sent_at.has(line) }
