@@ -28,7 +28,15 @@ pub data Bot {
   disputed: Int = 0,               // the turn of the last `diverged` that it was sent
   restored_to: List<Int> = [],
   is_uploading: Bool = false,
-  has_left: Bool = false,
+  has_left: Bool = false,  // It isn't present, though it may be away.
+  was_absent: Bool = false,
+  is_waiting: Bool = false,
+  key: Text = "",
+  rejoins: Int = 0,
+  rejoined_at: Int = 0,            // the turn that it last came back to
+  answers: Int = 0,                // how many of its commands were queued or refused
+  absent: Map<Int, Text> = Map(),  // what it was last told of each seat that's away or gone
+  lines: List<Text> = [],          // the first line of all that the server has sent it
   was_corrupted: Bool = false,
   faulty_turns: List<Int> = [],  // Object 77 goes wrong whenever it plays one of these.
   is_liar: Bool = false,  // It answers `upload` with a false snapshot.
@@ -72,8 +80,12 @@ pub fn Bot.hear(edit self, frame: Frame) {
   match frame.line.words().list() {
     ["ping"] => @say("pong")
     ["delay", turns] => @delay = number(turns)
-    ["queued", turn] => @promised.push(Command { ..@unanswered.remove(0), turn: number(turn) })
-    ["refused"] => _ = @unanswered.remove(0)
+    ["queued", turn] => @promised.push(Command { ..@take_unanswered(), turn: number(turn) })
+    ["refused"] => _ = @take_unanswered()
+    ["key", key] => @key = key
+    ["away", seat] => @absent[number(seat)] = "away"
+    ["gone", seat] => @absent[number(seat)] = "gone"
+    ["back", seat] => _ = @absent.swap_remove(number(seat))
     ["turn", _, _] => {
       for line in frame.body.utf8_lossy().lines() { @world[line.size % 3] += 1 }
       if @faulty_turns.has(@turn() + 1) {
@@ -105,6 +117,33 @@ pub fn Bot.hear(edit self, frame: Frame) {
   }
 }
 
+fn Bot.take_unanswered(edit self) -> Command {
+  @answers += 1
+  @unanswered.remove(0)
+}
+
+// All that's on the link is lost. The answers among it are noted, to check COUNT and the turns by.
+pub fn Bot.lose_link(edit self) {
+  for frame in replace(edit @incoming, []) {
+    if frame.line.starts_with("queued") or frame.line == "refused" { @hear(frame) }
+  }
+
+  @outgoing = []
+  @is_uploading = false
+  @is_frozen = false
+}
+
+// Takes up a game whose agreed states were `history`, and sends the commands after COUNT again.
+pub fn Bot.come_back(edit self, history: [World]) {
+  @history = history
+  @agreed = @turn() - 1
+  @has_left = false
+  @is_waiting = false
+  @is_paused = false
+  @absent = Map()
+  @outgoing = @unanswered.map(command => Frame { line: "do {command.turn} {command.text}" })
+}
+
 // Sends a snapshot of the last agreed turn, as if an earlier `upload` were only now answered.
 pub fn Bot.upload_late(edit self) { @upload(@agreed, @history[@agreed], 0) }
 
@@ -126,7 +165,7 @@ fn Bot.upload(edit self, turn: Int, world: World, ticks_left: Int) {
   @outgoing.push(Frame { line: "snapshot {turn} {body.size}", body, ticks_left })
 }
 
-fn Bot.say(edit self, line: Str) { @outgoing.push(Frame { line }) }
+pub fn Bot.say(edit self, line: Str) { @outgoing.push(Frame { line }) }
 
 fn Bot.finish_turn(edit self) {
   @history.push(@world)

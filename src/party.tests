@@ -24,14 +24,16 @@ pub data Party {
   ids: List<ClientId> = [],
   log: List<Frame> = [],  // each turn as the first bot to get it saw it
   patience: Int,          // in ticks
+  hold: Duration,
   steps: Int = 0,
   ticks: Int = 0,
 }
 
-pub fn Party.new(players: PlayerCount, patience: Int) -> Party {
+pub fn Party.new(players: PlayerCount, patience: Int, hold: Duration = 2m) -> Party {
   var party = Party {
-    hub: Hub.new(Timing { turn: 100ms, patience: 100ms * patience, hold: 2m }),
+    hub: Hub.new(Timing { turn: 100ms, patience: 100ms * patience, hold }),
     patience,
+    hold,
     now: Clock.monotonic(),
     bots: List.filled(players, Bot {}),
   }
@@ -39,6 +41,17 @@ pub fn Party.new(players: PlayerCount, patience: Int) -> Party {
   for _ in 0..players {
     id = party.hub.join(edit party.tx, Join { name: "party", players }) else panic("wrong size")
     party.ids.push(id)
+  }
+
+  party
+}
+
+pub fn Party.with_keys(players: PlayerCount, patience: Int = 300, hold: Duration = 2m) -> Party {
+  var party = Party.new(players, patience, hold)
+  for who in 0..players {
+    party.bots[who].say("key")
+    party.write(who)
+    party.read(who)
   }
 
   party
@@ -93,6 +106,13 @@ fn Party.tick(edit self) {
 fn Party.send_all_mail(edit self) {
   for who in 0..@bots.size {
     @send_mail(who)
+    if @bots[who].is_waiting
+        and @bots[who].incoming.last()?.line is some(line)
+        and line.starts_with("bye") {
+      expect line == "bye no-seat" or (line == "bye no-snapshot" and @bots.any(bot => bot.is_liar))
+      @leave(who)
+    }
+
     if @bots[who].has_left { continue }
     if @bots[who].incoming.last()?.line == "bye timeout" { @time_out(who) }
     if @bots[who].incoming.last()?.line == "bye unstable" { @dismiss_unstable(who) }
@@ -122,21 +142,68 @@ fn Party.outvotes(self, world: World, who: Int, turn: Int) -> Bool {
 
 // Puts a bot's mail on its link.
 fn Party.send_mail(edit self, who: Int) {
-  if @bots[who].has_left { return }
+  if not @is_connected(who) { return }
   for mail in @hub.take_mail(@ids[who]) {
     encoded = bytes_of([mail])
     (line, body) = encoded.cut('\n')
     var frame = Frame { line: line.utf8_lossy(), body: body else panic("a line has no end") }
     if mail is :diverged(turn) { @bots[who].disputed = turn }
     if mail is :restore(restoration) {
-      expect @bots[who].restores_before(restoration.ballot.turn) < 3
-      @bots[who].restored_to.push(restoration.ballot.turn)
+      @note_restore(who, restoration.ballot.turn, world_in(frame.body))
       frame.ticks_left = @bots[who].transfer_ticks()
     }
 
     _ = @bots[who].sent_at.get_or_insert(frame.line, @ticks)
+    @bots[who].lines.push(frame.line)
     @bots[who].incoming.push(frame)
   }
+}
+
+fn Party.is_connected(self, who: Int) -> Bool { @bots[who].is_waiting or not @bots[who].has_left }
+
+fn Party.note_restore(edit self, who: Int, turn: Int, world: World) {
+  if not @bots[who].is_waiting {
+    expect @bots[who].restores_before(turn) < 3
+    return @bots[who].restored_to.push(turn)
+  }
+
+  expect @bots.count(other => other.history.get(turn) == world)
+    > @bots.count(other => not other.has_left and other.history[turn] != world)
+  donor = @bots.first_where(other => not other.has_left and other.history[turn] == world)
+    else panic("nobody who is present has this state")
+  @bots[who].come_back(copy donor.history[..turn + 1])
+  @bots[who].caught_up_at = @ticks
+  @bots[who].rejoined_at = turn
+}
+
+// Sends a bot's key on a new connection, and returns whether that got it a seat.
+pub fn Party.rejoin(edit self, who: Int) -> Bool {
+  @send_all_mail()
+  key = request.parse_rejoin("rejoin {@bots[who].key}") else panic("the bot has no key")
+  answer = @hub.rejoin(edit @tx, key)
+  if @bots[who].rejoins == 5 {
+    expect answer is none
+    return false
+  }
+
+  if @is_connected(who) {
+    for mail in @hub.take_mail(@ids[who]) {
+      @bots[who].lines.push(bytes_of([mail]).utf8_lossy().trim())
+    }
+
+    expect @bots[who].lines.last() == "bye replaced" or answer is none
+    @write(who)  // Whatever was on its way arrives too late.
+    @leave(who)
+  }
+
+  @ids[who] = answer else return false
+  edit bot = @bots[who]
+  bot.lose_link()
+  bot.is_waiting = true
+  bot.rejoins += 1
+  expect bytes_of(@hub.take_mail(@ids[who]))
+    == "rejoining {who} {@bots.size} 100 {@bots[who].answers}\n"
+  true
 }
 
 pub fn Party.read(edit self, who: Int) {
@@ -149,7 +216,7 @@ pub fn Party.read(edit self, who: Int) {
   }
 }
 
-fn Party.write(edit self, who: Int) {
+pub fn Party.write(edit self, who: Int) {
   if @bots[who].has_left or @bots[who].is_frozen { return }
   while @bots[who].outgoing.first() is some(frame) {
     if request.parse_upload(frame.line) is some(upload) {
@@ -168,9 +235,12 @@ fn Party.write(edit self, who: Int) {
 }
 
 pub fn Party.leave(edit self, who: Int) {
-  if @bots[who].has_left { return }
+  @send_mail(who)
+  if not @is_connected(who) { return }
   @hub.disconnect(edit @tx, @ids[who])
   @bots[who].has_left = true
+  @bots[who].was_absent = true
+  @bots[who].is_waiting = false
 }
 
 fn Party.check(edit self, who: Int, frame: Frame) {
@@ -179,6 +249,7 @@ fn Party.check(edit self, who: Int, frame: Frame) {
     panic("a player was dismissed for no good reason: {frame.line}")
   }
 
+  if kind == "key" { return }
   numbers = (rest else "").words().map(word => number(word))
   me = @bots[who]
   match (kind, numbers[..]) {
@@ -206,12 +277,15 @@ fn Party.check(edit self, who: Int, frame: Frame) {
       expect me.history[turn][..object] == theirs[..object]
     }
     ("not-found", [_, suspect, witness]) =>
-      expect @bots[suspect].has_left or @bots[witness].has_left
+      expect @bots[suspect].was_absent or @bots[witness].was_absent
     ("probe", [turn, _, _]) | ("upload", [turn]) => expect turn > me.agreed
     ("restore", [turn, size]) => {
       expect size == frame.body.size and not me.is_paused
-      expect @outvotes(world_in(frame.body), who, turn)
+      expect turn == me.rejoined_at or @outvotes(world_in(frame.body), who, turn)
     }
+    ("away", [seat]) => expect not me.absent.has(seat)
+    ("back", [seat]) => expect me.absent.get(seat) == "away"
+    ("gone", [seat]) => expect me.absent.get(seat) != "gone"
     else => {}
   }
 }
@@ -248,7 +322,10 @@ pub fn Party.finish(edit self, steps: [Step]) {
       expect bot.agreed >= bot.turn() - 1
       expect @bots.all(other => other.has_left or other.world == bot.world)
       for seat, other in @bots {
-        expect @departures_played(seat) == if other.has_left { 1 } else { 0 }
+        expect not other.is_waiting and bot.absent.has(seat) == other.has_left
+        is_held = bot.absent.get(seat) == "away"
+        expect not is_held or (@hold > 1s and not other.key.is_empty())
+        expect @departures_played(seat) == if other.has_left and not is_held { 1 } else { 0 }
       }
     }
   }
@@ -264,7 +341,7 @@ fn Party.check_pause(self, bot: Bot) {
   allies = present.count(other => other.history[turn] == bot.history[turn])
   expect allies < present.size
   expect bot.is_liar or 2 * allies <= @bots.size
-  expect @bots.any(other => other.has_left or other.is_liar)
+  expect @bots.any(other => other.was_absent or other.is_liar)
     or 2 * @bots.count(other => other.was_corrupted) >= @bots.size
 }
 
