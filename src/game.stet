@@ -167,6 +167,9 @@ pub fn Game.new(keys: [SeatKey], timing: Timing) -> Game {
 
 pub fn Game.keys(self) -> List<SeatKey> { @passes.map(pass => pass.key) }
 
+// How many seats are away, with nobody waiting to take them.
+pub fn Game.held_seats(self) -> Int { @roster.away.count((_, absence) => not absence.is_waiting) }
+
 pub fn Game.is_over(self) -> Bool { @roster.present().is_empty() }
 
 pub fn Game.take_mail(edit self, seat: Seat) -> List<Message> {

@@ -39,6 +39,7 @@ pub type Hub {
   key_uses: Table<(SeatKey, Int), RoomId> = Table(),
   last_id: Int = 0,
   pub readonly upload_bytes: Int = 0,  // the sum of the clients' `upload_size`
+  pub readonly held_seats: Int = 0,    // the sum over all games
 }
 
 fn Hub.visit_tables(edit self, edit visitor: Visitor) {
@@ -219,7 +220,10 @@ fn uses_of(keys: [SeatKey]) -> List<(SeatKey, Int)> {
 }
 
 fn Hub.change_game(edit self, edit tx: Tx, room: RoomId, change: fn(edit Game)) {
-  change(edit @rooms.at_to_edit(room).game)
+  edit game = @rooms.at_to_edit(room).game
+  held_before = game.held_seats()
+  change(edit game)
+  @held_seats += game.held_seats() - held_before
   @deliver_mail(edit tx, room)
   if @rooms.at(room).game.is_over() { @end_game(edit tx, room) }
 }
@@ -230,6 +234,7 @@ fn Hub.end_game(edit self, edit tx: Tx, room: RoomId) {
   }
 
   for use in uses_of(@rooms.at(room).game.keys()) { @key_uses.remove(use) }
+  @held_seats -= @rooms.at(room).game.held_seats()
   @rooms.remove(room)
 }
 

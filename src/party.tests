@@ -331,7 +331,7 @@ pub fn Party.finish(edit self, steps: [Step]) {
   }
 
   for who in 0..@bots.size { @leave(who) }
-  expect @hub.client_count() == 0 and @hub.room_ids().is_empty()
+  expect @hub.client_count() == 0 and @hub.room_ids().is_empty() and @hub.held_seats == 0
 }
 
 // A pause is over a real difference, and this bot couldn't have ended it.

@@ -29,7 +29,10 @@ pub const options: listener.Options = listener.Options {
   read_timeout: max_silence,
   request_read_timeout: max_message_time,
   files_per_connection: 0,
-  memory_per_connection,
+
+  // The listener gives connections half of the memory, and would turn a rejoin away unread. With
+  // this, `has_memory_for_play` stops new players first.
+  memory_per_connection: memory_per_connection / 2,
   limits: tasks.Limits { cpu: :per_slice(10s), memory: 6 * max_snapshot_size },
 }
 
@@ -95,11 +98,12 @@ fn pass_on(id: ClientId, parsed: Request) {
 }
 
 // The runtime leaves connections' buffers and uploads out of its count, but here the buffers last
-// as long as a game, and an upload is about to be kept.
+// as long as a game, and an upload is about to be kept. A held seat keeps its connection's share,
+// so that its rejoin doesn't use up what's kept for snapshots.
 fn has_memory_for(bytes: Int) -> Bool {
   uncounted = shared_state.read(
     Shared,
-    state => state.client_count() * memory_per_connection + state.upload_bytes,
+    state => (state.client_count() + state.held_seats) * memory_per_connection + state.upload_bytes,
   )
   config.has_memory_for_growth(uncounted + bytes)
 }
