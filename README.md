@@ -23,13 +23,16 @@ A snapshot earns its sender or receiver one more second for each 64 KiB, rounded
 that they owe while it's on its way. An upload only earns that if it was asked for, and once its
 `snapshot` line has arrived.
 
-demo/toy.py is a whole client. It plays three seats, and corrupts unit 4242 in the last one:
+demo/toy.py is a whole client. It plays three seats, and corrupts unit 4242 in the last one. That seat
+then drops in the middle of a command that hits unit 7, rejoins, and sends it again:
 
     $ python3 demo/toy.py 9000
     diverged 5
     found 5 2 0 4242
     restore 5 39
-    turn 20 is agreed: {7: 99, 4242: 99, 3000000000: 99}
+    rejoining 2 3 100 1
+    restore 11 39
+    turn 20 is agreed: {7: 98, 4242: 99, 3000000000: 99}
 
 With `python3 demo/toy.py 9000 2` there are two players, so there's no majority and the game pauses.
 

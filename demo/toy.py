@@ -3,7 +3,8 @@
 
 usage: toy.py PORT [PLAYERS]
 
-It plays every seat itself. The last seat's copy goes wrong in turn 5.
+It plays every seat itself. The last seat's copy goes wrong in turn 5, and it loses its connection
+after turn 10, halfway through sending a command.
 """
 import asyncio
 import hashlib
@@ -30,7 +31,9 @@ async def play(port, players):
     reader, writer = await asyncio.open_connection("127.0.0.1", port)
     world = {unit: 100 for unit in UNITS}
     history = {}  # the world after each turn that isn't agreed yet
-    seat, is_paused = None, False
+    commands = []  # all that this player has given, in case some have to be sent again
+    unsent = []
+    seat, key, is_paused = None, None, False
 
     def say(*words):
         writer.write(" ".join(map(str, words)).encode() + b"\n")
@@ -42,12 +45,18 @@ async def play(port, players):
     say("join", "toy", players)
     while line := (await reader.readline()).decode().strip():
         is_odd = seat == players - 1
-        if is_odd and line.startswith(("diverged", "paused", "found", "restore")):
+        if is_odd and line.startswith(("diverged", "paused", "found", "restore", "rejoining")):
             print(line)
         match line.split():
             case ["start", mine, *_]:
                 seat = int(mine)
-                say("do", 0, "hit", UNITS[seat % len(UNITS)])
+                say("key")
+                commands.append(f"do 0 hit {UNITS[seat % len(UNITS)]}")
+                say(commands[-1])
+            case ["key", mine]:
+                key = mine
+            case ["rejoining", *_, count]:
+                unsent = commands[int(count):]
             case ["turn", turn, count]:
                 for _ in range(int(count)):
                     match (await reader.readline()).decode().split():
@@ -60,6 +69,12 @@ async def play(port, players):
                 if turn == "20":
                     return f"turn 20 is agreed: {history[turn]}", writer
                 del history[turn]
+                if is_odd and turn == "10":
+                    commands.append("do 10 hit 7")
+                    writer.write(commands[-1][:5].encode())
+                    writer.close()
+                    reader, writer = await asyncio.open_connection("127.0.0.1", port)
+                    say("rejoin", key)
             case ["ping"]:
                 say("pong")
             case ["probe", turn, first, size]:
@@ -71,6 +86,8 @@ async def play(port, players):
             case ["restore", turn, size]:
                 world = dict(json.loads(await reader.readexactly(int(size))))
                 finish_turn(turn)
+                while unsent:
+                    say(unsent.pop(0))
             case ["paused", _]:
                 is_paused = True
             case ["found", *_] if is_paused:

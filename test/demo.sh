@@ -10,11 +10,16 @@ read -r _ < ready
 
 timeout 30 python3 "$toy" "$PORT" > output
 timeout 30 python3 "$toy" "$PORT" 2 >> output
-diff - output <<'END'
+
+# On a busy machine, the rejoin may arrive after turn 11 is agreed.
+sed 's/^restore 1[1-7] /restore 11 /' output > steady
+diff - steady <<'END'
 diverged 5
 found 5 2 0 4242
 restore 5 39
-turn 20 is agreed: {7: 99, 4242: 99, 3000000000: 99}
+rejoining 2 3 100 1
+restore 11 39
+turn 20 is agreed: {7: 98, 4242: 99, 3000000000: 99}
 diverged 5
 paused 5
 found 5 1 0 4242
