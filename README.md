@@ -45,6 +45,7 @@ from 1. A client has to keep reading while it writes.
 | A client sends | Meaning |
 |-|-|
 | `join NAME PLAYERS` | The first line. The game starts when 1 to 16 PLAYERS have joined with this NAME, of up to 64 bytes. Send nothing more until `start`. |
+| `rejoin KEY` | A first line in place of `join`, to get your seat back. Send nothing more until `restore`. |
 | `do SEEN TEXT` | A command of up to 1,024 bytes. SEEN is the last turn that you played, or 0. |
 | `sum TURN SHA256` | Send this after playing each turn: the SHA-256, in hex, of a snapshot of your state. Equal states must have equal snapshots. |
 | `pong` | Answers `ping`. |
@@ -57,6 +58,7 @@ from 1. A client has to keep reading while it writes.
 |-|-|
 | `waiting JOINED PLAYERS` | The lobby isn't full yet. |
 | `start SEAT PLAYERS TURN_MS` | The game has begun, and you have SEAT. |
+| `rejoining SEAT PLAYERS TURN_MS COUNT` | Answers `rejoin`. COUNT of your seat's `do` lines have ever been queued or refused. Send any later ones again after `restore`. |
 | `delay TURNS` | From now on, commands are booked for turn SEEN + TURNS. |
 | `queued TURN` | Your command will be played in TURN. That's later than the delay says if it came late, or would overtake an earlier one of yours. |
 | `refused` | Your command won't be played, since 128 of yours are waiting or the server is short of memory. |
@@ -64,6 +66,7 @@ from 1. A client has to keep reading while it writes.
 | `ping` | Answer at once, since this sets the delay. |
 | `key KEY` | Your seat's key, of 32 hex digits. It's always the same. |
 | `away SEAT` | A player with a key has lost their connection or timed out. The game goes on without them, and they've left once `--hold` has passed. |
+| `back SEAT` | A player who was away is present again. |
 | `gone SEAT` | A player has left. This is for display: don't change the world until a turn says `left`. |
 | `agreed TURN` | Everyone has the same state. Keep each turn's state until then. At most 50 turns are unagreed. |
 | `diverged TURN` | The checksums differ. With a majority, turns go on during the repair, until 50 are unagreed. |
@@ -73,11 +76,26 @@ from 1. A client has to keep reading while it writes.
 | `not-found TURN SEAT WITNESS` | Their parts all matched, or one of them left. |
 | `upload TURN` | Asks for your `snapshot` of TURN. |
 | `restore TURN SIZE` | SIZE raw bytes follow. Load them and send `sum TURN` again. The turns since then are sent again, to be played and reported as usual. |
-| `bye REASON` | The connection is closing: `bad-request`, `wrong-size` (the lobby is for another number of players), `timeout`, `restore-failed`, `unstable`, `left`, `full`, `shutdown` or `server-error`. |
+| `bye REASON` | The connection is closing: `bad-request`, `wrong-size` (the lobby is for another number of players), `timeout`, `restore-failed`, `unstable`, `left`, `replaced`, `no-seat`, `no-snapshot`, `full`, `shutdown` or `server-error`. |
 
 A player who differs from a strict majority, and was restored to three of the 100 turns before, is
 searched as usual. Then, if one of the majority is present, they get `bye unstable` in place of a
 fourth restore.
+
+### Coming back
+
+A key works five times, and after that its player leaves like one who has none. `rejoin` gets
+`bye no-seat` if the key is unknown or spent, its seat has left or its game has ended. A game ends when
+nobody is present, even if seats are away. If the seat's old connection is still open, it gets
+`bye replaced`.
+
+You then wait, and are still away, until a turn would be agreed that a strict majority reported. That
+majority is asked for its snapshot, as in a repair. You get `delay`, `away` or `gone` for each seat that's
+still absent, `restore` and the turns since, and the others get `back`. The turn is agreed once you've
+reported it. This restore doesn't count towards `unstable`. If none of the majority supplies the
+snapshot, you get `bye no-snapshot` and stay away.
+
+If a turn is agreed without a strict majority, anyone who is away and reported it differently has left.
 
 ## What's proved
 
