@@ -48,7 +48,7 @@ pub fn restorations_from(snapshot: Snapshot, ballot: Ballot, roster: Roster) -> 
   for seat in 0..roster.is_present.size {
     needed = if roster.is_present[seat] {
       snapshot.restoration_for(seat, ballot)
-    } else if roster.is_waiting(seat) {
+    } else if roster.is_waiting[seat] {
       snapshot.rejoin_for(seat, ballot)
     } else {
       none
@@ -71,11 +71,11 @@ pub spec fn restores_all_in_need(
   (every restoration in restorations {
     restoration.snapshot == snapshot
       and roster.is_present.get(restoration.seat) == (not restoration.is_rejoin)
-      and roster.is_waiting(restoration.seat) == restoration.is_rejoin
+      and roster.is_waiting.get(restoration.seat) == restoration.is_rejoin
   })
     and every seat in 0..roster.is_present.size {
       is_odd = ballot.votes.get(seat) is some(some(own)) and own != snapshot.checksum
-      if roster.is_waiting(seat) or (roster.is_present[seat] and is_odd) {
+      if roster.is_waiting[seat] or (roster.is_present[seat] and is_odd) {
         any restoration in restorations { restoration.seat == seat }
       }
     }

@@ -9,7 +9,7 @@ import ./pass { Pass, SeatKey }
 import ./referee { Referee, is_among, is_unanimous }
 import ./reports { Reports }
 import ./request { Request, Upload }
-import ./roster { Roster, adds_restore, told_everyone }
+import ./roster { Roster, adds_notices, adds_restore, told_everyone }
 import ./search { Search }
 import ./snapshot { Snapshot }
 import ./turns { Seat, Turns }
@@ -39,6 +39,7 @@ pub type Game {
 }
   // A dispute opens as soon as the reports differ, and lasts for as long as they do.
   claim @referee.is_up_to_date(@roster.is_present)
+  claim @referee.is_awaited(@roster)
 
   // Players who disagree without a majority are never sent on, whatever is recorded of it.
   claim every method {
@@ -168,7 +169,9 @@ pub fn Game.new(keys: [SeatKey], timing: Timing) -> Game {
 pub fn Game.keys(self) -> List<SeatKey> { @passes.map(pass => pass.key) }
 
 // How many seats are away, with nobody waiting to take them.
-pub fn Game.held_seats(self) -> Int { @roster.away.count((_, absence) => not absence.is_waiting) }
+pub fn Game.held_seats(self) -> Int {
+  @roster.away.count((seat, _) => not @roster.is_waiting[seat])
+}
 
 pub fn Game.is_over(self) -> Bool { @roster.present().is_empty() }
 
@@ -211,9 +214,9 @@ pub fn Game.tick(edit self, now: MonotonicTime) {
   }
 
   @dismiss_overdue()
-  spec before = self
+  spec before = @stage()
   @dismiss_unstable()
-  proof departures_add_up(old self, before, self)
+  proof departures_add_up((old self).stage(), before, @stage())
   @end_long_absences()
   @send_pings(now)
   @adjust_delay()
@@ -267,9 +270,9 @@ pub fn Game.handle(edit self, seat: Seat, request: Request, now: MonotonicTime) 
 
   @obey(seat, request, now) catch OutOfOrder(_) { @dismiss(seat, :bad_request) }
   if request is :parts(_, _, _) or not @roster.is_present[seat] {
-    spec before = self
+    spec before = @stage()
     @dismiss_unstable()
-    proof departures_add_up(old self, before, self)
+    proof departures_add_up((old self).stage(), before, @stage())
   }
 }
 
@@ -324,18 +327,23 @@ pub fn Game.end_upload(edit self, seat: Seat) {
 }
 
 pub fn Game.take_snapshot(edit self, seat: Seat, turn: Size, snapshot: Snapshot) {
+  require @roster.is_present.get(seat) == true
+
   // A snapshot that's late, or that nobody asked for, changes nothing.
   claim if not (old @referee).has_asked(seat, turn) { identical(self, old self) }
 
-  // The one that was asked for restores each odd player, if it's the majority's.
+  // The one that was asked for restores each odd player and all who are waiting, if it's the
+  // majority's. Everyone else only hears who is back.
   claim if (old @referee).is_answered_by(seat, turn, snapshot) {
     every other in 0..@roster.mail.size {
       before = (old @roster.mail)[other]
-      is_odd = (old @referee.reports).first_vote(other) != snapshot.checksum
-      if @roster.is_present[other] and is_odd {
-        adds_restore(before, @roster.mail[other], turn, snapshot, @turns.since(turn))
+      is_odd = (old @roster.is_present)[other]
+        and (old @referee.reports).first_vote(other) != snapshot.checksum
+      if is_odd or (old @roster.is_waiting)[other] {
+        @roster.is_present[other]
+          and adds_restore(before, @roster.mail[other], turn, snapshot, @turns.since(turn))
       } else {
-        @roster.mail[other] == before
+        adds_notices(before, @roster.mail[other])
       }
     }
   }
@@ -345,10 +353,7 @@ pub fn Game.take_snapshot(edit self, seat: Seat, turn: Size, snapshot: Snapshot)
   restorations = @referee.take_snapshot(seat, snapshot, edit @roster)
   if restorations.is_empty() { return @turns.forget_through(@referee.reports.last_agreed) }
 
-  for restoration in restorations {
-    if restoration.is_rejoin { @roster.brief(restoration.seat, @delay) }
-  }
-
+  @roster.brief(restorations, @delay)
   @roster.restore(restorations, @turns.since(turn))
   for restoration in restorations {
     @debts[restoration.seat].restart_reports()
@@ -365,22 +370,39 @@ pub fn Game.disconnect(edit self, seat: Seat) {
   }
 
   @remove(seat, may_return: true)
-  spec before = self
+  spec before = @stage()
   @dismiss_unstable()
-  proof departures_add_up(old self, before, self)
+  proof departures_add_up((old self).stage(), before, @stage())
 }
 
 // Has this key's player wait for a restore, in place of any connection that the seat had. The
 // caller has to send the seat's mail to that old connection, and then the answer to the new one.
 pub fn Game.rejoin(edit self, key: SeatKey) -> Welcome? {
+  // Only the seat's own key is let in, five times at most, and COUNT is that seat's.
+  claim if result is some(welcome) {
+    pass = (old @passes)[welcome.seat]
+    pass.key == key
+      and pass.is_issued
+      and pass.uses < 5
+      and @passes[welcome.seat].uses == pass.uses + 1
+      and welcome.commands == pass.commands
+      and @roster.is_waiting[welcome.seat]
+  }
+
+  // Any other key disturbs nobody.
+  claim if every pass in old @passes { pass.key != key } { identical(self, old self) }
+
   seat = try @passes.find_where(pass => pass.key == key and pass.is_valid())
-  if @roster.is_waiting(seat) { @roster.turn_away(seat, :replaced) }
   if @roster.is_present[seat] {
+    spec first = @stage()
     @dismiss(seat, :replaced)
+    spec second = @stage()
     @dismiss_unstable()
+    proof departures_add_up(first, second, @stage())
   }
 
   if not @roster.away.has(seat) or @is_over() { return none }
+  if @roster.is_waiting[seat] { @roster.turn_away(seat, :replaced) }
   @passes[seat].count_use()
   @roster.set_waiting(seat, true)
   Welcome {
@@ -393,7 +415,7 @@ pub fn Game.rejoin(edit self, key: SeatKey) -> Welcome? {
 
 // Call this when a player who is waiting to rejoin loses their connection.
 pub fn Game.stop_waiting(edit self, seat: Seat) {
-  require @roster.is_waiting(seat)
+  require @roster.is_waiting.get(seat) == true
 
   @roster.set_waiting(seat, false)
   @referee.drop_player(seat, edit @roster)
@@ -402,7 +424,7 @@ pub fn Game.stop_waiting(edit self, seat: Seat) {
 
 // A player who is waiting to rejoin has nothing to say, so any request gives up their seat.
 pub fn Game.interrupt_wait(edit self, seat: Seat, request: Request) {
-  require @roster.is_waiting(seat)
+  require @roster.is_waiting.get(seat) == true
 
   @roster.turn_away(seat, if request is :leave { :left } else { :bad_request })
   @roster.release(seat)
@@ -411,11 +433,25 @@ pub fn Game.interrupt_wait(edit self, seat: Seat, request: Request) {
 }
 
 // The seat is held if its player `may_return` and has a key to do that with.
-fn Game.remove(edit self, seat: Seat, may_return: Bool) {
+// Like `dismiss_unstable`, this is only `pub` to keep the proofs quick.
+pub fn Game.remove(edit self, seat: Seat, may_return: Bool) {
   require @roster.is_present.get(seat) == true
   claim if not (may_return and (old @passes)[seat].is_valid()) {
     @turns.lanes[seat].waiting.last()?.action == :leave
   }
+
+  claim every Roster.tell_everyone(_, message) returned _ { message is not :turn(_) }
+  claim before Roster.tell_everyone(_, message) { message is not (:turn(_) | :found(_, _, _, _)) }
+  claim before Turns.book(_, player, _, action) {
+    player == seat
+      and action is :leave
+      and Turns.book never called
+      and Dispute.unstable_player never called
+  }
+
+  claim @keeps_lanes_of_absent(old self)
+  claim @roster.is_present == (old @roster.is_present).with_item_at(seat, false)
+  claim @referee.keeps_votes(old @referee, @roster.is_present)
 
   @roster.remove(seat)
   if may_return and @passes[seat].is_valid() {
@@ -431,10 +467,22 @@ fn Game.remove(edit self, seat: Seat, may_return: Bool) {
   @turns.forget_through(@referee.reports.last_agreed)
 }
 
-fn Game.dismiss(edit self, seat: Seat, farewell: Farewell) {
+// Like `dismiss_unstable`, this is only `pub` to keep the proofs quick.
+pub fn Game.dismiss(edit self, seat: Seat, farewell: Farewell) {
   proved require if farewell is :unstable { @is_unstable(seat) }
+  claim every Roster.tell_everyone(_, message) returned _ { message is not :turn(_) }
+  claim before Roster.tell_everyone(_, message) { message is not (:turn(_) | :found(_, _, _, _)) }
+  claim before Turns.book(_, player, _, action) {
+    player == seat
+      and action is :leave
+      and Turns.book never called
+      and Dispute.unstable_player never called
+  }
+
+  claim @roster.is_present.get(seat) == false
   claim is_among(@roster.is_present, old @roster.is_present)
   claim @referee.keeps_votes(old @referee, @roster.is_present)
+  claim @keeps_lanes_of_absent(old self)
 
   @roster.say_bye(seat, farewell)
   @remove(seat, may_return: farewell is :timeout | :replaced)
@@ -452,6 +500,8 @@ spec fn Game.is_unstable(self, seat: Seat) -> Bool {
 // Call this after an answer to a probe or a departure, since either may end a dispute's searches.
 // It's `pub` so that Game's rules on calls are proved of it once, and not again in each caller.
 pub fn Game.dismiss_unstable(edit self) {
+  claim every Roster.tell_everyone(_, message) returned _ { message is not :turn(_) }
+  claim before Roster.tell_everyone(_, message) { message is not (:turn(_) | :found(_, _, _, _)) }
   claim before Turns.book(_, player, _, action) {
     action is :leave and last Dispute.unstable_player returned some(unstable) and unstable == player
   }
@@ -461,15 +511,15 @@ pub fn Game.dismiss_unstable(edit self) {
   claim @keeps_lanes_of_absent(old self)
 
   while @referee.dispute?.unstable_player(@roster) is some(seat) {
-    invariant @referee.is_up_to_date(@roster.is_present)
+    invariant @referee.is_up_to_date(@roster.is_present) and @referee.is_awaited(@roster)
     invariant is_among(@roster.is_present, old @roster.is_present)
     invariant @referee.keeps_votes(old @referee, @roster.is_present)
     invariant old @referee.dispute is not none or @referee.dispute is none
     invariant @keeps_lanes_of_absent(old self)
 
-    spec before = self
+    spec before = @stage()
     @dismiss(seat, :unstable)
-    proof departures_add_up(old self, before, self)
+    proof departures_add_up((old self).stage(), before, @stage())
   }
 }
 
@@ -480,15 +530,20 @@ spec fn Game.keeps_lanes_of_absent(self, before: Game) -> Bool {
 }
 
 // `keeps_votes` carries through one departure after another, once all the votes are in.
-proof fn departures_add_up(first: Game, second: Game, third: Game) {
-  require is_among(second.roster.is_present, first.roster.is_present),
-    is_among(third.roster.is_present, second.roster.is_present)
-  require third.referee.keeps_votes(second.referee, third.roster.is_present)
-  claim if first.referee.has_all_votes(first.roster.is_present)
-      and second.referee.keeps_votes(first.referee, second.roster.is_present) {
-    third.referee.keeps_votes(first.referee, third.roster.is_present)
+proof fn departures_add_up(first: Stage, second: Stage, third: Stage) {
+  require is_among(second.is_present, first.is_present),
+    is_among(third.is_present, second.is_present)
+  require third.referee.keeps_votes(second.referee, third.is_present)
+  claim if first.referee.has_all_votes(first.is_present)
+      and second.referee.keeps_votes(first.referee, second.is_present) {
+    third.referee.keeps_votes(first.referee, third.is_present)
   }
 }
+
+// The part of a game that `departures_add_up` is about.
+spec data Stage { referee: Referee, is_present: List<Bool> }
+
+spec fn Game.stage(self) -> Stage { Stage { referee: @referee, is_present: @roster.is_present } }
 
 fn Game.obey(edit self, seat: Seat, request: Request, now: MonotonicTime) {
   proved require @roster.is_present.get(seat) == true
@@ -504,7 +559,7 @@ fn Game.obey(edit self, seat: Seat, request: Request, now: MonotonicTime) {
     :key => @roster.tell(seat, :key(@passes[seat].issue()))
     :leave => @dismiss(seat, :left)
     :unaffordable => @answer_command(seat, :refused)
-    :malformed => @dismiss(seat, :bad_request)
+    :malformed => fail OutOfOrder {}
   }
 }
 
@@ -515,27 +570,35 @@ fn Game.record_pong(edit self, seat: Seat, now: MonotonicTime) {
   @debts[seat].settle(:pong)
 }
 
-fn Game.dismiss_overdue(edit self) {
+// Like `dismiss_unstable`, this is only `pub` to keep the proofs quick.
+pub fn Game.dismiss_overdue(edit self) {
+  claim every Roster.tell_everyone(_, message) returned _ { message is not :turn(_) }
+  claim before Roster.tell_everyone(_, message) { message is not (:turn(_) | :found(_, _, _, _)) }
   claim is_among(@roster.is_present, old @roster.is_present)
 
   for seat in @roster.present() {
     invariant @keeps_deadlock(old self)
     invariant is_among(@roster.is_present, old @roster.is_present)
 
-    spec before = self
+    spec before = @stage()
     @debts[seat].tick(@owed_by(seat), @timing.turn)
     if @debts[seat].is_overdue(@timing.patience) {
       @dismiss(seat, :timeout)
-      proof departures_add_up(old self, before, self)
+      proof departures_add_up((old self).stage(), before, @stage())
     }
   }
 }
 
 // This also books the leaving of all who were released since the last tick.
-fn Game.end_long_absences(edit self) {
-  for seat, absence in copy @roster.away {
-    may_return = absence.age < @timing.hold and @passes[seat].is_valid()
-    if not (absence.is_waiting or may_return) { @roster.release(seat) }
+// Like `dismiss_unstable`, it's only `pub` to keep the proofs quick.
+pub fn Game.end_long_absences(edit self) {
+  claim @roster.is_waiting == old @roster.is_waiting
+
+  for seat, age in copy @roster.away {
+    invariant @roster.is_waiting == old @roster.is_waiting
+
+    may_return = age < @timing.hold and @passes[seat].is_valid()
+    if not (@roster.is_waiting[seat] or may_return) { @roster.release(seat) }
   }
 
   @roster.age_absences(@timing.turn)
@@ -593,6 +656,8 @@ fn Game.book_command(edit self, seat: Seat, seen: Size, text: Frozen<Text>) {
 
 fn Game.answer_command(edit self, seat: Seat, answer: Message) {
   proved require answer is :queued(_) | :refused
+  claim @passes[seat].commands == (old @passes)[seat].commands + 1
+  claim @roster.mail[seat] == (old @roster.mail)[seat] + [answer]
 
   @passes[seat].count_command()
   @roster.tell(seat, answer)

@@ -6,12 +6,16 @@ import tasks
 import server/listener
 import ./game { Game, Timing }
 import ./hub { Shared }
+import ./pass { Pass }
 import ./roster { Roster }
 import ./talk
 import ./ticker
 
 // A game only says `bye` where it has to prove the reason for `bye unstable`.
 claim never uses Roster.say_bye except [Game.dismiss]
+
+// COUNT only goes up along with a `queued` or a `refused`.
+claim never uses Pass.count_command except [Game.answer_command]
 
 type TurnMilliseconds = Int where 1 <= it <= 60_000
 type Patience = Duration where it > 0s

@@ -76,6 +76,11 @@ spec fn Referee.has_difference(self, is_present: [Bool]) -> Bool {
   }
 }
 
+// A turn is only held back for a catch-up while someone is waiting for it, or the game is over.
+pub spec fn Referee.is_awaited(self, roster: Roster) -> Bool {
+  @catch_up is none or roster.has_waiting() or not roster.is_present.has(true)
+}
+
 pub fn Referee.new(players: Size) -> Referee { Referee { reports: Reports.new(players) } }
 
 pub fn Referee.pauses_game(self) -> Bool { @dispute is some(dispute) and dispute.pauses_game() }
@@ -92,7 +97,7 @@ pub fn Referee.owed_by(self, seat: Seat) -> List<Debt> {
 pub fn Referee.take_checksum(edit self, seat: Seat, checksum: Checksum, edit roster: Roster) {
   proved require @is_up_to_date(roster.is_present) and roster.is_present.get(seat) == true
   claim @is_up_to_date(roster.is_present) and roster.is_present == old roster.is_present
-  claim @keeps_votes(old self, roster.is_present)
+  claim @keeps_votes(old self, roster.is_present) and @is_awaited(roster)
 
   @reports.add(seat, checksum)
   @compare_checksums(edit roster)
@@ -109,6 +114,7 @@ pub fn Referee.take_parts(
 ) {
   proved require @is_up_to_date(roster.is_present)
   claim @is_up_to_date(roster.is_present) and roster.is_present == old roster.is_present
+  claim roster.is_waiting == old roster.is_waiting
 
   if edit @dispute is some(dispute) and dispute.ballot.turn == turn {
     dispute.take_parts(seat, span, parts, edit roster)
@@ -153,8 +159,24 @@ pub fn Referee.take_snapshot(
   snapshot: Snapshot,
   edit roster: Roster,
 ) -> List<Restoration> {
-  proved require @is_up_to_date(roster.is_present)
-  claim @is_up_to_date(roster.is_present)
+  proved require @is_up_to_date(roster.is_present) and @is_awaited(roster)
+  proved require roster.is_present.get(seat) == true
+  claim @is_up_to_date(roster.is_present) and @is_awaited(roster)
+  claim is_by_seat(result)
+  claim every restoration in result { (old @reports).is_counted_in(restoration.ballot) }
+  claim if result.is_empty() {
+    roster.is_present == old roster.is_present and @keeps_votes(old self, roster.is_present)
+  } else {
+    @reports.last_agreed == old @reports.last_agreed
+      and not (old self).is_deadlocked(old roster.is_present)
+  }
+
+  claim if (old self).open_ballot() is some(ballot) and ballot.is_won_by(snapshot.checksum) {
+    restores_all_in_need(result, ballot, snapshot, old roster)
+      and not result.is_empty()
+      and roster.only_adds_notices(old roster)
+      and every restoration in result { roster.is_present.get(restoration.seat) == true }
+  }
 
   ballot = @asked_of(seat) else panic("nobody asked for this snapshot")
   restorations = restorations_from(snapshot, ballot, roster)
@@ -174,7 +196,7 @@ pub fn Referee.take_snapshot(
 fn Referee.reject_snapshot(edit self, seat: Seat, edit roster: Roster) {
   proved require @is_up_to_date(roster.is_present)
   claim @is_up_to_date(roster.is_present) and roster.is_present == old roster.is_present
-  claim @keeps_votes(old self, roster.is_present)
+  claim @keeps_votes(old self, roster.is_present) and @is_awaited(roster)
 
   if edit @dispute is some(dispute) { dispute.reject_snapshot(seat, edit roster) }
   if edit @catch_up is some(catch_up) { catch_up.donors.remove(seat) }
@@ -185,7 +207,7 @@ fn Referee.reject_snapshot(edit self, seat: Seat, edit roster: Roster) {
 pub fn Referee.drop_player(edit self, seat: Seat, edit roster: Roster) {
   proved require @is_consistent(roster.is_present)
   claim @is_up_to_date(roster.is_present) and roster.is_present == old roster.is_present
-  claim @keeps_votes(old self, roster.is_present)
+  claim @keeps_votes(old self, roster.is_present) and @is_awaited(roster)
 
   if edit @dispute is some(dispute) { dispute.drop_player(seat, edit roster) }
   if edit @catch_up is some(catch_up) { catch_up.donors.remove(seat) }
@@ -197,7 +219,25 @@ pub fn Referee.drop_player(edit self, seat: Seat, edit roster: Roster) {
 fn Referee.compare_checksums(edit self, edit roster: Roster) {
   proved require @is_consistent(roster.is_present)
   claim @is_up_to_date(roster.is_present) and roster.is_present == old roster.is_present
-  claim @keeps_votes(old self, roster.is_present)
+  claim @keeps_votes(old self, roster.is_present) and @is_awaited(roster)
+
+  // Game claims these of all its methods. Stating them here lets them be proved just once.
+  claim before Reports.agree(reports, agreed) {
+    last Roster.present returned present
+      and every seat in present { reports.first_vote(seat) == agreed }
+  }
+
+  claim before Roster.tell_everyone(told, message) {
+    if message is :agreed(turn) {
+      last Reports.ballot returned some(ballot)
+        and ballot.turn == turn
+        and is_unanimous(ballot, told.is_present)
+    }
+  }
+
+  claim before Roster.tell_everyone(_, message) { message is not (:turn(_) | :found(_, _, _, _)) }
+  claim every Roster.tell_everyone(_, message) returned _ { message is not :turn(_) }
+  claim before Roster.tell(_, _, message) { message is not :queued(_) }
 
   present = roster.present()
   while @reports.ballot(present) is some(ballot) {
@@ -217,7 +257,7 @@ fn Referee.compare_checksums(edit self, edit roster: Roster) {
 
     prove is_unanimous(ballot, roster.is_present)
     has_majority = ballot.majority() == checksum
-    @catch_up = if has_majority { @next_catch_up(ballot, edit roster) } else { none }
+    @catch_up = if has_majority { @next_catch_up(ballot, present, edit roster) } else { none }
     @dispute = none
     if @catch_up is not none { return }
 
@@ -231,12 +271,12 @@ fn Referee.compare_checksums(edit self, edit roster: Roster) {
 
 // Asks for this turn's snapshot if anyone is waiting for one. It goes on from whoever was last
 // asked.
-fn Referee.next_catch_up(self, ballot: Ballot, edit roster: Roster) -> CatchUp? {
+fn Referee.next_catch_up(self, ballot: Ballot, present: [Seat], edit roster: Roster) -> CatchUp? {
   claim roster.is_present == old roster.is_present
-  claim if result is some(catch_up) { catch_up.ballot == ballot }
+  claim if result is some(catch_up) { catch_up.ballot == ballot and roster.has_waiting() }
 
   if not roster.has_waiting() { return none }
-  var donors = @catch_up?.donors else @dispute?.donors else Donors.new(ballot, roster.present())
+  var donors = @catch_up?.donors else @dispute?.donors else Donors.new(ballot, present)
   if donors.is_empty() {
     roster.turn_away_waiting()
     return none
@@ -248,6 +288,8 @@ fn Referee.next_catch_up(self, ballot: Ballot, edit roster: Roster) -> CatchUp? 
 
 // No majority outvoted these players, so a rejoin mustn't overwrite them.
 fn release_dissenters(ballot: Ballot, agreed: Checksum, edit roster: Roster) {
+  claim roster.is_present == old roster.is_present
+
   for seat, vote in ballot.votes {
     if roster.away.has(seat) and vote is some(own) and own != agreed { roster.release(seat) }
   }

@@ -7,29 +7,29 @@ import ./turns { Seat, Turn }
 const max_restores = 3
 const recent_turns = 100
 
-// A seat that's held for a player who may come back. It ages by ticks, as debts do.
-pub data Absence {
-  age: Duration = 0s,
-  is_waiting: Bool = false,  // They've rejoined, and haven't been restored yet.
-}
-
 pub type Roster {
   pub readonly is_present: List<Bool>,
-  pub readonly away: Map<Seat, Absence> = Map(),
+  pub readonly away: Map<Seat, Duration> = Map(),  // How long each held seat has been away.
+  pub readonly is_waiting: List<Bool>,  // Who is away, but has rejoined and awaits a restore.
   lapsed: List<Seat> = [],  // They've left while away, and their `left` isn't booked yet.
   pub readonly mail: List<List<Message>>,
   asks: Set<(Seat, Size)> = Set(),     // Who was asked to upload which turn, and hasn't begun.
   restores: Set<(Seat, Int)> = Set(),  // Who was repaired at which of the recent turns.
 }
   claim @mail.size == @is_present.size
-  claim every seat: Seat {
-    if @away.has(seat) { @is_present.get(seat) == false }
-  }
+  claim @is_waiting.size == @is_present.size
+  claim every seat in 0..@is_present.size { not (@is_present[seat] and @is_waiting[seat]) }
 
   // Mail is only ever added to, until it's taken to be sent.
   claim every method except [take_mail] {
     @mail.size == old @mail.size
       and every seat in 0..@mail.size { (old @mail)[seat].is_prefix_of(@mail[seat]) }
+  }
+
+  // Only a rejoin makes anyone present.
+  claim every method except [readmit_waiting] {
+    @is_present.size == old @is_present.size
+      and every seat in 0..@is_present.size { (old @is_present)[seat] or not @is_present[seat] }
   }
 
   // A restore only counts against a player if it was sent to them.
@@ -38,7 +38,11 @@ pub type Roster {
 pub fn Roster.new(players: Size) -> Roster {
   claim result.restores.is_empty()
 
-  Roster { is_present: List.filled(players, true), mail: List.filled(players, List<Message>()) }
+  Roster {
+    is_present: List.filled(players, true),
+    is_waiting: List.filled(players, false),
+    mail: List.filled(players, List<Message>()),
+  }
 }
 
 pub fn Roster.present(self) -> List<Seat> {
@@ -66,70 +70,89 @@ pub fn Roster.remove(edit self, seat: Seat) {
 
 // Keeps the seat of a player who has just been removed.
 pub fn Roster.hold(edit self, seat: Seat) {
-  proved require @is_present.get(seat) == false
-
-  @away[seat] = Absence {}
-  @tell_everyone(:away(seat))
+  @away[seat] = 0s
+  @broadcast(:away(seat))
 }
 
+// Absences age by ticks, as debts do.
 pub fn Roster.age_absences(edit self, elapsed: Duration) {
-  for _, edit absence in @away { absence.age += elapsed }
+  for _, edit age in @away { age += elapsed }
 }
 
-pub fn Roster.is_waiting(self, seat: Seat) -> Bool { @away.get(seat)?.is_waiting == true }
-
-pub fn Roster.has_waiting(self) -> Bool { @away.any((_, absence) => absence.is_waiting) }
+pub fn Roster.has_waiting(self) -> Bool { @is_waiting.has(true) }
 
 pub fn Roster.set_waiting(edit self, seat: Seat, is_waiting: Bool) {
-  edit absence = @away.get(seat) else panic("only a player who is away can wait to rejoin")
-  absence.is_waiting = is_waiting
+  require @is_present.get(seat) == false
+
+  @is_waiting[seat] = is_waiting
 }
 
 // Closes the connection of a player who is waiting. They stay away.
 pub fn Roster.turn_away(edit self, seat: Seat, farewell: Farewell) {
   proved require farewell is not :unstable
 
-  @set_waiting(seat, false)
+  @is_waiting[seat] = false
   @mail[seat].push(:bye(farewell))
 }
 
 // Call this when none of a majority has supplied its snapshot.
 pub fn Roster.turn_away_waiting(edit self) {
-  for seat in 0..@is_present.size {
-    if @is_waiting(seat) { @turn_away(seat, :no_snapshot) }
+  for seat in 0..@is_waiting.size {
+    if @is_waiting[seat] { @turn_away(seat, :no_snapshot) }
   }
 }
 
 // Makes all who are waiting present. They have to be briefed and restored next.
 pub fn Roster.readmit_waiting(edit self) {
-  for seat in 0..@is_present.size {
-    if @is_waiting(seat) { @tell_everyone(:back(seat)) }
+  claim @only_adds_notices(old self) and @is_present.size == old @is_present.size
+  claim every seat in 0..@is_present.size {
+    @is_present[seat] == ((old @is_present)[seat] or (old @is_waiting)[seat])
   }
 
-  for seat in 0..@is_present.size {
-    if @is_waiting(seat) {
+  for seat in 0..@is_waiting.size {
+    invariant @only_adds_notices(old self)
+
+    if @is_waiting[seat] {
       @away.swap_remove(seat)
-      @is_present[seat] = true
+      @broadcast(:back(seat))
+    }
+  }
+
+  were_waiting = replace(edit @is_waiting, List.filled(@is_present.size, false))
+  @is_present = List.filled_by(were_waiting.size, seat => @is_present[seat] or were_waiting[seat])
+}
+
+// Tells those who are back what they need besides a restore.
+pub fn Roster.brief(edit self, restorations: [Restoration], delay: Int) {
+  claim @only_adds_notices(old self)
+
+  for restoration in restorations {
+    invariant @only_adds_notices(old self)
+
+    if not restoration.is_rejoin { continue }
+    @mail[restoration.seat].push(:delay(delay))
+    for seat in 0..@is_present.size {
+      invariant @only_adds_notices(old self)
+
+      if @is_present[seat] { continue }
+      @mail[restoration.seat].push(if @away.has(seat) { :away(seat) } else { :gone(seat) })
     }
   }
 }
 
-// Tells a player who is back what they need besides a restore.
-pub fn Roster.brief(edit self, seat: Seat, delay: Int) {
-  @tell(seat, :delay(delay))
-  for other in 0..@is_present.size {
-    if not @is_present[other] {
-      @tell(seat, if @away.has(other) { :away(other) } else { :gone(other) })
-    }
-  }
+pub spec fn Roster.only_adds_notices(self, before: Roster) -> Bool {
+  @mail.size == before.mail.size
+    and every seat in 0..@mail.size { adds_notices(before.mail[seat], @mail[seat]) }
 }
 
 // A player who was away has left for good.
 pub fn Roster.release(edit self, seat: Seat) {
-  if @is_waiting(seat) { @turn_away(seat, :no_seat) }
+  claim @is_waiting == (old @is_waiting).with_item_at(seat, false)
+
+  if @is_waiting[seat] { @turn_away(seat, :no_seat) }
   @away.swap_remove(seat)
   @lapsed.push(seat)
-  @tell_everyone(:gone(seat))
+  @broadcast(:gone(seat))
 }
 
 // Returns each seat that was released, just once.
@@ -158,6 +181,13 @@ pub fn Roster.take_ask(edit self, seat: Seat, turn: Size) -> Bool {
 
 pub fn Roster.tell_everyone(edit self, message: Message) {
   proved require message is not (:bye(_) | :upload(_) | :restore(_) | :queued(_))
+  claim told_everyone(old self, self, message)
+
+  @broadcast(message)
+}
+
+// This module's own notices skip `tell_everyone`, which keeps the proofs about its calls quick.
+fn Roster.broadcast(edit self, message: Message) {
   claim told_everyone(old self, self, message)
 
   for seat in 0..@mail.size {
@@ -237,7 +267,15 @@ pub spec fn replay(restoration: Restoration, since: [Frozen<Turn>]) -> [Message]
   [Message.restore(restoration)] + since.map(turn => Message.turn(turn))
 }
 
-// A player's new mail is this snapshot of `turn`, and then the turns `since`, in order.
+// A player's new mail only gives the delay, or says who is there.
+pub spec fn adds_notices(before: [Message], after: [Message]) -> Bool {
+  before.is_prefix_of(after) and every i in before.size..after.size {
+    after[i] is :delay(_) | :away(_) | :gone(_) | :back(_)
+  }
+}
+
+// After any notices, a player's new mail is this snapshot of `turn`, and then the turns `since`, in
+// order.
 pub spec fn adds_restore(
   before: [Message],
   after: [Message],
@@ -245,10 +283,12 @@ pub spec fn adds_restore(
   snapshot: Snapshot,
   since: [Frozen<Turn>],
 ) -> Bool {
-  after.get(before.size) is some(:restore(restoration))
+  at = after.size - since.size - 1
+  after.get(at) is some(:restore(restoration))
     and restoration.ballot.turn == turn
     and restoration.snapshot == snapshot
-    and after == before + replay(restoration, since)
+    and adds_notices(before, after[..at])
+    and after == after[..at] + replay(restoration, since)
 }
 
 pub fn Roster.take_mail(edit self, seat: Seat) -> List<Message> { replace(edit @mail[seat], []) }
