@@ -247,6 +247,19 @@ test "a diverged player is found out, and restored from a snapshot with any byte
   })
 }
 
+test "a restore has to be started on within a minute, whatever the patience" with scenarios {
+  settings = ["--listen", "127.0.0.1:8090", "--turn-ms", "5000", "--patience", "10m"]
+  scenarios.run(main, settings: settings, () => {
+    good = "x".repeat(200_000)
+    play_until_upload(good)
+    _ = send("p0", "snapshot 1 {good.size}\n{good}")
+    wait(55s)
+    expect not receive("p1").contains("gone 2\n")
+    wait(15s)
+    expect receive("p1").contains("gone 2\n")
+  })
+}
+
 test "a donor is sent each turn in the middle of a slow upload" with scenarios {
   with_server(() => {
     play_until_upload("hp 9")
