@@ -11,6 +11,7 @@ from the majority's snapshot. Without a strict majority, it pauses the game.
 `--turn-ms 100` sets the length of a turn, `--patience 30s` how long a player may take over an answer,
 and `--hold 2m` how long a seat is kept for a player who is away. Those are the defaults. Games are kept
 in memory. There's no encryption or sign-in, so give a private game a name that nobody can guess.
+Anyone who can read a player's traffic can take their seat with their key.
 
 If you run the server, know that it trusts its clients in two ways:
 
@@ -107,8 +108,9 @@ mail that's left for each player.
 - A sealed turn never changes, and its number is never used again.
 - Each tick seals one turn, unless the game is paused or 50 turns are unagreed. That same turn is
   added once to the mail of every player in the game. The game never drops or reorders mail.
-- The game refuses a command only if 128 of that player's are waiting, or SEEN isn't sealed. Otherwise
-  it's booked once, for the turn that the table above describes, and `queued` names that turn.
+- If there's memory for a command, the game refuses it only if 128 of that player's are waiting, or
+  SEEN isn't sealed. Otherwise it's booked once, for the turn that the table above describes, and
+  `queued` names that turn.
 - Once a command is booked, it's sealed into the turn it was booked for and no other, after that
   player's earlier commands. Changing the delay doesn't touch booked commands.
 - After each tick, the delay is the smallest from 2 to 50 turns that covers the last five timed pings
@@ -119,19 +121,28 @@ mail that's left for each player.
 - A player's vote on a turn is the checksum that they sent for that turn. A report that's sent in
   order is counted, unless it doesn't match the snapshot that they were just restored from.
 - A turn is only agreed, and `agreed` is only said, if all who are present reported the same checksum.
-  Once they've all reported the oldest open turn, it's at once either agreed or disputed.
+  Once they've all reported the oldest open turn, it's at once either agreed, disputed, or held back
+  while someone is waiting to rejoin.
 - If they differ and no checksum has a strict majority, no turn is sealed. That lasts for as long as
   two players who differ are present. If there's a majority and one of it is present, the dispute
   doesn't begin with a pause.
 - `found` only names an object if those two players gave different checksums for that object alone,
   in their answers about the disputed turn.
-- A restore is only addressed to a player who reported a different checksum, and only holds a
-  snapshot whose SHA-256 has a strict majority of what was reported for that turn.
-- If the snapshot that was asked for is the majority's, every odd player who is present is sent it,
-  and then each turn since, in order. One of another turn, or from a player who wasn't asked, changes
-  nothing.
+- A restore is only addressed to a player who reported a different checksum or is waiting to rejoin,
+  and only holds a snapshot whose SHA-256 has a strict majority of what was reported for that turn.
+- If the snapshot that was asked for is the majority's, every odd player who is present and everyone
+  who is waiting is sent it, and then each turn since, in order. One of another turn, or from a player
+  who wasn't asked, changes nothing.
 - A player is only told `bye unstable` if a strict majority of what was reported differs from them, one
-  of that majority is present, and they were sent restores to three of the 100 turns before.
+  of that majority is present, and they were sent restores to three of the 100 turns before. The restore
+  that ends a rejoin isn't counted.
+
+**Rejoining**
+
+- A game only lets in a rejoin that has the seat's own key, once that has been asked for, and while
+  fewer than five of its uses are counted. Each one counts a use. A key that isn't one of the game's
+  changes nothing.
+- COUNT is the seat's own, and only goes up by one along with a `queued` or a `refused`.
 
 **On the wire**
 
@@ -150,6 +161,10 @@ player's checksums are honest.
   upload. Reading any line but `do`, and writing the other messages.
 - That a repair moves along: whom it probes and about what, that it blames the lowest id, whom it asks
   for a snapshot, what follows a false one, and that `diverged` and `paused` are announced.
+- That only one connection at a time acts for a seat, that a good key gets in, and that keys are random.
+- That COUNT misses no answer, so that sending the later commands again loses and doubles nothing.
+- Who is away and who has left, including after `--hold` or a tie, and what the others are told of it.
+  That a rejoin moves along: whom it asks for a snapshot, and what follows if none comes.
 - That an unstable player is dismissed, and never gets a fourth restore.
 - When pings are sent, and which of them are timed. Lobbies, and the pace of turns after a stall.
 - Timeouts, including the time that a snapshot earns and when a report's time begins.
@@ -157,13 +172,14 @@ player's checksums are honest.
   `unstable`.
 - That a panic in a tick ends just that game.
 - That commands and new players are refused when memory is short, and that no accepted command is lost.
-  Repairs still finish then, and nobody is cut off.
+  Repairs and rejoins still finish then, and nobody is cut off.
 
 Besides examples, bots play generated games of 1 to 16 players in the protocol's own bytes, with lag,
-corruption, departures, timeouts, and false, late and slow snapshots. The built server is run with 800
-players at once, with 16 players at the largest commands and snapshot, with its memory full, over slow
-links, and through a stall. slow/largest_snapshot.sh, which is run by hand, moves 8 MiB each way at
-64 KiB a second.
+corruption, departures, timeouts, and false, late and slow snapshots. In games of up to seven, they also
+drop and rejoin. The built server is run with 800 players at once, with 16 players at the largest
+commands and snapshot, with its memory full, over slow links, and through a stall. With its memory full,
+30 players also rejoin from the largest snapshot. slow/largest_snapshot.sh, which is run by hand, moves
+8 MiB each way at 64 KiB a second.
 
 ## What's only checked as it runs
 
