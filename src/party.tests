@@ -235,7 +235,8 @@ pub fn Party.write(edit self, who: Int) {
 }
 
 pub fn Party.leave(edit self, who: Int) {
-  @send_mail(who)
+  // It's judged by who was there when it was sent.
+  for other in 0..@bots.size { @send_mail(other) }
   if not @is_connected(who) { return }
   @hub.disconnect(edit @tx, @ids[who])
   @bots[who].has_left = true

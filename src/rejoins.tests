@@ -44,6 +44,13 @@ test "the rules hold as players rejoin during a repair or a tie" (
   party.undergo(events)
 }
 
+test "two come back from a restored player, who drops just after uploading" {
+  var party = Party.with_keys(3, patience: 30)
+  for who in 0..2 { party.step(:act(who, :corrupt(1))) }
+  party.undergo([:play(1), :rejoin(0), :step(:run), :rejoin(1), :rejoin(0), :play(1), :drop(2)])
+  for who in 0..2 { expect party.bots[who].rejoined_at > 0 }
+}
+
 // What a bot was sent, from the first line that begins with `first`, without its turns and pings.
 fn Party.news(self, who: Int, first: Str) -> Text {
   lines = @bots[who].lines
