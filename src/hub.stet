@@ -139,7 +139,7 @@ pub fn Hub.abort(edit self, edit tx: Tx, room: RoomId) {
     @dismiss(edit tx, id, :server_error)
   }
 
-  @end_game(edit tx, room)
+  if @rooms.has(room) { @end_game(edit tx, room) }
 }
 
 // Forgets a client whose connection has ended.

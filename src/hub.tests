@@ -58,7 +58,7 @@ test "a game that's ended by a panic leaves no key behind, and nobody waiting"
     room = state.room_ids()[0]
     state.handle(edit tx, ids[1], :key, Clock.monotonic())
     id = state.rejoin(edit tx, state.rooms.at(room).game.keys()[1]) else panic("there's no seat")
-    state.abort(edit tx, room)
+    for _ in 0..2 { state.abort(edit tx, room) }  // It may have ended already.
     id
   })
 
