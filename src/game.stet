@@ -512,6 +512,8 @@ pub fn Game.dismiss_unstable(edit self) {
 
   while @referee.dispute?.unstable_player(@roster) is some(seat) {
     invariant @referee.is_up_to_date(@roster.is_present) and @referee.is_awaited(@roster)
+
+    // The prover finds these two by itself, but they're what `departures_add_up` carries forward.
     invariant is_among(@roster.is_present, old @roster.is_present)
     invariant @referee.keeps_votes(old @referee, @roster.is_present)
     invariant old @referee.dispute is not none or @referee.dispute is none

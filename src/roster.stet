@@ -110,8 +110,6 @@ pub fn Roster.readmit_waiting(edit self) {
   }
 
   for seat in 0..@is_waiting.size {
-    invariant @only_adds_notices(old self)
-
     if @is_waiting[seat] {
       @away.swap_remove(seat)
       @broadcast(:back(seat))
@@ -132,8 +130,6 @@ pub fn Roster.brief(edit self, restorations: [Restoration], delay: Int) {
     if not restoration.is_rejoin { continue }
     @mail[restoration.seat].push(:delay(delay))
     for seat in 0..@is_present.size {
-      invariant @only_adds_notices(old self)
-
       if @is_present[seat] { continue }
       @mail[restoration.seat].push(if @away.has(seat) { :away(seat) } else { :gone(seat) })
     }
