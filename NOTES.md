@@ -2,12 +2,11 @@
 
 ## Open questions
 
-- **Does a player who speaks while waiting for their `restore` lose their seat?** Yes, since that's
-  `bye bad-request`, and "any other dismissal is for good". `leave` still gets `bye left`. They could
-  stay away instead.
-- **Does a rejoin that doesn't end in a restore use up the key?** Yes: each `rejoining` is one of the
-  five. So if the fifth ends in `bye no-snapshot` or another drop, the seat has left by the next turn.
-  Only the rejoins that end in `back` could count instead.
+- **Should `--grace` shorten the time to start on a snapshot?** It doesn't, since "in time" in rule 8
+  has always meant `--patience`. The server can't tell a restore that's started late from a dead link,
+  so a link that dies during a restore still keeps the others waiting until `--patience` runs out. A
+  restore could get just `--grace` and the time that it earns instead, but a player who is slow to load
+  one could then be timed out at each rejoin.
 
 ## Rules that must always hold
 
@@ -31,6 +30,7 @@
     twice.
 12. I come back to a state that a strict majority reported, followed by every turn since, so I play the
     same game as everyone else.
+13. `--grace` only ever times me out if the game was waiting for me, and my key can still bring me back.
 
 ## Other rules
 
@@ -47,6 +47,10 @@
   replaced, and the new one gets `bye no-seat`.
 - A player who is waiting to rejoin isn't pinged or timed out, and waits through a pause. They come back
   with no pings on record.
+- A player who speaks while waiting for `restore` loses the seat, as for a bad line at any other time.
+  `leave` still gets `bye left`.
+- Every `rejoining` is one of a key's five uses, since each can cost the others an upload. If the fifth
+  ends in `bye no-snapshot` or another drop, the seat has left by the next turn.
 - A repair's upload also serves those who are waiting, and nobody who failed to supply it is asked again
   for them. If that leaves nobody to ask and some of the majority are present, they get
   `bye no-snapshot`.
@@ -80,6 +84,11 @@
   until the player's `sum` of it. An answer keeps the time that it earned, from each snapshot that was
   on its way while it was owed.
 - Each `upload` earns time once, even if its dispute has ended before the snapshot begins.
+- `--grace` doesn't run for a player whose restore is on its way, or whose upload waits for memory. Nor
+  does it for one who was asked for a snapshot and hasn't begun it, until they've reported the 50 turns
+  after that one. An upload adds the time that it earns to `--grace`, but only while it's on its way.
+- If nobody who has reported the oldest turn is present any more, `--grace` stops, and goes on from there
+  when someone else reports it. Time from before a player asked for their key counts too.
 - Commands are still accepted during a pause.
 - SEEN is trusted, as long as that turn is sealed.
 - There are no quotas for a game or an address, and lobbies and pauses never expire.
