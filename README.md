@@ -9,7 +9,8 @@ from the majority's snapshot. Without a strict majority, it pauses the game.
     tmp/main --listen 127.0.0.1:9000
 
 `--turn-ms 100` sets the length of a turn, `--patience 30s` how long a player may take over an answer,
-and `--hold 2m` how long a seat is kept for a player who is away. Those are the defaults. Games are kept
+`--grace 2s` how long one who could rejoin may keep the game waiting, and `--hold 2m` how long a seat is
+kept for a player who is away. Those are the defaults, and only `--hold` may be 0. Games are kept
 in memory. There's no encryption or sign-in, so give a private game a name that nobody can guess.
 Anyone who can read a player's traffic can take their seat with their key.
 
@@ -97,6 +98,14 @@ reported it. This restore doesn't count towards `unstable`. If none of the major
 snapshot, you get `bye no-snapshot` and stay away.
 
 If a turn is agreed without a strict majority, anyone who is away and reported it differently has left.
+
+### Keeping the game waiting
+
+You keep the game waiting while 50 turns are unagreed, you haven't reported the oldest of them, and
+someone else who is present has. After `--grace` of that you get `bye timeout` and are away, if you could
+rejoin: you've asked for your key, it has a use left, and `--hold` isn't 0. The time starts afresh with
+each turn that you report, and doesn't run while the server is stalled. `--patience` still applies, and
+whichever runs out first counts.
 
 ## What's proved
 

@@ -13,6 +13,7 @@ pub type Debts {
   ages: Map<Debt, Duration> = Map(),
   transfers: Map<Transfer, Duration> = Map(),  // The time that each adds to every debt.
   earned: Map<Debt, Duration> = Map(),         // The time that was added by those that have ended.
+  kept_waiting: Duration? = none,              // How long their next report has held the game up.
   pub is_suspended: Bool = false,              // The server isn't reading what this player sends.
 }
 
@@ -31,6 +32,7 @@ pub fn Debts.tick(edit self, owed: [Debt], elapsed: Duration) {
 pub fn Debts.settle(edit self, debt: Debt) {
   @ages.swap_remove(debt)
   @earned.swap_remove(debt)
+  if debt is :checksum(_) { @kept_waiting = none }
 }
 
 // Call this when a player's turns are sent again.
@@ -53,6 +55,18 @@ pub fn Debts.is_overdue(self, patience: Duration) -> Bool {
   var allowed = patience
   for _, time in @transfers { allowed += time }
   @ages.any((debt, age) => age >= allowed + (@earned.get(debt) else 0s))
+}
+
+// Call this at each tick that finds the game waiting for this player. Like a debt's age, the time
+// counts from the first of them.
+pub fn Debts.keep_waiting(edit self, elapsed: Duration) {
+  // A player has all of the patience to start on a restore, and the server can't see when they do.
+  if @transfers.has(:restore) { return }
+  @kept_waiting = if @kept_waiting is some(time) { time + elapsed } else { 0s }
+}
+
+pub fn Debts.is_out_of_grace(self, grace: Duration) -> Bool {
+  @kept_waiting is some(time) and time >= grace
 }
 
 fn time_to_move(size: Size) -> Duration { Duration.from_seconds(size.ceil_div(bytes_per_second)) }

@@ -20,9 +20,9 @@ const max_waiting_commands = 128  // for each player
 // server keeps for a restore, and the states that each client has to keep.
 const max_unagreed_turns = 50
 
-// `patience` is how long a player may take over any one answer, and `hold` how long they may be
-// away.
-pub data Timing { turn: Duration, patience: Duration, hold: Duration }
+// `patience` is how long a player may take over any one answer, `grace` how long one who could
+// rejoin may keep the game waiting, and `hold` how long they may be away.
+pub data Timing { turn: Duration, patience: Duration, grace: Duration, hold: Duration }
 
 // A request that an honest client couldn't have sent at this point.
 data OutOfOrder {}
@@ -214,14 +214,18 @@ pub fn Game.tick(edit self, now: MonotonicTime) {
   }
 
   @dismiss_overdue()
+  @dismiss_stragglers()
   spec before = @stage()
   @dismiss_unstable()
   proof departures_add_up((old self).stage(), before, @stage())
   @end_long_absences()
   @send_pings(now)
   @adjust_delay()
-  has_room = @turns.last_sealed - @referee.reports.last_agreed < max_unagreed_turns
-  if has_room and not @referee.pauses_game() { @seal_turn() }
+  if @has_room_for_turn() and not @referee.pauses_game() { @seal_turn() }
+}
+
+fn Game.has_room_for_turn(self) -> Bool {
+  @turns.last_sealed - @referee.reports.last_agreed < max_unagreed_turns
 }
 
 pub fn Game.handle(edit self, seat: Seat, request: Request, now: MonotonicTime) {
@@ -589,6 +593,23 @@ pub fn Game.dismiss_overdue(edit self) {
       proof departures_add_up((old self).stage(), before, @stage())
     }
   }
+}
+
+// Times out those who have kept the game waiting for too long, and could rejoin. Call it after
+// `dismiss_overdue`, which may dismiss the last player who was waiting for them.
+fn Game.dismiss_stragglers(edit self) {
+  for seat in @roster.present() {
+    if not @is_held_up_by(seat) { continue }
+    @debts[seat].keep_waiting(@timing.turn)
+    could_rejoin = @passes[seat].is_valid() and @timing.hold > 0s
+    if could_rejoin and @debts[seat].is_out_of_grace(@timing.grace) { @dismiss(seat, :timeout) }
+  }
+}
+
+fn Game.is_held_up_by(self, seat: Seat) -> Bool {
+  not @has_room_for_turn()
+    and not @referee.reports.has_reported_oldest(seat)
+    and @roster.present().any(other => @referee.reports.has_reported_oldest(other))
 }
 
 // This also books the leaving of all who were released since the last tick.

@@ -3,7 +3,7 @@ import sha256
 import ./output { bytes_of }
 import ./request
 
-const timing: Timing = Timing { turn: 100ms, patience: 30s, hold: 2m }
+const timing: Timing = Timing { turn: 100ms, patience: 30s, grace: 2s, hold: 2m }
 
 fn key_of(seat: Seat) -> SeatKey { List.filled(16, u8(seat)) }
 
@@ -812,4 +812,79 @@ test "a rejoin doesn't wipe out earlier restores" {
   play.report_all(5, "red red blue")
   play.answer_probes("red red blue", turn: 5)
   expect play.heard(2).ends_with("bye unstable\n") and play.heard(0).ends_with("gone 2\nagreed 5\n")
+}
+
+// Everyone has a key. Turn 50 has just been sealed, and only the `reporters` have reported any.
+fn Play.held_up(players: Size, reporters: [Seat]) -> Play {
+  var play = Play.new(players)
+  play.issue_keys()
+  play.run(50, reporters)
+  play
+}
+
+// Checks that a player is timed out at just this many ticks from now.
+fn Play.expect_timeout(edit self, seat: Seat, ticks: Int, reporters: [Seat]) {
+  @run(ticks - 1, reporters)
+  expect not @heard(seat).contains("bye")
+  @run(1, reporters)
+  expect @heard(seat) == "bye timeout\n"
+}
+
+test "the grace starts afresh with a report, but not with a command or a pong" {
+  var play = Play.held_up(2, [0])
+  for turn in 1..=3 {
+    play.run(20, [0])
+    play.report(1, turn, "red")
+  }
+
+  play.run(11, [0])  // The first of these seals turn 53.
+  play.say(1, "do 3 attack")
+  play.expect_timeout(1, ticks: 11, reporters: [0])
+}
+
+test "the grace only runs while someone who is present has reported the turn" {
+  var play = Play.held_up(3, [])
+  play.run(50, [])
+  play.report(0, 1, "red")
+  play.run(10, [])
+  play.game.disconnect(0)
+  play.run(50, [])
+  play.report(1, 1, "red")
+  play.expect_timeout(2, ticks: 11, reporters: [])
+}
+
+test "a player who is behind isn't blamed while the game waits for another" {
+  var play = Play.held_up(3, [0])
+  play.report(2, 1, "red")
+  play.expect_timeout(1, ticks: 21, reporters: [0])
+  play.expect_timeout(2, ticks: 21, reporters: [0])
+}
+
+test "a player who asks for their key late is sent it before they're timed out" {
+  var play = Play.new(2)
+  play.run(100, [0])
+  play.discard_mail()
+  play.say(1, "key")
+  play.tick()
+  expect play.heard(1) == "key {codec.hex(key_of(1))}\nbye timeout\n"
+}
+
+// Otherwise the game would end, and the straggler's key would be no use.
+test "the grace doesn't run out at the tick that times out the last who was waiting" {
+  (reporter, straggler) = each((0, 1), (1, 0))
+  var play = Play.new(2, patience: 7s)
+  play.issue_keys()
+  play.tick()
+  play.say(straggler, "pong")
+  play.report_all(1, "red red")
+  for turn in 2..=71 {
+    play.tick()
+    if turn <= 51 { play.report(reporter, turn, "red") }
+  }
+
+  expect play.game.roster.present() == [0, 1]
+  has_ponged = each(false, true)
+  if has_ponged { play.say(reporter, "pong") }
+  play.tick()
+  expect play.game.roster.present() == [if has_ponged { reporter } else { straggler }]
 }

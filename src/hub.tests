@@ -3,7 +3,7 @@ import system { FakeLog }
 import ./output { bytes_of }
 import ./ticker
 
-const timing: Timing = Timing { turn: 100ms, patience: 30s, hold: 2m }
+const timing: Timing = Timing { turn: 100ms, patience: 30s, grace: 2s, hold: 2m }
 
 fn join(name: Str, players: PlayerCount) -> ClientId {
   shared_state.change(Shared, (state, tx) => state.join(edit tx, Join { name, players }))

@@ -19,19 +19,21 @@ claim never uses Pass.count_command except [Game.answer_command]
 
 type TurnMilliseconds = Int where 1 <= it <= 60_000
 type Patience = Duration where it > 0s
+type Grace = Duration where it > 0s
 type Hold = Duration where it >= 0s
 
 data Options is cli.Cli {
   listen: net.Address,              // where players connect
   turn_ms: TurnMilliseconds = 100,  // the length of a turn, in milliseconds
   patience: Patience = 30s,         // how long a player may take over an answer
+  grace: Grace = 2s,                // how long a player who can rejoin may keep a game waiting
   hold: Hold = 2m,                  // how long a seat is kept for a player who is away
 }
 
 // The exit code is 2 for a bad option, and 1 for any other failure.
 fn main() {
-  Options { listen: address, turn_ms, patience, hold } = cli.read<Options>("turn-keeper")
-  timing = Timing { turn: Duration.from_ms(turn_ms), patience, hold }
+  Options { listen: address, turn_ms, patience, grace, hold } = cli.read<Options>("turn-keeper")
+  timing = Timing { turn: Duration.from_ms(turn_ms), patience, grace, hold }
   with Shared = hub.new(timing) {
     has_listened = listener.serve(
       address.host,

@@ -3,7 +3,7 @@ import codec
 import runtime
 import sha256
 import tasks
-import server/scenarios { checkpoint, close, send_sigterm, wait, write_bytes }
+import server/scenarios { checkpoint, close, send_sigterm, wait, write_bytes, write_bytes_until }
 
 // Turns are long, so that a test can do several things between two of them.
 fn with_server(scenario: fn()) {
@@ -403,6 +403,19 @@ test "a silent player's connection is closed" with scenarios {
     wait(45s)
     reply = write_bytes("a", "", 1s)
     expect reply.bytes().ends_with("bye timeout\n") and reply.is_closed()
+  })
+}
+
+test "a player with a key may keep a game waiting for `--grace`, or else 2 s" with scenarios {
+  (option, grace) = each(("", 2s), ("--grace 500ms", 500ms), ("--grace 10s", 10s))
+  scenarios.run(main, settings: "--listen 127.0.0.1:8090 {option}".words().list(), () => {
+    _ = send("a", "join duel 2\n")
+    began = checkpoint().at
+    _ = write_bytes("b", "join duel 2\nkey\n", 1ms)
+    wait(200ms)
+    _ = write_bytes_until("a", answer_to("turn 1 0"), 20s, reply => reply.contains("away 1\n"))
+    expect 0s <= Duration.from_ms(checkpoint().at - began) - (5s + grace) <= 300ms
+    expect receive("b").ends_with("bye timeout\n")
   })
 }
 

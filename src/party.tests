@@ -24,15 +24,22 @@ pub data Party {
   ids: List<ClientId> = [],
   log: List<Frame> = [],  // each turn as the first bot to get it saw it
   patience: Int,          // in ticks
+  grace: Int,             // in ticks
   hold: Duration,
   steps: Int = 0,
   ticks: Int = 0,
 }
 
-pub fn Party.new(players: PlayerCount, patience: Int, hold: Duration = 2m) -> Party {
+pub fn Party.new(
+  players: PlayerCount,
+  patience: Int,
+  hold: Duration = 2m,
+  grace: Int = 20,
+) -> Party {
   var party = Party {
-    hub: Hub.new(Timing { turn: 100ms, patience: 100ms * patience, hold }),
+    hub: Hub.new(Timing { turn: 100ms, patience: 100ms * patience, grace: 100ms * grace, hold }),
     patience,
+    grace,
     hold,
     now: Clock.monotonic(),
     bots: List.filled(players, Bot {}),
@@ -46,8 +53,13 @@ pub fn Party.new(players: PlayerCount, patience: Int, hold: Duration = 2m) -> Pa
   party
 }
 
-pub fn Party.with_keys(players: PlayerCount, patience: Int = 300, hold: Duration = 2m) -> Party {
-  var party = Party.new(players, patience, hold)
+pub fn Party.with_keys(
+  players: PlayerCount,
+  patience: Int = 300,
+  hold: Duration = 2m,
+  grace: Int = 20,
+) -> Party {
+  var party = Party.new(players, patience, hold, grace)
   for who in 0..players {
     party.bots[who].say("key")
     party.write(who)
@@ -120,9 +132,22 @@ fn Party.send_all_mail(edit self) {
 }
 
 fn Party.time_out(edit self, who: Int) {
-  expect @ticks - @bots[who].caught_up_at > @patience
+  if @ticks - @bots[who].caught_up_at <= @patience { @check_grace(who) }
   @write(who)  // Whatever was on its way arrives too late.
   @leave(who)
+}
+
+// The game has stood still for all of the grace while this bot was behind, and it can come back.
+fn Party.check_grace(self, who: Int) {
+  bot = @bots[who]
+  expect not bot.key.is_empty() and bot.rejoins < 5 and @hold > 0s
+  expect not @hub.room_ids().is_empty()
+  expect @ticks - bot.caught_up_at > @grace
+
+  newest = bot.lines.last_where(line => line.starts_with("turn ")) else panic("no turn was sent")
+  agreed = bot.lines.filter_map(line => number(try line.strip_prefix("agreed "))).last() else 0
+  expect newest.starts_with("turn {max(agreed, bot.rejoined_at - 1) + 50} ")
+  expect @ticks - bot.sent_at[newest] >= @grace
 }
 
 fn Party.dismiss_unstable(edit self, who: Int) {

@@ -36,6 +36,8 @@ pub spec fn Reports.is_counted_in(self, ballot: Ballot) -> Bool {
 // The turn that a player has to report next.
 pub fn Reports.next_turn(self, seat: Seat) -> Int { @last_agreed + @pending[seat].size + 1 }
 
+pub fn Reports.has_reported_oldest(self, seat: Seat) -> Bool { not @pending[seat].is_empty() }
+
 pub fn Reports.add(edit self, seat: Seat, checksum: Checksum) {
   claim @vote(seat, (old self).next_turn(seat)) == checksum and @last_agreed == old @last_agreed
   claim every other: Seat {

@@ -1,0 +1,115 @@
+// Whole games in which players keep the others waiting, which Party checks against the rules.
+import clock { FakeRandom }
+import ./party { Party }
+
+with Random = FakeRandom.new()
+
+// These bots answer nothing after `agreed 10`.
+fn Party.freeze(edit self, bots: [Int]) {
+  _ = @play_until(0, "turn 10 0")
+  for who in bots { @act(who, :freeze) }
+}
+
+fn Party.thaw_after(edit self, ticks: Int) {
+  @play(ticks, none)
+  for edit bot in @bots { bot.is_frozen = false }
+}
+
+// Plays until a bot is timed out, and returns how long that is after the tick that follows `turn`.
+fn Party.time_allowed(edit self, who: Int, turn: Int) -> Duration {
+  _ = @play_until(who, "bye timeout")
+  100ms * (@ticks - @bots[who].sent_at["turn {turn} 0"] - 1)
+}
+
+// What a bot was sent after this line, apart from pings.
+fn Party.sent_after(self, who: Int, first: Str) -> List<Text> {
+  lines = @bots[who].lines
+  at = lines.find_where(line => line == first) else panic("{first} wasn't sent")
+  lines[at + 1..].filter(line => line != "ping")
+}
+
+test "the game goes on after 2 s without a silent player, who can then rejoin" {
+  var party = Party.with_keys(3)
+  party.play(10, none)
+  party.bots[2].command("a")
+  party.write(2)
+  party.freeze([2])
+  expect party.time_allowed(2, turn: 60) == 2s
+  agreed = List.filled_by(50, i => "agreed {11 + i}").join(", ")
+  for who in 0..2 {
+    expect party.sent_after(who, "turn 60 0").join(", ") == "away 2, {agreed}, turn 61 0"
+  }
+
+  expect party.rejoin(2) and party.bots[2].answers == 1
+  party.finish([])
+  expect party.was_sent(0, "back 2") and party.departures_played(2) == 0
+  expect party.commands_played(2).map(command => copy command.text) == ["a"]
+}
+
+test "a player may keep the game waiting for a second, again and again" {
+  var party = Party.with_keys(3)
+  for _ in 0..3 {
+    party.freeze([2])
+    party.thaw_after(60)
+    party.play(20, none)
+  }
+
+  expect party.bots[0].sent_at["turn 61 0"] - party.bots[0].sent_at["turn 60 0"] == 12
+  expect party.bots.all(bot => not bot.was_absent)
+  party.finish([])
+}
+
+test "a player with no key, or whose seat wouldn't be held, has all of the patience" {
+  var party = each(Party.new(3, patience: 90), Party.with_keys(3, patience: 90, hold: 0s))
+  party.freeze([2])
+  expect party.time_allowed(2, turn: 60) == 4.1s and party.was_sent(0, "gone 2")
+}
+
+test "a player has all of the patience once their key is spent" {
+  var party = Party.with_keys(3, patience: 90)
+  (rejoins, allowed) = each((4, 2s), (5, 4.1s))
+  for _ in 0..rejoins {
+    expect party.rejoin(2)
+    party.play(10, none)
+  }
+
+  party.act(2, :freeze)
+  expect party.time_allowed(2, turn: 10 * rejoins + 50) == allowed
+  expect party.was_sent(0, "gone 2") == (rejoins == 5) and party.rejoin(2) == (rejoins == 4)
+}
+
+test "two who keep the game waiting are timed out together" {
+  var party = Party.with_keys(3)
+  party.freeze([1, 2])
+  for who in [1, 2] { expect party.time_allowed(who, turn: 60) == 2s }
+  news = party.sent_after(0, "turn 60 0").filter(line => not line.starts_with("agreed"))
+  expect news == ["away 1", "away 2", "turn 61 0"]
+}
+
+test "nobody keeps the game waiting if everyone is silent" {
+  players = each(1, 3)
+  var party = Party.with_keys(players)
+  party.freeze(List.filled_by(players, who => who))
+  party.thaw_after(90)
+  expect party.play_until(0, "turn 61 0") == 2
+  expect party.bots.all(bot => not bot.was_absent)
+}
+
+test "whichever of the grace and the patience runs out first counts" {
+  (grace, patience, turn, allowed) = each((5, 300, 60, 500ms), (100, 10, 11, 1s), (100, 90, 11, 9s))
+  var party = Party.with_keys(3, patience, grace: grace)
+  party.freeze([2])
+  expect party.time_allowed(2, turn) == allowed
+}
+
+test "a player has all of the patience to start on a restore, and just the grace after it" {
+  var party = Party.with_keys(3)
+  party.play(10, none)
+  expect party.rejoin(2)
+  party.act(2, :freeze)
+  _ = party.play_until(2, "restore 11 32")
+  party.thaw_after(290)
+  _ = party.play_until(0, "turn 70 0")
+  party.act(2, :freeze)
+  expect party.time_allowed(2, turn: 120) == 2s
+}
