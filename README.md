@@ -107,6 +107,10 @@ rejoin: you've asked for your key, it has a use left, and `--hold` isn't 0. The 
 each turn that you report, and doesn't run while the server is stalled. `--patience` still applies, and
 whichever runs out first counts.
 
+`--grace` doesn't cut a snapshot short. You still have all of `--patience` to begin an upload, which then
+adds the time that it earns to `--grace` while it's on its way. During a restore, only `--patience`
+applies.
+
 ## What's proved
 
 These hold of each game, whatever its players send. They run from a request that has been read, to the

@@ -45,10 +45,12 @@ pub fn Debts.begin_transfer(edit self, transfer: Transfer, size: Size) {
   @transfers[transfer] = time_to_move(size)
 }
 
-// What's `owed` now keeps the time that the snapshot earned, and later debts get none of it.
+// What's `owed` now keeps the time that the snapshot earned, and later debts get none of it. The
+// player is also let off that much of the time that they've kept the game waiting.
 pub fn Debts.end_transfer(edit self, transfer: Transfer, owed: [Debt]) {
   time = @transfers.swap_remove(transfer) else return
   for debt in owed { @earned[debt] = (@earned.get(debt) else 0s) + time }
+  @kept_waiting = if @kept_waiting is some(wait) and wait >= time { wait - time } else { none }
 }
 
 pub fn Debts.is_overdue(self, patience: Duration) -> Bool {
@@ -61,12 +63,12 @@ pub fn Debts.is_overdue(self, patience: Duration) -> Bool {
 // counts from the first of them.
 pub fn Debts.keep_waiting(edit self, elapsed: Duration) {
   // A player has all of the patience to start on a restore, and the server can't see when they do.
-  if @transfers.has(:restore) { return }
+  if @transfers.has(:restore) or @is_suspended { return }
   @kept_waiting = if @kept_waiting is some(time) { time + elapsed } else { 0s }
 }
 
 pub fn Debts.is_out_of_grace(self, grace: Duration) -> Bool {
-  @kept_waiting is some(time) and time >= grace
+  @kept_waiting is some(time) and time >= grace + (@transfers.get(:upload) else 0s)
 }
 
 fn time_to_move(size: Size) -> Duration { Duration.from_seconds(size.ceil_div(bytes_per_second)) }

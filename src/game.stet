@@ -599,7 +599,7 @@ pub fn Game.dismiss_overdue(edit self) {
 // `dismiss_overdue`, which may dismiss the last player who was waiting for them.
 fn Game.dismiss_stragglers(edit self) {
   for seat in @roster.present() {
-    if not @is_held_up_by(seat) { continue }
+    if not @is_held_up_by(seat) or @may_be_preparing_upload(seat) { continue }
     @debts[seat].keep_waiting(@timing.turn)
     could_rejoin = @passes[seat].is_valid() and @timing.hold > 0s
     if could_rejoin and @debts[seat].is_out_of_grace(@timing.grace) { @dismiss(seat, :timeout) }
@@ -610,6 +610,12 @@ fn Game.is_held_up_by(self, seat: Seat) -> Bool {
   not @has_room_for_turn()
     and not @referee.reports.has_reported_oldest(seat)
     and @roster.present().any(other => @referee.reports.has_reported_oldest(other))
+}
+
+// A donor has all of the patience to begin an upload, even if its turn has been agreed since. Once
+// they've reported a turn that could only be sealed after that, it isn't what holds them up.
+fn Game.may_be_preparing_upload(self, seat: Seat) -> Bool {
+  @roster.has_ask_after(seat, @referee.reports.last_agreed - max_unagreed_turns)
 }
 
 // This also books the leaving of all who were released since the last tick.

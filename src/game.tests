@@ -888,3 +888,30 @@ test "the grace doesn't run out at the tick that times out the last who was wait
   play.tick()
   expect play.game.roster.present() == [if has_ponged { reporter } else { straggler }]
 }
+
+test "an `upload` that's ignored only excuses the 50 turns after its own" {
+  var play = Play.catching_up(3, [2])
+  play.game.stop_waiting(2)
+  (reported, ticks) = each((49, 252), (50, 21))
+  play.run(reported, [0, 1])
+  play.run(50, [1])
+  play.expect_timeout(0, ticks, reporters: [1])
+}
+
+test "an upload that ends takes the time that it earned off the wait" {
+  var play = Play.catching_up(3, [2])
+  play.game.stop_waiting(2)
+  play.game.begin_upload(0, Upload { turn: 1, size: 262_144 })
+  (waited, ticks) = each((30, 21), (40, 21), (55, 6))
+  play.run(50 + waited, [1])
+  play.game.end_upload(0)
+  play.expect_timeout(0, ticks, reporters: [1])
+}
+
+test "the grace doesn't run while the server isn't reading from a player" {
+  var play = Play.held_up(2, [0])
+  play.game.set_reading(1, false)
+  play.run(1000, [0])
+  play.game.set_reading(1, true)
+  play.expect_timeout(1, ticks: 21, reporters: [0])
+}

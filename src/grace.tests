@@ -113,3 +113,38 @@ test "a player has all of the patience to start on a restore, and just the grace
   party.act(2, :freeze)
   expect party.time_allowed(2, turn: 120) == 2s
 }
+
+// Seat 0 is asked for 256 KiB, and then the odd player leaves, so the game needs its reports again.
+fn asked_in_vain(speed: Size?) -> Party {
+  var party = Party.with_keys(3)
+  for edit bot in party.bots { bot.snapshot_size = 262_144 }
+  party.bots[0].speed = speed
+  party.diverge(2, turn: 10)
+  party.play(9, none)
+  party.leave(2)
+  expect party.was_sent(0, "upload 10") and party.bots[0].turn() == 18
+  party
+}
+
+test "a donor may start late and upload at 64 KiB a second, while the game waits for them" {
+  var party = asked_in_vain(64 << 10)
+  party.act(0, :freeze)
+  party.thaw_after(each(0, 45, 69, 290))
+  party.finish([])
+  expect not party.was_sent(0, "bye timeout")
+}
+
+test "a donor who stops partway has the grace, and a second for each 64 KiB" {
+  var party = asked_in_vain(1)
+  party.play(1, none)
+  party.act(0, :freeze)
+  expect party.time_allowed(0, turn: 68) == 6s
+}
+
+test "an upload that has arrived adds nothing to a later wait" {
+  var party = asked_in_vain(none)
+  party.read(0)
+  party.write(0)
+  party.act(0, :freeze)
+  expect party.time_allowed(0, turn: 68) == 2s
+}

@@ -170,6 +170,11 @@ pub fn Roster.ask_for_snapshot(edit self, seat: Seat, turn: Size) {
   @mail[seat].push(:upload(turn))
 }
 
+// This player was asked for a snapshot of a turn after `turn`, and hasn't begun it.
+pub fn Roster.has_ask_after(self, seat: Seat, turn: Int) -> Bool {
+  @asks.any(ask => ask.0 == seat and ask.1 > turn)
+}
+
 // Returns true just once for each time that a player was asked for a snapshot.
 pub fn Roster.take_ask(edit self, seat: Seat, turn: Size) -> Bool {
   @asks.swap_remove((seat, turn))
