@@ -1,6 +1,6 @@
 // Whole games in which players keep the others waiting, which Party checks against the rules.
 import clock { FakeRandom }
-import ./party { Party }
+import ./party { Party, Step, Who }
 
 with Random = FakeRandom.new()
 
@@ -147,4 +147,36 @@ test "an upload that has arrived adds nothing to a later wait" {
   party.write(0)
   party.act(0, :freeze)
   expect party.time_allowed(0, turn: 68) == 2s
+}
+
+type Few = Int where 2 <= it <= 5
+type Silence = Int where 45 <= it <= 70  // in ticks, on both sides of the end of the grace
+type Event = step(Step) | fall_silent(Who, Silence) | rejoin(Who)
+
+// Party checks each timeout that comes before the patience is up. A slow snapshot takes all of the
+// second that it earns, which is longer than the grace.
+test "the rules hold as players keep the game waiting" (
+  players: Few,
+  is_slow: [Bool; 5],
+  odd: Who?,
+  events: List<Event>,
+) {
+  set_time_limit(120s)
+  var party = Party.with_keys(players, patience: 80, grace: 5)
+  for who in 0..players {
+    party.bots[who].speed = if is_slow[who] { 32 } else { none }
+  }
+
+  if odd is some(who) { party.step(:act(who, :corrupt(1))) }
+  party.step(:run)
+  for event in events {
+    match event {
+      :step(step) => party.step(step)
+      :fall_silent(who, ticks) => party.play(ticks, who % players)
+      :rejoin(who) => _ = party.rejoin(who % players)
+    }
+  }
+
+  party.play(100 * party.bots.count(bot => bot.is_frozen), none)
+  party.finish([])
 }
