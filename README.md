@@ -157,6 +157,14 @@ mail that's left for each player.
   changes nothing.
 - COUNT is the seat's own, and only goes up by one along with a `queued` or a `refused`.
 
+**Keeping the game waiting**
+
+- `--grace` only times out a player while 50 turns are unagreed, they haven't reported the oldest, and
+  someone else who is present has. The wait that was counted against them is at least `--grace`. Counting
+  it is only tested.
+- Just after a tick's `--grace` timeouts, each of those players has a held seat, and a key that was asked
+  for and has a use left. `--hold` isn't 0, and someone is still present.
+
 **On the wire**
 
 - A command's text is read from its `do` line unchanged, and has no CR or LF. `turn` is written with
@@ -180,19 +188,21 @@ player's checksums are honest.
   That a rejoin moves along: whom it asks for a snapshot, and what follows if none comes.
 - That an unstable player is dismissed, and never gets a fourth restore.
 - When pings are sent, and which of them are timed. Lobbies, and the pace of turns after a stall.
-- Timeouts, including the time that a snapshot earns and when a report's time begins.
-- That nobody is dismissed without cause. The proofs only rule that out for a report, and for
-  `unstable`.
+- Timeouts, including the time that a snapshot earns and when a report's time begins. When `--grace`
+  runs, stops and starts afresh, and that a player is timed out once it's up.
+- That nobody is dismissed without cause. The proofs only rule that out for a report, for `unstable`
+  and for `--grace`.
 - That a panic in a tick ends just that game.
 - That commands and new players are refused when memory is short, and that no accepted command is lost.
   Repairs and rejoins still finish then, and nobody is cut off.
 
 Besides examples, bots play generated games of 1 to 16 players in the protocol's own bytes, with lag,
 corruption, departures, timeouts, and false, late and slow snapshots. In games of up to seven, they also
-drop and rejoin. The built server is run with 800 players at once, with 16 players at the largest
-commands and snapshot, with its memory full, over slow links, and through a stall. With its memory full,
-30 players also rejoin from the largest snapshot. slow/largest_snapshot.sh, which is run by hand, moves
-8 MiB each way at 64 KiB a second.
+drop and rejoin, and in games of up to five they keep the others waiting. The built server is run with
+800 players at once, with 16 players at the largest commands and snapshot, with 15 of 16 frozen, with its
+memory full, over slow links, and through a stall. With its memory full, 30 players also rejoin from the
+largest snapshot. slow/largest_snapshot.sh, which is run by hand, moves 8 MiB each way at 64 KiB a
+second.
 
 ## What's only checked as it runs
 

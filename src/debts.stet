@@ -11,11 +11,12 @@ const bytes_per_second = 64 << 10
 
 pub type Debts {
   ages: Map<Debt, Duration> = Map(),
-  transfers: Map<Transfer, Duration> = Map(),  // The time that each adds to every debt.
-  earned: Map<Debt, Duration> = Map(),         // The time that was added by those that have ended.
-  kept_waiting: Duration? = none,              // How long their next report has held the game up.
-  pub is_suspended: Bool = false,              // The server isn't reading what this player sends.
+  transfers: Map<Transfer, Duration> = Map(),   // The time that each adds to every debt.
+  earned: Map<Debt, Duration> = Map(),          // The time that was added by those that have ended.
+  pub readonly kept_waiting: Duration? = none,  // How long the game has waited for them.
+  pub is_suspended: Bool = false,               // The server isn't reading what this player sends.
 }
+  claim every _, time in @transfers { time >= 0s }
 
 pub fn Debts.new() -> Debts { Debts {} }
 

@@ -456,6 +456,8 @@ pub fn Game.remove(edit self, seat: Seat, may_return: Bool) {
   claim @keeps_lanes_of_absent(old self)
   claim @roster.is_present == (old @roster.is_present).with_item_at(seat, false)
   claim @referee.keeps_votes(old @referee, @roster.is_present)
+  claim @referee.spares_nonvoters(old @referee, @roster, old @roster)
+  claim if may_return { @holds_if_nonvoter(old self, seat) }
 
   @roster.remove(seat)
   if may_return and @passes[seat].is_valid() {
@@ -484,12 +486,22 @@ pub fn Game.dismiss(edit self, seat: Seat, farewell: Farewell) {
   }
 
   claim @roster.is_present.get(seat) == false
+  claim @roster.is_present == (old @roster.is_present).with_item_at(seat, false)
   claim is_among(@roster.is_present, old @roster.is_present)
   claim @referee.keeps_votes(old @referee, @roster.is_present)
   claim @keeps_lanes_of_absent(old self)
+  claim @referee.spares_nonvoters(old @referee, @roster, old @roster)
+  claim if farewell is :timeout { @holds_if_nonvoter(old self, seat) }
 
   @roster.say_bye(seat, farewell)
   @remove(seat, may_return: farewell is :timeout | :replaced)
+}
+
+// This seat is held, if its player had a key that works and no vote on an open turn.
+spec fn Game.holds_if_nonvoter(self, before: Game, seat: Seat) -> Bool {
+  if before.passes[seat].is_valid() and before.referee.reports.first_vote(seat) is none {
+    @roster.away.has(seat) and @referee.reports.first_vote(seat) is none
+  }
 }
 
 // What was really reported for the disputed turn outvotes this player, who was restored to three of
@@ -597,12 +609,56 @@ pub fn Game.dismiss_overdue(edit self) {
 
 // Times out those who have kept the game waiting for too long, and could rejoin. Call it after
 // `dismiss_overdue`, which may dismiss the last player who was waiting for them.
-fn Game.dismiss_stragglers(edit self) {
+// Like `dismiss_unstable`, it's only `pub` to keep the proofs quick.
+pub fn Game.dismiss_stragglers(edit self) {
+  // The game was waiting for whoever is timed out, and all of their grace has been counted.
+  claim before Game.dismiss(game, seat, farewell) {
+    farewell is :timeout
+      and game.is_waiting_for(seat)
+      and game.debts[seat].kept_waiting is some(time)
+      and time >= game.timing.grace
+  }
+
+  // Once they've all gone, each of them can still come back.
+  claim @has_only_lost_returners(old self)
+
+  claim every Roster.tell_everyone(_, message) returned _ { message is not :turn(_) }
+  claim before Roster.tell_everyone(_, message) { message is not (:turn(_) | :found(_, _, _, _)) }
+  claim is_among(@roster.is_present, old @roster.is_present)
+
   for seat in @roster.present() {
+    invariant @keeps_deadlock(old self)
+    invariant is_among(@roster.is_present, old @roster.is_present)
+    invariant @has_only_lost_returners(old self)
+
     if not @is_held_up_by(seat) or @may_be_preparing_upload(seat) { continue }
     @debts[seat].keep_waiting(@timing.turn)
     could_rejoin = @passes[seat].is_valid() and @timing.hold > 0s
     if could_rejoin and @debts[seat].is_out_of_grace(@timing.grace) { @dismiss(seat, :timeout) }
+  }
+}
+
+spec fn Game.is_waiting_for(self, seat: Seat) -> Bool {
+  @turns.kept.size == 50
+    and @referee.reports.first_vote(seat) is none
+    and any other in 0..@roster.is_present.size {
+      @roster.is_present[other] and @referee.reports.first_vote(other) is not none
+    }
+}
+
+// Anyone who is no longer present has a held seat in a game that goes on, a key with a use left,
+// and no vote that could cost them the seat in a tie.
+spec fn Game.has_only_lost_returners(self, before: Game) -> Bool {
+  every seat in 0..@roster.is_present.size {
+    if before.roster.is_present.get(seat) == true and not @roster.is_present[seat] {
+      @roster.away.has(seat)
+        and @timing.hold > 0s
+        and @roster.is_present.has(true)
+        and @passes.get(seat) is some(pass)
+        and pass.is_issued
+        and pass.uses < 5
+        and @referee.reports.first_vote(seat) is none
+    }
   }
 }
 

@@ -81,6 +81,20 @@ pub spec fn Referee.is_awaited(self, roster: Roster) -> Bool {
   @catch_up is none or roster.has_waiting() or not roster.is_present.has(true)
 }
 
+// Nobody who is away, and has no vote on an open turn, has lost their seat.
+pub spec fn Referee.spares_nonvoters(
+  self,
+  before: Referee,
+  roster: Roster,
+  earlier: Roster,
+) -> Bool {
+  every seat: Seat {
+    if earlier.away.has(seat) and before.reports.first_vote(seat) is none {
+      roster.away.has(seat) and @reports.first_vote(seat) is none
+    }
+  }
+}
+
 pub fn Referee.new(players: Size) -> Referee { Referee { reports: Reports.new(players) } }
 
 pub fn Referee.pauses_game(self) -> Bool { @dispute is some(dispute) and dispute.pauses_game() }
@@ -208,6 +222,7 @@ pub fn Referee.drop_player(edit self, seat: Seat, edit roster: Roster) {
   proved require @is_consistent(roster.is_present)
   claim @is_up_to_date(roster.is_present) and roster.is_present == old roster.is_present
   claim @keeps_votes(old self, roster.is_present) and @is_awaited(roster)
+  claim @spares_nonvoters(old self, roster, old roster)
 
   if edit @dispute is some(dispute) { dispute.drop_player(seat, edit roster) }
   if edit @catch_up is some(catch_up) { catch_up.donors.remove(seat) }
@@ -220,6 +235,7 @@ fn Referee.compare_checksums(edit self, edit roster: Roster) {
   proved require @is_consistent(roster.is_present)
   claim @is_up_to_date(roster.is_present) and roster.is_present == old roster.is_present
   claim @keeps_votes(old self, roster.is_present) and @is_awaited(roster)
+  claim @spares_nonvoters(old self, roster, old roster)
 
   // Game claims these of all its methods. Stating them here lets them be proved just once.
   claim before Reports.agree(reports, agreed) {
@@ -244,6 +260,7 @@ fn Referee.compare_checksums(edit self, edit roster: Roster) {
     // The prover finds these by itself, but only in its longer search.
     invariant @is_consistent(roster.is_present) and roster.is_present == old roster.is_present
     invariant @keeps_votes(old self, roster.is_present)
+    invariant @spares_nonvoters(old self, roster, old roster)
 
     checksum = ballot.consensus(present) else {
       // There's no consensus, so someone differs from the first player who is present.
@@ -289,6 +306,11 @@ fn Referee.next_catch_up(self, ballot: Ballot, present: [Seat], edit roster: Ros
 // No majority outvoted these players, so a rejoin mustn't overwrite them.
 fn release_dissenters(ballot: Ballot, agreed: Checksum, edit roster: Roster) {
   claim roster.is_present == old roster.is_present
+  claim every seat: Seat {
+    if (old roster.away).has(seat) {
+      roster.away.has(seat) or ballot.votes.get(seat) is some(some(_))
+    }
+  }
 
   for seat, vote in ballot.votes {
     if roster.away.has(seat) and vote is some(own) and own != agreed { roster.release(seat) }

@@ -86,6 +86,10 @@ pub fn Reports.ballot(self, present: [Seat]) -> Ballot? {
 pub fn Reports.agree(edit self, agreed: Checksum) {
   claim @last_agreed == old @last_agreed + 1
   claim every seat: Seat {
+    (old self).first_vote(seat) is not none or @first_vote(seat) is none
+  }
+
+  claim every seat: Seat {
     every turn: Int {
       is_kept = turn > @last_agreed and (old self).first_vote(seat) == agreed
       @vote(seat, turn) == if is_kept { (old self).vote(seat, turn) } else { none }
