@@ -37,7 +37,7 @@ async def pieces(is_slow):
         yield at, min(at + PIECE, SIZE)
 
 
-async def play(name, slow_seats):
+async def play(name, slow_seats, has_key):
     """Seat 2 diverges at turn 10. Nobody may be dismissed, and turn 70 has to be agreed."""
     reader, writer = await connect(name, 3)
     restores = 0
@@ -50,6 +50,8 @@ async def play(name, slow_seats):
         match line.decode().split():
             case ["start", mine, *_]:
                 seat = int(mine)
+                if has_key:
+                    say("key")
             case ["turn", turn, _]:
                 checksum = BAD if seat == 2 and int(turn) >= 10 and not restores else GOOD
                 say(f"sum {turn} {checksum}")
@@ -75,7 +77,8 @@ async def play(name, slow_seats):
 
 async def slow_snapshots(_):
     games = [("upload", [0]), ("restore", [2])]
-    await asyncio.gather(*(play(name, slow) for name, slow in games for _ in range(3)))
+    games = [(f"{name}-{has_key}", slow, has_key) for name, slow in games for has_key in (False, True)]
+    await asyncio.gather(*(play(*game) for game in games for _ in range(3)))
 
 
 async def stall(server):
