@@ -527,13 +527,13 @@ pub fn Game.dismiss_unstable(edit self) {
   claim @keeps_lanes_of_absent(old self)
 
   while @referee.dispute?.unstable_player(@roster) is some(seat) {
-    invariant @referee.is_up_to_date(@roster.is_present) and @referee.is_awaited(@roster)
-
-    // The prover finds these two by itself, but they're what `departures_add_up` carries forward.
-    invariant is_among(@roster.is_present, old @roster.is_present)
-    invariant @referee.keeps_votes(old @referee, @roster.is_present)
     invariant old @referee.dispute is not none or @referee.dispute is none
-    invariant @keeps_lanes_of_absent(old self)
+
+    // The prover finds this by itself, but it's what `departures_add_up` requires.
+    invariant is_among(@roster.is_present, old @roster.is_present)
+
+    // It finds this too, which is what `departures_add_up` carries forward.
+    invariant @referee.keeps_votes(old @referee, @roster.is_present)
 
     spec before = @stage()
     @dismiss(seat, :unstable)
@@ -680,8 +680,6 @@ pub fn Game.end_long_absences(edit self) {
   claim @roster.is_waiting == old @roster.is_waiting
 
   for seat, age in copy @roster.away {
-    invariant @roster.is_waiting == old @roster.is_waiting
-
     may_return = age < @timing.hold and @passes[seat].is_valid()
     if not (@roster.is_waiting[seat] or may_return) { @roster.release(seat) }
   }
