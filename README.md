@@ -113,17 +113,21 @@ applies.
 
 ## What's proved
 
-These hold of each game, whatever its players send. They run from a request that has been read, to the
-mail that's left for each player.
+These hold of each game, whatever its players send. They start once the server has read a line, and end
+with each player's *mail*, the messages that are queued for them. So a report only counts from when it's
+read, and a player on a slow link can be timed out for a turn that they've already reported (REVIEWS.md).
+
+A *tick* comes once in each turn's length. A *strict majority* is more than half of those who reported
+that turn, so a player who reports it alone is one.
 
 **Turns and commands**
 
 - A sealed turn never changes, and its number is never used again.
 - Each tick seals one turn, unless the game is paused or 50 turns are unagreed. That same turn is
-  added once to the mail of every player in the game. The game never drops or reorders mail.
-- If there's memory for a command, the game refuses it only if 128 of that player's are waiting, or
-  SEEN isn't sealed. Otherwise it's booked once, for the turn that the table above describes, and
-  `queued` names that turn.
+  added once to the mail of every player who is present. The game never drops or reorders mail.
+- If there's memory for a command and SEEN is sealed, it's only refused if 128 of that player's are
+  waiting. Otherwise it's booked once, for the turn that the table above describes, and `queued` names
+  that turn.
 - Once a command is booked, it's sealed into the turn it was booked for and no other, after that
   player's earlier commands. Changing the delay doesn't touch booked commands.
 - After each tick, the delay is the smallest from 2 to 50 turns that covers the last five timed pings
@@ -132,7 +136,8 @@ mail that's left for each player.
 **Disagreements**
 
 - A player's vote on a turn is the checksum that they sent for that turn. A report that's sent in
-  order is counted, unless it doesn't match the snapshot that they were just restored from.
+  order is counted, and never costs them their place, unless they've been restored. What happens to
+  reports after a restore is only tested.
 - A turn is only agreed, and `agreed` is only said, if all who are present reported the same checksum.
   Once they've all reported the oldest open turn, it's at once either agreed, disputed, or held back
   while someone is waiting to rejoin.
@@ -152,26 +157,30 @@ mail that's left for each player.
 
 **Rejoining**
 
-- A game only lets in a rejoin that has the seat's own key, once that has been asked for, and while
-  fewer than five of its uses are counted. Each one counts a use. A key that isn't one of the game's
+- A rejoin only gets in with the seat's own key, and only if the game's record shows that the key was
+  asked for and has one of its five uses left. It then takes a use. A key that isn't one of the game's
   changes nothing.
-- COUNT is the seat's own, and only goes up by one along with a `queued` or a `refused`.
+- COUNT comes from that seat's record, which counts a command along with its `queued` or `refused`.
+
+That the record is otherwise right is only tested: a key is only marked as asked for by `key`, and its
+uses and COUNT are never reset.
 
 **Keeping the game waiting**
 
 - `--grace` only times out a player while 50 turns are unagreed, they haven't reported the oldest, and
-  someone else who is present has. The wait that was counted against them is at least `--grace`. Counting
-  it is only tested.
-- Just after a tick's `--grace` timeouts, each of those players has a held seat, and a key that was asked
-  for and has a use left. `--hold` isn't 0, and someone is still present.
+  someone else who is present has. Their wait has reached `--grace` by the game's count, but the counting
+  is only tested.
+- Just after such a timeout, their seat is held, their record shows a key that works, `--hold` isn't 0,
+  and someone is still present. That doesn't promise that they get back in, since the game may then pause
+  or end.
 
 **On the wire**
 
 - A command's text is read from its `do` line unchanged, and has no CR or LF. `turn` is written with
   every action in order, and each text unchanged.
 - `queued`, `delay`, `agreed`, `found` and `restore` are written with the values above.
-- The connection's `send` is given exactly those bytes, once and in order, however a message is cut
-  into pieces. That's proved of each message whose sends all succeed, and the proof ends there.
+- Unless the connection fails, it's handed exactly those bytes, once and in order, however a message is
+  cut into pieces. The proof ends there.
 
 The proofs are about calls that return, so they don't rule out a panic. Nor can they tell whether a
 player's checksums are honest.
@@ -190,8 +199,8 @@ player's checksums are honest.
 - When pings are sent, and which of them are timed. Lobbies, and the pace of turns after a stall.
 - Timeouts, including the time that a snapshot earns and when a report's time begins. When `--grace`
   runs, stops and starts afresh, and that a player is timed out once it's up.
-- That nobody is dismissed without cause. The proofs only rule that out for a report, for `unstable`
-  and for `--grace`.
+- That nobody is dismissed without cause. The proofs only cover the cases above: a report that's in order,
+  `unstable` and `--grace`.
 - That a panic in a tick ends just that game.
 - That commands and new players are refused when memory is short, and that no accepted command is lost.
   Repairs and rejoins still finish then, and nobody is cut off.
