@@ -67,3 +67,59 @@ README.md or NOTES.md allows each of these, but they could hurt a player. I saw 
 In a scratch copy, `stet prove` still passed with all of these slips at once: a key works without being
 asked for, `key` resets the five uses and COUNT to 0, and a restore's checksum is expected of every later
 turn. README.md read as if the proofs ruled those out.
+
+## 2027-01-07, second review, of a2fe127
+
+The code is the same as above, so that bug is still open. I read all of the program, and ran the built
+server at its limits and for longer. Options are the defaults unless given.
+
+### Bug: on a full server, repairs and rejoins that come together freeze their games for good
+
+**Input.** Start the server with `STET_MEMORY=128M`, and join games of 16 until someone gets `bye full`.
+That makes 32 games. Everyone asks for their key, answers at once and sends no commands. Snapshots are
+8 MiB, and donors upload at 1 MiB/s as soon as they're asked. After 3 s, seat 15 of every game starts
+reporting a wrong checksum, as it might if they all shared a fault.
+
+**The right answer.** All 32 are repaired, one after another if need be. README.md says that when memory
+is short, "repairs and rejoins still finish". NOTES.md keeps 18 MB free for them, and rule 7 says that a
+shortage that keeps new players out doesn't stop a rejoin. NOTES.md does let an upload wait for room, but
+here every game that's waiting waits for ever, with no other upload or restore on its way.
+
+**What it did.** One game was repaired. The other 31 got `diverged`, `found` and `upload`, stopped at 50
+unagreed turns, and were still there 12 minutes later. Nobody was told `paused` or timed out, so players
+can't tell why the game has stopped. The process was using 27 MB.
+
+| Changed from that input | Games stuck at the end | Watched for |
+|-|-|-|
+| Seat 15 drops and rejoins, and nobody diverges | 31 of 32, with `rejoining` but no `restore` | 130 s |
+| Only 16 of the games diverge | 15 of 16 | 40 s |
+| Donors upload as fast as loopback allows | 19 of 32 | 20 s |
+| Games of 4 | 127 of 128 | 30 s |
+| 12 players of the repaired game then leave | 31 of 32 | 160 s |
+| `STET_MEMORY=256M`, with snapshots of 6 MiB | 71 of 72 | 40 s |
+
+It needs a server that's full, and large snapshots. With 31 games at 128M the repairs kept coming, and at
+256M they all finished with snapshots of 4 MiB. At 64M it stuck in one run of three.
+
+### For the owner to decide
+
+8. **A server that's out of connections gives a held seat's place to a newcomer.** With a hard limit of
+   1,024 open files, it took 704 players. One with a key froze and was timed out by `--grace`, and a new
+   player got in. All six tries to rejoin got `bye full`, and the seat was `gone` after `--hold`. That's
+   the server library's limit, and rule 7 is about memory, but rule 13 says that the key can still bring
+   them back. Should held seats keep a connection too, or README.md say to raise the limit?
+
+### Tried, with no bug found
+
+- A lobby, a pause and a rejoin that each waited over 11 minutes, and a player who always had half a line
+  on its way for that long.
+- Restores of 8 MiB at 66 and 128 KiB/s, begun up to 55 s late with `--patience 2m`, and one at 66 KiB/s
+  begun 28 s late with the default. Each ran with both default and Ethernet-sized socket settings.
+- Stalls of 50 s and 65 s in the middle of uploads. No donor was cut off.
+- 4,000 players who each sent a command a turn. Turns slowed to under three a second, but nobody was timed
+  out, even after a burst of 128 commands. 300 lobbies that flooded `snapshot 0 0` didn't slow a game.
+- 12,000 short games with drops, rejoins, corruption and resets. The server had room for as many players
+  afterwards as before.
+- 80 repairs at once while commands filled the memory, and one repair on a full server whose other 127
+  games were paused. The 80 kept coming, and the one finished.
+- A shutdown during a game, a pause, an upload and a lobby. Everyone got `bye shutdown`.
