@@ -1,13 +1,5 @@
 # Notes
 
-## Open questions
-
-- **Should `--grace` shorten the time to start on a snapshot?** It doesn't, since "in time" in rule 8
-  has always meant `--patience`. The server can't tell a restore that's started late from a dead link,
-  so a link that dies during a restore still keeps the others waiting until `--patience` runs out. A
-  restore could get just `--grace` and the time that it earns instead, but a player who is slow to load
-  one could then be timed out at each rejoin.
-
 ## Rules that must always hold
 
 1. I receive the same commands, in the same order, as everyone else in my game.
@@ -87,6 +79,8 @@
 - `--grace` doesn't run for a player whose restore is on its way, or whose upload waits for memory. Nor
   does it for one who was asked for a snapshot and hasn't begun it, until they've reported the 50 turns
   after that one. An upload adds the time that it earns to `--grace`, but only while it's on its way.
+- `--grace` doesn't shorten the time to start on a snapshot, so a link that dies during a restore keeps
+  the others waiting until `--patience`, and the time that the snapshot earns, run out.
 - If nobody who has reported the oldest turn is present any more, `--grace` stops, and goes on from there
   when someone else reports it. Time from before a player asked for their key counts too.
 - Commands are still accepted during a pause.
