@@ -86,6 +86,84 @@ test "two who keep the game waiting are timed out together" {
   expect news == ["away 1", "away 2", "turn 61 0"]
 }
 
+// The `frozen` bots answer nothing after `agreed 10`, and `odd` goes wrong at `turn`.
+fn gone_wrong(players: Few, frozen: [Int], odd: Int, turn: Int, patience: Int = 300) -> Party {
+  var party = Party.with_keys(players, patience)
+  party.freeze(frozen)
+  party.diverge(odd, turn)
+  party
+}
+
+fn Party.expect_repair(edit self, odd: Int, turn: Int) {
+  @play(30, none)
+  for who, bot in @bots {
+    expect not bot.was_absent and not @was_sent(who, "paused {turn}")
+    expect @was_sent(who, "diverged {turn}") and @was_sent(who, "agreed {turn}")
+    expect bot.restored_to == if who == odd { [turn] } else { [] }
+  }
+
+  @finish([])
+}
+
+test "a player who would break a tie isn't timed out, and the odd one is repaired" {
+  turn = each(11, 30)
+  var party = gone_wrong(3, frozen: [2], odd: 1, turn)
+  party.thaw_after(90 - party.ticks)
+  party.expect_repair(odd: 1, turn)
+}
+
+test "a player who never breaks a tie has all of the patience, and then the game pauses" {
+  var party = gone_wrong(3, frozen: [2], odd: 1, turn: 11)
+  expect party.time_allowed(2, turn: 11) == 30s and party.was_sent(0, "paused 11")
+}
+
+test "the grace runs if the others differ, but have a majority" {
+  var party = gone_wrong(4, frozen: [3], odd: 1, turn: 11)
+  expect party.time_allowed(3, turn: 60) == 2s
+  _ = party.play_until(1, "restore 11 32")
+}
+
+test "two who freeze aren't overwritten by one who goes wrong" {
+  var party = gone_wrong(3, frozen: [0, 1], odd: 2, turn: 11)
+  party.thaw_after(80)
+  party.expect_repair(odd: 2, turn: 11)
+}
+
+test "two of three who freeze have all of the patience, whatever the third reports" {
+  var party = Party.with_keys(3, patience: 90)
+  party.freeze([0, 1])
+  if each(false, true) { party.diverge(2, turn: 11) }
+  for who in 0..2 { expect party.time_allowed(who, turn: 60) == 4.1s }
+}
+
+test "half of the seats are enough for the grace to run" {
+  half = each(1, 2)
+  var party = Party.with_keys(2 * half, patience: 90)
+  party.freeze(List.filled_by(half, who => who))
+  for who in 0..half { expect party.time_allowed(who, turn: 60) == 2s }
+}
+
+test "a seat that's away counts towards the half, and one that has left doesn't" {
+  (has_left, allowed) = each((false, 4.1s), (true, 2s))
+  var party = Party.with_keys(3, patience: 90)
+  party.play(5, none)
+  if has_left { party.bots[2].say("leave") }
+  party.write(2)
+  party.leave(2)
+  party.freeze([1])
+  expect party.time_allowed(1, turn: 60) == allowed
+}
+
+test "the grace stops while too few are present, and then goes on from there" {
+  var party = Party.with_keys(4)
+  party.freeze([2, 3])
+  party.play(56, none)
+  party.leave(1)
+  party.play(30, none)
+  party.bots[2].is_frozen = false
+  expect party.time_allowed(3, turn: 60) == 2s + 3.1s
+}
+
 test "nobody keeps the game waiting if everyone is silent" {
   players = each(1, 3)
   var party = Party.with_keys(players)
