@@ -619,6 +619,11 @@ pub fn Game.dismiss_stragglers(edit self) {
       and time >= game.timing.grace
   }
 
+  // Nobody is timed out while the others are too few to judge the game, or are tied on any turn.
+  claim before Game.dismiss(game, _, _) {
+    game.has_heard_from_half() and every turn: Int { not game.referee.reports.is_tied(turn) }
+  }
+
   // Once they've all gone, each of them can still come back.
   claim @has_only_lost_returners(old self)
 
@@ -644,6 +649,14 @@ spec fn Game.is_waiting_for(self, seat: Seat) -> Bool {
     and any other in 0..@roster.is_present.size {
       @roster.is_present[other] and @referee.reports.first_vote(other) is not none
     }
+}
+
+// At least half of the seats that haven't left are present and have reported the oldest open turn.
+spec fn Game.has_heard_from_half(self) -> Bool {
+  seats = range_list(0, @roster.is_present.size)
+  2 * seats.count(
+    seat => @roster.is_present[seat] and @referee.reports.first_vote(seat) is not none
+  ) >= seats.count(seat => @roster.is_present[seat] or @roster.away.has(seat))
 }
 
 // Anyone who is no longer present has a held seat in a game that goes on, a key with a use left,

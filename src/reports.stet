@@ -33,6 +33,13 @@ pub spec fn Reports.is_counted_in(self, ballot: Ballot) -> Bool {
   ballot.turn == @last_agreed + 1 and ballot.votes == @first_votes()
 }
 
+// Someone has reported this unagreed turn, and no checksum has more than half of its reports.
+pub spec fn Reports.is_tied(self, turn: Int) -> Bool {
+  votes = @pending.map(checksums => checksums.get(turn - @last_agreed - 1))
+  voters = votes.count(vote => vote is not none)
+  voters > 0 and every checksum: Checksum { 2 * votes.count_of(checksum) <= voters }
+}
+
 // The turn that a player has to report next.
 pub fn Reports.next_turn(self, seat: Seat) -> Int { @last_agreed + @pending[seat].size + 1 }
 
