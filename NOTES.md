@@ -23,6 +23,7 @@
 12. I come back to a state that a strict majority reported, followed by every turn since, so I play the
     same game as everyone else.
 13. `--grace` only ever times me out if the game was waiting for me, and my key can still bring me back.
+    It never does while the others are tied, or are fewer than half of the seats that haven't left.
 
 ## Other rules
 
@@ -81,8 +82,8 @@
   after that one. An upload adds the time that it earns to `--grace`, but only while it's on its way.
 - `--grace` doesn't shorten the time to start on a snapshot, so a link that dies during a restore keeps
   the others waiting until `--patience`, and the time that the snapshot earns, run out.
-- If nobody who has reported the oldest turn is present any more, `--grace` stops, and goes on from there
-  when someone else reports it. Time from before a player asked for their key counts too.
+- `--grace` counts time from before a player asked for their key. It looks for ties among all the reports
+  that the game still holds, including those of players who are away or have left.
 - Commands are still accepted during a pause.
 - SEEN is trusted, as long as that turn is sealed.
 - There are no quotas for a game or an address, and lobbies and pauses never expire.

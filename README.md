@@ -107,6 +107,14 @@ rejoin: you've asked for your key, it has a use left, and `--hold` isn't 0. The 
 each turn that you report, and doesn't run while the server is stalled. `--patience` still applies, and
 whichever runs out first counts.
 
+`--grace` only runs while both of these are true. Otherwise it stops, and later goes on from there.
+
+- At least half of the seats that haven't left are present and have reported the oldest unagreed turn.
+- Every unagreed turn that anyone has reported has a strict majority.
+
+So 2 of 3, or 15 of 16, who freeze get all of `--patience`. That doesn't keep a majority for good: after
+a drop or a timeout, those who remain can still tie, or be a majority of one.
+
 `--grace` doesn't cut a snapshot short. You still have all of `--patience` to begin an upload, which then
 adds the time that it earns to `--grace` while it's on its way. During a restore, only `--patience`
 applies.
@@ -170,6 +178,8 @@ uses and COUNT are never reset.
 - `--grace` only times out a player while 50 turns are unagreed, they haven't reported the oldest, and
   someone else who is present has. Their wait has reached `--grace` by the game's count, but the counting
   is only tested.
+- It only does so while at least half of the seats that haven't left are present and have reported the
+  oldest turn, and every unagreed turn that anyone has reported has a strict majority.
 - Just after such a timeout, their seat is held, their record shows a key that works, `--hold` isn't 0,
   and someone is still present. That doesn't promise that they get back in, since the game may then pause
   or end.
@@ -208,7 +218,7 @@ player's checksums are honest.
 Besides examples, bots play generated games of 1 to 16 players in the protocol's own bytes, with lag,
 corruption, departures, timeouts, and false, late and slow snapshots. In games of up to seven, they also
 drop and rejoin, and in games of up to five they keep the others waiting. The built server is run with
-800 players at once, with 16 players at the largest commands and snapshot, with 15 of 16 frozen, with its
+800 players at once, with 16 players at the largest commands and snapshot, with 8 of 16 frozen, with its
 memory full, over slow links, and through a stall. With its memory full, 30 players also rejoin from the
 largest snapshot. slow/largest_snapshot.sh, which is run by hand, moves 8 MiB each way at 64 KiB a
 second.

@@ -637,6 +637,7 @@ pub fn Game.dismiss_stragglers(edit self) {
     invariant @has_only_lost_returners(old self)
 
     if not @is_held_up_by(seat) or @may_be_preparing_upload(seat) { continue }
+    if not @can_spare_stragglers() { continue }
     @debts[seat].keep_waiting(@timing.turn)
     could_rejoin = @passes[seat].is_valid() and @timing.hold > 0s
     if could_rejoin and @debts[seat].is_out_of_grace(@timing.grace) { @dismiss(seat, :timeout) }
@@ -679,6 +680,21 @@ fn Game.is_held_up_by(self, seat: Seat) -> Bool {
   not @has_room_for_turn()
     and not @referee.reports.has_reported_oldest(seat)
     and @roster.present().any(other => @referee.reports.has_reported_oldest(other))
+}
+
+// If the game can't, their reports may be what breaks a tie, or outvotes a wrong copy.
+fn Game.can_spare_stragglers(self) -> Bool {
+  claim if result {
+    @has_heard_from_half() and every turn: Int { not @referee.reports.is_tied(turn) }
+  }
+
+  var remaining = 0, reported = 0
+  for seat, is_present in @roster.is_present {
+    if is_present or @roster.away.has(seat) { remaining += 1 }
+    if is_present and @referee.reports.has_reported_oldest(seat) { reported += 1 }
+  }
+
+  2 * reported >= remaining and not @referee.reports.has_tie()
 }
 
 // A donor has all of the patience to begin an upload, even if its turn has been agreed since. Once

@@ -842,22 +842,32 @@ test "the grace starts afresh with a report, but not with a command or a pong" {
   play.expect_timeout(1, ticks: 11, reporters: [0])
 }
 
-test "the grace only runs while someone who is present has reported the turn" {
-  var play = Play.held_up(3, [])
+test "the grace only runs while half of the seats are present and have reported the turn" {
+  var play = Play.held_up(4, [])
   play.run(50, [])
-  play.report(0, 1, "red")
+  for seat in [0, 1] { play.report(seat, 1, "red") }
   play.run(10, [])
   play.game.disconnect(0)
   play.run(50, [])
-  play.report(1, 1, "red")
-  play.expect_timeout(2, ticks: 11, reporters: [])
+  play.report(2, 1, "red")
+  play.expect_timeout(3, ticks: 11, reporters: [])
+}
+
+test "the grace stops while a later turn is tied, and then goes on from there" {
+  var play = Play.held_up(4, [])
+  for seat in 0..3 { play.report(seat, 1, "red") }
+  play.run(10, [])
+  play.report_all(2, "red blue")
+  play.run(50, [])
+  play.report(2, 2, "red")
+  play.expect_timeout(3, ticks: 11, reporters: [])
 }
 
 test "a player who is behind isn't blamed while the game waits for another" {
-  var play = Play.held_up(3, [0])
+  var play = Play.held_up(4, [0, 3])
   play.report(2, 1, "red")
-  play.expect_timeout(1, ticks: 21, reporters: [0])
-  play.expect_timeout(2, ticks: 21, reporters: [0])
+  play.expect_timeout(1, ticks: 21, reporters: [0, 3])
+  play.expect_timeout(2, ticks: 21, reporters: [0, 3])
 }
 
 test "a player who asks for their key late is sent it before they're timed out" {
@@ -890,22 +900,22 @@ test "the grace doesn't run out at the tick that times out the last who was wait
 }
 
 test "an `upload` that's ignored only excuses the 50 turns after its own" {
-  var play = Play.catching_up(3, [2])
+  var play = Play.catching_up(4, [2])
   play.game.stop_waiting(2)
   (reported, ticks) = each((49, 252), (50, 21))
-  play.run(reported, [0, 1])
-  play.run(50, [1])
-  play.expect_timeout(0, ticks, reporters: [1])
+  play.run(reported, [0, 1, 3])
+  play.run(50, [1, 3])
+  play.expect_timeout(0, ticks, reporters: [1, 3])
 }
 
 test "an upload that ends takes the time that it earned off the wait" {
-  var play = Play.catching_up(3, [2])
+  var play = Play.catching_up(4, [2])
   play.game.stop_waiting(2)
   play.game.begin_upload(0, Upload { turn: 1, size: 262_144 })
   (waited, ticks) = each((30, 21), (40, 21), (55, 6))
-  play.run(50 + waited, [1])
+  play.run(50 + waited, [1, 3])
   play.game.end_upload(0)
-  play.expect_timeout(0, ticks, reporters: [1])
+  play.expect_timeout(0, ticks, reporters: [1, 3])
 }
 
 test "the grace doesn't run while the server isn't reading from a player" {

@@ -79,7 +79,7 @@ test "a player has all of the patience once their key is spent" {
 }
 
 test "two who keep the game waiting are timed out together" {
-  var party = Party.with_keys(3)
+  var party = Party.with_keys(4)
   party.freeze([1, 2])
   for who in [1, 2] { expect party.time_allowed(who, turn: 60) == 2s }
   news = party.sent_after(0, "turn 60 0").filter(line => not line.starts_with("agreed"))
@@ -194,7 +194,7 @@ test "a player has all of the patience to start on a restore, and just the grace
 
 // Seat 0 is asked for 256 KiB, and then the odd player leaves, so the game needs its reports again.
 fn asked_in_vain(speed: Size?) -> Party {
-  var party = Party.with_keys(3)
+  var party = Party.with_keys(4)
   for edit bot in party.bots { bot.snapshot_size = 262_144 }
   party.bots[0].speed = speed
   party.diverge(2, turn: 10)

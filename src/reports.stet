@@ -40,6 +40,19 @@ pub spec fn Reports.is_tied(self, turn: Int) -> Bool {
   voters > 0 and every checksum: Checksum { 2 * votes.count_of(checksum) <= voters }
 }
 
+// Some turn has no strict majority of what has been reported so far.
+pub fn Reports.has_tie(self) -> Bool {
+  claim result or every turn: Int { not @is_tied(turn) }
+
+  for i in 0..(@pending.map(checksums => checksums.size).max() else 0) {
+    votes: List<Checksum?> = @pending.map(checksums => checksums.get(i))
+    ballot = Ballot { turn: @last_agreed + 1 + i, votes }
+    if ballot.majority() is none { return true }
+  }
+
+  false
+}
+
 // The turn that a player has to report next.
 pub fn Reports.next_turn(self, seat: Seat) -> Int { @last_agreed + @pending[seat].size + 1 }
 

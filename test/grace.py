@@ -1,5 +1,5 @@
 #!/usr/bin/env python3
-"""Has 15 of 16 players freeze in the built server, which then stalls while it waits for them."""
+"""Has 8 of 16 players freeze in the built server, which then stalls while it waits for them."""
 import asyncio
 import os
 import signal
@@ -53,12 +53,16 @@ async def wait_through_stall(player, server):
         server.send_signal(signal.SIGCONT)
     lines = await play_until(player, "turn 61 0")
     assert 1.5 <= time.monotonic() - resumed < 10
-    assert sum(line.startswith("away ") for line in lines) == 15
+    assert sum(line.startswith("away ") for line in lines) == 8
 
 
 async def check(server):
-    stayer, *others = [await connect("join game 16") for _ in range(16)]
-    await asyncio.gather(wait_through_stall(stayer, server), *map(freeze, others))
+    watcher, *others = [await connect("join game 16") for _ in range(16)]
+    await asyncio.gather(
+        wait_through_stall(watcher, server),
+        *(play_until(player, "turn 61 0") for player in others[:7]),
+        *map(freeze, others[7:]),
+    )
 
 
 command = [os.environ["PROGRAM"], "--listen", f"127.0.0.1:{PORT}"]
