@@ -1,5 +1,6 @@
 // These tests run the real main on a simulated network and clock.
 import codec
+import net
 import runtime
 import sha256
 import tasks
@@ -219,6 +220,11 @@ test "a slow pong raises everyone's delay" with scenarios {
   })
 }
 
+// Answers a probe as if each seat's object 0 differed.
+fn parts_for(turn: Int, seat: Int, round: Int) -> Text {
+  "parts {turn} 0 {1 << (32 - 4 * round)} {seat}{" -".repeat(15)}\n"
+}
+
 // Seals turn 1 of a game in which p2's state isn't `good`, and goes on until p0 is asked for it.
 fn play_until_upload(good: Str) {
   for i in 0..3 { _ = send("p{i}", "join trio 3\n") }
@@ -228,9 +234,7 @@ fn play_until_upload(good: Str) {
   }
 
   for round in 0..8 {
-    for i in [0, 2] {
-      _ = send("p{i}", "parts 1 0 {1 << (32 - 4 * round)} {i}{" -".repeat(15)}\n")
-    }
+    for seat in [0, 2] { _ = send("p{seat}", parts_for(turn: 1, seat, round)) }
   }
 
   expect receive("p0").contains("found 1 2 0 0\nupload 1\n")
@@ -308,6 +312,62 @@ test "a donor isn't taken for silent while the server is busy sending to them" w
     keep_up(["p1", "p2"])
     expect not write_bytes("p0", "", 1s).is_closed()
   })
+}
+
+type Count = Int where 0 <= it <= 300
+type Chatter = commands(Count) | keys(Count)
+
+// Seat 0 reads nothing until the end, with a turn of 128 KB in its way. Before each of its answers,
+// it makes some requests that need replies.
+test "every answer counts as it arrives, whatever the server has yet to send" (
+  chatter: [Chatter; 4],
+) with scenarios {
+  with_server(() => {
+    deaf = net.connect("127.0.0.1", 8090)
+    deaf.add("join trio 3\n")
+    wait(100ms)
+    for i in 1..3 { _ = send("p{i}", "join trio 3\n") }
+    _ = send("p1", "do 0 {"x".repeat(1024)}\n".repeat(128))
+    wait(10s)
+    _ = send("p1", "pong\n{answer_to("turn 1 0")}{answer_to("turn 2 0")}")
+    _ = send("p2", "pong\n{answer_to("turn 1 0")}sum 2 {"0".repeat(64)}\n")
+
+    deaf.add("{lines_of(chatter[0])}{answer_to("turn 1 0")}{answer_to("turn 2 0")}")
+    expect receive("p1") == "agreed 1\ndiverged 2\n"
+    deaf.add(lines_of(chatter[1]))
+    for round in 0..8 {
+      _ = send("p2", parts_for(turn: 2, seat: 2, round))
+      deaf.add(parts_for(turn: 2, seat: 0, round))
+      wait(1ms)
+    }
+
+    expect receive("p1") == "found 2 2 0 0\n"
+    deaf.add("{lines_of(chatter[2])}snapshot 2 4\nhp 9")
+    expect receive("p2").ends_with("restore 2 4\nhp 9")
+    deaf.add("{lines_of(chatter[3])}pong\nleave\n")
+    expect receive("p1") == "gone 0\n"
+
+    var heard = List<u8>()
+    while deaf.next() is some(bytes) { heard.append(bytes) }
+    expect heard.ends_with("bye left\n")
+    expect heard.utf8_lossy().lines().filter_map(line => request_for(line)).join("")
+      == chatter.map(requests => lines_of(requests)).join("")
+  })
+}
+
+fn lines_of(chatter: Chatter) -> Text {
+  match chatter {
+    :commands(count) => "do 0 a\n".repeat(count)
+    :keys(count) => "key\n".repeat(count)
+  }
+}
+
+fn request_for(reply: Str) -> Text? {
+  match reply.words().list() {
+    ["queued", _] | ["refused"] => "do 0 a\n"
+    ["key", _] => "key\n"
+    else => none
+  }
 }
 
 // p0 has sent all of its snapshot, but there's no room for it.
