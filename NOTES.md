@@ -24,6 +24,7 @@
     same game as everyone else.
 13. `--grace` only ever times me out if the game was waiting for me, and my key can still bring me back.
     It never does while the others are tied, or are fewer than half of the seats that haven't left.
+14. I'm never timed out for an answer that I sent in time, however much the server has yet to send me.
 
 ## Other rules
 
@@ -72,7 +73,8 @@
 - Parts and snapshots that aren't wanted are ignored.
 - A player who reports the wrong checksum for the snapshot they were just sent is dismissed.
 - Each ping, report, probe and upload has the whole of `--patience`. A report's time runs from when
-  its turn was sent, and starts afresh if the turn is sent again after a restore.
+  its turn was sealed, however much is to be sent before it, and starts afresh if the turn is sent
+  again after a restore.
 - An upload is on its way from its `snapshot` line to its last byte, and a restore from when it's sent
   until the player's `sum` of it. An answer keeps the time that it earned, from each snapshot that was
   on its way while it was owed.
@@ -94,5 +96,7 @@
   turns, and the wait doesn't count against `--patience`.
 - A connection is closed if it hasn't joined within a minute, is silent for a minute in the middle of
   a message, takes ten minutes over one, or reads nothing of what's being sent for a minute. Neither
-  `--patience` nor a snapshot lengthens those. Time that the server spends sending isn't silence in an
-  upload.
+  `--patience` nor a snapshot lengthens those. Time that the server spends sending isn't silence.
+- The server stops reading from a client, and its time still runs, while 256 turns and `key` answers are
+  waiting to be sent to it. Answers that come in a row count as one. That takes reporting turns that it
+  hasn't read, or asking for its key over 150 times between other messages.

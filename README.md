@@ -42,7 +42,8 @@ With `python3 demo/toy.py 9000 2` there are two players, so there's no majority 
 
 Messages are lines of UTF-8. A client's are at most 2,048 bytes, with no byte below a space. Split
 lines only at LF, since a command may hold a Unicode line separator. Seats count from 0, and turns
-from 1. A client has to keep reading while it writes.
+from 1. A client has to keep reading while it writes. Its answers count as they arrive, however much
+it has yet to read, so a game slows to the pace of a slow reader.
 
 | A client sends | Meaning |
 |-|-|
@@ -122,8 +123,7 @@ applies.
 ## What's proved
 
 These hold of each game, whatever its players send. They start once the server has read a line, and end
-with each player's *mail*, the messages that are queued for them. So a report only counts from when it's
-read, and a player on a slow link can be timed out for a turn that they've already reported (REVIEWS.md).
+with each player's *mail*, the messages that are queued for them.
 
 A *tick* comes once in each turn's length. A *strict majority* is more than half of those who reported
 that turn, so a player who reports it alone is one.
@@ -198,7 +198,8 @@ player's checksums are honest.
 ## What's only tested
 
 - Carrying requests from a socket to the right game and seat, and mail back again, even during a slow
-  upload. Reading any line but `do`, and writing the other messages.
+  upload. That answers are read while mail is waiting to go out. Reading any line but `do`, and writing
+  the other messages.
 - That a repair moves along: whom it probes and about what, that it blames the lowest id, whom it asks
   for a snapshot, what follows a false one, and that `diverged` and `paused` are announced.
 - That only one connection at a time acts for a seat, that a good key gets in, and that keys are random.
@@ -219,7 +220,7 @@ Besides examples, bots play generated games of 1 to 16 players in the protocol's
 corruption, departures, timeouts, and false, late and slow snapshots. In games of up to seven, they also
 drop and rejoin, and in games of up to five they keep the others waiting. The built server is run with
 800 players at once, with 16 players at the largest commands and snapshot, with 8 of 16 frozen, with its
-memory full, over slow links, and through a stall. With its memory full, 30 players also rejoin from the
+memory full, over slow links, with slow readers, and through a stall. With its memory full, 30 players also rejoin from the
 largest snapshot. slow/largest_snapshot.sh, which is run by hand, moves 8 MiB each way at 64 KiB a
 second.
 

@@ -4,6 +4,7 @@ import shared_state { SharedState, Table, Tx, Visitor }
 import tasks
 import ./game { Game, Timing }
 import ./message { Farewell, Message, Welcome }
+import ./outbox { Outbox, Run }
 import ./pass { SeatKey, key_size, max_uses }
 import ./request { Join, PlayerCount, Request, Upload }
 import ./snapshot { Snapshot }
@@ -12,6 +13,7 @@ import ./turns { Seat }
 pub shared port Shared = SharedState<Hub>
 
 const mail_added = tasks.Notify.new()
+const client_dismissed = tasks.Notify.new()
 
 // Ids count up, and are never used again.
 pub type ClientId = Int
@@ -24,7 +26,7 @@ type Place =
   | rejoining(room: RoomId, seat: Seat)
   | dismissed
 
-data Client { place: Place, outbox: List<Message> = [], upload_size: Size = 0 }
+data Client { place: Place, outbox: Outbox = Outbox.new(), upload_size: Size = 0 }
 data Lobby { players: PlayerCount, clients: List<ClientId> = [] }
 data Room { game: Game, clients: List<ClientId> }  // The latest client of each seat.
 
@@ -79,14 +81,18 @@ pub fn Hub.rejoin(edit self, edit tx: Tx, key: SeatKey) -> ClientId? {
 
   id = @new_id()
   @key_uses.remove(use)
-  @clients.put(id, Client { place: :rejoining(room, welcome.seat), outbox: [:rejoining(welcome)] })
+  @clients.put(id, Client { place: :rejoining(room, welcome.seat) })
+  @send(edit tx, id, :rejoining(welcome))
   @rooms.at_to_edit(room).clients[welcome.seat] = id
   id
 }
 
 pub fn Hub.handle(edit self, edit tx: Tx, id: ClientId, request: Request, now: MonotonicTime) {
   match @clients.at(id).place {
-    :lobby(_) => @send(edit tx, id, :bye(:bad_request))
+    :lobby(name) => {
+      @leave_lobby(edit tx, name, id)
+      @dismiss(edit tx, id, :bad_request)
+    }
     :seated(room, seat) =>
       @change_game(edit tx, room, (edit game) => game.handle(seat, request, now))
     :rejoining(room, seat) =>
@@ -142,8 +148,8 @@ pub fn Hub.abort(edit self, edit tx: Tx, room: RoomId) {
   if @rooms.has(room) { @end_game(edit tx, room) }
 }
 
-// Forgets a client whose connection has ended.
-pub fn Hub.disconnect(edit self, edit tx: Tx, id: ClientId) {
+// Gives up the place of a client who will send nothing more. Their mail is kept, to be sent.
+pub fn Hub.hang_up(edit self, edit tx: Tx, id: ClientId) {
   place = @clients.at(id).place
   match place {
     :lobby(name) => @leave_lobby(edit tx, name, id)
@@ -153,26 +159,43 @@ pub fn Hub.disconnect(edit self, edit tx: Tx, id: ClientId) {
   }
 
   @set_upload_size(id, 0)
+  @mark_dismissed(edit tx, id)
+}
+
+// Forgets a client whose connection has ended.
+pub fn Hub.disconnect(edit self, edit tx: Tx, id: ClientId) {
+  @hang_up(edit tx, id)
   @clients.remove(id)
 }
 
-// Wakes a client's task when there's something to send.
+// Wakes the task that writes to a client, when there's something to send or there never will be.
 pub fn mail_signal(id: ClientId) -> tasks.Notify { mail_added.derive(id) }
 
-pub fn Hub.has_mail(self, id: ClientId) -> Bool { not @clients.at(id).outbox.is_empty() }
+// Wakes the task that reads from a client, when it should stop.
+pub fn dismissal_signal(id: ClientId) -> tasks.Notify { client_dismissed.derive(id) }
 
-pub fn Hub.take_mail(edit self, id: ClientId) -> List<Message> {
-  replace(edit @clients.at_to_edit(id).outbox, [])
+pub fn Hub.is_dismissed(self, id: ClientId) -> Bool { @clients.at(id).place is :dismissed }
+
+pub fn Hub.outbox(self, id: ClientId) -> read Outbox { @clients.at(id).outbox }
+
+pub fn Hub.take_mail(edit self, id: ClientId) -> List<Run> {
+  @clients.at_to_edit(id).outbox.take_all()
 }
 
 fn Hub.send(edit self, edit tx: Tx, id: ClientId, message: Message) {
-  @clients.at_to_edit(id).outbox.push(message)
+  @clients.at_to_edit(id).outbox.add(message)
   tx.wake_all(mail_signal(id))
 }
 
 fn Hub.dismiss(edit self, edit tx: Tx, id: ClientId, farewell: Farewell) {
   @send(edit tx, id, :bye(farewell))
+  @mark_dismissed(edit tx, id)
+}
+
+fn Hub.mark_dismissed(edit self, edit tx: Tx, id: ClientId) {
   @clients.at_to_edit(id).place = :dismissed
+  tx.wake_all(mail_signal(id))
+  tx.wake_all(dismissal_signal(id))
 }
 
 fn Hub.set_reading(edit self, id: ClientId, is_reading: Bool) {
@@ -189,11 +212,9 @@ fn Hub.new_id(edit self) -> Int {
   @last_id
 }
 
-// This replaces a count that hasn't been sent yet, since nothing else limits a lobby's mail.
 fn Hub.announce_lobby(edit self, edit tx: Tx, name: Str) {
   lobby = copy @lobbies.at(name)
   for id in lobby.clients {
-    @clients.at_to_edit(id).outbox.retain(message => message is not :waiting(_, _))
     @send(edit tx, id, :waiting(lobby.clients.size, lobby.players))
   }
 }
@@ -244,7 +265,7 @@ fn Hub.deliver_mail(edit self, edit tx: Tx, room: RoomId) {
     for message in mail {
       @send(edit tx, id, message)
       if message is :restore(_) { @clients.at_to_edit(id).place = :seated(room, seat) }
-      if message is :bye(_) { @clients.at_to_edit(id).place = :dismissed }
+      if message is :bye(_) { @mark_dismissed(edit tx, id) }
     }
   }
 }

@@ -1,5 +1,6 @@
 import sim
 import system { FakeLog }
+import ./outbox { messages_in }
 import ./output { bytes_of }
 import ./ticker
 
@@ -12,7 +13,8 @@ fn join(name: Str, players: PlayerCount) -> ClientId {
 
 // What a client has been sent since the last call.
 fn heard(id: ClientId) -> Text {
-  bytes_of(shared_state.change(Shared, (state, _) => state.take_mail(id))).utf8_lossy()
+  mail = shared_state.change(Shared, (state, _) => state.take_mail(id))
+  bytes_of(messages_in(mail)).utf8_lossy()
 }
 
 // Makes the next tick of this client's game panic, since a turn has to have a length.
@@ -128,7 +130,8 @@ fn turn_times(stall: concurrent fn([ClientId])) -> List<List<Int>> {
 }
 
 fn wait_for_mail(id: ClientId) -> Bool {
-  mail_signal(id).wait_until(forever, () => shared_state.read(Shared, state => state.has_mail(id)))
+  mail_signal(id)
+    .wait_until(forever, () => shared_state.read(Shared, state => state.outbox(id).is_sending()))
 }
 
 test "after a stall of 1 s, the second turn comes 100 ms after the first"

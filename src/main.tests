@@ -301,7 +301,6 @@ test "a donor who stops partway through an upload is told of their dismissal" wi
   })
 }
 
-// The server doesn't read from a player while it waits for them to take their mail.
 test "a donor isn't taken for silent while the server is busy sending to them" with scenarios {
   with_server(() => {
     play_until_upload("hp 9")
@@ -347,12 +346,27 @@ test "every answer counts as it arrives, whatever the server has yet to send" (
     deaf.add("{lines_of(chatter[3])}pong\nleave\n")
     expect receive("p1") == "gone 0\n"
 
-    var heard = List<u8>()
-    while deaf.next() is some(bytes) { heard.append(bytes) }
+    heard = read_to_end(deaf)
     expect heard.ends_with("bye left\n")
-    expect heard.utf8_lossy().lines().filter_map(line => request_for(line)).join("")
+    expect heard.lines().filter_map(line => request_for(line)).join("")
       == chatter.map(requests => lines_of(requests)).join("")
   })
+}
+
+test "a client whose replies have piled up is read from again once it takes them" with scenarios {
+  with_server(() => {
+    client = net.connect("127.0.0.1", 8090)
+    requests = "do 0 a\nkey\n".repeat(3000)
+    client.add("join solo 1\n{requests}leave\n")
+    wait(1s)
+    expect read_to_end(client).lines().filter_map(line => request_for(line)).join("") == requests
+  })
+}
+
+fn read_to_end(client: net.Conn) -> Text {
+  var heard = List<u8>()
+  while client.next() is some(bytes) { heard.append(bytes) }
+  heard.utf8_lossy()
 }
 
 fn lines_of(chatter: Chatter) -> Text {
@@ -449,6 +463,29 @@ test "an upload is cut off after a silent minute, or ten minutes in all" with sc
   })
 }
 
+test "a line is cut off after a silent minute, or ten minutes in all" with scenarios {
+  with_server(() => {
+    (gap, pieces) = each((65s, 0), (55s, 10))
+    _ = send("a", "join duel 2\ndo 0 ")
+    for _ in 0..pieces {
+      wait(gap)
+      expect not write_bytes("a", "x", 100ms).is_closed()
+    }
+
+    wait(gap)
+    expect write_bytes("a", "", 100ms).is_closed()
+  })
+}
+
+test "a line may be left unfinished while its sender takes a slow turn" with scenarios {
+  settings = ["--listen", "127.0.0.1:8090", "--turn-ms", "5000", "--patience", "10m"]
+  scenarios.run(main, settings: settings, () => {
+    _ = send("a", "join solo 1\n{"do 0 {"x".repeat(1024)}\n".repeat(128)}do 0 at")
+    wait(65s)
+    expect send("a", "tack\n").contains("queued 14\n")
+  })
+}
+
 test "a snapshot that isn't wanted is skipped, and one that's too large is refused" with scenarios {
   with_server(() => {
     _ = send("a", "join solo 1\n")
@@ -503,6 +540,36 @@ test "a bad line closes the connection" with scenarios {
     reply = write_bytes("a", each("hello\n", "x".repeat(3000)), 1s)
     expect reply.bytes() == "bye bad-request\n"
     expect reply.is_closed()
+  })
+}
+
+test "a shutdown finishes a slow reader's turn first, but doesn't wait 4 s for it" with scenarios {
+  with_server(() => {
+    _ = send("a", "join solo 1\n")
+    command = "do 0 {"x".repeat(1024)}\n"
+    _ = send("a", command.repeat(128))
+    wait(10s)
+    (is_reading, is_dismissed) = each((true, false), (false, false), (false, true))
+    if is_dismissed { wait(40s) }
+    since = checkpoint()
+    tasks.all(
+      () => send_sigterm(),
+      () => if is_reading {
+        wait(1s)
+        expect receive("a").ends_with("turn 2 128\n{command.repeat(128)}bye shutdown\n")
+      },
+    )
+
+    expect since.exit_codes() == [0] and checkpoint().at - since.at < 4000
+  })
+}
+
+test "a client that has stopped sending still gets its replies" with scenarios {
+  with_server(() => {
+    client = net.connect("127.0.0.1", 8090)
+    client.add("join solo 1\ndo 0 a\n")
+    Net.shutdown(client)
+    expect read_to_end(client) == "start 0 1 5000\ndelay 2\nqueued 2\n"
   })
 }
 

@@ -6,7 +6,10 @@ const max_encoded_size = 16 << 10
 // Bytes that are made for one player.
 pub type Encoded = List<u8> where it.size <= max_encoded_size
 
-pub type Output { unsent: Encoded = [], pub readonly added: ProofOnly<List<u8>> = proof_only([]) }
+pub type Output {
+  pub readonly unsent: Encoded = [],
+  pub readonly added: ProofOnly<List<u8>> = proof_only([]),
+}
 
 pub fn Output.new() -> Output { Output {} }
 

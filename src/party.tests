@@ -5,6 +5,7 @@ import shared_state { Tx }
 import ./bot { Bot, Command, Frame, World, number, object_ids, world_in }
 import ./game { Timing }
 import ./hub { ClientId, Hub }
+import ./outbox { messages_in }
 import ./output { bytes_of }
 import ./request { Join, PlayerCount }
 import ./snapshot { Snapshot }
@@ -168,7 +169,7 @@ fn Party.outvotes(self, world: World, who: Int, turn: Int) -> Bool {
 // Puts a bot's mail on its link.
 fn Party.send_mail(edit self, who: Int) {
   if not @is_connected(who) { return }
-  for mail in @hub.take_mail(@ids[who]) {
+  for mail in messages_in(@hub.take_mail(@ids[who])) {
     encoded = bytes_of([mail])
     (line, body) = encoded.cut('\n')
     var frame = Frame { line: line.utf8_lossy(), body: body else panic("a line has no end") }
@@ -212,7 +213,7 @@ pub fn Party.rejoin(edit self, who: Int) -> Bool {
   }
 
   if @is_connected(who) {
-    for mail in @hub.take_mail(@ids[who]) {
+    for mail in messages_in(@hub.take_mail(@ids[who])) {
       @bots[who].lines.push(bytes_of([mail]).utf8_lossy().trim())
     }
 
@@ -226,7 +227,7 @@ pub fn Party.rejoin(edit self, who: Int) -> Bool {
   bot.lose_link()
   bot.is_waiting = true
   bot.rejoins += 1
-  expect bytes_of(@hub.take_mail(@ids[who]))
+  expect bytes_of(messages_in(@hub.take_mail(@ids[who])))
     == "rejoining {who} {@bots.size} 100 {@bots[who].answers}\n"
   true
 }

@@ -35,4 +35,18 @@ async def slow_readers():
     await asyncio.gather(with_key(commands=0), with_key(commands=32), without_key())
 
 
+async def deaf_flood(requests):
+    """Replies that nobody reads don't fill the memory, or save their player from a timeout."""
+    stayer, deaf = Player(), Player()
+    for player in [stayer, deaf]:
+        assert await player.enter("join flood 2")
+    deaf.tasks[1].cancel()
+    deaf.outgoing.put_nowait(requests * 1_000_000)
+    await until([stayer], lambda player: player.news == ["away 1"])
+    assert await Player().enter("join newcomer 1")
+    deaf.writer.transport.abort()
+
+
 run(slow_readers, seconds=120)
+for requests in [b"key\n", b"do 0 a\nkey\n"]:
+    run(deaf_flood, requests, options=["--patience", "4s"], memory="32M")
