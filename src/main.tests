@@ -225,6 +225,13 @@ fn parts_for(turn: Int, seat: Int, round: Int) -> Text {
   "parts {turn} 0 {1 << (32 - 4 * round)} {seat}{" -".repeat(15)}\n"
 }
 
+// Has seats 0 and 2 of the players with this prefix go through a search of turn 1.
+fn answer_probes(prefix: Str) {
+  for round in 0..8 {
+    for seat in [0, 2] { _ = send("{prefix}{seat}", parts_for(turn: 1, seat, round)) }
+  }
+}
+
 // Seals turn 1 of a game in which p2's state isn't `good`, and goes on until p0 is asked for it.
 fn play_until_upload(good: Str) {
   for i in 0..3 { _ = send("p{i}", "join trio 3\n") }
@@ -233,10 +240,7 @@ fn play_until_upload(good: Str) {
     _ = send("p{i}", "pong\nsum 1 {codec.hex(sha256.sha256(state))}\n")
   }
 
-  for round in 0..8 {
-    for seat in [0, 2] { _ = send("p{seat}", parts_for(turn: 1, seat, round)) }
-  }
-
+  answer_probes("p")
   expect receive("p0").contains("found 1 2 0 0\nupload 1\n")
 }
 
@@ -382,6 +386,45 @@ fn request_for(reply: Str) -> Text? {
     ["key", _] => "key\n"
     else => none
   }
+}
+
+type Need = repair | rejoin
+type Third = Int where 0 <= it < 3
+
+// In each of three games, seat 2 needs a snapshot. The donors begin and finish in any order.
+test "however short memory is, every repair and rejoin finishes" (
+  needs: [Need; 3],
+  first_to_begin: Third,
+  first_to_finish: Third,
+) with scenarios {
+  with_server(() => {
+    for i in 0..9 { _ = send("g{i / 3}p{i % 3}", "join trio 3\n") }
+    runtime.simulate_memory_shortage(true)
+    wait(5s)
+    for game, need in needs {
+      if need is :rejoin {
+        key = copy send("g{game}p2", "key\n").trim().last_bytes(32)
+        close("g{game}p2")
+        _ = send("g{game}p2", "rejoin {key}\n")
+      } else {
+        _ = send("g{game}p2", "sum 1 {"0".repeat(64)}\n")
+      }
+
+      for seat in 0..2 { _ = send("g{game}p{seat}", answer_to("turn 1 0")) }
+      if need is :repair { answer_probes("g{game}p") }
+    }
+
+    for i in 0..3 {
+      _ = send("g{(first_to_begin + i) % 3}p0", "snapshot 1 4\nhp")
+    }
+
+    for i in 0..3 { _ = send("g{(first_to_finish + i) % 3}p0", " 9") }
+    wait(1s)
+    for game in 0..3 {
+      expect receive("g{game}p2").contains("restore 1 4\nhp 9")
+      expect send("g{game}p2", answer_to("turn 1 0")).contains("agreed 1\n")
+    }
+  })
 }
 
 // p0 has sent all of its snapshot, but there's no room for it.
