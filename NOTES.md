@@ -25,6 +25,7 @@
 13. `--grace` only ever times me out if the game was waiting for me, and my key can still bring me back.
     It never does while the others are tied, or are fewer than half of the seats that haven't left.
 14. I'm never timed out for an answer that I sent in time, however much the server has yet to send me.
+15. However full the server is, my repair or rejoin finishes if the players do their part.
 
 ## Other rules
 
@@ -92,8 +93,10 @@
 - Memory is short once the games, the uploads, 128 KB for each client and each seat that's held, and
   18 MB that's kept free for repairs take 70% of the limit. `STET_MEMORY` sets that limit, and otherwise
   it's the container's or the machine's. Under 26 MB, nobody can join.
-- An upload that there's no room for waits, for as long as it takes. The donor is still sent their
-  turns, and the wait doesn't count against `--patience`.
+- An upload that there's no room for waits in line, for as long as it takes. The donor is still sent
+  their turns, and the wait doesn't count against `--patience`. The first in line goes, room or not, once
+  no other snapshot is arriving or being sent. A later one that there's room for may go beside it, but
+  not while it's waiting.
 - A connection is closed if it hasn't joined within a minute, is silent for a minute in the middle of
   a message, takes ten minutes over one, or reads nothing of what's being sent for a minute. Neither
   `--patience` nor a snapshot lengthens those. Time that the server spends sending isn't silence.

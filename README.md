@@ -214,15 +214,15 @@ player's checksums are honest.
   `unstable` and `--grace`.
 - That a panic in a tick ends just that game.
 - That commands and new players are refused when memory is short, and that no accepted command is lost.
-  Repairs and rejoins still finish then, and nobody is cut off.
+  Repairs and rejoins still finish then, one after another if need be, and nobody is cut off.
 
 Besides examples, bots play generated games of 1 to 16 players in the protocol's own bytes, with lag,
 corruption, departures, timeouts, and false, late and slow snapshots. In games of up to seven, they also
 drop and rejoin, and in games of up to five they keep the others waiting. The built server is run with
 800 players at once, with 16 players at the largest commands and snapshot, with 8 of 16 frozen, with its
-memory full, over slow links, with slow readers, and through a stall. With its memory full, 30 players also rejoin from the
-largest snapshot. slow/largest_snapshot.sh, which is run by hand, moves 8 MiB each way at 64 KiB a
-second.
+memory full, over slow links, with slow readers, and through a stall. With its memory full, 30
+players also rejoin from the largest snapshot, and 32 games need one at once. The scripts in slow/ are run
+by hand. They move 8 MiB each way at 64 KiB a second, and have those 32 upload at 1 MiB a second.
 
 ## What's only checked as it runs
 

@@ -40,6 +40,7 @@ pub type Hub {
   // a change that adds rows panics when memory is very short.
   key_uses: Table<(SeatKey, Int), RoomId> = Table(),
   last_id: Int = 0,
+  uploaders: List<ClientId> = [],      // whose snapshots are waiting or arriving, oldest first
   pub readonly upload_bytes: Int = 0,  // the sum of the clients' `upload_size`
   pub readonly held_seats: Int = 0,    // the sum over all games
 }
@@ -105,8 +106,25 @@ pub fn Hub.wants_snapshot(self, id: ClientId, turn: Size) -> Bool {
   @clients.at(id).place is :seated(room, seat) and @rooms.at(room).game.wants_snapshot(seat, turn)
 }
 
-// Nothing is read from this client until `begin_upload`.
-pub fn Hub.postpone_upload(edit self, id: ClientId) { @set_reading(id, false) }
+// Returns whether an upload may begin now. If not, it keeps its place in line, and nothing is read
+// from this client until `begin_upload`.
+pub fn Hub.queue_upload(edit self, id: ClientId, turn: Size, has_room: Bool) -> Bool {
+  if not @wants_snapshot(id, turn) { return true }
+  @uploaders.push_unique(id)
+  first = @uploaders[0]
+  may_begin = if id == first {
+    // Only a snapshot is sure to give its memory back, so with none there's nothing to wait for.
+    has_room or not @clients.any((_, client) => client.holds_snapshot())
+  } else {
+    // Otherwise a stream of small ones could keep the first waiting for ever.
+    has_room and @clients.at(first).upload_size > 0
+  }
+
+  if not may_begin { @set_reading(id, false) }
+  may_begin
+}
+
+fn Client.holds_snapshot(self) -> Bool { @upload_size > 0 or @outbox.holds_restore() }
 
 // Returns whether the snapshot is wanted. If so, it counts in `upload_bytes` until it has arrived.
 pub fn Hub.begin_upload(edit self, id: ClientId, upload: Upload) -> Bool {
@@ -116,13 +134,13 @@ pub fn Hub.begin_upload(edit self, id: ClientId, upload: Upload) -> Bool {
   }
 
   is_wanted = @wants_snapshot(id, upload.turn)
-  if is_wanted { @set_upload_size(id, upload.size) }
+  if is_wanted { @set_upload_size(id, upload.size) } else { @forget_upload(id) }
   is_wanted
 }
 
 // `snapshot` is none if it wasn't wanted, and was skipped.
 pub fn Hub.finish_upload(edit self, edit tx: Tx, id: ClientId, turn: Size, snapshot: Snapshot?) {
-  @set_upload_size(id, 0)
+  @forget_upload(id)
   :seated(room, seat) = @clients.at(id).place else return
   @change_game(edit tx, room, (edit game) => {
     game.end_upload(seat)
@@ -158,7 +176,7 @@ pub fn Hub.hang_up(edit self, edit tx: Tx, id: ClientId) {
     :dismissed => {}
   }
 
-  @set_upload_size(id, 0)
+  @forget_upload(id)
   @mark_dismissed(edit tx, id)
 }
 
@@ -205,6 +223,11 @@ fn Hub.set_reading(edit self, id: ClientId, is_reading: Bool) {
 
 fn Hub.set_upload_size(edit self, id: ClientId, size: Size) {
   @upload_bytes += size - replace(edit @clients.at_to_edit(id).upload_size, size)
+}
+
+fn Hub.forget_upload(edit self, id: ClientId) {
+  @set_upload_size(id, 0)
+  @uploaders.retain(other => other != id)
 }
 
 fn Hub.new_id(edit self) -> Int {

@@ -166,3 +166,81 @@ test "a stall never shortens a turn, and costs no more than its own length" (
     expect times[19] <= 2000 + if stall > 5 { stall } else { 0 }
   }
 }
+
+type Stage = waiting | arriving | restoring
+data Transfer { donor: ClientId, rejoiner: ClientId, stage: Stage = :waiting }
+
+// Starts a game whose seat 0 is asked for a snapshot, to bring seat 1 back.
+fn Hub.new_transfer(edit self, edit tx: Tx) -> Transfer {
+  ids = List.filled_by(
+    2,
+    _ => @join(edit tx, Join { name: "duel", players: 2 }) else panic("wrong size"),
+  )
+  :seated(room, _) = @clients.at(ids[0]).place else panic("the game hasn't started")
+  now = Clock.monotonic()
+  @handle(edit tx, ids[1], :key, now)
+  rejoiner = @rejoin(edit tx, @rooms.at(room).game.keys()[1]) else panic("there's no seat")
+  @tick(edit tx, room, now)
+  @handle(edit tx, ids[0], :sum(1, Snapshot.new([7]).checksum), now)
+  Transfer { donor: ids[0], rejoiner }
+}
+
+// Takes a transfer a stage further if it can go on. Returns false once its restore has been sent.
+fn Hub.advance(edit self, edit tx: Tx, edit transfer: Transfer, has_room: Bool) -> Bool {
+  match transfer.stage {
+    :waiting => if @queue_upload(transfer.donor, 1, has_room) {
+      expect @begin_upload(transfer.donor, Upload { turn: 1, size: 1 })
+      transfer.stage = :arriving
+    }
+    :arriving => {
+      @finish_upload(edit tx, transfer.donor, 1, Snapshot.new([7]))
+      expect heard_restore(@take_mail(transfer.rejoiner))
+      transfer.stage = :restoring
+    }
+    :restoring => return not @take_mail(transfer.rejoiner).is_empty()
+  }
+
+  true
+}
+
+fn heard_restore(mail: [Run]) -> Bool { mail.any(run => run.message is :restore(_)) }
+
+type Large = Int where 1 <= it <= 4
+
+// In each round, every transfer may go on. There's always room for a small one, and never for a
+// large.
+test "large snapshots go one at a time and in order, however many small ones come" (
+  large: Large,
+  has_small: [Bool; 20],
+) {
+  var hub = Hub.new(timing), tx = Tx.for_test()
+  var transfers = List.filled_by(large, _ => (hub.new_transfer(edit tx), false))
+  began = transfers.map(entry => entry.0.donor)
+  var finished = List<ClientId>()
+  for round in 0..10 * large {
+    if has_small[round % 20] { transfers.push((hub.new_transfer(edit tx), true)) }
+    for (first, is_small) in replace(edit transfers, []) {
+      var transfer = first
+      if hub.advance(edit tx, edit transfer, has_room: is_small) {
+        transfers.push((transfer, is_small))
+      } else if not is_small {
+        finished.push(transfer.donor)
+      }
+    }
+
+    expect transfers.count(
+      ((transfer, is_small)) => not is_small and transfer.stage is not :waiting
+    ) <= 1
+  }
+
+  expect finished == began
+}
+
+test "an upload that there's room for goes beside another, unless an earlier one is waiting" {
+  var hub = Hub.new(timing), tx = Tx.for_test()
+  var transfers = List.filled_by(4, _ => hub.new_transfer(edit tx))
+  for i, has_room in [false, false, true] { _ = hub.advance(edit tx, edit transfers[i], has_room) }
+  _ = hub.advance(edit tx, edit transfers[0], has_room: false)
+  _ = hub.advance(edit tx, edit transfers[3], has_room: true)
+  expect transfers.map(transfer => transfer.stage) == [:restoring, :waiting, :arriving, :waiting]
+}

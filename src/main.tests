@@ -399,13 +399,13 @@ test "however short memory is, every repair and rejoin finishes" (
 ) with scenarios {
   with_server(() => {
     for i in 0..9 { _ = send("g{i / 3}p{i % 3}", "join trio 3\n") }
+    keys = List.filled_by(3, game => copy send("g{game}p2", "key\n").trim().last_bytes(32))
     runtime.simulate_memory_shortage(true)
     wait(5s)
     for game, need in needs {
       if need is :rejoin {
-        key = copy send("g{game}p2", "key\n").trim().last_bytes(32)
         close("g{game}p2")
-        _ = send("g{game}p2", "rejoin {key}\n")
+        _ = send("g{game}p2", "rejoin {keys[game]}\n")
       } else {
         _ = send("g{game}p2", "sum 1 {"0".repeat(64)}\n")
       }
@@ -427,11 +427,30 @@ test "however short memory is, every repair and rejoin finishes" (
   })
 }
 
-// p0 has sent all of its snapshot, but there's no room for it.
-fn play_until_upload_waits() {
+// Returns the connection of a player in another game, whose restore stays in memory until they've
+// read it.
+fn begin_slow_restore() -> net.Conn {
+  snapshot = "x".repeat(1 << 20)
+  for i in 0..2 { _ = send("q{i}", "join other 2\n") }
+  reader = net.connect("127.0.0.1", 8090)
+  reader.add("rejoin {send("q1", "key\n").trim().last_bytes(32)}\n")
+  wait(5s)
+  _ = send(
+    "q0",
+    "sum 1 {codec.hex(sha256.sha256(snapshot))}\nsnapshot 1 {snapshot.size}\n{snapshot}",
+  )
+  wait(5s)
+  reader
+}
+
+// p0 has sent all of its snapshot, but there's no room for it until the connection that's returned
+// closes.
+fn play_until_upload_waits() -> net.Conn {
+  reader = begin_slow_restore()
   play_until_upload("hp 9")
   runtime.simulate_memory_shortage(true)
   _ = send("p0", "snapshot 1 4\nhp 9")
+  reader
 }
 
 // Lets a turn pass, and has these players answer all that it brings.
@@ -456,12 +475,17 @@ fn answer_to(line: Str) -> Text {
 
 test "a donor whose upload waits for memory gets their turns, and isn't timed out" with scenarios {
   with_server(() => {
-    play_until_upload_waits()
-    for _ in 0..each(1, 140) { keep_up(["p1", "p2"]) }
+    reader = play_until_upload_waits()
+    var restore = List<u8>()
+    for _ in 0..each(1, 140) {
+      keep_up(["p1", "p2"])
+      _ = Net.read(reader, edit restore, 4096)
+    }
+
     heard = receive("p0")
     expect heard.contains("turn 2 0\n") and not heard.contains("bye")
 
-    runtime.simulate_memory_shortage(false)
+    if each(false, true) { Net.close(reader) } else { runtime.simulate_memory_shortage(false) }
     wait(1s)
     expect receive("p2").contains("restore 1 4\nhp 9turn 2 0\n")
 
@@ -473,21 +497,23 @@ test "a donor whose upload waits for memory gets their turns, and isn't timed ou
 
 test "an upload stops waiting for memory when it's no longer wanted" with scenarios {
   with_server(() => {
-    play_until_upload_waits()
+    reader = play_until_upload_waits()
     close("p2")
     wait(1s)
     expect send("p0", "do 1 attack\n").ends_with("agreed 1\nrefused\n")
+    Net.close(reader)
   })
 }
 
 test "a donor who waits for memory can leave, and is told of a shutdown" with scenarios {
   with_server(() => {
-    play_until_upload_waits()
+    reader = play_until_upload_waits()
     close("p0")
     wait(1s)
     expect send("p1", "snapshot 1 4\nhp 9").ends_with("gone 0\nupload 1\n")
     send_sigterm()
     expect receive("p1").ends_with("bye shutdown\n")
+    Net.close(reader)
   })
 }
 

@@ -16,11 +16,14 @@ pub type Outbox {
   // rest come just so often for each of those.
   backlog: Int = 0,
   is_out: Bool = false,  // What was last taken may still be on its way out.
+  is_restore_out: Bool = false,
 }
 
 pub fn Outbox.new() -> Outbox { Outbox {} }
 
 pub fn Outbox.is_sending(self) -> Bool { @is_out or not @runs.is_empty() }
+
+pub fn Outbox.holds_restore(self) -> Bool { @is_restore_out or has_restore(@runs) }
 
 // The client's requests have to wait until this mail is taken.
 pub fn Outbox.is_full(self) -> Bool { @backlog >= max_backlog }
@@ -41,6 +44,9 @@ pub fn Outbox.add(edit self, message: Message) {
 // Call this again once all that it returned has been sent.
 pub fn Outbox.take_all(edit self) -> List<Run> {
   @is_out = not @runs.is_empty()
+  @is_restore_out = has_restore(@runs)
   @backlog = 0
   replace(edit @runs, [])
 }
+
+fn has_restore(runs: [Run]) -> Bool { runs.any(run => run.message is :restore(_)) }

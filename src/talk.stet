@@ -28,8 +28,9 @@ const lines_per_burst = 8
 
 const memory_per_connection = 128 << 10  // mostly buffers, which grow in a burst of commands
 
-// New players and commands leave this much free, so that they can't hold up a repair. The extra is
-// for the turns and reports that go on once commands are refused.
+// New players and commands leave this much free, so that there's always room for one snapshot. The
+// turns and reports that go on once commands are refused use the extra, and then the connections'
+// shares.
 const memory_for_repairs = memory_to_receive(max_snapshot_size) + (2 << 20)
 
 const memory_retry_interval = 100ms
@@ -194,12 +195,15 @@ fn receive_snapshot(edit connection: listener.Connection, id: ClientId, upload: 
   )
 }
 
-// Waits until there's room for the snapshot, or it's no longer wanted. The client isn't blamed for
-// the wait.
+// Waits until it's this snapshot's turn, or it's no longer wanted. The client isn't blamed for the
+// wait.
 fn wait_for_memory(edit connection: listener.Connection, id: ClientId, upload: Upload) {
-  while shared_state.read(Shared, state => state.wants_snapshot(id, upload.turn))
-      and not has_memory_for(memory_to_receive(upload.size)) {
-    shared_state.change(Shared, (state, _) => state.postpone_upload(id))
+  loop {
+    has_room = has_memory_for(memory_to_receive(upload.size))
+    if shared_state.change(Shared, (state, _) => state.queue_upload(id, upload.turn, has_room)) {
+      return
+    }
+
     connection.mark_idle()
     if listener.is_draining() { fail listener.EndReason.draining }
     woken =
