@@ -9,6 +9,7 @@ import time
 
 PORT = int(os.environ["PORT"])
 PIECE = 16 << 10
+ENTERED = []  # Otherwise a player that a script is done with would be collected, and hang up.
 
 
 class State:
@@ -35,6 +36,7 @@ class Player:
         self.reader, self.writer = await asyncio.open_connection(sock=link)
         self.outgoing = asyncio.Queue()
         self.tasks = [asyncio.create_task(self.write())]
+        ENTERED.append(self)
         self.say(first_line)
         self.greeting = await self.read_line()
         await self.hear(self.greeting)
@@ -140,4 +142,5 @@ def run(check, *arguments, options=(), memory=None, files=None, seconds=60):
             asyncio.run(asyncio.wait_for(check(*arguments), seconds))
         finally:
             server.terminate()
+            ENTERED.clear()
     assert server.returncode == 0
