@@ -1,5 +1,14 @@
 # Notes
 
+## Open questions
+
+- **Should one Internet address be able to use every connection?** The server library stops giving
+  connections to an address that has half of them, once three quarters are in use, and it does that
+  before a first line is read. So if over half of a nearly full server's players share a public address,
+  as behind some proxies, a newcomer there can still take a held seat's connection. I kept the limit,
+  since without it one stranger's silent connections could crowd out everyone's rejoins. It doesn't apply
+  to private addresses.
+
 ## Rules that must always hold
 
 1. I receive the same commands, in the same order, as everyone else in my game.
@@ -10,8 +19,8 @@
    strict majority reported. A tie overwrites nobody.
 5. If we disagree and there's no strict majority, the game pauses.
 6. The object that's blamed for a disagreement really differs.
-7. I don't lose my place in a game because the server is short of memory, and a shortage that keeps new
-   players out doesn't stop me from rejoining.
+7. I don't lose my place in a game because the server is short of memory, and a shortage of memory or
+   connections that keeps new players out doesn't stop me from rejoining.
 8. I'm never timed out because of a snapshot that I was asked for or sent, if I start on it in time
    and move it at 64 KiB a second or more. I have to start on a restore within a minute, even if
    `--patience` is longer.
@@ -89,7 +98,9 @@
   that the game still holds, including those of players who are away or have left.
 - Commands are still accepted during a pause.
 - SEEN is trusted, as long as that turn is sealed.
-- There are no quotas for a game or an address, and lobbies and pauses never expire.
+- There are no quotas for a game, or for an address apart from the one above. Lobbies and pauses never
+  expire.
+- A full server closes a connection that it turns away at once, without waiting for it to stop sending.
 - Memory is short once the games, the uploads, 128 KB for each client and each seat that's held, and
   18 MB that's kept free for repairs take 70% of the limit. `STET_MEMORY` sets that limit, and otherwise
   it's the container's or the machine's. Under 26 MB, nobody can join.

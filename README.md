@@ -21,6 +21,13 @@ If you run the server, know that it trusts its clients in two ways:
 - SEEN is taken at its word. A dishonest client that understates it gets its commands in ahead of the
   delay.
 
+The hard limit on open files sets how many connections there can be: 704 for a limit of 1,024, and about
+three quarters of a larger one. To allow more, raise `ulimit -Hn`, or `LimitNOFILE` under systemd, before
+you start the server. Newcomers get `bye full` once the players and the held seats take five sixths of
+those, and the rest are kept for rejoins. Connections that haven't yet sent a first line may still crowd
+out a rejoin. So may other rejoins, if more than that sixth replace open connections at once. It then gets
+`bye full`, which doesn't use up its key, and should try again.
+
 A snapshot earns its sender or receiver one more second for each 64 KiB, rounded up, on every answer
 that they owe while it's on its way. An upload only earns that if it was asked for, and once its
 `snapshot` line has arrived.
@@ -215,12 +222,13 @@ player's checksums are honest.
 - That a panic in a tick ends just that game.
 - That commands and new players are refused when memory is short, and that no accepted command is lost.
   Repairs and rejoins still finish then, one after another if need be, and nobody is cut off.
+- That newcomers are turned away first when connections are short, and leave room for every held seat.
 
 Besides examples, bots play generated games of 1 to 16 players in the protocol's own bytes, with lag,
 corruption, departures, timeouts, and false, late and slow snapshots. In games of up to seven, they also
 drop and rejoin, and in games of up to five they keep the others waiting. The built server is run with
 800 players at once, with 16 players at the largest commands and snapshot, with 8 of 16 frozen, with its
-memory full, over slow links, with slow readers, and through a stall. With its memory full, 30
+memory full, over slow links, with slow readers, out of connections, and through a stall. With its memory full, 30
 players also rejoin from the largest snapshot, and 32 games need one at once. The scripts in slow/ are run
 by hand. They move 8 MiB each way at 64 KiB a second, and have those 32 upload at 1 MiB a second.
 

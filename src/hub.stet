@@ -150,6 +150,9 @@ pub fn Hub.finish_upload(edit self, edit tx: Tx, id: ClientId, turn: Size, snaps
 
 pub fn Hub.client_count(self) -> Int { @clients.size() }
 
+// A seat that's held keeps the place of the connection that will come back to it.
+pub fn Hub.places_taken(self) -> Int { @client_count() + @held_seats }
+
 pub fn Hub.room_ids(self) -> List<RoomId> { @rooms.keys() }
 
 // Does nothing if the game has ended since its id was listed.

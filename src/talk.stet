@@ -60,7 +60,7 @@ fn disconnect(id: ClientId) {
 pub fn handle_connection(edit connection: listener.Connection) {
   connection.mark_idle()
   first_line = tasks.limit_waits(max_join_time, () => connection.read_line(max_line_size))
-  id = admit(first_line) catch farewell { return connection.send(Message.bye(farewell).heading()) }
+  id = admit(first_line) catch farewell { return turn_away(edit connection, farewell) }
 
   member = Member { id }
   connection.idle_timeout = forever  // A player has nothing to say until the lobby fills.
@@ -70,7 +70,7 @@ pub fn handle_connection(edit connection: listener.Connection) {
   if not has_said_bye { fail reason }
 }
 
-// Fails with the reason to give a client who can't come in. There's always memory for a rejoin.
+// Fails with the reason to give a client who can't come in. There's always room for a rejoin.
 fn admit(first_line: [u8]) -> ClientId {
   if request.parse_rejoin(first_line) is some(key) {
     return shared_state.change(Shared, (state, tx) => state.rejoin(edit tx, key))
@@ -78,9 +78,28 @@ fn admit(first_line: [u8]) -> ClientId {
   }
 
   join = request.parse_join(first_line) else fail Farewell.bad_request
-  if not has_memory_for_play() { fail Farewell.full }
+  if is_full() { fail Farewell.full }
   shared_state.change(Shared, (state, tx) => state.join(edit tx, join))
     else fail Farewell.wrong_size
+}
+
+fn turn_away(edit connection: listener.Connection, farewell: Farewell) {
+  connection.send(Message.bye(farewell).heading())
+  connection.flush()
+
+  // Otherwise the listener would keep the connection for as long as 8 s, if the client went on
+  // sending.
+  if is_full() { Net.close(connection.socket) }
+}
+
+fn is_full() -> Bool { not has_connection_to_spare() or not has_memory_for_play() }
+
+// The listener would turn a rejoin away unread, so new players leave a sixth of its connections
+// free. Those are for rejoins whose old connection is still open. That's more than the last eighth,
+// which the listener denies to an Internet address that has several.
+fn has_connection_to_spare() -> Bool {
+  limit = options.effective_max_connections()
+  shared_state.read(Shared, state => state.places_taken()) < limit - limit / 6
 }
 
 // Returns why it stopped. That isn't a failure, since the mail that's waiting still has to go out.
@@ -160,7 +179,7 @@ fn pass_on(id: ClientId, parsed: Request) {
 fn has_memory_for(bytes: Int) -> Bool {
   uncounted = shared_state.read(
     Shared,
-    state => (state.client_count() + state.held_seats) * memory_per_connection + state.upload_bytes,
+    state => state.places_taken() * memory_per_connection + state.upload_bytes,
   )
   config.has_memory_for_growth(uncounted + bytes)
 }

@@ -17,6 +17,7 @@ async def fill(first_line):
 
 async def rejoin(old):
     player = Player()
+    player.key = old.key
     assert await player.enter(f"rejoin {old.key}"), player.greeting
     await until([player], lambda player: player.restored)
     return player
