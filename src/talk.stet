@@ -264,8 +264,6 @@ fn send(socket: net.ConnId, mail: [Run]) {
     invariant sent + output.unsent == output.added
 
     for _ in 0..run.count {
-      invariant sent + output.unsent == output.added
-
       run.message.write(edit output, bytes => {
         write(socket, bytes)
         spec sent += bytes
