@@ -196,8 +196,8 @@ uses and COUNT are never reset.
 - A command's text is read from its `do` line unchanged, and has no CR or LF. `turn` is written with
   every action in order, and each text unchanged.
 - `queued`, `delay`, `agreed`, `found` and `restore` are written with the values above.
-- Unless the connection fails, it's handed exactly those bytes, once and in order, however a message is
-  cut into pieces. The proof ends there.
+- Unless the connection fails, the function that writes to it is handed exactly those bytes, once and in
+  order, however messages are joined or cut into pieces. The proof ends there.
 
 The proofs are about calls that return, so they don't rule out a panic. Nor can they tell whether a
 player's checksums are honest.
@@ -228,9 +228,10 @@ Besides examples, bots play generated games of 1 to 16 players in the protocol's
 corruption, departures, timeouts, and false, late and slow snapshots. In games of up to seven, they also
 drop and rejoin, and in games of up to five they keep the others waiting. The built server is run with
 800 players at once, with 16 players at the largest commands and snapshot, with 8 of 16 frozen, with its
-memory full, over slow links, with slow readers, out of connections, and through a stall. With its memory full, 30
-players also rejoin from the largest snapshot, and 32 games need one at once. The scripts in slow/ are run
-by hand. They move 8 MiB each way at 64 KiB a second, and have those 32 upload at 1 MiB a second.
+memory full, over slow links, with slow readers, out of connections, and through a stall. With its
+memory full, 30 players also rejoin from the largest snapshot, and 32 games need one at once. The
+scripts in slow/ are run by hand. They move 8 MiB each way at 64 KiB a second, and have those 32 upload
+at 1 MiB a second.
 
 ## What's only checked as it runs
 
