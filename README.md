@@ -1,39 +1,23 @@
 # Lockstep Turn Keeper
 
-A TCP server for games that send only commands and let every machine compute the world. It seals
-commands into numbered turns, fits the input delay to the slowest connection, and compares the
-players' checksums. When they disagree, it finds the object that differs, and restores the odd player
-from the majority's snapshot. Without a strict majority, it pauses the game.
+This is a TCP server for games that send only commands and let every machine compute the world. It
+seals the players' commands into numbered turns, so that everyone plays the same ones in the same order,
+and it fits the input delay to the slowest connection.
 
-    stet build
-    tmp/main --listen 127.0.0.1:9000
+After each turn, it compares the checksums that the players report. When they disagree, it finds the
+object that differs, and restores the odd player from a snapshot of the majority's state. Without a strict
+majority, it pauses the game. A player who loses their connection can come back to their seat.
 
-`--turn-ms 100` sets the length of a turn, `--patience 30s` how long a player may take over an answer,
-`--grace 2s` how long one who could rejoin may keep the game waiting, and `--hold 2m` how long a seat is
-kept for a player who is away. Those are the defaults, and only `--hold` may be 0. Games are kept
-in memory. There's no encryption or sign-in, so give a private game a name that nobody can guess.
-Anyone who can read a player's traffic can take their seat with their key.
+## Try it
 
-If you run the server, know that it trusts its clients in two ways:
+Build the server and start it. It prints one line, and keeps running until you stop it with Ctrl-C.
 
-- There are no quotas. A stranger who can reach the server can fill its memory, and everyone's commands
-  are then refused.
-- SEEN is taken at its word. A dishonest client that understates it gets its commands in ahead of the
-  delay.
+    $ stet build
+    $ tmp/main --listen 127.0.0.1:9000
+    listening on 127.0.0.1:9000
 
-The hard limit on open files sets how many connections there can be: 704 for a limit of 1,024, and about
-three quarters of a larger one. To allow more, raise `ulimit -Hn`, or `LimitNOFILE` under systemd, before
-you start the server. Newcomers get `bye full` once the players and the held seats take five sixths of
-those, and the rest are kept for rejoins. Connections that haven't yet sent a first line may still crowd
-out a rejoin. So may other rejoins, if more than that sixth replace open connections at once. It then gets
-`bye full`, which doesn't use up its key, and should try again.
-
-A snapshot earns its sender or receiver one more second for each 64 KiB, rounded up, on every answer
-that they owe while it's on its way. An upload only earns that if it was asked for, and once its
-`snapshot` line has arrived.
-
-demo/toy.py is a whole client. It plays three seats, and corrupts unit 4242 in the last one. That seat
-then drops in the middle of a command that hits unit 7, rejoins, and sends it again:
+Leave it running, and play the demo in a second terminal. demo/toy.py is a whole client, which plays all
+three seats of a toy game and prints the news that the last seat gets.
 
     $ python3 demo/toy.py 9000
     diverged 5
@@ -43,7 +27,43 @@ then drops in the middle of a command that hits unit 7, rejoins, and sends it ag
     restore 11 39
     turn 20 is agreed: {7: 98, 4242: 99, 3000000000: 99}
 
+Seat 2's copy goes wrong in turn 5. The server finds that it differs from seat 0's in unit 4242, and
+restores it from a snapshot of 39 bytes. Later, that seat drops in the middle of a command that hits
+unit 7. It rejoins, is restored to turn 11 (or a later one, on a busy machine), and sends the command
+again. By turn 20, everyone has the same world.
+
 With `python3 demo/toy.py 9000 2` there are two players, so there's no majority and the game pauses.
+
+## An ordinary exchange
+
+This is what the first of two players sends (`>`) and receives (`<`). The notes on the right aren't sent,
+and the checksums are cut short.
+
+    > join duel 2        Ask for a game of two that's named "duel".
+    < waiting 1 2        One of the two has joined.
+    < start 0 2 100      The other has too. You have seat 0, and a turn lasts 100 ms.
+    < delay 2            A command is played two turns after the last that you've seen.
+    > do 0 build farm    Give a command, having seen no turn yet.
+    < queued 2           It will be played in turn 2.
+    < ping               The server times your connection, to set the delay.
+    < turn 1 0           Turn 1 is sealed, with no commands.
+    > pong
+    > sum 1 5f1c…        Play the turn, and report a checksum of your state.
+    < agreed 1           Both players reported the same one.
+    < turn 2 1           Turn 2 has one command,
+    < do 0 build farm    which came from seat 0.
+    > sum 2 a93e…
+    < agreed 2
+
+Two more things can happen in a game:
+
+- **A repair.** If the checksums differ, everyone is told `diverged`. The server sends `probe` for
+  checksums of smaller and smaller parts of the state, until it has `found` the object at fault. It then
+  asks one of the majority to `upload` a *snapshot*, which is their whole state as bytes, and sends that
+  to the odd player in a `restore`.
+- **A rejoin.** A player can ask for their seat's *key*, which is a secret. If they then lose their
+  connection, they're only *away*, and their seat is held. They send `rejoin` with the key on a new
+  connection, and are restored in the same way.
 
 ## The protocol
 
@@ -107,7 +127,11 @@ snapshot, you get `bye no-snapshot` and stay away.
 
 If a turn is agreed without a strict majority, anyone who is away and reported it differently has left.
 
-### Keeping the game waiting
+### Taking too long
+
+You get `bye timeout` if you take longer than `--patience` over any answer. A snapshot earns its sender or
+receiver one more second for each 64 KiB, rounded up, on every answer that they owe while it's on its way.
+An upload only earns that if it was asked for, and once its `snapshot` line has arrived.
 
 You keep the game waiting while 50 turns are unagreed, you haven't reported the oldest of them, and
 someone else who is present has. After `--grace` of that you get `bye timeout` and are away, if you could
@@ -127,10 +151,53 @@ a drop or a timeout, those who remain can still tie, or be a majority of one.
 adds the time that it earns to `--grace` while it's on its way. During a restore, only `--patience`
 applies.
 
+## Running a server
+
+| Option | Default | What it sets |
+|-|-|-|
+| `--listen` | none | The address and port that players connect to. |
+| `--turn-ms` | `100` | The length of a turn, from 1 to 60,000 milliseconds. |
+| `--patience` | `30s` | How long a player may take over an answer. |
+| `--grace` | `2s` | How long a player who could rejoin may keep the game waiting. |
+| `--hold` | `2m` | How long a seat is kept for a player who is away. |
+
+Only `--hold` may be 0. The server exits with code 2 if an option is bad. Games are kept in memory, so they
+end when it stops, and their players get `bye shutdown`.
+
+**Trust.** There's no encryption or sign-in, so give a private game a name that nobody can guess. Anyone
+who can read a player's traffic can take their seat with their key. The server also trusts its clients
+in two ways:
+
+- There are no quotas for a game, or for an address apart from the one below. A stranger who can reach the
+  server can fill its memory, and everyone's commands are then refused.
+- SEEN is taken at its word. A dishonest client that understates it gets its commands in ahead of the
+  delay.
+
+**Memory.** `STET_MEMORY` sets the server's limit, as in `STET_MEMORY=512M`, and otherwise it's the
+container's or the machine's. Memory is short once the games, the uploads, 128 KB for each client and each
+seat that's held, and 18 MB that's kept free for repairs take 70% of that limit. Commands are then refused,
+and newcomers get `bye full`. With a limit under 26 MB, nobody can join.
+
+**Connections.** The hard limit on open files sets how many connections there can be: 704 for a limit of
+1,024, and about three quarters of a larger one. To allow more, raise `ulimit -Hn`, or `LimitNOFILE` under
+systemd, before you start the server. Newcomers get `bye full` once the players and the held seats take
+five sixths of those, and the rest are kept for rejoins.
+
+Connections that haven't yet sent a first line may still crowd out a rejoin. So may other rejoins, if more
+than that sixth replace open connections at once. It then gets `bye full`, which doesn't use up its key,
+and should try again.
+
+**Behind a proxy.** Once three quarters of the connections are in use, an Internet address that has half
+of them gets no more, even for a rejoin. That keeps one stranger's silent connections from crowding out
+everyone's rejoins. But if over half of a nearly full server's players share a public address, as they do
+behind some proxies, a newcomer there can take a held seat's connection. The limit doesn't apply to private
+addresses.
+
 ## What's proved
 
-These hold of each game, whatever its players send. They start once the server has read a line, and end
-with each player's *mail*, the messages that are queued for them.
+The compiler proves that the following hold of each game, whatever its players send. The proofs start once
+the server has read a line. Apart from those about the wire, they end with each player's *mail*, the
+messages that are queued for them.
 
 A *tick* comes once in each turn's length. A *strict majority* is more than half of those who reported
 that turn, so a player who reports it alone is one.
@@ -204,25 +271,29 @@ player's checksums are honest.
 
 ## What's only tested
 
-- Carrying requests from a socket to the right game and seat, and mail back again, even during a slow
-  upload. That answers are read while mail is waiting to go out. Reading any line but `do`, and writing
-  the other messages.
-- That a repair moves along: whom it probes and about what, that it blames the lowest id, whom it asks
-  for a snapshot, what follows a false one, and that `diverged` and `paused` are announced.
-- That only one connection at a time acts for a seat, that a good key gets in, and that keys are random.
-- That COUNT misses no answer, so that sending the later commands again loses and doubles nothing.
-- Who is away and who has left, including after `--hold` or a tie, and what the others are told of it.
-  That a rejoin moves along: whom it asks for a snapshot, and what follows if none comes.
-- That an unstable player is dismissed, and never gets a fourth restore.
-- When pings are sent, and which of them are timed. Lobbies, and the pace of turns after a stall.
-- Timeouts, including the time that a snapshot earns and when a report's time begins. When `--grace`
-  runs, stops and starts afresh, and that a player is timed out once it's up.
-- That nobody is dismissed without cause. The proofs only cover the cases above: a report that's in order,
+Tests check the following, but no proof covers them.
+
+- Requests get from a socket to the right game and seat, and mail gets back again, even during a slow
+  upload. Answers are read while mail is waiting to go out. Lines other than `do` are read correctly, and
+  the other messages are written correctly.
+- A repair moves along. The right players are probed about the right ids, the lowest id is blamed, the
+  right player is asked for a snapshot, and the next is asked after a false one. `diverged` and `paused`
+  are announced.
+- Only one connection at a time acts for a seat, a good key gets in, and keys are random.
+- COUNT misses no answer, so sending the later commands again loses and doubles nothing.
+- The right players are away or have left, including after `--hold` or a tie, and the others are told.
+  A rejoin moves along: the right player is asked for a snapshot, and it's turned away if none comes.
+- An unstable player is dismissed, and never gets a fourth restore.
+- Pings are sent on time, and the right ones are timed. Lobbies fill and start their games, and turns keep
+  their pace after a stall.
+- Timeouts come when they should, counting the time that a snapshot earns and when a report's time begins.
+  `--grace` runs, stops and starts afresh as described, and a player is timed out once it's up.
+- Nobody is dismissed without cause. The proofs only cover the cases above: a report that's in order,
   `unstable` and `--grace`.
-- That a panic in a tick ends just that game.
-- That commands and new players are refused when memory is short, and that no accepted command is lost.
-  Repairs and rejoins still finish then, one after another if need be, and nobody is cut off.
-- That newcomers are turned away first when connections are short, and leave room for every held seat.
+- A panic in a tick ends just that game.
+- Commands and new players are refused when memory is short, and no accepted command is lost. Repairs and
+  rejoins still finish then, one after another if need be, and nobody is cut off.
+- Newcomers are turned away first when connections are short, and leave room for every held seat.
 
 Besides examples, bots play generated games of 1 to 16 players in the protocol's own bytes, with lag,
 corruption, departures, timeouts, and false, late and slow snapshots. In games of up to seven, they also
@@ -235,6 +306,6 @@ at 1 MiB a second.
 
 ## What's only checked as it runs
 
-Indexes, sums, that a request comes from a seat that's still in the game, and that mail is encoded at
-most 16 KB at a time. If one of those checks fails, its change is dropped. In a tick that ends the
-game, and otherwise it ends that connection. No test makes a request panic.
+The server checks its indexes and sums, that a request comes from a seat that's still in the game, and
+that mail is encoded at most 16 KB at a time. If one of those checks fails, its change is dropped. In a
+tick that ends the game, and otherwise it ends that connection. No test makes a request panic.
