@@ -5,6 +5,7 @@ import runtime
 import sha256
 import tasks
 import server/scenarios { checkpoint, close, send_sigterm, wait, write_bytes, write_bytes_until }
+import ./bot { number }
 
 // Turns are long, so that a test can do several things between two of them.
 fn with_server(scenario: fn()) {
@@ -17,6 +18,13 @@ fn send(connection: Str, text: Str) -> Text {
 }
 
 fn receive(connection: Str) -> Text { send(connection, "") }
+
+// The line that reports a turn, for a player whose snapshot is `state`.
+fn report(turn: Int, state: Str = "hp 9") -> Text {
+  "sum {turn} {codec.hex(sha256.sha256(state))}\n"
+}
+
+fn ask_for_key(connection: Str) -> Text { copy send(connection, "key\n").trim().last_bytes(32) }
 
 test "a game starts when its lobby fills, and its name is then free" with scenarios {
   with_server(() => {
@@ -86,7 +94,7 @@ test "a game goes on without a player whose connection drops" with scenarios {
 // Starts a game in which p0, p1 and so on have asked for their keys, and returns the keys.
 fn start_with_keys(players: Int) -> List<Text> {
   for i in 0..players { _ = send("p{i}", "join keyed {players}\n") }
-  List.filled_by(players, i => copy send("p{i}", "key\n").trim().last_bytes(32))
+  List.filled_by(players, i => ask_for_key("p{i}"))
 }
 
 test "each seat has its own key, which is always the same" with scenarios {
@@ -192,16 +200,15 @@ test "a game ends when nobody is present, even if someone is rejoining" with sce
 test "a command that was cut off is sent again after a rejoin, and played once" with scenarios {
   with_server(() => {
     keys = start_with_keys(2)
-    sum = codec.hex(sha256.sha256("hp 9"))
     expect send("p1", "do 0 a\ndo 0 b\ndo 0 c") == "queued 2\nqueued 2\n"
     close("p1")
     wait(10s)
     expect send("a", "rejoin {keys[1]}\n") == "rejoining 1 2 5000 2\n"
     turn = "turn 2 2\ndo 1 a\ndo 1 b\n"
-    expect send("p0", "sum 1 {sum}\n") == "away 1\nping\nturn 1 0\n{turn}upload 1\n"
+    expect send("p0", report(1)) == "away 1\nping\nturn 1 0\n{turn}upload 1\n"
     expect send("p0", "snapshot 1 4\nhp 9") == "back 1\n"
     expect receive("a") == "delay 2\nrestore 1 4\nhp 9{turn}"
-    expect send("a", "sum 1 {sum}\ndo 0 c\n") == "agreed 1\nqueued 3\n"
+    expect send("a", "{report(1)}do 0 c\n") == "agreed 1\nqueued 3\n"
     wait(10s)
     expect receive("p0") == "agreed 1\nturn 3 1\ndo 1 c\nturn 4 0\n"
     expect send("b", "rejoin {keys[1]}\n") == "rejoining 1 2 5000 3\n"
@@ -236,9 +243,7 @@ fn answer_probes(prefix: Str) {
 fn play_until_upload(good: Str) {
   for i in 0..3 { _ = send("p{i}", "join trio 3\n") }
   wait(5s)
-  for i, state in [good, good, "hp 8"] {
-    _ = send("p{i}", "pong\nsum 1 {codec.hex(sha256.sha256(state))}\n")
-  }
+  for i, state in [good, good, "hp 8"] { _ = send("p{i}", "pong\n{report(1, state)}") }
 
   answer_probes("p")
   expect receive("p0").contains("found 1 2 0 0\nupload 1\n")
@@ -251,7 +256,7 @@ test "a diverged player is found out, and restored from a snapshot with any byte
     _ = send("p0", "snapshot 1 10\n{good[..3]}")
     _ = send("p0", good[3..])
     expect receive("p2").contains("restore 1 10\n{good}")
-    expect send("p2", "sum 1 {codec.hex(sha256.sha256(good))}\n").contains("agreed 1\n")
+    expect send("p2", report(1, good)).contains("agreed 1\n")
   })
 }
 
@@ -332,10 +337,10 @@ test "every answer counts as it arrives, whatever the server has yet to send" (
     for i in 1..3 { _ = send("p{i}", "join trio 3\n") }
     _ = send("p1", "do 0 {"x".repeat(1024)}\n".repeat(128))
     wait(10s)
-    _ = send("p1", "pong\n{answer_to("turn 1 0")}{answer_to("turn 2 0")}")
-    _ = send("p2", "pong\n{answer_to("turn 1 0")}sum 2 {"0".repeat(64)}\n")
+    _ = send("p1", "pong\n{report(1)}{report(2)}")
+    _ = send("p2", "pong\n{report(1)}{report(2, "hp 8")}")
 
-    deaf.add("{lines_of(chatter[0])}{answer_to("turn 1 0")}{answer_to("turn 2 0")}")
+    deaf.add("{lines_of(chatter[0])}{report(1)}{report(2)}")
     expect receive("p1") == "agreed 1\ndiverged 2\n"
     deaf.add(lines_of(chatter[1]))
     for round in 0..8 {
@@ -399,7 +404,7 @@ test "however short memory is, every repair and rejoin finishes" (
 ) with scenarios {
   with_server(() => {
     for i in 0..9 { _ = send("g{i / 3}p{i % 3}", "join trio 3\n") }
-    keys = List.filled_by(3, game => copy send("g{game}p2", "key\n").trim().last_bytes(32))
+    keys = List.filled_by(3, game => ask_for_key("g{game}p2"))
     runtime.simulate_memory_shortage(true)
     wait(5s)
     for game, need in needs {
@@ -407,10 +412,10 @@ test "however short memory is, every repair and rejoin finishes" (
         close("g{game}p2")
         _ = send("g{game}p2", "rejoin {keys[game]}\n")
       } else {
-        _ = send("g{game}p2", "sum 1 {"0".repeat(64)}\n")
+        _ = send("g{game}p2", report(1, "hp 8"))
       }
 
-      for seat in 0..2 { _ = send("g{game}p{seat}", answer_to("turn 1 0")) }
+      for seat in 0..2 { _ = send("g{game}p{seat}", report(1)) }
       if need is :repair { answer_probes("g{game}p") }
     }
 
@@ -422,7 +427,7 @@ test "however short memory is, every repair and rejoin finishes" (
     wait(1s)
     for game in 0..3 {
       expect receive("g{game}p2").contains("restore 1 4\nhp 9")
-      expect send("g{game}p2", answer_to("turn 1 0")).contains("agreed 1\n")
+      expect send("g{game}p2", report(1)).contains("agreed 1\n")
     }
   })
 }
@@ -433,12 +438,9 @@ fn begin_slow_restore() -> net.Conn {
   snapshot = "x".repeat(1 << 20)
   for i in 0..2 { _ = send("q{i}", "join other 2\n") }
   reader = net.connect("127.0.0.1", 8090)
-  reader.add("rejoin {send("q1", "key\n").trim().last_bytes(32)}\n")
+  reader.add("rejoin {ask_for_key("q1")}\n")
   wait(5s)
-  _ = send(
-    "q0",
-    "sum 1 {codec.hex(sha256.sha256(snapshot))}\nsnapshot 1 {snapshot.size}\n{snapshot}",
-  )
+  _ = send("q0", "{report(1, snapshot)}snapshot 1 {snapshot.size}\n{snapshot}")
   wait(5s)
   reader
 }
@@ -467,7 +469,7 @@ fn keep_up(players: [Str]) {
 fn answer_to(line: Str) -> Text {
   match line.words().list() {
     ["ping"] => "pong\n"
-    ["turn", turn, _] => "sum {turn} {codec.hex(sha256.sha256("hp 9"))}\n"
+    ["turn", turn, _] => report(number(turn))
     ["gone" | "bye" | "restore", ..] => panic("a player was sent {line}")
     else => ""
   }
@@ -579,7 +581,7 @@ test "a player with a key may keep a game waiting for `--grace`, or else 2 s" wi
     began = checkpoint().at
     _ = write_bytes("b", "join duel 2\nkey\n", 1ms)
     wait(200ms)
-    _ = write_bytes_until("a", answer_to("turn 1 0"), 20s, reply => reply.contains("away 1\n"))
+    _ = write_bytes_until("a", report(1), 20s, reply => reply.contains("away 1\n"))
     expect 0s <= Duration.from_ms(checkpoint().at - began) - (5s + grace) <= 300ms
     expect receive("b").ends_with("bye timeout\n")
   })
