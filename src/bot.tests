@@ -39,9 +39,10 @@ pub data Bot {
   lines: List<Text> = [],          // the first line of all that the server has sent it
   was_corrupted: Bool = false,
   faulty_turns: List<Int> = [],  // Object 77 goes wrong whenever it plays one of these.
-  is_liar: Bool = false,  // It answers `upload` with a false snapshot.
+  is_liar: Bool = false,         // It answers `upload` with a false snapshot.
+  ignores_pings: Bool = false,
   is_frozen: Bool = false,  // It will never read or write again.
-  caught_up_at: Int = 0,  // the last tick when it owed nothing, plus those spent on snapshots
+  caught_up_at: Int = 0,    // the last tick when it owed nothing, plus those spent on snapshots
   is_paused: Bool = false,
   agreed: Int = 0,
   delay: Int = 0,
@@ -78,7 +79,7 @@ pub fn Bot.command(edit self, text: Str) {
 
 pub fn Bot.hear(edit self, frame: Frame) {
   match frame.line.words().list() {
-    ["ping"] => @say("pong")
+    ["ping"] if not @ignores_pings => @say("pong")
     ["delay", turns] => @delay = number(turns)
     ["queued", turn] => @promised.push(Command { ..@take_unanswered(), turn: number(turn) })
     ["refused"] => _ = @take_unanswered()

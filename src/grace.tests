@@ -117,6 +117,18 @@ test "a player who never breaks a tie has all of the patience, and then the game
   expect party.time_allowed(2, turn: 11) == 30s and party.was_sent(0, "paused 11")
 }
 
+test "the reports of a player who has left still make a tie that stops the grace" {
+  (is_wrong, allowed) = each((true, 4.1s), (false, 2s))
+  var party = Party.with_keys(3, patience: 90)
+  party.freeze([2])
+  if is_wrong { party.diverge(1, turn: 11) }
+  _ = party.play_until(1, "turn 20 0")
+  party.bots[1].say("leave")
+  party.write(1)
+  party.leave(1)
+  expect party.was_sent(1, "bye left") and party.time_allowed(2, turn: 60) == allowed
+}
+
 test "the grace runs if the others differ, but have a majority" {
   var party = gone_wrong(4, frozen: [3], odd: 1, turn: 11)
   expect party.time_allowed(3, turn: 60) == 2s

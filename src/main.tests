@@ -24,7 +24,10 @@ fn report(turn: Int, state: Str = "hp 9") -> Text {
   "sum {turn} {codec.hex(sha256.sha256(state))}\n"
 }
 
-fn ask_for_key(connection: Str) -> Text { copy send(connection, "key\n").trim().last_bytes(32) }
+fn ask_for_key(connection: Str) -> Text {
+  keys = send(connection, "key\n").lines().filter_map(line => copy try line.strip_prefix("key "))
+  keys.first() else panic("no key came")
+}
 
 test "a game starts when its lobby fills, and its name is then free" with scenarios {
   with_server(() => {
@@ -102,6 +105,15 @@ test "each seat has its own key, which is always the same" with scenarios {
     keys = start_with_keys(3)
     expect send("p2", "key\n") == "key {keys[2]}\n"
     expect keys.all(key => codec.from_hex(key)?.size == 16) and Set.of(keys).size == 3
+  })
+}
+
+test "the keys of four full games all differ, and have no byte in common" with scenarios {
+  with_server(() => {
+    for i in 0..64 { _ = send("p{i}", "join full 16\n") }
+    keys = List.filled_by(64, i => codec.from_hex(ask_for_key("p{i}")) else panic("that's no key"))
+    expect Set.of(keys).size == 64
+    for at in 0..16 { expect keys.any(key => key[at] != keys[0][at]) }
   })
 }
 
@@ -378,6 +390,12 @@ fn read_to_end(client: net.Conn) -> Text {
   heard.utf8_lossy()
 }
 
+fn read_for(time: Duration, client: net.Conn) -> Text {
+  var heard = List<u8>()
+  tasks.limit_waits(time, () => while Net.read(client, edit heard, 1 << 20) is :ok(_) {})
+  heard.utf8_lossy()
+}
+
 fn lines_of(chatter: Chatter) -> Text {
   match chatter {
     :commands(count) => "do 0 a\n".repeat(count)
@@ -497,6 +515,45 @@ test "a donor whose upload waits for memory gets their turns, and isn't timed ou
   })
 }
 
+// Returns the connection of an odd player who has read nothing, with a turn of 128 KB in their way.
+// Their search has ended, and q0 has been asked for a snapshot.
+fn diverge_unread() -> net.Conn {
+  for i in 0..2 { _ = send("q{i}", "join other 3\n") }
+  odd = net.connect("127.0.0.1", 8090)
+  odd.add("join other 3\nkey\n")
+  wait(100ms)
+  _ = send("q1", "do 0 {"x".repeat(1024)}\n".repeat(128))
+  wait(10s)
+  for i in 0..2 { _ = send("q{i}", "key\n{report(1)}") }
+  odd.add(report(1, "hp 8"))
+  for round in 0..8 {
+    _ = send("q0", parts_for(turn: 1, seat: 0, round))
+    odd.add(parts_for(turn: 1, seat: 2, round))
+    wait(1ms)
+  }
+
+  expect receive("q0").contains("upload 1\n")
+  odd
+}
+
+test "an upload waits for a restore that's still behind unread turns" with scenarios {
+  with_server(() => {
+    odd = diverge_unread()
+    play_until_upload("hp 9")
+    for i in 0..3 { _ = ask_for_key("p{i}") }
+    runtime.simulate_memory_shortage(true)
+    _ = send("q0", "snapshot 1 4\nhp 9")
+    _ = send("p0", "snapshot 1 4\nhp 9")
+    wait(5s)
+    early = receive("p2")
+    expect not early.contains("restore") and not early.contains("bye")
+
+    expect read_for(1s, odd).contains("restore 1 4\nhp 9")
+    heard = List.filled_by(3, i => receive("p{i}"))
+    expect heard[2].contains("restore 1 4\nhp 9") and not heard.any(text => text.contains("bye"))
+  })
+}
+
 test "an upload stops waiting for memory when it's no longer wanted" with scenarios {
   with_server(() => {
     reader = play_until_upload_waits()
@@ -611,6 +668,18 @@ test "a bad line closes the connection" with scenarios {
     reply = write_bytes("a", each("hello\n", "x".repeat(3000)), 1s)
     expect reply.bytes() == "bye bad-request\n"
     expect reply.is_closed()
+  })
+}
+
+test "a line may have 2,048 bytes, however it ends and whenever its LF arrives" with scenarios {
+  with_server(() => {
+    key = start_with_keys(3)[0]
+    (size, answer) = each((2048, "key {key}\n"), (2049, "bye bad-request\n"))
+    line = "key".pad_end(size) + each("", "\r")
+    is_lf_late = each(false, true)
+    first = write_bytes("p0", if is_lf_late { line } else { line + "\n" }, 100ms)
+    rest = if is_lf_late and not first.is_closed() { send("p0", "\n") } else { "" }
+    expect first.bytes().utf8_lossy() + rest == answer
   })
 }
 

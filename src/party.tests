@@ -104,7 +104,11 @@ pub fn Party.play(edit self, ticks: Int, lagging: Int?) {
       @read(who)
       @write(who)
       edit bot = @bots[who]
-      bot.caught_up_at = if bot.move_snapshots() { bot.caught_up_at + 1 } else { @ticks }
+      if bot.move_snapshots() {
+        bot.caught_up_at += 1
+      } else if not bot.ignores_pings {
+        bot.caught_up_at = @ticks
+      }
     }
   }
 }

@@ -186,3 +186,26 @@ test "a rejoin's snapshot earns time on its way up and down" {
   expect party.was_sent(0, "back 2")
   for who in 0..3 { expect not party.was_sent(who, "bye timeout") }
 }
+
+test "an upload that broke off earns nothing after a rejoin" {
+  var party = Party.with_keys(3, patience: 20)
+  for edit bot in party.bots { bot.snapshot_size = 250_000 }
+  party.bots[0].speed = 250_000
+  party.diverge(2, turn: 3)
+  _ = party.play_until(0, "upload 3")
+  party.play(5, none)
+  expect party.bots[0].is_uploading
+  party.leave(0)
+  _ = party.play_until(2, "restore 3 250000")
+  expect party.was_sent(1, "upload 3")
+
+  party.bots[0].speed = none
+  expect party.rejoin(0)
+  _ = party.play_until(0, "turn 30 0")
+  party.act(0, :freeze)
+  _ = party.play_until(0, "bye timeout")
+  expect party.was_sent(0, "agreed 30") and not party.was_sent(0, "agreed 31")
+
+  first_tick = party.bots[0].sent_at["turn 31 0"] + 1
+  expect 100ms * (party.ticks - first_tick) == 2s
+}

@@ -161,6 +161,19 @@ test "an upload earns its time even if the odd player has left before it begins"
   expect not party.was_sent(0, "bye timeout")
 }
 
+test "an answer keeps the time that it earned from each of two uploads" {
+  var party = Party.new(3, patience: 20)
+  party.bots = List.filled(3, Bot { snapshot_size: 250_000 })
+  party.bots[0].ignores_pings = true
+  party.bots[2].faulty_turns = [3, 6]
+  _ = party.play_until(0, "bye timeout")
+  expect party.was_sent(0, "upload 3") and party.was_sent(0, "upload 6")
+  expect party.bots[2].restored_to == [3, 6]
+
+  first_tick = party.bots[0].sent_at["ping"] + 1
+  expect 100ms * (party.ticks - first_tick) == 2s + 4s + 4s
+}
+
 test "a snapshot that wasn't asked for earns no time" {
   var party = Party.new(3, patience: 10)
   party.play(10, none)
