@@ -58,8 +58,7 @@ pub fn Dispute.take_parts(edit self, seat: Seat, span: Span, parts: Parts, edit 
     match if is_wanted { search.answer(seat, parts) } else { none } {
       none => @searches.push(search)
       some(:narrowed(_)) => @ask_about(search, edit roster)
-      some(:object(id)) =>
-        roster.tell_everyone(:found(@ballot.turn, search.suspect, search.witness, id))
+      some(:object(id)) => roster.say_found(@ballot.turn, search.suspect, search.witness, id)
       some(:no_difference) => @give_up(search, edit roster)
     }
   }

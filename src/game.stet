@@ -71,13 +71,11 @@ pub type Game {
 
   // `found` names the two players of a search, and an object that their answers differ on.
   claim every pub method {
-    before Roster.tell_everyone(_, message) {
-      if message is :found(turn, suspect, witness, id) {
-        turn == old @referee.reports.last_agreed + 1
-          and any Search.answer(search) returned _ {
-            search.suspect == suspect and search.witness == witness and search.differs_at(id)
-          }
-      }
+    before Roster.say_found(_, turn, suspect, witness, id) {
+      turn == old @referee.reports.last_agreed + 1
+        and any Search.answer(search) returned _ {
+          search.suspect == suspect and search.witness == witness and search.differs_at(id)
+        }
     }
   }
 
@@ -89,16 +87,14 @@ pub type Game {
 
   // A player is only promised the turn that was just booked for them.
   claim every pub method {
-    before Roster.tell(_, seat, message) {
-      if message is :queued(turn) { last Turns.book(_, seat) returned booked and booked == turn }
+    before Roster.answer_command(_, seat, promised) {
+      if promised is some(turn) { last Turns.book(_, seat) returned booked and booked == turn }
     }
   }
 
   // Apart from a restore, only the turn that was just sealed is sent.
   claim every pub method {
-    before Roster.tell_everyone(_, message) {
-      if message is :turn(turn) { last Turns.seal returned sealed and sealed == turn }
-    }
+    before Roster.send_turn(_, turn) { last Turns.seal returned sealed and sealed == turn }
   }
 
   // No mail is taken, except to be sent.
@@ -113,12 +109,10 @@ pub type Game {
   }
 
   claim every pub method {
-    before Roster.tell_everyone(roster, message) {
-      if message is :agreed(turn) {
-        last Reports.ballot returned some(ballot)
-          and ballot.turn == turn
-          and is_unanimous(ballot, roster.is_present)
-      }
+    before Roster.say_agreed(roster, turn) {
+      last Reports.ballot returned some(ballot)
+        and ballot.turn == turn
+        and is_unanimous(ballot, roster.is_present)
     }
   }
 
@@ -198,11 +192,7 @@ pub fn Game.tick(edit self, now: MonotonicTime) {
   }
 
   // Nobody is sent it twice.
-  claim before Roster.tell_everyone(_, message) {
-    if message is :turn(_) {
-      every Roster.tell_everyone(_, earlier) returned _ { earlier is not :turn(_) }
-    }
-  }
+  claim Roster.send_turn.calls.size <= 1
 
   claim @has_right_delay()
   claim if @delay != old @delay {
@@ -444,8 +434,6 @@ pub fn Game.remove(edit self, seat: Seat, may_return: Bool) {
     @turns.lanes[seat].waiting.last()?.action == :leave
   }
 
-  claim every Roster.tell_everyone(_, message) returned _ { message is not :turn(_) }
-  claim before Roster.tell_everyone(_, message) { message is not (:turn(_) | :found(_, _, _, _)) }
   claim before Turns.book(_, player, _, action) {
     player == seat
       and action is :leave
@@ -476,8 +464,6 @@ pub fn Game.remove(edit self, seat: Seat, may_return: Bool) {
 // Like `dismiss_unstable`, this is only `pub` to keep the proofs quick.
 pub fn Game.dismiss(edit self, seat: Seat, farewell: Farewell) {
   proved require if farewell is :unstable { @is_unstable(seat) }
-  claim every Roster.tell_everyone(_, message) returned _ { message is not :turn(_) }
-  claim before Roster.tell_everyone(_, message) { message is not (:turn(_) | :found(_, _, _, _)) }
   claim before Turns.book(_, player, _, action) {
     player == seat
       and action is :leave
@@ -516,8 +502,6 @@ spec fn Game.is_unstable(self, seat: Seat) -> Bool {
 // Call this after an answer to a probe or a departure, since either may end a dispute's searches.
 // It's `pub` so that Game's rules on calls are proved of it once, and not again in each caller.
 pub fn Game.dismiss_unstable(edit self) {
-  claim every Roster.tell_everyone(_, message) returned _ { message is not :turn(_) }
-  claim before Roster.tell_everyone(_, message) { message is not (:turn(_) | :found(_, _, _, _)) }
   claim before Turns.book(_, player, _, action) {
     action is :leave and last Dispute.unstable_player returned some(unstable) and unstable == player
   }
@@ -576,7 +560,7 @@ fn Game.obey(edit self, seat: Seat, request: Request, now: MonotonicTime) {
     :pong => @record_pong(seat, now)
     :key => @roster.tell(seat, :key(@passes[seat].issue()))
     :leave => @dismiss(seat, :left)
-    :unaffordable => @answer_command(seat, :refused)
+    :unaffordable => @answer_command(seat, booked: none)
     :malformed => fail OutOfOrder {}
   }
 }
@@ -590,8 +574,6 @@ fn Game.record_pong(edit self, seat: Seat, now: MonotonicTime) {
 
 // Like `dismiss_unstable`, this is only `pub` to keep the proofs quick.
 pub fn Game.dismiss_overdue(edit self) {
-  claim every Roster.tell_everyone(_, message) returned _ { message is not :turn(_) }
-  claim before Roster.tell_everyone(_, message) { message is not (:turn(_) | :found(_, _, _, _)) }
   claim is_among(@roster.is_present, old @roster.is_present)
 
   for seat in @roster.present() {
@@ -627,8 +609,6 @@ pub fn Game.dismiss_stragglers(edit self) {
   // Once they've all gone, each of them can still come back.
   claim @has_only_lost_returners(old self)
 
-  claim every Roster.tell_everyone(_, message) returned _ { message is not :turn(_) }
-  claim before Roster.tell_everyone(_, message) { message is not (:turn(_) | :found(_, _, _, _)) }
   claim is_among(@roster.is_present, old @roster.is_present)
 
   for seat in @roster.present() {
@@ -752,7 +732,7 @@ fn Game.seal_turn(edit self) {
   // Everyone is sent the very turn that was sealed.
   claim @turns.kept.last() is some(turn) and told_everyone(old @roster, @roster, :turn(turn))
 
-  @roster.tell_everyone(:turn(@turns.seal()))
+  @roster.send_turn(@turns.seal())
 }
 
 // The delay counts from the turn that the player was looking at, and not from when the command
@@ -760,19 +740,19 @@ fn Game.seal_turn(edit self) {
 fn Game.book_command(edit self, seat: Seat, seen: Size, text: Frozen<Text>) {
   if seen > @turns.last_sealed { fail OutOfOrder {} }
   if @turns.lanes[seat].waiting.size >= max_waiting_commands {
-    return @answer_command(seat, :refused)
+    return @answer_command(seat, booked: none)
   }
 
-  @answer_command(seat, :queued(@turns.book(seat, seen + @delay, :command(text))))
+  @answer_command(seat, booked: @turns.book(seat, seen + @delay, :command(text)))
 }
 
-fn Game.answer_command(edit self, seat: Seat, answer: Message) {
-  proved require answer is :queued(_) | :refused
+fn Game.answer_command(edit self, seat: Seat, booked: Int?) {
   claim @passes[seat].commands == (old @passes)[seat].commands + 1
-  claim @roster.mail[seat] == (old @roster.mail)[seat] + [answer]
+  claim @roster.mail[seat]
+    == (old @roster.mail)[seat] + if booked is some(turn) { [:queued(turn)] } else { [:refused] }
 
   @passes[seat].count_command()
-  @roster.tell(seat, answer)
+  @roster.answer_command(seat, booked)
 }
 
 fn Game.record_checksum(edit self, seat: Seat, turn: Size, checksum: Checksum) {

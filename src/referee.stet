@@ -243,17 +243,11 @@ fn Referee.compare_checksums(edit self, edit roster: Roster) {
       and every seat in present { reports.first_vote(seat) == agreed }
   }
 
-  claim before Roster.tell_everyone(told, message) {
-    if message is :agreed(turn) {
-      last Reports.ballot returned some(ballot)
-        and ballot.turn == turn
-        and is_unanimous(ballot, told.is_present)
-    }
+  claim before Roster.say_agreed(told, turn) {
+    last Reports.ballot returned some(ballot)
+      and ballot.turn == turn
+      and is_unanimous(ballot, told.is_present)
   }
-
-  claim before Roster.tell_everyone(_, message) { message is not (:turn(_) | :found(_, _, _, _)) }
-  claim every Roster.tell_everyone(_, message) returned _ { message is not :turn(_) }
-  claim before Roster.tell(_, _, message) { message is not :queued(_) }
 
   present = roster.present()
   while @reports.ballot(present) is some(ballot) {
@@ -279,7 +273,7 @@ fn Referee.compare_checksums(edit self, edit roster: Roster) {
     if @catch_up is not none { return }
 
     @reports.agree(checksum)
-    roster.tell_everyone(:agreed(ballot.turn))
+    roster.say_agreed(ballot.turn)
     if not has_majority and ballot.turn != @last_restored {
       release_dissenters(ballot, checksum, edit roster)
     }

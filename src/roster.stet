@@ -71,7 +71,7 @@ pub fn Roster.remove(edit self, seat: Seat) {
 // Keeps the seat of a player who has just been removed.
 pub fn Roster.hold(edit self, seat: Seat) {
   @away[seat] = 0s
-  @broadcast(:away(seat))
+  @tell_everyone(:away(seat))
 }
 
 // Absences age by ticks, as debts do.
@@ -112,7 +112,7 @@ pub fn Roster.readmit_waiting(edit self) {
   for seat in 0..@is_waiting.size {
     if @is_waiting[seat] {
       @away.swap_remove(seat)
-      @broadcast(:back(seat))
+      @tell_everyone(:back(seat))
     }
   }
 
@@ -148,17 +148,48 @@ pub fn Roster.release(edit self, seat: Seat) {
   if @is_waiting[seat] { @turn_away(seat, :no_seat) }
   @away.swap_remove(seat)
   @lapsed.push(seat)
-  @broadcast(:gone(seat))
+  @tell_everyone(:gone(seat))
 }
 
 // Returns each seat that was released, just once.
 pub fn Roster.take_lapsed(edit self) -> List<Seat> { replace(edit @lapsed, []) }
 
+// Each message that Game has a rule about is sent by a method of its own, so code that never calls
+// that method has nothing to prove.
+pub spec fn is_ruled(message: Message) -> Bool {
+  message is :turn(_)
+    | :agreed(_)
+    | :found(_, _, _, _)
+    | :queued(_)
+    | :bye(_)
+    | :upload(_)
+    | :restore(_)
+}
+
 pub fn Roster.tell(edit self, seat: Seat, message: Message) {
-  proved require message is not (:turn(_) | :agreed(_) | :found(_, _, _, _))
-  proved require message is not (:bye(_) | :upload(_) | :restore(_))
+  proved require not is_ruled(message)
 
   @mail[seat].push(message)
+}
+
+pub fn Roster.tell_everyone(edit self, message: Message) {
+  proved require not is_ruled(message)
+  claim told_everyone(old self, self, message)
+
+  @broadcast(message)
+}
+
+pub fn Roster.send_turn(edit self, turn: Frozen<Turn>) { @broadcast(:turn(turn)) }
+
+pub fn Roster.say_agreed(edit self, turn: Int) { @broadcast(:agreed(turn)) }
+
+pub fn Roster.say_found(edit self, turn: Int, suspect: Seat, witness: Seat, object: Int) {
+  @broadcast(:found(turn, suspect, witness, object))
+}
+
+// `booked` is the turn that a player's command got, or none if it's refused.
+pub fn Roster.answer_command(edit self, seat: Seat, booked: Int?) {
+  @mail[seat].push(if booked is some(turn) { :queued(turn) } else { :refused })
 }
 
 pub fn Roster.say_bye(edit self, seat: Seat, farewell: Farewell) {
@@ -180,14 +211,6 @@ pub fn Roster.take_ask(edit self, seat: Seat, turn: Size) -> Bool {
   @asks.swap_remove((seat, turn))
 }
 
-pub fn Roster.tell_everyone(edit self, message: Message) {
-  proved require message is not (:bye(_) | :upload(_) | :restore(_) | :queued(_))
-  claim told_everyone(old self, self, message)
-
-  @broadcast(message)
-}
-
-// This module's own notices skip `tell_everyone`, which keeps the proofs about its calls quick.
 fn Roster.broadcast(edit self, message: Message) {
   claim told_everyone(old self, self, message)
 
