@@ -1,4 +1,6 @@
 // One game in progress. It takes requests and ticks of the clock, and leaves mail for its players.
+part game/departures
+
 import ./ballot { Checksum }
 import ./debts { Debt, Debts }
 import ./dispute { Dispute }
@@ -6,7 +8,7 @@ import ./lane { Booking }
 import ./latency { Link }
 import ./message { Farewell, Message, Welcome }
 import ./pass { Pass, SeatKey }
-import ./referee { Referee, is_among, is_unanimous }
+import ./referee { Referee }
 import ./reports { Reports }
 import ./request { Request, Upload }
 import ./roster { Roster, adds_notices, adds_restore, told_everyone }
@@ -23,9 +25,6 @@ const max_unagreed_turns = 50
 // `patience` is how long a player may take over any one answer, `grace` how long one who could
 // rejoin may keep the game waiting, and `hold` how long they may be away.
 pub data Timing { turn: Duration, patience: Duration, grace: Duration, hold: Duration }
-
-// A request that an honest client couldn't have sent at this point.
-data OutOfOrder {}
 
 pub type Game {
   timing: Timing,
@@ -99,22 +98,6 @@ pub type Game {
 
   // No mail is taken, except to be sent.
   claim every pub method except [take_mail] { Roster.take_mail never called }
-
-  // A turn only counts as agreed, or is said to be, if all who are present reported one checksum.
-  claim every pub method {
-    before Reports.agree(reports, agreed) {
-      last Roster.present returned present
-        and every seat in present { reports.first_vote(seat) == agreed }
-    }
-  }
-
-  claim every pub method {
-    before Roster.say_agreed(roster, turn) {
-      last Reports.ballot returned some(ballot)
-        and ballot.turn == turn
-        and is_unanimous(ballot, roster.is_present)
-    }
-  }
 
 spec fn Game.keeps_deadlock(self, before: Game) -> Bool {
   if before.referee.is_deadlocked(before.roster.is_present) {
@@ -203,11 +186,7 @@ pub fn Game.tick(edit self, now: MonotonicTime) {
     }
   }
 
-  @dismiss_overdue()
-  @dismiss_stragglers()
-  spec before = @stage()
-  @dismiss_unstable()
-  proof departures_add_up((old self).stage(), before, @stage())
+  @time_out_late_players()
   @end_long_absences()
   @send_pings(now)
   @adjust_delay()
@@ -262,12 +241,7 @@ pub fn Game.handle(edit self, seat: Seat, request: Request, now: MonotonicTime) 
     Reports.add called and @roster.is_present == old @roster.is_present
   }
 
-  @obey(seat, request, now) catch OutOfOrder(_) { @dismiss(seat, :bad_request) }
-  if request is :parts(_, _, _) or not @roster.is_present[seat] {
-    spec before = @stage()
-    @dismiss_unstable()
-    proof departures_add_up((old self).stage(), before, @stage())
-  }
+  @obey(seat, request, now) catch departure { @see_off(seat, departure) }
 }
 
 // This is the player's next turn to report, and it's sealed. If they were just restored, this is
@@ -344,8 +318,8 @@ pub fn Game.take_snapshot(edit self, seat: Seat, turn: Size, snapshot: Snapshot)
 
   if not @referee.wants_snapshot(seat, turn) { return }
   @debts[seat].settle(:snapshot(turn))
-  restorations = @referee.take_snapshot(seat, snapshot, edit @roster)
-  if restorations.is_empty() { return @turns.forget_through(@referee.reports.last_agreed) }
+  restorations = @referee.take_snapshot(seat, snapshot, edit @roster, edit @turns)
+  if restorations.is_empty() { return }
 
   @roster.brief(restorations, @delay)
   @roster.restore(restorations, @turns.since(turn))
@@ -353,20 +327,6 @@ pub fn Game.take_snapshot(edit self, seat: Seat, turn: Size, snapshot: Snapshot)
     @debts[restoration.seat].restart_reports()
     @debts[restoration.seat].begin_transfer(:restore, snapshot.bytes.value.size)
   }
-}
-
-// Call this when a player's connection is lost. The commands that were accepted from them are still
-// played.
-pub fn Game.disconnect(edit self, seat: Seat) {
-  require @roster.is_present.get(seat) == true
-  claim if not (old @passes)[seat].is_valid() {
-    @turns.lanes[seat].waiting.last()?.action == :leave
-  }
-
-  @remove(seat, may_return: true)
-  spec before = @stage()
-  @dismiss_unstable()
-  proof departures_add_up((old self).stage(), before, @stage())
 }
 
 // Has this key's player wait for a restore, in place of any connection that the seat had. The
@@ -387,14 +347,7 @@ pub fn Game.rejoin(edit self, key: SeatKey) -> Welcome? {
   claim if every pass in old @passes { pass.key != key } { identical(self, old self) }
 
   seat = try @passes.find_where(pass => pass.key == key and pass.is_valid())
-  if @roster.is_present[seat] {
-    spec first = @stage()
-    @dismiss(seat, :replaced)
-    spec second = @stage()
-    @dismiss_unstable()
-    proof departures_add_up(first, second, @stage())
-  }
-
+  if @roster.is_present[seat] { @see_off(seat, :replaced) }
   if not @roster.away.has(seat) or @is_over() { return none }
   if @roster.is_waiting[seat] { @roster.turn_away(seat, :replaced) }
   @passes[seat].count_use()
@@ -407,146 +360,7 @@ pub fn Game.rejoin(edit self, key: SeatKey) -> Welcome? {
   }
 }
 
-// Call this when a player who is waiting to rejoin loses their connection.
-pub fn Game.stop_waiting(edit self, seat: Seat) {
-  require @roster.is_waiting.get(seat) == true
-
-  @roster.set_waiting(seat, false)
-  @referee.drop_player(seat, edit @roster)
-  @turns.forget_through(@referee.reports.last_agreed)
-}
-
-// A player who is waiting to rejoin has nothing to say, so any request gives up their seat.
-pub fn Game.interrupt_wait(edit self, seat: Seat, request: Request) {
-  require @roster.is_waiting.get(seat) == true
-
-  @roster.turn_away(seat, if request is :leave { :left } else { :bad_request })
-  @roster.release(seat)
-  @referee.drop_player(seat, edit @roster)
-  @turns.forget_through(@referee.reports.last_agreed)
-}
-
-// The seat is held if its player `may_return` and has a key to do that with.
-// Like `dismiss_unstable`, this is only `pub` to keep the proofs quick.
-pub fn Game.remove(edit self, seat: Seat, may_return: Bool) {
-  require @roster.is_present.get(seat) == true
-  claim if not (may_return and (old @passes)[seat].is_valid()) {
-    @turns.lanes[seat].waiting.last()?.action == :leave
-  }
-
-  claim before Turns.book(_, player, _, action) {
-    player == seat
-      and action is :leave
-      and Turns.book never called
-      and Dispute.unstable_player never called
-  }
-
-  claim @keeps_lanes_of_absent(old self)
-  claim @roster.is_present == (old @roster.is_present).with_item_at(seat, false)
-  claim @referee.keeps_votes(old @referee, @roster.is_present)
-  claim @referee.spares_nonvoters(old @referee, @roster, old @roster)
-  claim if may_return { @holds_if_nonvoter(old self, seat) }
-
-  @roster.remove(seat)
-  if may_return and @passes[seat].is_valid() {
-    @roster.hold(seat)
-    @links[seat] = Link.new()
-    @debts[seat] = Debts.new()
-  } else {
-    @roster.tell_everyone(:gone(seat))
-    _ = @turns.book(seat, @turns.last_sealed + 1, :leave)
-  }
-
-  @referee.drop_player(seat, edit @roster)
-  @turns.forget_through(@referee.reports.last_agreed)
-}
-
-// Like `dismiss_unstable`, this is only `pub` to keep the proofs quick.
-pub fn Game.dismiss(edit self, seat: Seat, farewell: Farewell) {
-  proved require if farewell is :unstable { @is_unstable(seat) }
-  claim before Turns.book(_, player, _, action) {
-    player == seat
-      and action is :leave
-      and Turns.book never called
-      and Dispute.unstable_player never called
-  }
-
-  claim @roster.is_present.get(seat) == false
-  claim @roster.is_present == (old @roster.is_present).with_item_at(seat, false)
-  claim is_among(@roster.is_present, old @roster.is_present)
-  claim @referee.keeps_votes(old @referee, @roster.is_present)
-  claim @keeps_lanes_of_absent(old self)
-  claim @referee.spares_nonvoters(old @referee, @roster, old @roster)
-  claim if farewell is :timeout { @holds_if_nonvoter(old self, seat) }
-
-  @roster.say_bye(seat, farewell)
-  @remove(seat, may_return: farewell is :timeout | :replaced)
-}
-
-// This seat is held, if its player had a key that works and no vote on an open turn.
-spec fn Game.holds_if_nonvoter(self, before: Game, seat: Seat) -> Bool {
-  if before.passes[seat].is_valid() and before.referee.reports.first_vote(seat) is none {
-    @roster.away.has(seat) and @referee.reports.first_vote(seat) is none
-  }
-}
-
-// What was really reported for the disputed turn outvotes this player, who was restored to three of
-// the 100 turns before it.
-spec fn Game.is_unstable(self, seat: Seat) -> Bool {
-  @referee.dispute is some(dispute)
-    and @referee.reports.is_counted_in(dispute.ballot)
-    and dispute.ballot.outvotes(seat, @roster.is_present)
-    and @roster.restores_before(seat, dispute.ballot.turn) >= 3
-}
-
-// Call this after an answer to a probe or a departure, since either may end a dispute's searches.
-// It's `pub` so that Game's rules on calls are proved of it once, and not again in each caller.
-pub fn Game.dismiss_unstable(edit self) {
-  claim before Turns.book(_, player, _, action) {
-    action is :leave and last Dispute.unstable_player returned some(unstable) and unstable == player
-  }
-
-  claim is_among(@roster.is_present, old @roster.is_present)
-  claim @referee.keeps_votes(old @referee, @roster.is_present)
-  claim @keeps_lanes_of_absent(old self)
-
-  while @referee.dispute?.unstable_player(@roster) is some(seat) {
-    invariant old @referee.dispute is not none or @referee.dispute is none
-
-    // The prover finds this by itself, but it's what `departures_add_up` requires.
-    invariant is_among(@roster.is_present, old @roster.is_present)
-
-    // It finds this too, which is what `departures_add_up` carries forward.
-    invariant @referee.keeps_votes(old @referee, @roster.is_present)
-
-    spec before = @stage()
-    @dismiss(seat, :unstable)
-    proof departures_add_up((old self).stage(), before, @stage())
-  }
-}
-
-spec fn Game.keeps_lanes_of_absent(self, before: Game) -> Bool {
-  @turns.lanes.size == before.turns.lanes.size and every seat in 0..@turns.lanes.size {
-    before.roster.is_present.get(seat) == true or @turns.lanes[seat] == before.turns.lanes[seat]
-  }
-}
-
-// `keeps_votes` carries through one departure after another, once all the votes are in.
-proof fn departures_add_up(first: Stage, second: Stage, third: Stage) {
-  require is_among(second.is_present, first.is_present),
-    is_among(third.is_present, second.is_present)
-  require third.referee.keeps_votes(second.referee, third.is_present)
-  claim if first.referee.has_all_votes(first.is_present)
-      and second.referee.keeps_votes(first.referee, second.is_present) {
-    third.referee.keeps_votes(first.referee, third.is_present)
-  }
-}
-
-// The part of a game that `departures_add_up` is about.
-spec data Stage { referee: Referee, is_present: List<Bool> }
-
-spec fn Game.stage(self) -> Stage { Stage { referee: @referee, is_present: @roster.is_present } }
-
+// Fails if the request costs the player their seat.
 fn Game.obey(edit self, seat: Seat, request: Request, now: MonotonicTime) {
   proved require @roster.is_present.get(seat) == true
 
@@ -556,71 +370,53 @@ fn Game.obey(edit self, seat: Seat, request: Request, now: MonotonicTime) {
     :parts(turn, span, parts) => {
       @debts[seat].settle(:parts(turn, span))
       @referee.take_parts(seat, turn, span, parts, edit @roster)
+      @dismiss_unstable()
     }
     :pong => @record_pong(seat, now)
     :key => @roster.tell(seat, :key(@passes[seat].issue()))
-    :leave => @dismiss(seat, :left)
+    :leave => fail Departure.left
     :unaffordable => @answer_command(seat, booked: none)
-    :malformed => fail OutOfOrder {}
+    :malformed => fail Departure.bad_request
   }
 }
 
 fn Game.record_pong(edit self, seat: Seat, now: MonotonicTime) {
   is_being_restored = @referee.reports.expected_from(seat) is not none
   if is_being_restored { @links[seat].excuse_ping() }
-  if not @links[seat].finish_ping(now) { fail OutOfOrder {} }
+  if not @links[seat].finish_ping(now) { fail Departure.bad_request }
   @debts[seat].settle(:pong)
-}
-
-// Like `dismiss_unstable`, this is only `pub` to keep the proofs quick.
-pub fn Game.dismiss_overdue(edit self) {
-  claim is_among(@roster.is_present, old @roster.is_present)
-
-  for seat in @roster.present() {
-    invariant @keeps_deadlock(old self)
-    invariant is_among(@roster.is_present, old @roster.is_present)
-
-    spec before = @stage()
-    @debts[seat].tick(@owed_by(seat), @timing.turn)
-    if @debts[seat].is_overdue(@timing.patience) {
-      @dismiss(seat, :timeout)
-      proof departures_add_up((old self).stage(), before, @stage())
-    }
-  }
 }
 
 // Times out those who have kept the game waiting for too long, and could rejoin. Call it after
 // `dismiss_overdue`, which may dismiss the last player who was waiting for them.
-// Like `dismiss_unstable`, it's only `pub` to keep the proofs quick.
-pub fn Game.dismiss_stragglers(edit self) {
+fn Game.dismiss_stragglers(edit self) {
   // The game was waiting for whoever is timed out, and all of their grace has been counted.
-  claim before Game.dismiss(game, seat, farewell) {
-    farewell is :timeout
+  claim before Game.remove(game, seat, departure) {
+    departure is :timeout
       and game.is_waiting_for(seat)
       and game.debts[seat].kept_waiting is some(time)
       and time >= game.timing.grace
   }
 
   // Nobody is timed out while the others are too few to judge the game, or are tied on any turn.
-  claim before Game.dismiss(game, _, _) {
+  claim before Game.remove(game, _, _) {
     game.has_heard_from_half() and every turn: Int { not game.referee.reports.is_tied(turn) }
   }
 
   // Once they've all gone, each of them can still come back.
   claim @has_only_lost_returners(old self)
 
-  claim is_among(@roster.is_present, old @roster.is_present)
+  claim @only_loses_players(old self)
 
   for seat in @roster.present() {
-    invariant @keeps_deadlock(old self)
-    invariant is_among(@roster.is_present, old @roster.is_present)
+    invariant @only_loses_players(old self)
     invariant @has_only_lost_returners(old self)
 
     if not @is_held_up_by(seat) or @may_be_preparing_upload(seat) { continue }
     if not @can_spare_stragglers() { continue }
     @debts[seat].keep_waiting(@timing.turn)
     could_rejoin = @passes[seat].is_valid() and @timing.hold > 0s
-    if could_rejoin and @debts[seat].is_out_of_grace(@timing.grace) { @dismiss(seat, :timeout) }
+    if could_rejoin and @debts[seat].is_out_of_grace(@timing.grace) { @remove(seat, :timeout) }
   }
 }
 
@@ -683,20 +479,6 @@ fn Game.may_be_preparing_upload(self, seat: Seat) -> Bool {
   @roster.has_ask_after(seat, @referee.reports.last_agreed - max_unagreed_turns)
 }
 
-// This also books the leaving of all who were released since the last tick.
-// Like `dismiss_unstable`, it's only `pub` to keep the proofs quick.
-pub fn Game.end_long_absences(edit self) {
-  claim @roster.is_waiting == old @roster.is_waiting
-
-  for seat, age in copy @roster.away {
-    may_return = age < @timing.hold and @passes[seat].is_valid()
-    if not (@roster.is_waiting[seat] or may_return) { @roster.release(seat) }
-  }
-
-  @roster.age_absences(@timing.turn)
-  for seat in @roster.take_lapsed() { _ = @turns.book(seat, @turns.last_sealed + 1, :leave) }
-}
-
 fn Game.owed_by(self, seat: Seat) -> List<Debt> {
   var owed = @referee.owed_by(seat)
   if @links[seat].is_waiting() { owed.push(:pong) }
@@ -738,7 +520,7 @@ fn Game.seal_turn(edit self) {
 // The delay counts from the turn that the player was looking at, and not from when the command
 // arrived, so that a fast connection gives no advantage.
 fn Game.book_command(edit self, seat: Seat, seen: Size, text: Frozen<Text>) {
-  if seen > @turns.last_sealed { fail OutOfOrder {} }
+  if seen > @turns.last_sealed { fail Departure.bad_request }
   if @turns.lanes[seat].waiting.size >= max_waiting_commands {
     return @answer_command(seat, booked: none)
   }
@@ -761,13 +543,15 @@ fn Game.record_checksum(edit self, seat: Seat, turn: Size, checksum: Checksum) {
   if @referee.reports.expected_from(seat) is some(expected) {
     // A report of a later turn was on its way before the player got the snapshot.
     if @referee.reports.next_turn(seat) < turn <= @turns.last_sealed { return }
-    if checksum != expected { return @dismiss(seat, :restore_failed) }
+    if checksum != expected { fail Departure.restore_failed }
     @links[seat].excuse_ping()  // It may be behind the snapshot and the turns since.
     @debts[seat].end_transfer(:restore, @owed_by(seat))
   }
 
-  if turn != @referee.reports.next_turn(seat) or turn > @turns.last_sealed { fail OutOfOrder {} }
+  if turn != @referee.reports.next_turn(seat) or turn > @turns.last_sealed {
+    fail Departure.bad_request
+  }
+
   @debts[seat].settle(:checksum(turn))
-  @referee.take_checksum(seat, checksum, edit @roster)
-  @turns.forget_through(@referee.reports.last_agreed)
+  @referee.take_checksum(seat, checksum, edit @roster, edit @turns)
 }

@@ -7,12 +7,18 @@ import server/listener
 import ./game { Game, Timing }
 import ./hub { Shared }
 import ./pass { Pass }
+import ./referee { Referee }
+import ./reports { Reports }
 import ./roster { Roster }
 import ./talk
 import ./ticker
 
 // A game only says `bye` where it has to prove the reason for `bye unstable`.
-claim never uses Roster.say_bye except [Game.dismiss]
+claim never uses Roster.say_bye except [Game.remove]
+
+// A turn is only agreed, or said to be, where it has to be proved unanimous.
+claim never uses Reports.agree except [Referee.compare_checksums]
+claim never uses Roster.say_agreed except [Referee.compare_checksums]
 
 // COUNT only goes up along with a `queued` or a `refused`.
 claim never uses Pass.count_command except [Game.answer_command]

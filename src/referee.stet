@@ -7,7 +7,7 @@ import ./reports { Reports }
 import ./roster { Roster, is_by_seat }
 import ./search { Parts, Span }
 import ./snapshot { Restoration, Snapshot }
-import ./turns { Seat }
+import ./turns { Seat, Turns }
 
 // A turn that would be agreed, but whose snapshot is needed first for those waiting to rejoin.
 pub data CatchUp { ballot: Ballot, donors: Donors }
@@ -62,6 +62,21 @@ pub spec fn Referee.keeps_votes(self, before: Referee, is_present: [Bool]) -> Bo
   }
 }
 
+// If two who are present now had reported the oldest turn differently, no report has changed.
+pub spec fn Referee.keeps_difference(self, before: Referee, is_present: [Bool]) -> Bool {
+  every a in 0..is_present.size {
+    every b in 0..is_present.size {
+      if is_present[a]
+          and is_present[b]
+          and before.reports.first_vote(a) is some(ours)
+          and before.reports.first_vote(b) is some(theirs)
+          and ours != theirs {
+        identical(@reports, before.reports)
+      }
+    }
+  }
+}
+
 pub spec fn Referee.has_all_votes(self, is_present: [Bool]) -> Bool {
   every seat in 0..is_present.size {
     if is_present[seat] { @reports.first_vote(seat) is not none }
@@ -108,13 +123,19 @@ pub fn Referee.owed_by(self, seat: Seat) -> List<Debt> {
 }
 
 // Takes a player's checksum for the next turn that they have to report.
-pub fn Referee.take_checksum(edit self, seat: Seat, checksum: Checksum, edit roster: Roster) {
+pub fn Referee.take_checksum(
+  edit self,
+  seat: Seat,
+  checksum: Checksum,
+  edit roster: Roster,
+  edit turns: Turns,
+) {
   proved require @is_up_to_date(roster.is_present) and roster.is_present.get(seat) == true
   claim @is_up_to_date(roster.is_present) and roster.is_present == old roster.is_present
   claim @keeps_votes(old self, roster.is_present) and @is_awaited(roster)
 
   @reports.add(seat, checksum)
-  @compare_checksums(edit roster)
+  @judge(edit roster, edit turns)
 }
 
 // An answer that's no longer needed is ignored, since its dispute may have ended while it was sent.
@@ -172,6 +193,7 @@ pub fn Referee.take_snapshot(
   seat: Seat,
   snapshot: Snapshot,
   edit roster: Roster,
+  edit turns: Turns,
 ) -> List<Restoration> {
   proved require @is_up_to_date(roster.is_present) and @is_awaited(roster)
   proved require roster.is_present.get(seat) == true
@@ -195,7 +217,7 @@ pub fn Referee.take_snapshot(
   ballot = @asked_of(seat) else panic("nobody asked for this snapshot")
   restorations = restorations_from(snapshot, ballot, roster)
   if restorations.is_empty() {
-    @reject_snapshot(seat, edit roster)
+    @reject_snapshot(seat, edit roster, edit turns)
     return []
   }
 
@@ -207,26 +229,35 @@ pub fn Referee.take_snapshot(
   restorations
 }
 
-fn Referee.reject_snapshot(edit self, seat: Seat, edit roster: Roster) {
+fn Referee.reject_snapshot(edit self, seat: Seat, edit roster: Roster, edit turns: Turns) {
   proved require @is_up_to_date(roster.is_present)
   claim @is_up_to_date(roster.is_present) and roster.is_present == old roster.is_present
   claim @keeps_votes(old self, roster.is_present) and @is_awaited(roster)
 
   if edit @dispute is some(dispute) { dispute.reject_snapshot(seat, edit roster) }
   if edit @catch_up is some(catch_up) { catch_up.donors.remove(seat) }
-  @compare_checksums(edit roster)
+  @judge(edit roster, edit turns)
 }
 
 // Carries on without a player who is no longer present, or no longer waiting.
-pub fn Referee.drop_player(edit self, seat: Seat, edit roster: Roster) {
+pub fn Referee.drop_player(edit self, seat: Seat, edit roster: Roster, edit turns: Turns) {
   proved require @is_consistent(roster.is_present)
   claim @is_up_to_date(roster.is_present) and roster.is_present == old roster.is_present
-  claim @keeps_votes(old self, roster.is_present) and @is_awaited(roster)
+  claim @keeps_difference(old self, roster.is_present) and @is_awaited(roster)
   claim @spares_nonvoters(old self, roster, old roster)
 
   if edit @dispute is some(dispute) { dispute.drop_player(seat, edit roster) }
   if edit @catch_up is some(catch_up) { catch_up.donors.remove(seat) }
+  @judge(edit roster, edit turns)
+}
+
+// Every report, departure and false snapshot ends here. No restore can need a turn once it's
+// agreed.
+fn Referee.judge(edit self, edit roster: Roster, edit turns: Turns) {
+  proved require @is_consistent(roster.is_present)
+
   @compare_checksums(edit roster)
+  turns.forget_through(@reports.last_agreed)
 }
 
 // Agrees on as many turns as it can, in order. It stops at the first that differs, or that can
@@ -234,10 +265,10 @@ pub fn Referee.drop_player(edit self, seat: Seat, edit roster: Roster) {
 fn Referee.compare_checksums(edit self, edit roster: Roster) {
   proved require @is_consistent(roster.is_present)
   claim @is_up_to_date(roster.is_present) and roster.is_present == old roster.is_present
-  claim @keeps_votes(old self, roster.is_present) and @is_awaited(roster)
+  claim @keeps_difference(old self, roster.is_present) and @is_awaited(roster)
   claim @spares_nonvoters(old self, roster, old roster)
 
-  // Game claims these of all its methods. Stating them here lets them be proved just once.
+  // A turn only counts as agreed, or is said to be, if all who are present reported one checksum.
   claim before Reports.agree(reports, agreed) {
     last Roster.present returned present
       and every seat in present { reports.first_vote(seat) == agreed }
@@ -253,7 +284,7 @@ fn Referee.compare_checksums(edit self, edit roster: Roster) {
   while @reports.ballot(present) is some(ballot) {
     // The prover finds these by itself, but only in its longer search.
     invariant @is_consistent(roster.is_present) and roster.is_present == old roster.is_present
-    invariant @keeps_votes(old self, roster.is_present)
+    invariant @keeps_difference(old self, roster.is_present)
     invariant @spares_nonvoters(old self, roster, old roster)
 
     checksum = ballot.consensus(present) else {
@@ -311,16 +342,10 @@ fn release_dissenters(ballot: Ballot, agreed: Checksum, edit roster: Roster) {
   }
 }
 
-pub spec fn is_unanimous(ballot: Ballot, is_present: [Bool]) -> Bool {
+spec fn is_unanimous(ballot: Ballot, is_present: [Bool]) -> Bool {
   ballot.votes.size == is_present.size and any checksum: Checksum {
     every seat in 0..is_present.size {
       if is_present[seat] { ballot.votes[seat] == checksum }
     }
   }
-}
-
-// Nobody has come back.
-pub spec fn is_among(remain: [Bool], were_present: [Bool]) -> Bool {
-  remain.size == were_present.size
-    and every seat in 0..remain.size { were_present[seat] or not remain[seat] }
 }
