@@ -16,15 +16,15 @@ pub type Dispute {
 
 pub fn Dispute.open(ballot: Ballot, edit roster: Roster) -> Dispute {
   // The game isn't paused if someone is there to supply a majority's snapshot.
-  claim every seat in 0..roster.is_present.size {
-    if roster.is_present[seat]
+  claim every seat in 0..roster.seats.presence().size {
+    if roster.seats.presence()[seat]
         and ballot.votes.get(seat) is some(some(vote))
         and ballot.is_won_by(vote) {
       not result.pauses_game()
     }
   }
 
-  present = roster.present()
+  present = roster.seats.present()
   var dispute = Dispute { ballot, donors: Donors.new(ballot, present) }
   roster.tell_everyone(:diverged(ballot.turn))
   if dispute.pauses_game() { roster.tell_everyone(:paused(ballot.turn)) }
@@ -69,14 +69,14 @@ pub fn Dispute.take_parts(edit self, seat: Seat, span: Span, parts: Parts, edit 
 // An odd player who has to be dismissed now, in place of another restore.
 pub fn Dispute.unstable_player(self, roster: Roster) -> Seat? {
   claim if result is some(seat) {
-    roster.is_present.get(seat) == true
+    roster.seats.presence().get(seat) == true
       and roster.restores_before(seat, @ballot.turn) >= 3
-      and @ballot.outvotes(seat, roster.is_present)
+      and @ballot.outvotes(seat, roster.seats.presence())
   }
 
   if not @searches.is_empty() { return none }
   majority = try @ballot.majority()
-  witness = try roster.present().first_where(seat => @ballot.votes[seat] == majority)
+  witness = try roster.seats.present().first_where(seat => @ballot.votes[seat] == majority)
   odd = @differing_from(witness, roster)
   odd.first_where(seat => roster.is_out_of_restores(seat, @ballot.turn))
 }
@@ -85,7 +85,7 @@ pub fn Dispute.wants_snapshot_from(self, seat: Seat) -> Bool { @donors.uploader 
 
 // Call this when the donor who was asked has sent a snapshot that isn't the majority's.
 pub fn Dispute.reject_snapshot(edit self, seat: Seat, edit roster: Roster) {
-  claim @ballot == old @ballot and roster.is_present == old roster.is_present
+  claim @ballot == old @ballot and roster.seats.presence() == (old roster.seats).presence()
 
   @drop_donor(seat, edit roster)
   @ask_for_snapshot(edit roster)
@@ -93,9 +93,10 @@ pub fn Dispute.reject_snapshot(edit self, seat: Seat, edit roster: Roster) {
 
 // Carries on without a player who is no longer in the roster.
 pub fn Dispute.drop_player(edit self, seat: Seat, edit roster: Roster) {
-  claim @ballot == old @ballot and roster.is_present == old roster.is_present
+  claim @ballot == old @ballot and roster.seats.presence() == (old roster.seats).presence()
 
-  stand_in = roster.present().first_where(other => @ballot.votes[other] == @ballot.votes[seat])
+  stand_in =
+    roster.seats.present().first_where(other => @ballot.votes[other] == @ballot.votes[seat])
   for search in replace(edit @searches, []) {
     if search.witness == seat and stand_in is some(witness) {
       @ask_about(Search.new(search.suspect, witness), edit roster)
@@ -111,7 +112,7 @@ pub fn Dispute.drop_player(edit self, seat: Seat, edit roster: Roster) {
 }
 
 fn Dispute.differing_from(self, witness: Seat, roster: Roster) -> List<Seat> {
-  roster.present().filter(seat => @ballot.votes[seat] != @ballot.votes[witness])
+  roster.seats.present().filter(seat => @ballot.votes[seat] != @ballot.votes[witness])
 }
 
 // Begins a round of a search.
@@ -142,7 +143,7 @@ fn Dispute.drop_donor(edit self, seat: Seat, edit roster: Roster) {
   roster.tell_everyone(:paused(@ballot.turn))
 
   // If the majority have all gone, those who are waiting may yet get a later turn from the rest.
-  if roster.present().any(other => @ballot.votes[other] == @ballot.votes[seat]) {
-    roster.turn_away_waiting()
+  if roster.seats.present().any(other => @ballot.votes[other] == @ballot.votes[seat]) {
+    roster.turn_away_rejoiners()
   }
 }

@@ -45,13 +45,11 @@ pub fn restorations_from(snapshot: Snapshot, ballot: Ballot, roster: Roster) -> 
   }
 
   var restorations = List<Restoration>()
-  for seat in 0..roster.is_present.size {
-    needed = if roster.is_present[seat] {
-      snapshot.restoration_for(seat, ballot)
-    } else if roster.is_waiting[seat] {
-      snapshot.rejoin_for(seat, ballot)
-    } else {
-      none
+  for seat, state in roster.seats.states {
+    needed = match state {
+      :present => snapshot.restoration_for(seat, ballot)
+      :rejoining => snapshot.rejoin_for(seat, ballot)
+      :away | :leaving | :left => none
     }
 
     if needed is some(restoration) { restorations.push(restoration) }
@@ -70,12 +68,12 @@ pub spec fn restores_all_in_need(
 ) -> Bool {
   (every restoration in restorations {
     restoration.snapshot == snapshot
-      and roster.is_present.get(restoration.seat) == (not restoration.is_rejoin)
-      and roster.is_waiting.get(restoration.seat) == restoration.is_rejoin
+      and roster.seats.presence().get(restoration.seat) == (not restoration.is_rejoin)
+      and roster.seats.is_rejoining(restoration.seat) == restoration.is_rejoin
   })
-    and every seat in 0..roster.is_present.size {
+    and every seat in 0..roster.seats.presence().size {
       is_odd = ballot.votes.get(seat) is some(some(own)) and own != snapshot.checksum
-      if roster.is_waiting[seat] or (roster.is_present[seat] and is_odd) {
+      if roster.seats.is_rejoining(seat) or (roster.seats.presence()[seat] and is_odd) {
         any restoration in restorations { restoration.seat == seat }
       }
     }

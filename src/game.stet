@@ -37,12 +37,14 @@ pub type Game {
   referee: Referee,
 }
   // A dispute opens as soon as the reports differ, and lasts for as long as they do.
-  claim @referee.is_up_to_date(@roster.is_present)
+  claim @referee.is_up_to_date(@roster.seats.presence())
   claim @referee.is_awaited(@roster)
 
   // Players who disagree without a majority are never sent on, whatever is recorded of it.
   claim every method {
-    if @referee.is_deadlocked(@roster.is_present) { @turns.last_sealed == old @turns.last_sealed }
+    if @referee.is_deadlocked(@roster.seats.presence()) {
+      @turns.last_sealed == old @turns.last_sealed
+    }
   }
 
   // Nothing ends such a deadlock while two of its sides are still present.
@@ -100,8 +102,8 @@ pub type Game {
   claim every pub method except [take_mail] { Roster.take_mail never called }
 
 spec fn Game.keeps_deadlock(self, before: Game) -> Bool {
-  if before.referee.is_deadlocked(before.roster.is_present) {
-    @referee.keeps_votes(before.referee, @roster.is_present)
+  if before.referee.is_deadlocked(before.roster.seats.presence()) {
+    @referee.keeps_votes(before.referee, @roster.seats.presence())
   }
 }
 
@@ -119,7 +121,7 @@ spec fn Game.has_right_delay(self) -> Bool {
 
 spec fn Game.is_enough(self, delay: Int) -> Bool {
   every seat in 0..@links.size {
-    if @roster.is_present.get(seat) == true {
+    if @roster.seats.presence().get(seat) == true {
       every trip in @links[seat].samples { latency.is_in_time(trip, delay, @timing.turn) }
     }
   }
@@ -146,11 +148,9 @@ pub fn Game.new(keys: [SeatKey], timing: Timing) -> Game {
 pub fn Game.keys(self) -> List<SeatKey> { @passes.map(pass => pass.key) }
 
 // How many seats are away, with nobody waiting to take them.
-pub fn Game.held_seats(self) -> Int {
-  @roster.away.count((seat, _) => not @roster.is_waiting[seat])
-}
+pub fn Game.held_seats(self) -> Int { @roster.seats.states.count(state => state is :away) }
 
-pub fn Game.is_over(self) -> Bool { @roster.present().is_empty() }
+pub fn Game.is_over(self) -> Bool { not @roster.seats.states.has(:present) }
 
 pub fn Game.take_mail(edit self, seat: Seat) -> List<Message> {
   claim result == (old @roster.mail)[seat]
@@ -170,7 +170,7 @@ pub fn Game.tick(edit self, now: MonotonicTime) {
     or @turns.kept.size == 50
   claim if @turns.last_sealed > old @turns.last_sealed {
     @turns.kept.last() is some(turn) and every seat in 0..@roster.mail.size {
-      if @roster.is_present[seat] { @roster.mail[seat].last() == :turn(turn) }
+      if @roster.seats.presence()[seat] { @roster.mail[seat].last() == :turn(turn) }
     }
   }
 
@@ -180,7 +180,7 @@ pub fn Game.tick(edit self, now: MonotonicTime) {
   claim @has_right_delay()
   claim if @delay != old @delay {
     every seat in 0..@roster.mail.size {
-      if @roster.is_present[seat] {
+      if @roster.seats.presence()[seat] {
         @roster.mail[seat][(old @roster.mail)[seat].size..].has(:delay(@delay))
       }
     }
@@ -198,7 +198,7 @@ fn Game.has_room_for_turn(self) -> Bool {
 }
 
 pub fn Game.handle(edit self, seat: Seat, request: Request, now: MonotonicTime) {
-  require @roster.is_present.get(seat) == true
+  require @roster.seats.is_present(seat)
 
   // A command is booked once, as it was sent, and `queued` names the turn that it got.
   claim if request is :command(seen, text) and seen <= old @turns.last_sealed {
@@ -238,7 +238,7 @@ pub fn Game.handle(edit self, seat: Seat, request: Request, now: MonotonicTime) 
 
   // A report that's due is counted, and nobody is dismissed for it.
   claim if request is :sum(turn, checksum) and (old self).is_due(seat, turn, checksum) {
-    Reports.add called and @roster.is_present == old @roster.is_present
+    Reports.add called and @roster.seats.presence() == (old @roster.seats).presence()
   }
 
   @obey(seat, request, now) catch departure { @see_off(seat, departure) }
@@ -295,7 +295,7 @@ pub fn Game.end_upload(edit self, seat: Seat) {
 }
 
 pub fn Game.take_snapshot(edit self, seat: Seat, turn: Size, snapshot: Snapshot) {
-  require @roster.is_present.get(seat) == true
+  require @roster.seats.is_present(seat)
 
   // A snapshot that's late, or that nobody asked for, changes nothing.
   claim if not (old @referee).has_asked(seat, turn) { identical(self, old self) }
@@ -305,10 +305,10 @@ pub fn Game.take_snapshot(edit self, seat: Seat, turn: Size, snapshot: Snapshot)
   claim if (old @referee).is_answered_by(seat, turn, snapshot) {
     every other in 0..@roster.mail.size {
       before = (old @roster.mail)[other]
-      is_odd = (old @roster.is_present)[other]
+      is_odd = (old @roster.seats).presence()[other]
         and (old @referee.reports).first_vote(other) != snapshot.checksum
-      if is_odd or (old @roster.is_waiting)[other] {
-        @roster.is_present[other]
+      if is_odd or (old @roster.seats).is_rejoining(other) {
+        @roster.seats.presence()[other]
           and adds_restore(before, @roster.mail[other], turn, snapshot, @turns.since(turn))
       } else {
         adds_notices(before, @roster.mail[other])
@@ -340,18 +340,17 @@ pub fn Game.rejoin(edit self, key: SeatKey) -> Welcome? {
       and pass.uses < 5
       and @passes[welcome.seat].uses == pass.uses + 1
       and welcome.commands == pass.commands
-      and @roster.is_waiting[welcome.seat]
+      and @roster.seats.is_rejoining(welcome.seat)
   }
 
   // Any other key disturbs nobody.
   claim if every pass in old @passes { pass.key != key } { identical(self, old self) }
 
   seat = try @passes.find_where(pass => pass.key == key and pass.is_valid())
-  if @roster.is_present[seat] { @see_off(seat, :replaced) }
-  if not @roster.away.has(seat) or @is_over() { return none }
-  if @roster.is_waiting[seat] { @roster.turn_away(seat, :replaced) }
+  if @roster.seats.is_present(seat) { @see_off(seat, :replaced) }
+  if not @roster.seats.is_held(seat) or @is_over() { return none }
   @passes[seat].count_use()
-  @roster.set_waiting(seat, true)
+  @roster.begin_rejoin(seat)
   Welcome {
     seat,
     players: @passes.size,
@@ -362,7 +361,7 @@ pub fn Game.rejoin(edit self, key: SeatKey) -> Welcome? {
 
 // Fails if the request costs the player their seat.
 fn Game.obey(edit self, seat: Seat, request: Request, now: MonotonicTime) {
-  proved require @roster.is_present.get(seat) == true
+  proved require @roster.seats.is_present(seat)
 
   match request {
     :command(seen, text) => @book_command(seat, seen, text)
@@ -408,7 +407,7 @@ fn Game.dismiss_stragglers(edit self) {
 
   claim @only_loses_players(old self)
 
-  for seat in @roster.present() {
+  for seat in @roster.seats.present() {
     invariant @only_loses_players(old self)
     invariant @has_only_lost_returners(old self)
 
@@ -423,27 +422,27 @@ fn Game.dismiss_stragglers(edit self) {
 spec fn Game.is_waiting_for(self, seat: Seat) -> Bool {
   @turns.kept.size == 50
     and @referee.reports.first_vote(seat) is none
-    and any other in 0..@roster.is_present.size {
-      @roster.is_present[other] and @referee.reports.first_vote(other) is not none
+    and any other in 0..@roster.seats.presence().size {
+      @roster.seats.presence()[other] and @referee.reports.first_vote(other) is not none
     }
 }
 
 // At least half of the seats that haven't left are present and have reported the oldest open turn.
 spec fn Game.has_heard_from_half(self) -> Bool {
-  seats = range_list(0, @roster.is_present.size)
+  seats = range_list(0, @roster.seats.presence().size)
   2 * seats.count(
-    seat => @roster.is_present[seat] and @referee.reports.first_vote(seat) is not none
-  ) >= seats.count(seat => @roster.is_present[seat] or @roster.away.has(seat))
+    seat => @roster.seats.presence()[seat] and @referee.reports.first_vote(seat) is not none
+  ) >= seats.count(seat => @roster.seats.presence()[seat] or @roster.seats.is_held(seat))
 }
 
 // Anyone who is no longer present has a held seat in a game that goes on, a key with a use left,
 // and no vote that could cost them the seat in a tie.
 spec fn Game.has_only_lost_returners(self, before: Game) -> Bool {
-  every seat in 0..@roster.is_present.size {
-    if before.roster.is_present.get(seat) == true and not @roster.is_present[seat] {
-      @roster.away.has(seat)
+  every seat in 0..@roster.seats.presence().size {
+    if before.roster.seats.presence().get(seat) == true and not @roster.seats.presence()[seat] {
+      @roster.seats.is_held(seat)
         and @timing.hold > 0s
-        and @roster.is_present.has(true)
+        and @roster.seats.presence().has(true)
         and @passes.get(seat) is some(pass)
         and pass.is_issued
         and pass.uses < 5
@@ -455,7 +454,7 @@ spec fn Game.has_only_lost_returners(self, before: Game) -> Bool {
 fn Game.is_held_up_by(self, seat: Seat) -> Bool {
   not @has_room_for_turn()
     and not @referee.reports.has_reported_oldest(seat)
-    and @roster.present().any(other => @referee.reports.has_reported_oldest(other))
+    and @roster.seats.present().any(other => @referee.reports.has_reported_oldest(other))
 }
 
 // If the game can't, their reports may be what breaks a tie, or outvotes a wrong copy.
@@ -465,9 +464,9 @@ fn Game.can_spare_stragglers(self) -> Bool {
   }
 
   var remaining = 0, reported = 0
-  for seat, is_present in @roster.is_present {
-    if is_present or @roster.away.has(seat) { remaining += 1 }
-    if is_present and @referee.reports.has_reported_oldest(seat) { reported += 1 }
+  for seat, state in @roster.seats.states {
+    if state is :present | :away | :rejoining { remaining += 1 }
+    if state is :present and @referee.reports.has_reported_oldest(seat) { reported += 1 }
   }
 
   2 * reported >= remaining and not @referee.reports.has_tie()
@@ -481,13 +480,13 @@ fn Game.may_be_preparing_upload(self, seat: Seat) -> Bool {
 
 fn Game.owed_by(self, seat: Seat) -> List<Debt> {
   var owed = @referee.owed_by(seat)
-  if @links[seat].is_waiting() { owed.push(:pong) }
+  if @links[seat].awaits_pong() { owed.push(:pong) }
   for turn in @referee.reports.next_turn(seat)..=@turns.last_sealed { owed.push(:checksum(turn)) }
   owed
 }
 
 fn Game.send_pings(edit self, now: MonotonicTime) {
-  for seat in @roster.present() {
+  for seat in @roster.seats.present() {
     if @links[seat].start_ping(now) { @roster.tell(seat, :ping) }
   }
 }
@@ -502,7 +501,8 @@ fn Game.adjust_delay(edit self) {
     told_everyone(old @roster, @roster, :delay(@delay))
   }
 
-  delay = latency.delay_for(@roster.present().map(seat => @links[seat].round_trip()), @timing.turn)
+  delay =
+    latency.delay_for(@roster.seats.present().map(seat => @links[seat].round_trip()), @timing.turn)
   if delay == @delay { return }
   @delay = delay
   @roster.tell_everyone(:delay(delay))
@@ -538,7 +538,7 @@ fn Game.answer_command(edit self, seat: Seat, booked: Int?) {
 }
 
 fn Game.record_checksum(edit self, seat: Seat, turn: Size, checksum: Checksum) {
-  proved require @roster.is_present.get(seat) == true
+  proved require @roster.seats.is_present(seat)
 
   if @referee.reports.expected_from(seat) is some(expected) {
     // A report of a later turn was on its way before the player got the snapshot.

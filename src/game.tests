@@ -27,7 +27,7 @@ fn Play.heard(edit self, seat: Seat) -> Text {
 }
 
 fn Play.discard_mail(edit self) {
-  for seat in @game.roster.present() { _ = @heard(seat) }
+  for seat in @game.roster.seats.present() { _ = @heard(seat) }
 }
 
 fn Play.tick(edit self, count: Int = 1) {
@@ -219,7 +219,7 @@ fn Play.answer_probe(edit self, seat: Seat, round: Int, state: Str, turn: Int = 
 // Has the players who are present answer all eight rounds, each with their word in `states`.
 fn Play.answer_probes(edit self, states: Str, turn: Int = 1) {
   for round in 0..8 {
-    for seat in @game.roster.present() {
+    for seat in @game.roster.seats.present() {
       @answer_probe(seat, round, states.words().list()[seat], turn)
     }
   }
@@ -435,7 +435,7 @@ test "an unstable player is dismissed when a departure ends the last search" {
   }
 
   expect play.heard(4).ends_with("gone 3\nnot-found 4 3 0\nbye unstable\n")
-  expect play.game.roster.present() == [0, 1, 2]
+  expect play.game.roster.seats.present() == [0, 1, 2]
 }
 
 test "an unstable player stays if all of the majority have left" {
@@ -443,15 +443,15 @@ test "an unstable player stays if all of the majority have left" {
   play.report_all(4, "red red red blue green")
   for seat in 0..3 { play.game.disconnect(seat) }
   play.answer_probes("red red red blue green", turn: 4)
-  expect play.heard(3).contains("paused 4\n") and play.game.roster.present() == [3, 4]
+  expect play.heard(3).contains("paused 4\n") and play.game.roster.seats.present() == [3, 4]
 }
 
 // Lets time pass. Everyone answers their pings, and the `reporters` report each turn.
 fn Play.run(edit self, ticks: Int, reporters: [Seat]) {
   for _ in 0..ticks {
     @tick()
-    for seat in @game.roster.present() {
-      if @game.links[seat].is_waiting() { @say(seat, "pong") }
+    for seat in @game.roster.seats.present() {
+      if @game.links[seat].awaits_pong() { @say(seat, "pong") }
       turn = @game.referee.reports.next_turn(seat)
       if reporters.has(seat) and turn <= @game.turns.last_sealed { @report(seat, turn, "red") }
     }
@@ -461,7 +461,7 @@ fn Play.run(edit self, ticks: Int, reporters: [Seat]) {
 test "a player who only answers pings is dismissed after 30 seconds, and the game goes on" {
   var play = Play.new(2)
   play.run(301, [0])
-  expect play.game.roster.present() == [0, 1]
+  expect play.game.roster.seats.present() == [0, 1]
   play.run(1, [0])
   expect play.heard(1).ends_with("turn 50 0\nbye timeout\n")
   expect play.heard(0).ends_with("agreed 50\nturn 51 1\nleft 1\nagreed 51\n")
@@ -472,7 +472,7 @@ test "a player who reports every 0.8 s is dismissed 1 s after turn 2, and the ot
   play.run(9, [0, 1])
   play.report(2, 1, "red")
   play.run(3, [0, 1])
-  expect play.game.roster.present() == [0, 1, 2]
+  expect play.game.roster.seats.present() == [0, 1, 2]
   play.run(1, [0, 1])
   expect play.heard(2).ends_with("turn 12 0\nbye timeout\n")
   play.run(87, [0, 1])
@@ -523,7 +523,7 @@ test "only the player who holds up a search is dismissed" {
   var play = Play.after_reports("red red blue")
   play.answer_probe(2, 0, "blue")
   play.run(400, [0, 1, 2])
-  expect play.game.roster.present() == [1, 2]
+  expect play.game.roster.seats.present() == [1, 2]
 }
 
 test "a probe that's repeated just after a slow answer has the full time again" {
@@ -533,7 +533,7 @@ test "a probe that's repeated just after a slow answer has the full time again" 
   play.answer_probe(2, 0, "blue")
   play.game.disconnect(0)
   play.run(290, [1, 2])
-  expect play.game.roster.present() == [1, 2]
+  expect play.game.roster.seats.present() == [1, 2]
 }
 
 test "a player who is restored just after a slow report has the full time to report again" {
@@ -543,13 +543,13 @@ test "a player who is restored just after a slow report has the full time to rep
   play.answer_probes("red red blue")
   play.upload(0, "red")
   play.run(290, [0, 1])
-  expect play.game.roster.present() == [0, 1, 2]
+  expect play.game.roster.seats.present() == [0, 1, 2]
 }
 
 test "a donor who never uploads is dismissed, and the next has the full time" {
   var play = Play.after_searches("red red blue")
   play.run(590, [0, 1, 2])
-  expect play.game.roster.present() == [1, 2]
+  expect play.game.roster.seats.present() == [1, 2]
   play.upload(1, "red")
   expect play.heard(2).contains("restore 1 3\nredturn 2 0\n")
 }
@@ -557,14 +557,14 @@ test "a donor who never uploads is dismissed, and the next has the full time" {
 test "a pause lasts as long as the players answer their pings" {
   var play = Play.after_searches("red blue")
   play.run(1000, [])
-  expect play.game.roster.present() == [0, 1]
+  expect play.game.roster.seats.present() == [0, 1]
   play.tick(320)
   expect play.game.is_over()
 }
 
 // Everyone who is present asks for their key.
 fn Play.issue_keys(edit self) {
-  for seat in @game.roster.present() { @say(seat, "key") }
+  for seat in @game.roster.seats.present() { @say(seat, "key") }
   @discard_mail()
 }
 
@@ -686,7 +686,7 @@ fn Play.catching_up(players: Size, waiting: [Seat]) -> Play {
 
   play.tick()
   play.discard_mail()
-  for seat in play.game.roster.present() { play.report(seat, 1, "red") }
+  for seat in play.game.roster.seats.present() { play.report(seat, 1, "red") }
   play
 }
 
@@ -892,11 +892,11 @@ test "the grace doesn't run out at the tick that times out the last who was wait
     if turn <= 51 { play.report(reporter, turn, "red") }
   }
 
-  expect play.game.roster.present() == [0, 1]
+  expect play.game.roster.seats.present() == [0, 1]
   has_ponged = each(false, true)
   if has_ponged { play.say(reporter, "pong") }
   play.tick()
-  expect play.game.roster.present() == [if has_ponged { reporter } else { straggler }]
+  expect play.game.roster.seats.present() == [if has_ponged { reporter } else { straggler }]
 }
 
 test "an `upload` that's ignored only excuses the 50 turns after its own" {

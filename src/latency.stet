@@ -60,7 +60,7 @@ pub fn Link.excuse_ping(edit self) {
   if @ping is :waiting(sent) { @ping = :excused(sent) }
 }
 
-pub fn Link.is_waiting(self) -> Bool { @ping is :waiting(_) | :excused(_) }
+pub fn Link.awaits_pong(self) -> Bool { @ping is :waiting(_) | :excused(_) }
 
 // The slowest recent round trip, or 0 until there has been one.
 pub fn Link.round_trip(self) -> Duration {

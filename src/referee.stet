@@ -6,6 +6,7 @@ import ./donors { Donors, restorations_from, restores_all_in_need }
 import ./reports { Reports }
 import ./roster { Roster, is_by_seat }
 import ./search { Parts, Span }
+import ./seats { Seats }
 import ./snapshot { Restoration, Snapshot }
 import ./turns { Seat, Turns }
 
@@ -93,7 +94,7 @@ spec fn Referee.has_difference(self, is_present: [Bool]) -> Bool {
 
 // A turn is only held back for a catch-up while someone is waiting for it, or the game is over.
 pub spec fn Referee.is_awaited(self, roster: Roster) -> Bool {
-  @catch_up is none or roster.has_waiting() or not roster.is_present.has(true)
+  @catch_up is none or roster.seats.has_rejoiner() or not roster.seats.presence().has(true)
 }
 
 // Nobody who is away, and has no vote on an open turn, has lost their seat.
@@ -104,8 +105,8 @@ pub spec fn Referee.spares_nonvoters(
   earlier: Roster,
 ) -> Bool {
   every seat: Seat {
-    if earlier.away.has(seat) and before.reports.first_vote(seat) is none {
-      roster.away.has(seat) and @reports.first_vote(seat) is none
+    if earlier.seats.is_held(seat) and before.reports.first_vote(seat) is none {
+      roster.seats.is_held(seat) and @reports.first_vote(seat) is none
     }
   }
 }
@@ -130,9 +131,11 @@ pub fn Referee.take_checksum(
   edit roster: Roster,
   edit turns: Turns,
 ) {
-  proved require @is_up_to_date(roster.is_present) and roster.is_present.get(seat) == true
-  claim @is_up_to_date(roster.is_present) and roster.is_present == old roster.is_present
-  claim @keeps_votes(old self, roster.is_present) and @is_awaited(roster)
+  proved require @is_up_to_date(roster.seats.presence())
+    and roster.seats.presence().get(seat) == true
+  claim @is_up_to_date(roster.seats.presence())
+    and roster.seats.presence() == (old roster.seats).presence()
+  claim @keeps_votes(old self, roster.seats.presence()) and @is_awaited(roster)
 
   @reports.add(seat, checksum)
   @judge(edit roster, edit turns)
@@ -147,9 +150,10 @@ pub fn Referee.take_parts(
   parts: Parts,
   edit roster: Roster,
 ) {
-  proved require @is_up_to_date(roster.is_present)
-  claim @is_up_to_date(roster.is_present) and roster.is_present == old roster.is_present
-  claim roster.is_waiting == old roster.is_waiting
+  proved require @is_up_to_date(roster.seats.presence())
+  claim @is_up_to_date(roster.seats.presence())
+    and roster.seats.presence() == (old roster.seats).presence()
+  claim identical(roster.seats, old roster.seats)
 
   if edit @dispute is some(dispute) and dispute.ballot.turn == turn {
     dispute.take_parts(seat, span, parts, edit roster)
@@ -195,23 +199,24 @@ pub fn Referee.take_snapshot(
   edit roster: Roster,
   edit turns: Turns,
 ) -> List<Restoration> {
-  proved require @is_up_to_date(roster.is_present) and @is_awaited(roster)
-  proved require roster.is_present.get(seat) == true
-  claim @is_up_to_date(roster.is_present) and @is_awaited(roster)
+  proved require @is_up_to_date(roster.seats.presence()) and @is_awaited(roster)
+  proved require roster.seats.presence().get(seat) == true
+  claim @is_up_to_date(roster.seats.presence()) and @is_awaited(roster)
   claim is_by_seat(result)
   claim every restoration in result { (old @reports).is_counted_in(restoration.ballot) }
   claim if result.is_empty() {
-    roster.is_present == old roster.is_present and @keeps_votes(old self, roster.is_present)
+    roster.seats.presence() == (old roster.seats).presence()
+      and @keeps_votes(old self, roster.seats.presence())
   } else {
     @reports.last_agreed == old @reports.last_agreed
-      and not (old self).is_deadlocked(old roster.is_present)
+      and not (old self).is_deadlocked((old roster.seats).presence())
   }
 
   claim if (old self).open_ballot() is some(ballot) and ballot.is_won_by(snapshot.checksum) {
     restores_all_in_need(result, ballot, snapshot, old roster)
       and not result.is_empty()
       and roster.only_adds_notices(old roster)
-      and every restoration in result { roster.is_present.get(restoration.seat) == true }
+      and every restoration in result { roster.seats.presence().get(restoration.seat) == true }
   }
 
   ballot = @asked_of(seat) else panic("nobody asked for this snapshot")
@@ -225,14 +230,15 @@ pub fn Referee.take_snapshot(
   @dispute = none
   @catch_up = none
   for restoration in restorations { @reports.restart(restoration.seat, snapshot.checksum) }
-  roster.readmit_waiting()
+  roster.readmit_rejoiners()
   restorations
 }
 
 fn Referee.reject_snapshot(edit self, seat: Seat, edit roster: Roster, edit turns: Turns) {
-  proved require @is_up_to_date(roster.is_present)
-  claim @is_up_to_date(roster.is_present) and roster.is_present == old roster.is_present
-  claim @keeps_votes(old self, roster.is_present) and @is_awaited(roster)
+  proved require @is_up_to_date(roster.seats.presence())
+  claim @is_up_to_date(roster.seats.presence())
+    and roster.seats.presence() == (old roster.seats).presence()
+  claim @keeps_votes(old self, roster.seats.presence()) and @is_awaited(roster)
 
   if edit @dispute is some(dispute) { dispute.reject_snapshot(seat, edit roster) }
   if edit @catch_up is some(catch_up) { catch_up.donors.remove(seat) }
@@ -241,9 +247,10 @@ fn Referee.reject_snapshot(edit self, seat: Seat, edit roster: Roster, edit turn
 
 // Carries on without a player who is no longer present, or no longer waiting.
 pub fn Referee.drop_player(edit self, seat: Seat, edit roster: Roster, edit turns: Turns) {
-  proved require @is_consistent(roster.is_present)
-  claim @is_up_to_date(roster.is_present) and roster.is_present == old roster.is_present
-  claim @keeps_difference(old self, roster.is_present) and @is_awaited(roster)
+  proved require @is_consistent(roster.seats.presence())
+  claim @is_up_to_date(roster.seats.presence())
+    and roster.seats.presence() == (old roster.seats).presence()
+  claim @keeps_difference(old self, roster.seats.presence()) and @is_awaited(roster)
   claim @spares_nonvoters(old self, roster, old roster)
 
   if edit @dispute is some(dispute) { dispute.drop_player(seat, edit roster) }
@@ -254,7 +261,7 @@ pub fn Referee.drop_player(edit self, seat: Seat, edit roster: Roster, edit turn
 // Every report, departure and false snapshot ends here. No restore can need a turn once it's
 // agreed.
 fn Referee.judge(edit self, edit roster: Roster, edit turns: Turns) {
-  proved require @is_consistent(roster.is_present)
+  proved require @is_consistent(roster.seats.presence())
 
   @compare_checksums(edit roster)
   turns.forget_through(@reports.last_agreed)
@@ -263,41 +270,43 @@ fn Referee.judge(edit self, edit roster: Roster, edit turns: Turns) {
 // Agrees on as many turns as it can, in order. It stops at the first that differs, or that can
 // bring back those who are waiting.
 fn Referee.compare_checksums(edit self, edit roster: Roster) {
-  proved require @is_consistent(roster.is_present)
-  claim @is_up_to_date(roster.is_present) and roster.is_present == old roster.is_present
-  claim @keeps_difference(old self, roster.is_present) and @is_awaited(roster)
+  proved require @is_consistent(roster.seats.presence())
+  claim @is_up_to_date(roster.seats.presence())
+    and roster.seats.presence() == (old roster.seats).presence()
+  claim @keeps_difference(old self, roster.seats.presence()) and @is_awaited(roster)
   claim @spares_nonvoters(old self, roster, old roster)
 
   // A turn only counts as agreed, or is said to be, if all who are present reported one checksum.
   claim before Reports.agree(reports, agreed) {
-    last Roster.present returned present
+    last Seats.present returned present
       and every seat in present { reports.first_vote(seat) == agreed }
   }
 
   claim before Roster.say_agreed(told, turn) {
     last Reports.ballot returned some(ballot)
       and ballot.turn == turn
-      and is_unanimous(ballot, told.is_present)
+      and is_unanimous(ballot, told.seats.presence())
   }
 
-  present = roster.present()
+  present = roster.seats.present()
   while @reports.ballot(present) is some(ballot) {
     // The prover finds these by itself, but only in its longer search.
-    invariant @is_consistent(roster.is_present) and roster.is_present == old roster.is_present
-    invariant @keeps_difference(old self, roster.is_present)
+    invariant @is_consistent(roster.seats.presence())
+      and roster.seats.presence() == (old roster.seats).presence()
+    invariant @keeps_difference(old self, roster.seats.presence())
     invariant @spares_nonvoters(old self, roster, old roster)
 
     checksum = ballot.consensus(present) else {
       // There's no consensus, so someone differs from the first player who is present.
       prove any seat in present { @reports.first_vote(seat) != @reports.first_vote(present[0]) }
-      prove @has_all_votes(roster.is_present),
-        @has_difference(roster.is_present),
-        roster.is_present.has(true)
+      prove @has_all_votes(roster.seats.presence()),
+        @has_difference(roster.seats.presence()),
+        roster.seats.presence().has(true)
       if @dispute is none { @dispute = Dispute.open(ballot, edit roster) }
       return
     }
 
-    prove is_unanimous(ballot, roster.is_present)
+    prove is_unanimous(ballot, roster.seats.presence())
     has_majority = ballot.majority() == checksum
     @catch_up = if has_majority { @next_catch_up(ballot, present, edit roster) } else { none }
     @dispute = none
@@ -314,13 +323,13 @@ fn Referee.compare_checksums(edit self, edit roster: Roster) {
 // Asks for this turn's snapshot if anyone is waiting for one. It goes on from whoever was last
 // asked.
 fn Referee.next_catch_up(self, ballot: Ballot, present: [Seat], edit roster: Roster) -> CatchUp? {
-  claim roster.is_present == old roster.is_present
-  claim if result is some(catch_up) { catch_up.ballot == ballot and roster.has_waiting() }
+  claim roster.seats.presence() == (old roster.seats).presence()
+  claim if result is some(catch_up) { catch_up.ballot == ballot and roster.seats.has_rejoiner() }
 
-  if not roster.has_waiting() { return none }
+  if not roster.seats.has_rejoiner() { return none }
   var donors = @catch_up?.donors else @dispute?.donors else Donors.new(ballot, present)
   if donors.is_empty() {
-    roster.turn_away_waiting()
+    roster.turn_away_rejoiners()
     return none
   }
 
@@ -330,15 +339,15 @@ fn Referee.next_catch_up(self, ballot: Ballot, present: [Seat], edit roster: Ros
 
 // No majority outvoted these players, so a rejoin mustn't overwrite them.
 fn release_dissenters(ballot: Ballot, agreed: Checksum, edit roster: Roster) {
-  claim roster.is_present == old roster.is_present
+  claim roster.seats.presence() == (old roster.seats).presence()
   claim every seat: Seat {
-    if (old roster.away).has(seat) {
-      roster.away.has(seat) or ballot.votes.get(seat) is some(some(_))
+    if (old roster.seats).is_held(seat) {
+      roster.seats.is_held(seat) or ballot.votes.get(seat) is some(some(_))
     }
   }
 
   for seat, vote in ballot.votes {
-    if roster.away.has(seat) and vote is some(own) and own != agreed { roster.release(seat) }
+    if roster.seats.is_held(seat) and vote is some(own) and own != agreed { roster.end_hold(seat) }
   }
 }
 

@@ -1,5 +1,7 @@
-// Who is still in a game, what each of them has yet to be told, and their part in recent repairs.
+// A game's seats, and the mail for each. They're changed together, so that the players are told of
+// every change to a seat.
 import ./message { Farewell, Message }
+import ./seats { Seats }
 import ./snapshot { Restoration, Snapshot }
 import ./turns { Seat, Turn }
 
@@ -8,17 +10,12 @@ const max_restores = 3
 const recent_turns = 100
 
 pub type Roster {
-  pub readonly is_present: List<Bool>,
-  pub readonly away: Map<Seat, Duration> = Map(),  // How long each held seat has been away.
-  pub readonly is_waiting: List<Bool>,  // Who is away, but has rejoined and awaits a restore.
-  lapsed: List<Seat> = [],  // They've left while away, and their `left` isn't booked yet.
+  pub readonly seats: Seats,
   pub readonly mail: List<List<Message>>,
   asks: Set<(Seat, Size)> = Set(),     // Who was asked to upload which turn, and hasn't begun.
   restores: Set<(Seat, Int)> = Set(),  // Who was repaired at which of the recent turns.
 }
-  claim @mail.size == @is_present.size
-  claim @is_waiting.size == @is_present.size
-  claim every seat in 0..@is_present.size { not (@is_present[seat] and @is_waiting[seat]) }
+  claim @mail.size == @seats.states.size
 
   // Mail is only ever added to, until it's taken to be sent.
   claim every method except [take_mail] {
@@ -26,10 +23,8 @@ pub type Roster {
       and every seat in 0..@mail.size { (old @mail)[seat].is_prefix_of(@mail[seat]) }
   }
 
-  // Only a rejoin makes anyone present.
-  claim every method except [readmit_waiting] {
-    @is_present.size == old @is_present.size
-      and every seat in 0..@is_present.size { (old @is_present)[seat] or not @is_present[seat] }
+  claim every method except [remove, readmit_rejoiners] {
+    @seats.presence() == (old @seats).presence()
   }
 
   // A restore only counts against a player if it was sent to them.
@@ -38,86 +33,50 @@ pub type Roster {
 pub fn Roster.new(players: Size) -> Roster {
   claim result.restores.is_empty()
 
-  Roster {
-    is_present: List.filled(players, true),
-    is_waiting: List.filled(players, false),
-    mail: List.filled(players, List<Message>()),
-  }
+  Roster { seats: Seats.new(players), mail: List.filled(players, List<Message>()) }
 }
 
-pub fn Roster.present(self) -> List<Seat> {
-  claim every i in 0..result.size {
-    every j in 0..i { result[j] < result[i] }
-  }
+pub fn Roster.remove(edit self, seat: Seat, is_held: Bool) {
+  claim @seats.presence() == (old @seats).presence().with_item_at(seat, false)
 
-  claim every seat in result { @is_present.get(seat) == true }
-  claim every seat in 0..@is_present.size {
-    if @is_present[seat] { result.has(seat) }
-  }
-
-  var seats = List<Seat>()
-  for seat, is_present in @is_present {
-    if is_present { seats.push(seat) }
-  }
-
-  seats
-}
-
-pub fn Roster.remove(edit self, seat: Seat) {
-  @is_present[seat] = false
+  @seats.remove(seat, is_held)
   @asks.retain(ask => ask.0 != seat)
+  @tell_everyone(if is_held { :away(seat) } else { :gone(seat) })
 }
 
-// Keeps the seat of a player who has just been removed.
-pub fn Roster.hold(edit self, seat: Seat) {
-  @away[seat] = 0s
-  @tell_everyone(:away(seat))
+// A held seat's player has connected again, in place of any connection that it had.
+pub fn Roster.begin_rejoin(edit self, seat: Seat) {
+  if @seats.is_rejoining(seat) { @mail[seat].push(:bye(:replaced)) }
+  @seats.set_rejoining(seat, true)
 }
 
-// Absences age by ticks, as debts do.
-pub fn Roster.age_absences(edit self, elapsed: Duration) {
-  for _, edit age in @away { age += elapsed }
-}
+// A player who was rejoining stays away. There's no `farewell` if their connection was lost.
+pub fn Roster.end_rejoin(edit self, seat: Seat, farewell: Farewell?) {
+  proved require farewell != :unstable
 
-pub fn Roster.has_waiting(self) -> Bool { @is_waiting.has(true) }
-
-pub fn Roster.set_waiting(edit self, seat: Seat, is_waiting: Bool) {
-  require @is_present.get(seat) == false
-
-  @is_waiting[seat] = is_waiting
-}
-
-// Closes the connection of a player who is waiting. They stay away.
-pub fn Roster.turn_away(edit self, seat: Seat, farewell: Farewell) {
-  proved require farewell is not :unstable
-
-  @is_waiting[seat] = false
-  @mail[seat].push(:bye(farewell))
+  @seats.set_rejoining(seat, false)
+  if farewell is some(reason) { @mail[seat].push(:bye(reason)) }
 }
 
 // Call this when none of a majority has supplied its snapshot.
-pub fn Roster.turn_away_waiting(edit self) {
-  for seat in 0..@is_waiting.size {
-    if @is_waiting[seat] { @turn_away(seat, :no_snapshot) }
+pub fn Roster.turn_away_rejoiners(edit self) {
+  for seat in 0..@mail.size {
+    if @seats.is_rejoining(seat) { @end_rejoin(seat, :no_snapshot) }
   }
 }
 
-// Makes all who are waiting present. They have to be briefed and restored next.
-pub fn Roster.readmit_waiting(edit self) {
-  claim @only_adds_notices(old self) and @is_present.size == old @is_present.size
-  claim every seat in 0..@is_present.size {
-    @is_present[seat] == ((old @is_present)[seat] or (old @is_waiting)[seat])
+// Makes all who are rejoining present. They have to be briefed and restored next.
+pub fn Roster.readmit_rejoiners(edit self) {
+  claim @only_adds_notices(old self)
+  claim every seat in 0..@mail.size {
+    @seats.presence()[seat] == ((old @seats).presence()[seat] or (old @seats).is_rejoining(seat))
   }
 
-  for seat in 0..@is_waiting.size {
-    if @is_waiting[seat] {
-      @away.swap_remove(seat)
-      @tell_everyone(:back(seat))
-    }
+  for seat in 0..@mail.size {
+    if @seats.is_rejoining(seat) { @tell_everyone(:back(seat)) }
   }
 
-  were_waiting = replace(edit @is_waiting, List.filled(@is_present.size, false))
-  @is_present = List.filled_by(were_waiting.size, seat => @is_present[seat] or were_waiting[seat])
+  @seats.readmit_rejoiners()
 }
 
 // Tells those who are back what they need besides a restore.
@@ -129,9 +88,9 @@ pub fn Roster.brief(edit self, restorations: [Restoration], delay: Int) {
 
     if not restoration.is_rejoin { continue }
     @mail[restoration.seat].push(:delay(delay))
-    for seat in 0..@is_present.size {
-      if @is_present[seat] { continue }
-      @mail[restoration.seat].push(if @away.has(seat) { :away(seat) } else { :gone(seat) })
+    for seat in 0..@mail.size {
+      if @seats.is_present(seat) { continue }
+      @mail[restoration.seat].push(if @seats.is_held(seat) { :away(seat) } else { :gone(seat) })
     }
   }
 }
@@ -141,18 +100,18 @@ pub spec fn Roster.only_adds_notices(self, before: Roster) -> Bool {
     and every seat in 0..@mail.size { adds_notices(before.mail[seat], @mail[seat]) }
 }
 
-// A player who was away has left for good.
-pub fn Roster.release(edit self, seat: Seat) {
-  claim @is_waiting == (old @is_waiting).with_item_at(seat, false)
+pub fn Roster.age_holds(edit self, elapsed: Duration) { @seats.age_holds(elapsed) }
 
-  if @is_waiting[seat] { @turn_away(seat, :no_seat) }
-  @away.swap_remove(seat)
-  @lapsed.push(seat)
+// A player whose seat was held has left for good.
+pub fn Roster.end_hold(edit self, seat: Seat) {
+  claim @seats.states == (old @seats.states).with_item_at(seat, :leaving)
+
+  if @seats.is_rejoining(seat) { @mail[seat].push(:bye(:no_seat)) }
+  @seats.end_hold(seat)
   @tell_everyone(:gone(seat))
 }
 
-// Returns each seat that was released, just once.
-pub fn Roster.take_lapsed(edit self) -> List<Seat> { replace(edit @lapsed, []) }
+pub fn Roster.take_leavers(edit self) -> List<Seat> { @seats.take_leavers() }
 
 // Each message that Game has a rule about is sent by a method of its own, so code that never calls
 // that method has nothing to prove.
@@ -215,23 +174,23 @@ fn Roster.broadcast(edit self, message: Message) {
   claim told_everyone(old self, self, message)
 
   for seat in 0..@mail.size {
-    if @is_present[seat] { @mail[seat].push(message) }
+    if @seats.is_present(seat) { @mail[seat].push(message) }
   }
 }
 
 // Each player who is present gets the message once, after their earlier mail.
 pub spec fn told_everyone(before: Roster, after: Roster, message: Message) -> Bool {
-  after.is_present == before.is_present
-    and after.mail.size == before.mail.size == before.is_present.size
+  identical(after.seats, before.seats)
+    and after.mail.size == before.mail.size
     and every seat in 0..before.mail.size {
-      after.mail[seat] == before.mail[seat] + if before.is_present[seat] { [message] } else { [] }
+      after.mail[seat]
+        == before.mail[seat] + if before.seats.is_present(seat) { [message] } else { [] }
     }
 }
 
 // Sends each of these players their snapshot, and then the turns that have been sealed `since`.
 pub fn Roster.restore(edit self, restorations: [Restoration], since: [Frozen<Turn>]) {
   proved require is_by_seat(restorations)
-  claim @is_present == old @is_present
   claim every restoration in restorations {
     @mail[restoration.seat] == (old @mail)[restoration.seat] + replay(restoration, since)
   }

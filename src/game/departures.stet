@@ -16,7 +16,7 @@ table Departure   | farewell: Farewell? | may_return: Bool {
 // Call this when a player's connection is lost. The commands that were accepted from them are still
 // played.
 pub fn Game.disconnect(edit self, seat: Seat) {
-  require @roster.is_present.get(seat) == true
+  require @roster.seats.is_present(seat)
   claim if not (old @passes)[seat].is_valid() {
     @turns.lanes[seat].waiting.last()?.action == :leave
   }
@@ -46,7 +46,7 @@ fn Game.time_out_late_players(edit self) {
 fn Game.dismiss_overdue(edit self) {
   claim @only_loses_players(old self)
 
-  for seat in @roster.present() {
+  for seat in @roster.seats.present() {
     invariant @only_loses_players(old self)
 
     @debts[seat].tick(@owed_by(seat), @timing.turn)
@@ -73,9 +73,9 @@ fn Game.dismiss_unstable(edit self) {
 
 // Every player who stops being present goes through here.
 fn Game.remove(edit self, seat: Seat, departure: Departure) {
-  require @roster.is_present.get(seat) == true
+  require @roster.seats.is_present(seat)
   proved require if departure.farewell == :unstable { @is_unstable(seat) }
-  claim @roster.is_present == (old @roster.is_present).with_item_at(seat, false)
+  claim @roster.seats.presence() == (old @roster.seats).presence().with_item_at(seat, false)
   claim @only_loses_players(old self)
   claim @referee.spares_nonvoters(old @referee, @roster, old @roster)
   claim if departure.may_return and (old @passes)[seat].is_valid() {
@@ -92,13 +92,12 @@ fn Game.remove(edit self, seat: Seat, departure: Departure) {
   }
 
   if departure.farewell is some(farewell) { @roster.say_bye(seat, farewell) }
-  @roster.remove(seat)
-  if departure.may_return and @passes[seat].is_valid() {
-    @roster.hold(seat)
+  is_held = departure.may_return and @passes[seat].is_valid()
+  @roster.remove(seat, is_held)
+  if is_held {
     @links[seat] = Link.new()
     @debts[seat] = Debts.new()
   } else {
-    @roster.tell_everyone(:gone(seat))
     _ = @turns.book(seat, @turns.last_sealed + 1, :leave)
   }
 
@@ -107,42 +106,45 @@ fn Game.remove(edit self, seat: Seat, departure: Departure) {
 
 // Call this when a player who is waiting to rejoin loses their connection.
 pub fn Game.stop_waiting(edit self, seat: Seat) {
-  require @roster.is_waiting.get(seat) == true
+  require @roster.seats.is_rejoining(seat)
 
-  @roster.set_waiting(seat, false)
+  @roster.end_rejoin(seat, farewell: none)
   @referee.drop_player(seat, edit @roster, edit @turns)
 }
 
 // A player who is waiting to rejoin has nothing to say, so any request gives up their seat.
 pub fn Game.interrupt_wait(edit self, seat: Seat, request: Request) {
-  require @roster.is_waiting.get(seat) == true
+  require @roster.seats.is_rejoining(seat)
 
-  @roster.turn_away(seat, if request is :leave { :left } else { :bad_request })
-  @roster.release(seat)
+  @roster.end_rejoin(seat, if request is :leave { :left } else { :bad_request })
+  @roster.end_hold(seat)
   @referee.drop_player(seat, edit @roster, edit @turns)
 }
 
-// This also books the leaving of all who were released since the last tick.
+// This also books the leaving of all whose holds have ended since the last tick.
 fn Game.end_long_absences(edit self) {
-  claim @roster.is_waiting == old @roster.is_waiting
-
-  for seat, age in copy @roster.away {
-    may_return = age < @timing.hold and @passes[seat].is_valid()
-    if not (@roster.is_waiting[seat] or may_return) { @roster.release(seat) }
+  claim every seat: Seat {
+    @roster.seats.is_rejoining(seat) == (old @roster.seats).is_rejoining(seat)
   }
 
-  @roster.age_absences(@timing.turn)
-  for seat in @roster.take_lapsed() { _ = @turns.book(seat, @turns.last_sealed + 1, :leave) }
+  for seat, age in copy @roster.seats.holds {
+    may_return = age < @timing.hold and @passes[seat].is_valid()
+    if not (@roster.seats.is_rejoining(seat) or may_return) { @roster.end_hold(seat) }
+  }
+
+  @roster.age_holds(@timing.turn)
+  for seat in @roster.take_leavers() { _ = @turns.book(seat, @turns.last_sealed + 1, :leave) }
 }
 
 // Nobody has come back, a difference between those who remain is still open, and nothing has been
 // booked for those who were already absent. This carries through any number of departures.
 spec fn Game.only_loses_players(self, before: Game) -> Bool {
-  is_among(@roster.is_present, before.roster.is_present)
-    and @referee.keeps_difference(before.referee, @roster.is_present)
+  is_among(@roster.seats.presence(), before.roster.seats.presence())
+    and @referee.keeps_difference(before.referee, @roster.seats.presence())
     and @turns.lanes.size == before.turns.lanes.size
     and every seat in 0..@turns.lanes.size {
-      before.roster.is_present.get(seat) == true or @turns.lanes[seat] == before.turns.lanes[seat]
+      before.roster.seats.presence().get(seat) == true
+        or @turns.lanes[seat] == before.turns.lanes[seat]
     }
 }
 
@@ -154,7 +156,7 @@ spec fn is_among(remain: [Bool], were_present: [Bool]) -> Bool {
 // This seat is held, if its player had no vote on an open turn.
 spec fn Game.holds_if_nonvoter(self, before: Game, seat: Seat) -> Bool {
   if before.referee.reports.first_vote(seat) is none {
-    @roster.away.has(seat) and @referee.reports.first_vote(seat) is none
+    @roster.seats.is_held(seat) and @referee.reports.first_vote(seat) is none
   }
 }
 
@@ -163,6 +165,6 @@ spec fn Game.holds_if_nonvoter(self, before: Game, seat: Seat) -> Bool {
 spec fn Game.is_unstable(self, seat: Seat) -> Bool {
   @referee.dispute is some(dispute)
     and @referee.reports.is_counted_in(dispute.ballot)
-    and dispute.ballot.outvotes(seat, @roster.is_present)
+    and dispute.ballot.outvotes(seat, @roster.seats.presence())
     and @roster.restores_before(seat, dispute.ballot.turn) >= 3
 }
