@@ -51,6 +51,10 @@ pub fn Ballot.consensus(self, seats: [Seat]) -> Checksum? {
   if seats.all(seat => @votes[seat] == first) { first } else { none }
 }
 
+pub fn Ballot.differing_from(self, witness: Seat, seats: [Seat]) -> List<Seat> {
+  seats.filter(seat => @votes[seat] != @votes[witness])
+}
+
 pub proof fn votes_are_apart(votes: [Checksum?], a: Checksum, b: Checksum) {
   require a != b
   claim votes.count_of(a) + votes.count_of(b) <= votes.count(vote => vote is not none)

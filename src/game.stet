@@ -3,7 +3,6 @@ part game/departures
 
 import ./ballot { Checksum }
 import ./debts { Debt, Debts }
-import ./dispute { Dispute }
 import ./lane { Booking }
 import ./latency { Link }
 import ./message { Farewell, Message, Welcome }
@@ -11,6 +10,7 @@ import ./pass { Pass, SeatKey }
 import ./referee { Referee }
 import ./reports { Reports }
 import ./request { Request, Upload }
+import ./review { Review }
 import ./roster { Roster, adds_notices, adds_restore, told_everyone }
 import ./search { Search }
 import ./snapshot { Snapshot }
@@ -108,8 +108,9 @@ spec fn Game.keeps_deadlock(self, before: Game) -> Bool {
 }
 
 spec fn Game.lacks_majority(self) -> Bool {
-  @referee.dispute is some(dispute)
-    and every checksum: Checksum { not dispute.ballot.is_won_by(checksum) }
+  @referee.review is some(review)
+    and review.dispute is not none
+    and every checksum: Checksum { not review.ballot.is_won_by(checksum) }
 }
 
 // The delay is the smallest, from 2 to 50, that's enough for every player who is present.
@@ -216,7 +217,7 @@ pub fn Game.handle(edit self, seat: Seat, request: Request, now: MonotonicTime) 
   // Nothing else is booked, apart from the leaving of those who are unstable.
   claim before Turns.book(_, player, _, _) {
     (player == seat and Turns.book never called)
-      or (last Dispute.unstable_player returned some(unstable) and unstable == player)
+      or (last Review.unstable_player returned some(unstable) and unstable == player)
   }
 
   // A search only gets what this player said about its own span of the disputed turn.

@@ -1,33 +1,23 @@
-// Judges a game's turns by their checksums. Each is either agreed or disputed, oldest first.
+// Judges a game's turns by their checksums, oldest first. Each is agreed, after a review if need
+// be.
 import ./ballot { Ballot, Checksum }
 import ./debts { Debt }
-import ./dispute { Dispute }
-import ./donors { Donors, restorations_from, restores_all_in_need }
+import ./donors { restorations_from, restores_all_in_need }
 import ./reports { Reports }
+import ./review { Review }
 import ./roster { Roster, is_by_seat }
 import ./search { Parts, Span }
 import ./seats { Seats }
 import ./snapshot { Restoration, Snapshot }
 import ./turns { Seat, Turns }
 
-// A turn that would be agreed, but whose snapshot is needed first for those waiting to rejoin.
-pub data CatchUp { ballot: Ballot, donors: Donors }
+pub type Referee { pub readonly reports: Reports, pub readonly review: Review? = none }
 
-pub type Referee {
-  pub readonly reports: Reports,
-  pub readonly dispute: Dispute? = none,
-  pub readonly catch_up: CatchUp? = none,
-
-  // A strict majority reported this turn, though restoring a rejoiner may have dropped their vote.
-  last_restored: Size = 0,
-}
-
-// There's a dispute exactly when all who are present have reported the oldest turn that isn't
-// agreed, and they differ. If they don't, only a catch-up keeps that turn from being agreed.
+// The oldest unagreed turn is under review exactly when all who are present have reported it, and
+// that's a dispute exactly when they differ.
 pub spec fn Referee.is_up_to_date(self, is_present: [Bool]) -> Bool {
-  @is_consistent(is_present) and match @dispute {
-    some(_) => @has_difference(is_present)
-    none if @catch_up is not none => not @has_difference(is_present)
+  @is_consistent(is_present) and match @review {
+    some(review) => (review.dispute is not none) == @has_difference(is_present)
     none => not @has_all_votes(is_present) or not is_present.has(true)
   }
 }
@@ -35,14 +25,14 @@ pub spec fn Referee.is_up_to_date(self, is_present: [Bool]) -> Bool {
 // What's still true just after a report or a departure.
 pub spec fn Referee.is_consistent(self, is_present: [Bool]) -> Bool {
   @reports.seats() == is_present.size
-    and (if @dispute is some(dispute) {
-      is_present.has(true) and @has_all_votes(is_present) and @reports.is_counted_in(dispute.ballot)
-    })
-    and if @catch_up is some(catch_up) {
-      @dispute is none
-        and @has_all_votes(is_present)
-        and not @has_difference(is_present)
-        and @reports.is_counted_in(catch_up.ballot)
+    and if @review is some(review) {
+      @has_all_votes(is_present)
+        and @reports.is_counted_in(review.ballot)
+        and if review.dispute is none {
+          not @has_difference(is_present)
+        } else {
+          is_present.has(true)
+        }
     }
 }
 
@@ -92,9 +82,11 @@ spec fn Referee.has_difference(self, is_present: [Bool]) -> Bool {
   }
 }
 
-// A turn is only held back for a catch-up while someone is waiting for it, or the game is over.
+// A turn that isn't disputed is only held back while someone is rejoining, or the game is over.
 pub spec fn Referee.is_awaited(self, roster: Roster) -> Bool {
-  @catch_up is none or roster.seats.has_rejoiner() or not roster.seats.presence().has(true)
+  if @review is some(review) and review.dispute is none {
+    roster.seats.has_rejoiner() or not roster.seats.presence().has(true)
+  }
 }
 
 // Nobody who is away, and has no vote on an open turn, has lost their seat.
@@ -113,15 +105,9 @@ pub spec fn Referee.spares_nonvoters(
 
 pub fn Referee.new(players: Size) -> Referee { Referee { reports: Reports.new(players) } }
 
-pub fn Referee.pauses_game(self) -> Bool { @dispute is some(dispute) and dispute.pauses_game() }
+pub fn Referee.pauses_game(self) -> Bool { @review is some(review) and review.pauses_game() }
 
-pub fn Referee.owed_by(self, seat: Seat) -> List<Debt> {
-  if @catch_up is some(catch_up) and catch_up.donors.uploader == seat {
-    return [:snapshot(catch_up.ballot.turn)]
-  }
-
-  @dispute?.owed_by(seat) else []
-}
+pub fn Referee.owed_by(self, seat: Seat) -> List<Debt> { @review?.owed_by(seat) else [] }
 
 // Takes a player's checksum for the next turn that they have to report.
 pub fn Referee.take_checksum(
@@ -155,39 +141,25 @@ pub fn Referee.take_parts(
     and roster.seats.presence() == (old roster.seats).presence()
   claim identical(roster.seats, old roster.seats)
 
-  if edit @dispute is some(dispute) and dispute.ballot.turn == turn {
-    dispute.take_parts(seat, span, parts, edit roster)
+  if edit @review is some(review) and review.ballot.turn == turn {
+    review.take_parts(seat, span, parts, edit roster)
+    review.ask_for_snapshot(edit roster)
   }
-}
-
-// The ballot that this player has been asked for a snapshot of, if they haven't answered.
-fn Referee.asked_of(self, seat: Seat) -> read Ballot? {
-  if @dispute is some(dispute) and dispute.wants_snapshot_from(seat) { return dispute.ballot }
-  if @catch_up is some(catch_up) and catch_up.donors.uploader == seat { return catch_up.ballot }
-  none
 }
 
 // This player has been asked for a snapshot of this very turn, and hasn't answered.
 pub spec fn Referee.has_asked(self, seat: Seat, turn: Int) -> Bool {
-  (@dispute is some(dispute) and dispute.donors.uploader == seat and dispute.ballot.turn == turn)
-    or (@catch_up is some(catch_up)
-      and catch_up.donors.uploader == seat
-      and catch_up.ballot.turn == turn)
-}
-
-// The votes on the oldest turn that isn't agreed.
-pub spec fn Referee.open_ballot(self) -> Ballot? {
-  if @dispute is some(dispute) { dispute.ballot } else { @catch_up?.ballot }
+  @review is some(review) and review.donors.uploader == seat and review.ballot.turn == turn
 }
 
 pub spec fn Referee.is_answered_by(self, seat: Seat, turn: Int, snapshot: Snapshot) -> Bool {
-  @has_asked(seat, turn) and @open_ballot() is some(ballot) and ballot.is_won_by(snapshot.checksum)
+  @has_asked(seat, turn) and @review is some(review) and review.ballot.is_won_by(snapshot.checksum)
 }
 
 pub fn Referee.wants_snapshot(self, seat: Seat, turn: Size) -> Bool {
-  claim if @dispute is none or @catch_up is none { result == @has_asked(seat, turn) }
+  claim result == @has_asked(seat, turn)
 
-  @asked_of(seat)?.turn == turn
+  @review?.donors.uploader == seat and @review?.ballot.turn == turn
 }
 
 // Takes a snapshot that was asked for, and returns the restorations that the caller has to send. If
@@ -212,40 +184,28 @@ pub fn Referee.take_snapshot(
       and not (old self).is_deadlocked((old roster.seats).presence())
   }
 
-  claim if (old self).open_ballot() is some(ballot) and ballot.is_won_by(snapshot.checksum) {
+  claim if (old @review)?.ballot is some(ballot) and ballot.is_won_by(snapshot.checksum) {
     restores_all_in_need(result, ballot, snapshot, old roster)
       and not result.is_empty()
       and roster.only_adds_notices(old roster)
       and every restoration in result { roster.seats.presence().get(restoration.seat) == true }
   }
 
-  ballot = @asked_of(seat) else panic("nobody asked for this snapshot")
-  restorations = restorations_from(snapshot, ballot, roster)
+  edit review = @review else panic("nobody asked for this snapshot")
+  restorations = restorations_from(snapshot, review.ballot, roster)
   if restorations.is_empty() {
-    @reject_snapshot(seat, edit roster, edit turns)
+    review.drop_donor(seat, edit roster)
+    @judge(edit roster, edit turns)
     return []
   }
 
-  @last_restored = ballot.turn
-  @dispute = none
-  @catch_up = none
+  @review = none
   for restoration in restorations { @reports.restart(restoration.seat, snapshot.checksum) }
   roster.readmit_rejoiners()
   restorations
 }
 
-fn Referee.reject_snapshot(edit self, seat: Seat, edit roster: Roster, edit turns: Turns) {
-  proved require @is_up_to_date(roster.seats.presence())
-  claim @is_up_to_date(roster.seats.presence())
-    and roster.seats.presence() == (old roster.seats).presence()
-  claim @keeps_votes(old self, roster.seats.presence()) and @is_awaited(roster)
-
-  if edit @dispute is some(dispute) { dispute.reject_snapshot(seat, edit roster) }
-  if edit @catch_up is some(catch_up) { catch_up.donors.remove(seat) }
-  @judge(edit roster, edit turns)
-}
-
-// Carries on without a player who is no longer present, or no longer waiting.
+// Carries on without a player who is no longer present, or no longer rejoining.
 pub fn Referee.drop_player(edit self, seat: Seat, edit roster: Roster, edit turns: Turns) {
   proved require @is_consistent(roster.seats.presence())
   claim @is_up_to_date(roster.seats.presence())
@@ -253,8 +213,7 @@ pub fn Referee.drop_player(edit self, seat: Seat, edit roster: Roster, edit turn
   claim @keeps_difference(old self, roster.seats.presence()) and @is_awaited(roster)
   claim @spares_nonvoters(old self, roster, old roster)
 
-  if edit @dispute is some(dispute) { dispute.drop_player(seat, edit roster) }
-  if edit @catch_up is some(catch_up) { catch_up.donors.remove(seat) }
+  if edit @review is some(review) { review.drop_player(seat, edit roster) }
   @judge(edit roster, edit turns)
 }
 
@@ -264,11 +223,12 @@ fn Referee.judge(edit self, edit roster: Roster, edit turns: Turns) {
   proved require @is_consistent(roster.seats.presence())
 
   @compare_checksums(edit roster)
+  if edit @review is some(review) { review.ask_for_snapshot(edit roster) }
   turns.forget_through(@reports.last_agreed)
 }
 
 // Agrees on as many turns as it can, in order. It stops at the first that differs, or that can
-// bring back those who are waiting.
+// bring back those who are rejoining.
 fn Referee.compare_checksums(edit self, edit roster: Roster) {
   proved require @is_consistent(roster.seats.presence())
   claim @is_up_to_date(roster.seats.presence())
@@ -302,39 +262,46 @@ fn Referee.compare_checksums(edit self, edit roster: Roster) {
       prove @has_all_votes(roster.seats.presence()),
         @has_difference(roster.seats.presence()),
         roster.seats.presence().has(true)
-      if @dispute is none { @dispute = Dispute.open(ballot, edit roster) }
+      if @review is none { @review = Review.disputed(ballot, edit roster) }
       return
     }
 
     prove is_unanimous(ballot, roster.seats.presence())
     has_majority = ballot.majority() == checksum
-    @catch_up = if has_majority { @next_catch_up(ballot, present, edit roster) } else { none }
-    @dispute = none
-    if @catch_up is not none { return }
+    @review = if has_majority { @review_for_rejoiners(ballot, present, edit roster) } else { none }
+    if @review is not none { return }
 
+    had_majority = has_majority or @reports.is_oldest_restored
     @reports.agree(checksum)
     roster.say_agreed(ballot.turn)
-    if not has_majority and ballot.turn != @last_restored {
-      release_dissenters(ballot, checksum, edit roster)
-    }
+    if not had_majority { release_dissenters(ballot, checksum, edit roster) }
   }
 }
 
-// Asks for this turn's snapshot if anyone is waiting for one. It goes on from whoever was last
-// asked.
-fn Referee.next_catch_up(self, ballot: Ballot, present: [Seat], edit roster: Roster) -> CatchUp? {
+// Holds a unanimous turn back if anyone is rejoining, and someone may still supply its snapshot. A
+// review that has begun goes on from whoever was last asked.
+fn Referee.review_for_rejoiners(
+  self,
+  ballot: Ballot,
+  present: [Seat],
+  edit roster: Roster,
+) -> Review? {
   claim roster.seats.presence() == (old roster.seats).presence()
-  claim if result is some(catch_up) { catch_up.ballot == ballot and roster.seats.has_rejoiner() }
+  claim if result is some(review) {
+    review.ballot == (@review?.ballot else ballot)
+      and review.dispute is none
+      and roster.seats.has_rejoiner()
+  }
 
   if not roster.seats.has_rejoiner() { return none }
-  var donors = @catch_up?.donors else @dispute?.donors else Donors.new(ballot, present)
-  if donors.is_empty() {
+  var review = @review else Review.new(ballot, present)
+  if review.donors.is_empty() {
     roster.turn_away_rejoiners()
     return none
   }
 
-  donors.ask(ballot.turn, edit roster)
-  CatchUp { ballot, donors }
+  review.end_dispute()
+  review
 }
 
 // No majority outvoted these players, so a rejoin mustn't overwrite them.

@@ -6,6 +6,10 @@ pub type Reports {
   pub readonly last_agreed: Size = 0,
   pending: List<List<Checksum>>,  // Each seat's list begins with the turn after `last_agreed`.
   restored: Map<Seat, Checksum> = Map(),  // What each player who was just restored has to report.
+
+  // Someone was restored to the oldest unagreed turn. So a strict majority reported it, even if
+  // that dropped one of their votes.
+  pub readonly is_oldest_restored: Bool = false,
 }
 
 pub fn Reports.new(players: Size) -> Reports {
@@ -82,6 +86,7 @@ pub fn Reports.restart(edit self, seat: Seat, restored: Checksum) {
 
   @pending[seat].clear()
   @restored[seat] = restored
+  @is_oldest_restored = true
 }
 
 pub fn Reports.expected_from(self, seat: Seat) -> Checksum? { @restored.get(seat) }
@@ -117,6 +122,7 @@ pub fn Reports.agree(edit self, agreed: Checksum) {
   }
 
   @last_agreed += 1
+  @is_oldest_restored = false
   for edit checksums in @pending {
     if checksums.first() == agreed { checksums.remove_range(0, 1) } else { checksums.clear() }
   }

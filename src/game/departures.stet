@@ -58,13 +58,12 @@ fn Game.dismiss_overdue(edit self) {
 // end those.
 fn Game.dismiss_unstable(edit self) {
   claim before Turns.book(_, player, _, action) {
-    action is :leave and last Dispute.unstable_player returned some(unstable) and unstable == player
+    action is :leave and last Review.unstable_player returned some(unstable) and unstable == player
   }
 
   claim @only_loses_players(old self)
 
-  while @referee.dispute?.unstable_player(@roster) is some(seat) {
-    invariant old @referee.dispute is not none or @referee.dispute is none
+  while @referee.review?.unstable_player(@roster) is some(seat) {
     invariant @only_loses_players(old self)
 
     @remove(seat, :unstable)
@@ -88,7 +87,7 @@ fn Game.remove(edit self, seat: Seat, departure: Departure) {
     player == seat
       and action is :leave
       and Turns.book never called
-      and Dispute.unstable_player never called
+      and Review.unstable_player never called
   }
 
   if departure.farewell is some(farewell) { @roster.say_bye(seat, farewell) }
@@ -163,8 +162,9 @@ spec fn Game.holds_if_nonvoter(self, before: Game, seat: Seat) -> Bool {
 // What was really reported for the disputed turn outvotes this player, who was restored to three of
 // the 100 turns before it.
 spec fn Game.is_unstable(self, seat: Seat) -> Bool {
-  @referee.dispute is some(dispute)
-    and @referee.reports.is_counted_in(dispute.ballot)
-    and dispute.ballot.outvotes(seat, @roster.seats.presence())
-    and @roster.restores_before(seat, dispute.ballot.turn) >= 3
+  @referee.review is some(review)
+    and review.dispute is not none
+    and @referee.reports.is_counted_in(review.ballot)
+    and review.ballot.outvotes(seat, @roster.seats.presence())
+    and @roster.restores_before(seat, review.ballot.turn) >= 3
 }
