@@ -22,12 +22,10 @@ pub fn Donors.has(self, seat: Seat) -> Bool { @seats.has(seat) }
 
 pub fn Donors.first(self) -> Seat? { @seats.first() }
 
-// Asks the first of them, unless they've been asked already.
-pub fn Donors.ask(edit self, turn: Size, edit roster: Roster) {
-  if @uploader is not none { return }
-  donor = @seats.first() else return
-  @uploader = donor
-  roster.ask_for_snapshot(donor, turn)
+// Makes the first of them the uploader.
+pub fn Donors.choose(edit self) -> Seat? {
+  @uploader = @seats.first()
+  @uploader
 }
 
 pub fn Donors.remove(edit self, seat: Seat) {

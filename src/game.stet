@@ -286,7 +286,7 @@ pub fn Game.set_reading(edit self, seat: Seat, is_reading: Bool) {
 
 // A snapshot earns time if it was asked for, even if its dispute has ended since.
 pub fn Game.begin_upload(edit self, seat: Seat, upload: Upload) {
-  if @roster.take_ask(seat, upload.turn) { @debts[seat].begin_transfer(:upload, upload.size) }
+  if @referee.take_ask(seat, upload.turn) { @debts[seat].begin_transfer(:upload, upload.size) }
 }
 
 // Call this when a player has finished sending a snapshot, whether or not it was wanted.
@@ -316,6 +316,12 @@ pub fn Game.take_snapshot(edit self, seat: Seat, turn: Size, snapshot: Snapshot)
       }
     }
   }
+
+  // A restore only counts against a player if it was sent to them.
+  claim @referee.restores.only_adds(old @referee.restores, [])
+    or any Roster.restore(_, sent, _) returned _ {
+      @referee.restores.only_adds(old @referee.restores, sent)
+    }
 
   if not @referee.wants_snapshot(seat, turn) { return }
   @debts[seat].settle(:snapshot(turn))
@@ -476,7 +482,7 @@ fn Game.can_spare_stragglers(self) -> Bool {
 // A donor has all of the patience to begin an upload, even if its turn has been agreed since. Once
 // they've reported a turn that could only be sealed after that, it isn't what holds them up.
 fn Game.may_be_preparing_upload(self, seat: Seat) -> Bool {
-  @roster.has_ask_after(seat, @referee.reports.last_agreed - max_unagreed_turns)
+  @referee.has_ask_after(seat, @referee.reports.last_agreed - max_unagreed_turns)
 }
 
 fn Game.owed_by(self, seat: Seat) -> List<Debt> {

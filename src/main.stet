@@ -16,6 +16,9 @@ import ./ticker
 // A game only says `bye` where it has to prove the reason for `bye unstable`.
 claim never uses Roster.say_bye except [Game.remove]
 
+// A restore is only counted where it has to be proved that it's sent.
+claim never uses Referee.take_snapshot except [Game.take_snapshot]
+
 // A turn is only agreed, or said to be, where it has to be proved unanimous.
 claim never uses Reports.agree except [Referee.compare_checksums]
 claim never uses Roster.say_agreed except [Referee.compare_checksums]

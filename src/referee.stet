@@ -4,6 +4,7 @@ import ./ballot { Ballot, Checksum }
 import ./debts { Debt }
 import ./donors { restorations_from, restores_all_in_need }
 import ./reports { Reports }
+import ./restores { Restores }
 import ./review { Review }
 import ./roster { Roster, is_by_seat }
 import ./search { Parts, Span }
@@ -11,7 +12,15 @@ import ./seats { Seats }
 import ./snapshot { Restoration, Snapshot }
 import ./turns { Seat, Turns }
 
-pub type Referee { pub readonly reports: Reports, pub readonly review: Review? = none }
+pub type Referee {
+  pub readonly reports: Reports,
+  pub readonly review: Review? = none,
+  pub readonly restores: Restores = Restores.new(),
+
+  // Who was asked to upload which turn, and hasn't begun. An ask outlasts its review.
+  asks: Set<(Seat, Size)> = Set(),
+}
+  claim every method except [take_snapshot] { identical(@restores, old @restores) }
 
 // The oldest unagreed turn is under review exactly when all who are present have reported it, and
 // that's a dispute exactly when they differ.
@@ -103,7 +112,11 @@ pub spec fn Referee.spares_nonvoters(
   }
 }
 
-pub fn Referee.new(players: Size) -> Referee { Referee { reports: Reports.new(players) } }
+pub fn Referee.new(players: Size) -> Referee {
+  claim result.restores.entries.is_empty()
+
+  Referee { reports: Reports.new(players) }
+}
 
 pub fn Referee.pauses_game(self) -> Bool { @review is some(review) and review.pauses_game() }
 
@@ -143,8 +156,25 @@ pub fn Referee.take_parts(
 
   if edit @review is some(review) and review.ballot.turn == turn {
     review.take_parts(seat, span, parts, edit roster)
-    review.ask_for_snapshot(edit roster)
+    @ask_for_snapshot(edit roster)
   }
+}
+
+fn Referee.ask_for_snapshot(edit self, edit roster: Roster) {
+  edit review = @review else return
+  donor = review.next_donor(roster, @restores) else return
+  @asks.add((donor, review.ballot.turn))
+  roster.tell(donor, :upload(review.ballot.turn))
+}
+
+// This player was asked for a snapshot of a turn after `turn`, and hasn't begun it.
+pub fn Referee.has_ask_after(self, seat: Seat, turn: Int) -> Bool {
+  @asks.any(ask => ask.0 == seat and ask.1 > turn)
+}
+
+// Returns true just once for each time that a player was asked for a snapshot.
+pub fn Referee.take_ask(edit self, seat: Seat, turn: Size) -> Bool {
+  @asks.swap_remove((seat, turn))
 }
 
 // This player has been asked for a snapshot of this very turn, and hasn't answered.
@@ -175,6 +205,7 @@ pub fn Referee.take_snapshot(
   proved require roster.seats.presence().get(seat) == true
   claim @is_up_to_date(roster.seats.presence()) and @is_awaited(roster)
   claim is_by_seat(result)
+  claim @restores.only_adds(old @restores, result)
   claim every restoration in result { (old @reports).is_counted_in(restoration.ballot) }
   claim if result.is_empty() {
     roster.seats.presence() == (old roster.seats).presence()
@@ -200,6 +231,7 @@ pub fn Referee.take_snapshot(
   }
 
   @review = none
+  @restores.record(restorations)
   for restoration in restorations { @reports.restart(restoration.seat, snapshot.checksum) }
   roster.readmit_rejoiners()
   restorations
@@ -213,6 +245,7 @@ pub fn Referee.drop_player(edit self, seat: Seat, edit roster: Roster, edit turn
   claim @keeps_difference(old self, roster.seats.presence()) and @is_awaited(roster)
   claim @spares_nonvoters(old self, roster, old roster)
 
+  @asks.retain(ask => ask.0 != seat)
   if edit @review is some(review) { review.drop_player(seat, edit roster) }
   @judge(edit roster, edit turns)
 }
@@ -223,7 +256,7 @@ fn Referee.judge(edit self, edit roster: Roster, edit turns: Turns) {
   proved require @is_consistent(roster.seats.presence())
 
   @compare_checksums(edit roster)
-  if edit @review is some(review) { review.ask_for_snapshot(edit roster) }
+  @ask_for_snapshot(edit roster)
   turns.forget_through(@reports.last_agreed)
 }
 

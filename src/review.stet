@@ -4,6 +4,7 @@ import ./ballot { Ballot, Checksum }
 import ./debts { Debt }
 import ./dispute { Dispute }
 import ./donors { Donors }
+import ./restores { Restores }
 import ./roster { Roster }
 import ./search { Parts, Span }
 import ./turns { Seat }
@@ -65,11 +66,11 @@ pub fn Review.take_parts(edit self, seat: Seat, span: Span, parts: Parts, edit r
 }
 
 // An odd player who has to be dismissed now, in place of another restore.
-pub fn Review.unstable_player(self, roster: Roster) -> Seat? {
+pub fn Review.unstable_player(self, roster: Roster, restores: Restores) -> Seat? {
   claim if result is some(seat) {
     @dispute is not none
       and roster.seats.presence().get(seat) == true
-      and roster.restores_before(seat, @ballot.turn) >= 3
+      and restores.count_before(seat, @ballot.turn) >= 3
       and @ballot.outvotes(seat, roster.seats.presence())
   }
 
@@ -78,16 +79,19 @@ pub fn Review.unstable_player(self, roster: Roster) -> Seat? {
   present = roster.seats.present()
   witness = try present.first_where(seat => @ballot.votes[seat] == majority)
   odd = @ballot.differing_from(witness, present)
-  odd.first_where(seat => roster.is_out_of_restores(seat, @ballot.turn))
+  odd.first_where(seat => restores.are_used_up(seat, @ballot.turn))
 }
 
-// Asks the next donor, unless one has been asked. This waits for the searches, since a restore
+// Returns a donor whom the caller has to ask now. This waits for the searches, since a restore
 // destroys the state that they ask about. It also waits for the unstable to be dismissed, since
 // they may be the only ones who differ.
-pub fn Review.ask_for_snapshot(edit self, edit roster: Roster) {
-  if @donors.uploader is not none or @donors.is_empty() { return }
-  if @dispute?.is_searching() == true or @unstable_player(roster) is not none { return }
-  @donors.ask(@ballot.turn, edit roster)
+pub fn Review.next_donor(edit self, roster: Roster, restores: Restores) -> Seat? {
+  if @donors.uploader is not none or @donors.is_empty() { return none }
+  if @dispute?.is_searching() == true or @unstable_player(roster, restores) is not none {
+    return none
+  }
+
+  @donors.choose()
 }
 
 // Carries on without a player who is no longer present.

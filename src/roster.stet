@@ -5,16 +5,7 @@ import ./seats { Seats }
 import ./snapshot { Restoration, Snapshot }
 import ./turns { Seat, Turn }
 
-// A player who was restored to this many of the recent turns isn't restored again.
-const max_restores = 3
-const recent_turns = 100
-
-pub type Roster {
-  pub readonly seats: Seats,
-  pub readonly mail: List<List<Message>>,
-  asks: Set<(Seat, Size)> = Set(),     // Who was asked to upload which turn, and hasn't begun.
-  restores: Set<(Seat, Int)> = Set(),  // Who was repaired at which of the recent turns.
-}
+pub type Roster { pub readonly seats: Seats, pub readonly mail: List<List<Message>> }
   claim @mail.size == @seats.states.size
 
   // Mail is only ever added to, until it's taken to be sent.
@@ -27,12 +18,7 @@ pub type Roster {
     @seats.presence() == (old @seats).presence()
   }
 
-  // A restore only counts against a player if it was sent to them.
-  claim every method except [restore] { identical(@restores, old @restores) }
-
 pub fn Roster.new(players: Size) -> Roster {
-  claim result.restores.is_empty()
-
   Roster { seats: Seats.new(players), mail: List.filled(players, List<Message>()) }
 }
 
@@ -40,7 +26,6 @@ pub fn Roster.remove(edit self, seat: Seat, is_held: Bool) {
   claim @seats.presence() == (old @seats).presence().with_item_at(seat, false)
 
   @seats.remove(seat, is_held)
-  @asks.retain(ask => ask.0 != seat)
   @tell_everyone(if is_held { :away(seat) } else { :gone(seat) })
 }
 
@@ -113,16 +98,10 @@ pub fn Roster.end_hold(edit self, seat: Seat) {
 
 pub fn Roster.take_leavers(edit self) -> List<Seat> { @seats.take_leavers() }
 
-// Each message that Game has a rule about is sent by a method of its own, so code that never calls
+// Each message that there's a rule about is sent by a method of its own, so code that never calls
 // that method has nothing to prove.
 pub spec fn is_ruled(message: Message) -> Bool {
-  message is :turn(_)
-    | :agreed(_)
-    | :found(_, _, _, _)
-    | :queued(_)
-    | :bye(_)
-    | :upload(_)
-    | :restore(_)
+  message is :turn(_) | :agreed(_) | :found(_, _, _, _) | :queued(_) | :bye(_) | :restore(_)
 }
 
 pub fn Roster.tell(edit self, seat: Seat, message: Message) {
@@ -155,21 +134,6 @@ pub fn Roster.say_bye(edit self, seat: Seat, farewell: Farewell) {
   @mail[seat].push(:bye(farewell))
 }
 
-pub fn Roster.ask_for_snapshot(edit self, seat: Seat, turn: Size) {
-  @asks.add((seat, turn))
-  @mail[seat].push(:upload(turn))
-}
-
-// This player was asked for a snapshot of a turn after `turn`, and hasn't begun it.
-pub fn Roster.has_ask_after(self, seat: Seat, turn: Int) -> Bool {
-  @asks.any(ask => ask.0 == seat and ask.1 > turn)
-}
-
-// Returns true just once for each time that a player was asked for a snapshot.
-pub fn Roster.take_ask(edit self, seat: Seat, turn: Size) -> Bool {
-  @asks.swap_remove((seat, turn))
-}
-
 fn Roster.broadcast(edit self, message: Message) {
   claim told_everyone(old self, self, message)
 
@@ -199,12 +163,6 @@ pub fn Roster.restore(edit self, restorations: [Restoration], since: [Frozen<Tur
     @mail[seat] == (old @mail)[seat] or restorations.any(restoration => restoration.seat == seat)
   }
 
-  claim every entry in @restores {
-    (old @restores).has(entry) or any sent in restorations {
-      not sent.is_rejoin and entry.0 == sent.seat and entry.1 == sent.ballot.turn
-    }
-  }
-
   for done, restoration in restorations {
     invariant every i in 0..done {
       restorations[i].seat < @mail.size
@@ -218,26 +176,7 @@ pub fn Roster.restore(edit self, restorations: [Restoration], since: [Frozen<Tur
 
     @mail[restoration.seat].push(:restore(restoration))
     @mail[restoration.seat].append(since.map(turn => Message.turn(turn)))
-    if restoration.is_rejoin { continue }
-    @restores.retain(entry => entry.1 >= restoration.ballot.turn - recent_turns)
-    @restores.add((restoration.seat, restoration.ballot.turn))
   }
-}
-
-// How many of the 100 turns before `turn` a player was restored to.
-pub spec fn Roster.restores_before(self, seat: Seat, turn: Int) -> Int {
-  range_list(turn - 100, turn).count(earlier => @restores.has((seat, earlier)))
-}
-
-pub fn Roster.is_out_of_restores(self, seat: Seat, turn: Size) -> Bool {
-  claim result == (@restores_before(seat, turn) >= 3)
-
-  var count = 0
-  for earlier in turn - recent_turns..turn {
-    if @restores.has((seat, earlier)) { count += 1 }
-  }
-
-  count >= max_restores
 }
 
 pub spec fn is_by_seat(restorations: [Restoration]) -> Bool {

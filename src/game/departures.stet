@@ -63,7 +63,7 @@ fn Game.dismiss_unstable(edit self) {
 
   claim @only_loses_players(old self)
 
-  while @referee.review?.unstable_player(@roster) is some(seat) {
+  while @referee.review?.unstable_player(@roster, @referee.restores) is some(seat) {
     invariant @only_loses_players(old self)
 
     @remove(seat, :unstable)
@@ -166,5 +166,5 @@ spec fn Game.is_unstable(self, seat: Seat) -> Bool {
     and review.dispute is not none
     and @referee.reports.is_counted_in(review.ballot)
     and review.ballot.outvotes(seat, @roster.seats.presence())
-    and @roster.restores_before(seat, review.ballot.turn) >= 3
+    and @referee.restores.count_before(seat, review.ballot.turn) >= 3
 }
