@@ -1,5 +1,5 @@
 // One game in progress. It takes requests and ticks of the clock, and leaves mail for its players.
-part game/departures
+part game/departures, game/grace
 
 import ./ballot { Checksum }
 import ./debts { Debt, Debts }
@@ -32,6 +32,7 @@ pub type Game {
   turns: Turns,
   links: List<Link>,
   debts: List<Debts>,
+  grace_clocks: List<GraceClock>,
   passes: List<Pass>,
   delay: Int = latency.min_delay,
   referee: Referee,
@@ -137,6 +138,7 @@ pub fn Game.new(keys: [SeatKey], timing: Timing) -> Game {
     turns: Turns.new(players),
     links: List.filled(players, Link.new()),
     debts: List.filled(players, Debts.new()),
+    grace_clocks: List.filled(players, GraceClock {}),
     passes: keys.map(key => Pass.new(key)),
     referee: Referee.new(players),
   }
@@ -279,9 +281,9 @@ pub fn Game.wants_snapshot(self, seat: Seat, turn: Size) -> Bool {
   @referee.wants_snapshot(seat, turn)
 }
 
-// A player can't be late with an answer while the server isn't reading from them.
-pub fn Game.set_reading(edit self, seat: Seat, is_reading: Bool) {
-  @debts[seat].is_suspended = not is_reading
+// A player can't be late while their upload is queued, since the server isn't reading from them.
+pub fn Game.set_upload_queued(edit self, seat: Seat, is_queued: Bool) {
+  @debts[seat].is_upload_queued = is_queued
 }
 
 // A snapshot earns time if it was asked for, even if its dispute has ended since.
@@ -292,6 +294,7 @@ pub fn Game.begin_upload(edit self, seat: Seat, upload: Upload) {
 // Call this when a player has finished sending a snapshot, whether or not it was wanted.
 pub fn Game.end_upload(edit self, seat: Seat) {
   @links[seat].excuse_ping()
+  if @debts[seat].time_for(:upload) is some(earned) { @grace_clocks[seat].wind_back(earned) }
   @debts[seat].end_transfer(:upload, @owed_by(seat))
 }
 
@@ -393,98 +396,6 @@ fn Game.record_pong(edit self, seat: Seat, now: MonotonicTime) {
   @debts[seat].settle(:pong)
 }
 
-// Times out those who have kept the game waiting for too long, and could rejoin. Call it after
-// `dismiss_overdue`, which may dismiss the last player who was waiting for them.
-fn Game.dismiss_stragglers(edit self) {
-  // The game was waiting for whoever is timed out, and all of their grace has been counted.
-  claim before Game.remove(game, seat, departure) {
-    departure is :timeout
-      and game.is_waiting_for(seat)
-      and game.debts[seat].kept_waiting is some(time)
-      and time >= game.timing.grace
-  }
-
-  // Nobody is timed out while the others are too few to judge the game, or are tied on any turn.
-  claim before Game.remove(game, _, _) {
-    game.has_heard_from_half() and every turn: Int { not game.referee.reports.is_tied(turn) }
-  }
-
-  // Once they've all gone, each of them can still come back.
-  claim @has_only_lost_returners(old self)
-
-  claim @only_loses_players(old self)
-
-  for seat in @roster.seats.present() {
-    invariant @only_loses_players(old self)
-    invariant @has_only_lost_returners(old self)
-
-    if not @is_held_up_by(seat) or @may_be_preparing_upload(seat) { continue }
-    if not @can_spare_stragglers() { continue }
-    @debts[seat].keep_waiting(@timing.turn)
-    could_rejoin = @passes[seat].is_valid() and @timing.hold > 0s
-    if could_rejoin and @debts[seat].is_out_of_grace(@timing.grace) { @remove(seat, :timeout) }
-  }
-}
-
-spec fn Game.is_waiting_for(self, seat: Seat) -> Bool {
-  @turns.kept.size == 50
-    and @referee.reports.first_vote(seat) is none
-    and any other in 0..@roster.seats.presence().size {
-      @roster.seats.presence()[other] and @referee.reports.first_vote(other) is not none
-    }
-}
-
-// At least half of the seats that haven't left are present and have reported the oldest open turn.
-spec fn Game.has_heard_from_half(self) -> Bool {
-  seats = range_list(0, @roster.seats.presence().size)
-  2 * seats.count(
-    seat => @roster.seats.presence()[seat] and @referee.reports.first_vote(seat) is not none
-  ) >= seats.count(seat => @roster.seats.presence()[seat] or @roster.seats.is_held(seat))
-}
-
-// Anyone who is no longer present has a held seat in a game that goes on, a key with a use left,
-// and no vote that could cost them the seat in a tie.
-spec fn Game.has_only_lost_returners(self, before: Game) -> Bool {
-  every seat in 0..@roster.seats.presence().size {
-    if before.roster.seats.presence().get(seat) == true and not @roster.seats.presence()[seat] {
-      @roster.seats.is_held(seat)
-        and @timing.hold > 0s
-        and @roster.seats.presence().has(true)
-        and @passes.get(seat) is some(pass)
-        and pass.is_issued
-        and pass.uses < 5
-        and @referee.reports.first_vote(seat) is none
-    }
-  }
-}
-
-fn Game.is_held_up_by(self, seat: Seat) -> Bool {
-  not @has_room_for_turn()
-    and not @referee.reports.has_reported_oldest(seat)
-    and @roster.seats.present().any(other => @referee.reports.has_reported_oldest(other))
-}
-
-// If the game can't, their reports may be what breaks a tie, or outvotes a wrong copy.
-fn Game.can_spare_stragglers(self) -> Bool {
-  claim if result {
-    @has_heard_from_half() and every turn: Int { not @referee.reports.is_tied(turn) }
-  }
-
-  var remaining = 0, reported = 0
-  for seat, state in @roster.seats.states {
-    if state is :present | :away | :rejoining { remaining += 1 }
-    if state is :present and @referee.reports.has_reported_oldest(seat) { reported += 1 }
-  }
-
-  2 * reported >= remaining and not @referee.reports.has_tie()
-}
-
-// A donor has all of the patience to begin an upload, even if its turn has been agreed since. Once
-// they've reported a turn that could only be sealed after that, it isn't what holds them up.
-fn Game.may_be_preparing_upload(self, seat: Seat) -> Bool {
-  @referee.has_ask_after(seat, @referee.reports.last_agreed - max_unagreed_turns)
-}
-
 fn Game.owed_by(self, seat: Seat) -> List<Debt> {
   var owed = @referee.owed_by(seat)
   if @links[seat].awaits_pong() { owed.push(:pong) }
@@ -560,5 +471,6 @@ fn Game.record_checksum(edit self, seat: Seat, turn: Size, checksum: Checksum) {
   }
 
   @debts[seat].settle(:checksum(turn))
+  @grace_clocks[seat].reset()
   @referee.take_checksum(seat, checksum, edit @roster, edit @turns)
 }

@@ -920,8 +920,8 @@ test "an upload that ends takes the time that it earned off the wait" {
 
 test "the grace doesn't run while the server isn't reading from a player" {
   var play = Play.held_up(2, [0])
-  play.game.set_reading(1, false)
+  play.game.set_upload_queued(1, true)
   play.run(1000, [0])
-  play.game.set_reading(1, true)
+  play.game.set_upload_queued(1, false)
   play.expect_timeout(1, ticks: 21, reporters: [0])
 }

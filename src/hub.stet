@@ -120,7 +120,7 @@ pub fn Hub.queue_upload(edit self, id: ClientId, turn: Size, has_room: Bool) -> 
     has_room and @clients.at(first).upload_size > 0
   }
 
-  if not may_begin { @set_reading(id, false) }
+  if not may_begin { @set_upload_queued(id, true) }
   may_begin
 }
 
@@ -128,7 +128,7 @@ fn Client.holds_snapshot(self) -> Bool { @upload_size > 0 or @outbox.holds_resto
 
 // Returns whether the snapshot is wanted. If so, it counts in `upload_bytes` until it has arrived.
 pub fn Hub.begin_upload(edit self, id: ClientId, upload: Upload) -> Bool {
-  @set_reading(id, true)
+  @set_upload_queued(id, false)
   if @clients.at(id).place is :seated(room, seat) {
     @rooms.at_to_edit(room).game.begin_upload(seat, upload)
   }
@@ -219,9 +219,9 @@ fn Hub.mark_dismissed(edit self, edit tx: Tx, id: ClientId) {
   tx.wake_all(dismissal_signal(id))
 }
 
-fn Hub.set_reading(edit self, id: ClientId, is_reading: Bool) {
+fn Hub.set_upload_queued(edit self, id: ClientId, is_queued: Bool) {
   :seated(room, seat) = @clients.at(id).place else return
-  @rooms.at_to_edit(room).game.set_reading(seat, is_reading)
+  @rooms.at_to_edit(room).game.set_upload_queued(seat, is_queued)
 }
 
 fn Hub.set_upload_size(edit self, id: ClientId, size: Size) {

@@ -96,6 +96,7 @@ fn Game.remove(edit self, seat: Seat, departure: Departure) {
   if is_held {
     @links[seat] = Link.new()
     @debts[seat] = Debts.new()
+    @grace_clocks[seat].reset()
   } else {
     _ = @turns.book(seat, @turns.last_sealed + 1, :leave)
   }
