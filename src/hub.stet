@@ -9,6 +9,7 @@ import ./pass { SeatKey, key_size, max_uses }
 import ./request { Join, PlayerCount, Request, Upload }
 import ./snapshot { Snapshot }
 import ./turns { Seat }
+import ./uploads { UploadLine }
 
 pub shared port Shared = SharedState<Hub>
 
@@ -26,7 +27,7 @@ type Place =
   | rejoining(room: RoomId, seat: Seat)
   | dismissed
 
-data Client { place: Place, outbox: Outbox = Outbox.new(), upload_size: Size = 0 }
+data Client { place: Place, outbox: Outbox = Outbox.new() }
 data Lobby { players: PlayerCount, clients: List<ClientId> = [] }
 data Room { game: Game, clients: List<ClientId> }  // The latest client of each seat.
 
@@ -40,9 +41,8 @@ pub type Hub {
   // a change that adds rows panics when memory is very short.
   key_uses: Table<(SeatKey, Int), RoomId> = Table(),
   last_id: Int = 0,
-  uploaders: List<ClientId> = [],      // whose snapshots are waiting or arriving, oldest first
-  pub readonly upload_bytes: Int = 0,  // the sum of the clients' `upload_size`
-  pub readonly held_seats: Int = 0,    // the sum over all games
+  pub readonly uploads: UploadLine = UploadLine.new(),
+  pub readonly held_seats: Int = 0,  // the sum over all games
 }
 
 fn Hub.visit_tables(edit self, edit visitor: Visitor) {
@@ -110,23 +110,17 @@ pub fn Hub.wants_snapshot(self, id: ClientId, turn: Size) -> Bool {
 // from this client until `begin_upload`.
 pub fn Hub.queue_upload(edit self, id: ClientId, turn: Size, has_room: Bool) -> Bool {
   if not @wants_snapshot(id, turn) { return true }
-  @uploaders.push_unique(id)
-  first = @uploaders[0]
-  may_begin = if id == first {
-    // Only a snapshot is sure to give its memory back, so with none there's nothing to wait for.
-    has_room or not @clients.any((_, client) => client.holds_snapshot())
-  } else {
-    // Otherwise a stream of small ones could keep the first waiting for ever.
-    has_room and @clients.at(first).upload_size > 0
-  }
-
+  @uploads.join(id)
+  may_begin = @uploads.may_begin(
+    id,
+    has_room,
+    () => @clients.any((_, client) => client.outbox.holds_restore()),
+  )
   if not may_begin { @set_upload_queued(id, true) }
   may_begin
 }
 
-fn Client.holds_snapshot(self) -> Bool { @upload_size > 0 or @outbox.holds_restore() }
-
-// Returns whether the snapshot is wanted. If so, it counts in `upload_bytes` until it has arrived.
+// Returns whether the snapshot is wanted. If so, it counts in `uploads` until it has arrived.
 pub fn Hub.begin_upload(edit self, id: ClientId, upload: Upload) -> Bool {
   @set_upload_queued(id, false)
   if @clients.at(id).place is :seated(room, seat) {
@@ -134,13 +128,13 @@ pub fn Hub.begin_upload(edit self, id: ClientId, upload: Upload) -> Bool {
   }
 
   is_wanted = @wants_snapshot(id, upload.turn)
-  if is_wanted { @set_upload_size(id, upload.size) } else { @forget_upload(id) }
+  if is_wanted { @uploads.begin(id, upload.size) } else { @uploads.leave(id) }
   is_wanted
 }
 
 // `snapshot` is none if it wasn't wanted, and was skipped.
 pub fn Hub.finish_upload(edit self, edit tx: Tx, id: ClientId, turn: Size, snapshot: Snapshot?) {
-  @forget_upload(id)
+  @uploads.leave(id)
   :seated(room, seat) = @clients.at(id).place else return
   @change_game(edit tx, room, (edit game) => {
     game.end_upload(seat)
@@ -179,7 +173,7 @@ pub fn Hub.hang_up(edit self, edit tx: Tx, id: ClientId) {
     :dismissed => {}
   }
 
-  @forget_upload(id)
+  @uploads.leave(id)
   @mark_dismissed(edit tx, id)
 }
 
@@ -222,15 +216,6 @@ fn Hub.mark_dismissed(edit self, edit tx: Tx, id: ClientId) {
 fn Hub.set_upload_queued(edit self, id: ClientId, is_queued: Bool) {
   :seated(room, seat) = @clients.at(id).place else return
   @rooms.at_to_edit(room).game.set_upload_queued(seat, is_queued)
-}
-
-fn Hub.set_upload_size(edit self, id: ClientId, size: Size) {
-  @upload_bytes += size - replace(edit @clients.at_to_edit(id).upload_size, size)
-}
-
-fn Hub.forget_upload(edit self, id: ClientId) {
-  @set_upload_size(id, 0)
-  @uploaders.retain(other => other != id)
 }
 
 fn Hub.new_id(edit self) -> Int {

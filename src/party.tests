@@ -254,7 +254,7 @@ pub fn Party.write(edit self, who: Int) {
       @bots[who].is_uploading = frame.ticks_left > 0
       if frame.ticks_left > 0 { return }
       @hub.finish_upload(edit @tx, @ids[who], upload.turn, Snapshot.new(frame.body))
-      expect @hub.upload_bytes == 0 or @bots.any(bot => bot.is_uploading and not bot.has_left)
+      expect @hub.uploads.bytes() == 0 or @bots.any(bot => bot.is_uploading and not bot.has_left)
     } else {
       parsed = request.parse(frame.line) else panic("{frame.line} wasn't understood")
       @hub.handle(edit @tx, @ids[who], parsed, @now)

@@ -179,7 +179,7 @@ fn pass_on(id: ClientId, parsed: Request) {
 fn has_memory_for(bytes: Int) -> Bool {
   uncounted = shared_state.read(
     Shared,
-    state => state.places_taken() * memory_per_connection + state.upload_bytes,
+    state => state.places_taken() * memory_per_connection + state.uploads.bytes(),
   )
   config.has_memory_for_growth(uncounted + bytes)
 }

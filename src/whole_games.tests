@@ -95,9 +95,9 @@ test "only a wanted upload takes memory, and a donor who leaves partway gives it
   upload = Upload { turn: 1, size: 100 }
   expect not party.hub.begin_upload(party.ids[1], upload)
   expect party.hub.begin_upload(party.ids[0], upload)
-  expect party.hub.upload_bytes == 100
+  expect party.hub.uploads.bytes() == 100
   party.leave(0)
-  expect party.hub.upload_bytes == 0
+  expect party.hub.uploads.bytes() == 0
   party.finish([])
 }
 
