@@ -189,6 +189,14 @@ pub fn mail_signal(id: ClientId) -> tasks.Notify { mail_added.derive(id) }
 // Wakes the task that reads from a client, when it should stop.
 pub fn dismissal_signal(id: ClientId) -> tasks.Notify { client_dismissed.derive(id) }
 
+pub fn is_dismissed(id: ClientId) -> Bool {
+  shared_state.read(Shared, state => state.is_dismissed(id))
+}
+
+pub fn is_sending(id: ClientId) -> Bool {
+  shared_state.read(Shared, state => state.outbox(id).is_sending())
+}
+
 pub fn Hub.is_dismissed(self, id: ClientId) -> Bool { @clients.at(id).place is :dismissed }
 
 pub fn Hub.outbox(self, id: ClientId) -> read Outbox { @clients.at(id).outbox }

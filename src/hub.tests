@@ -129,10 +129,7 @@ fn turn_times(stall: concurrent fn([ClientId])) -> List<List<Int>> {
   }
 }
 
-fn wait_for_mail(id: ClientId) -> Bool {
-  mail_signal(id)
-    .wait_until(forever, () => shared_state.read(Shared, state => state.outbox(id).is_sending()))
-}
+fn wait_for_mail(id: ClientId) -> Bool { mail_signal(id).wait_until(forever, () => is_sending(id)) }
 
 test "after a stall of 1 s, the second turn comes 100 ms after the first"
     with Shared = new(timing) {
@@ -152,12 +149,12 @@ type Length = Int where 0 <= it <= 350
 test "a stall never shortens a turn, and costs no more than its own length" (
   offset: Offset,
   length: Length,
-  is_sending: Bool,
+  is_in_send: Bool,
 ) with Shared = new(timing) {
-  stall = if is_sending { 106 + length } else { length }
+  stall = if is_in_send { 106 + length } else { length }
   games = turn_times(players => {
     _ = tasks.sleep(200ms + Duration.from_ms(offset))
-    if is_sending { _ = mail_signal(players[0]).wait() }
+    if is_in_send { _ = mail_signal(players[0]).wait() }
     sim.block_core(Duration.from_ms(stall))
   })
 

@@ -11,6 +11,8 @@ import ./referee { Referee }
 import ./reports { Reports }
 import ./roster { Roster }
 import ./talk
+import ./talk/budget
+import ./talk/writer
 import ./ticker
 
 // A game only says `bye` where it has to prove the reason for `bye unstable`.
@@ -47,10 +49,10 @@ fn main() {
     has_listened = listener.serve(
       address.host,
       address.port,
-      talk.options,
+      budget.listener_options,
       port => Console.line("listening on {address.line_with_port(port)}"),
       connection => talk.handle_connection(edit connection),
-      talk.send_goodbye,
+      writer.send_goodbye,
       background: () => ticker.run(timing.turn),
     )
     if not has_listened { tasks.quit(1) }

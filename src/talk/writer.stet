@@ -1,0 +1,87 @@
+// Sends a client its mail, and finishes doing so at a shutdown.
+import net
+import runtime
+import shared_state
+import tasks
+import server/listener
+import ../hub { ClientId, Shared, is_dismissed, is_sending }
+import ../message { Farewell, Message }
+import ../outbox { Run }
+import ../output { Output }
+
+const max_time_without_reading = 60s
+
+pub const shutdown_timeout = 4s
+
+// As the listener does, this leaves 0.6 s of a shutdown for `bye`.
+const max_time_for_last_mail = shutdown_timeout - 600ms
+
+const mail_taken = tasks.Notify.new()
+
+// Waits while a client's outbox is full. Returns false if it's canceled.
+pub fn wait_for_room(id: ClientId) -> Bool {
+  mail_taken.derive(id)
+    .wait_until(forever, () => not shared_state.read(Shared, state => state.outbox(id).is_full()))
+}
+
+// Goes on until a client who is dismissed has no mail left. Returns whether that ended with `bye`.
+pub fn send_mail(socket: net.ConnId, id: ClientId) -> Bool {
+  var has_said_bye = false
+  while hub.mail_signal(id).wait_until(forever, () => is_sending(id) or is_dismissed(id)) {
+    mail = shared_state.change(Shared, (state, _) => state.take_mail(id))
+    mail_taken.derive(id).wake_all()
+    if mail.is_empty() and is_dismissed(id) { break }
+    send(socket, mail)
+    has_said_bye = mail.last()?.message is some(:bye(_))
+  }
+
+  has_said_bye
+}
+
+fn send(socket: net.ConnId, mail: [Run]) {
+  var output = Output.new()
+  spec var sent: [u8] = []
+  for run in mail {
+    invariant sent + output.unsent == output.added
+
+    for _ in 0..run.count {
+      run.message.write(edit output, bytes => {
+        write(socket, bytes)
+        spec sent += bytes
+      })
+    }
+  }
+
+  output.flush(bytes => {
+    write(socket, bytes)
+    spec sent += bytes
+  })
+
+  // The connection was given just the bytes that `Message.write` claims to add, in their order.
+  // README.md relies on this. It's a step only because a `claim` can't name a `spec var`.
+  prove sent == output.added
+}
+
+fn write(socket: net.ConnId, bytes: [u8]) {
+  is_canceled = tasks.is_canceled() or not tasks.yield_now()
+  sent = if is_canceled { 0 } else { net.write_counted(socket, bytes, max_time_without_reading).1 }
+  if sent == bytes.size { return }
+
+  // A shutdown cancels a connection that's between requests, even if it has mail on its way.
+  since_sigterm = runtime.read(:since_sigterm_ms) else fail listener.EndReason.aborted
+  time_left = max_time_for_last_mail - Duration.from_ms(since_sigterm)
+  outcome = tasks.uncanceled(time_left, () => Net.write(socket, bytes[sent..]))
+  if outcome is not :sent { fail listener.EndReason.aborted }
+}
+
+// The listener calls this whenever a connection ends, unless handle_connection returned normally.
+pub fn send_goodbye(socket: net.Conn, reason: listener.EndReason) {
+  farewell: Farewell = match reason {
+    :full => :full
+    :draining => :shutdown
+    :too_long => :bad_request
+    :idle | :stopped(_) | :closed | :aborted => return
+  }
+
+  _ = Net.write(socket, Message.bye(farewell).heading())
+}
