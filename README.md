@@ -263,8 +263,9 @@ uses and COUNT are never reset.
 - A command's text is read from its `do` line unchanged, and has no CR or LF. `turn` is written with
   every action in order, and each text unchanged.
 - `queued`, `delay`, `agreed`, `found` and `restore` are written with the values above.
-- Unless the connection fails, the function that writes to it is handed exactly those bytes, once and in
-  order, however messages are joined or cut into pieces. The proof ends there.
+- Unless the connection fails, the library's calls that send are given exactly those bytes, once and in
+  order, however messages are joined or cut into pieces. If a shutdown interrupts a write, only what the
+  library says that it didn't send is given to it again. The proof ends at those calls.
 
 The proofs are about calls that return, so they don't rule out a panic. Nor can they tell whether a
 player's checksums are honest.

@@ -39,6 +39,9 @@ pub fn send_mail(socket: net.ConnId, id: ClientId) -> Bool {
 }
 
 fn send(socket: net.ConnId, mail: [Run]) {
+  claim before write(to, _) { to == socket }
+  claim never uses network except [write]
+
   var output = Output.new()
   spec var sent: [u8] = []
   for run in mail {
@@ -57,12 +60,25 @@ fn send(socket: net.ConnId, mail: [Run]) {
     spec sent += bytes
   })
 
-  // The connection was given just the bytes that `Message.write` claims to add, in their order.
+  // `write` was given just the bytes that `Message.write` claims to add, in their order.
   // README.md relies on this. It's a step only because a `claim` can't name a `spec var`.
   prove sent == output.added
 }
 
 fn write(socket: net.ConnId, bytes: [u8]) {
+  // The library is first given all of the bytes, and then only those that it says it didn't send.
+  claim before net.write_counted(to, given, _) {
+    to == socket and given == bytes and net.write_counted never called and Net.write never called
+  }
+
+  claim before Net.write(to, rest) {
+    to == socket and Net.write never called and is_left_to_send(rest, bytes)
+  }
+
+  // Unless this fails, it says that it has sent them all.
+  claim if succeeds { Net.write returned :sent or is_left_to_send([], bytes) }
+  claim never uses network except [net.write_counted, Net.write]
+
   is_canceled = tasks.is_canceled() or not tasks.yield_now()
   sent = if is_canceled { 0 } else { net.write_counted(socket, bytes, max_time_without_reading).1 }
   if sent == bytes.size { return }
@@ -72,6 +88,13 @@ fn write(socket: net.ConnId, bytes: [u8]) {
   time_left = max_time_for_last_mail - Duration.from_ms(since_sigterm)
   outcome = tasks.uncanceled(time_left, () => Net.write(socket, bytes[sent..]))
   if outcome is not :sent { fail listener.EndReason.aborted }
+}
+
+spec fn is_left_to_send(rest: [u8], bytes: [u8]) -> Bool {
+  (net.write_counted never called and rest == bytes)
+    or (last net.write_counted returned (_, count)
+      and 0 <= count <= bytes.size
+      and rest == bytes[count..])
 }
 
 // The listener calls this whenever a connection ends, unless handle_connection returned normally.
