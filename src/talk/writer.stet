@@ -39,54 +39,58 @@ pub fn send_mail(socket: net.ConnId, id: ClientId) -> Bool {
 }
 
 fn send(socket: net.ConnId, mail: [Run]) {
-  claim before write(to, _) { to == socket }
-  claim never uses network except [write]
+  claim before Wire.write(to, _) { to.socket == socket }
+  claim never uses network except [Wire.write]
 
-  var output = Output.new()
-  spec var sent: [u8] = []
+  var output = Output.new(), wire = Wire { socket }
   for run in mail {
-    invariant sent + output.unsent == output.added
+    invariant wire.written + output.unsent == output.added
 
-    for _ in 0..run.count {
-      run.message.write(edit output, bytes => {
-        write(socket, bytes)
-        spec sent += bytes
-      })
-    }
+    for _ in 0..run.count { run.message.write(edit output, bytes => wire.write(bytes)) }
   }
 
-  output.flush(bytes => {
-    write(socket, bytes)
-    spec sent += bytes
-  })
+  output.flush(bytes => wire.write(bytes))
 
-  // `write` was given just the bytes that `Message.write` claims to add, in their order.
-  // README.md relies on this. It's a step only because a `claim` can't name a `spec var`.
-  prove sent == output.added
+  // The wire was given just the bytes that `Message.write` claims to add, in their order. README.md
+  // relies on this. It's a step only because a `claim` can't name a local.
+  prove wire.written == output.added
 }
 
-fn write(socket: net.ConnId, bytes: [u8]) {
+type Wire { socket: net.ConnId, written: ProofOnly<List<u8>> = proof_only([]) }
+
+fn Wire.write(edit self, bytes: [u8]) {
+  claim @written == old @written + bytes
+
   // The library is first given all of the bytes, and then only those that it says it didn't send.
   claim before net.write_counted(to, given, _) {
-    to == socket and given == bytes and net.write_counted never called and Net.write never called
+    to == old @socket
+      and given == bytes
+      and net.write_counted never called
+      and Net.write never called
   }
 
   claim before Net.write(to, rest) {
-    to == socket and Net.write never called and is_left_to_send(rest, bytes)
+    to == old @socket and Net.write never called and is_left_to_send(rest, bytes)
   }
 
   // Unless this fails, it says that it has sent them all.
   claim if succeeds { Net.write returned :sent or is_left_to_send([], bytes) }
   claim never uses network except [net.write_counted, Net.write]
 
+  @written = proof_only(@written + bytes)
   is_canceled = tasks.is_canceled() or not tasks.yield_now()
-  sent = if is_canceled { 0 } else { net.write_counted(socket, bytes, max_time_without_reading).1 }
+  sent = if is_canceled {
+    0
+  } else {
+    net.write_counted(@socket, bytes, max_time_without_reading).1
+  }
+
   if sent == bytes.size { return }
 
   // A shutdown cancels a connection that's between requests, even if it has mail on its way.
   since_sigterm = runtime.read(:since_sigterm_ms) else fail listener.EndReason.aborted
   time_left = max_time_for_last_mail - Duration.from_ms(since_sigterm)
-  outcome = tasks.uncanceled(time_left, () => Net.write(socket, bytes[sent..]))
+  outcome = tasks.uncanceled(time_left, () => Net.write(@socket, bytes[sent..]))
   if outcome is not :sent { fail listener.EndReason.aborted }
 }
 
