@@ -14,6 +14,9 @@ pub data Frame { line: Text, body: List<u8> = [], ticks_left: Int = 0 }
 
 pub data Command { turn: Int, text: Text }
 
+// An absent bot may be away or have left. Only what the others are told says which.
+pub type Presence = present | absent | rejoining
+
 pub data Bot {
   world: World = [0, 0, 0],
   history: List<World> = [[0, 0, 0]],  // the world after each turn, from turn 0
@@ -28,9 +31,8 @@ pub data Bot {
   disputed: Int = 0,               // the turn of the last `diverged` that it was sent
   restored_to: List<Int> = [],
   is_uploading: Bool = false,
-  has_left: Bool = false,  // It isn't present, though it may be away.
+  presence: Presence = :present,
   was_absent: Bool = false,
-  is_waiting: Bool = false,
   key: Text = "",
   rejoins: Int = 0,
   rejoined_at: Int = 0,            // the turn that it last came back to
@@ -65,6 +67,8 @@ fn Bot.snapshot_of(self, world: World) -> List<u8> {
 pub fn Bot.transfer_ticks(self) -> Int {
   if @speed is some(speed) { (10 * @snapshot_size).ceil_div(speed) } else { 0 }
 }
+
+pub fn Bot.is_present(self) -> Bool { @presence is :present }
 
 pub fn Bot.turn(self) -> Int { @history.size - 1 }
 
@@ -138,8 +142,7 @@ pub fn Bot.lose_link(edit self) {
 pub fn Bot.come_back(edit self, history: [World]) {
   @history = history
   @agreed = @turn() - 1
-  @has_left = false
-  @is_waiting = false
+  @presence = :present
   @is_paused = false
   @absent = Map()
   @outgoing = @unanswered.map(command => Frame { line: "do {command.turn} {command.text}" })

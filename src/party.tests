@@ -123,14 +123,14 @@ fn Party.tick(edit self) {
 fn Party.send_all_mail(edit self) {
   for who in 0..@bots.size {
     @send_mail(who)
-    if @bots[who].is_waiting
+    if @bots[who].presence is :rejoining
         and @bots[who].incoming.last()?.line is some(line)
         and line.starts_with("bye") {
       expect line == "bye no-seat" or (line == "bye no-snapshot" and @bots.any(bot => bot.is_liar))
       @leave(who)
     }
 
-    if @bots[who].has_left { continue }
+    if not @bots[who].is_present() { continue }
     if @bots[who].incoming.last()?.line == "bye timeout" { @time_out(who) }
     if @bots[who].incoming.last()?.line == "bye unstable" { @dismiss_unstable(who) }
   }
@@ -158,7 +158,7 @@ fn Party.check_grace(self, who: Int) {
 fn Party.dismiss_unstable(edit self, who: Int) {
   turn = @bots[who].disputed
   expect @bots[who].restores_before(turn) >= 3
-  expect @bots.any(witness => not witness.has_left and @outvotes(witness.history[turn], who, turn))
+  expect @bots.any(witness => witness.is_present() and @outvotes(witness.history[turn], who, turn))
   @leave(who)
 }
 
@@ -167,7 +167,7 @@ fn Party.dismiss_unstable(edit self, who: Int) {
 fn Party.outvotes(self, world: World, who: Int, turn: Int) -> Bool {
   @bots[who].history[turn] != world
     and @bots.count(other => other.history.get(turn) == world)
-      > @bots.count(other => not other.has_left and other.history[turn] != world)
+      > @bots.count(other => other.is_present() and other.history[turn] != world)
 }
 
 // Puts a bot's mail on its link.
@@ -189,17 +189,17 @@ fn Party.send_mail(edit self, who: Int) {
   }
 }
 
-fn Party.is_connected(self, who: Int) -> Bool { @bots[who].is_waiting or not @bots[who].has_left }
+fn Party.is_connected(self, who: Int) -> Bool { @bots[who].presence is not :absent }
 
 fn Party.note_restore(edit self, who: Int, turn: Int, world: World) {
-  if not @bots[who].is_waiting {
+  if @bots[who].is_present() {
     expect @bots[who].restores_before(turn) < 3
     return @bots[who].restored_to.push(turn)
   }
 
   expect @bots.count(other => other.history.get(turn) == world)
-    > @bots.count(other => not other.has_left and other.history[turn] != world)
-  donor = @bots.first_where(other => not other.has_left and other.history[turn] == world)
+    > @bots.count(other => other.is_present() and other.history[turn] != world)
+  donor = @bots.first_where(other => other.is_present() and other.history[turn] == world)
     else panic("nobody who is present has this state")
   @bots[who].come_back(copy donor.history[..turn + 1])
   @bots[who].caught_up_at = @ticks
@@ -229,7 +229,7 @@ pub fn Party.rejoin(edit self, who: Int) -> Bool {
   @ids[who] = answer else return false
   edit bot = @bots[who]
   bot.lose_link()
-  bot.is_waiting = true
+  bot.presence = :rejoining
   bot.rejoins += 1
   expect bytes_of(messages_in(@hub.take_mail(@ids[who])))
     == "rejoining {who} {@bots.size} 100 {@bots[who].answers}\n"
@@ -238,7 +238,7 @@ pub fn Party.rejoin(edit self, who: Int) -> Bool {
 
 pub fn Party.read(edit self, who: Int) {
   @send_all_mail()
-  if @bots[who].has_left or @bots[who].is_frozen { return }
+  if not @bots[who].is_present() or @bots[who].is_frozen { return }
   while @bots[who].incoming.first()?.ticks_left == 0 {
     frame = @bots[who].incoming.remove(0)
     @check(who, frame)
@@ -247,14 +247,14 @@ pub fn Party.read(edit self, who: Int) {
 }
 
 pub fn Party.write(edit self, who: Int) {
-  if @bots[who].has_left or @bots[who].is_frozen { return }
+  if not @bots[who].is_present() or @bots[who].is_frozen { return }
   while @bots[who].outgoing.first() is some(frame) {
     if request.parse_upload(frame.line) is some(upload) {
       if not @bots[who].is_uploading { _ = @hub.begin_upload(@ids[who], upload) }
       @bots[who].is_uploading = frame.ticks_left > 0
       if frame.ticks_left > 0 { return }
       @hub.finish_upload(edit @tx, @ids[who], upload.turn, Snapshot.new(frame.body))
-      expect @hub.uploads.bytes() == 0 or @bots.any(bot => bot.is_uploading and not bot.has_left)
+      expect @hub.uploads.bytes() == 0 or @bots.any(bot => bot.is_uploading and bot.is_present())
     } else {
       parsed = request.parse(frame.line) else panic("{frame.line} wasn't understood")
       @hub.handle(edit @tx, @ids[who], parsed, @now)
@@ -269,9 +269,8 @@ pub fn Party.leave(edit self, who: Int) {
   for other in 0..@bots.size { @send_mail(other) }
   if not @is_connected(who) { return }
   @hub.disconnect(edit @tx, @ids[who])
-  @bots[who].has_left = true
+  @bots[who].presence = :absent
   @bots[who].was_absent = true
-  @bots[who].is_waiting = false
 }
 
 fn Party.check(edit self, who: Int, frame: Frame) {
@@ -297,7 +296,7 @@ fn Party.check(edit self, who: Int, frame: Frame) {
     }
     ("agreed", [turn]) => {
       expect turn == me.agreed + 1
-      expect @bots.all(other => other.has_left or other.history[turn] == me.history[turn])
+      expect @bots.all(other => not other.is_present() or other.history[turn] == me.history[turn])
     }
 
     // The suspect hears this before any restore, so its state is still the one that was searched.
@@ -343,7 +342,7 @@ pub fn Party.finish(edit self, steps: [Step]) {
   @play(60 + 15 * @bots.size + 45 * @bots.count(bot => bot.is_frozen) + transfers, none)
 
   for who, bot in @bots {
-    if bot.has_left { continue }
+    if not bot.is_present() { continue }
     expect not bot.is_frozen and bot.unanswered.is_empty()
     expect @commands_played(who) == bot.promised.filter(command => command.turn <= bot.turn())
     if bot.is_paused {
@@ -351,12 +350,13 @@ pub fn Party.finish(edit self, steps: [Step]) {
     } else {
       expect bot.promised.all(command => command.turn <= bot.turn())
       expect bot.agreed >= bot.turn() - 1
-      expect @bots.all(other => other.has_left or other.world == bot.world)
+      expect @bots.all(other => not other.is_present() or other.world == bot.world)
       for seat, other in @bots {
-        expect not other.is_waiting and bot.absent.has(seat) == other.has_left
+        expect other.presence is not :rejoining and bot.absent.has(seat) != other.is_present()
         is_held = bot.absent.get(seat) == "away"
         expect not is_held or (@hold > 1s and not other.key.is_empty())
-        expect @departures_played(seat) == if other.has_left and not is_held { 1 } else { 0 }
+        expect @departures_played(seat)
+          == if not other.is_present() and not is_held { 1 } else { 0 }
       }
     }
   }
@@ -368,7 +368,7 @@ pub fn Party.finish(edit self, steps: [Step]) {
 // A pause is over a real difference, and this bot couldn't have ended it.
 fn Party.check_pause(self, bot: Bot) {
   turn = bot.agreed + 1
-  present = @bots.filter(other => not other.has_left)
+  present = @bots.filter(other => other.is_present())
   allies = present.count(other => other.history[turn] == bot.history[turn])
   expect allies < present.size
   expect bot.is_liar or 2 * allies <= @bots.size

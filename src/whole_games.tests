@@ -117,7 +117,7 @@ test "a snapshot of 256 KiB may take 2 s to upload or to download" {
   party.play(60, none)
   expect party.was_sent(2, "restore 10 262144")
   for who in 0..3 {
-    expect party.was_sent(who, "agreed 10") and not party.bots[who].has_left
+    expect party.was_sent(who, "agreed 10") and party.bots[who].is_present()
   }
 }
 
@@ -216,6 +216,6 @@ test "nobody is unstable without a majority against them" {
   party.diverge(1, turn: 40, object: 0)
   party.play(60, none)
   for who in 0..3 {
-    expect party.was_sent(who, "paused 40") and not party.bots[who].has_left
+    expect party.was_sent(who, "paused 40") and party.bots[who].is_present()
   }
 }
