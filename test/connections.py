@@ -1,25 +1,18 @@
 #!/usr/bin/env python3
-"""Has newcomers take all the connections that the built server will give them."""
+"""Has newcomers take all the connections that the built server will give them, and stops it
+with one open."""
 import asyncio
 import random
 
-from player import Player, run, until
-
-
-async def fill(first_line):
-    """Returns all who got in. The one who didn't leaves their connection open."""
-    players = []
-    while await (player := Player()).enter(first_line.format(len(players))):
-        players.append(player)
-    assert player.farewell == "full"
-    return players
+from player import Player, fill, until
+from server import run, stop
 
 
 async def rejoin(old):
     player = Player()
     player.key = old.key
     assert await player.enter(f"rejoin {old.key}"), player.greeting
-    await until([player], lambda player: player.restored)
+    await until([player], lambda player: player.restored_to)
     return player
 
 
@@ -72,6 +65,12 @@ async def any_crowd(seed):
         players[:back] = await asyncio.gather(*map(rejoin, players[:back]))
 
 
+async def stop_with_lobby_open():
+    assert await (player := Player()).enter("join duel 2") and player.greeting == "waiting 1 2"
+    stop()
+
+
+run(stop_with_lobby_open)
 run(held_seat, files=1024)
 for seed in range(4):
     run(any_crowd, seed, files=128)

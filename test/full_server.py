@@ -6,30 +6,29 @@ usage: full_server.py [UPLOAD_BYTES_PER_SECOND]
 import asyncio
 import sys
 
-from player import Player, State, run, until
+from player import Player, State, fill, until
+from server import run
 
 SPEED = int(sys.argv[1]) if sys.argv[1:] else None
 LARGEST = State(8 << 20)
 
 
-async def fill():
+async def fill_with_games():
     """Returns the players of all the games that started."""
-    players = []
-    while await (player := Player(LARGEST, upload_speed=SPEED)).enter("join game 16"):
-        players.append(player)
-    assert player.farewell == "full" and len(players) >= 30 * 16
+    players = await fill("join game 16", state=LARGEST, upload_speed=SPEED)
+    assert len(players) >= 30 * 16
     await asyncio.sleep(3)
     return [player for player in players if player.seat is not None]
 
 
 async def goes_on(players, restored):
-    await until(players + restored, lambda _: all(player.restored for player in restored))
-    last = max(player.restored for player in restored)
+    await until(players + restored, lambda _: all(player.restored_to for player in restored))
+    last = max(player.restored_to[-1] for player in restored)
     await until(players + restored, lambda player: player.agreed > last + 50)
 
 
 async def repairs():
-    players = await fill()
+    players = await fill_with_games()
     odd = [player for player in players if player.seat == 15]
     for player in odd:
         player.is_odd = True
@@ -38,7 +37,7 @@ async def repairs():
 
 
 async def rejoins():
-    players = await fill()
+    players = await fill_with_games()
     stayers = [player for player in players if player.seat != 15]
     back = []
     for old in set(players) - set(stayers):

@@ -1,15 +1,17 @@
-"""A client that answers at once, and a server for it to play on. Several scripts share these."""
+"""The client that the scripts play with. It answers at once, unless it's told otherwise."""
 import asyncio
+import collections
 import hashlib
 import os
-import resource
 import socket
-import subprocess
 import time
 
 PORT = int(os.environ["PORT"])
 PIECE = 16 << 10
+NEVER = float("inf")
+
 ENTERED = []  # Otherwise a player that a script is done with would be collected, and hang up.
+FAILURES = []  # Any player's failure fails the script.
 
 
 class State:
@@ -19,14 +21,40 @@ class State:
 
 
 class Player:
-    """Speeds are in bytes a second. It sends `commands` of the largest size after each turn."""
-
-    def __init__(self, state=State(32), has_key=True, commands=0, read_speed=None, upload_speed=None):
-        self.state, self.has_key, self.commands = state, has_key, commands
+    def __init__(
+        self,
+        state=State(32),
+        has_key=True,
+        forbidden=(),  # It fails if a line begins with one of these words, once it has got in.
+        commands=0,  # how many it gives after each turn
+        command_size=1024,
+        first_report=1,  # It reports nothing until this turn.
+        goes_wrong_at=NEVER,
+        freezes_at=NEVER,
+        read_speed=None,  # in bytes a second
+        upload_speed=None,
+        restore_delay=0,  # how many seconds it waits before it reads a snapshot
+    ):
+        self.state, self.has_key, self.forbidden = state, has_key, forbidden
+        self.commands, self.command_size, self.first_report = commands, command_size, first_report
+        self.goes_wrong_at, self.freezes_at = goes_wrong_at, freezes_at
         self.read_speed, self.upload_speed = read_speed, upload_speed
-        self.seat = self.key = self.restored = self.farewell = None
+        self.restore_delay = restore_delay
+
+        # A script may change these as it plays.
         self.is_odd = self.is_frozen = False
-        self.agreed, self.news, self.read_until = 0, [], 0
+        self.may_read, self.may_finish_upload = asyncio.Event(), asyncio.Event()
+        self.may_read.set()
+        self.may_finish_upload.set()
+
+        self.seat = self.key = self.farewell = None
+        self.turn = self.reported = self.agreed = self.read_until = 0
+        self.has_begun_upload = False
+        self.news, self.restored_to = [], []
+        self.digests, self.turn_times = {}, {}
+
+        # Its own commands. Each is a hash, along with its turn once it has one.
+        self.unanswered, self.accepted, self.played = collections.deque(), [], []
 
     async def enter(self, first_line):
         """Returns whether the server let it in."""
@@ -38,7 +66,7 @@ class Player:
         self.tasks = [asyncio.create_task(self.write())]
         ENTERED.append(self)
         self.say(first_line)
-        self.greeting = await self.read_line()
+        self.greeting = (await self.read_line()).decode().strip()
         await self.hear(self.greeting)
         if not self.farewell:
             self.tasks.append(asyncio.create_task(self.play()))
@@ -49,18 +77,38 @@ class Player:
             task.cancel()
         self.writer.close()
 
-    def say(self, line):
+    def send(self, data):
         if not self.is_frozen:
-            self.outgoing.put_nowait(f"{line}\n".encode())
+            self.outgoing.put_nowait(data)
+
+    def say(self, line):
+        self.send(f"{line}\n".encode())
+
+    def give(self, texts, seen=0):
+        self.unanswered += [hash(text + b"\n") for text in texts]
+        self.send(b"".join(b"do %d %s\n" % (seen, text) for text in texts))
 
     async def write(self):
-        while True:
-            data = memoryview(await self.outgoing.get())
-            for at in range(0, len(data), 4 * PIECE):
-                self.writer.write(data[at : at + 4 * PIECE])
-                await self.writer.drain()
-                if self.upload_speed and data.obj is self.state.snapshot:
-                    await asyncio.sleep(4 * PIECE / self.upload_speed)
+        try:
+            while True:
+                data = await self.outgoing.get()
+                if data is self.state.snapshot:
+                    await self.upload()
+                else:
+                    self.writer.write(data)
+                    await self.writer.drain()
+        except ConnectionError:
+            pass  # `play` fails, unless the server said why.
+
+    async def upload(self):
+        snapshot, began = memoryview(self.state.snapshot), time.monotonic()
+        for at in range(0, len(snapshot), PIECE):
+            if self.upload_speed:
+                await asyncio.sleep(began + (at + PIECE) / self.upload_speed - time.monotonic())
+            self.writer.write(snapshot[at : at + PIECE])
+            self.has_begun_upload = True
+            await self.writer.drain()
+            await self.may_finish_upload.wait()
 
     async def pace(self, size):
         """Takes the time that `size` bytes would on its link."""
@@ -72,14 +120,18 @@ class Player:
         line = await self.reader.readline()
         assert line, "the server hung up"
         await self.pace(len(line))
-        return line.decode().strip()
+        return line
 
     async def play(self):
-        while not self.farewell:
-            await self.hear(await self.read_line())
+        try:
+            while not self.farewell and await self.may_read.wait():
+                line = (await self.read_line()).decode().strip()
+                assert line.split()[0] not in self.forbidden, f"seat {self.seat} got {line}"
+                await self.hear(line)
+        except Exception as failure:
+            FAILURES.append(failure)
 
     async def hear(self, line):
-        checksum = "0" * 64 if self.is_odd else self.state.checksum
         match line.split():
             case ["start" | "rejoining", seat, *_]:
                 self.seat = int(seat)
@@ -87,12 +139,12 @@ class Player:
                     self.say("key")
             case ["key", key]:
                 self.key = key
+            case ["queued", turn]:
+                self.accepted.append((int(turn), self.unanswered.popleft()))
+            case ["refused"]:
+                self.unanswered.popleft()
             case ["turn", turn, count]:
-                for _ in range(int(count)):
-                    await self.read_line()
-                self.say(f"sum {turn} {checksum}")
-                for _ in range(self.commands):
-                    self.say(f"do {turn} {'x' * 1024}")
+                self.play_turn(int(turn), [await self.read_line() for _ in range(int(count))])
             case ["ping"]:
                 self.say("pong")
             case ["agreed", turn]:
@@ -101,46 +153,70 @@ class Player:
                 self.say(f"parts {turn} {first} {size}" + f" {self.is_odd}" * 16)
             case ["upload", turn]:
                 self.say(f"snapshot {turn} {len(self.state.snapshot)}")
-                self.outgoing.put_nowait(self.state.snapshot)
+                self.send(self.state.snapshot)
             case ["restore", turn, size]:
-                for at in range(0, int(size), PIECE):
-                    piece = await self.reader.readexactly(min(PIECE, int(size) - at))
-                    assert piece == self.state.snapshot[at : at + PIECE]
-                    await self.pace(len(piece))
-                self.is_odd, self.restored = False, int(turn)
-                self.say(f"sum {turn} {self.state.checksum}")
+                await self.restore(int(turn), int(size))
             case ["bye", reason]:
                 self.farewell = reason
             case ["away" | "back" | "gone" | "paused", _]:
                 self.news.append(line)
 
+    def play_turn(self, turn, actions):
+        digest = hash(b"".join(actions))
+        if turn not in self.digests:
+            self.turn, self.digests[turn], self.turn_times[turn] = turn, digest, time.monotonic()
+            self.is_odd |= turn == self.goes_wrong_at
+            self.is_frozen |= turn == self.freezes_at
+            mine = b"do %d " % self.seat
+            self.played += [(turn, hash(a[len(mine) :])) for a in actions if a.startswith(mine)]
+            if self.commands:
+                self.give([b"x" * self.command_size] * self.commands, seen=turn - 1)
+        assert self.digests[turn] == digest, f"turn {turn} changed when it was sent again"
+        if turn >= self.first_report:
+            self.report_through(turn)
+
+    def report_through(self, turn):
+        while self.reported < turn:
+            self.reported += 1
+            self.say(f"sum {self.reported} {'0' * 64 if self.is_odd else self.state.checksum}")
+
+    async def restore(self, turn, size):
+        assert size == len(self.state.snapshot)
+        await asyncio.sleep(self.restore_delay)
+        for at in range(0, size, PIECE):
+            piece = await self.reader.readexactly(min(PIECE, size - at))
+            assert piece == self.state.snapshot[at : at + PIECE]
+            await self.pace(len(piece))
+        self.is_odd, self.reported = False, turn - 1
+        self.restored_to.append(turn)
+        self.report_through(turn)
+
+
+async def start_game(name, players):
+    """The players get their seats in this order."""
+    for player in players:
+        assert await player.enter(f"join {name} {len(players)}"), player.greeting
+    return players
+
+
+async def fill(first_line, **traits):
+    """Adds players until the server is full. The one who didn't get in keeps their connection."""
+    players = []
+    while await (player := Player(**traits)).enter(first_line.format(len(players))):
+        players.append(player)
+    assert player.farewell == "full"
+    return players
+
+
+def raise_any_failure():
+    if FAILURES:
+        raise FAILURES[0]
+
 
 async def until(players, condition):
     """Waits until the condition holds for all the players, who mustn't be dismissed before."""
     while late := [player for player in players if not condition(player)]:
+        raise_any_failure()
         for player in late:
             assert not player.farewell, f"seat {player.seat} got bye {player.farewell}"
-            for task in player.tasks:
-                if task.done():
-                    task.result()
-        await asyncio.sleep(0.05)
-
-
-def run(check, *arguments, options=(), memory=None, files=None, seconds=60):
-    """Runs `check` against a server of its own, which may have that much memory and open files."""
-    print(check.__name__, *arguments, flush=True)
-    _, max_files = resource.getrlimit(resource.RLIMIT_NOFILE)
-    resource.setrlimit(resource.RLIMIT_NOFILE, (min(4096, max_files), max_files))
-    with subprocess.Popen(
-        [os.environ["PROGRAM"], "--listen", f"127.0.0.1:{PORT}", *options],
-        stdout=subprocess.PIPE,
-        env={**os.environ, **({"STET_MEMORY": memory} if memory else {})},
-        preexec_fn=files and (lambda: resource.setrlimit(resource.RLIMIT_NOFILE, (files, files))),
-    ) as server:
-        try:
-            assert server.stdout.readline().startswith(b"listening")
-            asyncio.run(asyncio.wait_for(check(*arguments), seconds))
-        finally:
-            server.terminate()
-            ENTERED.clear()
-    assert server.returncode == 0
+        await asyncio.sleep(0.02)

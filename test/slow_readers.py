@@ -2,20 +2,18 @@
 """Has the built server seal turns faster than one player in each game can read them."""
 import asyncio
 
-from player import Player, run, until
+from player import Player, start_game, until
+from server import run
 
 
-async def start_game(name, slow):
-    players = [Player(commands=32), Player(commands=32), slow]
-    for player in players:
-        assert await player.enter(f"join {name} 3")
-    return players
+async def start_busy_game(name, slow):
+    return await start_game(name, [Player(commands=32), Player(commands=32), slow])
 
 
 async def with_key(commands):
     """The game slows to the reader's pace, until they stop answering."""
     slow = Player(read_speed=256 << 10, commands=commands)
-    players = await start_game(f"key-{commands}", slow)
+    players = await start_busy_game(f"key-{commands}", slow)
     await asyncio.sleep(30)
     assert not any(player.news for player in players), players[0].news
     agreed = players[0].agreed
@@ -26,7 +24,7 @@ async def with_key(commands):
 
 async def without_key():
     """Turn 48 takes the reader 26 s to get to, which is within the patience."""
-    first, *_ = await start_game("no-key", Player(has_key=False, read_speed=98 << 10))
+    first, *_ = await start_busy_game("no-key", Player(has_key=False, read_speed=98 << 10))
     await until([first], lambda player: player.agreed >= 48 or player.news)
     assert first.agreed >= 48, first.news
 
@@ -37,13 +35,12 @@ async def slow_readers():
 
 async def deaf_flood(requests):
     """Replies that nobody reads don't fill the memory, or save their player from a timeout."""
-    stayer, deaf = Player(), Player()
-    for player in [stayer, deaf]:
-        assert await player.enter("join flood 2")
-    deaf.tasks[1].cancel()
-    deaf.outgoing.put_nowait(requests * 1_000_000)
+    stayer, deaf = await start_game("flood", [Player(), Player()])
+    deaf.may_read.clear()
+    deaf.send(requests * 1_000_000)
     await until([stayer], lambda player: player.news == ["away 1"])
     assert await Player().enter("join newcomer 1")
+    deaf.drop()
     deaf.writer.transport.abort()
 
 
