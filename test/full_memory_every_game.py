@@ -1,7 +1,7 @@
 #!/usr/bin/env python3
 """Fills the built server's memory with games, which then all need the largest snapshot at once.
 
-usage: full_server.py [UPLOAD_BYTES_PER_SECOND]
+usage: full_memory_every_game.py [UPLOAD_BYTES_PER_SECOND]
 """
 import asyncio
 import sys

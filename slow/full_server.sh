@@ -1,4 +1,0 @@
-#!/bin/sh
-# Has the donors of a full server upload at 1 MiB a second, which takes about five minutes.
-# usage: PROGRAM=tmp/main PORT=9000 slow/full_server.sh
-exec "$(dirname "$0")/../test/full_server.py" 1048576
