@@ -66,12 +66,12 @@ pub spec fn restores_all_in_need(
 ) -> Bool {
   (every restoration in restorations {
     restoration.snapshot == snapshot
-      and roster.seats.presence().get(restoration.seat) == (not restoration.is_rejoin)
+      and roster.presence().get(restoration.seat) == (not restoration.is_rejoin)
       and roster.seats.is_rejoining(restoration.seat) == restoration.is_rejoin
   })
-    and every seat in 0..roster.seats.presence().size {
+    and every seat in 0..roster.presence().size {
       is_odd = ballot.votes.get(seat) is some(some(own)) and own != snapshot.checksum
-      if roster.seats.is_rejoining(seat) or (roster.seats.presence()[seat] and is_odd) {
+      if roster.seats.is_rejoining(seat) or (roster.presence()[seat] and is_odd) {
         any restoration in restorations { restoration.seat == seat }
       }
     }

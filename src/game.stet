@@ -38,14 +38,12 @@ pub type Game {
   referee: Referee,
 }
   // A dispute opens as soon as the reports differ, and lasts for as long as they do.
-  claim @referee.is_up_to_date(@roster.seats.presence())
+  claim @referee.is_up_to_date(@roster.presence())
   claim @referee.is_awaited(@roster)
 
   // Players who disagree without a majority are never sent on, whatever is recorded of it.
   claim every method {
-    if @referee.is_deadlocked(@roster.seats.presence()) {
-      @turns.last_sealed == old @turns.last_sealed
-    }
+    if @referee.is_deadlocked(@roster.presence()) { @turns.last_sealed == old @turns.last_sealed }
   }
 
   // Nothing ends such a deadlock while two of its sides are still present.
@@ -103,8 +101,8 @@ pub type Game {
   claim every pub method except [take_mail] { Roster.take_mail never called }
 
 spec fn Game.keeps_deadlock(self, before: Game) -> Bool {
-  if before.referee.is_deadlocked(before.roster.seats.presence()) {
-    @referee.keeps_votes(before.referee, @roster.seats.presence())
+  if before.referee.is_deadlocked(before.roster.presence()) {
+    @referee.keeps_votes(before.referee, @roster.presence())
   }
 }
 
@@ -123,7 +121,7 @@ spec fn Game.has_right_delay(self) -> Bool {
 
 spec fn Game.is_enough(self, delay: Int) -> Bool {
   every seat in 0..@links.size {
-    if @roster.seats.presence().get(seat) == true {
+    if @roster.presence().get(seat) == true {
       every trip in @links[seat].samples { latency.is_in_time(trip, delay, @timing.turn) }
     }
   }
@@ -173,7 +171,7 @@ pub fn Game.tick(edit self, now: MonotonicTime) {
     or @turns.kept.size == 50
   claim if @turns.last_sealed > old @turns.last_sealed {
     @turns.kept.last() is some(turn) and every seat in 0..@roster.mail.size {
-      if @roster.seats.presence()[seat] { @roster.mail[seat].last() == :turn(turn) }
+      if @roster.presence()[seat] { @roster.mail[seat].last() == :turn(turn) }
     }
   }
 
@@ -183,7 +181,7 @@ pub fn Game.tick(edit self, now: MonotonicTime) {
   claim @has_right_delay()
   claim if @delay != old @delay {
     every seat in 0..@roster.mail.size {
-      if @roster.seats.presence()[seat] {
+      if @roster.presence()[seat] {
         @roster.mail[seat][(old @roster.mail)[seat].size..].has(:delay(@delay))
       }
     }
@@ -241,7 +239,7 @@ pub fn Game.handle(edit self, seat: Seat, request: Request, now: MonotonicTime) 
 
   // A report that's due is counted, and nobody is dismissed for it.
   claim if request is :sum(turn, checksum) and (old self).is_due(seat, turn, checksum) {
-    Reports.add called and @roster.seats.presence() == (old @roster.seats).presence()
+    Reports.add called and @roster.presence() == (old @roster).presence()
   }
 
   @obey(seat, request, now) catch departure { @see_off(seat, departure) }
@@ -309,10 +307,10 @@ pub fn Game.take_snapshot(edit self, seat: Seat, turn: Size, snapshot: Snapshot)
   claim if (old @referee).is_answered_by(seat, turn, snapshot) {
     every other in 0..@roster.mail.size {
       before = (old @roster.mail)[other]
-      is_odd = (old @roster.seats).presence()[other]
+      is_odd = (old @roster).presence()[other]
         and (old @referee.reports).first_vote(other) != snapshot.checksum
       if is_odd or (old @roster.seats).is_rejoining(other) {
-        @roster.seats.presence()[other]
+        @roster.presence()[other]
           and adds_restore(before, @roster.mail[other], turn, snapshot, @turns.since(turn))
       } else {
         adds_notices(before, @roster.mail[other])

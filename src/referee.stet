@@ -1,5 +1,4 @@
-// Judges a game's turns by their checksums, oldest first. Each is agreed, after a review if need
-// be.
+// Judges a game's turns by their checksums, oldest first. One that can't be agreed yet is reviewed.
 import ./ballot { Ballot, Checksum }
 import ./debts { Debt }
 import ./donors { restorations_from, restores_all_in_need }
@@ -94,7 +93,7 @@ spec fn Referee.has_difference(self, is_present: [Bool]) -> Bool {
 // A turn that isn't disputed is only held back while someone is rejoining, or the game is over.
 pub spec fn Referee.is_awaited(self, roster: Roster) -> Bool {
   if @review is some(review) and review.dispute is none {
-    roster.seats.has_rejoiner() or not roster.seats.presence().has(true)
+    roster.seats.has_rejoiner() or not roster.presence().has(true)
   }
 }
 
@@ -130,11 +129,9 @@ pub fn Referee.take_checksum(
   edit roster: Roster,
   edit turns: Turns,
 ) {
-  proved require @is_up_to_date(roster.seats.presence())
-    and roster.seats.presence().get(seat) == true
-  claim @is_up_to_date(roster.seats.presence())
-    and roster.seats.presence() == (old roster.seats).presence()
-  claim @keeps_votes(old self, roster.seats.presence()) and @is_awaited(roster)
+  proved require @is_up_to_date(roster.presence()) and roster.presence().get(seat) == true
+  claim @is_up_to_date(roster.presence()) and roster.keeps_presence(old roster)
+  claim @keeps_votes(old self, roster.presence()) and @is_awaited(roster)
 
   @reports.add(seat, checksum)
   @judge(edit roster, edit turns)
@@ -149,10 +146,8 @@ pub fn Referee.take_parts(
   parts: Parts,
   edit roster: Roster,
 ) {
-  proved require @is_up_to_date(roster.seats.presence())
-  claim @is_up_to_date(roster.seats.presence())
-    and roster.seats.presence() == (old roster.seats).presence()
-  claim identical(roster.seats, old roster.seats)
+  proved require @is_up_to_date(roster.presence())
+  claim @is_up_to_date(roster.presence()) and identical(roster.seats, old roster.seats)
 
   if edit @review is some(review) and review.ballot.turn == turn {
     review.take_parts(seat, span, parts, edit roster)
@@ -201,25 +196,24 @@ pub fn Referee.take_snapshot(
   edit roster: Roster,
   edit turns: Turns,
 ) -> List<Restoration> {
-  proved require @is_up_to_date(roster.seats.presence()) and @is_awaited(roster)
-  proved require roster.seats.presence().get(seat) == true
-  claim @is_up_to_date(roster.seats.presence()) and @is_awaited(roster)
+  proved require @is_up_to_date(roster.presence()) and @is_awaited(roster)
+  proved require roster.presence().get(seat) == true
+  claim @is_up_to_date(roster.presence()) and @is_awaited(roster)
   claim is_by_seat(result)
   claim @restores.only_adds(old @restores, result)
   claim every restoration in result { (old @reports).is_counted_in(restoration.ballot) }
   claim if result.is_empty() {
-    roster.seats.presence() == (old roster.seats).presence()
-      and @keeps_votes(old self, roster.seats.presence())
+    roster.keeps_presence(old roster) and @keeps_votes(old self, roster.presence())
   } else {
     @reports.last_agreed == old @reports.last_agreed
-      and not (old self).is_deadlocked((old roster.seats).presence())
+      and not (old self).is_deadlocked((old roster).presence())
   }
 
   claim if (old @review)?.ballot is some(ballot) and ballot.is_won_by(snapshot.checksum) {
     restores_all_in_need(result, ballot, snapshot, old roster)
       and not result.is_empty()
       and roster.only_adds_notices(old roster)
-      and every restoration in result { roster.seats.presence().get(restoration.seat) == true }
+      and every restoration in result { roster.presence().get(restoration.seat) == true }
   }
 
   edit review = @review else panic("nobody asked for this snapshot")
@@ -239,10 +233,9 @@ pub fn Referee.take_snapshot(
 
 // Carries on without a player who is no longer present, or no longer rejoining.
 pub fn Referee.drop_player(edit self, seat: Seat, edit roster: Roster, edit turns: Turns) {
-  proved require @is_consistent(roster.seats.presence())
-  claim @is_up_to_date(roster.seats.presence())
-    and roster.seats.presence() == (old roster.seats).presence()
-  claim @keeps_difference(old self, roster.seats.presence()) and @is_awaited(roster)
+  proved require @is_consistent(roster.presence())
+  claim @is_up_to_date(roster.presence()) and roster.keeps_presence(old roster)
+  claim @keeps_difference(old self, roster.presence()) and @is_awaited(roster)
   claim @spares_nonvoters(old self, roster, old roster)
 
   @asks.retain(ask => ask.0 != seat)
@@ -253,7 +246,7 @@ pub fn Referee.drop_player(edit self, seat: Seat, edit roster: Roster, edit turn
 // Every report, departure and false snapshot ends here. No restore can need a turn once it's
 // agreed.
 fn Referee.judge(edit self, edit roster: Roster, edit turns: Turns) {
-  proved require @is_consistent(roster.seats.presence())
+  proved require @is_consistent(roster.presence())
 
   @compare_checksums(edit roster)
   @ask_for_snapshot(edit roster)
@@ -263,10 +256,9 @@ fn Referee.judge(edit self, edit roster: Roster, edit turns: Turns) {
 // Agrees on as many turns as it can, in order. It stops at the first that differs, or that can
 // bring back those who are rejoining.
 fn Referee.compare_checksums(edit self, edit roster: Roster) {
-  proved require @is_consistent(roster.seats.presence())
-  claim @is_up_to_date(roster.seats.presence())
-    and roster.seats.presence() == (old roster.seats).presence()
-  claim @keeps_difference(old self, roster.seats.presence()) and @is_awaited(roster)
+  proved require @is_consistent(roster.presence())
+  claim @is_up_to_date(roster.presence()) and roster.keeps_presence(old roster)
+  claim @keeps_difference(old self, roster.presence()) and @is_awaited(roster)
   claim @spares_nonvoters(old self, roster, old roster)
 
   // A turn only counts as agreed, or is said to be, if all who are present reported one checksum.
@@ -278,28 +270,27 @@ fn Referee.compare_checksums(edit self, edit roster: Roster) {
   claim before Roster.say_agreed(told, turn) {
     last Reports.ballot returned some(ballot)
       and ballot.turn == turn
-      and is_unanimous(ballot, told.seats.presence())
+      and is_unanimous(ballot, told.presence())
   }
 
   present = roster.seats.present()
   while @reports.ballot(present) is some(ballot) {
     // The prover finds these by itself, but only in its longer search.
-    invariant @is_consistent(roster.seats.presence())
-      and roster.seats.presence() == (old roster.seats).presence()
-    invariant @keeps_difference(old self, roster.seats.presence())
+    invariant @is_consistent(roster.presence()) and roster.keeps_presence(old roster)
+    invariant @keeps_difference(old self, roster.presence())
     invariant @spares_nonvoters(old self, roster, old roster)
 
     checksum = ballot.consensus(present) else {
       // There's no consensus, so someone differs from the first player who is present.
       prove any seat in present { @reports.first_vote(seat) != @reports.first_vote(present[0]) }
-      prove @has_all_votes(roster.seats.presence()),
-        @has_difference(roster.seats.presence()),
-        roster.seats.presence().has(true)
+      prove @has_all_votes(roster.presence()),
+        @has_difference(roster.presence()),
+        roster.presence().has(true)
       if @review is none { @review = Review.disputed(ballot, edit roster) }
       return
     }
 
-    prove is_unanimous(ballot, roster.seats.presence())
+    prove is_unanimous(ballot, roster.presence())
     has_majority = ballot.majority() == checksum
     @review = if has_majority { @review_for_rejoiners(ballot, present, edit roster) } else { none }
     if @review is not none { return }
@@ -319,7 +310,7 @@ fn Referee.review_for_rejoiners(
   present: [Seat],
   edit roster: Roster,
 ) -> Review? {
-  claim roster.seats.presence() == (old roster.seats).presence()
+  claim roster.keeps_presence(old roster)
   claim if result is some(review) {
     review.ballot == (@review?.ballot else ballot)
       and review.dispute is none
@@ -339,7 +330,7 @@ fn Referee.review_for_rejoiners(
 
 // No majority outvoted these players, so a rejoin mustn't overwrite them.
 fn release_dissenters(ballot: Ballot, agreed: Checksum, edit roster: Roster) {
-  claim roster.seats.presence() == (old roster.seats).presence()
+  claim roster.keeps_presence(old roster)
   claim every seat: Seat {
     if (old roster.seats).is_held(seat) {
       roster.seats.is_held(seat) or ballot.votes.get(seat) is some(some(_))

@@ -26,8 +26,8 @@ pub fn Review.disputed(ballot: Ballot, edit roster: Roster) -> Review {
   claim result.ballot == ballot and result.dispute is not none
 
   // The game isn't paused if someone is there to supply a majority's snapshot.
-  claim every seat in 0..roster.seats.presence().size {
-    if roster.seats.presence()[seat]
+  claim every seat in 0..roster.presence().size {
+    if roster.presence()[seat]
         and ballot.votes.get(seat) is some(some(vote))
         and ballot.is_won_by(vote) {
       not result.pauses_game()
@@ -69,9 +69,9 @@ pub fn Review.take_parts(edit self, seat: Seat, span: Span, parts: Parts, edit r
 pub fn Review.unstable_player(self, roster: Roster, restores: Restores) -> Seat? {
   claim if result is some(seat) {
     @dispute is not none
-      and roster.seats.presence().get(seat) == true
+      and roster.presence().get(seat) == true
       and restores.count_before(seat, @ballot.turn) >= 3
-      and @ballot.outvotes(seat, roster.seats.presence())
+      and @ballot.outvotes(seat, roster.presence())
   }
 
   if (try @dispute).is_searching() { return none }
@@ -96,7 +96,7 @@ pub fn Review.next_donor(edit self, roster: Roster, restores: Restores) -> Seat?
 
 // Carries on without a player who is no longer present.
 pub fn Review.drop_player(edit self, seat: Seat, edit roster: Roster) {
-  claim roster.seats.presence() == (old roster.seats).presence()
+  claim roster.keeps_presence(old roster)
 
   if edit @dispute is some(dispute) { dispute.drop_player(@ballot, seat, edit roster) }
   if @donors.has(seat) { @drop_donor(seat, edit roster) }
@@ -104,7 +104,7 @@ pub fn Review.drop_player(edit self, seat: Seat, edit roster: Roster) {
 
 // Call this when a donor has gone, or has sent a snapshot that isn't the majority's.
 pub fn Review.drop_donor(edit self, seat: Seat, edit roster: Roster) {
-  claim roster.seats.presence() == (old roster.seats).presence()
+  claim roster.keeps_presence(old roster)
 
   @donors.remove(seat)
   if @dispute is none or not @donors.is_empty() { return }

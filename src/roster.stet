@@ -14,9 +14,11 @@ pub type Roster { pub readonly seats: Seats, pub readonly mail: List<List<Messag
       and every seat in 0..@mail.size { (old @mail)[seat].is_prefix_of(@mail[seat]) }
   }
 
-  claim every method except [remove, readmit_rejoiners] {
-    @seats.presence() == (old @seats).presence()
-  }
+  claim every method except [remove, readmit_rejoiners] { @keeps_presence(old self) }
+
+pub spec fn Roster.presence(self) -> [Bool] { @seats.presence() }
+
+pub spec fn Roster.keeps_presence(self, before: Roster) -> Bool { @presence() == before.presence() }
 
 pub fn Roster.new(players: Size) -> Roster {
   Roster { seats: Seats.new(players), mail: List.filled(players, List<Message>()) }

@@ -74,7 +74,7 @@ fn Game.dismiss_unstable(edit self) {
 fn Game.remove(edit self, seat: Seat, departure: Departure) {
   require @roster.seats.is_present(seat)
   proved require if departure.farewell == :unstable { @is_unstable(seat) }
-  claim @roster.seats.presence() == (old @roster.seats).presence().with_item_at(seat, false)
+  claim @roster.presence() == (old @roster).presence().with_item_at(seat, false)
   claim @only_loses_players(old self)
   claim @referee.spares_nonvoters(old @referee, @roster, old @roster)
   claim if departure.may_return and (old @passes)[seat].is_valid() {
@@ -139,12 +139,11 @@ fn Game.end_long_absences(edit self) {
 // Nobody has come back, a difference between those who remain is still open, and nothing has been
 // booked for those who were already absent. This carries through any number of departures.
 spec fn Game.only_loses_players(self, before: Game) -> Bool {
-  is_among(@roster.seats.presence(), before.roster.seats.presence())
-    and @referee.keeps_difference(before.referee, @roster.seats.presence())
+  is_among(@roster.presence(), before.roster.presence())
+    and @referee.keeps_difference(before.referee, @roster.presence())
     and @turns.lanes.size == before.turns.lanes.size
     and every seat in 0..@turns.lanes.size {
-      before.roster.seats.presence().get(seat) == true
-        or @turns.lanes[seat] == before.turns.lanes[seat]
+      before.roster.presence().get(seat) == true or @turns.lanes[seat] == before.turns.lanes[seat]
     }
 }
 
@@ -166,6 +165,6 @@ spec fn Game.is_unstable(self, seat: Seat) -> Bool {
   @referee.review is some(review)
     and review.dispute is not none
     and @referee.reports.is_counted_in(review.ballot)
-    and review.ballot.outvotes(seat, @roster.seats.presence())
+    and review.ballot.outvotes(seat, @roster.presence())
     and @referee.restores.count_before(seat, review.ballot.turn) >= 3
 }

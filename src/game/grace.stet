@@ -99,27 +99,27 @@ fn Game.dismiss_stragglers(edit self) {
 spec fn Game.is_waiting_for(self, seat: Seat) -> Bool {
   @turns.kept.size == 50
     and @referee.reports.first_vote(seat) is none
-    and any other in 0..@roster.seats.presence().size {
-      @roster.seats.presence()[other] and @referee.reports.first_vote(other) is not none
+    and any other in 0..@roster.presence().size {
+      @roster.presence()[other] and @referee.reports.first_vote(other) is not none
     }
 }
 
 // At least half of the seats that haven't left are present and have reported the oldest open turn.
 spec fn Game.has_heard_from_half(self) -> Bool {
-  seats = range_list(0, @roster.seats.presence().size)
+  seats = range_list(0, @roster.presence().size)
   2 * seats.count(
-    seat => @roster.seats.presence()[seat] and @referee.reports.first_vote(seat) is not none
-  ) >= seats.count(seat => @roster.seats.presence()[seat] or @roster.seats.is_held(seat))
+    seat => @roster.presence()[seat] and @referee.reports.first_vote(seat) is not none
+  ) >= seats.count(seat => @roster.presence()[seat] or @roster.seats.is_held(seat))
 }
 
 // Anyone who is no longer present has a held seat in a game that goes on, a key with a use left,
 // and no vote that could cost them the seat in a tie.
 spec fn Game.has_only_lost_returners(self, before: Game) -> Bool {
-  every seat in 0..@roster.seats.presence().size {
-    if before.roster.seats.presence().get(seat) == true and not @roster.seats.presence()[seat] {
+  every seat in 0..@roster.presence().size {
+    if before.roster.presence().get(seat) == true and not @roster.presence()[seat] {
       @roster.seats.is_held(seat)
         and @timing.hold > 0s
-        and @roster.seats.presence().has(true)
+        and @roster.presence().has(true)
         and @passes.get(seat) is some(pass)
         and pass.is_issued
         and pass.uses < 5
