@@ -119,11 +119,21 @@ pub fn Roster.tell_everyone(edit self, message: Message) {
   @broadcast(message)
 }
 
-pub fn Roster.send_turn(edit self, turn: Frozen<Turn>) { @broadcast(:turn(turn)) }
+pub fn Roster.send_turn(edit self, turn: Frozen<Turn>) {
+  claim told_everyone(old self, self, :turn(turn))
 
-pub fn Roster.say_agreed(edit self, turn: Int) { @broadcast(:agreed(turn)) }
+  @broadcast(:turn(turn))
+}
+
+pub fn Roster.say_agreed(edit self, turn: Int) {
+  claim told_everyone(old self, self, :agreed(turn))
+
+  @broadcast(:agreed(turn))
+}
 
 pub fn Roster.say_found(edit self, turn: Int, suspect: Seat, witness: Seat, object: Int) {
+  claim told_everyone(old self, self, :found(turn, suspect, witness, object))
+
   @broadcast(:found(turn, suspect, witness, object))
 }
 

@@ -8,6 +8,7 @@ pub type SeatState =
   | leaving    // It's no longer held, but its `left` isn't booked yet.
   | left
 
+// The only changes that a seat can go through. Only a rejoin makes anyone present.
 pub spec fn is_step(from: SeatState, to: SeatState) -> Bool {
   from == to or match from {
     :present => to is :away | :left
@@ -30,7 +31,6 @@ pub type Seats {
       and every seat in 0..@states.size { is_step((old @states)[seat], @states[seat]) }
   }
 
-  // Only a rejoin makes anyone present.
   claim every method except [remove, readmit_rejoiners] { @presence() == (old self).presence() }
 
 pub fn Seats.new(players: Size) -> Seats { Seats { states: List.filled(players, :present) } }

@@ -24,7 +24,7 @@ pub fn Game.disconnect(edit self, seat: Seat) {
   @see_off(seat, :lost_connection)
 }
 
-// Removes one player, and then any whom that shows to be unstable.
+// Removes one player, and then the unstable, in case that has ended a dispute's last search.
 fn Game.see_off(edit self, seat: Seat, departure: Departure) {
   proved require departure is not :unstable
   claim @only_loses_players(old self)
