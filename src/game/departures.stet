@@ -64,8 +64,6 @@ fn Game.dismiss_unstable(edit self) {
   claim @only_loses_players(old self)
 
   while @referee.review?.unstable_player(@roster, @referee.restores) is some(seat) {
-    invariant @only_loses_players(old self)
-
     @remove(seat, :unstable)
   }
 }

@@ -86,7 +86,6 @@ fn Game.dismiss_stragglers(edit self) {
   claim @only_loses_players(old self)
 
   for seat in @roster.seats.present() {
-    invariant @only_loses_players(old self)
     invariant @has_only_lost_returners(old self)
 
     if not @is_grace_running(seat) { continue }
