@@ -18,6 +18,9 @@ import ./ticker
 // A game only says `bye` where it has to prove the reason for `bye unstable`.
 claim never uses Roster.say_bye except [Game.remove]
 
+// Every `upload` is recorded, so that its snapshot earns time.
+claim never uses Roster.ask_for_snapshot except [Referee.ask_for_snapshot]
+
 // A restore is only counted where it has to be proved that it's sent.
 claim never uses Referee.take_snapshot except [Game.take_snapshot]
 

@@ -159,7 +159,7 @@ fn Referee.ask_for_snapshot(edit self, edit roster: Roster) {
   edit review = @review else return
   donor = review.next_donor(roster, @restores) else return
   @asks.add((donor, review.ballot.turn))
-  roster.tell(donor, :upload(review.ballot.turn))
+  roster.ask_for_snapshot(donor, review.ballot.turn)
 }
 
 // This player was asked for a snapshot of a turn after `turn`, and hasn't begun it.

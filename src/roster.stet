@@ -103,7 +103,13 @@ pub fn Roster.take_leavers(edit self) -> List<Seat> { @seats.take_leavers() }
 // Each message that there's a rule about is sent by a method of its own, so code that never calls
 // that method has nothing to prove.
 pub spec fn is_ruled(message: Message) -> Bool {
-  message is :turn(_) | :agreed(_) | :found(_, _, _, _) | :queued(_) | :bye(_) | :restore(_)
+  message is :turn(_)
+    | :agreed(_)
+    | :found(_, _, _, _)
+    | :queued(_)
+    | :bye(_)
+    | :upload(_)
+    | :restore(_)
 }
 
 pub fn Roster.tell(edit self, seat: Seat, message: Message) {
@@ -140,6 +146,10 @@ pub fn Roster.say_found(edit self, turn: Int, suspect: Seat, witness: Seat, obje
 // `booked` is the turn that a player's command got, or none if it's refused.
 pub fn Roster.answer_command(edit self, seat: Seat, booked: Int?) {
   @mail[seat].push(if booked is some(turn) { :queued(turn) } else { :refused })
+}
+
+pub fn Roster.ask_for_snapshot(edit self, seat: Seat, turn: Size) {
+  @mail[seat].push(:upload(turn))
 }
 
 pub fn Roster.say_bye(edit self, seat: Seat, farewell: Farewell) {
