@@ -402,6 +402,8 @@ fn Game.owed_by(self, seat: Seat) -> List<Debt> {
 }
 
 fn Game.send_pings(edit self, now: MonotonicTime) {
+  claim identical(@roster.seats, old @roster.seats)
+
   for seat in @roster.seats.present() {
     if @links[seat].start_ping(now) { @roster.tell(seat, :ping) }
   }

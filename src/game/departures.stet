@@ -121,6 +121,7 @@ pub fn Game.interrupt_wait(edit self, seat: Seat, request: Request) {
 
 // This also books the leaving of all whose holds have ended since the last tick.
 fn Game.end_long_absences(edit self) {
+  claim @roster.keeps_presence(old @roster)
   claim every seat: Seat {
     @roster.seats.is_rejoining(seat) == (old @roster.seats).is_rejoining(seat)
   }
