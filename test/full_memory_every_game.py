@@ -2,6 +2,9 @@
 """Fills the built server's memory with games, which then all need the largest snapshot at once.
 
 usage: full_memory_every_game.py [UPLOAD_BYTES_PER_SECOND]
+
+If a speed is given, it has to keep someone waiting for over a minute. That's longer than
+`--patience`, and than a client may be silent in the middle of a message.
 """
 import asyncio
 import sys
@@ -11,20 +14,32 @@ from server import run
 
 SPEED = int(sys.argv[1]) if sys.argv[1:] else None
 LARGEST = State(8 << 20)
+TRAITS = dict(state=LARGEST, forbidden=["bye", "gone"])
 
 
 async def fill_with_games():
     """Returns the players of all the games that started."""
-    players = await fill("join game 16", state=LARGEST, upload_speed=SPEED)
+    players = await fill("join game 16", upload_speed=SPEED, **TRAITS)
     assert len(players) >= 30 * 16
     await asyncio.sleep(3)
     return [player for player in players if player.seat is not None]
+
+
+def check_wait(players, restored):
+    uploads = [when for player in players for when in player.upload_times]
+    last_restore = max(player.restore_times[-1] for player in restored)
+    seconds = last_restore - min(uploads)
+    summary = f"the last restore came {seconds:.1f} s after the first upload"
+    print(summary, flush=True)
+    assert seconds > 60, f"nobody waited for over a minute: {summary}"
 
 
 async def goes_on(players, restored):
     await until(players + restored, lambda _: all(player.restored_to for player in restored))
     last = max(player.restored_to[-1] for player in restored)
     await until(players + restored, lambda player: player.agreed > last + 50)
+    if SPEED:
+        check_wait(players, restored)
 
 
 async def repairs():
@@ -42,7 +57,7 @@ async def rejoins():
     back = []
     for old in set(players) - set(stayers):
         old.drop()
-        back.append(Player(LARGEST))
+        back.append(Player(**TRAITS))
         assert await back[-1].enter(f"rejoin {old.key}")
     await goes_on(stayers, back)
     assert all(player.news == ["away 15", "back 15"] for player in stayers)

@@ -52,6 +52,7 @@ class Player:
         self.has_begun_upload = False
         self.news, self.restored_to = [], []
         self.digests, self.turn_times = {}, {}
+        self.upload_times, self.restore_times = [], []  # when each of those lines came
 
         # Its own commands. Each is a hash, along with its turn once it has one.
         self.unanswered, self.accepted, self.played = collections.deque(), [], []
@@ -152,9 +153,11 @@ class Player:
             case ["probe", turn, first, size]:
                 self.say(f"parts {turn} {first} {size}" + f" {self.is_odd}" * 16)
             case ["upload", turn]:
+                self.upload_times.append(time.monotonic())
                 self.say(f"snapshot {turn} {len(self.state.snapshot)}")
                 self.send(self.state.snapshot)
             case ["restore", turn, size]:
+                self.restore_times.append(time.monotonic())
                 await self.restore(int(turn), int(size))
             case ["bye", reason]:
                 self.farewell = reason
