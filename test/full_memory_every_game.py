@@ -33,6 +33,10 @@ def check_wait(players, restored):
     print(summary, flush=True)
     assert seconds > 60, f"nobody waited for over a minute: {summary}"
 
+    # That could be so with nobody in line, if the donors weren't all asked at once.
+    in_line = last_restore - max(uploads) - len(LARGEST.snapshot) / SPEED
+    assert in_line > 60, f"no donor was seen to wait in line for over a minute, only {in_line:.1f} s"
+
 
 async def goes_on(players, restored):
     await until(players + restored, lambda _: all(player.restored_to for player in restored))
