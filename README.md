@@ -301,9 +301,13 @@ corruption, departures, timeouts, and false, late and slow snapshots. In games o
 drop and rejoin, and in games of up to five they keep the others waiting. The built server is run with
 800 players at once, with 16 players at the largest commands and snapshot, with 8 of 16 frozen, with its
 memory full, over slow links, with slow readers, out of connections, and through a stall. With its
-memory full, 30 players also rejoin from the largest snapshot, and 32 games need one at once. The
-scripts in slow/ are run by hand. They move 8 MiB each way at 64 KiB a second, and have those 32 upload
-at 1 MiB a second.
+memory full, 30 players also rejoin from the largest snapshot, and all of the 31 or 32 games that fit in
+128 MB need one at once.
+
+The scripts in slow/ are run by hand. One moves 8 MiB each way at 64 KiB a second, in a little over two
+minutes. The other has those games upload at 1 MiB a second, for repairs and then for rejoins, in about
+eight minutes. It fails unless a donor waits in line for over a minute each time, which is longer than
+`--patience` and than a client may be silent.
 
 ## What's only checked as it runs
 

@@ -20,6 +20,19 @@ class State:
         self.checksum = hashlib.sha256(self.snapshot).hexdigest()
 
 
+class Pace:
+    """One direction of a player's link. It has no limit if its speed is None."""
+
+    def __init__(self, speed):
+        self.speed, self.busy_until = speed, 0
+
+    async def carry(self, size):
+        """Takes the time that `size` bytes would. It makes up for waking late, but not for a wait."""
+        if self.speed:
+            self.busy_until = max(self.busy_until, time.monotonic() - 0.05) + size / self.speed
+            await asyncio.sleep(self.busy_until - time.monotonic())
+
+
 class Player:
     def __init__(
         self,
@@ -38,7 +51,7 @@ class Player:
         self.state, self.has_key, self.forbidden = state, has_key, forbidden
         self.commands, self.command_size, self.first_report = commands, command_size, first_report
         self.goes_wrong_at, self.freezes_at = goes_wrong_at, freezes_at
-        self.read_speed, self.upload_speed = read_speed, upload_speed
+        self.read_pace, self.upload_pace = Pace(read_speed), Pace(upload_speed)
         self.restore_delay = restore_delay
 
         # A script may change these as it plays.
@@ -48,7 +61,7 @@ class Player:
         self.may_finish_upload.set()
 
         self.seat = self.key = self.farewell = None
-        self.turn = self.reported = self.agreed = self.read_until = 0
+        self.turn = self.reported = self.agreed = 0
         self.has_begun_upload = False
         self.news, self.restored_to = [], []
         self.digests, self.turn_times = {}, {}
@@ -61,6 +74,9 @@ class Player:
         """Returns whether the server let it in."""
         link = socket.socket()
         link.setsockopt(socket.SOL_SOCKET, socket.SO_RCVBUF, 64 << 10)
+        if self.upload_pace.speed:
+            # Otherwise the system would hold megabytes during a wait, and then send them at once.
+            link.setsockopt(socket.SOL_SOCKET, socket.SO_SNDBUF, 32 << 10)
         link.connect(("127.0.0.1", PORT))
         self.reader, self.writer = await asyncio.open_connection(sock=link)
         self.outgoing = asyncio.Queue()
@@ -102,25 +118,19 @@ class Player:
             pass  # `play` fails, unless the server said why.
 
     async def upload(self):
-        snapshot, began = memoryview(self.state.snapshot), time.monotonic()
+        snapshot = memoryview(self.state.snapshot)
         for at in range(0, len(snapshot), PIECE):
-            if self.upload_speed:
-                await asyncio.sleep(began + (at + PIECE) / self.upload_speed - time.monotonic())
-            self.writer.write(snapshot[at : at + PIECE])
+            piece = snapshot[at : at + PIECE]
+            await self.upload_pace.carry(len(piece))
+            self.writer.write(piece)
             self.has_begun_upload = True
             await self.writer.drain()
             await self.may_finish_upload.wait()
 
-    async def pace(self, size):
-        """Takes the time that `size` bytes would on its link."""
-        if self.read_speed:
-            self.read_until = max(self.read_until, time.monotonic() - 0.05) + size / self.read_speed
-            await asyncio.sleep(self.read_until - time.monotonic())
-
     async def read_line(self):
         line = await self.reader.readline()
         assert line, "the server hung up"
-        await self.pace(len(line))
+        await self.read_pace.carry(len(line))
         return line
 
     async def play(self):
@@ -189,7 +199,7 @@ class Player:
         for at in range(0, size, PIECE):
             piece = await self.reader.readexactly(min(PIECE, size - at))
             assert piece == self.state.snapshot[at : at + PIECE]
-            await self.pace(len(piece))
+            await self.read_pace.carry(len(piece))
         self.is_odd, self.reported = False, turn - 1
         self.restored_to.append(turn)
         self.report_through(turn)
