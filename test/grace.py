@@ -9,7 +9,8 @@ from server import run, stall
 async def time_out_and_rejoin(frozen):
     await until([frozen], lambda player: player.farewell == "timeout")
     assert await frozen.reader.read() == b""
-    assert await Player().enter(f"rejoin {frozen.key}")
+    await (player := Player()).enter(f"rejoin {frozen.key}")
+    assert player.greeting.startswith("rejoining "), player.greeting
 
 
 async def wait_through_stall(players):
@@ -20,7 +21,7 @@ async def wait_through_stall(players):
     resumed = await stall(3)
     await until(players, lambda player: player.turn > 60)
     assert 1.5 <= watcher.turn_times[61] - resumed < 10
-    assert sum(line.startswith("away ") for line in watcher.news) == 8
+    assert sum(line.startswith("away ") for line in watcher.news_before[61]) == 8
 
 
 async def half_freeze():

@@ -64,7 +64,7 @@ class Player:
         self.turn = self.reported = self.agreed = 0
         self.has_begun_upload = False
         self.news, self.restored_to = [], []
-        self.digests, self.turn_times = {}, {}
+        self.digests, self.turn_times, self.news_before = {}, {}, {}  # by turn
         self.upload_times, self.restore_times = [], []  # when each of those lines came
 
         # Its own commands. Each is a hash, along with its turn once it has one.
@@ -116,6 +116,8 @@ class Player:
                     await self.writer.drain()
         except ConnectionError:
             pass  # `play` fails, unless the server said why.
+        except Exception as failure:
+            FAILURES.append(failure)
 
     async def upload(self):
         snapshot = memoryview(self.state.snapshot)
@@ -178,6 +180,7 @@ class Player:
         digest = hash(b"".join(actions))
         if turn not in self.digests:
             self.turn, self.digests[turn], self.turn_times[turn] = turn, digest, time.monotonic()
+            self.news_before[turn] = self.news.copy()
             self.is_odd |= turn == self.goes_wrong_at
             self.is_frozen |= turn == self.freezes_at
             mine = b"do %d " % self.seat
